@@ -1,0 +1,26 @@
+// scenes [FILE]
+import cli
+import io
+import system
+import ./curve
+
+// Finds the stretches of an episode that audiences skip, replay or abandon.
+data Options {
+  file: cli.FileOrDash?,  // the total plays of each second, one on each line (default: stdin)
+}
+
+Options is cli.Cli { file as "FILE" }
+
+fn read_input(file: cli.FileOrDash?) -> List<u8> { io.reader_or_stdin(file?.path()).read_all() }
+
+fn report_error(exit_code: u8, message: Str) -> u8 {
+  io.report(exit_code, "scenes: {system.unquoted_line(message)}")
+}
+
+fn main() -> u8 {
+  options = cli.read<Options>("scenes") catch e { return cli.report(e) }
+  input = read_input(options.file) catch e { return report_error(2, "{e}") }
+  plays = curve.parse(input) catch e { return report_error(1, "{e}") }
+  Console.print("{plays.size} seconds")
+  0
+}
