@@ -1,0 +1,47 @@
+import ./shapes { ramp, steps }
+
+fn edge(second: Size, before: u32, after: u32) -> Edge { Edge { second, before, after } }
+
+test "edges that smoothing blurs together are told apart, and measured separately" {
+  plays = steps([(300, 1000), (8, 800), (1, 500), (300, 900)])
+  expect find(plays, 200) == [edge(300, 1000, 800), edge(308, 800, 500), edge(309, 500, 900)]
+}
+
+test "an edge that only a wide smoothing shows is kept, and measured outside its ramp" {
+  plays = steps([(200, 1000)]) + ramp(15, 1000, 850) + steps([(200, 850)])
+  expect find(plays, 200) == [edge(207, 1000, 850)]
+}
+
+test "an edge is followed down to where it's sharpest" {
+  plays = steps([(300, 1000)]) + ramp(12, 1000, 880) + steps([(300, 780)])
+  expect at_each_width(plays, 200)[4].map(sighting => sighting.second) == [309]
+  expect find(plays, 200).map(found => found.second) == [312]
+}
+
+test "edges are found at the very start and end" {
+  plays = steps([(1, 1000), (50, 600), (1, 900)])
+  expect find(plays, 200) == [edge(1, 1000, 600), edge(51, 600, 900)]
+}
+
+test "a flat curve of any length has no edges" {
+  expect find(steps([(each(0..70), each(0, 4294967295))]), 200).is_empty()
+}
+
+test "a steady decline has no edges, however steep" {
+  expect find(ramp(each(20, 100, 3000), 90_000, 0), 200).is_empty()
+}
+
+data Plateau { extra_seconds: u8, level: u8 }
+
+// Each plateau is at least 5 seconds long, and any two levels differ by more than 2.5%.
+test "every step of a clean staircase is found exactly, and nothing else" (stairs: List<Plateau>) {
+  var plays = steps([(300, 1000)]), expected = List<Edge>()
+  for stair in stairs {
+    previous = plays[plays.size - 1]
+    level = 100 * u32(stair.level % 30)
+    if level != previous { expected.push(edge(plays.size, previous, level)) }
+    plays += steps([(5 + Int(stair.extra_seconds), Int(level))])
+  }
+
+  expect find(plays, 200) == expected
+}
