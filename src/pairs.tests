@@ -1,0 +1,78 @@
+import ./shapes { ramp, steps }
+
+fn ranges(plays: [u32]) -> List<(Int, Int)> {
+  find(plays, edges.find(plays, 200)).map(pair => (Int(pair.start()), Int(pair.end()))).sorted()
+}
+
+test "edges pair up if neither is more than twice the other" {
+  expect ranges(steps([(100, 1000), (50, 600), (100, 800)])) == [(100, 150)]
+  expect ranges(steps([(100, 1000), (50, 600), (100, 799)])).is_empty()
+  expect ranges(steps([(100, 1000), (50, 1200), (100, 800)])) == [(100, 150)]
+  expect ranges(steps([(100, 1000), (50, 1200), (100, 799)])).is_empty()
+}
+
+test "a short scene between two dips isn't a bump, even if its edges match best" {
+  plays = steps([(100, 1000), (300, 690), (5, 990), (300, 690), (100, 980)])
+  expect ranges(plays) == [(100, 400), (405, 705)]
+}
+
+test "an early departure doesn't take the rise of a later bump" {
+  plays = steps([(100, 1000), (900, 800), (20, 1000), (100, 810)])
+  expect ranges(plays) == [(1000, 1020)]
+}
+
+test "a dip keeps its rise when a departure follows" {
+  plays = steps([(100, 1000), (60, 700), (900, 980), (100, 700)])
+  expect ranges(plays) == [(100, 160)]
+}
+
+test "a departure inside a dip doesn't break it" {
+  expect ranges(steps([(100, 1000), (30, 600), (30, 550), (100, 950)])) == [(100, 160)]
+}
+
+test "a small bump is found inside a dip" {
+  nested = steps([(100, 1000), (30, 500), (20, 600), (30, 500), (100, 1000)])
+  expect ranges(nested) == [(100, 180), (130, 150)]
+}
+
+test "of two dips that cross, the deeper is found" {
+  crossing = steps([(100, 1000), (10, 900), (60, 500), (10, 600), (100, 1000)])
+  expect ranges(crossing) == [(110, 180)]
+}
+
+test "a dip doesn't reach over a scene that the audience came back for" {
+  plays = steps([(100, 1000), (50, 400), (10, 1000), (50, 400), (100, 1000)])
+  expect candidates(plays, edges.find(plays, 200)).map(pair => pair.end() - pair.start())
+    == [50, 10, 50]
+}
+
+test "a fall isn't paired with a rise if the audience had drifted back long before" {
+  plays = steps([(100, 1000)]) + ramp(900, 700, 1000) + steps([(2000, 1000), (100, 1300)])
+  expect edges.find(plays, 200).size == 2
+  expect ranges(plays).is_empty()
+}
+
+data Sketch { start: u8, length: u8, depth: u8 }
+
+fn Sketch.pair(self) -> Pair {
+  start = Int(@start % 20)
+  low = 999 - u32(@depth)
+  Pair {
+    opening: Edge { second: start, before: 1000, after: low },
+    closing: Edge { second: start + 1 + @length % 8, before: low, after: 1000 },
+  }
+}
+
+// Tries each pair both in and out.
+fn best_total(pairs: [Pair]) -> F64 {
+  first = pairs.first() else return 0.0
+  apart = pairs[1..].filter(other => other.end() < first.start() or first.end() < other.start())
+  max(best_total(pairs[1..]), first.score() + best_total(apart))
+}
+
+test "no other choice of pairs has a better total" (sketches: List<Sketch>) {
+  pairs = sketches.first_items(12).map(sketch => sketch.pair())
+  var total = 0.0
+  for pair in best_apart(pairs) { total += pair.score() }
+  expect (total - best_total(pairs)).abs() < 0.000001
+}
