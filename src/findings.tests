@@ -1,0 +1,61 @@
+import ./shapes { steps }
+
+data Places {
+  skips: List<(Int, Int)> = [],
+  replays: List<(Int, Int)> = [],
+  departures: List<Int> = [],
+}
+
+fn places(plays: [u32], min_plays: u32 = 200) -> Places? {
+  found = try find(plays, min_plays)
+  Places {
+    skips: found.skips.map(pair => (Int(pair.start()), Int(pair.end()))),
+    replays: found.replays.map(pair => (Int(pair.start()), Int(pair.end()))),
+    departures: found.departures.map(edge => Int(edge.second)),
+  }
+}
+
+test "a dip is a skip, a bump is a replay and an unmatched fall is a departure" {
+  plays = steps([(30, 1000), (60, 600), (500, 980), (20, 1200), (500, 970), (90, 300)])
+  expect places(plays) == Places { skips: [(30, 90)], replays: [(590, 610)], departures: [1110] }
+}
+
+test "an unmatched rise has no label" {
+  expect places(steps([(60, 600), (500, 1000)])) == Places {}
+}
+
+test "a fall that few come back from is a departure" {
+  expect places(steps([(60, 1000), (60, 400), (60, 500)])) == Places { departures: [60] }
+}
+
+test "a dip inside a dip gives one skip, the deeper, and no departure" {
+  deep_inside = steps([(100, 1000), (30, 900), (30, 500), (30, 900), (100, 1000)])
+  expect places(deep_inside) == Places { skips: [(130, 160)] }
+  deep_outside = steps([(100, 1000), (30, 600), (30, 500), (30, 600), (100, 1000)])
+  expect places(deep_outside) == Places { skips: [(100, 190)] }
+}
+
+test "a finding has to move 5% of the audience" {
+  expect places(steps([(60, 1000), (60, 950)])) == Places { departures: [60] }
+  expect places(steps([(60, 1000), (60, 951)])) == Places {}
+  expect places(steps([(60, 1000), (60, 951), (60, 1000)])) == Places {}
+}
+
+test "a skip whose rise is under 5% isn't a departure" {
+  expect places(steps([(60, 1000), (60, 945), (60, 985)])) == Places { skips: [(60, 120)] }
+}
+
+test "everybody may skip, and the totals may be as large as they can be" {
+  plays = steps([(60, 4294967295), (60, 0), (60, 4294967295)])
+  expect places(plays) == Places { skips: [(60, 120)] }
+}
+
+test "an episode needs an average of min_plays" {
+  plays = steps([(50, 250), (50, 100), (50, 250)])
+  expect places(plays, 200) == Places { skips: [(50, 100)] }
+  expect places(plays, 201) is none
+}
+
+test "one person's loop doesn't make an episode popular" {
+  expect places(steps([(600, 5), (3, 4000), (600, 5)])) is none
+}
