@@ -1,12 +1,15 @@
-// scenes [FILE]
+// scenes [--min-plays N] [FILE]
 import cli
 import io
 import system
 import ./curve
+import ./findings { Findings }
+import ./report
 
 // Finds the stretches of an episode that audiences skip, replay or abandon.
 data Options {
   file: cli.FileOrDash?,  // the total plays of each second, one on each line (default: stdin)
+  min_plays: u32 = 200,   // suggest nothing if the episode averages fewer plays a second
 }
 
 Options is cli.Cli { file as "FILE" }
@@ -21,6 +24,16 @@ fn main() -> u8 {
   options = cli.read<Options>("scenes") catch e { return cli.report(e) }
   input = read_input(options.file) catch e { return report_error(2, "{e}") }
   plays = curve.parse(input) catch e { return report_error(1, "{e}") }
-  Console.print("{plays.size} seconds")
+  found = findings.find(plays, options.min_plays) else {
+    Log.line(
+      "scenes: no suggestions, as the episode averages under {options.min_plays} plays a second"
+    )
+    Findings { skips: [], replays: [], departures: [] }
+  }
+
+  io.write_stdout(report.format(found)) catch e {
+    return report_error(3, "the output is incomplete: {e}")
+  }
+
   0
 }

@@ -1,15 +1,68 @@
 // These tests run the real main on a simulated machine.
-import server/scenarios { CommandResult, run_command }
+import server/scenarios { CommandResult, run_command, start_command }
+import ./shapes { steps }
+
+fn lines_of(parts: [(Int, Int)]) -> Text { steps(parts).map(total => "{total}\n").join("") }
+
+fn episode() -> Text {
+  lines_of([(30, 1000), (60, 600), (500, 980), (20, 1200), (500, 970), (90, 300)])
+}
+
+const episode_report = """
+  kind       start  end  plays  share  time
+  skip          30   90    380    38%  0:30-1:30
+  replay       590  610    220    18%  9:50-10:10
+  departure   1110    -    670    69%  18:30
+
+  """
+
+const empty_report = "kind  start  end  plays  share  time\n"
 
 fn with_tool(scene: fn()) {
-  scenarios.run(main, autostart: false, files: [("flat", "900\n900\n900\n")], scene)
+  scenarios.run(main, autostart: false, files: [("episode", episode())], scene)
 }
 
 test "it reads a file or standard input" with scenarios {
   with_tool(() => {
-    expect run_command("flat") == CommandResult { stdout: "3 seconds\n" }
-    expect run_command("", input: "900\n") == CommandResult { stdout: "1 seconds\n" }
-    expect run_command("-", input: "900\n") == CommandResult { stdout: "1 seconds\n" }
+    expect run_command("episode") == CommandResult { stdout: episode_report }
+    expect run_command("", input: episode()) == CommandResult { stdout: episode_report }
+    expect run_command("-", input: episode()) == CommandResult { stdout: episode_report }
+  })
+}
+
+test "findings are listed in order of time, whatever their kind" with scenarios {
+  input = lines_of([(60, 2000), (600, 1000), (10, 1100), (600, 1000), (60, 500), (60, 1000)])
+  with_tool(() => {
+    kinds = run_command("", input: input).stdout.lines().map(line => Text(line.cut(' ').0))
+    expect kinds == ["kind", "departure", "replay", "skip"]
+  })
+}
+
+test "an episode with nothing to find gives just the heading" with scenarios {
+  with_tool(() => {
+    expect run_command("", input: "900\n") == CommandResult { stdout: empty_report }
+  })
+}
+
+test "an episode with too few plays gets no suggestions, and a note that says why" with scenarios {
+  small = lines_of([(30, 100), (30, 40), (30, 100)])
+  with_tool(() => {
+    expect run_command("", input: small) == CommandResult {
+      stdout: empty_report,
+      stderr: "scenes: no suggestions, as the episode averages under 200 plays a second\n",
+    }
+
+    expect run_command("--min-plays 80", input: small).stdout.contains("0:30-1:00")
+    expect run_command("--min-plays 1000 episode").stdout == empty_report
+    expect run_command("--min-plays -1 episode").exit_code == 2
+  })
+}
+
+test "output that's lost exits with 3" with scenarios {
+  with_tool(() => {
+    process = start_command("episode")
+    process.close_output()
+    expect process.wait_for_exit(1m) == 3
   })
 }
 

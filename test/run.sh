@@ -18,8 +18,11 @@ expect_text() {
   grep -qF -- "$2" "$1" || { echo "expected '$2' in $1, but got: $(cat "$1")"; exit 1; }
 }
 
-printf '900\n900\n' > in
-echo '2 seconds' > expected
+printf '%s\n' 900 900 900 500 500 900 900 900 > in
+cat > expected <<'END'
+kind  start  end  plays  share  time
+skip      3    5    400    44%  0:03-0:05
+END
 expect_exit 0 "$PROGRAM" in
 diff expected out
 
