@@ -57,26 +57,40 @@ pub fn find(sums: [Sum], width: Size, min_plays: u32) -> List<Sighting> {
   })
 }
 
-// Lists the indexes at which the change is large, and stands out from its block's noise.
+// Lists the indexes at which the change is large, and stands out from the noise. That's taken from
+// the noisiest of its block and the two beside it, since a block's own median is too low for its
+// noisy part if the rest is quiet, as where the credits begin.
 fn Windows.standouts(self, block_size: Size, least: Int) -> List<Size> {
-  var found = List<Size>()
-  block_count = max(@before.size / block_size, 1)
-  for block in 0..block_count {
-    start = block * block_size
-    end = if block == block_count - 1 { @before.size } else { start + block_size }
-    before = @before[start..end]
-    after = @after[start..end]
+  blocks = @blocks(block_size)
+  var found = List<Size>(), medians = Map<Int, Sum>()
+  for i, block in blocks {
+    // Most blocks have no large change, and don't need the medians, which cost the most.
+    if vectors.large_changes(block.before, block.after, least).is_empty() { continue }
+    var noise = 0
+    for near in max(i - 1, 0)..min(i + 2, blocks.size) {
+      noise = max(noise, medians.get_or_insert_by(near, () => blocks[near].median_change()))
+    }
 
-    // Most blocks are quiet, and don't need the median, which costs the most.
-    if vectors.large_changes(before, after, least).is_empty() { continue }
-    above_noise = noise_factor * vectors.median_change(before, after) + 1
-    for index in vectors.large_changes(before, after, max(least, above_noise)) {
-      found.push(start + index)
+    threshold = max(least, noise_factor * noise + 1)
+    for index in vectors.large_changes(block.before, block.after, threshold) {
+      found.push(i * block_size + index)
     }
   }
 
   found
 }
+
+// The last block takes what's left over, so that no median comes from just a few seconds.
+fn Windows.blocks(self, block_size: Size) -> List<Windows> {
+  count = max(@before.size / block_size, 1)
+  List.filled_by(count, i => {
+    start = i * block_size
+    end = if i == count - 1 { @before.size } else { start + block_size }
+    Windows { before: @before[start..end], after: @after[start..end] }
+  })
+}
+
+fn Windows.median_change(self) -> Sum { vectors.median_change(@before, @after) }
 
 fn Windows.change(self, index: Size, direction: Direction) -> Int {
   direction.sign * (@after[index] - @before[index])

@@ -51,3 +51,9 @@ test "a step has to stand out from the noise around it" {
 test "a handful of plays isn't an edge, however few are left" {
   expect places(steps([(50, 8), (50, 4)]), each(1, 4)).is_empty()
 }
+
+test "noise isn't seen as edges where it shares a block with a longer quiet stretch" {
+  jitter = List.filled_by(300, t => u32(1000 + t % 2 * 50))
+  expect places(jitter + steps([(200, 0)]), 1) == [(:fall, 300)]
+  expect places(steps([(200, 0)]) + jitter, 1) == [(:rise, 200)]
+}
