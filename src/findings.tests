@@ -1,4 +1,4 @@
-import ./shapes { steps }
+import ./shapes { ramp, steps }
 
 data Places {
   skips: List<(Int, Int)> = [],
@@ -58,4 +58,39 @@ test "an episode needs an average of min_plays" {
 
 test "one person's loop doesn't make an episode popular" {
   expect places(steps([(600, 5), (3, 4000), (600, 5)])) is none
+}
+
+// A run of seconds that holds a level, or slides to it. Short runs make edges crowd each other.
+data Stretch { seconds: u8, is_short: Bool, level: u32, slides: Bool }
+
+fn curve_of(stretches: [Stretch]) -> List<u32> {
+  var plays: List<u32> = [1000]
+  for stretch in stretches {
+    seconds = 1 + Int(stretch.seconds) % if stretch.is_short { 4 } else { 100 }
+    from = if stretch.slides { plays[plays.size - 1] } else { stretch.level }
+    plays += ramp(seconds, from, stretch.level)
+  }
+
+  plays
+}
+
+test "on any curve, the edges that findings use are distinct, and skips are apart" (
+  stretches: List<Stretch>,
+) {
+  plays = curve_of(stretches)
+  found = places(plays, 0) else panic("any episode has at least no plays")
+  seconds =
+    (found.skips + found.replays).flat_map(((start, end)) => [start, end]) + found.departures
+  expect Set.of(seconds).size == seconds.size
+  expect seconds.all(second => 0 < second < plays.size)
+  for i in 1..found.skips.size { expect found.skips[i - 1].1 < found.skips[i].0 }
+}
+
+test "a curve that never rises gives no skips or replays" (stretches: List<Stretch>) {
+  found = places(curve_of(stretches).sorted().reversed(), 0) else panic("no plays are needed")
+  expect found.skips.is_empty() and found.replays.is_empty()
+}
+
+test "raw totals of any kind are handled" (plays: List<u32>, min_plays: u32) {
+  expect (find(plays, min_plays) is none) == (plays.sum(n => Int(n)) < min_plays * plays.size)
 }

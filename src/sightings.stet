@@ -8,8 +8,11 @@ import ./vectors { Sum }
 // Gaussian noise that's 5.4 standard deviations, and a steady slope never stands out from itself.
 const noise_factor = 8
 
-// The median is taken in blocks of at least this many widths, since noise varies with the audience.
+// The median is taken in blocks of this many widths, since noise varies with the audience.
 const block_widths = 128
+
+// At wide smoothing, that would be most of an episode, whose start has the most plays and noise.
+const max_block_seconds = 512
 
 // A change that takes longer than this many seconds is a slope, and not an edge.
 const max_spread = 60
@@ -39,7 +42,7 @@ pub fn find(sums: [Sum], width: Size, min_plays: u32) -> List<Sighting> {
   windows = Windows { before: sums[..sums.size - width], after: sums[width..] }
   least = (width * min_plays).ceil_div(vectors.faintest_change)
   var peaks = List<Peak>()
-  for index in windows.standouts(width * block_widths, least) {
+  for index in windows.standouts(min(width * block_widths, max_block_seconds), least) {
     peak = windows.peak_at(index) else continue
     if edit peaks.last() is some(previous) and previous.runs_into(peak) {
       previous.last = peak.last
