@@ -23,8 +23,21 @@ pub fn Edge.moves_one_in(self, parts: u8, min_plays: u32) -> Bool {
   @size() * parts >= max(@higher_level(), min_plays)
 }
 
+// Whether some second from `start` to just before `end` has this many plays.
+spec fn has_level(plays: [u32], start: Int, end: Int, level: u32) -> Bool {
+  any t in max(start, 0)..min(end, plays.size) { plays[t] == level }
+}
+
+// Whether the edge's levels are the plays of real seconds, within 75 seconds on the proper side.
+pub spec fn is_on_curve(edge: Edge, plays: [u32]) -> Bool {
+  has_level(plays, edge.second - 75, edge.second, edge.before)
+    and has_level(plays, edge.second, edge.second + 75, edge.after)
+}
+
 // Returns the edges in order of time.
 pub fn find(plays: [u32], min_plays: u32) -> List<Edge> {
+  claim every edge in result { is_on_curve(edge, plays) }
+
   var followed = List<Sighting>()
   for finer in reverse at_each_width(plays, min_plays) { followed = follow(followed, finer) }
   measure(plays, followed).filter(edge => edge.moves_one_in(vectors.faintest_change, min_plays))
@@ -65,6 +78,8 @@ fn is_seen_in(finer: [Sighting], coarse: Sighting) -> Bool {
 
 // Leaves out a sighting if the levels on its two sides don't bear it out.
 fn measure(plays: [u32], followed: [Sighting]) -> List<Edge> {
+  claim every edge in result { is_on_curve(edge, plays) }
+
   var edges = List<Edge>()
   for i, sighting in followed {
     before = level_before(plays, followed.get(i - 1), sighting)
@@ -78,11 +93,15 @@ fn measure(plays: [u32], followed: [Sighting]) -> List<Edge> {
 }
 
 fn level_before(plays: [u32], previous: Sighting?, sighting: Sighting) -> u32 {
+  claim has_level(plays, sighting.second - 75, sighting.second, result)
+
   (start, end) = if previous is some(left) { plateau(left, sighting) } else { (0, sighting.first) }
   median(plays, max(start, end - level_seconds), end)
 }
 
 fn level_after(plays: [u32], sighting: Sighting, next: Sighting?) -> u32 {
+  claim has_level(plays, sighting.second, sighting.second + 75, result)
+
   (start, end) = if next is some(right) {
     plateau(sighting, right)
   } else {
@@ -100,6 +119,7 @@ fn plateau(left: Sighting, right: Sighting) -> (Size, Size) {
 
 fn median(plays: [u32], start: Size, end: Size) -> u32 {
   require start < end <= plays.size
+  claim has_level(plays, start, end, result)
 
   plays[start..end].sorted()[(end - start) / 2]
 }

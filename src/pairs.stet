@@ -34,12 +34,36 @@ fn Pair.score(self) -> F64 {
   F64(@size()) * likeness * (1.0 + shortness)
 }
 
+// Whether more than half of the seconds in a range have fewer plays than `level`.
+pub spec fn is_mostly_below(plays: [u32], start: Int, end: Int, level: u32) -> Bool {
+  0 <= start < end <= plays.size
+    and 2 * plays[start..end].count(total => total < level) > end - start
+}
+
+// Whether the pair is made of these edges and, if it's a dip, is mostly below both of its sides.
+pub spec fn is_genuine(pair: Pair, plays: [u32], edges: [Edge]) -> Bool {
+  edges.has(pair.opening)
+    and edges.has(pair.closing)
+    and if pair.is_dip() {
+      is_mostly_below(plays, pair.start(), pair.end(), min(pair.opening.before, pair.closing.after))
+    } else {
+      true
+    }
+}
+
 // Each edge is in at most one pair. Pairs may overlap, since each round works on the edges that
 // the earlier ones left, and finds the pairs inside or around theirs.
 pub fn find(plays: [u32], edges: [Edge]) -> List<Pair> {
+  claim every pair in result { is_genuine(pair, plays, edges) }
+
   var open = candidates(plays, edges), pairs = List<Pair>(), taken = Set<Int>()
   while not open.is_empty() {
+    invariant every pair in open { is_genuine(pair, plays, edges) }
+    invariant every pair in pairs { is_genuine(pair, plays, edges) }
+
     for pair in best_apart(open) {
+      invariant every kept in pairs { is_genuine(kept, plays, edges) }
+
       taken.extend([pair.start(), pair.end()])
       pairs.push(pair)
     }
@@ -51,6 +75,8 @@ pub fn find(plays: [u32], edges: [Edge]) -> List<Pair> {
 }
 
 fn candidates(plays: [u32], edges: [Edge]) -> List<Pair> {
+  claim every pair in result { is_genuine(pair, plays, edges) }
+
   var found = List<Pair>()
   for last, closing in edges {
     for first in max(last - reach, 0)..last {
@@ -98,6 +124,11 @@ fn Pair.stands_apart(self, plays: [u32]) -> Bool {
 // Returns the pairs that have the best total score without overlapping or sharing an edge, in order
 // of time. This is weighted interval scheduling.
 pub fn best_apart(pairs: [Pair]) -> List<Pair> {
+  claim every pair in result { pairs.has(pair) }
+  claim every j in 0..result.size {
+    every i in 0..j { result[i].end() < result[j].start() }
+  }
+
   var by_end = copy pairs
   by_end.sort_by_int(pair => pair.end())
 

@@ -27,7 +27,7 @@ pub table Direction | sign: Int {
 
 // The curve changes from `first` to `last`, inclusive, and half of that is done by `second`.
 pub data Sighting { direction: Direction, first: Size, second: Size, last: Size }
-  where first <= second <= last
+  where first <= second <= last, last - first < max_spread
 
 // The two windows on either side of each second that has room for both. Index 0 is second `width`.
 type Windows { before: [Sum], after: [Sum] } where before.size == after.size
