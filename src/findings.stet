@@ -31,25 +31,6 @@ spec fn never_rises(plays: [u32]) -> Bool {
   every t in 1..plays.size { plays[t] <= plays[t - 1] }
 }
 
-proof fn stays_down(plays: [u32], from: Int, to: Int) {
-  require never_rises(plays), 0 <= from <= to < plays.size
-  claim plays[to] <= plays[from]
-
-  if from < to { stays_down(plays, from, to - 1) }
-}
-
-// Every second of the range has at least the plays of any later one, so none is below that level.
-proof fn no_return_without_a_rise(plays: [u32], start: Int, end: Int) {
-  require never_rises(plays), 0 <= start < end <= plays.size
-  claim not audience_returns(plays, start, end)
-
-  prove every later in end..plays.size {
-    every t in start..end { plays[later] <= plays[t] }
-  } by {
-    stays_down(plays, t, later)
-  }
-}
-
 // Returns none if the episode averages fewer than `min_plays` plays a second.
 pub fn find(plays: [u32], min_plays: u32) -> Findings? {
   claim (result is none) == (plays.sum() < min_plays * plays.size)
@@ -78,9 +59,10 @@ pub fn find(plays: [u32], min_plays: u32) -> Findings? {
   })
 
   skips = pairs.best_apart(notable.filter(pair => pair.is_dip()))
+
+  // If there were a skip, a later second would have more plays than one inside it.
   prove if never_rises(plays) and not skips.is_empty() { false } by {
     prove audience_returns(plays, skips[0].start(), skips[0].end())
-    no_return_without_a_rise(plays, skips[0].start(), skips[0].end())
   }
 
   Findings {

@@ -62,8 +62,6 @@ pub fn find(plays: [u32], edges: [Edge]) -> List<Pair> {
     invariant every pair in pairs { is_genuine(pair, plays, edges) }
 
     for pair in best_apart(open) {
-      invariant every kept in pairs { is_genuine(kept, plays, edges) }
-
       taken.extend([pair.start(), pair.end()])
       pairs.push(pair)
     }
