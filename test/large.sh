@@ -1,0 +1,39 @@
+#!/bin/sh
+# Runs the built program, $PROGRAM, on curves far longer than any episode. Unlike the tests in src/,
+# this uses the processor's real vector instructions.
+set -eu
+
+# 2,000 episodes end to end, each with one skip and one replay. Their length is odd, so the edges
+# land in every lane and at every place in a block.
+awk 'BEGIN {
+  for (t = 0; t < 2000 * 2701; t++) {
+    s = t % 2701
+    print 1000000 - 400000 * (s >= 30 && s < 90) + 200000 * (s >= 900 && s < 920) + t * 7919 % 1009
+  }
+}' > episodes
+awk 'BEGIN {
+  for (t = 0; t < 2000 * 2701; t += 2701) {
+    print "skip", t + 30, t + 90
+    print "replay", t + 900, t + 920
+  }
+}' > expected
+"$PROGRAM" episodes > out
+awk 'NR > 1 { print $1, $2, $3 }' out | cmp - expected
+
+# Gentle ramps, which only the wider smoothings can see.
+awk 'BEGIN {
+  for (t = 0; t < 100 * 1001; t++) {
+    s = t % 1001
+    down = s < 200 ? 0 : s < 215 ? s - 199 : s < 400 ? 15 : s < 415 ? 414 - s : 0
+    print 1000 - 10 * down
+  }
+}' > ramps
+awk 'BEGIN { for (t = 0; t < 100 * 1001; t += 1001) print "skip", t + 207, t + 407 }' > expected
+"$PROGRAM" ramps > out
+awk 'NR > 1 { print $1, $2, $3 }' out | cmp - expected
+
+# An edge every few seconds is the most work for the pairing, which mustn't take quadratic time.
+awk 'BEGIN { for (t = 0; t < 1000000; t++) print (t % 8 == 4 ? 500 : 1000) }' > busy
+"$PROGRAM" busy > out
+test "$(grep -c '^skip' out)" = 125000
+test "$(wc -l < out)" -eq 125001
