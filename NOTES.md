@@ -2,8 +2,10 @@
 
 ## Open questions about the spec
 - **How few plays are too few?** We take an average of under 200 plays a second, and `--min-plays` changes it. Such an episode gets no replays or departures either.
-- **What does the input look like?** We take one total on each line, starting with second 0.
+- **What does the input look like?** We take one total on each line, starting with second 0, and one episode for each run.
 - **How similar is "similar"?** We pair two edges if the smaller is at least half of the larger.
+- **Should a skip have a shortest or a longest length?** The spec gives none, so a one-second dip is suggested, and so is one of half an hour.
+- **May one rise answer several falls?** The spec pairs edges, so we say no. If people leave at three separate points and all land on the same second, each fall may be too small for the rise, and they're listed as departures.
 
 ## Rules that must always hold
 1. A skip is suggested only where the audience leaves and then comes back, so a curve that never rises gives none.
@@ -12,3 +14,15 @@
 4. A skip button doesn't jump over a stretch that people mostly watch.
 5. A clear skip, replay or departure is found at the second where it happens, and noise or a slow decline isn't taken for one.
 6. A damaged file is refused, and never gives buttons at the wrong seconds.
+
+## Other rules that a user would notice
+- A total is from 0 to 4,294,967,295. Spaces around it, CR LF and a byte-order mark are allowed. A heading, a blank line or an empty file is refused.
+- A departure, or at least one edge of a skip or a replay, has to move 5% of the plays on its higher side, and 5% of `--min-plays`. The other edge needs only half of that.
+- An edge has to be over 8 times the median change in the minutes around it. So in noisy totals a small skip can be missed, or only one of its edges found, which may be listed as a departure or paired with another.
+- A change that takes over about a minute is a slope, and isn't listed, however many people it loses.
+- An edge that takes several seconds is placed where half of it has happened. Steps that go the same way within 4 seconds are one edge.
+- An edge's size includes the drift in the seconds beside it. So a small, gradual skip can be listed as a departure where the audience is shrinking fast, as in the first minute.
+- A rise with no fall to match isn't listed. So a skip needs at least one second before it and one after, and credits that are skipped to the end are a departure.
+- If an edge could pair either way, larger, better matched and shorter pairs win. A pair has fewer than 32 other edges inside it.
+- Of dips that overlap, only the best scoring are suggested, which usually means the deepest. The others aren't listed.
+- A skip doesn't reach over a sharp return of more than half of those who left. It may hold a smaller bump, which is listed as a replay.
