@@ -1,0 +1,114 @@
+// Quick ways to read the usual lines. Each gives up on anything else, and leaves it to ./curve.
+must not panic
+
+import arrays
+import masks
+
+// How to spread eight lines of one length over 64 lanes, so that each ends its own eight lanes with
+// its digits. The lanes before those hold the line's ending, so that it's checked too.
+// A lane takes the byte at `source`, and is valid if that's from `least` to `least + spread`.
+data Layout { source: [u8; 64], least: [u8; 64], spread: [u8; 64] }
+
+// By a line's length, and then by whether it ends with LF or CR LF.
+const layouts: [[Layout; 2]; 9] =
+  arrays.filled_by(length => [layout_of(length, "\n"), layout_of(length, "\r\n")])
+
+fn layout_of(length: Int, ending: [u8]) -> Layout {
+  var layout = Layout { source: [0; 64], least: [0; 64], spread: [0; 64] }
+  digits = length - ending.size
+  if digits < 1 { return layout }
+  for k in 0..64 {
+    place = k % 8 - (8 - digits)
+    offset = if place >= 0 { place } else { max(length + place, digits) }
+    layout.source[k] = u8(k / 8 * length + offset)
+    layout.least[k] = if place >= 0 { '0' } else { ending[offset - digits] }
+    layout.spread[k] = if place >= 0 { 9 } else { 0 }
+  }
+
+  layout
+}
+
+const tens: [i8; 64] = arrays.filled_by(k => if k % 2 == 0 { 10 } else { 1 })
+const hundreds: [i16; 32] = arrays.filled_by(k => if k % 2 == 0 { 100 } else { 1 })
+const ten_thousands: [i16; 32] = arrays.filled_by(k => if k % 2 == 0 { 10_000 } else { 1 })
+
+// Totals seldom gain or lose a digit, so this reads 16 lines at a time from `start`, for as long as
+// they're like the first. That can have up to 8 bytes. Returns where it stopped.
+pub simd fn add_even_lines(text: [u8], start: Size, edit plays: List<u32>) -> Size {
+  require start <= text.size
+  claim start <= result <= text.size
+
+  if start + 128 > text.size { return start }
+  length = masks.first_set_bit(masks.bitmask_x16(k => text[start + k] == '\n')) + 1
+  if length < 2 or length > 8 { return start }
+  has_return = text[start + length - 2] == '\r'
+  if has_return and length == 2 { return start }
+
+  layout = layouts[length][Int(has_return)]
+  var source = [u8(0); 64], least = [u8(0); 64], spread = [u8(0); 64]
+  for k in 0..64 {
+    (source[k], least[k], spread[k]) = (layout.source[k], layout.least[k], layout.spread[k])
+  }
+
+  var at = start
+  while at + 128 <= text.size {
+    first = digits_at(text, at, source, least)
+    second = digits_at(text, at + 8 * length, source, least)
+    if masks.bitmask_x64(k => max(first[k], second[k]) > spread[k]) != 0 { break }
+    plays.extend(totals_of(first, second))
+    at += 16 * length
+  }
+
+  at
+}
+
+// A byte below its lane's least wraps to a large number, so that one comparison tests both ends.
+inline fn digits_at(text: [u8], at: Size, source: [u8; 64], least: [u8; 64]) -> [u8; 64] {
+  require at + 64 <= text.size
+
+  var bytes = [u8(0); 64], digits = [u8(0); 64]
+  for k in 0..64 { bytes[k] = text[at + k] }
+  for k in 0..64 { digits[k] = bytes[Int(source[k] & 63)] -% least[k] }
+  digits
+}
+
+// The digits have been checked, so nothing here or in fours_of is really clamped or wrapped. Those
+// operations spell out what the processor's multiply-and-add instructions do, so that they're used.
+inline fn totals_of(first: [u8; 64], second: [u8; 64]) -> [u32; 16] {
+  (early, late) = (fours_of(first), fours_of(second))
+  var fours = [i16(0); 32], totals = [u32(0); 16]
+  for k in 0..16 { fours[k] = i16.wrap(early[k]) }
+  for k in 0..16 { fours[16 + k] = i16.wrap(late[k]) }
+  for k in 0..16 { totals[k] = u32.wrap(weighted_pair(fours, ten_thousands, k)) }
+  totals
+}
+
+// Joins each four digits into a number.
+inline fn fours_of(digits: [u8; 64]) -> [i32; 16] {
+  var twos = [i16(0); 32], fours = [i32(0); 16]
+  for k in 0..32 {
+    two = i32(digits[2 * k]) * i32(tens[2 * k]) + i32(digits[2 * k + 1]) * i32(tens[2 * k + 1])
+    twos[k] = i16(two.clamp(-32768, 32767))
+  }
+
+  for k in 0..16 { fours[k] = weighted_pair(twos, hundreds, k) }
+  fours
+}
+
+inline fn weighted_pair(row: [i16; 32], weights: [i16; 32], k: masks.Lane16) -> i32 {
+  (i32(row[2 * k]) * i32(weights[2 * k])) +% (i32(row[2 * k + 1]) * i32(weights[2 * k + 1]))
+}
+
+// Returns the number in the first `size` bytes of a little-endian word, if they're 1 to 8 digits.
+pub inline fn short_total(word: u64, size: Int) -> u32? {
+  if size < 1 or size > 8 { return none }
+
+  // The bytes after the number are shifted out, and zeros come in before it.
+  digits = (word ^ 0x3030_3030_3030_3030) <<% (64 - 8 * size)
+  if ((digits | (digits +% 0x0606_0606_0606_0606)) & 0xf0f0_f0f0_f0f0_f0f0) != 0 { return none }
+
+  // Each product joins neighboring fields, and what it carries out of the word isn't wanted.
+  twos = ((digits *% ((10 << 8) + 1)) >> 8) & 0x00ff_00ff_00ff_00ff
+  fours = ((twos *% ((100 << 16) + 1)) >> 16) & 0x0000_ffff_0000_ffff
+  u32((fours *% ((10_000 << 32) + 1)) >> 32)
+}
