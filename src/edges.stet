@@ -1,7 +1,7 @@
 // Follows each sharp rise or fall from the widest smoothing at which it's seen down to the finest,
 // and then measures it on the curve itself.
-import ./sightings { Direction, Sighting }
-import ./vectors { Sum }
+import ./plain/sightings { Direction, Sighting }
+import ./plain/vectors { Sum }
 
 // The level on each side of an edge is the median of at most this many seconds.
 const level_seconds = 15

@@ -1,73 +1,202 @@
 // The loops that visit every second of an episode, as vector code. All of it is exact integer
 // arithmetic, so every processor gives the same answers. vectors.tests has the plain versions.
+//
+// At width w, the change at second t is the plays in the w seconds from t on, less the plays in
+// the w seconds before t. A step in the curve makes a peak in that, at its first new second.
+import arrays
 import masks
+import ./marks { Marks, group_seconds }
 
+// The smoothing widths are 1, 2, 4, 8 and 16 seconds.
+pub const width_count = 5
 pub const max_width = 16
-
-// The plays in a window of up to `max_width` seconds.
-pub type Sum = Int where 0 <= it < max_width << 32
+pub type Width = Int where 1 <= it <= max_width
 
 // A change is ignored unless it's at least 1 part in this many of its larger side.
 pub const faintest_change = 40
 
-// Doubles the width of each window, by adding to it the window that follows it.
-pub simd fn widen(edit sums: List<Sum>, width: Size) {
-  require width <= sums.size
+// The most plays in a second for which the widest window fits in an i32.
+pub const max_plays = (1 << 31) / max_width - 1
 
-  count = sums.size - width
-  var at: Size = 0
-  while at + 8 <= count {
-    // A row is loaded whole before it's stored, since the two windows may be in the same row.
-    var row = [0; 8]
-    for k in 0..8 { row[k] = sums[at + k] + sums[at + width + k] }
-    for k in 0..8 { sums[at + k] = row[k] }
-    at += 8
-  }
+// The curve is padded to a multiple of this, with seconds that have no plays.
+const page_seconds = 32 * group_seconds
 
-  for i in at..count { sums[i] += sums[i + width] }
-  sums.truncate(count)
-}
+// Room on each side of the curve, for the windows of its first and last groups.
+const margin = 32
 
-// Lists the indexes at which the two sides differ by at least `least`, and not just faintly.
-pub simd fn large_changes(before: [Sum], after: [Sum], least: Int) -> List<Size> {
-  require before.size == after.size
+// The curve smoothed at every width at once: `running[margin + t]` is the plays before second t, so
+// any window is a difference of two. They're kept modulo 2^32, and as no window has that many
+// plays, the differences are exact.
+pub type Smoothed { running: List<u32>, pub readonly seconds: Size }
 
-  var found = List<Size>(), at: Size = 0
-  while at + 32 <= before.size {
-    var mask = u64(masks.bitmask_x32(k => is_large(before[at + k], after[at + k], least)))
-    while mask != 0 {
-      found.push(at + masks.first_set_bit(mask))
-      mask = masks.clear_first_set_bit(mask)
+// Returns none if a second has more than `max_plays`.
+pub simd fn smooth(plays: [u32]) -> Smoothed? {
+  var running = List<u32>(), total = [u32(0); 16], most = [u32(0); 16], at: Size = 0
+  size = margin + plays.size.round_up(page_seconds) + margin
+  running.reserve_exact(size)
+  running.grow_to(margin, 0)
+  while at + 16 <= plays.size {
+    var row = [u32(0); 16], before = [u32(0); 16]
+    for k in 0..16 { row[k] = plays[at + k] }
+    sums = running_sums(row)
+    for k in 0..16 { before[k] = total[k] +% sums[k] -% row[k] }
+    for k in 0..16 {
+      (total[k], most[k]) = (total[k] +% sums[15], max(most[k], row[k]))
     }
 
-    at += 32
+    running.extend(before)
+    at += 16
   }
 
-  for i in at..before.size {
-    if is_large(before[i], after[i], least) { found.push(i) }
+  var so_far = total[0], highest = u32(0)
+  for k in 0..16 { highest = max(highest, most[k]) }
+  for count in plays[at..] {
+    running.push(so_far)
+    (so_far, highest) = (so_far +% count, max(highest, count))
+  }
+
+  running.grow_to(size, so_far)
+  if highest > max_plays { none } else { Smoothed { running, seconds: plays.size } }
+}
+
+inline fn running_sums(row: [u32; 16]) -> [u32; 16] {
+  var a = [u32(0); 16], b = [u32(0); 16]
+  for k in 0..16 {
+    a[k] = row[k] +% if k >= 1 { row[k - 1] } else { 0 }
+  }
+
+  for k in 0..16 {
+    b[k] = a[k] +% if k >= 2 { a[k - 2] } else { 0 }
+  }
+
+  for k in 0..16 {
+    a[k] = b[k] +% if k >= 4 { b[k - 4] } else { 0 }
+  }
+
+  for k in 0..16 {
+    b[k] = a[k] +% if k >= 8 { a[k - 8] } else { 0 }
+  }
+
+  b
+}
+
+pub fn Smoothed.no_marks(self) -> Marks { Marks.new(@padded_seconds()) }
+fn Smoothed.padded_seconds(self) -> Size { @running.size - 2 * margin }
+
+// The plays in the seconds from `start` to just before `end`, of which there can be `max_width`.
+pub inline fn Smoothed.plays_in(self, start: Size, end: Size) -> Int {
+  Int(@running[margin + end] -% @running[margin + start])
+}
+
+pub inline fn Smoothed.change(self, second: Size, width: Width) -> Int {
+  Int(change_at(@running, margin + second, width))
+}
+
+inline fn change_at(running: [u32], at: Size, width: Width) -> i32 {
+  i32.wrap(running[at + width] +% running[at - width] -% (running[at] +% running[at]))
+}
+
+inline fn distance(change: i32) -> u32 {
+  u32.wrap(if change < 0 { 0 -% change } else { change })
+}
+
+// Marks, at each width, the seconds whose change may be large: at least 1 in `faintest_change` of
+// its larger side, and of `min_plays` a second. It may mark others too, since it takes that side to
+// be as low as the lowest of the 64 seconds that it's working on.
+pub simd fn Smoothed.large_changes(self, min_plays: u32) -> [Marks; width_count] {
+  var found: [Marks; width_count] = arrays.filled_by(_ => @no_marks())
+  for start in 0..@seconds by 64 {
+    near = @running[start..start + 2 * margin + 64]
+    var lows = [u32.max_value(); 16], lowest = u32.max_value()
+    for row in 0..4 {
+      at = margin + 16 * row
+      for k in 0..16 { lows[k] = min(lows[k], near[at + k + 1] -% near[at + k]) }
+    }
+
+    for k in 0..16 { lowest = min(lowest, lows[k]) }
+    least = max(lowest, min_plays) / faintest_change
+    for i in 0..width_count {
+      limit = max(least << i, 1)
+      var bits: u64 = 0
+      for row in 0..4 {
+        at = margin + 16 * row
+        large = masks.bitmask_x16(k => distance(change_at(near, at + k, 1 << i)) >= limit)
+        bits |= u64(large) << (16 * row)
+      }
+
+      found[i].set_word(start / 64, bits)
+    }
   }
 
   found
 }
 
-inline fn is_large(before: Sum, after: Sum, least: Int) -> Bool {
-  change = (after - before).abs()
-  (change >= least) & (change * faintest_change >= max(before, after))
-}
+// Keeps only the marks that may be the top of a peak: the change there goes further than the one
+// before, and at least as far as the one after. Returns those that aren't in `rises`, if they rise,
+// or in `falls`, if they fall.
+pub simd fn Smoothed.keep_tops(
+  self,
+  width: Width,
+  edit marked: Marks,
+  rises: Marks,
+  falls: Marks,
+) -> List<Size> {
+  var unseen = List<Size>()
+  for page in 0..@padded_seconds() / page_seconds {
+    var groups = u64(marked.used_groups(32 * page))
+    while groups != 0 {
+      group = 32 * page + masks.first_set_bit(groups)
+      groups = masks.clear_first_set_bit(groups)
+      start = group * group_seconds
+      near = @running[start..start + 2 * margin + 16]
+      var earlier = [i32(0); 16], here = [i32(0); 16], later = [i32(0); 16]
+      for k in 0..16 { earlier[k] = change_at(near, margin + k - 1, width) }
+      for k in 0..16 { here[k] = change_at(near, margin + k, width) }
+      for k in 0..16 { later[k] = change_at(near, margin + k + 1, width) }
 
-// Returns the median distance between the two sides, or the lower of the middle two. It bisects
-// on the value, since counting fills the lanes and a selection algorithm doesn't.
-pub simd fn median_change(before: [Sum], after: [Sum]) -> Sum {
-  require before.size == after.size
+      // The first and last seconds with room for both windows have only one neighbor.
+      (is_first, is_last) = (lane_of(width - start), lane_of(@seconds - width - start))
+      above = (masks.bitmask_x16(k => here[k] > earlier[k]) | is_first)
+        & (masks.bitmask_x16(k => here[k] >= later[k]) | is_last)
+      below = (masks.bitmask_x16(k => here[k] < earlier[k]) | is_first)
+        & (masks.bitmask_x16(k => here[k] <= later[k]) | is_last)
+      rising = masks.bitmask_x16(k => here[k] > 0)
+      tops = marked.group(group) & ((rising & above) | (~rising & below))
+      marked.set_group(group, tops)
 
-  var low: Sum = 0, high: Sum = 0
-  for i in 0..before.size { high = max(high, (after[i] - before[i]).abs()) }
-  while low < high {
-    middle = (low + high) / 2
-    var count = 0
-    for i in 0..before.size { count += Int((after[i] - before[i]).abs() <= middle) }
-    if 2 * count >= before.size { high = middle } else { low = middle + 1 }
+      var fresh = u64(tops & ~((rising & rises.group(group)) | (~rising & falls.group(group))))
+      while fresh != 0 {
+        unseen.push(start + masks.first_set_bit(fresh))
+        fresh = masks.clear_first_set_bit(fresh)
+      }
+    }
   }
 
-  low
+  unseen
+}
+
+inline fn lane_of(offset: Int) -> u16 {
+  if 0 <= offset < 16 { u16(1) << offset } else { 0 }
+}
+
+// Whether at least half of the changes from `start` to just before `end` are at most `limit` either
+// way. That's whether their median is, and one count is much quicker than finding the median.
+pub simd fn Smoothed.is_median_within(
+  self,
+  start: Size,
+  end: Size,
+  width: Width,
+  limit: u32,
+) -> Bool {
+  var needed = (end - start + 1) / 2, at = start
+  while at + 32 <= end {
+    near = @running[at..at + 2 * margin + 32]
+    within = masks.bitmask_x32(k => distance(change_at(near, margin + k, width)) <= limit)
+    needed -= within.count_ones()
+    if needed <= 0 { return true }
+    at += 32
+  }
+
+  for second in at..end { needed -= Int(@change(second, width).abs() <= limit) }
+  needed <= 0
 }

@@ -1,60 +1,77 @@
 import random
 
 // Generated lists are mostly shorter than a mask, so these tests draw their own.
-fn any_sums(edit rng: random.Rng, count: Size, base: u32, spread: u32) -> List<Sum> {
-  List.filled_by(count, _ => Int(base) + rng.below(Int(spread) + 1))
+fn any_plays(seed: u32, count: Size, base: u32, spread: u32) -> List<u32> {
+  var rng = random.new(seed)
+  List.filled_by(count, _ => u32((Int(base) + rng.below(Int(spread) + 1)) % (max_plays + 1)))
 }
 
-test "each widening gives the sums of windows twice as wide" (seed: u32, size: u8, spread: u32) {
-  var rng = random.new(seed)
-  plays = any_sums(edit rng, size, 0, spread)
-  var sums = copy plays
-  for width in [1, 2, 4, 8] {
-    if plays.size < 2 * width { break }
-    widen(edit sums, width)
-    expect sums == List.filled_by(plays.size - 2 * width + 1, i => plays[i..i + 2 * width].sum())
+fn smoothed(plays: [u32]) -> Smoothed { smooth(plays) else panic("the totals are small enough") }
+
+// The plays in the windows before and after a second.
+fn sides(plays: [u32], second: Size, width: Width) -> (Int, Int) {
+  (plays[second - width..second].sum(n => Int(n)), plays[second..second + width].sum(n => Int(n)))
+}
+
+fn plain_change(plays: [u32], second: Size, width: Width) -> Int {
+  (before, after) = sides(plays, second, width)
+  after - before
+}
+
+test "a change is the difference of two windows" (seed: u32, size: u8, base: u32, spread: u32) {
+  plays = any_plays(seed, size, base, spread)
+  curve = smoothed(plays)
+  for width in [1, 2, 4, 8, 16] {
+    for second in width..plays.size - width + 1 {
+      expect curve.change(second, width) == plain_change(plays, second, width)
+    }
   }
 }
 
-test "the largest totals fit in the widest window" {
-  var sums: List<Sum> = List.filled(40, 4294967295)
-  for width in [1, 2, 4, 8] { widen(edit sums, width) }
-  expect sums == List.filled(25, 16 * 4294967295)
+test "the largest totals that fit are smoothed exactly, and larger ones are turned down" {
+  var plays = List.filled(40, u32(max_plays)) + List.filled(30, u32(0))
+  expect smoothed(plays).change(40, 16) == -16 * max_plays
+  plays[each(0, 15, 63, 69)] = max_plays + 1
+  expect smooth(plays) is none
 }
 
-test "the masks find what a plain loop finds" (
+test "every large change that tops its neighbors is kept" (
   seed: u32,
   size: u8,
-  base: u32,
-  spread: u32,
-  least: u16,
+  base: u16,
+  spread: u16,
+  min_plays: u16,
 ) {
-  var rng = random.new(seed)
-  before = any_sums(edit rng, size, base, spread)
-  after = any_sums(edit rng, size, base, spread)
-  var expected = List<Size>()
-  for i in 0..before.size {
-    (low, high) = (min(before[i], after[i]), max(before[i], after[i]))
-    if high - low >= least and 1000 * (high - low) >= 25 * high { expected.push(i) }
+  plays = any_plays(seed, size, base, spread)
+  curve = smoothed(plays)
+  var marked = curve.large_changes(min_plays)
+  for i in 0..width_count {
+    width = 1 << i
+    kept = curve.keep_tops(width, edit marked[i], curve.no_marks(), curve.no_marks())
+    last = plays.size - width
+    for second in width..last + 1 {
+      (before, after) = sides(plays, second, width)
+      height = (after - before).abs()
+      if height == 0 or 40 * height < max(max(before, after), width * min_plays) { continue }
+      sign = (after - before).sign()
+      if second > width and sign * plain_change(plays, second - 1, width) >= height { continue }
+      if second < last and sign * plain_change(plays, second + 1, width) > height { continue }
+      expect kept.has(second) and marked[i].first_in(second, second + 1) == second
+    }
   }
-
-  expect large_changes(before, after, least) == expected
 }
 
-test "a change of exactly 2.5% is found, in any lane" {
-  at = each(0..70)
-  before: List<Sum> = List.filled(70, 1000)
-  var after: List<Sum> = List.filled(70, 976)
-  after[at] = 975
-  expect large_changes(before, after, 25) == [at]
-  expect large_changes(after, before, 1) == [at]
-  expect large_changes(before, after, 26).is_empty()
+test "a change of exactly 2.5% is marked, in any lane, and a quiet stretch isn't" {
+  at = each(64..128)
+  curve = smoothed(List.filled(at, u32(1000)) + List.filled(300 - at, u32(975)))
+  marked = curve.large_changes(200)
+  expect marked[0].first_in(1, 256) == at and marked[0].last_in(1, 256) == at
 }
 
 test "the median is the one that sorting gives" (seed: u32, extra: u8, spread: u32) {
-  var rng = random.new(seed)
-  before = any_sums(edit rng, Int(extra) + 1, 0, spread)
-  after = any_sums(edit rng, Int(extra) + 1, 0, spread)
-  distances = List.filled_by(before.size, i => (after[i] - before[i]).abs()).sorted()
-  expect median_change(before, after) == distances[extra / 2]
+  plays = any_plays(seed, Int(extra) + 8, 0, spread)
+  end = Int(extra) + 5
+  median = List.filled_by(end - 4, i => plain_change(plays, 4 + i, 4).abs()).sorted()[extra / 2]
+  expect smoothed(plays).is_median_within(4, end, 4, u32(median))
+  expect median == 0 or not smoothed(plays).is_median_within(4, end, 4, u32(median - 1))
 }

@@ -1,4 +1,4 @@
-import ./shapes { ramp, steps }
+import ../shapes { ramp, steps }
 
 fn seen(plays: [u32], width: Size) -> List<Sighting> {
   sums: List<Sum> =

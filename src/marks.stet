@@ -1,0 +1,70 @@
+// A set of seconds, with a bit for each, which vector code can read and write a group at a time.
+import masks
+
+pub const group_seconds = 16
+
+// The bytes end with a spare word, so that a word can be loaded at any second.
+pub type Marks { bytes: List<u8> }
+
+// A word that's loaded at a second's byte has at least this many seconds from that one on.
+const word_seconds = 56
+
+pub fn Marks.new(seconds: Size) -> Marks { Marks { bytes: List.filled(seconds / 8 + 8, 0) } }
+
+pub inline fn Marks.group(self, index: Size) -> u16 { @bytes.load_le16(2 * index) }
+
+pub inline fn Marks.set_group(edit self, index: Size, bits: u16) {
+  @bytes.store_le16(2 * index, bits)
+}
+
+// Sets the 64 seconds from `64 * index` on.
+pub inline fn Marks.set_word(edit self, index: Size, bits: u64) {
+  @bytes.store_le64(8 * index, bits)
+}
+
+// Returns a bit for each of the 32 groups from `index` on, which is set if it has any marks.
+pub inline fn Marks.used_groups(self, index: Size) -> u32 {
+  bytes = @bytes[2 * index..2 * index + 64]
+  masks.bitmask_x32(k => bytes.load_le16(2 * k) != 0)
+}
+
+pub inline fn Marks.add(edit self, second: Size) { @bytes[second / 8] |= u8(1) << (second % 8) }
+
+pub inline fn Marks.remove(edit self, second: Size) {
+  @bytes[second / 8] &= ~(u8(1) << (second % 8))
+}
+
+pub inline fn Marks.add_range(edit self, start: Size, end: Size) {
+  for at in start..end by word_seconds {
+    bits = lowest_bits(min(end - at, word_seconds)) << (at % 8)
+    @bytes.store_le64(at / 8, @bytes.load_le64(at / 8) | bits)
+  }
+}
+
+// Returns the first mark from `start` to just before `end`.
+pub inline fn Marks.first_in(self, start: Size, end: Size) -> Size? {
+  for at in start..end by word_seconds {
+    bits = @bits(at, min(end - at, word_seconds))
+    if bits != 0 { return at + masks.first_set_bit(bits) }
+  }
+
+  none
+}
+
+pub inline fn Marks.last_in(self, start: Size, end: Size) -> Size? {
+  var until = end
+  while until > start {
+    at = max(until - word_seconds, start)
+    bits = @bits(at, until - at)
+    if bits != 0 { return at + bits.bit_width() - 1 }
+    until = at
+  }
+
+  none
+}
+
+inline fn Marks.bits(self, start: Size, count: Size) -> u64 {
+  (@bytes.load_le64(start / 8) >> (start % 8)) & lowest_bits(count)
+}
+
+inline fn lowest_bits(count: Size) -> u64 { (u64(1) << count) - 1 }

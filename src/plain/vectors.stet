@@ -1,0 +1,73 @@
+// The loops that visit every second of an episode, as vector code. All of it is exact integer
+// arithmetic, so every processor gives the same answers. vectors.tests has the plain versions.
+import masks
+
+pub const max_width = 16
+
+// The plays in a window of up to `max_width` seconds.
+pub type Sum = Int where 0 <= it < max_width << 32
+
+// A change is ignored unless it's at least 1 part in this many of its larger side.
+pub const faintest_change = 40
+
+// Doubles the width of each window, by adding to it the window that follows it.
+pub simd fn widen(edit sums: List<Sum>, width: Size) {
+  require width <= sums.size
+
+  count = sums.size - width
+  var at: Size = 0
+  while at + 8 <= count {
+    // A row is loaded whole before it's stored, since the two windows may be in the same row.
+    var row = [0; 8]
+    for k in 0..8 { row[k] = sums[at + k] + sums[at + width + k] }
+    for k in 0..8 { sums[at + k] = row[k] }
+    at += 8
+  }
+
+  for i in at..count { sums[i] += sums[i + width] }
+  sums.truncate(count)
+}
+
+// Lists the indexes at which the two sides differ by at least `least`, and not just faintly.
+pub simd fn large_changes(before: [Sum], after: [Sum], least: Int) -> List<Size> {
+  require before.size == after.size
+
+  var found = List<Size>(), at: Size = 0
+  while at + 32 <= before.size {
+    var mask = u64(masks.bitmask_x32(k => is_large(before[at + k], after[at + k], least)))
+    while mask != 0 {
+      found.push(at + masks.first_set_bit(mask))
+      mask = masks.clear_first_set_bit(mask)
+    }
+
+    at += 32
+  }
+
+  for i in at..before.size {
+    if is_large(before[i], after[i], least) { found.push(i) }
+  }
+
+  found
+}
+
+inline fn is_large(before: Sum, after: Sum, least: Int) -> Bool {
+  change = (after - before).abs()
+  (change >= least) & (change * faintest_change >= max(before, after))
+}
+
+// Returns the median distance between the two sides, or the lower of the middle two. It bisects
+// on the value, since counting fills the lanes and a selection algorithm doesn't.
+pub simd fn median_change(before: [Sum], after: [Sum]) -> Sum {
+  require before.size == after.size
+
+  var low: Sum = 0, high: Sum = 0
+  for i in 0..before.size { high = max(high, (after[i] - before[i]).abs()) }
+  while low < high {
+    middle = (low + high) / 2
+    var count = 0
+    for i in 0..before.size { count += Int((after[i] - before[i]).abs() <= middle) }
+    if 2 * count >= before.size { high = middle } else { low = middle + 1 }
+  }
+
+  low
+}
