@@ -1,7 +1,7 @@
-// Follows each sharp rise or fall from the widest smoothing at which it's seen down to the finest,
-// and then measures it on the curve itself.
-import ./plain/sightings { Direction, Sighting }
-import ./plain/vectors { Sum }
+// Measures each sharp rise or fall on the curve itself.
+import ./plain/edges as plain
+import ./sightings { Direction, Sighting }
+import ./vectors
 
 // The level on each side of an edge is the median of at most this many seconds.
 const level_seconds = 15
@@ -24,7 +24,7 @@ pub fn Edge.moves_one_in(self, parts: u8, min_plays: u32) -> Bool {
 }
 
 // Whether some second from `start` to just before `end` has this many plays.
-spec fn has_level(plays: [u32], start: Int, end: Int, level: u32) -> Bool {
+pub spec fn has_level(plays: [u32], start: Int, end: Int, level: u32) -> Bool {
   any t in max(start, 0)..min(end, plays.size) { plays[t] == level }
 }
 
@@ -36,49 +36,19 @@ pub spec fn is_on_curve(edge: Edge, plays: [u32]) -> Bool {
 
 // Returns the edges in order of time.
 pub fn find(plays: [u32], min_plays: u32) -> List<Edge> {
-  claim every edge in result { is_on_curve(edge, plays) }
+  tested claim same as plain.find
+  tested claim every edge in result { is_on_curve(edge, plays) }
 
-  var followed = List<Sighting>()
-  for finer in reverse at_each_width(plays, min_plays) { followed = follow(followed, finer) }
-  measure(plays, followed).filter(edge => edge.moves_one_in(vectors.faintest_change, min_plays))
-}
-
-// Returns the sightings at widths of 1, 2, 4, 8 and 16 seconds, as far as the episode has room.
-fn at_each_width(plays: [u32], min_plays: u32) -> List<List<Sighting>> {
-  var by_width = List<List<Sighting>>(), width: Size = 1
-  var sums: List<Sum> = plays.map(total => Sum(total))
-  while width < sums.size {
-    by_width.push(sightings.find(sums, width, min_plays))
-    if width == vectors.max_width { break }
-    vectors.widen(edit sums, width)
-    width *= 2
-  }
-
-  by_width
-}
-
-// Goes down one width. A coarse sighting gives way to the finer ones under it, of which there may
-// be several if smoothing had blurred them together. If it has none, it stays where it is.
-fn follow(coarse: [Sighting], finer: [Sighting]) -> List<Sighting> {
-  var followed = finer + coarse.filter(sighting => not is_seen_in(finer, sighting))
-  followed.sort_by_int(sighting => sighting.second)
-  followed.dedup_by(sighting => sighting.second)  // The sort is stable, so this keeps the finer.
-  followed
-}
-
-fn is_seen_in(finer: [Sighting], coarse: Sighting) -> Bool {
-  start = finer.partition_point(sighting => sighting.last < coarse.first)
-  for sighting in finer[start..] {
-    if sighting.first > coarse.last { break }
-    if sighting.direction == coarse.direction { return true }
-  }
-
-  false
+  // Totals in the hundreds of millions don't fit the vector code's lanes.
+  curve = vectors.smooth(plays) else return plain.find(plays, min_plays)
+  var edges = measure(plays, sightings.find(curve, min_plays))
+  edges.retain(edge => edge.moves_one_in(vectors.faintest_change, min_plays))
+  edges
 }
 
 // Leaves out a sighting if the levels on its two sides don't bear it out.
 fn measure(plays: [u32], followed: [Sighting]) -> List<Edge> {
-  claim every edge in result { is_on_curve(edge, plays) }
+  tested claim every edge in result { is_on_curve(edge, plays) }
 
   var edges = List<Edge>()
   for i, sighting in followed {
@@ -93,14 +63,14 @@ fn measure(plays: [u32], followed: [Sighting]) -> List<Edge> {
 }
 
 fn level_before(plays: [u32], previous: Sighting?, sighting: Sighting) -> u32 {
-  claim has_level(plays, sighting.second - 75, sighting.second, result)
+  tested claim has_level(plays, sighting.second - 75, sighting.second, result)
 
   (start, end) = if previous is some(left) { plateau(left, sighting) } else { (0, sighting.first) }
   median(plays, max(start, end - level_seconds), end)
 }
 
 fn level_after(plays: [u32], sighting: Sighting, next: Sighting?) -> u32 {
-  claim has_level(plays, sighting.second, sighting.second + 75, result)
+  tested claim has_level(plays, sighting.second, sighting.second + 75, result)
 
   (start, end) = if next is some(right) {
     plateau(sighting, right)
@@ -119,7 +89,7 @@ fn plateau(left: Sighting, right: Sighting) -> (Size, Size) {
 
 fn median(plays: [u32], start: Size, end: Size) -> u32 {
   require start < end <= plays.size
-  claim has_level(plays, start, end, result)
+  tested claim has_level(plays, start, end, result)
 
-  plays[start..end].sorted()[(end - start) / 2]
+  vectors.median(plays, start, end)
 }

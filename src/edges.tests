@@ -1,4 +1,4 @@
-import ./shapes { ramp, steps }
+import ./shapes { ramp, rough, steps }
 
 fn edge(second: Size, before: u32, after: u32) -> Edge { Edge { second, before, after } }
 
@@ -14,7 +14,7 @@ test "an edge that only a wide smoothing shows is kept, and measured outside its
 
 test "an edge is followed down to where it's sharpest" {
   plays = steps([(300, 1000)]) + ramp(12, 1000, 880) + steps([(300, 780)])
-  expect at_each_width(plays, 200)[4].map(sighting => sighting.second) == [309]
+  expect plain.at_each_width(plays, 200)[4].map(sighting => sighting.second) == [309]
   expect find(plays, 200).map(found => found.second) == [312]
 }
 
@@ -44,4 +44,16 @@ test "every step of a clean staircase is found exactly, and nothing else" (stair
   }
 
   expect find(plays, 200) == expected
+}
+
+test "on rough curves, the edges are those that the plain version finds" (seed: u32, size: u16) {
+  plays = rough(seed, size % 3000)
+  min_plays: u32 = if seed % 4 == 0 { 0 } else { 200 }
+  expect find(plays, min_plays) == plain.find(plays, min_plays)
+}
+
+test "a coarse edge gives way to a finer one at its second that goes the other way" {
+  plays = steps([(300, 1000)]) + ramp(21, 1000, 790) + steps([(300, 790)])
+  spiked = List.filled_by(plays.size, t => if t >= 310 { plays[t] + 36 } else { plays[t] })
+  expect find(spiked, 200) == plain.find(spiked, 200)
 }

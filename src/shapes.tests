@@ -1,4 +1,5 @@
 // Curves for the other modules' tests.
+import random
 
 // Each part is a number of seconds, and the plays in each of them.
 pub fn steps(parts: [(Int, Int)]) -> List<u32> {
@@ -8,4 +9,34 @@ pub fn steps(parts: [(Int, Int)]) -> List<u32> {
 // The last second has the plays `to`, and the second before the first would have `from`.
 pub fn ramp(seconds: Size, from: Int, to: Int) -> List<u32> {
   List.filled_by(seconds, i => u32(from + (to - from) * (i + 1) / seconds))
+}
+
+// Steps, ramps, spikes and ragged edges of every size, close together or far apart, under noise
+// that comes and goes. A small audience makes ties.
+pub fn rough(seed: u32, seconds: Size) -> List<u32> {
+  var rng = random.new(seed), plays = List<u32>(), noise = 0.0
+  audience = rng.choice([30.0, 1000.0, 1000.0, 90_000.0, 4e7]) else panic("there are choices")
+  longest_rest = rng.choice([3, 12, 40, 200, 2000]) else panic("there are choices")
+  var level = audience
+  while plays.size < seconds {
+    if rng.chance(0.1) {
+      noise = if rng.chance(0.4) { 0.0 } else { 0.03 * rng.float().powi(2) }
+    }
+
+    from = level
+    level = match rng.below(4) {
+      0 => audience
+      1 => audience * F64(rng.below(9)) / 4.0
+      else => (level * (0.85 + 0.3 * rng.float())).clamp(audience / 8.0, audience * 2.5)
+    }
+
+    edge_seconds = 1 + rng.below(1 << rng.below(8))
+    for second in 1..=edge_seconds + rng.below(longest_rest) {
+      exact = from + (level - from) * F64(min(second, edge_seconds)) / F64(edge_seconds)
+      plays.push(u32((exact * (1.0 + noise * rng.normal())).to_int_clamped(0, u32.max_value())))
+    }
+  }
+
+  plays.truncate(seconds)
+  plays
 }

@@ -200,3 +200,27 @@ pub simd fn Smoothed.is_median_within(
   for second in at..end { needed -= Int(@change(second, width).abs() <= limit) }
   needed <= 0
 }
+
+// Returns the median of up to 16 seconds, or the higher of the middle two. That's the least total
+// that more than half of them don't exceed, which is so even if the row holds other seconds too.
+pub simd fn median(plays: [u32], start: Size, end: Size) -> u32 {
+  require start < end <= plays.size, end - start <= 16
+
+  if plays.size < 16 { return plays[start..end].sorted()[(end - start) / 2] }
+  at = min(start, plays.size - 16)
+  var row = [u32(0); 16], ranks = [u32(0); 16], least = u32.max_value()
+  for k in 0..16 { row[k] = plays[at + k] }
+  for total in plays[start..end] {
+    for k in 0..16 {
+      ranks[k] = if total <= row[k] { ranks[k] +% 1 } else { ranks[k] }
+    }
+  }
+
+  half = u32((end - start) / 2)
+  for k in 0..16 {
+    row[k] = if ranks[k] > half { row[k] } else { u32.max_value() }
+  }
+
+  for k in 0..16 { least = min(least, row[k]) }
+  least
+}

@@ -75,3 +75,10 @@ test "the median is the one that sorting gives" (seed: u32, extra: u8, spread: u
   expect smoothed(plays).is_median_within(4, end, 4, u32(median))
   expect median == 0 or not smoothed(plays).is_median_within(4, end, 4, u32(median - 1))
 }
+
+test "a level is the median that sorting gives" (seed: u32, spread: u32, start: u8, extra: u8) {
+  end = Int(start % 40) + 1 + extra % 16
+  plays = any_plays(seed, end + seed % 20, 0, spread)
+  seconds = plays[start % 40..end]
+  expect median(plays, start % 40, end) == seconds.sorted()[seconds.size / 2]
+}

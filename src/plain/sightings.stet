@@ -2,6 +2,7 @@
 //
 // At width w, the change at second t is the plays in the w seconds from t on, less the plays in
 // the w seconds before t. A step in the curve makes a peak in that, at its first new second.
+import ../sightings { Direction, Sighting }
 import ./vectors { Sum }
 
 // A change stands out if it's more than this many times the median change around it. For
@@ -19,15 +20,6 @@ const max_spread = 60
 
 // Peaks that go the same way, and are at most this many seconds apart, are one ragged edge.
 const max_gap = 4
-
-pub table Direction | sign: Int {
-  fall              | -1
-  rise              | 1
-}
-
-// The curve changes from `first` to `last`, inclusive, and half of that is done by `second`.
-pub data Sighting { direction: Direction, first: Size, second: Size, last: Size }
-  where first <= second <= last, last - first < max_spread
 
 // The two windows on either side of each second that has room for both. Index 0 is second `width`.
 type Windows { before: [Sum], after: [Sum] } where before.size == after.size

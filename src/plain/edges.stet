@@ -1,0 +1,98 @@
+// The plain version of ../edges, which works out every sighting at every width.
+import ../edges { Edge, has_level, is_on_curve }
+import ../sightings { Sighting }
+import ./sightings as at_one_width
+import ./vectors { Sum }
+
+// The level on each side of an edge is the median of at most this many seconds.
+const level_seconds = 15
+
+// Returns the edges in order of time.
+pub fn find(plays: [u32], min_plays: u32) -> List<Edge> {
+  claim every edge in result { is_on_curve(edge, plays) }
+
+  var followed = List<Sighting>()
+  for finer in reverse at_each_width(plays, min_plays) { followed = follow(followed, finer) }
+  measure(plays, followed).filter(edge => edge.moves_one_in(vectors.faintest_change, min_plays))
+}
+
+// Returns the sightings at widths of 1, 2, 4, 8 and 16 seconds, as far as the episode has room.
+pub fn at_each_width(plays: [u32], min_plays: u32) -> List<List<Sighting>> {
+  var by_width = List<List<Sighting>>(), width: Size = 1
+  var sums: List<Sum> = plays.map(total => Sum(total))
+  while width < sums.size {
+    by_width.push(at_one_width.find(sums, width, min_plays))
+    if width == vectors.max_width { break }
+    vectors.widen(edit sums, width)
+    width *= 2
+  }
+
+  by_width
+}
+
+// Goes down one width. A coarse sighting gives way to the finer ones under it, of which there may
+// be several if smoothing had blurred them together. If it has none, it stays where it is.
+fn follow(coarse: [Sighting], finer: [Sighting]) -> List<Sighting> {
+  var followed = finer + coarse.filter(sighting => not is_seen_in(finer, sighting))
+  followed.sort_by_int(sighting => sighting.second)
+  followed.dedup_by(sighting => sighting.second)  // The sort is stable, so this keeps the finer.
+  followed
+}
+
+fn is_seen_in(finer: [Sighting], coarse: Sighting) -> Bool {
+  start = finer.partition_point(sighting => sighting.last < coarse.first)
+  for sighting in finer[start..] {
+    if sighting.first > coarse.last { break }
+    if sighting.direction == coarse.direction { return true }
+  }
+
+  false
+}
+
+// Leaves out a sighting if the levels on its two sides don't bear it out.
+fn measure(plays: [u32], followed: [Sighting]) -> List<Edge> {
+  claim every edge in result { is_on_curve(edge, plays) }
+
+  var edges = List<Edge>()
+  for i, sighting in followed {
+    before = level_before(plays, followed.get(i - 1), sighting)
+    after = level_after(plays, sighting, followed.get(i + 1))
+    if sighting.direction.sign * (Int(after) - Int(before)) > 0 {
+      edges.push(Edge { second: sighting.second, before, after })
+    }
+  }
+
+  edges
+}
+
+fn level_before(plays: [u32], previous: Sighting?, sighting: Sighting) -> u32 {
+  claim has_level(plays, sighting.second - 75, sighting.second, result)
+
+  (start, end) = if previous is some(left) { plateau(left, sighting) } else { (0, sighting.first) }
+  median(plays, max(start, end - level_seconds), end)
+}
+
+fn level_after(plays: [u32], sighting: Sighting, next: Sighting?) -> u32 {
+  claim has_level(plays, sighting.second, sighting.second + 75, result)
+
+  (start, end) = if next is some(right) {
+    plateau(sighting, right)
+  } else {
+    (sighting.last, plays.size)
+  }
+
+  median(plays, start, min(end, start + level_seconds))
+}
+
+// Returns the range of seconds in which the curve rests between two edges. If one is still going
+// when the next begins, it's all the seconds between them.
+fn plateau(left: Sighting, right: Sighting) -> (Size, Size) {
+  if left.last < right.first { (left.last, right.first) } else { (left.second, right.second) }
+}
+
+fn median(plays: [u32], start: Size, end: Size) -> u32 {
+  require start < end <= plays.size
+  claim has_level(plays, start, end, result)
+
+  plays[start..end].sorted()[(end - start) / 2]
+}

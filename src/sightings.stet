@@ -1,0 +1,241 @@
+// Finds the sharp rises and falls at each smoothing width, and keeps each at the finest width that
+// shows it.
+//
+// An edge makes a peak at most widths, and only the finest matters. So this starts from the finest,
+// and doesn't look at a wider peak whose top is inside an edge that it already has.
+import arrays
+import ./marks { Marks }
+import ./vectors { Smoothed, Width, width_count }
+
+// A change stands out if it's more than this many times the median change around it. For
+// Gaussian noise that's 5.4 standard deviations, and a steady slope never stands out from itself.
+const noise_factor = 8
+
+// The median is taken in blocks of this many widths, since noise varies with the audience.
+const block_widths = 128
+
+// At wide smoothing, that would be most of an episode, whose start has the most plays and noise.
+const max_block_seconds = 512
+
+// A change that takes longer than this many seconds is a slope, and not an edge.
+const max_spread = 60
+
+// Peaks that go the same way, and are at most this many seconds apart, are one ragged edge.
+const max_gap = 4
+
+// How far away the top of a peak can be, if the peak comes within `max_gap`.
+const top_reach = max_spread + max_gap
+
+pub table Direction | sign: Int {
+  fall              | -1
+  rise              | 1
+}
+
+// The curve changes from `first` to `last`, inclusive, and half of that is done by `second`.
+pub data Sighting { direction: Direction, first: Size, second: Size, last: Size }
+  where first <= second <= last, last - first < max_spread
+
+// The seconds around a top at which the change is at least a quarter of the top's.
+data Peak { direction: Direction, first: Size, last: Size }
+
+// What's known so far of a block's median change.
+data Noise { at_least: u32 = 0, at_most: u32 = u32.max_value() }
+
+// The curve as it's seen at one width. The seconds from `width` to just before `end` have room for
+// both windows. `tops` has every top of a peak that stands out, and some that haven't been tested.
+type View {
+  width: Width,
+  end: Size,
+  least: Int,
+  tops: Marks,
+  block_shift: Size,
+  noise: List<Noise>,
+}
+
+// The result is in order of time.
+pub fn find(curve: Smoothed, min_plays: u32) -> List<Sighting> {
+  var large = curve.large_changes(min_plays), views = List<View>(), found = List<Sighting>()
+  var seen: [Marks; 2] = arrays.filled_by(_ => curve.no_marks())
+  for i in 0..width_count {
+    width = 1 << i
+    if 2 * width > curve.seconds { break }
+    var tops = replace(edit large[i], Marks.new(0))
+    unseen = curve.keep_tops(width, edit tops, seen[Int(Direction.rise)], seen[Int(Direction.fall)])
+    var view = View.new(curve, width, min_plays, tops), fresh = List<Sighting>(), done = 0
+    for top in unseen {
+      if top < done { continue }
+      sighting = view.sighting_at(curve, top) else continue
+      done = sighting.last + 1
+      if is_hidden(curve, edit views, sighting) { continue }
+      seen[Int(sighting.direction)].add_range(sighting.first, sighting.last + 1)
+      fresh.push(sighting)
+    }
+
+    found = merged(found, fresh)
+    views.push(view)
+  }
+
+  found
+}
+
+fn merged(take found: List<Sighting>, fresh: [Sighting]) -> List<Sighting> {
+  var kept = found.size
+  found.extend(fresh)
+  for i, sighting in reverse fresh {
+    while kept > 0 and found[kept - 1].second > sighting.second {
+      kept -= 1
+      found[kept + i + 1] = found[kept]
+    }
+
+    found[kept + i] = sighting
+  }
+
+  found
+}
+
+// A coarse sighting gives way to the finer ones under it, of which there may be several if
+// smoothing had blurred them together, and to one at the same second that goes the other way.
+fn is_hidden(curve: Smoothed, edit finer: [View], coarse: Sighting) -> Bool {
+  for edit view in finer {
+    var from = max(coarse.first - top_reach, 0)
+    while view.tops.first_in(from, min(coarse.last + top_reach + 1, view.end)) is some(top) {
+      from = top + 1
+      peak = view.peak_at(curve, top) else continue
+      if peak.last + max_gap < coarse.first or coarse.last + max_gap < peak.first { continue }
+      other = view.sighting_at(curve, top) else continue
+      overlaps = other.first <= coarse.last and coarse.first <= other.last
+      if other.second == coarse.second or (overlaps and other.direction == coarse.direction) {
+        return true
+      }
+    }
+  }
+
+  false
+}
+
+// The last block takes what's left over, so that no median comes from just a few seconds.
+fn View.new(curve: Smoothed, width: Width, min_plays: u32, take tops: Marks) -> View {
+  end = curve.seconds - width + 1
+  block_shift = min(width * block_widths, max_block_seconds).trailing_zeros()
+  noise = List.filled(max((end - width) >> block_shift, 1), Noise {})
+  View { width, end, least: width * min_plays, tops, block_shift, noise }
+}
+
+// Returns the sighting that a top is part of, with the peaks on each side that run into it.
+fn View.sighting_at(edit self, curve: Smoothed, top: Size) -> Sighting? {
+  if not @stands_out(curve, top) { return none }
+  peak = try @peak_at(curve, top)
+  var whole = copy peak, earliest = peak
+  while whole.last - whole.first < max_spread and @joined_before(curve, earliest) is some(other) {
+    (earliest, whole.first) = (other, other.first)
+  }
+
+  while whole.last - whole.first < max_spread and @joined_after(curve, whole) is some(other) {
+    whole.last = other.last
+  }
+
+  if whole.last - whole.first >= max_spread { return none }
+  second = @halfway(curve, whole)
+  Sighting { direction: whole.direction, first: whole.first, second, last: whole.last }
+}
+
+// Returns the last peak before this one that stands out, if the two are one edge. No peak has
+// another's top inside it, so they start and end in the order of their tops.
+inline fn View.joined_before(edit self, curve: Smoothed, peak: Peak) -> Peak? {
+  var until = peak.first
+  while @tops.last_in(max(peak.first - top_reach, 0), until) is some(top) {
+    until = top
+    other = @peak_at(curve, top) else continue
+    if peak.first - other.last > max_gap { break }
+    if not @stands_out(curve, top) { continue }
+    return if other.direction == peak.direction { other } else { none }
+  }
+
+  none
+}
+
+inline fn View.joined_after(edit self, curve: Smoothed, peak: Peak) -> Peak? {
+  var from = peak.last + 1
+  while @tops.first_in(from, min(peak.last + top_reach + 1, @end)) is some(top) {
+    from = top + 1
+    other = @peak_at(curve, top) else continue
+    if other.first - peak.last > max_gap { break }
+    if not @stands_out(curve, top) { continue }
+    return if other.direction == peak.direction { other } else { none }
+  }
+
+  none
+}
+
+// A top that doesn't is forgotten.
+fn View.stands_out(edit self, curve: Smoothed, top: Size) -> Bool {
+  if @is_large(curve, top) and @is_above_noise(curve, top) { return true }
+  @tops.remove(top)
+  false
+}
+
+inline fn View.is_large(self, curve: Smoothed, second: Size) -> Bool {
+  if second < @width or second >= @end { return false }
+  before = curve.plays_in(second - @width, second)
+  after = curve.plays_in(second, second + @width)
+  before != after
+    and (after - before).abs() * vectors.faintest_change >= max(max(before, after), @least)
+}
+
+// The noise is taken from the noisiest of its block and the two beside it, since a block's own
+// median is too low for its noisy part if the rest is quiet, as where the credits begin.
+inline fn View.is_above_noise(edit self, curve: Smoothed, second: Size) -> Bool {
+  limit = u32((curve.change(second, @width).abs() - 1) / noise_factor)
+  block = min((second - @width) >> @block_shift, @noise.size - 1)
+  @is_noise_within(curve, block, limit)
+    and (block == 0 or @is_noise_within(curve, block - 1, limit))
+    and (block == @noise.size - 1 or @is_noise_within(curve, block + 1, limit))
+}
+
+inline fn View.is_noise_within(edit self, curve: Smoothed, block: Size, limit: u32) -> Bool {
+  if limit >= @noise[block].at_most { return true }
+  if limit < @noise[block].at_least { return false }
+
+  start = @width + (block << @block_shift)
+  end = if block == @noise.size - 1 { @end } else { start + (1 << @block_shift) }
+  is_within = curve.is_median_within(start, end, @width, limit)
+  if is_within { @noise[block].at_most = limit } else { @noise[block].at_least = limit + 1 }
+  is_within
+}
+
+// Returns none if `top` is only the shoulder of a higher peak, or of an equal one that's earlier.
+// It stops looking once the peak is too wide to be an edge.
+fn View.peak_at(self, curve: Smoothed, top: Size) -> Peak? {
+  if top < @width { return none }
+  direction: Direction = if curve.change(top, @width) > 0 { :rise } else { :fall }
+  height = direction.sign * curve.change(top, @width)
+  var first = top, last = top
+  while first > max(top - max_spread, @width) {
+    change = direction.sign * curve.change(first - 1, @width)
+    if 4 * change < height { break }
+    if change >= height { return none }
+    first -= 1
+  }
+
+  while last < min(top + max_spread, @end - 1) {
+    change = direction.sign * curve.change(last + 1, @width)
+    if 4 * change < height { break }
+    if change > height { return none }
+    last += 1
+  }
+
+  Peak { direction, first, last }
+}
+
+// Returns the second by which half of a peak's change has happened. On a ramp that's much steadier
+// than the steepest second, which noise would choose.
+inline fn View.halfway(self, curve: Smoothed, peak: Peak) -> Size {
+  var total = 0, done = 0
+  for second in peak.first..=peak.last { total += curve.change(second, @width) }
+  for second in peak.first..peak.last {
+    done += curve.change(second, @width)
+    if peak.direction.sign * (2 * done - total) >= 0 { return second }
+  }
+
+  peak.last
+}
