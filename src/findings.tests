@@ -1,4 +1,4 @@
-import ./shapes { ramp, steps }
+import ./shapes { ramp, rough, steps }
 
 data Places {
   skips: List<(Int, Int)> = [],
@@ -93,4 +93,9 @@ test "a curve that never rises gives no skips or replays" (stretches: List<Stret
 
 test "raw totals of any kind are handled" (plays: List<u32>, min_plays: u32) {
   expect (find(plays, min_plays) is none) == (plays.sum(n => Int(n)) < min_plays * plays.size)
+}
+
+test "on rough curves, the findings are those of the plain version" (seed: u32, size: u16) {
+  plays = rough(seed, size % 3000)
+  expect find(plays, 20) == plain.find(plays, 20)
 }

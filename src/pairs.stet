@@ -3,9 +3,10 @@
 // An edge could often go either way: the rise that ends one skip and the fall that starts the next
 // look just like a bump. So every plausible pair gets a score, and the best total wins.
 import ./edges { Edge }
+import ./vectors
 
 // An edge's partner is at most this many edges later, which keeps the work linear.
-const reach = 32
+pub const reach = 32
 
 // A pair of this many seconds gets half of the bonus for being short.
 const typical_seconds = 60
@@ -15,7 +16,7 @@ pub data Pair { opening: Edge, closing: Edge }
   where opening.second < closing.second, are_similar(opening, closing)
 
 // Whether the edges go opposite ways, and neither is more than twice the other.
-fn are_similar(a: Edge, b: Edge) -> Bool {
+pub fn are_similar(a: Edge, b: Edge) -> Bool {
   a.direction() != b.direction() and a.size() <= 2 * b.size() and b.size() <= 2 * a.size()
 }
 
@@ -28,7 +29,7 @@ pub fn Pair.size(self) -> Int { min(@opening.size(), @closing.size()) }
 
 // Large and well-matched edges score the most. A short pair scores up to twice as much as a long
 // one, but never more, so that two skips outscore the gap between them.
-fn Pair.score(self) -> F64 {
+pub fn Pair.score(self) -> F64 {
   likeness = F64(@size()) / F64(max(@opening.size(), @closing.size()))
   shortness = F64(typical_seconds) / F64(typical_seconds + @end() - @start())
   F64(@size()) * likeness * (1.0 + shortness)
@@ -51,57 +52,52 @@ pub spec fn is_genuine(pair: Pair, plays: [u32], edges: [Edge]) -> Bool {
     }
 }
 
-// Each edge is in at most one pair. Pairs may overlap, since each round works on the edges that
-// the earlier ones left, and finds the pairs inside or around theirs.
-pub fn find(plays: [u32], edges: [Edge]) -> List<Pair> {
-  claim every pair in result { is_genuine(pair, plays, edges) }
+// A pair, as indexes into a list of edges. Lists of these are in order of `closing`, and then of
+// `opening`.
+pub data Link { opening: Size, closing: Size } where opening < closing
 
-  var open = candidates(plays, edges), pairs = List<Pair>(), taken = Set<Int>()
-  while not open.is_empty() {
-    invariant every pair in open { is_genuine(pair, plays, edges) }
-    invariant every pair in pairs { is_genuine(pair, plays, edges) }
-
-    for pair in best_apart(open) {
-      taken.extend([pair.start(), pair.end()])
-      pairs.push(pair)
-    }
-
-    open.retain(pair => not taken.has(pair.start()) and not taken.has(pair.end()))
-  }
-
-  pairs
+pub inline fn Link.pair(self, edges: [Edge]) -> Pair {
+  Pair { opening: edges[@opening], closing: edges[@closing] }
 }
 
-fn candidates(plays: [u32], edges: [Edge]) -> List<Pair> {
-  claim every pair in result { is_genuine(pair, plays, edges) }
+pub fn candidates(plays: [u32], edges: [Edge]) -> List<Link> {
+  tested claim every link in result { is_genuine(link.pair(edges), plays, edges) }
 
-  var found = List<Pair>()
+  var links = well_shaped(edges)
+  links.retain(link => link.pair(edges).stands_apart(plays))
+  links
+}
+
+// Lists the similar edges between which the others never undo more than half of the opening, or of
+// the closing when read backward. It adds up changes and doesn't compare levels, so a slow decline
+// doesn't affect it.
+fn well_shaped(edges: [Edge]) -> List<Link> {
+  var links = List<Link>()
   for last, closing in edges {
-    for first in max(last - reach, 0)..last {
+    (sign, size, count) = (closing.change().sign(), closing.size(), links.size)
+    var depth = size
+    for first in reverse max(last - reach, 0)..last {
       opening = edges[first]
-      if not are_similar(opening, closing) { continue }
-      pair = Pair { opening, closing }
-      if pair.stays_open(edges[first + 1..last]) and pair.stands_apart(plays) { found.push(pair) }
+      if are_similar(opening, closing) and stays_open(opening, edges[first + 1..last]) {
+        links.push(Link { opening: first, closing: last })
+      }
+
+      depth += sign * opening.change()
+      if 2 * depth < size { break }
     }
+
+    links[count..].reverse()
   }
 
-  found
+  links
 }
 
-// Whether the edges inside never undo more than half of the opening, or of the closing when read
-// backward. It adds up changes and doesn't compare levels, so a slow decline doesn't affect it.
-fn Pair.stays_open(self, inside: [Edge]) -> Bool {
-  sign = @opening.direction().sign
-  var depth = @opening.size()
+inline fn stays_open(opening: Edge, inside: [Edge]) -> Bool {
+  sign = opening.change().sign()
+  var depth = opening.size()
   for edge in inside {
     depth += sign * edge.change()
-    if 2 * depth < @opening.size() { return false }
-  }
-
-  depth = @closing.size()
-  for edge in reverse inside {
-    depth -= sign * edge.change()
-    if 2 * depth < @closing.size() { return false }
+    if 2 * depth < opening.size() { return false }
   }
 
   true
@@ -109,39 +105,59 @@ fn Pair.stays_open(self, inside: [Edge]) -> Bool {
 
 // Whether most of a dip's seconds are below the levels on both sides, or most of a bump's above.
 fn Pair.stands_apart(self, plays: [u32]) -> Bool {
-  seconds = plays[@start()..@end()]
-  count = if @is_dip() {
-    seconds.count(total => total < min(@opening.before, @closing.after))
-  } else {
-    seconds.count(total => total > max(@opening.before, @closing.after))
-  }
-
-  2 * count > seconds.size
+  (before, after) = (@opening.before, @closing.after)
+  level = if @is_dip() { min(before, after) } else { max(before, after) }
+  vectors.is_mostly_beyond(plays[@start()..@end()], level, @is_dip())
 }
 
-// Returns the pairs that have the best total score without overlapping or sharing an edge, in order
+// Returns the index of each edge's partner, or its own if it has none. Pairs may overlap, since
+// each round works on the edges that the earlier ones left, and finds the pairs inside or around
+// theirs.
+pub fn partners(edges: [Edge], take open: List<Link>) -> List<Size> {
+  var partner: List<Size> = List.filled_by(edges.size, i => i)
+  while not open.is_empty() {
+    for link in best_apart(edges, open) {
+      (partner[link.opening], partner[link.closing]) = (link.closing, link.opening)
+    }
+
+    open.retain(link => {
+      (partner[link.opening] == link.opening) & (partner[link.closing] == link.closing)
+    })
+  }
+
+  partner
+}
+
+// A link that's in the best choice among those up to it, and that choice's total.
+data Gain { link: Link, total: F64 }
+
+// Returns the links that have the best total score without overlapping or sharing an edge, in order
 // of time. This is weighted interval scheduling.
-pub fn best_apart(pairs: [Pair]) -> List<Pair> {
-  claim every pair in result { pairs.has(pair) }
-  claim every j in 0..result.size {
-    every i in 0..j { result[i].end() < result[j].start() }
+pub fn best_apart(edges: [Edge], links: [Link]) -> List<Link> {
+  tested claim every link in result { links.has(link) }
+  tested claim every j in 0..result.size {
+    every i in 0..j { result[i].closing < result[j].opening }
   }
 
-  var by_end = copy pairs
-  by_end.sort_by_int(pair => pair.end())
-
-  // best[n] is the best total of the first n pairs.
-  var best: List<F64> = [0.0]
-  for i, pair in by_end {
-    earlier = by_end[..i].partition_point(other => other.end() < pair.start())
-    best.push(max(best[i], best[earlier] + pair.score()))
+  var gains = List<Gain>(), best = 0.0
+  gains.reserve(links.size)
+  for link in links {
+    earlier = gains.last_where(gain => gain.link.closing < link.opening)?.total else 0.0
+    total = earlier + link.pair(edges).score()
+    if total > best {
+      gains.push(Gain { link, total })
+      best = total
+    }
   }
 
-  var chosen = List<Pair>()
-  for i, pair in reverse by_end {
-    has_room = chosen.last() is not some(next) or pair.end() < next.start()
-    if has_room and best[i + 1] > best[i] { chosen.push(pair) }
+  var chosen = List<Link>(), room = edges.size
+  chosen.reserve(gains.size)
+  for gain in reverse gains {
+    if gain.link.closing >= room { continue }
+    chosen.push(gain.link)
+    room = gain.link.opening
   }
 
-  chosen.reversed()
+  chosen.reverse()
+  chosen
 }

@@ -1,7 +1,14 @@
-import ./shapes { ramp, steps }
+import ./plain/pairs as plain
+import ./shapes { ramp, rough, steps }
 
 fn ranges(plays: [u32]) -> List<(Int, Int)> {
-  find(plays, edges.find(plays, 200)).map(pair => (Int(pair.start()), Int(pair.end()))).sorted()
+  found = edges.find(plays, 200)
+  var paired = List<(Int, Int)>()
+  for i, partner in partners(found, candidates(plays, found)) {
+    if i < partner { paired.push((found[i].second, found[partner].second)) }
+  }
+
+  paired
 }
 
 test "edges pair up if neither is more than twice the other" {
@@ -42,8 +49,9 @@ test "of two dips that cross, the deeper is found" {
 
 test "a dip doesn't reach over a scene that the audience came back for" {
   plays = steps([(100, 1000), (50, 400), (10, 1000), (50, 400), (100, 1000)])
-  expect candidates(plays, edges.find(plays, 200)).map(pair => pair.end() - pair.start())
-    == [50, 10, 50]
+  found = edges.find(plays, 200)
+  pairs = candidates(plays, found).map(link => link.pair(found))
+  expect pairs.map(pair => pair.end() - pair.start()) == [50, 10, 50]
 }
 
 test "a fall isn't paired with a rise if the audience had drifted back long before" {
@@ -52,27 +60,8 @@ test "a fall isn't paired with a rise if the audience had drifted back long befo
   expect ranges(plays).is_empty()
 }
 
-data Sketch { start: u8, length: u8, depth: u8 }
-
-fn Sketch.pair(self) -> Pair {
-  start = Int(@start % 20)
-  low = 999 - u32(@depth)
-  Pair {
-    opening: Edge { second: start, before: 1000, after: low },
-    closing: Edge { second: start + 1 + @length % 8, before: low, after: 1000 },
-  }
-}
-
-// Tries each pair both in and out.
-fn best_total(pairs: [Pair]) -> F64 {
-  first = pairs.first() else return 0.0
-  apart = pairs[1..].filter(other => other.end() < first.start() or first.end() < other.start())
-  max(best_total(pairs[1..]), first.score() + best_total(apart))
-}
-
-test "no other choice of pairs has a better total" (sketches: List<Sketch>) {
-  pairs = sketches.first_items(12).map(sketch => sketch.pair())
-  var total = 0.0
-  for pair in best_apart(pairs) { total += pair.score() }
-  expect (total - best_total(pairs)).abs() < 0.000001
+test "on rough curves, the pairs are those that the plain version finds" (seed: u32, size: u16) {
+  plays = rough(seed, size % 3000)
+  expected = plain.find(plays, edges.find(plays, 200))
+  expect ranges(plays) == expected.map(pair => (Int(pair.start()), Int(pair.end()))).sorted()
 }

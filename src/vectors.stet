@@ -224,3 +224,22 @@ pub simd fn median(plays: [u32], start: Size, end: Size) -> u32 {
   for k in 0..16 { least = min(least, row[k]) }
   least
 }
+
+// Whether more than half of the seconds have fewer plays than `level`, or else more than it.
+pub simd fn is_mostly_beyond(plays: [u32], level: u32, is_below: Bool) -> Bool {
+  flip: u32 = if is_below { 0 } else { u32.max_value() }  // Flipping every bit reverses the order.
+  var needed = plays.size / 2 + 1, at: Size = 0
+  while at + 64 <= plays.size {
+    needed -= masks.bitmask_x64(k => (plays[at + k] ^ flip) < (level ^ flip)).count_ones()
+    at += 64
+    if needed <= 0 or needed > plays.size - at { return needed <= 0 }
+  }
+
+  while at + 16 <= plays.size {
+    needed -= masks.bitmask_x16(k => (plays[at + k] ^ flip) < (level ^ flip)).count_ones()
+    at += 16
+  }
+
+  if needed <= 0 { return true }
+  plays[at..].count(total => (total ^ flip) < (level ^ flip)) >= needed
+}

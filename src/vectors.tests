@@ -82,3 +82,9 @@ test "a level is the median that sorting gives" (seed: u32, spread: u32, start: 
   seconds = plays[start % 40..end]
   expect median(plays, start % 40, end) == seconds.sorted()[seconds.size / 2]
 }
+
+test "a majority is the one that counting gives" (seed: u32, size: u8, spread: u8, level: u8) {
+  plays = any_plays(seed, size, 0, spread)
+  expect is_mostly_beyond(plays, level, true) == (2 * plays.count(n => n < level) > plays.size)
+  expect is_mostly_beyond(plays, level, false) == (2 * plays.count(n => n > level) > plays.size)
+}

@@ -1,0 +1,56 @@
+// The plain version of ../findings, which works on a whole curve.
+import ../findings { Findings, audience_returns, is_notable, never_rises }
+import ./edges
+import ./pairs
+
+// The average is used and not the peak, which one person could raise by looping a few seconds.
+fn has_enough_plays(plays: [u32], min_plays: u32) -> Bool {
+  claim result == (plays.sum() >= min_plays * plays.size)
+
+  var total: i128 = 0
+  for count in plays { total += count }
+  total >= i128(min_plays) * plays.size
+}
+
+// Returns none if the episode averages fewer than `min_plays` plays a second.
+pub fn find(plays: [u32], min_plays: u32) -> Findings? {
+  claim (result is none) == (plays.sum() < min_plays * plays.size)
+  claim if result is some(found) {
+    every skip in found.skips {
+      0 < skip.start() < skip.end() < plays.size
+        and audience_returns(plays, skip.start(), skip.end())
+    }
+  }
+
+  claim if result is some(found) {
+    every j in 0..found.skips.size {
+      every i in 0..j { found.skips[i].end() < found.skips[j].start() }
+    }
+  }
+
+  claim if result is some(found) and never_rises(plays) { found.skips.is_empty() }
+
+  if not has_enough_plays(plays, min_plays) { return none }
+
+  all_edges = edges.find(plays, min_plays)
+  all_pairs = pairs.find(plays, all_edges)
+  paired = Set.of(all_pairs.flat_map(pair => [pair.start(), pair.end()]))
+  notable = all_pairs.filter(pair => {
+    is_notable(pair.opening, min_plays) or is_notable(pair.closing, min_plays)
+  })
+
+  skips = pairs.best_apart(notable.filter(pair => pair.is_dip()))
+
+  // If there were a skip, a later second would have more plays than one inside it.
+  prove if never_rises(plays) and not skips.is_empty() { false } by {
+    prove audience_returns(plays, skips[0].start(), skips[0].end())
+  }
+
+  Findings {
+    skips,
+    replays: notable.filter(pair => not pair.is_dip()).sorted_by(pair => pair.start()),
+    departures: all_edges.filter(edge => {
+      edge.direction() is :fall and not paired.has(edge.second) and is_notable(edge, min_plays)
+    }),
+  }
+}

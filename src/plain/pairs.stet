@@ -1,0 +1,98 @@
+// The plain version of ../pairs, which tries every edge in reach and works on a whole curve.
+import ../edges { Edge }
+import ../pairs { Pair, are_similar, is_genuine, reach }
+
+// Each edge is in at most one pair. Pairs may overlap, since each round works on the edges that
+// the earlier ones left, and finds the pairs inside or around theirs.
+pub fn find(plays: [u32], edges: [Edge]) -> List<Pair> {
+  claim every pair in result { is_genuine(pair, plays, edges) }
+
+  var open = candidates(plays, edges), pairs = List<Pair>(), taken = Set<Int>()
+  while not open.is_empty() {
+    invariant every pair in open { is_genuine(pair, plays, edges) }
+    invariant every pair in pairs { is_genuine(pair, plays, edges) }
+
+    for pair in best_apart(open) {
+      taken.extend([pair.start(), pair.end()])
+      pairs.push(pair)
+    }
+
+    open.retain(pair => not taken.has(pair.start()) and not taken.has(pair.end()))
+  }
+
+  pairs
+}
+
+fn candidates(plays: [u32], edges: [Edge]) -> List<Pair> {
+  claim every pair in result { is_genuine(pair, plays, edges) }
+
+  var found = List<Pair>()
+  for last, closing in edges {
+    for first in max(last - reach, 0)..last {
+      opening = edges[first]
+      if not are_similar(opening, closing) { continue }
+      pair = Pair { opening, closing }
+      if stays_open(pair, edges[first + 1..last]) and stands_apart(pair, plays) { found.push(pair) }
+    }
+  }
+
+  found
+}
+
+// Whether the edges inside never undo more than half of the opening, or of the closing when read
+// backward. It adds up changes and doesn't compare levels, so a slow decline doesn't affect it.
+fn stays_open(pair: Pair, inside: [Edge]) -> Bool {
+  sign = pair.opening.direction().sign
+  var depth = pair.opening.size()
+  for edge in inside {
+    depth += sign * edge.change()
+    if 2 * depth < pair.opening.size() { return false }
+  }
+
+  depth = pair.closing.size()
+  for edge in reverse inside {
+    depth -= sign * edge.change()
+    if 2 * depth < pair.closing.size() { return false }
+  }
+
+  true
+}
+
+// Whether most of a dip's seconds are below the levels on both sides, or most of a bump's above.
+fn stands_apart(pair: Pair, plays: [u32]) -> Bool {
+  seconds = plays[pair.start()..pair.end()]
+  count = if pair.is_dip() {
+    seconds.count(total => total < min(pair.opening.before, pair.closing.after))
+  } else {
+    seconds.count(total => total > max(pair.opening.before, pair.closing.after))
+  }
+
+  2 * count > seconds.size
+}
+
+// Returns the pairs that have the best total score without overlapping or sharing an edge, in order
+// of time. This is weighted interval scheduling.
+pub fn best_apart(pairs: [Pair]) -> List<Pair> {
+  claim every pair in result { pairs.has(pair) }
+  claim every j in 0..result.size {
+    every i in 0..j { result[i].end() < result[j].start() }
+  }
+
+  var by_end = copy pairs
+  by_end.sort_by_int(pair => pair.end())
+
+  // best[n] is the best total of the first n pairs.
+  var best: List<F64> = [0.0]
+  for i, pair in by_end {
+    earlier = by_end[..i].partition_point(other => other.end() < pair.start())
+    best.push(max(best[i], best[earlier] + pair.score()))
+  }
+
+  var chosen = List<Pair>()
+  for i, pair in reverse by_end {
+    has_room = chosen.last() is not some(next) or pair.end() < next.start()
+    if has_room and best[i + 1] > best[i] { chosen.push(pair) }
+  }
+
+  chosen.reversed()
+}
