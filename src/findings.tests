@@ -99,3 +99,21 @@ test "on rough curves, the findings are those of the plain version" (seed: u32, 
   plays = rough(seed, size % 3000)
   expect find(plays, 20) == plain.find(plays, 20)
 }
+
+test "it makes no difference where a long curve is cut" (seed: u32, piece_seconds: u16) {
+  plays = rough(seed, 3000) + rough(seed / 2, 2000 + seed % 2000) + rough(seed / 4, 3000)
+  expect find(plays, 20, 100 + piece_seconds % 3000) == find(plays, 20)
+}
+
+test "a skip is found however many windows it reaches over" {
+  plays = steps([(100, 1000), (9000, 600), (3000, 1000)])
+  found = find(plays, 200, each(700, 4096)) else panic("it has enough plays")
+  expect found.skips.map(pair => (pair.start(), pair.end())) == [(100, 9100)]
+}
+
+// Each edge could pair with the one before it or the one after, and the last settles them all.
+test "a chain of equal edges is paired as a whole, however it's cut" {
+  chain = steps([(20, 1000), (20, 600)]).repeat(150) + steps([(each(0, 20), 1000)])
+  plays = chain + steps([(100, 5000), (100, 90)]) + chain
+  expect find(plays, 200, 900) == plain.find(plays, 200)
+}

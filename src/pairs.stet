@@ -60,20 +60,25 @@ pub inline fn Link.pair(self, edges: [Edge]) -> Pair {
   Pair { opening: edges[@opening], closing: edges[@closing] }
 }
 
+pub inline fn Link.moved(self, places: Int) -> Link {
+  Link { opening: @opening + places, closing: @closing + places }
+}
+
 pub fn candidates(plays: [u32], edges: [Edge]) -> List<Link> {
   tested claim every link in result { is_genuine(link.pair(edges), plays, edges) }
 
-  var links = well_shaped(edges)
-  links.retain(link => link.pair(edges).stands_apart(plays))
+  var links = well_shaped(edges, 0)
+  links.retain(link => link.pair(edges).stands_apart(plays, 0))
   links
 }
 
 // Lists the similar edges between which the others never undo more than half of the opening, or of
 // the closing when read backward. It adds up changes and doesn't compare levels, so a slow decline
-// doesn't affect it.
-fn well_shaped(edges: [Edge]) -> List<Link> {
+// doesn't affect it. It leaves out those that close before index `from`.
+pub fn well_shaped(edges: [Edge], from: Size) -> List<Link> {
   var links = List<Link>()
-  for last, closing in edges {
+  for last in from..edges.size {
+    closing = edges[last]
     (sign, size, count) = (closing.change().sign(), closing.size(), links.size)
     var depth = size
     for first in reverse max(last - reach, 0)..last {
@@ -104,25 +109,29 @@ inline fn stays_open(opening: Edge, inside: [Edge]) -> Bool {
 }
 
 // Whether most of a dip's seconds are below the levels on both sides, or most of a bump's above.
-fn Pair.stands_apart(self, plays: [u32]) -> Bool {
+// `plays[0]` is second `origin`.
+pub fn Pair.stands_apart(self, plays: [u32], origin: Size) -> Bool {
   (before, after) = (@opening.before, @closing.after)
   level = if @is_dip() { min(before, after) } else { max(before, after) }
-  vectors.is_mostly_beyond(plays[@start()..@end()], level, @is_dip())
+  vectors.is_mostly_beyond(plays[@start() - origin..@end() - origin], level, @is_dip())
 }
 
 // Returns the index of each edge's partner, or its own if it has none. Pairs may overlap, since
 // each round works on the edges that the earlier ones left, and finds the pairs inside or around
-// theirs.
-pub fn partners(edges: [Edge], take open: List<Link>) -> List<Size> {
-  var partner: List<Size> = List.filled_by(edges.size, i => i)
+// theirs. `totals` has each round's score so far.
+pub fn partners(edges: [Edge], take open: List<Link>, edit totals: List<F64>) -> List<Size> {
+  var partner: List<Size> = List.filled_by(edges.size, i => i), round = 0
   while not open.is_empty() {
-    for link in best_apart(edges, open) {
+    totals.grow_to(round + 1, 0.0)
+    for link in best_apart(edges, open, edit totals[round]) {
       (partner[link.opening], partner[link.closing]) = (link.closing, link.opening)
     }
 
     open.retain(link => {
       (partner[link.opening] == link.opening) & (partner[link.closing] == link.closing)
     })
+
+    round += 1
   }
 
   partner
@@ -133,16 +142,20 @@ data Gain { link: Link, total: F64 }
 
 // Returns the links that have the best total score without overlapping or sharing an edge, in order
 // of time. This is weighted interval scheduling.
-pub fn best_apart(edges: [Edge], links: [Link]) -> List<Link> {
+//
+// `best` starts as the total of the curve's earlier links. Sums are rounded, so starting from 0
+// could break a tie another way, and the answer would depend on where the curve was cut.
+pub fn best_apart(edges: [Edge], links: [Link], edit best: F64) -> List<Link> {
   tested claim every link in result { links.has(link) }
   tested claim every j in 0..result.size {
     every i in 0..j { result[i].closing < result[j].opening }
   }
 
-  var gains = List<Gain>(), best = 0.0
+  start = copy best
+  var gains = List<Gain>()
   gains.reserve(links.size)
   for link in links {
-    earlier = gains.last_where(gain => gain.link.closing < link.opening)?.total else 0.0
+    earlier = gains.last_where(gain => gain.link.closing < link.opening)?.total else start
     total = earlier + link.pair(edges).score()
     if total > best {
       gains.push(Gain { link, total })

@@ -1,5 +1,5 @@
 // Finds the sharp rises and falls at each smoothing width, and keeps each at the finest width that
-// shows it.
+// shows it. ./windows relies on how far the constants below let an edge reach.
 //
 // An edge makes a peak at most widths, and only the finest matters. So this starts from the finest,
 // and doesn't look at a wider peak whose top is inside an edge that it already has.
@@ -15,7 +15,7 @@ const noise_factor = 8
 const block_widths = 128
 
 // At wide smoothing, that would be most of an episode, whose start has the most plays and noise.
-const max_block_seconds = 512
+pub const max_block_seconds = 512
 
 // A change that takes longer than this many seconds is a slope, and not an edge.
 const max_spread = 60

@@ -243,3 +243,14 @@ pub simd fn is_mostly_beyond(plays: [u32], level: u32, is_below: Bool) -> Bool {
   if needed <= 0 { return true }
   plays[at..].count(total => (total ^ flip) < (level ^ flip)) >= needed
 }
+
+pub simd fn total(plays: [u32]) -> i128 {
+  var sum: i128 = 0
+  for start in 0..plays.size by 1 << 20 {
+    var part: u64 = 0
+    for count in plays[start..].first_items(1 << 20) { part += count }
+    sum += part
+  }
+
+  sum
+}
