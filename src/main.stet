@@ -1,10 +1,11 @@
 // scenes [--min-plays N] [FILE]
 import cli
+import cores
 import io
 import system
 import ./curve
 import ./findings { Findings }
-import ./report
+import ./report { Table }
 
 // Finds the stretches of an episode that audiences skip, replay or abandon.
 data Options {
@@ -15,6 +16,20 @@ data Options {
 Options is cli.Cli { file as "FILE" }
 
 fn read_input(file: cli.FileOrDash?) -> List<u8> { io.reader_or_stdin(file?.path()).read_all() }
+
+// A long table is laid out on the other cores while one of them writes.
+fn print(rows: Table) {
+  if rows.pages.size <= 1 { return io.write_stdout(rows.text()) }
+
+  io.write_stdout(rows.heading())
+  _ = cores.fold(
+    rows.pages,
+    :in_order,
+    0,
+    page => rows.lines(page),
+    (_, take lines) => { io.write_stdout(lines) },
+  )
+}
 
 fn report_error(exit_code: u8, message: Str) -> u8 {
   io.report(exit_code, "scenes: {system.unquoted_line(message)}")
@@ -31,9 +46,9 @@ fn main() -> u8 {
     Findings { skips: [], replays: [], departures: [] }
   }
 
-  io.write_stdout(report.format(found)) catch e {
-    return report_error(3, "the output is incomplete: {e}")
-  }
+  var rows = Table.new()
+  rows.add(found)
+  print(rows) catch e { return report_error(3, "the output is incomplete: {e}") }
 
   0
 }

@@ -1,0 +1,51 @@
+// The plain version of ../report, which makes a Text of every cell.
+import unicode
+import ../edges { Edge }
+import ../findings { Findings }
+import ../pairs { Pair }
+
+type Kind = skip | replay | departure
+
+// A departure has no end, since those who left don't come back.
+data Row { kind: Kind, opening: Edge, end: Size?, plays: Int }
+
+pub fn format(found: Findings) -> Text {
+  var rows = found.skips.map(pair => stretch(:skip, pair))
+  rows += found.replays.map(pair => stretch(:replay, pair))
+  rows += found.departures.map(fall => {
+    Row { kind: :departure, opening: fall, end: none, plays: fall.size() }
+  })
+
+  rows.sort_by_int(row => row.opening.second)
+  var lines: List<List<Text>> = [["kind", "start", "end", "plays", "share", "time"]]
+  for row in rows { lines.push(row.cells()) }
+  unicode.format_table(lines, [:left, :right, :right, :right, :right, :left])
+}
+
+fn stretch(kind: Kind, pair: Pair) -> Row {
+  Row { kind, opening: pair.opening, end: pair.end(), plays: pair.size() }
+}
+
+fn Row.cells(self) -> List<Text> {
+  start = @opening.second
+  (end, time) = match @end {
+    some(second) => ("{second}", "{clock(start)}-{clock(second)}")
+    none => ("-", clock(start))
+  }
+
+  [@kind.name, "{start}", end, "{@plays}", "{percent(@plays, @opening.higher_level())}%", time]
+}
+
+// Rounds to the nearest whole number.
+fn percent(part: Int, whole: u32) -> Int { (100 * part + whole / 2) / whole }
+
+fn clock(second: Size) -> Text {
+  minute = second / 60
+  rest = (second % 60).zero_pad(2)
+  if minute < 60 { "{minute}:{rest}" } else { "{minute / 60}:{(minute % 60).zero_pad(2)}:{rest}" }
+}
+
+expect [0, 59, 60, 3599, 3600, 36061].map(second => clock(second))
+  == ["0:00", "0:59", "1:00", "59:59", "1:00:00", "10:01:01"]
+
+expect [percent(1, 3), percent(2, 3), percent(1, 200), percent(7, 7)] == [33, 67, 1, 100]

@@ -1,0 +1,51 @@
+import ./plain/report as plain
+
+// Each number is `bits` long at most, so that every width of a column comes up.
+data Sketch { kind: Kind, gap: u64, seconds: u64, high: u32, low: u32, bits: u8 }
+
+fn findings_of(sketches: [Sketch]) -> Findings {
+  var found = Findings {}, second = 0
+  for sketch in sketches {
+    limit = u64(1) << (sketch.bits % 42)
+    second += 1 + Int(sketch.gap % limit)
+    end = second + 1 + Int(sketch.seconds % limit)
+    high = max(u32(sketch.high % limit), 1)
+    low = sketch.low % high
+    fall = Edge { second, before: high, after: low }
+    rise = Edge { second, before: low, after: high }
+    match sketch.kind {
+      :skip => found.skips.push(Pair { opening: fall, closing: Edge { ..rise, second: end } })
+      :replay => found.replays.push(Pair { opening: rise, closing: Edge { ..fall, second: end } })
+      :departure => found.departures.push(fall)
+    }
+  }
+
+  found
+}
+
+fn text_of(found: Findings) -> Text {
+  var rows = Table.new()
+  rows.add(found)
+  rows.text().into_text_lossy()
+}
+
+test "the table is the one that the plain version lays out" (sketches: List<Sketch>) {
+  found = findings_of(sketches.first_items(100))
+  expect text_of(found) == plain.format(found)
+}
+
+test "the pages of a long table line up" {
+  found = findings_of(List.filled_by(2 * page_rows + each(0, 1), i => {
+    n = u32(i)
+    Sketch { kind: Kind.all[i % 3], gap: n % 61, seconds: n, high: n * n, low: n, bits: 30 }
+  }))
+
+  expect text_of(found) == plain.format(found)
+}
+
+test "a number's digits are those that it prints as" (number: EightDigits) {
+  for n in [number, number / 10_000, 10.pow(number % 8), 10.pow(number % 9) - 1] {
+    (word, size) = digits_of(n)
+    expect size == "{n}".size and word == "{n}".pad_end(8).bytes.load_le64(0)
+  }
+}
