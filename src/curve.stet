@@ -21,10 +21,13 @@ Damaged is Shown {
   }
 }
 
+// A file may begin with this.
+pub const byte_order_mark = "\u{feff}"
+
 pub fn parse(input: [u8]) -> List<u32> fails Damaged {
   tested claim same as plain.parse
 
-  text = input.strip_prefix("\u{feff}") else input
+  text = input.strip_prefix(byte_order_mark) else input
   if text.is_empty() { fail :empty }
 
   var plays = List<u32>()

@@ -4,7 +4,7 @@ import cores
 import io
 import system
 import ./curve
-import ./findings { Findings }
+import ./episode
 import ./report { Table }
 
 // Finds the stretches of an episode that audiences skip, replay or abandon.
@@ -15,7 +15,9 @@ data Options {
 
 Options is cli.Cli { file as "FILE" }
 
-fn read_input(file: cli.FileOrDash?) -> List<u8> { io.reader_or_stdin(file?.path()).read_all() }
+fn read_findings(options: Options) -> Table? {
+  episode.read_in_order(io.reader_or_stdin(options.file?.path()), options.min_plays)
+}
 
 // A long table is laid out on the other cores while one of them writes.
 fn print(rows: Table) {
@@ -37,17 +39,20 @@ fn report_error(exit_code: u8, message: Str) -> u8 {
 
 fn main() -> u8 {
   options = cli.read<Options>("scenes") catch e { return cli.report(e) }
-  input = read_input(options.file) catch e { return report_error(2, "{e}") }
-  plays = curve.parse(input) catch e { return report_error(1, "{e}") }
-  found = findings.find(plays, options.min_plays) else {
+  found = read_findings(options) catch e {
+    return match e {
+      curve.Damaged(damage) => report_error(1, "{damage}")
+      io.Error(failure) => report_error(2, "{failure}")
+    }
+  }
+
+  rows = found else {
     Log.line(
       "scenes: no suggestions, as the episode averages under {options.min_plays} plays a second"
     )
-    Findings { skips: [], replays: [], departures: [] }
+    Table.new()
   }
 
-  var rows = Table.new()
-  rows.add(found)
   print(rows) catch e { return report_error(3, "the output is incomplete: {e}") }
 
   0

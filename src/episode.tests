@@ -1,0 +1,56 @@
+import system { FakeDisk, FakeStdin }
+import ./plain/curve as plain_curve
+import ./plain/findings as plain_findings
+import ./plain/report as plain_report
+import ./shapes { rough }
+
+with Fs, Disk, FileInfo, FileControl = FakeDisk.new()
+
+fn plain_answer(input: [u8]) -> Text {
+  plays = plain_curve.parse(input) catch damage { return "{damage}" }
+  plain_findings.find(plays, 20).map(found => plain_report.format(found)) else "too few plays"
+}
+
+fn answer<E>(read: fn() -> Table? fails E | Damaged) -> Text fails E {
+  rows = read() catch Damaged(damage) { return "{damage}" }
+  rows.map(found => found.text().into_text_lossy()) else "too few plays"
+}
+
+fn expect_plain_answer(input: [u8], sizes: Sizes) {
+  io.save("episode", input)
+  expected = plain_answer(input)
+  expect answer(() => read_in_order(io.reader("episode"), 20, sizes)) == expected
+}
+
+type Line = total(u16) | padded(u8, u16) | windows(u16) | other(u8)
+
+test "any lines give the plain version's answer, however they're cut" (
+  lines: List<Line>,
+  has_mark: Bool,
+  ends_with_newline: Bool,
+  read_bytes: u8,
+  piece_bytes: u8,
+) {
+  var input = List<u8>()
+  if has_mark { input.extend(curve.byte_order_mark) }
+  for line in lines {
+    match line {
+      :total(plays) => input.extend("{plays}\n")
+      :padded(spaces, plays) => input.extend("{" ".repeat(spaces)}{plays}\n")
+      :windows(plays) => input.extend("{plays}\r\n")
+      :other(byte) => input.extend(if byte < 240 { "{byte}\n" } else { "\u{feff}1\n" })
+    }
+  }
+
+  if not ends_with_newline and not lines.is_empty() { input.pop() }
+  expect_plain_answer(input, Sizes {
+    read_bytes: 4 + read_bytes % 32,
+    piece_bytes: 4 + Int(piece_bytes),
+  })
+}
+
+test "a long curve gives the plain version's answer, damaged or not" (seed: u32, damage: u16?) {
+  var input: List<u8> = copy rough(seed, 6000).map(total => "{total}\n").join("").bytes
+  if damage is some(at) and seed % 2 == 0 { input[at % input.size] = 'x' }
+  expect_plain_answer(input, Sizes { read_bytes: 1000, piece_bytes: 2000 + seed % 9000 })
+}
