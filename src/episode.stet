@@ -1,7 +1,9 @@
 // Reads an episode a piece at a time, and gathers its findings as it goes.
+import cores
 import io
 import ./curve { Damaged, Problem }
 import ./findings { Finder, Survey }
+import ./relay { Relay }
 import ./report { Table }
 import ./windows { Cutter, Piece, Window }
 
@@ -24,6 +26,16 @@ fn Results.finish(take self) -> Table? {
 }
 
 // Returns none if the episode averages fewer than `min_plays` plays a second.
+pub fn read(take file: io.File, min_plays: u32, sizes: Sizes = Sizes {}) -> Table? {
+  stat = file.stat()
+  if stat.kind is :file and stat.size > 2 * sizes.piece_bytes {
+    read_on_cores(file, stat.size, min_plays, sizes)
+  } else {
+    read_in_order(file.into_reader(), min_plays, sizes)
+  }
+}
+
+// Like `read`, for input that may be a stream.
 pub fn read_in_order(take input: io.Reader, min_plays: u32, sizes: Sizes = Sizes {}) -> Table? {
   _ = input.fill(curve.byte_order_mark.size)
   if input.buffered().starts_with(curve.byte_order_mark) { input.skip(curve.byte_order_mark.size) }
@@ -34,7 +46,7 @@ pub fn read_in_order(take input: io.Reader, min_plays: u32, sizes: Sizes = Sizes
     is_last = fill_in_order(edit input, edit piece, sizes) catch Problem(problem) {
       // The rest is read, so that a program that's writing it doesn't fail too.
       while input.next() is not none {}
-      fail Damaged.line(cutter.seconds() + piece.seconds() + 1, problem)
+      fail damage_after(cutter, piece, problem)
     }
 
     place = cutter.place(edit piece, is_last)
@@ -63,4 +75,95 @@ fn fill_in_order(edit input: io.Reader, edit piece: Piece, sizes: Sizes) -> Bool
   false
 }
 
+fn damage_after(cutter: Cutter, piece: Piece, problem: Problem) -> Damaged {
+  :line(cutter.seconds() + piece.seconds() + 1, problem)
+}
+
 fn whole_lines(text: [u8]) -> [u8] { text[..(text.find_last('\n') else -1) + 1] }
+
+locked port Cutting = Relay<Cutter>
+locked port Gathering = Relay<Results>
+
+// Each core reads a piece and surveys it while it's in that core's cache. Two brief steps go in
+// order: finding out which second the piece starts at, and adding its survey to the results.
+fn read_on_cores(file: io.File, size: Size, min_plays: u32, sizes: Sizes) -> Table? {
+  count = size.ceil_div(sizes.piece_bytes)
+  workers = min(cores.count(), count)
+  with Cutting = relay.new(Cutter.new()), Gathering = relay.new(Results.new(min_plays)) {
+    cores.each(workers, worker => {
+      var source = Source { file, size, buffer: List.filled(sizes.read_bytes, 0) }
+      var piece = Piece.new()
+      for turn in worker..count by workers {
+        start = turn * sizes.piece_bytes
+        problem = source.fill(edit piece, start, min(start + sizes.piece_bytes, size))
+        place = relay.in_turn(Cutting, turn, (edit cutter) => {
+          if problem is some(found) { fail damage_after(cutter, piece, found) }
+          cutter.place(edit piece, turn == count - 1)
+        })
+
+        window = piece.window(place)
+        survey = Survey.of(window, min_plays)
+        relay.in_turn(Gathering, turn, (edit results) => results.add(window, survey))
+      }
+    })
+
+    (Gathering.take_for(count) else panic("every turn has been taken")).finish()
+  }
+}
+
+// How far to read at first for the end of a line.
+const usual_line_bytes = 256
+
+// `size` is what the file had when it was opened.
+type Source { file: read io.File, size: Size, buffer: List<u8> }
+
+// Reads the lines that begin from byte `start` to just before `end`, as far as the first problem.
+fn Source.fill(edit self, edit piece: Piece, start: Size, end: Size) -> Problem? {
+  piece.clear()
+  var at = @first_line(start, end)
+  while at < end {
+    loaded = @load_lines(at, end)
+    curve.add_lines(@buffer[..loaded], edit piece.buffer) catch problem { return problem }
+    at += loaded
+  }
+
+  none
+}
+
+// Returns where the first line from `start` on begins, or `end` if that's sooner.
+fn Source.first_line(edit self, start: Size, end: Size) -> Size {
+  if start == 0 {
+    mark = curve.byte_order_mark
+    return if @buffer[..@load(0, mark.size)] == mark.bytes { mark.size } else { 0 }
+  }
+
+  var at = start - 1
+  while at < end {
+    loaded = @load(at, usual_line_bytes)
+    if @buffer[..loaded].find('\n') is some(newline) { return at + newline + 1 }
+    at += loaded
+  }
+
+  end
+}
+
+// Reads one or more whole lines from `start` on, which all begin before `end`, and returns their
+// size.
+fn Source.load_lines(edit self, start: Size, end: Size) -> Size {
+  var loaded = @load(start, end - start + usual_line_bytes)
+  while start + loaded < @size and not @buffer[..loaded].has('\n') {
+    @buffer.grow_to(2 * loaded, 0)
+    loaded = @load(start, 2 * loaded)
+  }
+
+  text = if start + loaded == @size { @buffer[..loaded] } else { whole_lines(@buffer[..loaded]) }
+  last = min(end - start, text.size) - 1
+  min(last + text[last..].find_or_end('\n') + 1, text.size)
+}
+
+// Reads as many of the `wanted` bytes as the buffer and the file have, and returns their number.
+fn Source.load(edit self, start: Size, wanted: Size) -> Size {
+  count = min(wanted, min(@buffer.size, @size - start))
+  if @file.read_at(start, edit @buffer[..count]) < count { fail @file.error(:busy) }
+  count
+}

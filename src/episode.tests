@@ -1,8 +1,8 @@
-import system { FakeDisk, FakeStdin }
+import system { FakeDisk }
 import ./plain/curve as plain_curve
 import ./plain/findings as plain_findings
 import ./plain/report as plain_report
-import ./shapes { rough }
+import ./shapes { rough, steps }
 
 with Fs, Disk, FileInfo, FileControl = FakeDisk.new()
 
@@ -11,8 +11,8 @@ fn plain_answer(input: [u8]) -> Text {
   plain_findings.find(plays, 20).map(found => plain_report.format(found)) else "too few plays"
 }
 
-fn answer<E>(read: fn() -> Table? fails E | Damaged) -> Text fails E {
-  rows = read() catch Damaged(damage) { return "{damage}" }
+fn answer<E>(attempt: fn() -> Table? fails E | Damaged) -> Text fails E {
+  rows = attempt() catch Damaged(damage) { return "{damage}" }
   rows.map(found => found.text().into_text_lossy()) else "too few plays"
 }
 
@@ -20,6 +20,7 @@ fn expect_plain_answer(input: [u8], sizes: Sizes) {
   io.save("episode", input)
   expected = plain_answer(input)
   expect answer(() => read_in_order(io.reader("episode"), 20, sizes)) == expected
+  expect answer(() => read(io.open("episode"), 20, sizes)) == expected
 }
 
 type Line = total(u16) | padded(u8, u16) | windows(u16) | other(u8)
@@ -53,4 +54,23 @@ test "a long curve gives the plain version's answer, damaged or not" (seed: u32,
   var input: List<u8> = copy rough(seed, 6000).map(total => "{total}\n").join("").bytes
   if damage is some(at) and seed % 2 == 0 { input[at % input.size] = 'x' }
   expect_plain_answer(input, Sizes { read_bytes: 1000, piece_bytes: 2000 + seed % 9000 })
+}
+
+test "the cores give the same answer in any order, and report the first damage" {
+  var input: List<u8> = copy steps([(40, 1000), (30, 600), (40, 990), (20, 300)])
+    .map(total => "{total}\n")
+    .join("").bytes
+  if each(false, true) { (input[130], input[260]) = ('x', 'y') }
+  io.save("episode", input)
+  expected = plain_answer(input)
+  simulate(only: [], () => {
+    sizes = Sizes { read_bytes: 64, piece_bytes: 64 }
+    expect answer(() => read(io.open("episode"), 20, sizes)) == expected
+  })
+}
+
+test "a file that has shrunk since it was opened is refused" {
+  io.save("episode", "1000\n".repeat(100))
+  sizes = Sizes { read_bytes: 64, piece_bytes: 64 }
+  expect read_on_cores(io.open("episode"), 505, 20, sizes) fails io.Error { reason: :busy, .. }
 }

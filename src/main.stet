@@ -16,7 +16,9 @@ data Options {
 Options is cli.Cli { file as "FILE" }
 
 fn read_findings(options: Options) -> Table? {
-  episode.read_in_order(io.reader_or_stdin(options.file?.path()), options.min_plays)
+  opened = if options.file?.path() is some(path) { io.open(path) } else { io.open_stdin() }
+  file = take opened else return episode.read_in_order(io.stdin(), options.min_plays)
+  episode.read(file, options.min_plays)
 }
 
 // A long table is laid out on the other cores while one of them writes.
@@ -42,7 +44,7 @@ fn main() -> u8 {
   found = read_findings(options) catch e {
     return match e {
       curve.Damaged(damage) => report_error(1, "{damage}")
-      io.Error(failure) => report_error(2, "{failure}")
+      else => report_error(2, "{e}")
     }
   }
 
