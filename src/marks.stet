@@ -2,6 +2,7 @@
 import masks
 
 pub const group_seconds = 16
+pub const page_seconds = 32 * group_seconds
 
 // The bytes end with a spare word, so that a word can be loaded at any second.
 pub type Marks { bytes: List<u8> }
@@ -17,15 +18,34 @@ pub inline fn Marks.set_group(edit self, index: Size, bits: u16) {
   @bytes.store_le16(2 * index, bits)
 }
 
+// Lists the groups that have any marks, in the pages that are whole.
+pub inline fn Marks.used_groups(self) -> List<Size> {
+  var groups = List<Size>()
+  groups.reserve(@bytes.size / 8)
+  for page in 0..@bytes.size / 64 {
+    bytes = @bytes[64 * page..64 * page + 64]
+    var used = u64(masks.bitmask_x32(k => bytes.load_le16(2 * k) != 0))
+
+    // Taking four at a time, and dropping the spare ones, saves most of the mispredicted branches.
+    size = groups.size + used.count_ones()
+    loop {
+      for _ in 0..4 {
+        groups.push(32 * page + masks.first_set_bit(used))
+        used = masks.clear_first_set_bit(used)
+      }
+
+      if used == 0 { break }
+    }
+
+    groups.truncate(size)
+  }
+
+  groups
+}
+
 // Sets the 64 seconds from `64 * index` on.
 pub inline fn Marks.set_word(edit self, index: Size, bits: u64) {
   @bytes.store_le64(8 * index, bits)
-}
-
-// Returns a bit for each of the 32 groups from `index` on, which is set if it has any marks.
-pub inline fn Marks.used_groups(self, index: Size) -> u32 {
-  bytes = @bytes[2 * index..2 * index + 64]
-  masks.bitmask_x32(k => bytes.load_le16(2 * k) != 0)
 }
 
 pub inline fn Marks.add(edit self, second: Size) { @bytes[second / 8] |= u8(1) << (second % 8) }

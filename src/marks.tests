@@ -18,5 +18,6 @@ test "marks are found where a list of Bools has them" (
   end = Int(start) + count
   expect marks.first_in(start, end) == model[start..end].find(true).map(at => Size(start + at))
   expect marks.last_in(start, end) == model[start..end].find_last(true).map(at => Size(start + at))
-  expect marks.used_groups(0) == masks.bitmask_x32(k => model.chunk(k, 16).has(true))
+  expect marks.used_groups()
+    == List.filled_by(32, k => Size(k)).filter(k => model.chunk(k, 16).has(true))
 }

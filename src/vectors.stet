@@ -5,7 +5,7 @@
 // the w seconds before t. A step in the curve makes a peak in that, at its first new second.
 import arrays
 import masks
-import ./marks { Marks, group_seconds }
+import ./marks { Marks, group_seconds, page_seconds }
 
 // The smoothing widths are 1, 2, 4, 8 and 16 seconds.
 pub const width_count = 5
@@ -18,15 +18,12 @@ pub const faintest_change = 40
 // The most plays in a second for which the widest window fits in an i32.
 pub const max_plays = (1 << 31) / max_width - 1
 
-// The curve is padded to a multiple of this, with seconds that have no plays.
-const page_seconds = 32 * group_seconds
-
 // Room on each side of the curve, for the windows of its first and last groups.
 const margin = 32
 
 // The curve smoothed at every width at once: `running[margin + t]` is the plays before second t, so
 // any window is a difference of two. They're kept modulo 2^32, and as no window has that many
-// plays, the differences are exact.
+// plays, the differences are exact. The curve is padded to whole pages, with no plays.
 pub type Smoothed { running: List<u32>, pub readonly seconds: Size }
 
 // Returns none if a second has more than `max_plays`.
@@ -131,9 +128,11 @@ pub simd fn Smoothed.large_changes(self, min_plays: u32) -> [Marks; width_count]
   found
 }
 
-// Keeps only the marks that may be the top of a peak: the change there goes further than the one
-// before, and at least as far as the one after. Returns those that aren't in `rises`, if they rise,
-// or in `falls`, if they fall.
+// Keeps only the marks that may be the top of a peak. Returns those that aren't in `rises`, if they
+// rise, or in `falls`, if they fall.
+//
+// Which groups have marks can't be predicted, so each step lists the work for the next, and the
+// loop that waits for the curve to load has no branches.
 pub simd fn Smoothed.keep_tops(
   self,
   width: Width,
@@ -141,43 +140,70 @@ pub simd fn Smoothed.keep_tops(
   rises: Marks,
   falls: Marks,
 ) -> List<Size> {
+  require 2 * width <= @seconds
+
+  var groups = marked.used_groups(), count: Size = 0
+  var fresh = List.filled(groups.size, u16(0))
+  for i in 0..groups.size {
+    group = groups[i]
+    start = group * group_seconds
+    (peaks, falling) = peaks_in(@running[start..start + group_seconds + 2 * margin], width)
+    tops = marked.group(group) & peaks
+    marked.set_group(group, tops)
+    bits = tops & ~((rises.group(group) & ~falling) | (falls.group(group) & falling))
+    (groups[count], fresh[count]) = (group, bits)
+    count += Int(bits != 0)
+  }
+
+  // The first and last seconds with room for both windows have only one neighbor.
+  (first, last) = (width, @seconds - width)
   var unseen = List<Size>()
-  for page in 0..@padded_seconds() / page_seconds {
-    var groups = u64(marked.used_groups(32 * page))
-    while groups != 0 {
-      group = 32 * page + masks.first_set_bit(groups)
-      groups = masks.clear_first_set_bit(groups)
-      start = group * group_seconds
-      near = @running[start..start + 2 * margin + 16]
-      var earlier = [i32(0); 16], here = [i32(0); 16], later = [i32(0); 16]
-      for k in 0..16 { earlier[k] = change_at(near, margin + k - 1, width) }
-      for k in 0..16 { here[k] = change_at(near, margin + k, width) }
-      for k in 0..16 { later[k] = change_at(near, margin + k + 1, width) }
-
-      // The first and last seconds with room for both windows have only one neighbor.
-      (is_first, is_last) = (lane_of(width - start), lane_of(@seconds - width - start))
-      above = (masks.bitmask_x16(k => here[k] > earlier[k]) | is_first)
-        & (masks.bitmask_x16(k => here[k] >= later[k]) | is_last)
-      below = (masks.bitmask_x16(k => here[k] < earlier[k]) | is_first)
-        & (masks.bitmask_x16(k => here[k] <= later[k]) | is_last)
-      rising = masks.bitmask_x16(k => here[k] > 0)
-      tops = marked.group(group) & ((rising & above) | (~rising & below))
-      marked.set_group(group, tops)
-
-      var fresh = u64(tops & ~((rising & rises.group(group)) | (~rising & falls.group(group))))
-      while fresh != 0 {
-        unseen.push(start + masks.first_set_bit(fresh))
-        fresh = masks.clear_first_set_bit(fresh)
-      }
+  unseen.reserve(2 * count + 2)
+  unseen.push(first)
+  for i in 0..count {
+    var bits = u64(fresh[i])
+    while bits != 0 {
+      unseen.push(groups[i] * group_seconds + masks.first_set_bit(bits))
+      bits = masks.clear_first_set_bit(bits)
     }
   }
 
+  unseen.push(last)
+  marked.add(first)
+  marked.add(last)
   unseen
 }
 
-inline fn lane_of(offset: Int) -> u16 {
-  if 0 <= offset < 16 { u16(1) << offset } else { 0 }
+// Returns which of the 16 seconds after `margin` have a change that's about large enough, and goes
+// at least as far as those on each side, and then which of them fall.
+inline fn peaks_in(near: [u32], width: Width) -> (u16, u16) {
+  require near.size == group_seconds + 2 * margin
+
+  var here = [i32(0); 16], larger = [u32(0); 16], flip = [i32(0); 16], sides = [i32(0); 16]
+  for k in 0..16 {
+    before = near[margin + k] -% near[margin + k - width]
+    after = near[margin + k + width] -% near[margin + k]
+    (here[k], larger[k]) = (i32.wrap(after -% before), max(before, after))
+  }
+
+  // Flipping every bit of a fall and its neighbors makes it the greatest of them.
+  for k in 0..16 { flip[k] = here[k] >> 31 }
+  for k in 0..16 { sides[k] = change_at(near, margin + k - 1, width) ^ flip[k] }
+  for k in 0..16 {
+    sides[k] = max(sides[k], change_at(near, margin + k + 1, width) ^ flip[k])
+  }
+
+  peaks = masks.bitmask_x16(k => {
+    ((here[k] ^ flip[k]) >= sides[k]) & may_be_large(distance(here[k]), larger[k])
+  })
+
+  (peaks, masks.bitmask_x16(k => here[k] < 0))
 }
+
+// Both sides of `change * faintest_change >= larger` are divided by 32, so that they fit in a lane.
+inline fn may_be_large(change: u32, larger: u32) -> Bool { change +% (change >> 2) >= larger >> 5 }
+
+expect faintest_change == 32 + 32 / 4
 
 // Whether at least half of the changes from `start` to just before `end` are at most `limit` either
 // way. That's whether their median is, and one count is much quicker than finding the median.
@@ -188,16 +214,24 @@ pub simd fn Smoothed.is_median_within(
   width: Width,
   limit: u32,
 ) -> Bool {
-  var needed = (end - start + 1) / 2, at = start
-  while at + 32 <= end {
-    near = @running[at..at + 2 * margin + 32]
-    within = masks.bitmask_x32(k => distance(change_at(near, margin + k, width)) <= limit)
-    needed -= within.count_ones()
+  near = @running[start..end + 2 * margin]
+  var needed = (end - start + 1) / 2, at: Size = margin
+  while at + 128 + margin <= near.size {
+    var counts = [u32(0); 16], count: u32 = 0
+    for row in 0..8 {
+      for k in 0..16 {
+        is_within = distance(change_at(near, at + 16 * row + k, width)) <= limit
+        counts[k] = if is_within { counts[k] + 1 } else { counts[k] }
+      }
+    }
+
+    for k in 0..16 { count +%= counts[k] }
+    needed -= count
     if needed <= 0 { return true }
-    at += 32
+    at += 128
   }
 
-  for second in at..end { needed -= Int(@change(second, width).abs() <= limit) }
+  for i in at..near.size - margin { needed -= Int(distance(change_at(near, i, width)) <= limit) }
   needed <= 0
 }
 
@@ -230,7 +264,8 @@ pub simd fn is_mostly_beyond(plays: [u32], level: u32, is_below: Bool) -> Bool {
   flip: u32 = if is_below { 0 } else { u32.max_value() }  // Flipping every bit reverses the order.
   var needed = plays.size / 2 + 1, at: Size = 0
   while at + 64 <= plays.size {
-    needed -= masks.bitmask_x64(k => (plays[at + k] ^ flip) < (level ^ flip)).count_ones()
+    needed -= masks.bitmask_x32(k => (plays[at + k] ^ flip) < (level ^ flip)).count_ones()
+    needed -= masks.bitmask_x32(k => (plays[at + 32 + k] ^ flip) < (level ^ flip)).count_ones()
     at += 64
     if needed <= 0 or needed > plays.size - at { return needed <= 0 }
   }
@@ -244,12 +279,23 @@ pub simd fn is_mostly_beyond(plays: [u32], level: u32, is_below: Bool) -> Bool {
   plays[at..].count(total => (total ^ flip) < (level ^ flip)) >= needed
 }
 
+// Each lane adds up the high halves of its totals, and the whole totals modulo 2^32. The low halves
+// come to less than that in a batch, so they're the difference.
 pub simd fn total(plays: [u32]) -> i128 {
   var sum: i128 = 0
-  for start in 0..plays.size by 1 << 20 {
-    var part: u64 = 0
-    for count in plays[start..].first_items(1 << 20) { part += count }
-    sum += part
+  for batch in plays.chunks(16 << 16) {
+    var wholes = [u32(0); 16], highs = [u32(0); 16], at: Size = 0, part = 0
+    while at + 16 <= batch.size {
+      for k in 0..16 { wholes[k] +%= batch[at + k] }
+      for k in 0..16 { highs[k] +%= batch[at + k] >> 16 }
+      at += 16
+    }
+
+    for k in 0..16 {
+      part += (Int(highs[k]) << 16) + (wholes[k] -% (highs[k] <<% 16))
+    }
+
+    sum += part + batch[at..].sum(count => Int(count))
   }
 
   sum

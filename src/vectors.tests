@@ -47,6 +47,7 @@ test "every large change that tops its neighbors is kept" (
   var marked = curve.large_changes(min_plays)
   for i in 0..width_count {
     width = 1 << i
+    if 2 * width > plays.size { break }
     kept = curve.keep_tops(width, edit marked[i], curve.no_marks(), curve.no_marks())
     last = plays.size - width
     for second in width..last + 1 {
@@ -88,3 +89,9 @@ test "a majority is the one that counting gives" (seed: u32, size: u8, spread: u
   expect is_mostly_beyond(plays, level, true) == (2 * plays.count(n => n < level) > plays.size)
   expect is_mostly_beyond(plays, level, false) == (2 * plays.count(n => n > level) > plays.size)
 }
+
+test "a total is the sum" (plays: List<u32>) {
+  expect total(plays.repeat(7)) == 7 * plays.sum(count => Int(count))
+}
+
+expect total(List.filled((17 << 16) + 5, u32.max_value())) == ((17 << 16) + 5) * 4294967295
