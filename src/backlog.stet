@@ -22,7 +22,7 @@ pub fn candidates_in(window: Window, min_plays: u32) -> Candidates {
 pub type Backlog {
   edges: List<Edge> = [],
   links: List<Link> = [],
-  plays: List<u32> = [],  // since the earliest edge that a later one can reach
+  plays: List<u32> = [],  // since the earliest edge that a later one can close
   origin: Size = 0,       // the second of plays[0]
   tangled: Size = 0,      // a link crosses every gap between edges up to this index
 }
@@ -34,12 +34,14 @@ pub fn Backlog.add(edit self, window: Window, found: Candidates) -> Candidates {
   earlier = @edges.size
   @edges.extend(found.edges)
   var links = @links_across(window, earlier)
+  links.reserve(found.links.size)
   for link in found.links { links.push(link.moved(earlier)) }
   first_few = links.find_last_where(link => link.closing < earlier + reach) else -1
   links[..first_few + 1].sort_by(link => link.closing)
   @links.extend(links)
 
-  open = max(@edges.size - reach, 0)
+  var open = max(@edges.size - reach, 0)
+  while open < @edges.size and not pairs.stays_open(@edges[open], @edges[open + 1..]) { open += 1 }
   @keep_plays(window, @edges.get(open)?.second else (window.origin + window.end))
   @take_first(if window.is_last { @edges.size } else { @last_gap(open) })
 }

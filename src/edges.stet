@@ -51,6 +51,7 @@ fn measure(plays: [u32], followed: [Sighting]) -> List<Edge> {
   tested claim every edge in result { is_on_curve(edge, plays) }
 
   var edges = List<Edge>()
+  edges.reserve(followed.size)
   for i, sighting in followed {
     before = level_before(plays, followed.get(i - 1), sighting)
     after = level_after(plays, sighting, followed.get(i + 1))

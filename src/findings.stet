@@ -99,6 +99,8 @@ pub fn Finder.add(edit self, window: Window, survey: Survey) -> Findings {
 
 fn Finder.label(edit self, edges: [Edge], partners: [Size]) -> Findings {
   var dips = List<Link>(), replays = List<Pair>(), departures = List<Edge>()
+  dips.reserve(edges.size / 2)
+  replays.reserve(edges.size / 2)
   for i, edge in edges {
     partner = partners[i]
     if not is_notable(edge, @min_plays) and not is_notable(edges[partner], @min_plays) { continue }

@@ -77,6 +77,7 @@ pub fn candidates(plays: [u32], edges: [Edge]) -> List<Link> {
 // doesn't affect it. It leaves out those that close before index `from`.
 pub fn well_shaped(edges: [Edge], from: Size) -> List<Link> {
   var links = List<Link>()
+  links.reserve(2 * (edges.size - from))
   for last in from..edges.size {
     closing = edges[last]
     (sign, size, count) = (closing.change().sign(), closing.size(), links.size)
@@ -97,7 +98,7 @@ pub fn well_shaped(edges: [Edge], from: Size) -> List<Link> {
   links
 }
 
-inline fn stays_open(opening: Edge, inside: [Edge]) -> Bool {
+pub inline fn stays_open(opening: Edge, inside: [Edge]) -> Bool {
   sign = opening.change().sign()
   var depth = opening.size()
   for edge in inside {

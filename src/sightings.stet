@@ -3,7 +3,6 @@
 //
 // An edge makes a peak at most widths, and only the finest matters. So this starts from the finest,
 // and doesn't look at a wider peak whose top is inside an edge that it already has.
-import arrays
 import ./marks { Marks }
 import ./vectors { Smoothed, Width, width_count }
 
@@ -54,20 +53,23 @@ type View {
 
 // The result is in order of time.
 pub fn find(curve: Smoothed, min_plays: u32) -> List<Sighting> {
-  var large = curve.large_changes(min_plays), views = List<View>(), found = List<Sighting>()
-  var seen: [Marks; 2] = arrays.filled_by(_ => curve.no_marks())
-  for i in 0..width_count {
+  var views = List<View>(), found = List<Sighting>(), fresh = List<Sighting>()
+  var rises = curve.no_marks(), falls = curve.no_marks()
+  views.reserve(width_count)
+  for i, large in take curve.large_changes(min_plays) {
     width = 1 << i
     if 2 * width > curve.seconds { break }
-    var tops = replace(edit large[i], Marks.new(0))
-    unseen = curve.keep_tops(width, edit tops, seen[Int(Direction.rise)], seen[Int(Direction.fall)])
-    var view = View.new(curve, width, min_plays, tops), fresh = List<Sighting>(), done = 0
+    var view = View.new(curve, width, min_plays, take large), done = 0
+    unseen = curve.keep_tops(width, edit view.tops, rises, falls)
+    fresh.clear()
+    fresh.reserve(unseen.size)
     for top in unseen {
       if top < done { continue }
       sighting = view.sighting_at(curve, top) else continue
       done = sighting.last + 1
       if is_hidden(curve, edit views, sighting) { continue }
-      seen[Int(sighting.direction)].add_range(sighting.first, sighting.last + 1)
+      edit seen = if sighting.direction is :rise { rises } else { falls }
+      seen.add_range(sighting.first, sighting.last + 1)
       fresh.push(sighting)
     }
 

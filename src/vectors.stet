@@ -3,7 +3,6 @@
 //
 // At width w, the change at second t is the plays in the w seconds from t on, less the plays in
 // the w seconds before t. A step in the curve makes a peak in that, at its first new second.
-import arrays
 import masks
 import ./marks { Marks, group_seconds, page_seconds }
 
@@ -100,8 +99,8 @@ inline fn distance(change: i32) -> u32 {
 // Marks, at each width, the seconds whose change may be large: at least 1 in `faintest_change` of
 // its larger side, and of `min_plays` a second. It may mark others too, since it takes that side to
 // be as low as the lowest of the 64 seconds that it's working on.
-pub simd fn Smoothed.large_changes(self, min_plays: u32) -> [Marks; width_count] {
-  var found: [Marks; width_count] = arrays.filled_by(_ => @no_marks())
+pub simd fn Smoothed.large_changes(self, min_plays: u32) -> List<Marks> {
+  var found = List.filled_by(width_count, _ => @no_marks())
   for start in 0..@seconds by 64 {
     near = @running[start..start + 2 * margin + 64]
     var lows = [u32.max_value(); 16], lowest = u32.max_value()
