@@ -9,7 +9,7 @@ import ./windows { Cutter, Piece, Window }
 
 // How many bytes are read at once, and how many make a piece. These make no difference to the
 // answer. Both should fit in a core's cache, and a piece be far longer than the windows' overlap.
-pub data Sizes { read_bytes: Size = 64 << 10, piece_bytes: Size = 512 << 10 }
+pub data Sizes { read_bytes: Size = 64 << 10, piece_bytes: Size = 256 << 10 }
   where read_bytes >= 4, piece_bytes >= 4
 
 // The findings so far.
@@ -93,6 +93,7 @@ fn read_on_cores(file: io.File, size: Size, min_plays: u32, sizes: Sizes) -> Tab
     cores.each(workers, worker => {
       var source = Source { file, size, buffer: List.filled(sizes.read_bytes, 0) }
       var piece = Piece.new()
+      piece.buffer.reserve_exact(sizes.piece_bytes / 2)  // A line has at least two bytes.
       for turn in worker..count by workers {
         start = turn * sizes.piece_bytes
         problem = source.fill(edit piece, start, min(start + sizes.piece_bytes, size))

@@ -5,6 +5,7 @@ import io
 import system
 import ./curve
 import ./episode
+import ./relay { Relay }
 import ./report { Table }
 
 // Finds the stretches of an episode that audiences skip, replay or abandon.
@@ -21,18 +22,24 @@ fn read_findings(options: Options) -> Table? {
   episode.read(file, options.min_plays)
 }
 
+// Whoever holds this may print.
+data Pen {}
+locked port Printing = Relay<Pen>
+
 // A long table is laid out on the other cores while one of them writes.
 fn print(rows: Table) {
   if rows.pages.size <= 1 { return io.write_stdout(rows.text()) }
 
   io.write_stdout(rows.heading())
-  _ = cores.fold(
-    rows.pages,
-    :in_order,
-    0,
-    page => rows.lines(page),
-    (_, take lines) => { io.write_stdout(lines) },
-  )
+  workers = min(cores.count(), rows.pages.size)
+  with Printing = relay.new(Pen {}) {
+    cores.each(workers, worker => {
+      for turn in worker..rows.pages.size by workers {
+        lines = rows.lines(rows.pages[turn])
+        relay.in_turn(Printing, turn, _ => io.write_stdout(lines))
+      }
+    })
+  }
 }
 
 fn report_error(exit_code: u8, message: Str) -> u8 {

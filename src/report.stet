@@ -12,7 +12,9 @@ type Kind = skip | replay | departure
 // A departure has no end, since those who left don't come back, and its `seconds` are 0.
 data Row { kind: Kind, start: Size, seconds: Size, plays: u32, share: u8 }
 
-const page_rows = 1024
+// Pages are allocated whole, since growing them would leave gaps all over the heap.
+const page_bytes = 8192
+const max_row_bytes = 3 * leb128.max_size
 
 // Each row's start is packed as the seconds since the row before, or since `origin`.
 pub type Page { origin: Size, rows: Size = 0, packed: List<u8> = [] }
@@ -62,9 +64,9 @@ inline fn row(kind: Kind, opening: Edge, seconds: Size, plays: Int) -> Row {
 fn percent(part: Int, whole: u32) -> Int { (100 * part + whole / 2) / whole }
 
 fn Table.push(edit self, next: Row) {
-  if @pages.is_empty() or @pages[@pages.size - 1].rows == page_rows {
-    if edit @pages.last() is some(full) { full.packed.shrink_to_fit() }
+  if @pages.is_empty() or @pages[@pages.size - 1].packed.size > page_bytes - max_row_bytes {
     @pages.push(Page { origin: @start })
+    @pages[@pages.size - 1].packed.reserve_exact(page_bytes)
   }
 
   edit page = @pages[@pages.size - 1]

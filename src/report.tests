@@ -35,12 +35,14 @@ test "the table is the one that the plain version lays out" (sketches: List<Sket
 }
 
 test "the pages of a long table line up" {
-  found = findings_of(List.filled_by(2 * page_rows + each(0, 1), i => {
+  found = findings_of(List.filled_by(3000, i => {
     n = u32(i)
     Sketch { kind: Kind.all[i % 3], gap: n % 61, seconds: n, high: n * n, low: n, bits: 30 }
   }))
 
-  expect text_of(found) == plain.format(found)
+  var rows = Table.new()
+  rows.add(found)
+  expect rows.pages.size > 2 and rows.text().into_text_lossy() == plain.format(found)
 }
 
 test "a number's digits are those that it prints as" (number: EightDigits) {

@@ -29,7 +29,7 @@ pub type Smoothed { running: List<u32>, pub readonly seconds: Size }
 pub simd fn smooth(plays: [u32]) -> Smoothed? {
   var running = List<u32>(), total = [u32(0); 16], most = [u32(0); 16], at: Size = 0
   size = margin + plays.size.round_up(page_seconds) + margin
-  running.reserve_exact(size)
+  running.reserve_exact(1 << size.bit_width())  // A round size can reuse the last window's block.
   running.grow_to(margin, 0)
   while at + 16 <= plays.size {
     var row = [u32(0); 16], before = [u32(0); 16]
