@@ -12,8 +12,7 @@ pub data Candidates { edges: List<Edge>, links: List<Link> }
 pub fn candidates_in(window: Window, min_plays: u32) -> Candidates {
   if window.start == window.end { return Candidates { edges: [], links: [] } }
 
-  var found = edges.find(window.plays, min_plays)
-  found.retain(edge => window.start <= edge.second < window.end)
+  var found = edges.find(window.plays, min_plays, window.start, window.end)
   links = pairs.candidates(window.plays, found)
   for edit edge in found { edge.second += window.origin }
   Candidates { edges: found, links }

@@ -34,15 +34,28 @@ pub spec fn is_on_curve(edge: Edge, plays: [u32]) -> Bool {
     and has_level(plays, edge.second, edge.second + 75, edge.after)
 }
 
-// Returns the edges in order of time.
-pub fn find(plays: [u32], min_plays: u32) -> List<Edge> {
-  tested claim same as plain.find
+// No top that's further from an edge than this can affect it. That's the width of its own sighting,
+// its level, the sighting that cuts that short, a finer one that hides that, and a peak that joins
+// the finer one.
+pub const influence = 3 * sightings.max_spread + level_seconds + sightings.top_reach
+
+// Returns the edges from second `start` to just before `end`, in order of time.
+pub fn find(plays: [u32], min_plays: u32, start: Size = 0, end: Size = 1 << 48) -> List<Edge> {
+  tested claim result == plain.find(plays, min_plays).filter(edge => start <= edge.second < end)
   tested claim every edge in result { is_on_curve(edge, plays) }
 
-  // Totals in the hundreds of millions don't fit the vector code's lanes.
-  curve = vectors.smooth(plays) else return plain.find(plays, min_plays)
-  var edges = measure(plays, sightings.find(curve, min_plays))
-  edges.retain(edge => edge.moves_one_in(vectors.faintest_change, min_plays))
+  var edges = match vectors.smooth(plays) {
+    some(curve) => {
+      until = min(end, plays.size) + influence
+      measure(plays, sightings.find(curve, min_plays, max(start - influence, 0), until))
+    }
+    none => plain.find(plays, min_plays)  // Hundreds of millions don't fit the vector code's lanes.
+  }
+
+  edges.retain(edge => {
+    start <= edge.second < end and edge.moves_one_in(vectors.faintest_change, min_plays)
+  })
+
   edges
 }
 

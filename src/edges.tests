@@ -57,3 +57,9 @@ test "a coarse edge gives way to a finer one at its second that goes the other w
   spiked = List.filled_by(plays.size, t => if t >= 310 { plays[t] + 36 } else { plays[t] })
   expect find(spiked, 200) == plain.find(spiked, 200)
 }
+
+test "the edges in a part of a curve are those of the whole" (seed: u32, start: u16, seconds: u8) {
+  plays = rough(seed, 1500)
+  (from, until) = (Int(start % 1500), Int(start % 1500) + seconds)
+  expect find(plays, 20, from, until) == find(plays, 20).filter(e => from <= e.second < until)
+}

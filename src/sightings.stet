@@ -1,5 +1,5 @@
 // Finds the sharp rises and falls at each smoothing width, and keeps each at the finest width that
-// shows it. ./windows relies on how far the constants below let an edge reach.
+// shows it.
 //
 // An edge makes a peak at most widths, and only the finest matters. So this starts from the finest,
 // and doesn't look at a wider peak whose top is inside an edge that it already has.
@@ -17,13 +17,13 @@ const block_widths = 128
 pub const max_block_seconds = 512
 
 // A change that takes longer than this many seconds is a slope, and not an edge.
-const max_spread = 60
+pub const max_spread = 60
 
 // Peaks that go the same way, and are at most this many seconds apart, are one ragged edge.
 const max_gap = 4
 
 // How far away the top of a peak can be, if the peak comes within `max_gap`.
-const top_reach = max_spread + max_gap
+pub const top_reach = max_spread + max_gap
 
 pub table Direction | sign: Int {
   fall              | -1
@@ -51,12 +51,12 @@ type View {
   noise: List<Noise>,
 }
 
-// The result is in order of time.
-pub fn find(curve: Smoothed, min_plays: u32) -> List<Sighting> {
+// Looks for tops from second `from` to `until`. The result is in order of time.
+pub fn find(curve: Smoothed, min_plays: u32, from: Size, until: Size) -> List<Sighting> {
   var views = List<View>(), found = List<Sighting>(), fresh = List<Sighting>()
   var rises = curve.no_marks(), falls = curve.no_marks()
   views.reserve(width_count)
-  for i, large in take curve.large_changes(min_plays) {
+  for i, large in take curve.large_changes(min_plays, from, until) {
     width = 1 << i
     if 2 * width > curve.seconds { break }
     var view = View.new(curve, width, min_plays, take large), done = 0

@@ -96,12 +96,12 @@ inline fn distance(change: i32) -> u32 {
   u32.wrap(if change < 0 { 0 -% change } else { change })
 }
 
-// Marks, at each width, the seconds whose change may be large: at least 1 in `faintest_change` of
-// its larger side, and of `min_plays` a second. It may mark others too, since it takes that side to
-// be as low as the lowest of the 64 seconds that it's working on.
-pub simd fn Smoothed.large_changes(self, min_plays: u32) -> List<Marks> {
+// Marks, at each width, the seconds from `from` to `until` whose change may be large: at least 1 in
+// `faintest_change` of its larger side, and of `min_plays` a second. It may mark others too, since
+// it takes that side to be as low as the lowest of the 64 seconds that it's working on.
+pub simd fn Smoothed.large_changes(self, min_plays: u32, from: Size, until: Size) -> List<Marks> {
   var found = List.filled_by(width_count, _ => @no_marks())
-  for start in 0..@seconds by 64 {
+  for start in from.round_down(64)..min(until, @seconds) by 64 {
     near = @running[start..start + 2 * margin + 64]
     var lows = [u32.max_value(); 16], lowest = u32.max_value()
     for row in 0..4 {

@@ -44,7 +44,7 @@ test "every large change that tops its neighbors is kept" (
 ) {
   plays = any_plays(seed, size, base, spread)
   curve = smoothed(plays)
-  var marked = curve.large_changes(min_plays)
+  var marked = curve.large_changes(min_plays, 0, plays.size)
   for i in 0..width_count {
     width = 1 << i
     if 2 * width > plays.size { break }
@@ -65,7 +65,7 @@ test "every large change that tops its neighbors is kept" (
 test "a change of exactly 2.5% is marked, in any lane, and a quiet stretch isn't" {
   at = each(64..128)
   curve = smoothed(List.filled(at, u32(1000)) + List.filled(300 - at, u32(975)))
-  marked = curve.large_changes(200)
+  marked = curve.large_changes(200, 0, 300)
   expect marked[0].first_in(1, 256) == at and marked[0].last_in(1, 256) == at
 }
 

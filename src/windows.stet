@@ -1,15 +1,20 @@
 // Cuts a curve of any length into overlapping windows that are small enough to stay in the cache.
 //
-// An edge depends on the peaks within 256 seconds of it, and a peak on the noise in its block and
+// An edge depends on the peaks near it, and a peak on the noise in its block and
 // the two beside it. So a window that starts where a block does has the same edges as the whole
 // curve, apart from those near its ends, which are left to the windows on either side.
+import ./edges
 import ./sightings { max_block_seconds }
+import ./vectors { max_width }
 
 // A window's first block lacks its earlier neighbor.
 const lead = 2 * max_block_seconds
 
 // Its last block can be twice as long as the real one, and the block before is judged by it.
 const lag = 4 * max_block_seconds
+
+expect lead >= max_block_seconds + max_width + edges.influence
+expect lag >= 3 * max_block_seconds + max_width + edges.influence
 
 // The most seconds that a window shares with the next.
 const max_overlap = max_block_seconds + lead + lag
