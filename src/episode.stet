@@ -140,7 +140,7 @@ fn Source.first_line(edit self, start: Size, end: Size) -> Size {
 
   var at = start - 1
   while at < end {
-    loaded = @load(at, usual_line_bytes)
+    loaded = @load(at, usual_line_bytes + at - start)
     if @buffer[..loaded].find('\n') is some(newline) { return at + newline + 1 }
     at += loaded
   }

@@ -22,13 +22,16 @@ fn read_findings(options: Options) -> Table? {
   episode.read(file, options.min_plays)
 }
 
+// A pipe can take this much in one write, which then succeeds even under `| head`.
+const pipe_bytes = 1 << 20
+
 // Whoever holds this may print.
 data Pen {}
 locked port Printing = Relay<Pen>
 
 // A long table is laid out on the other cores while one of them writes.
 fn print(rows: Table) {
-  if rows.pages.size <= 1 { return io.write_stdout(rows.text()) }
+  if rows.least_size() <= pipe_bytes { return io.write_stdout(rows.text()) }
 
   io.write_stdout(rows.heading())
   workers = min(cores.count(), rows.pages.size)

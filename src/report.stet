@@ -105,7 +105,16 @@ fn Table.columns(self) -> Columns {
   Columns { start, end, plays, share: plays + 2 + "share".size }
 }
 
-pub fn Table.text(self) -> List<u8> { @heading() + @pages.flat_map(page => @lines(page)) }
+// The text has at least this many bytes.
+pub fn Table.least_size(self) -> Int {
+  @pages.sum(page => Int(page.rows)) * (@columns().share + "  0:00\n".size)
+}
+
+pub fn Table.text(self) -> List<u8> {
+  var text = @heading()
+  for page in @pages { text.extend(@lines(page)) }
+  text
+}
 
 pub fn Table.heading(self) -> List<u8> {
   Columns { start, end, plays, share } = @columns()

@@ -42,6 +42,7 @@ test "the pages of a long table line up" {
 
   var rows = Table.new()
   rows.add(found)
+  expect rows.least_size() <= rows.text().size
   expect rows.pages.size > 2 and rows.text().into_text_lossy() == plain.format(found)
 }
 

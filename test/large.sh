@@ -20,6 +20,18 @@ awk 'BEGIN {
 "$PROGRAM" episodes > out
 awk 'NR > 1 { print $1, $2, $3 }' out | cmp - expected
 
+# A file is read on all cores and a pipe on one, and neither can change the answer.
+cat episodes | "$PROGRAM" | cmp - out
+STET_CORES=7 "$PROGRAM" < episodes | cmp - out
+
+# Whichever core meets damage first, it's the earliest line that's reported, and nothing is printed.
+sed '3000000s/.*/x/; 3040000s/.*/4294967296/' episodes > damaged
+code=0
+"$PROGRAM" damaged > out 2> err || code=$?
+test "$code" = 1
+test ! -s out
+test "$(cat err)" = 'scenes: line 3000000: expected a whole number of plays'
+
 # Gentle ramps, which only the wider smoothings can see.
 awk 'BEGIN {
   for (t = 0; t < 100 * 1001; t++) {
@@ -37,3 +49,8 @@ awk 'BEGIN { for (t = 0; t < 1000000; t++) print (t % 8 == 4 ? 500 : 1000) }' > 
 "$PROGRAM" busy > out
 test "$(grep -c '^skip' out)" = 125000
 test "$(wc -l < out)" -eq 125001
+
+# That table is long enough for the cores to take turns printing it.
+awk 'NR > 1 && $2 != 8 * (NR - 2) + 4 { exit 1 }' out
+{ code=0; "$PROGRAM" busy 2> err || code=$?; echo "$code" > code; } | head -n 1 > /dev/null
+test "$(cat code)" = 3
