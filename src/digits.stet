@@ -1,7 +1,6 @@
 // Quick ways to read the usual lines. Each gives up on anything else, and leaves it to ./curve.
 must not panic
 
-import arrays
 import masks
 
 // How to spread eight lines of one length over 64 lanes, so that each ends its own eight lanes with
@@ -10,10 +9,20 @@ import masks
 data Layout { source: [u8; 64], least: [u8; 64], spread: [u8; 64] }
 
 // By a line's length, and then by whether it ends with LF or CR LF.
-const layouts: [[Layout; 2]; 9] =
-  arrays.filled_by(length => [layout_of(length, "\n"), layout_of(length, "\r\n")])
+const layouts: [[Layout; 2]; 9] = all_layouts()
+
+fn all_layouts() -> [[Layout; 2]; 9] {
+  var all = [[layout_of(0, "\n"); 2]; 9]
+  for length in 0..9 {
+    all[length] = [layout_of(length, "\n"), layout_of(length, "\r\n")]
+  }
+
+  all
+}
 
 fn layout_of(length: Int, ending: [u8]) -> Layout {
+  require 0 <= length <= 8, 1 <= ending.size <= 2
+
   var layout = Layout { source: [0; 64], least: [0; 64], spread: [0; 64] }
   digits = length - ending.size
   if digits < 1 { return layout }
@@ -28,9 +37,15 @@ fn layout_of(length: Int, ending: [u8]) -> Layout {
   layout
 }
 
-const tens: [i8; 64] = arrays.filled_by(k => if k % 2 == 0 { 10 } else { 1 })
-const hundreds: [i16; 32] = arrays.filled_by(k => if k % 2 == 0 { 100 } else { 1 })
-const ten_thousands: [i16; 32] = arrays.filled_by(k => if k % 2 == 0 { 10_000 } else { 1 })
+const tens: [i8; 64] = weights<i8, 64>(10, 1)
+const hundreds: [i16; 32] = weights<i16, 32>(100, 1)
+const ten_thousands: [i16; 32] = weights<i16, 32>(10_000, 1)
+
+fn weights<T: Plain, n>(even: T, odd: T) -> [T; n] {
+  var row = [odd; n]
+  for k in 0..n by 2 { row[k] = even }
+  row
+}
 
 // Totals seldom gain or lose a digit, so this reads 16 lines at a time from `start`, for as long as
 // they're like the first. That can have up to 8 bytes. Returns where it stopped.
@@ -95,8 +110,8 @@ inline fn fours_of(digits: [u8; 64]) -> [i32; 16] {
   fours
 }
 
-inline fn weighted_pair(row: [i16; 32], weights: [i16; 32], k: masks.Lane16) -> i32 {
-  (i32(row[2 * k]) * i32(weights[2 * k])) +% (i32(row[2 * k + 1]) * i32(weights[2 * k + 1]))
+inline fn weighted_pair(row: [i16; 32], factors: [i16; 32], k: masks.Lane16) -> i32 {
+  (i32(row[2 * k]) * i32(factors[2 * k])) +% (i32(row[2 * k + 1]) * i32(factors[2 * k + 1]))
 }
 
 // Returns the number in the first `size` bytes of a little-endian word, if they're 1 to 8 digits.

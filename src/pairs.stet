@@ -147,7 +147,7 @@ data Gain { link: Link, total: F64 }
 // `best` starts as the total of the curve's earlier links. Sums are rounded, so starting from 0
 // could break a tie another way, and the answer would depend on where the curve was cut.
 pub fn best_apart(edges: [Edge], links: [Link], edit best: F64) -> List<Link> {
-  tested claim every link in result { links.has(link) }
+  claim every link in result { links.has(link) }
   tested claim every j in 0..result.size {
     every i in 0..j { result[i].closing < result[j].opening }
   }

@@ -1,8 +1,8 @@
 // Cuts a curve of any length into overlapping windows that are small enough to stay in the cache.
 //
-// An edge depends on the peaks near it, and a peak on the noise in its block and
-// the two beside it. So a window that starts where a block does has the same edges as the whole
-// curve, apart from those near its ends, which are left to the windows on either side.
+// An edge depends on the peaks near it, and a peak on the noise in its block and the two beside it.
+// So a window that starts where a block does has the same edges as the whole curve, apart from
+// those near its ends, which are left to the windows on either side.
 import ./edges
 import ./sightings { max_block_seconds }
 import ./vectors { max_width }

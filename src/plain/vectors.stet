@@ -1,5 +1,5 @@
-// The loops that visit every second of an episode, as vector code. All of it is exact integer
-// arithmetic, so every processor gives the same answers. vectors.tests has the plain versions.
+// The loops that visit every second of an episode, in 64-bit lanes, which fit any totals.
+// vectors.tests checks them against loops with no vectors.
 import masks
 
 pub const max_width = 16
