@@ -1,4 +1,5 @@
-// Reads an episode a piece at a time, and gathers its findings as it goes.
+// Reads an episode and gathers its findings: a short file whole, a long one in pieces on all cores,
+// and a stream in pieces on one.
 import cores
 import io
 import ./curve { Damaged, Problem }
@@ -28,11 +29,13 @@ fn Results.finish(take self) -> Table? {
 // Returns none if the episode averages fewer than `min_plays` plays a second.
 pub fn read(take file: io.File, min_plays: u32, sizes: Sizes = Sizes {}) -> Table? {
   stat = file.stat()
-  if stat.kind is :file and stat.size > 2 * sizes.piece_bytes {
-    read_on_cores(file, stat.size, min_plays, sizes)
-  } else {
-    read_in_order(file.into_reader(), min_plays, sizes)
-  }
+  if stat.kind is not :file { return read_in_order(file.into_reader(), min_plays, sizes) }
+  if stat.size > 2 * sizes.piece_bytes { return read_on_cores(file, stat.size, min_plays, sizes) }
+
+  found = try findings.find(curve.parse(file.into_reader().read_all()), min_plays)
+  var rows = Table.new()
+  rows.add(found)
+  rows
 }
 
 // Like `read`, for input that may be a stream.
