@@ -43,7 +43,7 @@ Memory grows with what can't be settled yet: 4 bytes for each second after an ed
 5. **Pair** (src/pairs.stet). Opposite edges of similar size are paired, so that the whole episode fits best. Edges wait in src/backlog.stet until later windows can't change that.
 6. **Label** (src/findings.stet). Dips are skips, bumps are replays, and unmatched falls are departures.
 
-src/plain has a slow, plain version of the same steps, with its own copy of some thresholds, so change a rule in both. The command only runs it to find the edges of those very large totals.
+src/plain has a slow, plain version of the same steps. The command only runs it to find the edges of those very large totals, so both take their thresholds from src/thresholds.stet.
 
 NOTES.md gives the thresholds, and the cases that totals can't settle.
 

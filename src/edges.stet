@@ -1,10 +1,8 @@
 // Measures each sharp rise or fall on the curve itself.
 import ./plain/edges as plain
 import ./sightings { Direction, Sighting }
+import ./thresholds { faintest_change, level_seconds, max_spread }
 import ./vectors
-
-// The level on each side of an edge is the median of at most this many seconds.
-const level_seconds = 15
 
 // `second` is the first one on the far side of the edge. `before` and `after` are the levels.
 pub data Edge { second: Size, before: u32, after: u32 } where before != after
@@ -37,7 +35,7 @@ pub spec fn is_on_curve(edge: Edge, plays: [u32]) -> Bool {
 // No top that's further from an edge than this can affect it. That's the width of its own sighting,
 // its level, the sighting that cuts that short, a finer one that hides that, and a peak that joins
 // the finer one.
-pub const influence = 3 * sightings.max_spread + level_seconds + sightings.top_reach
+pub const influence = 3 * max_spread + level_seconds + sightings.top_reach
 
 // Returns the edges from second `start` to just before `end`, in order of time.
 pub fn find(plays: [u32], min_plays: u32, start: Size = 0, end: Size = 1 << 48) -> List<Edge> {
@@ -53,7 +51,7 @@ pub fn find(plays: [u32], min_plays: u32, start: Size = 0, end: Size = 1 << 48) 
   }
 
   edges.retain(edge => {
-    start <= edge.second < end and edge.moves_one_in(vectors.faintest_change, min_plays)
+    start <= edge.second < end and edge.moves_one_in(faintest_change, min_plays)
   })
 
   edges

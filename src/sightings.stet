@@ -4,23 +4,11 @@
 // An edge makes a peak at most widths, and only the finest matters. So this starts from the finest,
 // and doesn't look at a wider peak whose top is inside an edge that it already has.
 import ./marks { Marks }
-import ./vectors { Smoothed, Width, width_count }
-
-// A change stands out if it's more than this many times the median change around it. For
-// Gaussian noise that's 5.4 standard deviations, and a steady slope never stands out from itself.
-const noise_factor = 8
-
-// The median is taken in blocks of this many widths, since noise varies with the audience.
-const block_widths = 128
-
-// At wide smoothing, that would be most of an episode, whose start has the most plays and noise.
-pub const max_block_seconds = 512
-
-// A change that takes longer than this many seconds is a slope, and not an edge.
-pub const max_spread = 60
-
-// Peaks that go the same way, and are at most this many seconds apart, are one ragged edge.
-const max_gap = 4
+import ./thresholds {
+  block_widths, faintest_change, max_block_seconds, max_gap, max_spread, noise_factor, peak_foot,
+  width_count,
+}
+import ./vectors { Smoothed, Width }
 
 // How far away the top of a peak can be, if the peak comes within `max_gap`.
 pub const top_reach = max_spread + max_gap
@@ -180,8 +168,7 @@ inline fn View.is_large(self, curve: Smoothed, second: Size) -> Bool {
   if second < @width or second >= @end { return false }
   before = curve.plays_in(second - @width, second)
   after = curve.plays_in(second, second + @width)
-  before != after
-    and (after - before).abs() * vectors.faintest_change >= max(max(before, after), @least)
+  before != after and (after - before).abs() * faintest_change >= max(max(before, after), @least)
 }
 
 // The noise is taken from the noisiest of its block and the two beside it, since a block's own
@@ -214,14 +201,14 @@ fn View.peak_at(self, curve: Smoothed, top: Size) -> Peak? {
   var first = top, last = top
   while first > max(top - max_spread, @width) {
     change = direction.sign * curve.change(first - 1, @width)
-    if 4 * change < height { break }
+    if peak_foot * change < height { break }
     if change >= height { return none }
     first -= 1
   }
 
   while last < min(top + max_spread, @end - 1) {
     change = direction.sign * curve.change(last + 1, @width)
-    if 4 * change < height { break }
+    if peak_foot * change < height { break }
     if change > height { return none }
     last += 1
   }

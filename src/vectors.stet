@@ -5,14 +5,9 @@
 // the w seconds before t. A step in the curve makes a peak in that, at its first new second.
 import masks
 import ./marks { Marks, group_seconds, page_seconds }
+import ./thresholds { faintest_change, max_width, width_count }
 
-// The smoothing widths are 1, 2, 4, 8 and 16 seconds.
-pub const width_count = 5
-pub const max_width = 16
 pub type Width = Int where 1 <= it <= max_width
-
-// A change is ignored unless it's at least 1 part in this many of its larger side.
-pub const faintest_change = 40
 
 // The most plays in a second for which the widest window fits in an i32.
 pub const max_plays = (1 << 31) / max_width - 1

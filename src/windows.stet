@@ -4,8 +4,7 @@
 // So a window that starts where a block does has the same edges as the whole curve, apart from
 // those near its ends, which are left to the windows on either side.
 import ./edges
-import ./sightings { max_block_seconds }
-import ./vectors { max_width }
+import ./thresholds { max_block_seconds, max_width }
 
 // A window's first block lacks its earlier neighbor.
 const lead = 2 * max_block_seconds

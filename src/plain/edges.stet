@@ -1,11 +1,9 @@
 // The plain version of ../edges, which works out every sighting at every width.
 import ../edges { Edge, has_level, is_on_curve }
 import ../sightings { Sighting }
+import ../thresholds { faintest_change, level_seconds, max_width }
 import ./sightings as at_one_width
 import ./vectors { Sum }
-
-// The level on each side of an edge is the median of at most this many seconds.
-const level_seconds = 15
 
 // Returns the edges in order of time.
 pub fn find(plays: [u32], min_plays: u32) -> List<Edge> {
@@ -13,7 +11,7 @@ pub fn find(plays: [u32], min_plays: u32) -> List<Edge> {
 
   var followed = List<Sighting>()
   for finer in reverse at_each_width(plays, min_plays) { followed = follow(followed, finer) }
-  measure(plays, followed).filter(edge => edge.moves_one_in(vectors.faintest_change, min_plays))
+  measure(plays, followed).filter(edge => edge.moves_one_in(faintest_change, min_plays))
 }
 
 // Returns the sightings at widths of 1, 2, 4, 8 and 16 seconds, as far as the episode has room.
@@ -22,7 +20,7 @@ pub fn at_each_width(plays: [u32], min_plays: u32) -> List<List<Sighting>> {
   var sums: List<Sum> = plays.map(total => Sum(total))
   while width < sums.size {
     by_width.push(at_one_width.find(sums, width, min_plays))
-    if width == vectors.max_width { break }
+    if width == max_width { break }
     vectors.widen(edit sums, width)
     width *= 2
   }

@@ -3,23 +3,11 @@
 // At width w, the change at second t is the plays in the w seconds from t on, less the plays in
 // the w seconds before t. A step in the curve makes a peak in that, at its first new second.
 import ../sightings { Direction, Sighting }
+import ../thresholds {
+  block_widths, faintest_change, max_block_seconds, max_gap, max_spread, max_width, noise_factor,
+  peak_foot,
+}
 import ./vectors { Sum }
-
-// A change stands out if it's more than this many times the median change around it. For
-// Gaussian noise that's 5.4 standard deviations, and a steady slope never stands out from itself.
-const noise_factor = 8
-
-// The median is taken in blocks of this many widths, since noise varies with the audience.
-const block_widths = 128
-
-// At wide smoothing, that would be most of an episode, whose start has the most plays and noise.
-const max_block_seconds = 512
-
-// A change that takes longer than this many seconds is a slope, and not an edge.
-const max_spread = 60
-
-// Peaks that go the same way, and are at most this many seconds apart, are one ragged edge.
-const max_gap = 4
 
 // The two windows on either side of each second that has room for both. Index 0 is second `width`.
 type Windows { before: [Sum], after: [Sum] } where before.size == after.size
@@ -29,10 +17,10 @@ data Peak { direction: Direction, first: Size, last: Size }
 
 // `sums[t]` is the plays in the `width` seconds from t on. The result is in order of time.
 pub fn find(sums: [Sum], width: Size, min_plays: u32) -> List<Sighting> {
-  require 1 <= width <= vectors.max_width, width < sums.size
+  require 1 <= width <= max_width, width < sums.size
 
   windows = Windows { before: sums[..sums.size - width], after: sums[width..] }
-  least = (width * min_plays).ceil_div(vectors.faintest_change)
+  least = (width * min_plays).ceil_div(faintest_change)
   var peaks = List<Peak>()
   for index in windows.standouts(min(width * block_widths, max_block_seconds), least) {
     peak = windows.peak_at(index) else continue
@@ -97,13 +85,15 @@ fn Windows.peak_at(self, top: Size) -> Peak? {
   direction: Direction = if @after[top] > @before[top] { :rise } else { :fall }
   height = @change(top, direction)
   var first = top, last = top
-  while first > 0 and top - first < max_spread and 4 * @change(first - 1, direction) >= height {
+  while first > 0
+      and top - first < max_spread
+      and peak_foot * @change(first - 1, direction) >= height {
     first -= 1
     if @change(first, direction) >= height { return none }
   }
 
   end = min(top + max_spread, @before.size - 1)
-  while last < end and 4 * @change(last + 1, direction) >= height {
+  while last < end and peak_foot * @change(last + 1, direction) >= height {
     last += 1
     if @change(last, direction) > height { return none }
   }

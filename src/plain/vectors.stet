@@ -1,14 +1,10 @@
 // The loops that visit every second of an episode, in 64-bit lanes, which fit any totals.
 // vectors.tests checks them against loops with no vectors.
 import masks
-
-pub const max_width = 16
+import ../thresholds { faintest_change, max_width }
 
 // The plays in a window of up to `max_width` seconds.
 pub type Sum = Int where 0 <= it < max_width << 32
-
-// A change is ignored unless it's at least 1 part in this many of its larger side.
-pub const faintest_change = 40
 
 // Doubles the width of each window, by adding to it the window that follows it.
 pub simd fn widen(edit sums: List<Sum>, width: Size) {

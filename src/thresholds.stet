@@ -1,0 +1,31 @@
+// What counts as an edge. The vector code and ./plain both go by these, since a curve's very large
+// totals go through one and its others through the other. thresholds.tests tries each at its limit.
+
+// The smoothing widths are 1, 2, 4, 8 and 16 seconds.
+pub const width_count = 5
+pub const max_width = 1 << (width_count - 1)
+
+// A change is ignored unless it's at least 1 part in this many of its larger side.
+pub const faintest_change = 40
+
+// A change stands out if it's more than this many times the median change around it. For
+// Gaussian noise that's 5.4 standard deviations, and a steady slope never stands out from itself.
+pub const noise_factor = 8
+
+// The median is taken in blocks of this many widths, since noise varies with the audience.
+pub const block_widths = 128
+
+// At wide smoothing, that would be most of an episode, whose start has the most plays and noise.
+pub const max_block_seconds = 512
+
+// A peak goes on for as long as the change is at least 1 part in this many of its top's.
+pub const peak_foot = 4
+
+// A change that takes longer than this many seconds is a slope, and not an edge.
+pub const max_spread = 60
+
+// Peaks that go the same way, and are at most this many seconds apart, are one ragged edge.
+pub const max_gap = 4
+
+// The level on each side of an edge is the median of at most this many seconds.
+pub const level_seconds = 15

@@ -1,0 +1,90 @@
+// Each test has a curve on either side of one threshold, in numbers of its own. It's tried as it
+// is, which the vector code handles, and scaled up until only the plain code can.
+import ./edges { Edge }
+import ./shapes { ramp, rough, steps }
+import ./vectors
+
+// Returns each edge's second and levels.
+fn edges_in(plays: [u32], is_huge: Bool) -> List<(Int, Int, Int)> {
+  scale: u32 = if is_huge { 1 << 18 } else { 1 }
+  scaled = plays.map(total => total * scale)
+  expect (vectors.smooth(scaled) is none) == is_huge
+  edges.find(scaled, 200 * scale).map(edge => {
+    (Int(edge.second), Int(edge.before / scale), Int(edge.after / scale))
+  })
+}
+
+fn seconds_in(plays: [u32], is_huge: Bool) -> List<Int> {
+  edges_in(plays, is_huge).map(edge => edge.0)
+}
+
+// `level` plays, with `extra` more in every other second.
+fn jitter(seconds: Size, level: Int, extra: Int) -> List<u32> {
+  List.filled_by(seconds, t => u32(level + t % 2 * extra))
+}
+
+test "an edge has to move 2.5% of the plays" {
+  is_huge = each(false, true)
+  expect seconds_in(steps([(100, 4000), (100, 3900)]), is_huge) == [100]
+  expect seconds_in(steps([(100, 4000), (100, 3901)]), is_huge) == []
+}
+
+// Only the finest width sees the jitter, or a dip this short and shallow.
+test "an edge has to be over 8 times the noise" {
+  is_huge = each(false, true)
+  around = jitter(100, 4000, 15)
+  expect seconds_in(around + [3894] + around.reversed(), is_huge) == [100, 101]
+  expect seconds_in(around + [3895] + around.reversed(), is_huge) == []
+}
+
+test "noise hides an edge in the next block of 128 seconds, and no further" {
+  is_huge = each(false, true)
+  noisy = jitter(257, 4000, 16)
+  expect seconds_in(noisy + steps([(126, 4000), (1, 3880), (400, 4000)]), is_huge) == []
+  expect seconds_in(noisy + steps([(128, 4000), (1, 3880), (400, 4000)]), is_huge) == [385, 386]
+}
+
+// Only the two widest smoothings see this ramp.
+test "at wide smoothing, a block is 512 seconds" {
+  is_huge = each(false, true)
+  noisy = steps([(16, 1000), (16, 1022)]).repeat(32)
+  fall = ramp(30, 1000, 880) + steps([(1500, 880)])
+  expect seconds_in(noisy + steps([(450, 1000)]) + fall, is_huge) == []
+  expect seconds_in(noisy + steps([(550, 1000)]) + fall, is_huge) == [1588]
+}
+
+test "a change of a minute is an edge, and a longer one is a slope" {
+  is_huge = each(false, true)
+  (before, after) = (steps([(2000, 0)]), steps([(2000, 7320)]))
+  expect seconds_in(before + ramp(60, 0, 7320) + after, is_huge) == [2029]
+  expect seconds_in(before + ramp(61, 0, 7320) + after, is_huge) == []
+}
+
+test "steps within 4 seconds are one edge" {
+  is_huge = each(false, true)
+  expect seconds_in(steps([(100, 1000), (4, 900), (100, 600)]), is_huge) == [104]
+  expect seconds_in(steps([(100, 1000), (5, 900), (100, 600)]), is_huge) == [100, 105]
+}
+
+// A tail that's part of the edge puts off the second by which half of it has happened.
+test "an edge goes on while it's a quarter as steep as at its top" {
+  is_huge = each(false, true)
+  (before, after) = (steps([(300, 9000)]), steps([(300, 7800)]))
+  expect seconds_in(before + ramp(1, 9000, 8600) + ramp(8, 8600, 7800) + after, is_huge) == [302]
+  expect seconds_in(before + ramp(1, 9000, 8592) + ramp(8, 8592, 7800) + after, is_huge) == [300]
+}
+
+// The first change is too faint to be an edge.
+test "a level is the median of 15 seconds" {
+  is_huge = each(false, true)
+  expect edges_in(steps([(100, 1010), (7, 1000), (100, 600)]), is_huge) == [(107, 1010, 600)]
+  expect edges_in(steps([(100, 1010), (8, 1000), (100, 600)]), is_huge) == [(108, 1000, 600)]
+  expect edges_in(steps([(100, 990), (7, 1000), (100, 600)]), is_huge) == [(107, 990, 600)]
+}
+
+test "a huge total far away changes no edge" (seed: u32) {
+  plays = rough(seed, 1200) + steps([(2400, 1000)])
+  var with_huge = copy plays
+  with_huge[plays.size - 1] = u32.max_value()
+  expect edges.find(with_huge, 20, 0, 1200) == edges.find(plays, 20, 0, 1200)
+}
