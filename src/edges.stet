@@ -40,7 +40,7 @@ pub const influence = 3 * max_spread + level_seconds + sightings.top_reach
 // Returns the edges from second `start` to just before `end`, in order of time.
 pub fn find(plays: [u32], min_plays: u32, start: Size = 0, end: Size = 1 << 48) -> List<Edge> {
   tested claim result == plain.find(plays, min_plays).filter(edge => start <= edge.second < end)
-  tested claim every edge in result { is_on_curve(edge, plays) }
+  claim every edge in result { is_on_curve(edge, plays) }
 
   var edges = match vectors.smooth(plays) {
     some(curve) => {
@@ -59,7 +59,7 @@ pub fn find(plays: [u32], min_plays: u32, start: Size = 0, end: Size = 1 << 48) 
 
 // Leaves out a sighting if the levels on its two sides don't bear it out.
 fn measure(plays: [u32], followed: [Sighting]) -> List<Edge> {
-  tested claim every edge in result { is_on_curve(edge, plays) }
+  claim every edge in result { is_on_curve(edge, plays) }
 
   var edges = List<Edge>()
   edges.reserve(followed.size)
@@ -75,14 +75,14 @@ fn measure(plays: [u32], followed: [Sighting]) -> List<Edge> {
 }
 
 fn level_before(plays: [u32], previous: Sighting?, sighting: Sighting) -> u32 {
-  tested claim has_level(plays, sighting.second - 75, sighting.second, result)
+  claim has_level(plays, sighting.second - 75, sighting.second, result)
 
   (start, end) = if previous is some(left) { plateau(left, sighting) } else { (0, sighting.first) }
   median(plays, max(start, end - level_seconds), end)
 }
 
 fn level_after(plays: [u32], sighting: Sighting, next: Sighting?) -> u32 {
-  tested claim has_level(plays, sighting.second, sighting.second + 75, result)
+  claim has_level(plays, sighting.second, sighting.second + 75, result)
 
   (start, end) = if next is some(right) {
     plateau(sighting, right)
@@ -101,7 +101,7 @@ fn plateau(left: Sighting, right: Sighting) -> (Size, Size) {
 
 fn median(plays: [u32], start: Size, end: Size) -> u32 {
   require start < end <= plays.size
-  tested claim has_level(plays, start, end, result)
+  claim has_level(plays, start, end, result)
 
   vectors.median(plays, start, end)
 }

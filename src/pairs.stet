@@ -65,7 +65,9 @@ pub inline fn Link.moved(self, places: Int) -> Link {
 }
 
 pub fn candidates(plays: [u32], edges: [Edge]) -> List<Link> {
-  tested claim every link in result { is_genuine(link.pair(edges), plays, edges) }
+  claim every link in result {
+    link.closing < edges.size and is_genuine(link.pair(edges), plays, edges)
+  }
 
   var links = well_shaped(edges, 0)
   links.retain(link => link.pair(edges).stands_apart(plays, 0))
@@ -148,7 +150,7 @@ data Gain { link: Link, total: F64 }
 // could break a tie another way, and the answer would depend on where the curve was cut.
 pub fn best_apart(edges: [Edge], links: [Link], edit best: F64) -> List<Link> {
   claim every link in result { links.has(link) }
-  tested claim every j in 0..result.size {
+  claim every j in 0..result.size {
     every i in 0..j { result[i].closing < result[j].opening }
   }
 
@@ -167,6 +169,11 @@ pub fn best_apart(edges: [Edge], links: [Link], edit best: F64) -> List<Link> {
   var chosen = List<Link>(), room = edges.size
   chosen.reserve(gains.size)
   for gain in reverse gains {
+    invariant every link in chosen { room <= link.opening }
+    invariant every j in 0..chosen.size {
+      every i in 0..j { chosen[j].closing < chosen[i].opening }
+    }
+
     if gain.link.closing >= room { continue }
     chosen.push(gain.link)
     room = gain.link.opening

@@ -3,6 +3,8 @@
 //
 // At width w, the change at second t is the plays in the w seconds from t on, less the plays in
 // the w seconds before t. A step in the curve makes a peak in that, at its first new second.
+part proofs/vectors
+
 import masks
 import ./marks { Marks, group_seconds, page_seconds }
 import ./thresholds { faintest_change, max_width, width_count }
@@ -233,12 +235,15 @@ pub simd fn Smoothed.is_median_within(
 // that more than half of them don't exceed, which is so even if the row holds other seconds too.
 pub simd fn median(plays: [u32], start: Size, end: Size) -> u32 {
   require start < end <= plays.size, end - start <= 16
+  claim any t in start..end { plays[t] == result }
 
   if plays.size < 16 { return plays[start..end].sorted()[(end - start) / 2] }
   at = min(start, plays.size - 16)
   var row = [u32(0); 16], ranks = [u32(0); 16], least = u32.max_value()
   for k in 0..16 { row[k] = plays[at + k] }
-  for total in plays[start..end] {
+  for i, total in plays[start..end] {
+    invariant every k in 0..16 { ranks[k] == rank(plays[start..start + i], row[k]) <= i }
+
     for k in 0..16 {
       ranks[k] = if total <= row[k] { ranks[k] +% 1 } else { ranks[k] }
     }
@@ -249,48 +254,129 @@ pub simd fn median(plays: [u32], start: Size, end: Size) -> u32 {
     row[k] = if ranks[k] > half { row[k] } else { u32.max_value() }
   }
 
-  for k in 0..16 { least = min(least, row[k]) }
+  spec seconds = plays[start..end]
+  prove rank(seconds, u32.max_value()) == seconds.size
+  prove every k in 0..16 { rank(seconds, row[k]) > half }
+  for k in 0..16 {
+    invariant rank(seconds, least) > half and every j in 0..k { least <= row[j] }
+
+    least = min(least, row[k])
+  }
+
+  // If it were from outside those seconds, one of them would be lower and have the same rank.
+  proof rank_is_a_totals(seconds, least)
+  spec t = start + highest_up_to(seconds, least)
+  prove row[t - at] == plays[t]
+  prove plays[t] == least
   least
+}
+
+pub spec fn count_beyond(plays: [u32], level: u32, is_below: Bool) -> Int {
+  if is_below { plays.count(total => total < level) } else { plays.count(total => total > level) }
 }
 
 // Whether more than half of the seconds have fewer plays than `level`, or else more than it.
 pub simd fn is_mostly_beyond(plays: [u32], level: u32, is_below: Bool) -> Bool {
+  claim result == (2 * count_beyond(plays, level, is_below) > plays.size)
+
   flip: u32 = if is_below { 0 } else { u32.max_value() }  // Flipping every bit reverses the order.
+  proof flipped_count(plays, level, flip, is_below)
   var needed = plays.size / 2 + 1, at: Size = 0
   while at + 64 <= plays.size {
-    needed -= masks.bitmask_x32(k => (plays[at + k] ^ flip) < (level ^ flip)).count_ones()
-    needed -= masks.bitmask_x32(k => (plays[at + 32 + k] ^ flip) < (level ^ flip)).count_ones()
+    invariant at <= plays.size
+      and needed == plays.size / 2 + 1 - count_under(plays[..at], level, flip)
+
+    needed -= under_in_32(plays, at, level, flip) + under_in_32(plays, at + 32, level, flip)
+    proof counts_join(plays, at, at + 32, level, flip)
+    proof counts_join(plays, at + 32, at + 64, level, flip)
     at += 64
+    proof counts_join(plays, at, plays.size, level, flip)
     if needed <= 0 or needed > plays.size - at { return needed <= 0 }
   }
 
   while at + 16 <= plays.size {
-    needed -= masks.bitmask_x16(k => (plays[at + k] ^ flip) < (level ^ flip)).count_ones()
+    invariant at <= plays.size
+      and needed == plays.size / 2 + 1 - count_under(plays[..at], level, flip)
+
+    needed -= under_in_16(plays, at, level, flip)
+    proof counts_join(plays, at, at + 16, level, flip)
     at += 16
   }
 
+  proof counts_join(plays, at, plays.size, level, flip)
   if needed <= 0 { return true }
   plays[at..].count(total => (total ^ flip) < (level ^ flip)) >= needed
 }
 
-// Each lane adds up the high halves of its totals, and the whole totals modulo 2^32. The low halves
-// come to less than that in a batch, so they're the difference.
+inline fn under_in_32(plays: [u32], at: Size, level: u32, flip: u32) -> Int {
+  require at + 32 <= plays.size
+  claim result == count_under(plays[at..at + 32], level, flip)
+
+  mask = u64(masks.bitmask_x32(k => (plays[at + k] ^ flip) < (level ^ flip)))
+  proof mask_counts(mask, plays[at..at + 32], total => (total ^ flip) < (level ^ flip))
+  mask.count_ones()
+}
+
+inline fn under_in_16(plays: [u32], at: Size, level: u32, flip: u32) -> Int {
+  require at + 16 <= plays.size
+  claim result == count_under(plays[at..at + 16], level, flip)
+
+  mask = u64(masks.bitmask_x16(k => (plays[at + k] ^ flip) < (level ^ flip)))
+  proof mask_counts(mask, plays[at..at + 16], total => (total ^ flip) < (level ^ flip))
+  mask.count_ones()
+}
+
 pub simd fn total(plays: [u32]) -> i128 {
-  var sum: i128 = 0
-  for batch in plays.chunks(16 << 16) {
-    var wholes = [u32(0); 16], highs = [u32(0); 16], at: Size = 0, part = 0
-    while at + 16 <= batch.size {
-      for k in 0..16 { wholes[k] +%= batch[at + k] }
-      for k in 0..16 { highs[k] +%= batch[at + k] >> 16 }
-      at += 16
-    }
+  claim result == plays.sum()
 
-    for k in 0..16 {
-      part += (Int(highs[k]) << 16) + (wholes[k] -% (highs[k] <<% 16))
-    }
+  var sum: i128 = 0, at: Size = 0
+  while at < plays.size {
+    invariant at <= plays.size and sum == plays[..at].sum()
 
-    sum += part + batch[at..].sum(count => Int(count))
+    end = min(at + batch_seconds, plays.size)
+    sum += batch_total(plays[at..end])
+    at = end
   }
 
   sum
+}
+
+const batch_seconds = 16 << 16
+
+// Each lane adds up the high halves of its totals, and the whole totals modulo 2^32. The low halves
+// come to less than that in a batch, so they're the difference.
+inline fn batch_total(batch: [u32]) -> Int {
+  require batch.size <= batch_seconds
+  claim result == batch.sum()
+
+  var wholes = [u32(0); 16], highs = [u32(0); 16], at: Size = 0, sum = 0
+  prove lanes_total(wholes, highs, 16) == 0 by { unfold lanes_total(wholes, highs, 16) 17 }
+  while at + 16 <= batch.size {
+    invariant at <= batch.size and lanes_total(wholes, highs, 16) == batch[..at].sum()
+    invariant every k in 0..16 {
+      16 * highs[k] <= 65_535 * at and 16 * low_halves(wholes[k], highs[k]) <= 65_535 * at
+    }
+
+    spec (old_wholes, old_highs) = (wholes, highs)
+    for k in 0..16 { wholes[k] +%= batch[at + k] }
+    for k in 0..16 { highs[k] +%= batch[at + k] >> 16 }
+    prove every k in 0..16 {
+      highs[k] == old_highs[k] + batch[at + k] / 65_536
+        and low_halves(wholes[k], highs[k])
+          == low_halves(old_wholes[k], old_highs[k]) + batch[at + k] % 65_536
+    } by {
+      lane_adds(old_wholes[k], old_highs[k], batch[at + k])
+    }
+
+    proof lanes_add(old_wholes, old_highs, wholes, highs, batch[at..at + 16], 16)
+    at += 16
+  }
+
+  for k in 0..16 {
+    invariant sum == lanes_total(wholes, highs, k)
+
+    sum += (Int(highs[k]) << 16) + (wholes[k] -% (highs[k] <<% 16))
+  }
+
+  sum + batch[at..].sum(count => Int(count))
 }
