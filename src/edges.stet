@@ -1,6 +1,8 @@
 // Measures each sharp rise or fall on the curve itself.
+must not panic
+
 import ./plain/edges as plain
-import ./sightings { Direction, Sighting }
+import ./sightings { Direction, Sighting, are_in_order }
 import ./thresholds { faintest_change, level_seconds, max_spread }
 import ./vectors
 
@@ -32,15 +34,23 @@ pub spec fn is_on_curve(edge: Edge, plays: [u32]) -> Bool {
     and has_level(plays, edge.second, edge.second + 75, edge.after)
 }
 
+// Whether they're in order of time, and no two are at one second.
+pub spec fn is_in_order(edges: [Edge]) -> Bool {
+  every j in 0..edges.size {
+    every i in 0..j { edges[i].second < edges[j].second }
+  }
+}
+
 // No top that's further from an edge than this can affect it. That's the width of its own sighting,
 // its level, the sighting that cuts that short, a finer one that hides that, and a peak that joins
 // the finer one.
 pub const influence = 3 * max_spread + level_seconds + sightings.top_reach
 
-// Returns the edges from second `start` to just before `end`, in order of time.
+// Returns the edges from second `start` to just before `end`.
 pub fn find(plays: [u32], min_plays: u32, start: Size = 0, end: Size = 1 << 48) -> List<Edge> {
   tested claim result == plain.find(plays, min_plays).filter(edge => start <= edge.second < end)
-  claim every edge in result { is_on_curve(edge, plays) }
+  claim every edge in result { start <= edge.second < end and is_on_curve(edge, plays) }
+  claim is_in_order(result)
 
   var edges = match vectors.smooth(plays) {
     some(curve) => {
@@ -59,11 +69,16 @@ pub fn find(plays: [u32], min_plays: u32, start: Size = 0, end: Size = 1 << 48) 
 
 // Leaves out a sighting if the levels on its two sides don't bear it out.
 fn measure(plays: [u32], followed: [Sighting]) -> List<Edge> {
+  proved require are_in_order(followed, plays.size)
+  claim is_in_order(result)
   claim every edge in result { is_on_curve(edge, plays) }
 
   var edges = List<Edge>()
   edges.reserve(followed.size)
   for i, sighting in followed {
+    invariant is_in_order(edges)
+      and every edge in edges { i > 0 and edge.second <= followed[i - 1].second }
+
     before = level_before(plays, followed.get(i - 1), sighting)
     after = level_after(plays, sighting, followed.get(i + 1))
     if sighting.direction.sign * (Int(after) - Int(before)) > 0 {
@@ -75,6 +90,8 @@ fn measure(plays: [u32], followed: [Sighting]) -> List<Edge> {
 }
 
 fn level_before(plays: [u32], previous: Sighting?, sighting: Sighting) -> u32 {
+  proved require 0 < sighting.first, sighting.last < plays.size
+  proved require previous is not some(left) or left.second < sighting.second
   claim has_level(plays, sighting.second - 75, sighting.second, result)
 
   (start, end) = if previous is some(left) { plateau(left, sighting) } else { (0, sighting.first) }
@@ -82,6 +99,9 @@ fn level_before(plays: [u32], previous: Sighting?, sighting: Sighting) -> u32 {
 }
 
 fn level_after(plays: [u32], sighting: Sighting, next: Sighting?) -> u32 {
+  proved require sighting.last < plays.size
+  proved require next is not some(right)
+    or (sighting.second < right.second and right.last < plays.size)
   claim has_level(plays, sighting.second, sighting.second + 75, result)
 
   (start, end) = if next is some(right) {
@@ -100,7 +120,7 @@ fn plateau(left: Sighting, right: Sighting) -> (Size, Size) {
 }
 
 fn median(plays: [u32], start: Size, end: Size) -> u32 {
-  require start < end <= plays.size
+  require start < end <= plays.size, end - start <= level_seconds
   claim has_level(plays, start, end, result)
 
   vectors.median(plays, start, end)

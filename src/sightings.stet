@@ -22,6 +22,15 @@ pub table Direction | sign: Int {
 pub data Sighting { direction: Direction, first: Size, second: Size, last: Size }
   where first <= second <= last, last - first < max_spread
 
+// Whether they're in order of time, with a second of the curve before each and no two at one
+// second.
+pub spec fn are_in_order(sightings: [Sighting], seconds: Int) -> Bool {
+  (every sighting in sightings { 0 < sighting.first and sighting.last < seconds })
+    and every j in 0..sightings.size {
+      every i in 0..j { sightings[i].second < sightings[j].second }
+    }
+}
+
 // The seconds around a top at which the change is at least a quarter of the top's.
 data Peak { direction: Direction, first: Size, last: Size }
 
@@ -38,13 +47,25 @@ type View {
   block_shift: Size,
   noise: List<Noise>,
 }
+  claim @width < @end, @tops.room() == vectors.padded(@end + @width - 1)
+  claim every method { @width == old @width and @end == old @end }
+  claim 7 <= @block_shift <= 9, @noise.size == max((@end - @width) >> @block_shift, 1)
 
-// Looks for tops from second `from` to `until`. The result is in order of time.
+spec fn View.is_of(self, curve: Smoothed) -> Bool { @end + @width - 1 == curve.seconds }
+
+spec fn View.has(self, peak: Peak) -> Bool { @width <= peak.first <= peak.last < @end }
+
+// Looks for tops from second `from` to `until`.
 pub fn find(curve: Smoothed, min_plays: u32, from: Size, until: Size) -> List<Sighting> {
+  claim are_in_order(result, curve.seconds)
+
   var views = List<View>(), found = List<Sighting>(), fresh = List<Sighting>()
   var rises = curve.no_marks(), falls = curve.no_marks()
   views.reserve(width_count)
   for i, large in take curve.large_changes(min_plays, from, until) {
+    invariant are_in_order(found, curve.seconds) and every view in views { view.is_of(curve) }
+    invariant rises.room() == falls.room() == vectors.padded(curve.seconds)
+
     width = 1 << i
     if 2 * width > curve.seconds { break }
     var view = View.new(curve, width, min_plays, take large), done = 0
@@ -52,6 +73,10 @@ pub fn find(curve: Smoothed, min_plays: u32, from: Size, until: Size) -> List<Si
     fresh.clear()
     fresh.reserve(unseen.size)
     for top in unseen {
+      invariant view.is_of(curve) and every finer in views { finer.is_of(curve) }
+      invariant rises.room() == falls.room() == vectors.padded(curve.seconds)
+      invariant every sighting in fresh { 0 < sighting.first and sighting.last < curve.seconds }
+
       if top < done { continue }
       sighting = view.sighting_at(curve, top) else continue
       done = sighting.last + 1
@@ -61,31 +86,49 @@ pub fn find(curve: Smoothed, min_plays: u32, from: Size, until: Size) -> List<Si
       fresh.push(sighting)
     }
 
-    found = merged(found, fresh)
+    found = merged(found, fresh, proof_only(curve.seconds))
     views.push(view)
   }
 
   found
 }
 
-fn merged(take found: List<Sighting>, fresh: [Sighting]) -> List<Sighting> {
-  var kept = found.size
-  found.extend(fresh)
-  for i, sighting in reverse fresh {
-    while kept > 0 and found[kept - 1].second > sighting.second {
-      kept -= 1
-      found[kept + i + 1] = found[kept]
+// A second keeps the first sighting that it gets, which is the finest.
+fn merged(
+  take found: List<Sighting>,
+  fresh: [Sighting],
+  seconds: ProofOnly<Size>,
+) -> List<Sighting> {
+  proved require are_in_order(found, seconds)
+  proved require every sighting in fresh { 0 < sighting.first and sighting.last < seconds }
+  claim are_in_order(result, seconds)
+
+  if fresh.is_empty() { return found }
+  var all = List<Sighting>(), at: Size = 0
+  all.reserve(found.size + fresh.size)
+  for sighting in fresh {
+    invariant at <= found.size and are_in_order(all + found[at..], seconds)
+
+    while at < found.size and found[at].second <= sighting.second {
+      invariant at <= found.size and are_in_order(all + found[at..], seconds)
+
+      all.push(found[at])
+      at += 1
     }
 
-    found[kept + i] = sighting
+    if all.last() is not some(last) or last.second < sighting.second { all.push(sighting) }
   }
 
-  found
+  all.extend(found[at..])
+  all
 }
 
 // A coarse sighting gives way to the finer ones under it, of which there may be several if
 // smoothing had blurred them together, and to one at the same second that goes the other way.
 fn is_hidden(curve: Smoothed, edit finer: [View], coarse: Sighting) -> Bool {
+  proved require coarse.last < curve.seconds, every view in finer { view.is_of(curve) }
+  claim every view in finer { view.is_of(curve) }
+
   for edit view in finer {
     var from = max(coarse.first - top_reach, 0)
     while view.tops.first_in(from, min(coarse.last + top_reach + 1, view.end)) is some(top) {
@@ -105,6 +148,9 @@ fn is_hidden(curve: Smoothed, edit finer: [View], coarse: Sighting) -> Bool {
 
 // The last block takes what's left over, so that no median comes from just a few seconds.
 fn View.new(curve: Smoothed, width: Width, min_plays: u32, take tops: Marks) -> View {
+  proved require 2 * width <= curve.seconds, tops.room() == vectors.padded(curve.seconds)
+  claim result.is_of(curve) and result.width == width
+
   end = curve.seconds - width + 1
   block_shift = min(width * block_widths, max_block_seconds).trailing_zeros()
   noise = List.filled(max((end - width) >> block_shift, 1), Noise {})
@@ -113,6 +159,9 @@ fn View.new(curve: Smoothed, width: Width, min_plays: u32, take tops: Marks) -> 
 
 // Returns the sighting that a top is part of, with the peaks on each side that run into it.
 fn View.sighting_at(edit self, curve: Smoothed, top: Size) -> Sighting? {
+  proved require @is_of(curve), top < vectors.padded(curve.seconds)
+  claim if result is some(sighting) { 0 < sighting.first and sighting.last < curve.seconds }
+
   if not @stands_out(curve, top) { return none }
   peak = try @peak_at(curve, top)
   var whole = copy peak, earliest = peak
@@ -132,6 +181,9 @@ fn View.sighting_at(edit self, curve: Smoothed, top: Size) -> Sighting? {
 // Returns the last peak before this one that stands out, if the two are one edge. No peak has
 // another's top inside it, so they start and end in the order of their tops.
 inline fn View.joined_before(edit self, curve: Smoothed, peak: Peak) -> Peak? {
+  proved require @is_of(curve), @has(peak)
+  claim if result is some(other) { @has(other) and other.first < peak.first }
+
   var until = peak.first
   while @tops.last_in(max(peak.first - top_reach, 0), until) is some(top) {
     until = top
@@ -145,6 +197,9 @@ inline fn View.joined_before(edit self, curve: Smoothed, peak: Peak) -> Peak? {
 }
 
 inline fn View.joined_after(edit self, curve: Smoothed, peak: Peak) -> Peak? {
+  proved require @is_of(curve), @has(peak)
+  claim if result is some(other) { @has(other) and peak.last < other.last }
+
   var from = peak.last + 1
   while @tops.first_in(from, min(peak.last + top_reach + 1, @end)) is some(top) {
     from = top + 1
@@ -159,6 +214,9 @@ inline fn View.joined_after(edit self, curve: Smoothed, peak: Peak) -> Peak? {
 
 // A top that doesn't is forgotten.
 fn View.stands_out(edit self, curve: Smoothed, top: Size) -> Bool {
+  proved require @is_of(curve), top < vectors.padded(curve.seconds)
+  claim if result { @width <= top < @end }
+
   if @is_large(curve, top) and @is_above_noise(curve, top) { return true }
   @tops.remove(top)
   false
@@ -174,6 +232,8 @@ inline fn View.is_large(self, curve: Smoothed, second: Size) -> Bool {
 // The noise is taken from the noisiest of its block and the two beside it, since a block's own
 // median is too low for its noisy part if the rest is quiet, as where the credits begin.
 inline fn View.is_above_noise(edit self, curve: Smoothed, second: Size) -> Bool {
+  proved require @is_of(curve), @width <= second < @end
+
   limit = u32((curve.change(second, @width).abs() - 1) / noise_factor)
   block = min((second - @width) >> @block_shift, @noise.size - 1)
   @is_noise_within(curve, block, limit)
@@ -182,6 +242,8 @@ inline fn View.is_above_noise(edit self, curve: Smoothed, second: Size) -> Bool 
 }
 
 inline fn View.is_noise_within(edit self, curve: Smoothed, block: Size, limit: u32) -> Bool {
+  proved require @is_of(curve), block < @noise.size
+
   if limit >= @noise[block].at_most { return true }
   if limit < @noise[block].at_least { return false }
 
@@ -195,6 +257,9 @@ inline fn View.is_noise_within(edit self, curve: Smoothed, block: Size, limit: u
 // Returns none if `top` is only the shoulder of a higher peak, or of an equal one that's earlier.
 // It stops looking once the peak is too wide to be an edge.
 fn View.peak_at(self, curve: Smoothed, top: Size) -> Peak? {
+  proved require @is_of(curve), top < @end
+  claim if result is some(peak) { @has(peak) and peak.first <= top <= peak.last }
+
   if top < @width { return none }
   direction: Direction = if curve.change(top, @width) > 0 { :rise } else { :fall }
   height = direction.sign * curve.change(top, @width)
@@ -219,6 +284,9 @@ fn View.peak_at(self, curve: Smoothed, top: Size) -> Peak? {
 // Returns the second by which half of a peak's change has happened. On a ramp that's much steadier
 // than the steepest second, which noise would choose.
 inline fn View.halfway(self, curve: Smoothed, peak: Peak) -> Size {
+  proved require @is_of(curve), @has(peak), peak.last - peak.first < max_spread
+  claim peak.first <= result <= peak.last
+
   var total = 0, done = 0
   for second in peak.first..=peak.last { total += curve.change(second, @width) }
   for second in peak.first..peak.last {

@@ -21,9 +21,16 @@ const margin = 32
 // any window is a difference of two. They're kept modulo 2^32, and as no window has that many
 // plays, the differences are exact. The curve is padded to whole pages, with no plays.
 pub type Smoothed { running: List<u32>, pub readonly seconds: Size }
+  claim @running.size == margin + padded(@seconds) + margin
+
+pub spec fn padded(seconds: Int) -> Int {
+  (seconds + page_seconds - 1) / page_seconds * page_seconds
+}
 
 // Returns none if a second has more than `max_plays`.
 pub simd fn smooth(plays: [u32]) -> Smoothed? {
+  claim if result is some(curve) { curve.seconds == plays.size }
+
   var running = List<u32>(), total = [u32(0); 16], most = [u32(0); 16], at: Size = 0
   size = margin + plays.size.round_up(page_seconds) + margin
   running.reserve_exact(1 << size.bit_width())  // A round size can reuse the last window's block.
@@ -73,7 +80,12 @@ inline fn running_sums(row: [u32; 16]) -> [u32; 16] {
   b
 }
 
-pub fn Smoothed.no_marks(self) -> Marks { Marks.new(@padded_seconds()) }
+pub fn Smoothed.no_marks(self) -> Marks {
+  claim result.room() == padded(@seconds)
+
+  Marks.new(@padded_seconds())
+}
+
 fn Smoothed.padded_seconds(self) -> Size { @running.size - 2 * margin }
 
 // The plays in the seconds from `start` to just before `end`, of which there can be `max_width`.
@@ -97,8 +109,11 @@ inline fn distance(change: i32) -> u32 {
 // `faintest_change` of its larger side, and of `min_plays` a second. It may mark others too, since
 // it takes that side to be as low as the lowest of the 64 seconds that it's working on.
 pub simd fn Smoothed.large_changes(self, min_plays: u32, from: Size, until: Size) -> List<Marks> {
+  claim result.size == width_count and every marks in result { marks.room() == padded(@seconds) }
+
   var found = List.filled_by(width_count, _ => @no_marks())
   for start in from.round_down(64)..min(until, @seconds) by 64 {
+    prove start % 64 == 0 and start + 64 <= padded(@seconds)
     near = @running[start..start + 2 * margin + 64]
     var lows = [u32.max_value(); 16], lowest = u32.max_value()
     for row in 0..4 {
@@ -137,10 +152,15 @@ pub simd fn Smoothed.keep_tops(
   falls: Marks,
 ) -> List<Size> {
   require 2 * width <= @seconds
+  proved require marked.room() == rises.room() == falls.room() == padded(@seconds)
+  claim marked.room() == padded(@seconds) and every top in result { top < padded(@seconds) }
 
   var groups = marked.used_groups(), count: Size = 0
   var fresh = List.filled(groups.size, u16(0))
   for i in 0..groups.size {
+    invariant marked.room() == padded(@seconds) and count <= i
+    invariant every group in groups { (group + 1) * group_seconds <= padded(@seconds) }
+
     group = groups[i]
     start = group * group_seconds
     (peaks, falling) = peaks_in(@running[start..start + group_seconds + 2 * margin], width)
@@ -157,8 +177,12 @@ pub simd fn Smoothed.keep_tops(
   unseen.reserve(2 * count + 2)
   unseen.push(first)
   for i in 0..count {
+    invariant every top in unseen { top < padded(@seconds) }
+
     var bits = u64(fresh[i])
     while bits != 0 {
+      invariant bits >> 16 == 0 and every top in unseen { top < padded(@seconds) }
+
       unseen.push(groups[i] * group_seconds + masks.first_set_bit(bits))
       bits = masks.clear_first_set_bit(bits)
     }
@@ -210,6 +234,8 @@ pub simd fn Smoothed.is_median_within(
   width: Width,
   limit: u32,
 ) -> Bool {
+  proved require start <= end <= @seconds
+
   near = @running[start..end + 2 * margin]
   var needed = (end - start + 1) / 2, at: Size = margin
   while at + 128 + margin <= near.size {

@@ -1,6 +1,6 @@
 // The plain version of ../edges, which works out every sighting at every width.
-import ../edges { Edge, has_level, is_on_curve }
-import ../sightings { Sighting }
+import ../edges { Edge, has_level, is_in_order, is_on_curve }
+import ../sightings { Sighting, are_in_order }
 import ../thresholds { faintest_change, level_seconds, max_width }
 import ./sightings as at_one_width
 import ./vectors { Sum }
@@ -8,17 +8,30 @@ import ./vectors { Sum }
 // Returns the edges in order of time.
 pub fn find(plays: [u32], min_plays: u32) -> List<Edge> {
   claim every edge in result { is_on_curve(edge, plays) }
+  claim is_in_order(result)
 
   var followed = List<Sighting>()
-  for finer in reverse at_each_width(plays, min_plays) { followed = follow(followed, finer) }
+  for finer in reverse at_each_width(plays, min_plays) {
+    invariant are_in_order(followed, plays.size)
+
+    followed = follow(followed, finer)
+  }
+
   measure(plays, followed).filter(edge => edge.moves_one_in(faintest_change, min_plays))
 }
 
 // Returns the sightings at widths of 1, 2, 4, 8 and 16 seconds, as far as the episode has room.
 pub fn at_each_width(plays: [u32], min_plays: u32) -> List<List<Sighting>> {
+  claim every sightings in result {
+    every sighting in sightings { 0 < sighting.first and sighting.last < plays.size }
+  }
+
   var by_width = List<List<Sighting>>(), width: Size = 1
   var sums: List<Sum> = plays.map(total => Sum(total))
   while width < sums.size {
+    invariant width is 1 | 2 | 4 | 8 | 16 and sums.size + width == plays.size + 1
+    invariant every sum in sums { sum < width << 32 }
+
     by_width.push(at_one_width.find(sums, width, min_plays))
     if width == max_width { break }
     vectors.widen(edit sums, width)
@@ -31,6 +44,11 @@ pub fn at_each_width(plays: [u32], min_plays: u32) -> List<List<Sighting>> {
 // Goes down one width. A coarse sighting gives way to the finer ones under it, of which there may
 // be several if smoothing had blurred them together. If it has none, it stays where it is.
 fn follow(coarse: [Sighting], finer: [Sighting]) -> List<Sighting> {
+  claim every sighting in result { coarse.has(sighting) or finer.has(sighting) }
+  claim every j in 0..result.size {
+    every i in 0..j { result[i].second < result[j].second }
+  }
+
   var followed = finer + coarse.filter(sighting => not is_seen_in(finer, sighting))
   followed.sort_by_int(sighting => sighting.second)
   followed.dedup_by(sighting => sighting.second)  // The sort is stable, so this keeps the finer.
@@ -49,10 +67,15 @@ fn is_seen_in(finer: [Sighting], coarse: Sighting) -> Bool {
 
 // Leaves out a sighting if the levels on its two sides don't bear it out.
 fn measure(plays: [u32], followed: [Sighting]) -> List<Edge> {
+  proved require are_in_order(followed, plays.size)
+  claim is_in_order(result)
   claim every edge in result { is_on_curve(edge, plays) }
 
   var edges = List<Edge>()
   for i, sighting in followed {
+    invariant is_in_order(edges)
+      and every edge in edges { i > 0 and edge.second <= followed[i - 1].second }
+
     before = level_before(plays, followed.get(i - 1), sighting)
     after = level_after(plays, sighting, followed.get(i + 1))
     if sighting.direction.sign * (Int(after) - Int(before)) > 0 {
@@ -64,6 +87,8 @@ fn measure(plays: [u32], followed: [Sighting]) -> List<Edge> {
 }
 
 fn level_before(plays: [u32], previous: Sighting?, sighting: Sighting) -> u32 {
+  proved require 0 < sighting.first, sighting.last < plays.size
+  proved require previous is not some(left) or left.second < sighting.second
   claim has_level(plays, sighting.second - 75, sighting.second, result)
 
   (start, end) = if previous is some(left) { plateau(left, sighting) } else { (0, sighting.first) }
@@ -71,6 +96,9 @@ fn level_before(plays: [u32], previous: Sighting?, sighting: Sighting) -> u32 {
 }
 
 fn level_after(plays: [u32], sighting: Sighting, next: Sighting?) -> u32 {
+  proved require sighting.last < plays.size
+  proved require next is not some(right)
+    or (sighting.second < right.second and right.last < plays.size)
   claim has_level(plays, sighting.second, sighting.second + 75, result)
 
   (start, end) = if next is some(right) {

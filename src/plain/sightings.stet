@@ -7,7 +7,7 @@ import ../thresholds {
   block_widths, faintest_change, max_block_seconds, max_gap, max_spread, max_width, noise_factor,
   peak_foot,
 }
-import ./vectors { Sum }
+import ./vectors { Sum, are_ascending }
 
 // The two windows on either side of each second that has room for both. Index 0 is second `width`.
 type Windows { before: [Sum], after: [Sum] } where before.size == after.size
@@ -18,11 +18,17 @@ data Peak { direction: Direction, first: Size, last: Size }
 // `sums[t]` is the plays in the `width` seconds from t on. The result is in order of time.
 pub fn find(sums: [Sum], width: Size, min_plays: u32) -> List<Sighting> {
   require 1 <= width <= max_width, width < sums.size
+  claim every sighting in result { width <= sighting.first and sighting.last < sums.size }
 
   windows = Windows { before: sums[..sums.size - width], after: sums[width..] }
   least = (width * min_plays).ceil_div(faintest_change)
   var peaks = List<Peak>()
-  for index in windows.standouts(min(width * block_widths, max_block_seconds), least) {
+  tops = windows.standouts(min(width * block_widths, max_block_seconds), least)
+  for i, index in tops {
+    invariant every peak in peaks {
+      i > 0 and peak.first <= tops[i - 1] and peak.first <= peak.last < windows.before.size
+    }
+
     peak = windows.peak_at(index) else continue
     if edit peaks.last() is some(previous) and previous.runs_into(peak) {
       previous.last = peak.last
@@ -44,9 +50,14 @@ pub fn find(sums: [Sum], width: Size, min_plays: u32) -> List<Sighting> {
 // the noisiest of its block and the two beside it, since a block's own median is too low for its
 // noisy part if the rest is quiet, as where the credits begin.
 fn Windows.standouts(self, block_size: Size, least: Int) -> List<Size> {
+  require block_size > 0
+  claim are_ascending(result, @before.size)
+
   blocks = @blocks(block_size)
   var found = List<Size>(), medians = Map<Int, Sum>()
   for i, block in blocks {
+    invariant are_ascending(found, if i == blocks.size { @before.size } else { i * block_size })
+
     // Most blocks have no large change, and don't need the medians, which cost the most.
     if vectors.large_changes(block.before, block.after, least).is_empty() { continue }
     var noise = 0
@@ -55,7 +66,10 @@ fn Windows.standouts(self, block_size: Size, least: Int) -> List<Size> {
     }
 
     threshold = max(least, noise_factor * noise + 1)
-    for index in vectors.large_changes(block.before, block.after, threshold) {
+    large = vectors.large_changes(block.before, block.after, threshold)
+    for n, index in large {
+      invariant are_ascending(found, i * block_size + if n == 0 { 0 } else { large[n - 1] + 1 })
+
       found.push(i * block_size + index)
     }
   }
@@ -65,6 +79,13 @@ fn Windows.standouts(self, block_size: Size, least: Int) -> List<Size> {
 
 // The last block takes what's left over, so that no median comes from just a few seconds.
 fn Windows.blocks(self, block_size: Size) -> List<Windows> {
+  require block_size > 0
+  claim result.size == max(@before.size / block_size, 1)
+  claim every i, block in result {
+    i * block_size + block.before.size
+      == if i == result.size - 1 { @before.size } else { (i + 1) * block_size }
+  }
+
   count = max(@before.size / block_size, 1)
   List.filled_by(count, i => {
     start = i * block_size
@@ -76,12 +97,17 @@ fn Windows.blocks(self, block_size: Size) -> List<Windows> {
 fn Windows.median_change(self) -> Sum { vectors.median_change(@before, @after) }
 
 fn Windows.change(self, index: Size, direction: Direction) -> Int {
+  require index < @before.size
+
   direction.sign * (@after[index] - @before[index])
 }
 
 // Returns none if `top` is only the shoulder of a higher peak, or of an equal one that's earlier.
 // It stops looking once the peak is too wide to be an edge.
 fn Windows.peak_at(self, top: Size) -> Peak? {
+  require top < @before.size
+  claim if result is some(peak) { peak.first <= top <= peak.last < @before.size }
+
   direction: Direction = if @after[top] > @before[top] { :rise } else { :fall }
   height = @change(top, direction)
   var first = top, last = top
@@ -108,6 +134,9 @@ fn Peak.runs_into(self, next: Peak) -> Bool {
 // Returns the index by which half of a peak's change has happened. On a ramp that's much steadier
 // than the steepest second, which noise would choose.
 fn Windows.halfway(self, peak: Peak) -> Size {
+  proved require peak.first <= peak.last < @before.size, peak.last - peak.first < max_spread
+  claim peak.first <= result <= peak.last
+
   var total = 0, done = 0
   for index in peak.first..=peak.last { total += @change(index, peak.direction) }
   for index in peak.first..peak.last {

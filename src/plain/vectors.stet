@@ -9,10 +9,15 @@ pub type Sum = Int where 0 <= it < max_width << 32
 // Doubles the width of each window, by adding to it the window that follows it.
 pub simd fn widen(edit sums: List<Sum>, width: Size) {
   require width <= sums.size
+  proved require every sum in sums { 2 * sum < max_width << 32 }
+  claim sums.size == old sums.size - width
+  claim every i in 0..sums.size { sums[i] == (old sums)[i] + (old sums)[i + width] }
 
   count = sums.size - width
   var at: Size = 0
   while at + 8 <= count {
+    invariant is_widened_to(at, sums, old sums, width)
+
     // A row is loaded whole before it's stored, since the two windows may be in the same row.
     var row = [0; 8]
     for k in 0..8 { row[k] = sums[at + k] + sums[at + width + k] }
@@ -20,18 +25,41 @@ pub simd fn widen(edit sums: List<Sum>, width: Size) {
     at += 8
   }
 
-  for i in at..count { sums[i] += sums[i + width] }
+  for i in at..count {
+    invariant is_widened_to(i, sums, old sums, width)
+
+    sums[i] += sums[i + width]
+  }
+
   sums.truncate(count)
+}
+
+spec fn is_widened_to(at: Int, sums: [Sum], narrow: [Sum], width: Size) -> Bool {
+  sums.size == narrow.size and at + width <= sums.size and every i in 0..sums.size {
+    sums[i] == narrow[i] + if i < at { narrow[i + width] } else { 0 }
+  }
+}
+
+// Whether each index is above the one before, and all are below `end`.
+pub spec fn are_ascending(indexes: [Size], end: Int) -> Bool {
+  every j in 0..indexes.size {
+    indexes[j] < end and every i in 0..j { indexes[i] < indexes[j] }
+  }
 }
 
 // Lists the indexes at which the two sides differ by at least `least`, and not just faintly.
 pub simd fn large_changes(before: [Sum], after: [Sum], least: Int) -> List<Size> {
   require before.size == after.size
+  claim are_ascending(result, before.size)
 
   var found = List<Size>(), at: Size = 0
   while at + 32 <= before.size {
+    invariant at <= before.size and are_ascending(found, at)
+
     var mask = u64(masks.bitmask_x32(k => is_large(before[at + k], after[at + k], least)))
     while mask != 0 {
+      invariant mask >> 32 == 0 and are_ascending(found, at + min(masks.first_set_bit(mask), 32))
+
       found.push(at + masks.first_set_bit(mask))
       mask = masks.clear_first_set_bit(mask)
     }
@@ -40,6 +68,8 @@ pub simd fn large_changes(before: [Sum], after: [Sum], least: Int) -> List<Size>
   }
 
   for i in at..before.size {
+    invariant are_ascending(found, i)
+
     if is_large(before[i], after[i], least) { found.push(i) }
   }
 
