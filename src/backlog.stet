@@ -1,20 +1,33 @@
 // Holds the edges of a curve that comes a window at a time, until later ones can't change how
 // they're paired.
-import ./edges { Edge }
-import ./pairs { Link, reach }
+must only panic explicitly
+
+part proofs/backlog
+
+import ./edges { Edge, is_in_order, is_moved, is_on_curve, is_part_of }
+import ./pairs { Link, are_by_closing, is_open, reach }
 import ./windows { Window }
 
 // Edges in order of time, and the pairs that they could make with each other.
 pub data Candidates { edges: List<Edge>, links: List<Link> }
 
-// Returns those of the seconds that a window answers for. This is nearly all of the work, and
-// doesn't depend on any other window.
+// Whether they're real edges and pairs of the curve, from second `start` to just before `end`.
+pub spec fn are_genuine(edges: [Edge], links: [Link], plays: [u32], start: Int, end: Int) -> Bool {
+  is_in_order(edges)
+    and (every edge in edges { start <= edge.second < end and is_on_curve(edge, plays) })
+    and are_by_closing(links)
+    and every link in links { link.is_genuine(edges, plays) }
+}
+
+// Returns those of the seconds that a window answers for, counted from the window's own start. This
+// is nearly all of the work, and doesn't depend on any other window.
 pub fn candidates_in(window: Window, min_plays: u32) -> Candidates {
+  claim are_genuine(result.edges, result.links, window.plays, window.start, window.end)
+
   if window.start == window.end { return Candidates { edges: [], links: [] } }
 
-  var found = edges.find(window.plays, min_plays, window.start, window.end)
+  found = edges.find(window.plays, min_plays, window.start, window.end)
   links = pairs.candidates(window.plays, found)
-  for edit edge in found { edge.second += window.origin }
   Candidates { edges: found, links }
 }
 
@@ -26,50 +39,195 @@ pub type Backlog {
   tangled: Size = 0,      // a link crosses every gap between edges up to this index
 }
 
-pub fn Backlog.new() -> Backlog { Backlog {} }
+// How many seconds the windows so far have answered for.
+pub spec fn Backlog.seconds(self) -> Int { @origin + @plays.size }
 
-// Takes the next window's candidates, and returns those that no later edge is linked to.
-pub fn Backlog.add(edit self, window: Window, found: Candidates) -> Candidates {
+// Every edge before this second has been returned, and no other has.
+pub spec fn Backlog.settled(self) -> Int { @edges.first()?.second else @seconds() }
+
+pub spec fn Backlog.follows(self, curve: [u32]) -> Bool {
+  is_part_of(@plays, curve, @origin)
+    and are_genuine(@edges, @links, curve, 0, @seconds())
+    and are_closed_before(@origin, @edges)
+}
+
+// Whether no later edge could close one that's before this second.
+spec fn are_closed_before(second: Int, edges: [Edge]) -> Bool {
+  every i in max(edges.size - reach, 0)..edges.size {
+    edges[i].second >= second or not is_open(edges[i], edges[i + 1..])
+  }
+}
+
+pub fn Backlog.is_empty(self) -> Bool { @edges.is_empty() }
+
+pub fn Backlog.new() -> Backlog {
+  claim result.is_empty() and result.follows([]) and result.seconds() == result.settled() == 0
+
+  Backlog {}
+}
+
+// Takes the next window's candidates, and returns those that no later edge is linked to. `curve` is
+// all the plays up to the window's last.
+pub fn Backlog.add(
+  edit self,
+  window: Window,
+  found: Candidates,
+  curve: ProofOnly<List<u32>>,
+) -> Candidates {
+  proved require @follows(curve), @seconds() == window.origin + window.start
+  proved require is_part_of(window.plays, curve, window.origin)
+  proved require are_genuine(found.edges, found.links, window.plays, window.start, window.end)
+  claim @follows(curve) and @seconds() == window.origin + window.end
+  claim (old self).settled() <= @settled() <= @seconds()
+  claim are_genuine(result.edges, result.links, curve, (old self).settled(), @settled())
+  claim if window.is_last { @is_empty() }
+
   earlier = @edges.size
-  @edges.extend(found.edges)
-  var links = @links_across(window, earlier)
-  links.reserve(found.links.size)
-  for link in found.links { links.push(link.moved(earlier)) }
-  first_few = links.find_last_where(link => link.closing < earlier + reach) else -1
-  links[..first_few + 1].sort_by(link => link.closing)
+  spec held = @edges
+  extend_moved(edit @edges, found.edges, window.origin)
+  proof joined_edges(held, @links, found, @edges, window, curve)
+  var links = @links_across(window, earlier, curve)
+  add_in_order(edit links, found.links, earlier)
+  prove every link in links { earlier <= link.closing and link.is_genuine(@edges, curve) }
   @links.extend(links)
+  prove are_genuine(@edges, @links, curve, (old self).settled(), window.origin + window.end)
 
-  var open = max(@edges.size - reach, 0)
-  while open < @edges.size and not pairs.stays_open(@edges[open], @edges[open + 1..]) { open += 1 }
-  @keep_plays(window, @edges.get(open)?.second else (window.origin + window.end))
-  @take_first(if window.is_last { @edges.size } else { @last_gap(open) })
+  open = first_open(@edges)
+  proof if open < earlier {
+    pairs.was_open(@edges[open], @edges[open + 1..], earlier - open - 1)
+  }
+
+  prove if open < earlier { @edges[open + 1..][..earlier - open - 1] == held[open + 1..] }
+  @keep_plays(window, @edges.get(open)?.second else (window.origin + window.end), curve)
+  prove @follows(curve)
+  @take_first(if window.is_last { @edges.size } else { @last_gap(open) }, curve)
+}
+
+fn extend_moved(edit edges: List<Edge>, found: [Edge], origin: Size) {
+  proved require every edge in found { edge.second + origin <= 1 << 55 }
+  claim edges.size == old edges.size + found.size and edges[..old edges.size] == old edges
+  claim every i, edge in found { is_moved(edge, edges[old edges.size + i], origin) }
+
+  edges.reserve(found.size)
+  for edge in found { edges.push(edge.moved(origin)) }
 }
 
 // Returns the links from the first `earlier` edges to the window's.
-fn Backlog.links_across(edit self, window: Window, earlier: Size) -> List<Link> {
-  var links = pairs.well_shaped(@edges.first_items(earlier + reach), earlier)
+fn Backlog.links_across(
+  edit self,
+  window: Window,
+  earlier: Size,
+  curve: ProofOnly<List<u32>>,
+) -> List<Link> {
+  proved require earlier <= @edges.size,
+    is_in_order(@edges),
+    are_closed_before(@origin, @edges[..earlier])
+  proved require is_part_of(@plays, curve, @origin), is_part_of(window.plays, curve, window.origin)
+  proved require @seconds() == window.origin + window.start
+  proved require every i in earlier..@edges.size {
+    @seconds() <= @edges[i].second < window.origin + window.end
+  }
+
+  claim is_part_of(@plays, curve, @origin)
+    and (old self).seconds() <= @seconds() <= window.origin + window.end
+  claim are_by_closing(result)
+  claim every link in result {
+    earlier <= link.closing < earlier + reach and link.is_genuine(@edges, curve)
+  }
+
+  near = @edges.first_items(earlier + reach)
+  var links = pairs.well_shaped(near, earlier)
   links.retain(link => link.opening < earlier)
-  if links.last() is some(link) { @add_plays(window, @edges[link.closing].second) }
-  links.retain(link => link.pair(@edges).stands_apart(@plays, @origin))
+  prove every link in links { @origin <= @edges[link.opening].second } by {
+    pairs.was_open(
+      near[link.opening],
+      near[link.opening + 1..link.closing],
+      earlier - link.opening - 1,
+    )
+    prove near[link.opening + 1..link.closing][..earlier - link.opening - 1]
+      == @edges[..earlier][link.opening + 1..]
+  }
+
+  if links.last() is some(link) { @add_plays(window, @edges[link.closing].second, curve) }
+  pairs.keep_distinct(edit links, @edges, @plays, @origin, curve)
   links
 }
 
+// Adds a window's own links to those that reach into it from the `earlier` edges.
+fn add_in_order(edit links: List<Link>, found: [Link], earlier: Size) {
+  proved require are_by_closing(found), every link in links { link.closing < earlier + reach }
+  proved require every link in found { link.closing + earlier <= 1 << 56 }
+  claim are_by_closing(links)
+  claim every link in links {
+    (old links).has(link) or any own in found {
+      link.opening == own.opening + earlier and link.closing == own.closing + earlier
+    }
+  }
+
+  spec across = links.size
+  links.reserve(found.size)
+  for link in found { links.push(link.moved(earlier)) }
+  prove links.size == across + found.size and links[..across] == old links
+  prove every i in across..links.size {
+    links[i].opening == found[i - across].opening + earlier
+      and links[i].closing == found[i - across].closing + earlier
+  }
+
+  first_few = links.find_last_where(link => link.closing < earlier + reach) else -1
+  prove every i, link in links { (link.closing < earlier + reach) == (i <= first_few) }
+  spec unsorted = links
+  links[..first_few + 1].sort_by(link => link.closing)
+  prove every link in links[..first_few + 1] { unsorted[..first_few + 1].has(link) }
+  prove every link in links { unsorted.has(link) }
+}
+
+// Returns the index of the earliest edge that a later one could close.
+fn first_open(edges: [Edge]) -> Size {
+  claim max(edges.size - reach, 0) <= result <= edges.size
+  claim result == edges.size or is_open(edges[result], edges[result + 1..])
+  claim every i in max(edges.size - reach, 0)..result { not is_open(edges[i], edges[i + 1..]) }
+
+  var open = max(edges.size - reach, 0)
+  while open < edges.size and not pairs.stays_open(edges[open], edges[open + 1..]) { open += 1 }
+  open
+}
+
 // Adds the window's plays that are missing, up to second `end`.
-fn Backlog.add_plays(edit self, window: Window, end: Size) {
+fn Backlog.add_plays(edit self, window: Window, end: Size, curve: ProofOnly<List<u32>>) {
+  proved require is_part_of(@plays, curve, @origin), is_part_of(window.plays, curve, window.origin)
+  proved require window.origin <= @seconds() <= end <= window.origin + window.end
+  claim is_part_of(@plays, curve, @origin) and @seconds() == end
+
   @plays.extend(window.plays[@origin + @plays.size - window.origin..end - window.origin])
 }
 
 // Keeps the plays from second `start` on.
-fn Backlog.keep_plays(edit self, window: Window, start: Size) {
+fn Backlog.keep_plays(edit self, window: Window, start: Size, curve: ProofOnly<List<u32>>) {
+  proved require is_part_of(@plays, curve, @origin), is_part_of(window.plays, curve, window.origin)
+  proved require window.origin <= @seconds() <= window.origin + window.end
+  proved require @origin <= start <= window.origin + window.end
+  claim is_part_of(@plays, curve, @origin)
+    and @origin == start
+    and @seconds() == window.origin + window.end
+
   @plays.remove_range(0, min(start - @origin, @plays.size))
   @origin = start
-  @add_plays(window, window.origin + window.end)
+  @add_plays(window, window.origin + window.end, curve)
+}
+
+spec fn is_gap(count: Int, links: [Link]) -> Bool {
+  every link in links { link.closing < count or count <= link.opening }
 }
 
 // Returns the most edges, up to `limit`, that have no link to the ones after them.
 fn Backlog.last_gap(edit self, limit: Size) -> Size {
+  proved require are_by_closing(@links)
+  claim result <= limit and is_gap(result, @links)
+
   var gap = limit
-  for link in reverse @links {
+  for i, link in reverse @links {
+    invariant gap <= limit and every later in i..@links.size { gap <= @links[later].opening }
+
     if link.closing < gap or gap <= @tangled { break }
     gap = min(gap, link.opening)
   }
@@ -79,11 +237,20 @@ fn Backlog.last_gap(edit self, limit: Size) -> Size {
   gap
 }
 
-fn Backlog.take_first(edit self, count: Size) -> Candidates {
+fn Backlog.take_first(edit self, count: Size, curve: ProofOnly<List<u32>>) -> Candidates {
+  proved require @follows(curve), count <= @edges.size, is_gap(count, @links)
+  claim @follows(curve)
+    and @edges == (old @edges)[count..]
+    and result.edges == (old @edges)[..count]
+  claim are_genuine(result.edges, result.links, curve, (old self).settled(), @settled())
+
   if count == 0 { return Candidates { edges: [], links: [] } }
 
   later_edges = @edges.split_off(count)
   later_links = @links.split_off(@links.partition_point(link => link.closing < count))
+  prove every link in @links { link.closing < count and link.is_genuine(@edges, curve) }
+  prove every link in later_links { count <= link.opening and link.is_genuine(old @edges, curve) }
+  prove every i in 0..later_edges.size { later_edges[i + 1..] == (old @edges)[count + i + 1..] }
   Candidates {
     edges: replace(edit @edges, later_edges),
     links: replace(edit @links, later_links.map(link => link.moved(-count))),

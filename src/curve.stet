@@ -39,6 +39,8 @@ pub fn parse(input: [u8]) -> List<u32> fails Damaged {
 // any other damage, since leaving it out would shift every later second, and reading it as 0 would
 // make a dip.
 pub simd fn add_lines(text: [u8], edit plays: List<u32>) fails Problem {
+  claim (old plays).is_prefix_of(plays)
+
   var at: Size = 0
   while at < text.size {
     at = digits.add_even_lines(text, at, edit plays)

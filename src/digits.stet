@@ -51,7 +51,7 @@ fn weights<T: Plain, n>(even: T, odd: T) -> [T; n] {
 // they're like the first. That can have up to 8 bytes. Returns where it stopped.
 pub simd fn add_even_lines(text: [u8], start: Size, edit plays: List<u32>) -> Size {
   require start <= text.size
-  claim start <= result <= text.size
+  claim start <= result <= text.size and (old plays).is_prefix_of(plays)
 
   if start + 128 > text.size { return start }
   length = masks.first_set_bit(masks.bitmask_x16(k => text[start + k] == '\n')) + 1

@@ -17,6 +17,8 @@ pub fn Edge.change(self) -> Int { Int(@after) - Int(@before) }
 pub fn Edge.size(self) -> Int { @change().abs() }
 pub fn Edge.higher_level(self) -> u32 { max(@before, @after) }
 
+pub inline fn Edge.moved(self, seconds: Size) -> Edge { Edge { ..self, second: @second + seconds } }
+
 // Whether the edge moves at least 1 in `parts` of its audience. That's never taken to be below
 // `min_plays`, so that a few people in a thinly watched stretch don't make an edge.
 pub fn Edge.moves_one_in(self, parts: u8, min_plays: u32) -> Bool {
@@ -39,6 +41,23 @@ pub spec fn is_in_order(edges: [Edge]) -> Bool {
   every j in 0..edges.size {
     every i in 0..j { edges[i].second < edges[j].second }
   }
+}
+
+// Whether `part` is the seconds of `curve` from `origin` on, or some of them.
+pub spec fn is_part_of(part: [u32], curve: [u32], origin: Int) -> Bool {
+  0 <= origin <= curve.size - part.size and curve[origin..origin + part.size] == part
+}
+
+// Whether `moved` is the same edge, with its second counted from `origin` seconds earlier.
+pub spec fn is_moved(edge: Edge, moved: Edge, origin: Int) -> Bool {
+  moved.second == edge.second + origin and moved.before == edge.before and moved.after == edge.after
+}
+
+pub proof fn edge_carries_over(edge: Edge, moved: Edge, part: [u32], curve: [u32], origin: Int) {
+  require is_part_of(part, curve, origin), is_moved(edge, moved, origin), is_on_curve(edge, part)
+  claim is_on_curve(moved, curve)
+
+  prove every t in 0..part.size { curve[origin + t] == part[t] }
 }
 
 // No top that's further from an edge than this can affect it. That's the width of its own sighting,

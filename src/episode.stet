@@ -6,7 +6,7 @@ import ./curve { Damaged, Problem }
 import ./findings { Finder, Survey }
 import ./relay { Relay }
 import ./report { Table }
-import ./windows { Cutter, Piece, Window }
+import ./windows { Cutter, Piece }
 
 // How many bytes are read at once, and how many make a piece. These make no difference to the
 // answer. Both should fit in a core's cache, and a piece be far longer than the windows' overlap.
@@ -20,9 +20,17 @@ fn Results.new(min_plays: u32) -> Results {
   Results { finder: Finder.new(min_plays), rows: Table.new() }
 }
 
-fn Results.add(edit self, window: Window, survey: Survey) { @rows.add(@finder.add(window, survey)) }
+fn Results.add_piece(edit self, edit piece: Piece, is_last: Bool) {
+  @rows.add(@finder.add_piece(edit piece, is_last))
+}
+
+fn Results.add(edit self, survey: Survey) {
+  if not @finder.cutter.leads_to(survey.window) { panic("the cores take their turns in order") }
+  @rows.add(@finder.add(survey))
+}
 
 fn Results.finish(take self) -> Table? {
+  if not @finder.is_finished() { panic("the last piece has been added") }
   if @finder.has_enough_plays() { @rows } else { none }
 }
 
@@ -44,17 +52,15 @@ pub fn read_in_order(take input: io.Reader, min_plays: u32, sizes: Sizes = Sizes
   if input.buffered().starts_with(curve.byte_order_mark) { input.skip(curve.byte_order_mark.size) }
   if input.fill(1) == 0 { fail Damaged.empty }
 
-  var results = Results.new(min_plays), cutter = Cutter.new(), piece = Piece.new()
+  var results = Results.new(min_plays), piece = Piece.new()
   loop {
     is_last = fill_in_order(edit input, edit piece, sizes) catch Problem(problem) {
       // The rest is read, so that a program that's writing it doesn't fail too.
       while input.next() is not none {}
-      fail damage_after(cutter, piece, problem)
+      fail damage_after(results.finder.cutter, piece, problem)
     }
 
-    place = cutter.place(edit piece, is_last)
-    window = piece.window(place)
-    results.add(window, Survey.of(window, min_plays))
+    results.add_piece(edit piece, is_last)
     if is_last { return results.finish() }
   }
 }
@@ -66,7 +72,7 @@ fn fill_in_order(edit input: io.Reader, edit piece: Piece, sizes: Sizes) -> Bool
   while done < sizes.piece_bytes {
     is_last = input.fill(wanted) < wanted
     text = if is_last { input.buffered() } else { whole_lines(input.buffered()) }
-    curve.add_lines(text, edit piece.buffer)
+    piece.add_lines(text)
     if is_last { return true }
 
     size = text.size
@@ -95,19 +101,19 @@ fn read_on_cores(file: io.File, size: Size, min_plays: u32, sizes: Sizes) -> Tab
   with Cutting = relay.new(Cutter.new()), Gathering = relay.new(Results.new(min_plays)) {
     cores.each(workers, worker => {
       var source = Source { file, size, buffer: List.filled(sizes.read_bytes, 0) }
-      var piece = Piece.new()
-      piece.buffer.reserve_exact(sizes.piece_bytes / 2)  // A line has at least two bytes.
+      var piece = Piece.new(sizes.piece_bytes / 2)  // A line has at least two bytes.
       for turn in worker..count by workers {
         start = turn * sizes.piece_bytes
         problem = source.fill(edit piece, start, min(start + sizes.piece_bytes, size))
         place = relay.in_turn(Cutting, turn, (edit cutter) => {
           if problem is some(found) { fail damage_after(cutter, piece, found) }
-          cutter.place(edit piece, turn == count - 1)
+          next = cutter.place(edit piece, turn == count - 1)
+          cutter.pass(piece.window(next))
+          next
         })
 
-        window = piece.window(place)
-        survey = Survey.of(window, min_plays)
-        relay.in_turn(Gathering, turn, (edit results) => results.add(window, survey))
+        survey = Survey.of(piece.window(place), min_plays)
+        relay.in_turn(Gathering, turn, (edit results) => results.add(survey))
       }
     })
 
@@ -127,7 +133,7 @@ fn Source.fill(edit self, edit piece: Piece, start: Size, end: Size) -> Problem?
   var at = @first_line(start, end)
   while at < end {
     loaded = @load_lines(at, end)
-    curve.add_lines(@buffer[..loaded], edit piece.buffer) catch problem { return problem }
+    piece.add_lines(@buffer[..loaded]) catch problem { return problem }
     at += loaded
   }
 

@@ -1,8 +1,13 @@
 // Labels dips as skips, bumps as replays and unmatched falls as departures.
-import ./backlog { Backlog, Candidates }
-import ./edges { Edge }
-import ./pairs { Link, Pair }
+must only panic explicitly
+
+part proofs/findings
+
+import ./backlog { Backlog, Candidates, are_genuine }
+import ./edges { Edge, is_in_order, is_on_curve, is_part_of }
+import ./pairs { Link, Pair, is_distinct }
 import ./plain/findings as plain
+import ./rules { Found, has_too_few, keeps_the_rules }
 import ./vectors
 import ./windows { Cutter, Piece, Window }
 
@@ -13,18 +18,20 @@ const faintest_finding = 20
 // Each list is in order of time.
 pub data Findings { skips: List<Pair> = [], replays: List<Pair> = [], departures: List<Edge> = [] }
 
-// Whether the audience leaves and comes back: there's a second shortly before the skip, and one
-// shortly after, that both have more plays than most of the seconds that it jumps over.
-pub spec fn audience_returns(plays: [u32], start: Int, end: Int) -> Bool {
-  any earlier in max(start - 75, 0)..min(start, plays.size) {
-    any later in max(end, 0)..min(end + 75, plays.size) {
-      pairs.is_mostly_below(plays, start, end, min(plays[earlier], plays[later]))
-    }
-  }
+// Whether each list is in order of time, and starts from second `start` to just before `end`.
+pub spec fn Findings.are_between(self, start: Int, end: Int) -> Bool {
+  are_in_order(@skips, start, end)
+    and are_in_order(@replays, start, end)
+    and is_in_order(@departures)
+    and every departure in @departures { start <= departure.second < end }
 }
 
-pub spec fn never_rises(plays: [u32]) -> Bool {
-  every t in 1..plays.size { plays[t] <= plays[t - 1] }
+pub spec fn are_in_order(found: [Pair], start: Int, end: Int) -> Bool {
+  every j in 0..found.size {
+    start <= found[j].opening.second
+      and found[j].closing.second < end
+      and every i in 0..j { found[i].opening.second < found[j].opening.second }
+  }
 }
 
 type PieceSeconds = Size where it > 0
@@ -33,77 +40,187 @@ type PieceSeconds = Size where it > 0
 // `piece_seconds` at a time, which makes no difference to the answer.
 pub fn find(plays: [u32], min_plays: u32, piece_seconds: PieceSeconds = 65_536) -> Findings? {
   tested claim same as plain.find
-  tested claim (result is none) == (plays.sum() < min_plays * plays.size)
-  tested claim if result is some(found) {
-    every skip in found.skips {
-      0 < skip.start() < skip.end() < plays.size
-        and audience_returns(plays, skip.start(), skip.end())
-    }
-  }
+  claim (result is none) == has_too_few(plays, min_plays)
+  claim if result is some(found) { keeps_the_rules(Found {}.plus(found), plays, min_plays) }
 
-  tested claim if result is some(found) {
-    every j in 0..found.skips.size {
-      every i in 0..j { found.skips[i].end() < found.skips[j].start() }
-    }
-  }
+  var all = Findings {}, finder = Finder.new(min_plays), piece = Piece.new(), start: Size = 0
+  while start < plays.size {
+    invariant start <= plays.size
+      and finder.curve == plays[..start]
+      and finder.min_plays == min_plays
+    invariant finder.found == Found {}.plus(all) and (start < plays.size or finder.is_finished())
 
-  tested claim if result is some(found) and never_rises(plays) { found.skips.is_empty() }
-
-  var all = Findings {}, finder = Finder.new(min_plays), cutter = Cutter.new(), piece = Piece.new()
-  for start in 0..plays.size by piece_seconds {
+    end = min(start + piece_seconds, plays.size)
     piece.clear()
-    piece.buffer.extend(plays[start..].first_items(piece_seconds))
-    place = cutter.place(edit piece, plays.size - start <= piece_seconds)
-    window = piece.window(place)
-    found = finder.add(window, Survey.of(window, min_plays))
+    piece.extend(plays[start..end])
+    found = finder.add_piece(edit piece, end == plays.size)
     all.skips += found.skips
     all.replays += found.replays
     all.departures += found.departures
+    start = end
   }
 
+  proof finder_keeps_the_rules(finder)
   if finder.has_enough_plays() { all } else { none }
 }
 
 // All that can be learned from a window by itself.
-pub type Survey { candidates: Candidates, plays: i128 }
+pub type Survey { pub readonly window: Window, candidates: Candidates, plays: i128 }
+  claim are_genuine(@candidates.edges, @candidates.links, @window.plays, @window.start, @window.end)
+  claim @plays == @window.plays[@window.start..@window.end].sum()
 
 pub fn Survey.of(window: Window, min_plays: u32) -> Survey {
+  claim result.window == window
+
   Survey {
+    window,
     candidates: backlog.candidates_in(window, min_plays),
     plays: vectors.total(window.plays[window.start..window.end]),
   }
 }
 
-// Turns the surveys of a curve's windows, in order, into findings.
+// Turns the surveys of a curve's windows, in order, into findings. `curve` is all the plays that it
+// has been given, and `found` is all that it has returned.
 pub type Finder {
-  min_plays: u32,
+  pub readonly min_plays: u32,
+  pub readonly cutter: Cutter = Cutter.new(),
   backlog: Backlog = Backlog.new(),
   round_scores: List<F64> = [],
   skip_score: F64 = 0.0,
   plays: i128 = 0,
-  seconds: Size = 0,
+  pub readonly curve: ProofOnly<List<u32>> = proof_only([]),
+  pub readonly found: ProofOnly<Found> = proof_only(Found {}),
+}
+  claim @cutter.origin <= @curve.size and @cutter.overlap == @curve[@cutter.origin..]
+  claim @backlog.follows(@curve) and @backlog.seconds() == @cutter.origin + @cutter.done
+  claim @plays == @curve[..@cutter.origin + @cutter.done].sum()
+  claim is_sound(@found, @curve, @min_plays, 0, @backlog.settled())
+
+// Every finding before this second has been returned, and no other has.
+pub spec fn Finder.settled(self) -> Int { @backlog.settled() }
+
+// Whether every second has been answered for, and every finding returned.
+pub fn Finder.is_finished(self) -> Bool {
+  @backlog.is_empty() and @cutter.done == @cutter.overlap.size
 }
 
-pub fn Finder.new(min_plays: u32) -> Finder { Finder { min_plays } }
+pub proof fn finder_keeps_the_rules(finder: Finder) {
+  claim keeps_the_rules(finder.found, finder.curve, finder.min_plays)
+
+  sound_keeps_the_rules(finder.found, finder.curve, finder.min_plays, finder.settled())
+}
+
+pub fn Finder.new(min_plays: u32) -> Finder {
+  claim result.min_plays == min_plays and result.curve == [] and result.found == Found {}
+  claim result.is_finished()
+
+  Finder { min_plays }
+}
 
 // The average is used and not the peak, which one person could raise by looping a few seconds.
-pub fn Finder.has_enough_plays(self) -> Bool { @plays >= i128(@min_plays) * @seconds }
+pub fn Finder.has_enough_plays(self) -> Bool {
+  proved require @is_finished()
+  claim result != has_too_few(@curve, @min_plays)
 
-// Returns the findings that are now certain, which all come after those that it returned before.
-pub fn Finder.add(edit self, window: Window, survey: Survey) -> Findings {
-  @plays += survey.plays
-  @seconds += window.end - window.start
-  Candidates { edges, links } = @backlog.add(window, survey.candidates)
-  @label(edges, pairs.partners(edges, links, edit @round_scores))
+  @plays >= i128(@min_plays) * @cutter.seconds()
 }
 
-fn Finder.label(edit self, edges: [Edge], partners: [Size]) -> Findings {
+// Surveys the curve's next piece, and adds that.
+pub fn Finder.add_piece(edit self, edit piece: Piece, is_last: Bool) -> Findings {
+  claim @curve == old @curve + (old piece).plays() and @found == (old @found).plus(result)
+  claim (old self).settled() <= @settled() and result.are_between((old self).settled(), @settled())
+  claim if is_last { @is_finished() }
+
+  place = @cutter.place(edit piece, is_last)
+  @add(Survey.of(piece.window(place), @min_plays))
+}
+
+// Returns the findings that are now certain, which all come after those that it returned before.
+pub fn Finder.add(edit self, survey: Survey) -> Findings {
+  proved require @cutter.leads_to(survey.window)
+  claim @curve == old @curve + survey.window.plays[old @cutter.overlap.size..]
+  claim @found == (old @found).plus(result)
+  claim (old self).settled() <= @settled() and result.are_between((old self).settled(), @settled())
+  claim if survey.window.is_last { @is_finished() }
+
+  window = survey.window
+  spec settled = @settled()
+  @curve = proof_only(@curve + window.plays[@cutter.overlap.size..])
+  prove @curve[window.origin..] == window.plays and is_part_of(old @curve, @curve, 0)
+  proof backlog.still_follows(@backlog, old @curve, @curve)
+  proof still_sound(@found, old @curve, @curve, @min_plays, settled)
+  proof sums_join(@curve, window.plays, window.origin, window.start, window.end)
+  @cutter.pass(window)
+  @plays += survey.plays
+  Candidates { edges, links } = @backlog.add(window, survey.candidates, @curve)
+  spec end = @backlog.settled()
+  found = label(
+    edges,
+    links,
+    @min_plays,
+    edit @round_scores,
+    edit @skip_score,
+    @curve,
+    proof_only(settled),
+    proof_only(end),
+  )
+  proof sound_joins(@found, found, @curve, @min_plays, settled, end)
+  @found = proof_only(@found.plus(found))
+  found
+}
+
+fn label(
+  edges: [Edge],
+  links: [Link],
+  min_plays: u32,
+  edit round_scores: List<F64>,
+  edit skip_score: F64,
+  curve: ProofOnly<List<u32>>,
+  start: ProofOnly<Int>,
+  end: ProofOnly<Int>,
+) -> Findings {
+  proved require are_genuine(edges, links, curve, start, end)
+  claim is_sound(Found {}.plus(result), curve, min_plays, start, end)
+    and result.are_between(start, end)
+
+  partners = pairs.partners(edges, links, edit round_scores)
+  prove every i in 0..edges.size {
+    partners[i] <= i
+      or (pairs.are_similar(edges[i], edges[partners[i]])
+        and is_distinct(edges[i], edges[partners[i]], curve))
+  }
+
   var dips = List<Link>(), replays = List<Pair>(), departures = List<Edge>()
   dips.reserve(edges.size / 2)
   replays.reserve(edges.size / 2)
   for i, edge in edges {
+    spec done = if i < edges.size { edges[i].second } else { end }
+
+    invariant every link in dips {
+      link.fits(edges)
+        and partners[link.opening] == link.closing
+        and is_sound_pair(edges[link.opening], edges[link.closing], curve, min_plays)
+        and edges[link.opening].direction() is :fall
+    }
+
+    invariant are_in_order(replays, start, end) and is_in_order(departures)
+    invariant every pair in replays {
+      pair.opening.second < done
+        and not pair.is_dip()
+        and is_sound_pair(pair.opening, pair.closing, curve, min_plays)
+        and every k in 0..edges.size {
+          partners[k] != k or (edges[k].second != pair.start() and edges[k].second != pair.end())
+        }
+    }
+
+    invariant every departure in departures {
+      departure.second < done
+        and rules.is_departure(departure, curve, min_plays)
+        and any k in 0..edges.size { edges[k] == departure and partners[k] == k }
+    }
+
     partner = partners[i]
-    if not is_notable(edge, @min_plays) and not is_notable(edges[partner], @min_plays) { continue }
+    if not is_notable(edge, min_plays) and not is_notable(edges[partner], min_plays) { continue }
     match edge.direction() {
       :fall => if partner == i { departures.push(edge) }
       :rise if partner < i => dips.push(Link { opening: partner, closing: i })
@@ -113,10 +230,23 @@ fn Finder.label(edit self, edges: [Edge], partners: [Size]) -> Findings {
     }
   }
 
-  skips = pairs.best_apart(edges, dips, edit @skip_score).map(link => link.pair(edges))
+  chosen = pairs.best_apart(edges, dips, edit skip_score)
+  skips = chosen.map(link => link.pair(edges))
+  prove every i, skip in skips {
+    skip.opening == edges[chosen[i].opening] and skip.closing == edges[chosen[i].closing]
+  }
+
+  prove every skip in skips {
+    every k in 0..edges.size {
+      partners[k] != k or (edges[k].second != skip.start() and edges[k].second != skip.end())
+    }
+  }
+
   Findings { skips, replays, departures }
 }
 
 pub fn is_notable(edge: Edge, min_plays: u32) -> Bool {
+  claim result == rules.moves_five_percent(edge, min_plays)
+
   edge.moves_one_in(faintest_finding, min_plays)
 }

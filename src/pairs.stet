@@ -2,7 +2,9 @@
 //
 // An edge could often go either way: the rise that ends one skip and the fall that starts the next
 // look just like a bump. So every plausible pair gets a score, and the best total wins.
-import ./edges { Edge }
+must not panic
+
+import ./edges { Edge, is_in_order, is_moved, is_on_curve, is_part_of }
 import ./vectors
 
 // An edge's partner is at most this many edges later, which keeps the work linear.
@@ -41,15 +43,41 @@ pub spec fn is_mostly_below(plays: [u32], start: Int, end: Int, level: u32) -> B
     and 2 * plays[start..end].count(total => total < level) > end - start
 }
 
-// Whether the pair is made of these edges and, if it's a dip, is mostly below both of its sides.
+pub spec fn is_mostly_above(plays: [u32], start: Int, end: Int, level: u32) -> Bool {
+  0 <= start < end <= plays.size
+    and 2 * plays[start..end].count(total => total > level) > end - start
+}
+
+// Whether most of a dip's seconds are below the levels on both sides, or most of a bump's above.
+pub spec fn is_distinct(opening: Edge, closing: Edge, plays: [u32]) -> Bool {
+  if opening.after < opening.before {
+    is_mostly_below(plays, opening.second, closing.second, min(opening.before, closing.after))
+  } else {
+    is_mostly_above(plays, opening.second, closing.second, max(opening.before, closing.after))
+  }
+}
+
+pub proof fn pair_carries_over(
+  opening: Edge,
+  closing: Edge,
+  moved_opening: Edge,
+  moved_closing: Edge,
+  part: [u32],
+  curve: [u32],
+  origin: Int,
+) {
+  require is_part_of(part, curve, origin), is_distinct(opening, closing, part)
+  require is_moved(opening, moved_opening, origin), is_moved(closing, moved_closing, origin)
+  claim is_distinct(moved_opening, moved_closing, curve)
+
+  prove curve[moved_opening.second..moved_closing.second] == part[opening.second..closing.second]
+}
+
+// Whether the pair is made of these edges, and is a real dip or bump.
 pub spec fn is_genuine(pair: Pair, plays: [u32], edges: [Edge]) -> Bool {
   edges.has(pair.opening)
     and edges.has(pair.closing)
-    and if pair.is_dip() {
-      is_mostly_below(plays, pair.start(), pair.end(), min(pair.opening.before, pair.closing.after))
-    } else {
-      true
-    }
+    and is_distinct(pair.opening, pair.closing, plays)
 }
 
 // A pair, as indexes into a list of edges. Lists of these are in order of `closing`, and then of
@@ -64,27 +92,84 @@ pub inline fn Link.moved(self, places: Int) -> Link {
   Link { opening: @opening + places, closing: @closing + places }
 }
 
-pub fn candidates(plays: [u32], edges: [Edge]) -> List<Link> {
-  claim every link in result {
-    link.closing < edges.size and is_genuine(link.pair(edges), plays, edges)
+// Whether its edges are in the list, and could make a Pair.
+pub spec fn Link.fits(self, edges: [Edge]) -> Bool {
+  @closing < edges.size
+    and edges[@opening].second < edges[@closing].second
+    and are_similar(edges[@opening], edges[@closing])
+}
+
+pub spec fn Link.is_genuine(self, edges: [Edge], plays: [u32]) -> Bool {
+  @fits(edges) and is_distinct(edges[@opening], edges[@closing], plays)
+}
+
+pub spec fn are_by_closing(links: [Link]) -> Bool {
+  every j in 0..links.size {
+    every i in 0..j { links[i].closing <= links[j].closing }
   }
+}
+
+pub fn candidates(plays: [u32], edges: [Edge]) -> List<Link> {
+  proved require is_in_order(edges), every edge in edges { edge.second <= plays.size }
+  claim are_by_closing(result) and every link in result { link.is_genuine(edges, plays) }
 
   var links = well_shaped(edges, 0)
-  links.retain(link => link.pair(edges).stands_apart(plays, 0))
+  keep_distinct(edit links, edges, plays, 0, proof_only(plays))
   links
+}
+
+// `plays` is a part of `curve`, from second `origin` on.
+pub fn keep_distinct(
+  edit links: List<Link>,
+  edges: [Edge],
+  plays: [u32],
+  origin: Size,
+  curve: ProofOnly<List<u32>>,
+) {
+  proved require is_part_of(plays, curve, origin), are_by_closing(links)
+  proved require every link in links {
+    link.fits(edges)
+      and origin <= edges[link.opening].second
+      and edges[link.closing].second <= origin + plays.size
+  }
+
+  claim are_by_closing(links)
+  claim every link in links { (old links).has(link) and link.is_genuine(edges, curve) }
+
+  links.retain(link => stands_apart(edges[link.opening], edges[link.closing], plays, origin))
+  prove every link in links { is_distinct(edges[link.opening], edges[link.closing], curve) } by {
+    (start, end) = (edges[link.opening].second, edges[link.closing].second)
+    prove plays[start - origin..end - origin] == curve[start..end]
+  }
 }
 
 // Lists the similar edges between which the others never undo more than half of the opening, or of
 // the closing when read backward. It adds up changes and doesn't compare levels, so a slow decline
 // doesn't affect it. It leaves out those that close before index `from`.
 pub fn well_shaped(edges: [Edge], from: Size) -> List<Link> {
+  proved require from <= edges.size, is_in_order(edges)
+  claim are_by_closing(result)
+  claim every link in result { from <= link.closing and link.is_well_shaped(edges) }
+
   var links = List<Link>()
   links.reserve(2 * (edges.size - from))
   for last in from..edges.size {
+    invariant are_by_closing(links)
+    invariant every link in links { from <= link.closing < last and link.is_well_shaped(edges) }
+
     closing = edges[last]
     (sign, size, count) = (closing.change().sign(), closing.size(), links.size)
     var depth = size
     for first in reverse max(last - reach, 0)..last {
+      invariant count <= links.size
+        and are_by_closing(links)
+        and depth.abs() <= (last - first + 1) << 32
+      invariant every i, link in links {
+        from <= link.closing <= last
+          and (link.closing == last) == (i >= count)
+          and link.is_well_shaped(edges)
+      }
+
       opening = edges[first]
       if are_similar(opening, closing) and stays_open(opening, edges[first + 1..last]) {
         links.push(Link { opening: first, closing: last })
@@ -100,33 +185,91 @@ pub fn well_shaped(edges: [Edge], from: Size) -> List<Link> {
   links
 }
 
+pub spec fn Link.is_well_shaped(self, edges: [Edge]) -> Bool {
+  @fits(edges)
+    and @closing - @opening <= reach
+    and is_open(edges[@opening], edges[@opening + 1..@closing])
+}
+
+// What's left of an opening's size after the edges that follow it.
+spec fn depth_after(opening: Edge, inside: [Edge]) -> Int {
+  moved = inside.sum(edge => edge.after - edge.before)
+  if opening.after > opening.before {
+    opening.after - opening.before + moved
+  } else {
+    opening.before - opening.after - moved
+  }
+}
+
+// Whether the edges that follow an opening never undo more than half of it.
+pub spec fn is_open(opening: Edge, inside: [Edge]) -> Bool {
+  opaque
+
+  every count in 0..inside.size + 1 {
+    2 * depth_after(opening, inside[..count]) >= depth_after(opening, [])
+  }
+}
+
+pub proof fn was_open(opening: Edge, inside: [Edge], count: Int) {
+  require 0 <= count <= inside.size
+  claim if is_open(opening, inside) { is_open(opening, inside[..count]) }
+}
+
 pub inline fn stays_open(opening: Edge, inside: [Edge]) -> Bool {
+  proved require inside.size <= reach
+  claim result == is_open(opening, inside)
+
   sign = opening.change().sign()
   var depth = opening.size()
-  for edge in inside {
+  for i, edge in inside {
+    invariant depth == depth_after(opening, inside[..i]) and depth.abs() <= (i + 1) << 32
+    invariant every count in 0..i + 1 {
+      2 * depth_after(opening, inside[..count]) >= opening.size()
+    }
+
     depth += sign * edge.change()
+    prove depth == depth_after(opening, inside[..i + 1])
     if 2 * depth < opening.size() { return false }
   }
 
   true
 }
 
-// Whether most of a dip's seconds are below the levels on both sides, or most of a bump's above.
-// `plays[0]` is second `origin`.
-pub fn Pair.stands_apart(self, plays: [u32], origin: Size) -> Bool {
-  (before, after) = (@opening.before, @closing.after)
-  level = if @is_dip() { min(before, after) } else { max(before, after) }
-  vectors.is_mostly_beyond(plays[@start() - origin..@end() - origin], level, @is_dip())
+// The test of `is_distinct`, where `plays[0]` is second `origin`.
+fn stands_apart(opening: Edge, closing: Edge, plays: [u32], origin: Size) -> Bool {
+  require origin <= opening.second < closing.second <= origin + plays.size
+
+  (before, after, is_dip) = (opening.before, closing.after, opening.direction() is :fall)
+  level = if is_dip { min(before, after) } else { max(before, after) }
+  vectors.is_mostly_beyond(plays[opening.second - origin..closing.second - origin], level, is_dip)
 }
 
 // Returns the index of each edge's partner, or its own if it has none. Pairs may overlap, since
 // each round works on the edges that the earlier ones left, and finds the pairs inside or around
 // theirs. `totals` has each round's score so far.
 pub fn partners(edges: [Edge], take open: List<Link>, edit totals: List<F64>) -> List<Size> {
+  proved require every link in open { link.fits(edges) }
+  claim are_paired(result, old open, edges.size)
+
+  // Two edges that could be paired are never both left out.
+  claim every link in old open {
+    result[link.opening] != link.opening or result[link.closing] != link.closing
+  }
+
+  spec links = open
   var partner: List<Size> = List.filled_by(edges.size, i => i), round = 0
   while not open.is_empty() {
-    totals.grow_to(round + 1, 0.0)
-    for link in best_apart(edges, open, edit totals[round]) {
+    invariant are_paired(partner, links, edges.size)
+    invariant every link in open { links.has(link) and is_free(link, partner) }
+    invariant every link in links { open.has(link) or not is_free(link, partner) }
+
+    if round == totals.size { totals.push(0.0) }
+    chosen = best_apart(edges, open, edit totals[round])
+    for i, link in chosen {
+      invariant are_paired(partner, links, edges.size)
+      invariant every later in i..chosen.size { is_free(chosen[later], partner) }
+      invariant every other in links { open.has(other) or not is_free(other, partner) }
+
       (partner[link.opening], partner[link.closing]) = (link.closing, link.opening)
     }
 
@@ -140,6 +283,24 @@ pub fn partners(edges: [Edge], take open: List<Link>, edit totals: List<F64>) ->
   partner
 }
 
+// Whether each edge is alone, or is its partner's partner by one of the links.
+pub spec fn are_paired(partners: [Size], links: [Link], count: Int) -> Bool {
+  partners.size == count and every i in 0..count {
+    partner = partners[i]
+    partner < count
+      and partners[partner] == i
+      and (partner == i or any link in links {
+        link.opening == min(i, partner) and link.closing == max(i, partner)
+      })
+  }
+}
+
+spec fn is_free(link: Link, partners: [Size]) -> Bool {
+  link.closing < partners.size
+    and partners[link.opening] == link.opening
+    and partners[link.closing] == link.closing
+}
+
 // A link that's in the best choice among those up to it, and that choice's total.
 data Gain { link: Link, total: F64 }
 
@@ -149,6 +310,7 @@ data Gain { link: Link, total: F64 }
 // `best` starts as the total of the curve's earlier links. Sums are rounded, so starting from 0
 // could break a tie another way, and the answer would depend on where the curve was cut.
 pub fn best_apart(edges: [Edge], links: [Link], edit best: F64) -> List<Link> {
+  proved require every link in links { link.fits(edges) }
   claim every link in result { links.has(link) }
   claim every j in 0..result.size {
     every i in 0..j { result[i].closing < result[j].opening }

@@ -3,6 +3,9 @@
 // An edge depends on the peaks near it, and a peak on the noise in its block and the two beside it.
 // So a window that starts where a block does has the same edges as the whole curve, apart from
 // those near its ends, which are left to the windows on either side.
+must only panic explicitly
+
+import ./curve
 import ./edges
 import ./thresholds { max_block_seconds, max_width }
 
@@ -20,41 +23,105 @@ const max_overlap = max_block_seconds + lead + lag
 
 // `plays[0]` is second `origin` of the curve. The window answers for `plays[start..end]`.
 pub data Window { plays: [u32], origin: Size, start: Size, end: Size, is_last: Bool }
-  where start <= end <= plays.size
+  where start <= end <= plays.size, origin + plays.size <= max_seconds
 
-// The next seconds of a curve, which are added to `buffer`. That begins with room for the seconds
-// that they share with the last window, so a piece can be read before those are known.
-pub type Piece { pub buffer: List<u32> }
+// That's over a billion years.
+const max_seconds = 1 << 55
 
-pub fn Piece.new() -> Piece { Piece { buffer: List.filled(max_overlap, 0) } }
-pub fn Piece.clear(edit self) { @buffer.truncate(max_overlap) }
+// The next seconds of a curve. `buffer` begins with room for the seconds that they share with the
+// last window, so a piece can be read before those are known.
+pub type Piece { buffer: List<u32> }
+  claim @buffer.size >= max_overlap
+
+pub spec fn Piece.plays(self) -> [u32] { @buffer[max_overlap..] }
+
+pub fn Piece.new(expected_seconds: Size = 0) -> Piece {
+  claim result.plays() == []
+
+  var buffer = List.filled(max_overlap, u32(0))
+  buffer.reserve_exact(expected_seconds)
+  Piece { buffer }
+}
+
+pub fn Piece.clear(edit self) {
+  claim @plays() == []
+
+  @buffer.truncate(max_overlap)
+}
+
+pub fn Piece.extend(edit self, plays: [u32]) {
+  claim @plays() == (old self).plays() + plays
+
+  @buffer.extend(plays)
+}
+
+pub fn Piece.add_lines(edit self, text: [u8]) fails curve.Problem {
+  curve.add_lines(text, edit @buffer)
+}
+
 pub fn Piece.seconds(self) -> Size { @buffer.size - max_overlap }
 
 // Where a window is in its piece's buffer, and in the curve.
 pub data Place { offset: Size, origin: Size, start: Size, end: Size, is_last: Bool }
 
+pub spec fn Piece.has(self, place: Place) -> Bool {
+  place.offset <= max_overlap
+    and place.start <= place.end <= @buffer.size - place.offset
+    and place.origin + @buffer.size - place.offset <= max_seconds
+}
+
 pub fn Piece.window(self, place: Place) -> Window {
+  proved require @has(place)
+
   Place { offset, origin, start, end, is_last } = place
   Window { plays: @buffer[offset..], origin, start, end, is_last }
 }
 
 // `overlap` is the curve so far from second `origin` on, and `done` of those are answered for.
-pub type Cutter { overlap: List<u32> = [], origin: Size = 0, done: Size = 0 }
+pub type Cutter {
+  pub readonly overlap: List<u32> = [],
+  pub readonly origin: Size = 0,
+  pub readonly done: Size = 0,
+}
+  claim @done <= @overlap.size <= max_overlap, @origin + @overlap.size <= max_seconds
 
 pub fn Cutter.new() -> Cutter { Cutter {} }
 pub fn Cutter.seconds(self) -> Size { @origin + @overlap.size }
 
+fn Cutter.end_of(self, seconds: Size, is_last: Bool) -> Size {
+  if is_last { seconds } else { max(seconds - lag, @done) }
+}
+
 // Makes a window of the curve's next piece, which may be of any size.
-pub fn Cutter.place(edit self, edit piece: Piece, is_last: Bool) -> Place {
+pub fn Cutter.place(self, edit piece: Piece, is_last: Bool) -> Place {
+  claim piece.plays() == (old piece).plays() and piece.has(result) and result.is_last == is_last
+  claim @leads_to(piece.window(result)) and piece.window(result).plays == @overlap + piece.plays()
+
+  if @seconds() + piece.seconds() > max_seconds { too_long() }
   offset = max_overlap - @overlap.size
   piece.buffer[offset..max_overlap].copy_from(@overlap)
-  plays = piece.buffer[offset..]
-  end = if is_last { plays.size } else { max(plays.size - lag, @done) }
-  place = Place { offset, origin: @origin, start: @done, end, is_last }
+  end = @end_of(piece.buffer.size - offset, is_last)
+  Place { offset, origin: @origin, start: @done, end, is_last }
+}
 
-  dropped = max(end - lead, 0).round_down(max_block_seconds)
+fn too_long() -> never { panic("no curve is a billion years long") }
+
+// Whether the window takes up exactly where the last one left off.
+pub fn Cutter.leads_to(self, window: Window) -> Bool {
+  window.origin == @origin
+    and window.start == @done
+    and window.end == @end_of(window.plays.size, window.is_last)
+    and window.plays.starts_with(@overlap)
+}
+
+// Keeps what the next window shares with this one.
+pub fn Cutter.pass(edit self, window: Window) {
+  proved require @leads_to(window)
+  claim window.origin <= @origin and @origin + @done == window.origin + window.end
+  claim @overlap == window.plays[@origin - window.origin..]
+
+  dropped = max(window.end - lead, 0).round_down(max_block_seconds)
+  (@origin, @done) = (@origin + dropped, window.end - dropped)
   @overlap.clear()
-  @overlap.extend(plays[dropped..])
-  (@origin, @done) = (@origin + dropped, end - dropped)
-  place
+  @overlap.extend(window.plays[dropped..])
 }

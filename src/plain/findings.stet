@@ -1,5 +1,6 @@
 // The plain version of ../findings, which works on a whole curve.
-import ../findings { Findings, audience_returns, is_notable, never_rises }
+import ../findings { Findings, is_notable }
+import ../rules { audience_returns, never_rises }
 import ./edges
 import ./pairs
 

@@ -1,0 +1,113 @@
+part of findings
+
+// What a Finder knows of its findings from second `start` to just before `end`. Unlike the rules,
+// it's easily shown to stay true as the curve grows.
+spec fn is_sound(found: Found, curve: [u32], min_plays: u32, start: Int, end: Int) -> Bool {
+  opaque
+
+  are_sound_pairs(found.skips, true, curve, min_plays, start, end)
+    and are_sound_pairs(found.replays, false, curve, min_plays, start, end)
+    and (every edge in found.departures {
+      start <= edge.second < end and rules.is_departure(edge, curve, min_plays)
+    })
+    and rules.are_apart(found.skips)
+    and rules.are_unmatched(found.departures, found.skips)
+    and rules.are_unmatched(found.departures, found.replays)
+}
+
+spec fn are_sound_pairs(
+  found: [Pair],
+  are_dips: Bool,
+  curve: [u32],
+  min_plays: u32,
+  start: Int,
+  end: Int,
+) -> Bool {
+  every pair in found {
+    start <= pair.opening.second
+      and pair.closing.second < end
+      and (pair.opening.after < pair.opening.before) == are_dips
+      and is_sound_pair(pair.opening, pair.closing, curve, min_plays)
+  }
+}
+
+spec fn is_sound_pair(opening: Edge, closing: Edge, curve: [u32], min_plays: u32) -> Bool {
+  is_on_curve(opening, curve)
+    and is_on_curve(closing, curve)
+    and is_distinct(opening, closing, curve)
+    and (rules.moves_five_percent(opening, min_plays)
+      or rules.moves_five_percent(closing, min_plays))
+}
+
+proof fn pairs_still_sound(
+  found: [Pair],
+  are_dips: Bool,
+  curve: [u32],
+  longer: [u32],
+  min_plays: u32,
+  end: Int,
+) {
+  require is_part_of(curve, longer, 0), are_sound_pairs(found, are_dips, curve, min_plays, 0, end)
+  claim are_sound_pairs(found, are_dips, longer, min_plays, 0, end)
+
+  prove every pair in found { is_sound_pair(pair.opening, pair.closing, longer, min_plays) } by {
+    Pair { opening, closing } = pair
+    edges.edge_carries_over(opening, opening, curve, longer, 0)
+    edges.edge_carries_over(closing, closing, curve, longer, 0)
+    pairs.pair_carries_over(opening, closing, opening, closing, curve, longer, 0)
+  }
+}
+
+proof fn still_sound(found: Found, curve: [u32], longer: [u32], min_plays: u32, end: Int) {
+  require is_part_of(curve, longer, 0), is_sound(found, curve, min_plays, 0, end)
+  claim is_sound(found, longer, min_plays, 0, end)
+
+  pairs_still_sound(found.skips, true, curve, longer, min_plays, end)
+  pairs_still_sound(found.replays, false, curve, longer, min_plays, end)
+  prove every edge in found.departures { is_on_curve(edge, longer) } by {
+    edges.edge_carries_over(edge, edge, curve, longer, 0)
+  }
+}
+
+proof fn sound_joins(
+  found: Found,
+  more: Findings,
+  curve: [u32],
+  min_plays: u32,
+  middle: Int,
+  end: Int,
+) {
+  require 0 <= middle <= end, is_sound(found, curve, min_plays, 0, middle)
+  require is_sound(Found {}.plus(more), curve, min_plays, middle, end)
+  claim is_sound(found.plus(more), curve, min_plays, 0, end)
+}
+
+proof fn sums_join(curve: [u32], part: [u32], origin: Int, start: Int, end: Int) {
+  require is_part_of(part, curve, origin), 0 <= start <= end <= part.size
+  claim curve[..origin + end].sum() == curve[..origin + start].sum() + part[start..end].sum()
+  claim 0 <= curve[..origin + end].sum() <= (origin + end) << 32
+
+  prove curve[..origin + end] == curve[..origin + start] + part[start..end]
+}
+
+proof fn sound_keeps_the_rules(found: Found, curve: [u32], min_plays: u32, end: Int) {
+  require is_sound(found, curve, min_plays, 0, end)
+  claim keeps_the_rules(found, curve, min_plays)
+
+  prove every skip in found.skips { rules.is_skip(skip, curve, min_plays) }
+  prove every replay in found.replays { rules.is_replay(replay, curve, min_plays) }
+
+  if found.skips.first() is some(skip) { rise_is_real(skip.closing, curve) }
+  if found.replays.first() is some(replay) { rise_is_real(replay.opening, curve) }
+}
+
+proof fn rise_is_real(edge: Edge, curve: [u32]) {
+  require is_on_curve(edge, curve), edge.after > edge.before
+  claim not rules.never_rises(curve)
+
+  prove if rules.never_rises(curve) {
+    every later in 0..curve.size {
+      every t in 0..later { curve[later] <= curve[t] }
+    }
+  }
+}

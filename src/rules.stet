@@ -1,0 +1,111 @@
+// The rules that findings keep, in terms of the curve alone. Only claims use this.
+import ./edges { Edge, is_on_curve }
+import ./findings { Findings }
+import ./pairs { Pair, is_mostly_above, is_mostly_below }
+
+// Findings, in any number.
+pub spec data Found {
+  skips: List<Pair> = [],
+  replays: List<Pair> = [],
+  departures: List<Edge> = [],
+}
+
+pub spec fn Found.plus(self, more: Findings) -> Found {
+  Found {
+    skips: @skips + more.skips,
+    replays: @replays + more.replays,
+    departures: @departures + more.departures,
+  }
+}
+
+pub spec fn has_too_few(plays: [u32], min_plays: u32) -> Bool {
+  plays.sum() < min_plays * plays.size
+}
+
+pub spec fn keeps_the_rules(found: Found, plays: [u32], min_plays: u32) -> Bool {
+  (every skip in found.skips { is_skip(skip, plays, min_plays) })
+    and (every replay in found.replays { is_replay(replay, plays, min_plays) })
+    and (every departure in found.departures { is_departure(departure, plays, min_plays) })
+    and are_apart(found.skips)
+    and are_unmatched(found.departures, found.skips)
+    and are_unmatched(found.departures, found.replays)
+    and (not never_rises(plays) or (found.skips.is_empty() and found.replays.is_empty()))
+}
+
+pub spec fn is_skip(pair: Pair, plays: [u32], min_plays: u32) -> Bool {
+  pair.opening.after < pair.opening.before
+    and is_matched(pair, plays, min_plays)
+    and audience_returns(plays, pair.opening.second, pair.closing.second)
+}
+
+pub spec fn is_replay(pair: Pair, plays: [u32], min_plays: u32) -> Bool {
+  pair.opening.after > pair.opening.before
+    and is_matched(pair, plays, min_plays)
+    and audience_swells(plays, pair.opening.second, pair.closing.second)
+}
+
+pub spec fn is_departure(edge: Edge, plays: [u32], min_plays: u32) -> Bool {
+  edge.after < edge.before and is_inside(edge, plays) and moves_five_percent(edge, min_plays)
+}
+
+// Whether a pair's edges go opposite ways, neither is over twice the other, and one is large.
+pub spec fn is_matched(pair: Pair, plays: [u32], min_plays: u32) -> Bool {
+  Pair { opening, closing } = pair
+  opening.second < closing.second
+    and is_inside(opening, plays)
+    and is_inside(closing, plays)
+    and (opening.after < opening.before) == (closing.after > closing.before)
+    and size_of(opening) <= 2 * size_of(closing)
+    and size_of(closing) <= 2 * size_of(opening)
+    and (moves_five_percent(opening, min_plays) or moves_five_percent(closing, min_plays))
+}
+
+// Whether it's at a second of the episode other than the first, and its levels are real.
+pub spec fn is_inside(edge: Edge, plays: [u32]) -> Bool {
+  0 < edge.second < plays.size and is_on_curve(edge, plays)
+}
+
+pub spec fn size_of(edge: Edge) -> Int {
+  max(edge.before, edge.after) - min(edge.before, edge.after)
+}
+
+pub spec fn moves_five_percent(edge: Edge, min_plays: u32) -> Bool {
+  100 * size_of(edge) >= 5 * max(max(edge.before, edge.after), min_plays)
+}
+
+// Whether the audience leaves and comes back: there's a second shortly before the skip, and one
+// shortly after, that both have more plays than most of the seconds that it jumps over.
+pub spec fn audience_returns(plays: [u32], start: Int, end: Int) -> Bool {
+  any earlier in max(start - 75, 0)..min(start, plays.size) {
+    any later in max(end, 0)..min(end + 75, plays.size) {
+      is_mostly_below(plays, start, end, min(plays[earlier], plays[later]))
+    }
+  }
+}
+
+// The same for a replay, whose seconds mostly have more plays than those two.
+pub spec fn audience_swells(plays: [u32], start: Int, end: Int) -> Bool {
+  any earlier in max(start - 75, 0)..min(start, plays.size) {
+    any later in max(end, 0)..min(end + 75, plays.size) {
+      is_mostly_above(plays, start, end, max(plays[earlier], plays[later]))
+    }
+  }
+}
+
+pub spec fn are_apart(skips: [Pair]) -> Bool {
+  every j in 0..skips.size {
+    every i in 0..j { skips[i].closing.second < skips[j].opening.second }
+  }
+}
+
+pub spec fn are_unmatched(departures: [Edge], pairs: [Pair]) -> Bool {
+  every departure in departures {
+    every pair in pairs {
+      departure.second != pair.opening.second and departure.second != pair.closing.second
+    }
+  }
+}
+
+pub spec fn never_rises(plays: [u32]) -> Bool {
+  every t in 1..plays.size { plays[t] <= plays[t - 1] }
+}
