@@ -24,5 +24,5 @@ test "a short total is what parse_digits gives" (number: u32, size: u8, at: u8, 
   var text: List<u8> = copy (number % 100_000_000).zero_pad(8).bytes
   if byte is some(other) { text[at % 8] = other }
   digits = text[..size % 9]
-  expect short_total(text.load_le64(0), digits.size) == digits.parse_digits(10).map(n => u32(n))
+  expect short_total(text, 0, digits.size) == digits.parse_digits(10).map(n => u32(n))
 }
