@@ -15,6 +15,7 @@ pub data Sizes { read_bytes: Size = 64 << 10, piece_bytes: Size = 256 << 10 }
 
 // The findings so far.
 type Results { finder: Finder, rows: Table }
+  claim @rows.found == @finder.found and @rows.latest() <= @finder.settled()
 
 fn Results.new(min_plays: u32) -> Results {
   Results { finder: Finder.new(min_plays), rows: Table.new() }

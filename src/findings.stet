@@ -26,6 +26,12 @@ pub spec fn Findings.are_between(self, start: Int, end: Int) -> Bool {
     and every departure in @departures { start <= departure.second < end }
 }
 
+pub spec fn Findings.has_one_at(self, second: Int) -> Bool {
+  (any skip in @skips { skip.opening.second == second })
+    or (any replay in @replays { replay.opening.second == second })
+    or any departure in @departures { departure.second == second }
+}
+
 pub spec fn are_in_order(found: [Pair], start: Int, end: Int) -> Bool {
   every j in 0..found.size {
     start <= found[j].opening.second
@@ -41,6 +47,7 @@ type PieceSeconds = Size where it > 0
 pub fn find(plays: [u32], min_plays: u32, piece_seconds: PieceSeconds = 65_536) -> Findings? {
   tested claim same as plain.find
   claim (result is none) == has_too_few(plays, min_plays)
+  claim if result is some(found) { found.are_between(0, plays.size) }
   claim if result is some(found) { keeps_the_rules(Found {}.plus(found), plays, min_plays) }
 
   var all = Findings {}, finder = Finder.new(min_plays), piece = Piece.new(), start: Size = 0
@@ -48,6 +55,7 @@ pub fn find(plays: [u32], min_plays: u32, piece_seconds: PieceSeconds = 65_536) 
     invariant start <= plays.size
       and finder.curve == plays[..start]
       and finder.min_plays == min_plays
+    invariant all.are_between(0, finder.settled())
     invariant finder.found == Found {}.plus(all) and (start < plays.size or finder.is_finished())
 
     end = min(start + piece_seconds, plays.size)

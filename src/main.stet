@@ -34,11 +34,11 @@ fn print(rows: Table) {
   if rows.least_size() <= pipe_bytes { return io.write_stdout(rows.text()) }
 
   io.write_stdout(rows.heading())
-  workers = min(cores.count(), rows.pages.size)
+  workers = min(cores.count(), rows.page_count())
   with Printing = relay.new(Pen {}) {
     cores.each(workers, worker => {
-      for turn in worker..rows.pages.size by workers {
-        lines = rows.lines(rows.pages[turn])
+      for turn in worker..rows.page_count() by workers {
+        lines = rows.lines(turn)
         relay.in_turn(Printing, turn, _ => io.write_stdout(lines))
       }
     })

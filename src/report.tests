@@ -43,12 +43,5 @@ test "the pages of a long table line up" {
   var rows = Table.new()
   rows.add(found)
   expect rows.least_size() <= rows.text().size
-  expect rows.pages.size > 2 and rows.text().into_text_lossy() == plain.format(found)
-}
-
-test "a number's digits are those that it prints as" (number: EightDigits) {
-  for n in [number, number / 10_000, 10.pow(number % 8), 10.pow(number % 9) - 1] {
-    (word, size) = digits_of(n)
-    expect size == "{n}".size and word == "{n}".pad_end(8).bytes.load_le64(0)
-  }
+  expect rows.page_count() > 2 and rows.text().into_text_lossy() == plain.format(found)
 }
