@@ -37,6 +37,20 @@ pub spec fn is_damage_of(damage: Damaged, text: [u8]) -> Bool {
   }
 }
 
+pub proof fn damage_stays(damage: Damaged, text: [u8], more: [u8]) {
+  require damage is :line(_, _), is_damage_of(damage, text), is_whole(text) or more.is_empty()
+  claim is_damage_of(damage, text + more)
+
+  lines.lines_join(text, more)
+}
+
+// Leaves off a line that may not be finished.
+pub fn whole_lines(text: [u8]) -> [u8] {
+  claim result.is_prefix_of(text) and is_whole(result) and result.is_empty() != text.has('\n')
+
+  text[..(text.find_last('\n') else -1) + 1]
+}
+
 pub fn parse(input: [u8]) -> List<u32> fails Damaged {
   tested claim same as plain.parse
   claim if succeeds {

@@ -2,10 +2,13 @@
 // and a stream in pieces on one.
 import cores
 import io
-import ./curve { Damaged, Problem }
-import ./findings { Finder, Survey }
+import system
+import ./answer { Answer, Draft }
+import ./curve { Damaged, Problem, is_damage_of, without_mark }
+import ./findings { Survey }
+import ./lines { breaks_after, is_whole, spells }
 import ./relay { Relay }
-import ./report { Table }
+import ./source { Part, Source }
 import ./windows { Cutter, Piece }
 
 // How many bytes are read at once, and how many make a piece. These make no difference to the
@@ -13,70 +16,122 @@ import ./windows { Cutter, Piece }
 pub data Sizes { read_bytes: Size = 64 << 10, piece_bytes: Size = 256 << 10 }
   where read_bytes >= 4, piece_bytes >= 4
 
-// The findings so far.
-type Results { finder: Finder, rows: Table }
-  claim @rows.found == @finder.found and @rows.latest() <= @finder.settled()
+pub fn read(take file: io.File, min_plays: u32, sizes: Sizes = Sizes {}) -> Answer {
+  claim if succeeds { result.min_plays == min_plays }
 
-fn Results.new(min_plays: u32) -> Results {
-  Results { finder: Finder.new(min_plays), rows: Table.new() }
-}
+  // Unless it was read on all cores, the answer is proved to be about what the file holds.
+  claim every contents: List<u8> {
+    if succeeds and io.holds(file.name, contents) and not read_on_cores called {
+      result.text == without_mark(contents)
+    }
+  }
 
-fn Results.add_piece(edit self, edit piece: Piece, is_last: Bool) {
-  @rows.add(@finder.add_piece(edit piece, is_last))
-}
-
-fn Results.add(edit self, survey: Survey) {
-  if not @finder.cutter.leads_to(survey.window) { panic("the cores take their turns in order") }
-  @rows.add(@finder.add(survey))
-}
-
-fn Results.finish(take self) -> Table? {
-  if not @finder.is_finished() { panic("the last piece has been added") }
-  if @finder.has_enough_plays() { @rows } else { none }
-}
-
-// Returns none if the episode averages fewer than `min_plays` plays a second.
-pub fn read(take file: io.File, min_plays: u32, sizes: Sizes = Sizes {}) -> Table? {
-  stat = file.stat()
-  if stat.kind is not :file { return read_in_order(file.into_reader(), min_plays, sizes) }
-  if stat.size > 2 * sizes.piece_bytes { return read_on_cores(file, stat.size, min_plays, sizes) }
-
-  found = try findings.find(curve.parse(file.into_reader().read_all()), min_plays)
-  var rows = Table.new()
-  rows.add(found)
-  rows
+  if file.stat().kind is not :file { return read_in_order(file.into_reader(), min_plays, sizes) }
+  size = file.size()
+  if size > 2 * sizes.piece_bytes { return read_on_cores(file, size, min_plays, sizes) }
+  answer.of_whole(file.read_all(), min_plays)
 }
 
 // Like `read`, for input that may be a stream.
-pub fn read_in_order(take input: io.Reader, min_plays: u32, sizes: Sizes = Sizes {}) -> Table? {
+pub fn read_in_order(take input: io.Reader, min_plays: u32, sizes: Sizes = Sizes {}) -> Answer {
+  proved require input.position() == 0, input.end == system.no_limit
+  claim never uses files except [files.read]
+  claim if succeeds { result.min_plays == min_plays }
+  claim every contents: List<u8> {
+    if succeeds and io.holds(input.name, contents) { result.text == without_mark(contents) }
+  }
+
+  claim every contents: List<u8> {
+    if fails Damaged(damage) and io.holds(input.name, contents) {
+      is_damage_of(damage, without_mark(contents))
+    }
+  }
+
+  spec name = input.name
   _ = input.fill(curve.byte_order_mark.size)
   if input.buffered().starts_with(curve.byte_order_mark) { input.skip(curve.byte_order_mark.size) }
-  if input.fill(1) == 0 { fail Damaged.empty }
+  spec first = input.position()
 
-  var results = Results.new(min_plays), piece = Piece.new()
+  var draft = Draft.new(min_plays), piece = Piece.new()
   loop {
-    is_last = fill_in_order(edit input, edit piece, sizes) catch Problem(problem) {
-      // The rest is read, so that a program that's writing it doesn't fail too.
-      while input.next() is not none {}
-      fail damage_after(results.finder.cutter, piece, problem)
+    invariant input.name == name and input.end == system.no_limit
+    invariant draft.finder.min_plays == min_plays and is_whole(draft.text)
+    invariant first <= input.position() and every contents: List<u8> {
+      if io.holds(name, contents) {
+        input.position() <= contents.size
+          and draft.text == contents[first..input.position()]
+          and without_mark(contents) == contents[first..]
+      }
     }
 
-    results.add_piece(edit piece, is_last)
-    if is_last { return results.finish() }
+    var text: ProofOnly<List<u8>> = proof_only([])
+    spec from = input.position()
+    is_last = fill_in_order(edit input, edit piece, edit text, sizes) catch Problem(problem) {
+      damage = draft.damage(piece, problem, text)
+      prove every contents: List<u8> {
+        if io.holds(name, contents) { is_damage_of(damage, without_mark(contents)) }
+      } by {
+        prove contents[first..] == draft.text + text + contents[from + text.size..]
+        curve.damage_stays(damage, draft.text + text, contents[from + text.size..])
+      }
+
+      // The rest is read, so that a program that's writing it doesn't fail too.
+      while input.next() is not none {}
+      fail damage
+    }
+
+    draft.add_piece(edit piece, is_last, text)
+    if is_last { return draft.finish() }
   }
 }
 
-// Reads the next piece, and returns whether it's the last.
-fn fill_in_order(edit input: io.Reader, edit piece: Piece, sizes: Sizes) -> Bool {
+// Reads the next piece from the lines that it puts in `text`, and returns whether it's the last.
+fn fill_in_order(
+  edit input: io.Reader,
+  edit piece: Piece,
+  edit text: ProofOnly<List<u8>>,
+  sizes: Sizes,
+) -> Bool {
+  spec from = (old input).position()
+  proved require text == [], input.end == system.no_limit
+  claim input.name == old input.name and input.end == old input.end
+  claim if succeeds {
+    spells(text, piece.plays())
+      and (result or (is_whole(text) and input.position() == from + text.size))
+  }
+
+  claim if fails Problem(_) { breaks_after(text, piece.plays()) }
+  claim every contents: List<u8> {
+    if (succeeds or fails Problem(_)) and io.holds(input.name, contents) and from <= contents.size {
+      from + text.size <= contents.size
+        and text == contents[from..from + text.size]
+        and (from + text.size == contents.size or (is_whole(text) and not (succeeds and result)))
+    }
+  }
+
+  proof lines.nothing_spells_nothing()
   piece.clear()
-  var wanted = sizes.read_bytes, done = 0
+  var wanted: Int = sizes.read_bytes, done = 0
   while done < sizes.piece_bytes {
+    invariant input.name == old input.name and input.end == old input.end and wanted > 0
+    invariant spells(text, piece.plays())
+      and is_whole(text)
+      and done == text.size
+      and input.position() == from + done
+    invariant every contents: List<u8> {
+      if io.holds(input.name, contents) and from <= contents.size {
+        from + done <= contents.size and text == contents[from..from + done]
+      }
+    }
+
     is_last = input.fill(wanted) < wanted
-    text = if is_last { input.buffered() } else { whole_lines(input.buffered()) }
-    piece.add_lines(text)
+    more = if is_last { input.buffered() } else { curve.whole_lines(input.buffered()) }
+    earlier = text
+    text = proof_only(text + more)
+    piece.add_lines(more, earlier)
     if is_last { return true }
 
-    size = text.size
+    size = more.size
     input.skip(size)
     done += size
     wanted = max(sizes.read_bytes, 2 * input.buffered().size)  // A line may be any length.
@@ -85,96 +140,85 @@ fn fill_in_order(edit input: io.Reader, edit piece: Piece, sizes: Sizes) -> Bool
   false
 }
 
-fn damage_after(cutter: Cutter, piece: Piece, problem: Problem) -> Damaged {
-  :line(cutter.seconds() + piece.seconds() + 1, problem)
+// A draft of a file's first `position` bytes.
+type Gatherer { draft: Draft, position: Size = 0, file_size: Size }
+  claim is_whole(@draft.text) or @position == @file_size
+
+// A proof can't follow what cores hand to each other, so this tests that each part takes up where
+// the last one left off. Its bytes may not if the file has changed.
+fn Gatherer.add(edit self, part: Part, survey: Survey) fails Damaged | Changed {
+  proved require survey.window.plays.ends_with(part.piece.plays())
+  claim if succeeds { @draft.text == old @draft.text + part.text }
+  claim if succeeds and part.start < part.end {
+    old @position == part.start and @position == part.end
+  }
+
+  claim if succeeds and part.start == part.end { old @position == @position }
+  claim if fails Damaged(damage) { is_damage_of(damage, old @draft.text + part.text) }
+
+  if part.file_size != @file_size or (part.start < part.end and part.start != @position) {
+    fail Changed {}
+  }
+
+  if part.problem is some(problem) { fail @draft.damage(part.piece, problem, part.text) }
+
+  (cutter, window) = (@draft.finder.cutter, survey.window)
+  if not cutter.leads_to(window)
+      or window.plays.size != cutter.overlap.size + part.piece.seconds() {
+    out_of_turn()
+  }
+
+  @draft.add(survey, part.text)
+  if part.start < part.end { @position = part.end }
 }
 
-fn whole_lines(text: [u8]) -> [u8] { text[..(text.find_last('\n') else -1) + 1] }
+fn Gatherer.finish(take self, file_size: Size, min_plays: u32) -> Answer fails Damaged | Changed {
+  claim if succeeds {
+    @position == file_size and result.text == @draft.text and result.min_plays == min_plays
+  }
+
+  if @position != file_size { fail Changed {} }
+  if not @draft.finder.is_finished() or @draft.finder.min_plays != min_plays { out_of_turn() }
+  @draft.finish()
+}
+
+type Changed {}
+
+fn out_of_turn() -> never { panic("the cores take every turn, in order") }
 
 locked port Cutting = Relay<Cutter>
-locked port Gathering = Relay<Results>
+locked port Gathering = Relay<Gatherer>
 
 // Each core reads a piece and surveys it while it's in that core's cache. Two brief steps go in
-// order: finding out which second the piece starts at, and adding its survey to the results.
-fn read_on_cores(file: io.File, size: Size, min_plays: u32, sizes: Sizes) -> Table? {
+// order: finding out which second the piece starts at, and adding its survey to the draft.
+fn read_on_cores(file: io.File, size: Size, min_plays: u32, sizes: Sizes) -> Answer {
+  require size > sizes.piece_bytes
+  claim if succeeds { result.min_plays == min_plays }
+
   count = size.ceil_div(sizes.piece_bytes)
   workers = min(cores.count(), count)
-  with Cutting = relay.new(Cutter.new()), Gathering = relay.new(Results.new(min_plays)) {
-    cores.each(workers, worker => {
-      var source = Source { file, size, buffer: List.filled(sizes.read_bytes, 0) }
-      var piece = Piece.new(sizes.piece_bytes / 2)  // A line has at least two bytes.
-      for turn in worker..count by workers {
-        start = turn * sizes.piece_bytes
-        problem = source.fill(edit piece, start, min(start + sizes.piece_bytes, size))
-        place = relay.in_turn(Cutting, turn, (edit cutter) => {
-          if problem is some(found) { fail damage_after(cutter, piece, found) }
-          next = cutter.place(edit piece, turn == count - 1)
-          cutter.pass(piece.window(next))
-          next
-        })
+  start_of_file = Gatherer { draft: Draft.new(min_plays), file_size: size }
+  with Cutting = relay.new(Cutter.new()), Gathering = relay.new(start_of_file) {
+    {
+      cores.each(workers, worker => {
+        var source = Source.new(file, size, sizes.read_bytes)
+        var part = Part.new(sizes.piece_bytes / 2)  // A line has at least two bytes.
+        for turn in worker..count by workers {
+          start = turn * sizes.piece_bytes
+          source.fill(edit part, start, min(start + sizes.piece_bytes, size))
+          pass_along(edit part, turn, turn == count - 1, min_plays)
+        }
+      })
 
-        survey = Survey.of(piece.window(place), min_plays)
-        relay.in_turn(Gathering, turn, (edit results) => results.add(survey))
-      }
-    })
-
-    (Gathering.take_for(count) else panic("every turn has been taken")).finish()
+      (Gathering.take_for(count) else out_of_turn()).finish(size, min_plays)
+    } catch Changed(_) {
+      fail file.error(:busy)
+    }
   }
 }
 
-// How far to read at first for the end of a line.
-const usual_line_bytes = 256
-
-// `size` is what the file had when it was opened.
-type Source { file: read io.File, size: Size, buffer: List<u8> }
-
-// Reads the lines that begin from byte `start` to just before `end`, as far as the first problem.
-fn Source.fill(edit self, edit piece: Piece, start: Size, end: Size) -> Problem? {
-  piece.clear()
-  var at = @first_line(start, end)
-  while at < end {
-    loaded = @load_lines(at, end)
-    piece.add_lines(@buffer[..loaded]) catch problem { return problem }
-    at += loaded
-  }
-
-  none
-}
-
-// Returns where the first line from `start` on begins, or `end` if that's sooner.
-fn Source.first_line(edit self, start: Size, end: Size) -> Size {
-  if start == 0 {
-    mark = curve.byte_order_mark
-    return if @buffer[..@load(0, mark.size)] == mark.bytes { mark.size } else { 0 }
-  }
-
-  var at = start - 1
-  while at < end {
-    loaded = @load(at, usual_line_bytes + at - start)
-    if @buffer[..loaded].find('\n') is some(newline) { return at + newline + 1 }
-    at += loaded
-  }
-
-  end
-}
-
-// Reads one or more whole lines from `start` on, which all begin before `end`, and returns their
-// size.
-fn Source.load_lines(edit self, start: Size, end: Size) -> Size {
-  var loaded = @load(start, end - start + usual_line_bytes)
-  while start + loaded < @size and not @buffer[..loaded].has('\n') {
-    @buffer.grow_to(2 * loaded, 0)
-    loaded = @load(start, 2 * loaded)
-  }
-
-  text = if start + loaded == @size { @buffer[..loaded] } else { whole_lines(@buffer[..loaded]) }
-  last = min(end - start, text.size) - 1
-  min(last + text[last..].find_or_end('\n') + 1, text.size)
-}
-
-// Reads as many of the `wanted` bytes as the buffer and the file have, and returns their number.
-fn Source.load(edit self, start: Size, wanted: Size) -> Size {
-  count = min(wanted, min(@buffer.size, @size - start))
-  if @file.read_at(start, edit @buffer[..count]) < count { fail @file.error(:busy) }
-  count
+fn pass_along(edit part: Part, turn: Size, is_last: Bool, min_plays: u32) {
+  place = relay.in_turn(Cutting, turn, (edit cutter) => part.place(edit cutter, is_last))
+  survey = Survey.of(part.piece.window(place), min_plays)
+  relay.in_turn(Gathering, turn, (edit gatherer) => gatherer.add(part, survey))
 }

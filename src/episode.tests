@@ -11,16 +11,16 @@ fn plain_answer(input: [u8]) -> Text {
   plain_findings.find(plays, 20).map(found => plain_report.format(found)) else "too few plays"
 }
 
-fn answer<E>(attempt: fn() -> Table? fails E | Damaged) -> Text fails E {
-  rows = attempt() catch Damaged(damage) { return "{damage}" }
-  rows.map(found => found.text().into_text_lossy()) else "too few plays"
+fn shown<E>(attempt: fn() -> Answer fails E | Damaged) -> Text fails E {
+  found = attempt() catch Damaged(damage) { return "{damage}" }
+  if found.is_turned_down { "too few plays" } else { found.rows.text().into_text_lossy() }
 }
 
 fn expect_plain_answer(input: [u8], sizes: Sizes) {
   io.save("episode", input)
   expected = plain_answer(input)
-  expect answer(() => read_in_order(io.reader("episode"), 20, sizes)) == expected
-  expect answer(() => read(io.open("episode"), 20, sizes)) == expected
+  expect shown(() => read_in_order(io.reader("episode"), 20, sizes)) == expected
+  expect shown(() => read(io.open("episode"), 20, sizes)) == expected
 }
 
 type Line = total(u16) | padded(u8, u16) | windows(u16) | other(u8)
@@ -65,7 +65,7 @@ test "the cores give the same answer in any order, and report the first damage" 
   expected = plain_answer(input)
   simulate(only: [], () => {
     sizes = Sizes { read_bytes: 64, piece_bytes: 64 }
-    expect answer(() => read(io.open("episode"), 20, sizes)) == expected
+    expect shown(() => read(io.open("episode"), 20, sizes)) == expected
   })
 }
 
@@ -73,4 +73,29 @@ test "a file that has shrunk since it was opened is refused" {
   io.save("episode", "1000\n".repeat(100))
   sizes = Sizes { read_bytes: 64, piece_bytes: 64 }
   expect read_on_cores(io.open("episode"), 505, 20, sizes) fails io.Error { reason: :busy, .. }
+}
+
+// Reads the bytes from `start` to `end` as the file has them now, and gathers them.
+fn gather(edit gatherer: Gatherer, edit cutter: Cutter, start: Size, end: Size) {
+  file = io.open("episode")
+  var source = Source.new(file, gatherer.file_size, 64), part = Part.new(0)
+  source.fill(edit part, start, end)
+  place = part.place(edit cutter, end == gatherer.file_size)
+  gatherer.add(part, Survey.of(part.piece.window(place), 20))
+}
+
+test "a file whose lines move while it's read is refused, and isn't read at the wrong seconds" {
+  var gatherer = Gatherer { draft: Draft.new(20), file_size: 120 }, cutter = Cutter.new()
+  io.save("episode", "1000\n".repeat(24))
+  gather(edit gatherer, edit cutter, 0, 62)
+  io.save("episode", "999\n".repeat(30))
+  expect gather(edit gatherer, edit cutter, 62, 120) fails Changed {}
+}
+
+test "a file with a part left out is refused" {
+  var gatherer = Gatherer { draft: Draft.new(20), file_size: 120 }, cutter = Cutter.new()
+  io.save("episode", "1000\n".repeat(24))
+  gather(edit gatherer, edit cutter, 0, 40)
+  expect gather(edit gatherer, edit cutter, 80, 120) fails Changed {}
+  expect gatherer.finish(120, 20) fails Changed {}
 }

@@ -13,6 +13,13 @@ pub spec fn total_of(line: [u8]) -> u32? {
   if line.trim().parse_digits(10) is some(number) and number < 1 << 32 { u32(number) } else { none }
 }
 
+// The curve of a text that isn't damaged.
+pub spec fn plays_of(text: [u8]) -> List<u32> {
+  opaque
+
+  lines_of(text).map(line => total_of(line) else 0)
+}
+
 // Whether each total is the one on the line with its index.
 pub spec fn begins_with(text: [u8], plays: [u32]) -> Bool {
   plays.size <= lines_of(text).size
@@ -36,7 +43,12 @@ pub spec fn is_whole(text: [u8]) -> Bool { text.is_empty() or text[text.size - 1
 
 pub proof fn nothing_spells_nothing() { claim spells([], []) }
 
-proof fn lines_join(text: [u8], more: [u8]) {
+pub proof fn spelled_plays(text: [u8], plays: [u32]) {
+  require spells(text, plays)
+  claim plays_of(text) == plays and plays.is_empty() == text.is_empty()
+}
+
+pub proof fn lines_join(text: [u8], more: [u8]) {
   require is_whole(text) or more.is_empty()
   claim lines_of(text + more) == lines_of(text) + lines_of(more)
 

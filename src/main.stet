@@ -3,6 +3,7 @@ import cli
 import cores
 import io
 import system
+import ./answer { Answer }
 import ./curve
 import ./episode
 import ./relay { Relay }
@@ -16,7 +17,7 @@ data Options {
 
 Options is cli.Cli { file as "FILE" }
 
-fn read_findings(options: Options) -> Table? {
+fn read_findings(options: Options) -> Answer {
   opened = if options.file?.path() is some(path) { io.open(path) } else { io.open_stdin() }
   file = take opened else return episode.read_in_order(io.stdin(), options.min_plays)
   episode.read(file, options.min_plays)
@@ -58,14 +59,13 @@ fn main() -> u8 {
     }
   }
 
-  rows = found else {
+  if found.is_turned_down {
     Log.line(
       "scenes: no suggestions, as the episode averages under {options.min_plays} plays a second"
     )
-    Table.new()
   }
 
-  print(rows) catch e { return report_error(3, "the output is incomplete: {e}") }
+  print(found.rows) catch e { return report_error(3, "the output is incomplete: {e}") }
 
   0
 }

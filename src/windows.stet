@@ -7,6 +7,7 @@ must only panic explicitly
 
 import ./curve
 import ./edges
+import ./lines { breaks_after, is_whole, spells }
 import ./thresholds { max_block_seconds, max_width }
 
 // A window's first block lacks its earlier neighbor.
@@ -55,8 +56,25 @@ pub fn Piece.extend(edit self, plays: [u32]) {
   @buffer.extend(plays)
 }
 
-pub fn Piece.add_lines(edit self, text: [u8]) fails curve.Problem {
-  curve.add_lines(text, edit @buffer)
+// Adds the totals of the lines that follow `earlier`, and stops at the first that's damaged.
+pub fn Piece.add_lines(edit self, text: [u8], earlier: ProofOnly<List<u8>>) fails curve.Problem {
+  proved require spells(earlier, @plays()), is_whole(earlier)
+  claim if succeeds {
+    spells(earlier + text, @plays())
+  } else {
+    breaks_after(earlier + text, @plays())
+  }
+
+  spec size = @buffer.size
+  spec plays = @plays()
+  curve.add_lines(text, edit @buffer) catch problem {
+    prove @buffer[max_overlap..] == plays + @buffer[size..]
+    proof lines.texts_join(earlier, plays, text, @buffer[size..])
+    fail problem
+  }
+
+  prove @buffer[max_overlap..] == plays + @buffer[size..]
+  proof lines.texts_join(earlier, plays, text, @buffer[size..])
 }
 
 pub fn Piece.seconds(self) -> Size { @buffer.size - max_overlap }
@@ -72,6 +90,7 @@ pub spec fn Piece.has(self, place: Place) -> Bool {
 
 pub fn Piece.window(self, place: Place) -> Window {
   proved require @has(place)
+  claim result.plays.ends_with(@plays())
 
   Place { offset, origin, start, end, is_last } = place
   Window { plays: @buffer[offset..], origin, start, end, is_last }

@@ -1,0 +1,105 @@
+// The command's answer for an input. However that was read, only this module can make one.
+import ./curve { Damaged, Problem, is_damage_of, without_mark }
+import ./findings { Finder, Survey }
+import ./lines { breaks_after, is_whole, plays_of, spells }
+import ./report { Table }
+import ./rules { Found, has_too_few, keeps_the_rules }
+import ./windows { Piece }
+
+// `text` is the input, without any byte-order mark.
+pub type Answer {
+  pub readonly rows: Table,
+  pub readonly is_turned_down: Bool,
+  pub readonly min_plays: u32,
+  pub readonly text: ProofOnly<List<u8>>,
+}
+  // Every line is a total, and there's at least one.
+  claim spells(@text, plays_of(@text)) and not plays_of(@text).is_empty()
+  // An episode is turned down exactly when it has too few plays, and then has no findings.
+  claim @is_turned_down == has_too_few(plays_of(@text), @min_plays)
+  claim not @is_turned_down or @rows.found == Found {}
+  // The table's findings keep the rules, where line N is second N - 1.
+  claim keeps_the_rules(@rows.found, plays_of(@text), @min_plays)
+
+pub fn of_whole(input: [u8], min_plays: u32) -> Answer fails Damaged {
+  claim if succeeds {
+    result.text == without_mark(input) and result.min_plays == min_plays
+  }
+
+  claim if fails damage { is_damage_of(damage, without_mark(input)) }
+
+  plays = curve.parse(input)
+  proof lines.spelled_plays(without_mark(input), plays)
+  found = findings.find(plays, min_plays)
+  var rows = Table.new()
+  if found is some(all) { rows.add(all) }
+  Answer { rows, is_turned_down: found is none, min_plays, text: proof_only(without_mark(input)) }
+}
+
+// The findings so far of an input that comes in pieces. `text` is the lines of those pieces.
+pub type Draft {
+  pub readonly finder: Finder,
+  rows: Table = Table.new(),
+  pub readonly text: ProofOnly<List<u8>> = proof_only([]),
+}
+  claim spells(@text, @finder.curve)
+  claim @rows.found == @finder.found and @rows.latest() <= @finder.settled()
+
+pub fn Draft.new(min_plays: u32) -> Draft {
+  claim result.text == [] and result.finder.min_plays == min_plays
+
+  proof lines.nothing_spells_nothing()
+  Draft { finder: Finder.new(min_plays) }
+}
+
+// Surveys and adds the piece that was read from the next lines, which are `text`.
+pub fn Draft.add_piece(edit self, edit piece: Piece, is_last: Bool, text: ProofOnly<List<u8>>) {
+  proved require is_whole(@text), spells(text, piece.plays())
+  claim @text == old @text + text and @finder.min_plays == old @finder.min_plays
+  claim if is_last { @finder.is_finished() }
+
+  proof lines.texts_join(@text, @finder.curve, text, piece.plays())
+  @rows.add(@finder.add_piece(edit piece, is_last))
+  @text = proof_only(@text + text)
+}
+
+// The same, for a piece that has been surveyed.
+pub fn Draft.add(edit self, survey: Survey, text: ProofOnly<List<u8>>) {
+  proved require @finder.cutter.leads_to(survey.window), is_whole(@text) or text.is_empty()
+  proved require spells(text, survey.window.plays[@finder.cutter.overlap.size..])
+  claim @text == old @text + text
+
+  proof lines.texts_join(
+    @text,
+    @finder.curve,
+    text,
+    survey.window.plays[@finder.cutter.overlap.size..],
+  )
+  @rows.add(@finder.add(survey))
+  @text = proof_only(@text + text)
+}
+
+// Returns the complaint about the next lines, of which only those in `piece` could be read.
+pub fn Draft.damage(self, piece: Piece, problem: Problem, text: ProofOnly<List<u8>>) -> Damaged {
+  proved require is_whole(@text), breaks_after(text, piece.plays())
+  claim result is :line(_, _) and is_damage_of(result, @text + text)
+
+  proof lines.texts_join(@text, @finder.curve, text, piece.plays())
+  :line(@finder.cutter.seconds() + piece.seconds() + 1, problem)
+}
+
+pub fn Draft.finish(take self) -> Answer fails Damaged {
+  proved require @finder.is_finished()
+  claim if succeeds {
+    result.text == @text and result.min_plays == @finder.min_plays
+  }
+
+  claim if fails damage { damage is :empty and @text.is_empty() }
+
+  proof lines.spelled_plays(@text, @finder.curve)
+  proof findings.finder_keeps_the_rules(@finder)
+  if @finder.cutter.seconds() == 0 { fail :empty }
+  is_turned_down = not @finder.has_enough_plays()
+  rows = if is_turned_down { Table.new() } else { take @rows }
+  Answer { rows, is_turned_down, min_plays: @finder.min_plays, text: @text }
+}
