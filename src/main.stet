@@ -1,12 +1,13 @@
 // scenes [--min-plays N] [FILE]
+must only panic explicitly
+
 import cli
-import cores
 import io
+import parallel
 import system
 import ./answer { Answer }
 import ./curve
 import ./episode
-import ./relay { Relay }
 import ./report { Table }
 
 // Finds the stretches of an episode that audiences skip, replay or abandon.
@@ -18,6 +19,8 @@ data Options {
 Options is cli.Cli { file as "FILE" }
 
 fn read_findings(options: Options) -> Answer {
+  claim if succeeds { result.min_plays == options.min_plays }
+
   opened = if options.file?.path() is some(path) { io.open(path) } else { io.open_stdin() }
   file = take opened else return episode.read_in_order(io.stdin(), options.min_plays)
   episode.read(file, options.min_plays)
@@ -26,24 +29,30 @@ fn read_findings(options: Options) -> Answer {
 // A pipe can take this much in one write, which then succeeds even under `| head`.
 const pipe_bytes = 1 << 20
 
-// Whoever holds this may print.
-data Pen {}
-locked port Printing = Relay<Pen>
+const batch_pages = 16
 
-// A long table is laid out on the other cores while one of them writes.
+// A long table is laid out on all cores, a batch of pages at a time.
 fn print(rows: Table) {
+  claim if succeeds { io.printed() is some(out) and rows.is_printed_as(out) }
+
   if rows.least_size() <= pipe_bytes { return io.write_stdout(rows.text()) }
 
   io.write_stdout(rows.heading())
-  workers = min(cores.count(), rows.page_count())
-  with Printing = relay.new(Pen {}) {
-    cores.each(workers, worker => {
-      for turn in worker..rows.page_count() by workers {
-        lines = rows.lines(turn)
-        relay.in_turn(Printing, turn, _ => io.write_stdout(lines))
-      }
-    })
+  var done: Size = 0
+  while done < rows.page_count() {
+    invariant done <= rows.page_count() and io.printed() == rows.first_pages(done)
+
+    count = min(batch_pages, rows.page_count() - done)
+    for i, lines in parallel.filled_by(count, k => rows.lines(done + k)) {
+      invariant io.printed() == rows.first_pages(done + i)
+
+      io.write_stdout(lines)
+    }
+
+    done += count
   }
+
+  proof report.all_pages(rows)
 }
 
 fn report_error(exit_code: u8, message: Str) -> u8 {
@@ -51,6 +60,18 @@ fn report_error(exit_code: u8, message: Str) -> u8 {
 }
 
 fn main() -> u8 {
+  // All that it prints is the table of an Answer, whose type has the rules.
+  claim if result == 0 and read_findings called {
+    any read_findings(_) returned found {
+      io.printed() is some(out) and found.rows.is_printed_as(out)
+    }
+  }
+
+  claim before io.write_stdout(_) { read_findings returned _ }
+  claim before read_findings(options) {
+    any cli.read<Options>(_, _, _, _, _) returned given { given.min_plays == options.min_plays }
+  }
+
   options = cli.read<Options>("scenes") catch e { return cli.report(e) }
   found = read_findings(options) catch e {
     return match e {

@@ -13,7 +13,8 @@ pub fn Relay.take_for<T: Owned>(edit self, turn: Size) -> T? {
 }
 
 pub fn Relay.pass_on<T: Owned>(edit self, take item: T) {
-  (@turn, @item) = (@turn + 1, item)
+  @turn += 1
+  @item = item
   @passed.wake_all()
 }
 

@@ -1,10 +1,11 @@
 // The plain version of ../pairs, which tries every edge in reach and works on a whole curve.
-import ../edges { Edge }
+import ../edges { Edge, is_in_order }
 import ../pairs { Pair, are_similar, is_genuine, reach }
 
 // Each edge is in at most one pair. Pairs may overlap, since each round works on the edges that
 // the earlier ones left, and finds the pairs inside or around theirs.
 pub fn find(plays: [u32], edges: [Edge]) -> List<Pair> {
+  proved require is_in_order(edges), every edge in edges { edge.second <= plays.size }
   claim every pair in result { is_genuine(pair, plays, edges) }
 
   var open = candidates(plays, edges), pairs = List<Pair>(), taken = Set<Int>()
@@ -24,6 +25,7 @@ pub fn find(plays: [u32], edges: [Edge]) -> List<Pair> {
 }
 
 fn candidates(plays: [u32], edges: [Edge]) -> List<Pair> {
+  proved require is_in_order(edges), every edge in edges { edge.second <= plays.size }
   claim every pair in result { is_genuine(pair, plays, edges) }
 
   var found = List<Pair>()
@@ -42,6 +44,8 @@ fn candidates(plays: [u32], edges: [Edge]) -> List<Pair> {
 // Whether the edges inside never undo more than half of the opening, or of the closing when read
 // backward. It adds up changes and doesn't compare levels, so a slow decline doesn't affect it.
 fn stays_open(pair: Pair, inside: [Edge]) -> Bool {
+  require inside.size < reach
+
   sign = pair.opening.direction().sign
   var depth = pair.opening.size()
   for edge in inside {
@@ -60,6 +64,8 @@ fn stays_open(pair: Pair, inside: [Edge]) -> Bool {
 
 // Whether most of a dip's seconds are below the levels on both sides, or most of a bump's above.
 fn stands_apart(pair: Pair, plays: [u32]) -> Bool {
+  require pair.end() <= plays.size
+
   seconds = plays[pair.start()..pair.end()]
   count = if pair.is_dip() {
     seconds.count(total => total < min(pair.opening.before, pair.closing.after))
