@@ -6,7 +6,8 @@
 part proofs/vectors
 
 import masks
-import ./marks { Marks, group_seconds, page_seconds }
+import ./clean { is_clean, is_clear, step_at }
+import ./marks { Marks, are_ascending, group_seconds, page_seconds }
 import ./thresholds { faintest_change, max_width, width_count }
 
 pub type Width = Int where 1 <= it <= max_width
@@ -20,7 +21,14 @@ const margin = 32
 // The curve smoothed at every width at once: `running[margin + t]` is the plays before second t, so
 // any window is a difference of two. They're kept modulo 2^32, and as no window has that many
 // plays, the differences are exact. The curve is padded to whole pages, with no plays.
-pub type Smoothed { running: List<u32>, pub readonly seconds: Size }
+pub type Smoothed {
+  running: List<u32>,
+  pub readonly seconds: Size,
+  pub readonly plays: ProofOnly<List<u32>>,
+}
+  claim @plays.size == @seconds
+    and adds_up(@running, @plays)
+    and every total in @plays { total <= max_plays }
   claim @running.size == margin + padded(@seconds) + margin
 
 pub spec fn padded(seconds: Int) -> Int {
@@ -29,13 +37,26 @@ pub spec fn padded(seconds: Int) -> Int {
 
 // Returns none if a second has more than `max_plays`.
 pub simd fn smooth(plays: [u32]) -> Smoothed? {
-  claim if result is some(curve) { curve.seconds == plays.size }
+  claim if result is some(curve) {
+    curve.plays == plays
+  } else {
+    any total in plays { total > max_plays }
+  }
 
   var running = List<u32>(), total = [u32(0); 16], most = [u32(0); 16], at: Size = 0
   size = margin + plays.size.round_up(page_seconds) + margin
   running.reserve_exact(1 << size.bit_width())  // A round size can reuse the last window's block.
   running.grow_to(margin, 0)
   while at + 16 <= plays.size {
+    invariant at <= plays.size
+      and running.size == margin + at
+      and adds_up(running + [total[0]], plays[..at])
+    invariant every k in 0..16 {
+      total[k] == total[0] and (most[k] == 0 or plays.has(most[k]))
+    }
+
+    invariant at % 16 == 0 and every t in 0..at { plays[t] <= most[t % 16] }
+
     var row = [u32(0); 16], before = [u32(0); 16]
     for k in 0..16 { row[k] = plays[at + k] }
     sums = running_sums(row)
@@ -44,22 +65,37 @@ pub simd fn smooth(plays: [u32]) -> Smoothed? {
       (total[k], most[k]) = (total[k] +% sums[15], max(most[k], row[k]))
     }
 
+    prove every k in 0..16 {
+      (if k == 15 { total[0] } else { before[k + 1] }) -% before[k] == plays[at + k]
+    }
+
     running.extend(before)
     at += 16
   }
 
   var so_far = total[0], highest = u32(0)
   for k in 0..16 { highest = max(highest, most[k]) }
-  for count in plays[at..] {
+  prove (every k in 0..16 { most[k] <= highest }) and (highest == 0 or plays.has(highest))
+  for i, count in plays[at..] {
+    invariant running.size == margin + at + i and adds_up(running + [so_far], plays[..at + i])
+    invariant (every t in 0..at + i { plays[t] <= highest })
+      and (highest == 0 or plays.has(highest))
+
     running.push(so_far)
     (so_far, highest) = (so_far +% count, max(highest, count))
   }
 
   running.grow_to(size, so_far)
-  if highest > max_plays { none } else { Smoothed { running, seconds: plays.size } }
+  if highest > max_plays {
+    none
+  } else {
+    Smoothed { running, seconds: plays.size, plays: proof_only(plays) }
+  }
 }
 
 inline fn running_sums(row: [u32; 16]) -> [u32; 16] {
+  claim result[0] == row[0] and every k in 1..16 { result[k] == result[k - 1] +% row[k] }
+
   var a = [u32(0); 16], b = [u32(0); 16]
   for k in 0..16 {
     a[k] = row[k] +% if k >= 1 { row[k - 1] } else { 0 }
@@ -81,7 +117,7 @@ inline fn running_sums(row: [u32; 16]) -> [u32; 16] {
 }
 
 pub fn Smoothed.no_marks(self) -> Marks {
-  claim result.room() == padded(@seconds)
+  claim result.room() == padded(@seconds) and result.is_empty()
 
   Marks.new(@padded_seconds())
 }
@@ -110,33 +146,97 @@ inline fn distance(change: i32) -> u32 {
 // it takes that side to be as low as the lowest of the 64 seconds that it's working on.
 pub simd fn Smoothed.large_changes(self, min_plays: u32, from: Size, until: Size) -> List<Marks> {
   claim result.size == width_count and every marks in result { marks.room() == padded(@seconds) }
+  claim every t in from..min(until, @seconds) {
+    not is_clear(@plays, t, min_plays) or result[0].has(t)
+  }
 
-  var found = List.filled_by(width_count, _ => @no_marks())
-  for start in from.round_down(64)..min(until, @seconds) by 64 {
-    prove start % 64 == 0 and start + 64 <= padded(@seconds)
-    near = @running[start..start + 2 * margin + 64]
-    var lows = [u32.max_value(); 16], lowest = u32.max_value()
-    for row in 0..4 {
-      at = margin + 16 * row
-      for k in 0..16 { lows[k] = min(lows[k], near[at + k + 1] -% near[at + k]) }
+  var found = List.filled_by(width_count, _ => @no_marks()), start = from.round_down(64)
+  while start < min(until, @seconds) {
+    invariant start % 64 == 0
+      and found.size == width_count
+      and every marks in found { marks.room() == padded(@seconds) }
+    invariant every t in from..min(start, @seconds) {
+      not is_clear(@plays, t, min_plays) or found[0].has(t)
     }
 
-    for k in 0..16 { lowest = min(lowest, lows[k]) }
-    least = max(lowest, min_plays) / faintest_change
+    near = @running[start..start + 2 * margin + 64]
+    least = max(lowest_in(near), min_plays) / faintest_change
+    spec finest = changes_of_at_least(near, 1, max(least, 1))
+    prove every t in start..min(start + 64, @seconds) {
+      not is_clear(@plays, t, min_plays) or has_bit(finest, t - start)
+    } by {
+      finest_change(self, t)
+      prove near[margin + (t - start) + 1] -% near[margin + (t - start)] == @plays[t]
+      prove change_at(near, margin + (t - start), 1) == step_at(@plays, t)
+    }
+
     for i in 0..width_count {
-      limit = max(least << i, 1)
-      var bits: u64 = 0
-      for row in 0..4 {
-        at = margin + 16 * row
-        large = masks.bitmask_x16(k => distance(change_at(near, at + k, 1 << i)) >= limit)
-        bits |= u64(large) << (16 * row)
+      invariant found.size == width_count
+        and every marks in found { marks.room() == padded(@seconds) }
+      invariant every t in from..min(if i == 0 { start } else { start + 64 }, @seconds) {
+        not is_clear(@plays, t, min_plays) or found[0].has(t)
       }
 
-      found[i].set_word(start / 64, bits)
+      found[i].set_word(start / 64, changes_of_at_least(near, 1 << i, max(least << i, 1)))
     }
+
+    start += 64
   }
 
   found
+}
+
+// The fewest plays in any of the 64 seconds after `margin`.
+inline fn lowest_in(near: [u32]) -> u32 {
+  require near.size == 64 + 2 * margin
+  claim every k in 0..64 { result <= near[margin + k + 1] -% near[margin + k] }
+
+  var lows = [u32.max_value(); 16], lowest = u32.max_value()
+  for row in 0..4 {
+    invariant every t in 0..16 * row { lows[t % 16] <= near[margin + t + 1] -% near[margin + t] }
+
+    at = margin + 16 * row
+    for k in 0..16 { lows[k] = min(lows[k], near[at + k + 1] -% near[at + k]) }
+  }
+
+  for k in 0..16 { lowest = min(lowest, lows[k]) }
+  prove every k in 0..16 { lowest <= lows[k] }
+  lowest
+}
+
+// Returns which of those seconds change by at least `limit`.
+inline fn changes_of_at_least(near: [u32], width: Width, limit: u32) -> u64 {
+  require near.size == 64 + 2 * margin
+  claim every k in 0..64 {
+    has_bit(result, k) or distance(change_at(near, margin + k, width)) < limit
+  }
+
+  var bits: u64 = 0
+  for row in 0..4 {
+    invariant every k in 0..16 * row {
+      has_bit(bits, k) or distance(change_at(near, margin + k, width)) < limit
+    }
+
+    at = margin + 16 * row
+    large = masks.bitmask_x16(k => distance(change_at(near, at + k, width)) >= limit)
+    spec was = bits
+    bits |= u64(large) << (16 * row)
+    prove every k in 0..64 {
+      has_bit(bits, k) == (has_bit(was, k) or has_bit(large, k - 16 * row))
+    } by {
+      cases row
+    }
+  }
+
+  bits
+}
+
+// Whether a second is listed, and no earlier place has a later second that's on the curve.
+pub spec fn comes_in_turn(second: Int, tops: [Size], seconds: Int) -> Bool {
+  any i in 0..tops.size {
+    tops[i] == second
+      and every earlier in 0..i { tops[earlier] <= second or tops[earlier] >= seconds }
+  }
 }
 
 // Keeps only the marks that may be the top of a peak. Returns those that aren't in `rises`, if they
@@ -154,19 +254,35 @@ pub simd fn Smoothed.keep_tops(
   require 2 * width <= @seconds
   proved require marked.room() == rises.room() == falls.room() == padded(@seconds)
   claim marked.room() == padded(@seconds) and every top in result { top < padded(@seconds) }
+  claim if width == 1 and rises.is_empty() and falls.is_empty() and is_clean(@plays) {
+    every t in 0..@seconds {
+      if is_clear(@plays, t, 0) and (old marked).has(t) { comes_in_turn(t, result, @seconds) }
+    }
+  }
 
   var groups = marked.used_groups(), count: Size = 0
   var fresh = List.filled(groups.size, u16(0))
+  spec used = groups
+  spec is_first_pass = width == 1 and rises.is_empty() and falls.is_empty() and is_clean(@plays)
   for i in 0..groups.size {
     invariant marked.room() == padded(@seconds) and count <= i
-    invariant every group in groups { (group + 1) * group_seconds <= padded(@seconds) }
+    invariant groups.size == fresh.size == used.size and groups[i..] == used[i..]
+    invariant are_ascending(groups[..count], if i == 0 { 0 } else { used[i - 1] + 1 })
+    invariant every t in 2..@seconds - 1 {
+      if is_first_pass and is_clear(@plays, t, 0) and (old marked).has(t) {
+        if i > 0 and t / group_seconds <= used[i - 1] {
+          any j in 0..count {
+            groups[j] == t / group_seconds and has_bit(fresh[j], t % group_seconds)
+          }
+        } else {
+          marked.has(t)
+        }
+      }
+    }
 
     group = groups[i]
-    start = group * group_seconds
-    (peaks, falling) = peaks_in(@running[start..start + group_seconds + 2 * margin], width)
-    tops = marked.group(group) & peaks
-    marked.set_group(group, tops)
-    bits = tops & ~((rises.group(group) & ~falling) | (falls.group(group) & falling))
+    prove group == used[i]
+    bits = @keep_group(group, width, edit marked, rises, falls)
     (groups[count], fresh[count]) = (group, bits)
     count += Int(bits != 0)
   }
@@ -176,28 +292,121 @@ pub simd fn Smoothed.keep_tops(
   var unseen = List<Size>()
   unseen.reserve(2 * count + 2)
   unseen.push(first)
-  for i in 0..count {
-    invariant every top in unseen { top < padded(@seconds) }
-
-    var bits = u64(fresh[i])
-    while bits != 0 {
-      invariant bits >> 16 == 0 and every top in unseen { top < padded(@seconds) }
-
-      unseen.push(groups[i] * group_seconds + masks.first_set_bit(bits))
-      bits = masks.clear_first_set_bit(bits)
-    }
+  add_seconds(edit unseen, groups[..count], fresh[..count], proof_only(padded(@seconds)))
+  spec listed = unseen[1..]
+  unseen.push(last)
+  prove every t in 2..@seconds - 1 {
+    not (is_first_pass and is_clear(@plays, t, 0) and (old marked).has(t)) or listed.has(t)
   }
 
-  unseen.push(last)
+  prove every i in 0..listed.size {
+    listed[i] < first or comes_in_turn(listed[i], unseen, @seconds)
+  } by {
+    prove unseen[i + 1] == listed[i]
+  }
+
+  prove unseen[0] == first and unseen[unseen.size - 1] == last
   marked.add(first)
   marked.add(last)
   unseen
+}
+
+// Does that for one group, and returns a bit for each second.
+inline fn Smoothed.keep_group(
+  self,
+  group: Size,
+  width: Width,
+  edit marked: Marks,
+  rises: Marks,
+  falls: Marks,
+) -> u16 {
+  proved require marked.room() == rises.room() == falls.room() == padded(@seconds)
+  proved require (group + 1) * group_seconds <= padded(@seconds)
+  claim marked.room() == padded(@seconds)
+  claim every t in 0..@seconds {
+    t / group_seconds == group or marked.has(t) == (old marked).has(t)
+  }
+
+  claim if width == 1 and rises.is_empty() and falls.is_empty() and is_clean(@plays) {
+    every t in 2..@seconds - 1 {
+      if t / group_seconds == group and is_clear(@plays, t, 0) and (old marked).has(t) {
+        has_bit(result, t % group_seconds)
+      }
+    }
+  }
+
+  start = group * group_seconds
+  (peaks, falling) = peaks_in(@running[start..start + group_seconds + 2 * margin], width)
+  prove every t in 2..@seconds - 1 {
+    if width == 1 and is_clean(@plays) and t / group_seconds == group and is_clear(@plays, t, 0) {
+      has_bit(peaks, t % group_seconds)
+    }
+  } by {
+    step_is_a_peak(self, t, 0)
+  }
+
+  tops = marked.group(group) & peaks
+  marked.set_group(group, tops)
+  tops & ~((rises.group(group) & ~falling) | (falls.group(group) & falling))
+}
+
+// Adds the seconds that have a bit in their group's mask. They're all before `end`.
+inline fn add_seconds(edit seconds: List<Size>, groups: [Size], found: [u16], end: ProofOnly<Int>) {
+  proved require groups.size == found.size,
+    end <= 1 << 55,
+    are_ascending(groups, end / group_seconds)
+  claim (old seconds).is_prefix_of(seconds) and are_ascending(seconds[old seconds.size..], end)
+  claim every j in 0..groups.size {
+    every k in 0..group_seconds {
+      not has_bit(found[j], k) or seconds[old seconds.size..].has(groups[j] * group_seconds + k)
+    }
+  }
+
+  spec from = seconds.size
+  for i, group in groups {
+    invariant (old seconds).is_prefix_of(seconds)
+      and are_ascending(
+        seconds[from..],
+        if i == 0 { 0 } else { (groups[i - 1] + 1) * group_seconds },
+      )
+    invariant every j in 0..i {
+      every k in 0..group_seconds {
+        not has_bit(found[j], k) or seconds[from..].has(groups[j] * group_seconds + k)
+      }
+    }
+
+    var bits = u64(found[i])
+    spec earlier = seconds
+    while bits != 0 {
+      invariant bits >> 16 == 0 and earlier.is_prefix_of(seconds)
+      invariant are_ascending(
+        seconds[from..],
+        group * group_seconds + min(masks.first_set_bit(bits), 16),
+      )
+      invariant every k in 0..16 {
+        not has_bit(found[i], k)
+          or has_bit(bits, k)
+          or seconds[from..].has(group * group_seconds + k)
+      }
+
+      proof marks.clearing_a_bit(bits)
+      spec so_far = seconds[from..]
+      seconds.push(group * group_seconds + masks.first_set_bit(bits))
+      prove seconds[from..] == so_far + [group * group_seconds + masks.first_set_bit(bits)]
+      bits = masks.clear_first_set_bit(bits)
+    }
+
+    prove earlier[from..].is_prefix_of(seconds[from..])
+  }
 }
 
 // Returns which of the 16 seconds after `margin` have a change that's about large enough, and goes
 // at least as far as those on each side, and then which of them fall.
 inline fn peaks_in(near: [u32], width: Width) -> (u16, u16) {
   require near.size == group_seconds + 2 * margin
+  claim every k in 0..16 {
+    if width == 1 and is_finest_peak(near, k) { has_bit(result.0, k) }
+  }
 
   var here = [i32(0); 16], larger = [u32(0); 16], flip = [i32(0); 16], sides = [i32(0); 16]
   for k in 0..16 {
@@ -211,6 +420,21 @@ inline fn peaks_in(near: [u32], width: Width) -> (u16, u16) {
   for k in 0..16 { sides[k] = change_at(near, margin + k - 1, width) ^ flip[k] }
   for k in 0..16 {
     sides[k] = max(sides[k], change_at(near, margin + k + 1, width) ^ flip[k])
+  }
+
+  prove every k in 0..16 {
+    if width == 1 and is_finest_peak(near, k) {
+      (here[k] ^ flip[k]) >= sides[k] and may_be_large(distance(here[k]), larger[k])
+    }
+  } by {
+    (left, right) = (change_at(near, margin + k - 1, 1), change_at(near, margin + k + 1, 1))
+    (before, after) =
+      (near[margin + k] -% near[margin + k - 1], near[margin + k + 1] -% near[margin + k])
+    prove here[k] == i32.wrap(after -% before)
+      and larger[k] == max(before, after)
+      and flip[k] == here[k] >> 31
+    prove sides[k] == max(left ^ flip[k], right ^ flip[k])
+    lane_is_a_peak(before, after, left, right)
   }
 
   peaks = masks.bitmask_x16(k => {
@@ -235,26 +459,58 @@ pub simd fn Smoothed.is_median_within(
   limit: u32,
 ) -> Bool {
   proved require start <= end <= @seconds
+  claim if width == 1 and is_clean(@plays) and 0 < start <= end - 4 { result }
 
-  near = @running[start..end + 2 * margin]
+  near = @running[start..]
+  until = margin + end - start
+  proof if is_clean(@plays) and 0 < start { clean_is_quiet(self, start, end, limit) }
   var needed = (end - start + 1) / 2, at: Size = margin
-  while at + 128 + margin <= near.size {
-    var counts = [u32(0); 16], count: u32 = 0
-    for row in 0..8 {
-      for k in 0..16 {
-        is_within = distance(change_at(near, at + 16 * row + k, width)) <= limit
-        counts[k] = if is_within { counts[k] + 1 } else { counts[k] }
-      }
-    }
+  while at + 128 <= until {
+    invariant margin <= at <= until
+      and needed == (end - start + 1) / 2 - count_within(near, margin, at, width, limit)
 
-    for k in 0..16 { count +%= counts[k] }
-    needed -= count
+    needed -= within_in_128(near, at, width, limit)
+    proof counts_add(near, margin, at, at + 128, width, limit)
     if needed <= 0 { return true }
     at += 128
   }
 
-  for i in at..near.size - margin { needed -= Int(distance(change_at(near, i, width)) <= limit) }
+  for i in at..until {
+    invariant needed == (end - start + 1) / 2 - count_within(near, margin, i, width, limit)
+
+    needed -= Int(distance(change_at(near, i, width)) <= limit)
+  }
+
   needed <= 0
+}
+
+inline fn within_in_128(near: [u32], at: Size, width: Width, limit: u32) -> u32 {
+  require margin <= at, at + 128 + margin <= near.size
+  claim result == count_within(near, at, at + 128, width, limit)
+
+  var counts = [u32(0); 16], count: u32 = 0
+  prove first_lanes(counts, 16) == 0 by { unfold first_lanes(counts, 16) 17 }
+  for row in 0..8 {
+    invariant every k in 0..16 { counts[k] <= row }
+    invariant first_lanes(counts, 16) == count_within(near, at, at + 16 * row, width, limit)
+
+    spec was = counts
+    for k in 0..16 {
+      is_small = distance(change_at(near, at + 16 * row + k, width)) <= limit
+      counts[k] = if is_small { counts[k] + 1 } else { counts[k] }
+    }
+
+    proof lanes_count(was, counts, near, at + 16 * row, width, limit, 16)
+    proof counts_add(near, at, at + 16 * row, at + 16 * row + 16, width, limit)
+  }
+
+  for k in 0..16 {
+    invariant count == first_lanes(counts, k) and count <= 8 * k
+
+    count +%= counts[k]
+  }
+
+  count
 }
 
 // Returns the median of up to 16 seconds, or the higher of the middle two. That's the least total

@@ -2,12 +2,13 @@
 //
 // At width w, the change at second t is the plays in the w seconds from t on, less the plays in
 // the w seconds before t. A step in the curve makes a peak in that, at its first new second.
+import ../marks { are_ascending }
 import ../sightings { Direction, Sighting }
 import ../thresholds {
   block_widths, faintest_change, max_block_seconds, max_gap, max_spread, max_width, noise_factor,
   peak_foot,
 }
-import ./vectors { Sum, are_ascending }
+import ./vectors { Sum }
 
 // The two windows on either side of each second that has room for both. Index 0 is second `width`.
 type Windows { before: [Sum], after: [Sum] } where before.size == after.size

@@ -1,6 +1,7 @@
 // The loops that visit every second of an episode, in 64-bit lanes, which fit any totals.
 // vectors.tests checks them against loops with no vectors.
 import masks
+import ../marks { are_ascending }
 import ../thresholds { faintest_change, max_width }
 
 // The plays in a window of up to `max_width` seconds.
@@ -37,13 +38,6 @@ pub simd fn widen(edit sums: List<Sum>, width: Size) {
 spec fn is_widened_to(at: Int, sums: [Sum], narrow: [Sum], width: Size) -> Bool {
   sums.size == narrow.size and at + width <= sums.size and every i in 0..sums.size {
     sums[i] == narrow[i] + if i < at { narrow[i + width] } else { 0 }
-  }
-}
-
-// Whether each index is above the one before, and all are below `end`.
-pub spec fn are_ascending(indexes: [Size], end: Int) -> Bool {
-  every j in 0..indexes.size {
-    indexes[j] < end and every i in 0..j { indexes[i] < indexes[j] }
   }
 }
 

@@ -106,3 +106,142 @@ proof fn lanes_add(
     lanes_add(wholes, highs, new_wholes, new_highs, row, count - 1)
   }
 }
+
+// Whether the running totals have these plays as their differences.
+spec fn adds_up(running: [u32], plays: [u32]) -> Bool {
+  running.size > margin + plays.size
+    and every t in 0..plays.size { running[margin + t + 1] -% running[margin + t] == plays[t] }
+}
+
+pub proof fn finest_change(curve: Smoothed, second: Size) {
+  require 0 < second < curve.seconds
+  claim change_at(curve.running, margin + second, 1) == step_at(curve.plays, second)
+  claim curve.change(second, 1) == step_at(curve.plays, second)
+  claim curve.plays_in(second - 1, second) == curve.plays[second - 1]
+  claim curve.plays_in(second, second + 1) == curve.plays[second]
+}
+
+// How many of the changes from index `start` to just before `end` are at most `limit` either way.
+spec fn count_within(running: [u32], start: Int, end: Int, width: Width, limit: u32) -> Int {
+  require margin <= start, end <= running.size - margin
+  decreases end - start
+  claim 0 <= result <= max(end - start, 0)
+
+  if end <= start { return 0 }
+  count_within(running, start, end - 1, width, limit)
+    + Int(is_within(running, end - 1, width, limit))
+}
+
+spec fn is_within(running: [u32], at: Int, width: Width, limit: u32) -> Bool {
+  require margin <= at < running.size - margin
+
+  distance(i32.wrap(running[at + width] +% running[at - width] -% (running[at] +% running[at])))
+    <= limit
+}
+
+proof fn counts_add(running: [u32], start: Int, middle: Int, end: Int, width: Width, limit: u32) {
+  require margin <= start <= middle <= end <= running.size - margin
+  decreases end - middle
+  claim count_within(running, start, end, width, limit)
+    == count_within(running, start, middle, width, limit)
+      + count_within(running, middle, end, width, limit)
+
+  if middle < end { counts_add(running, start, middle, end - 1, width, limit) }
+}
+
+spec fn first_lanes(counts: [u32; 16], lanes: Int) -> Int {
+  require 0 <= lanes <= 16
+
+  if lanes == 0 { 0 } else { first_lanes(counts, lanes - 1) + counts[lanes - 1] }
+}
+
+proof fn lanes_count(
+  was: [u32; 16],
+  counts: [u32; 16],
+  running: [u32],
+  at: Int,
+  width: Width,
+  limit: u32,
+  lanes: Int,
+) {
+  require margin <= at <= running.size - margin - 16, 0 <= lanes <= 16
+  require every k in 0..16 {
+    counts[k] == was[k] + Int(is_within(running, at + k, width, limit))
+  }
+
+  decreases lanes
+  claim first_lanes(counts, lanes)
+    == first_lanes(was, lanes) + count_within(running, at, at + lanes, width, limit)
+
+  if lanes > 0 {
+    lanes_count(was, counts, running, at, width, limit, lanes - 1)
+  }
+}
+
+// At the finest width, all of a clean curve's changes are 0 but for one rise and one fall.
+proof fn clean_is_quiet(curve: Smoothed, start: Int, end: Int, limit: u32) {
+  require is_clean(curve.plays), 0 < start <= end <= curve.seconds
+  decreases end - start
+  claim count_within(curve.running[start..], margin, margin + end - start, 1, limit)
+    >= end
+      - start
+      - Int(any t in start..end { step_at(curve.plays, t) > 0 })
+      - Int(any t in start..end { step_at(curve.plays, t) < 0 })
+
+  if start < end {
+    clean_is_quiet(curve, start, end - 1, limit)
+    finest_change(curve, end - 1)
+    prove step_at(curve.plays, end - 1) != 0
+      or is_within(curve.running[start..], margin + end - 1 - start, 1, limit)
+    prove every t in start..end - 1 {
+      clean.are_unlike(step_at(curve.plays, t), step_at(curve.plays, end - 1))
+    } by {
+      clean.steps_are_unlike(curve.plays, t, end - 1)
+    }
+  }
+}
+
+// A clear step in a clean curve is a peak, if it has a second with a change on each side.
+proof fn step_is_a_peak(curve: Smoothed, second: Size, min_plays: u32) {
+  require is_clean(curve.plays),
+    is_clear(curve.plays, second, min_plays),
+    1 < second < curve.seconds - 1
+
+  spec start = second / group_seconds * group_seconds
+  claim is_finest_peak(
+    curve.running[start..start + group_seconds + 2 * margin],
+    second % group_seconds,
+  )
+
+  finest_change(curve, second - 1)
+  finest_change(curve, second)
+  finest_change(curve, second + 1)
+  clean.steps_are_unlike(curve.plays, second, second - 1)
+  clean.steps_are_unlike(curve.plays, second, second + 1)
+}
+
+// Whether second k of a group has a large change at width 1, and its neighbors don't go that way.
+spec fn is_finest_peak(near: [u32], k: Int) -> Bool {
+  require near.size == group_seconds + 2 * margin, 0 <= k < group_seconds
+
+  at = margin + k
+  (before, after) = (near[at] -% near[at - 1], near[at + 1] -% near[at])
+  before != after
+    and max(before, after) <= max_plays
+    and 40 * (Int(after) - before).abs() >= max(before, after)
+    and clean.are_unlike(Int(after) - before, change_at(near, at - 1, 1))
+    and clean.are_unlike(Int(after) - before, change_at(near, at + 1, 1))
+}
+
+proof fn lane_is_a_peak(before: u32, after: u32, left: i32, right: i32) {
+  require before != after,
+    max(before, after) <= max_plays,
+    40 * (Int(after) - before).abs() >= max(before, after)
+  require clean.are_unlike(Int(after) - before, left), clean.are_unlike(Int(after) - before, right)
+
+  spec here = i32.wrap(after -% before)
+  claim (here ^ (here >> 31)) >= max(left ^ (here >> 31), right ^ (here >> 31))
+  claim may_be_large(distance(here), max(before, after))
+
+  prove here == after - before
+}
