@@ -23,7 +23,27 @@ pub proof fn steps_are_unlike(plays: [u32], a: Int, b: Int) {
 }
 
 // Whether there's a step at this second that moves 2.5% of the plays, and of `min_plays`.
-pub spec fn is_clear(plays: [u32], second: Int, min_plays: u32) -> Bool {
+pub spec fn is_clear(plays: [u32], second: Int, min_plays: Int) -> Bool {
   step_at(plays, second) != 0
     and 40 * step_at(plays, second).abs() >= max(max(plays[second - 1], plays[second]), min_plays)
+}
+
+// Whether it's clean, its steps are clear, neither is over twice the other, and its totals are ones
+// that the vector code handles.
+pub spec fn is_simple(plays: [u32], min_plays: u32) -> Bool {
+  opaque
+
+  is_clean(plays)
+    and (every total in plays { total < 134_217_728 })
+    and (every t in 0..plays.size { step_at(plays, t) == 0 or is_clear(plays, t, min_plays) })
+    and every a in 0..plays.size {
+      every b in 0..plays.size {
+        step_at(plays, b) == 0 or step_at(plays, a).abs() <= 2 * step_at(plays, b).abs()
+      }
+    }
+}
+
+pub proof fn flat_between(plays: [u32], start: Int, end: Int) {
+  require 0 <= start < end <= plays.size, every t in start + 1..end { step_at(plays, t) == 0 }
+  claim every t in start..end { plays[t] == plays[start] }
 }

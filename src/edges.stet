@@ -1,8 +1,9 @@
 // Measures each sharp rise or fall on the curve itself.
 must not panic
 
+import ./clean { is_simple, step_at }
 import ./plain/edges as plain
-import ./sightings { Direction, Sighting, are_in_order }
+import ./sightings { Direction, Sighting, are_in_order, is_sighted }
 import ./thresholds { faintest_change, level_seconds, max_spread }
 import ./vectors
 
@@ -43,6 +44,19 @@ pub spec fn is_in_order(edges: [Edge]) -> Bool {
   }
 }
 
+// Whether the edges are exactly the curve's steps from second `start` to just before `end`.
+pub spec fn are_the_steps(edges: [Edge], plays: [u32], start: Int, end: Int) -> Bool {
+  (every edge in edges { is_step(edge, plays) }) and every t in start..min(end, plays.size) {
+    step_at(plays, t) == 0 or any edge in edges { edge.second == t }
+  }
+}
+
+pub spec fn is_step(edge: Edge, plays: [u32]) -> Bool {
+  0 < edge.second < plays.size
+    and edge.before == plays[edge.second - 1]
+    and edge.after == plays[edge.second]
+}
+
 // Whether `part` is the seconds of `curve` from `origin` on, or some of them.
 pub spec fn is_part_of(part: [u32], curve: [u32], origin: Int) -> Bool {
   0 <= origin <= curve.size - part.size and curve[origin..origin + part.size] == part
@@ -70,11 +84,19 @@ pub fn find(plays: [u32], min_plays: u32, start: Size = 0, end: Size = 1 << 48) 
   tested claim result == plain.find(plays, min_plays).filter(edge => start <= edge.second < end)
   claim every edge in result { start <= edge.second < end and is_on_curve(edge, plays) }
   claim is_in_order(result)
+  claim if is_simple(plays, min_plays) and plays.size >= 5 {
+    are_the_steps(result, plays, start, end)
+  }
 
   var edges = match vectors.smooth(plays) {
     some(curve) => {
       until = min(end, plays.size) + influence
-      measure(plays, sightings.find(curve, min_plays, max(start - influence, 0), until))
+      measure(
+        plays,
+        sightings.find(curve, min_plays, max(start - influence, 0), until),
+        proof_only(start),
+        proof_only(end),
+      )
     }
     none => plain.find(plays, min_plays)  // Hundreds of millions don't fit the vector code's lanes.
   }
@@ -87,10 +109,28 @@ pub fn find(plays: [u32], min_plays: u32, start: Size = 0, end: Size = 1 << 48) 
 }
 
 // Leaves out a sighting if the levels on its two sides don't bear it out.
-fn measure(plays: [u32], followed: [Sighting]) -> List<Edge> {
+fn measure(
+  plays: [u32],
+  followed: [Sighting],
+  start: ProofOnly<Int>,
+  end: ProofOnly<Int>,
+) -> List<Edge> {
   proved require are_in_order(followed, plays.size)
   claim is_in_order(result)
   claim every edge in result { is_on_curve(edge, plays) }
+  spec is_complete = every t in start - 75..end + 75 {
+    step_at(plays, t) == 0 or is_sighted(t, followed, plays)
+  }
+
+  claim if is_complete {
+    every edge in result { not (start <= edge.second < end) or is_step(edge, plays) }
+  }
+
+  claim if is_complete {
+    every t in start..end {
+      step_at(plays, t) == 0 or any edge in result { edge.second == t }
+    }
+  }
 
   var edges = List<Edge>()
   edges.reserve(followed.size)
@@ -98,8 +138,30 @@ fn measure(plays: [u32], followed: [Sighting]) -> List<Edge> {
     invariant is_in_order(edges)
       and every edge in edges { i > 0 and edge.second <= followed[i - 1].second }
 
+    invariant if is_complete {
+      every edge in edges { not (start <= edge.second < end) or is_step(edge, plays) }
+    }
+
+    invariant if is_complete {
+      every j in 0..i {
+        t = followed[j].second
+        if start <= t < end and step_at(plays, t) != 0 {
+          any edge in edges { edge.second == t }
+        }
+      }
+    }
+
     before = level_before(plays, followed.get(i - 1), sighting)
     after = level_after(plays, sighting, followed.get(i + 1))
+    prove if is_complete and start <= sighting.second < end {
+      before == plays[sighting.second - 1] and after == plays[sighting.second]
+    } by {
+      from = max(followed.get(i - 1)?.second else 0, sighting.second - 75)
+      until = min(followed.get(i + 1)?.second else plays.size, sighting.second + 75)
+      clean.flat_between(plays, from, sighting.second)
+      clean.flat_between(plays, sighting.second, until)
+    }
+
     if sighting.direction.sign * (Int(after) - Int(before)) > 0 {
       edges.push(Edge { second: sighting.second, before, after })
     }
@@ -111,7 +173,12 @@ fn measure(plays: [u32], followed: [Sighting]) -> List<Edge> {
 fn level_before(plays: [u32], previous: Sighting?, sighting: Sighting) -> u32 {
   proved require 0 < sighting.first, sighting.last < plays.size
   proved require previous is not some(left) or left.second < sighting.second
-  claim has_level(plays, sighting.second - 75, sighting.second, result)
+  claim has_level(
+    plays,
+    max(previous?.second else 0, sighting.second - 75),
+    sighting.second,
+    result,
+  )
 
   (start, end) = if previous is some(left) { plateau(left, sighting) } else { (0, sighting.first) }
   median(plays, max(start, end - level_seconds), end)
@@ -121,7 +188,12 @@ fn level_after(plays: [u32], sighting: Sighting, next: Sighting?) -> u32 {
   proved require sighting.last < plays.size
   proved require next is not some(right)
     or (sighting.second < right.second and right.last < plays.size)
-  claim has_level(plays, sighting.second, sighting.second + 75, result)
+  claim has_level(
+    plays,
+    sighting.second,
+    min(next?.second else plays.size, sighting.second + 75),
+    result,
+  )
 
   (start, end) = if next is some(right) {
     plateau(sighting, right)

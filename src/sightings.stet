@@ -3,6 +3,7 @@
 //
 // An edge makes a peak at most widths, and only the finest matters. So this starts from the finest,
 // and doesn't look at a wider peak whose top is inside an edge that it already has.
+import ./clean { is_clean, is_clear, step_at }
 import ./marks { Marks }
 import ./thresholds {
   block_widths, faintest_change, max_block_seconds, max_gap, max_spread, noise_factor, peak_foot,
@@ -46,18 +47,46 @@ type View {
   tops: Marks,
   block_shift: Size,
   noise: List<Noise>,
+  is_exact: ProofOnly<Bool>,
 }
+  claim not @is_exact or every block in @noise { block.at_least == 0 }
   claim @width < @end, @tops.room() == vectors.padded(@end + @width - 1)
-  claim every method { @width == old @width and @end == old @end }
+  claim every method {
+    @width == old @width
+      and @end == old @end
+      and @least == old @least
+      and @is_exact == old @is_exact
+  }
   claim 7 <= @block_shift <= 9, @noise.size == max((@end - @width) >> @block_shift, 1)
 
-spec fn View.is_of(self, curve: Smoothed) -> Bool { @end + @width - 1 == curve.seconds }
+spec fn View.is_of(self, curve: Smoothed) -> Bool {
+  @end + @width - 1 == curve.seconds and @is_exact == (@width == 1 and is_noiseless(curve.plays))
+}
+
+// A shorter curve may have more changes than not.
+pub spec fn is_noiseless(plays: [u32]) -> Bool { is_clean(plays) and plays.size >= 5 }
+
+// Whether there's a sighting at this second that goes the way of its step.
+pub spec fn is_sighted(second: Int, sightings: [Sighting], plays: [u32]) -> Bool {
+  any sighting in sightings {
+    sighting.second == second and sighting.direction == direction_at(plays, second)
+  }
+}
+
+spec fn direction_at(plays: [u32], second: Int) -> Direction {
+  if step_at(plays, second) > 0 { :rise } else { :fall }
+}
+
+spec fn Peak.is_step(self, plays: [u32]) -> Bool {
+  @first == @last and step_at(plays, @first) != 0 and @direction == direction_at(plays, @first)
+}
 
 spec fn View.has(self, peak: Peak) -> Bool { @width <= peak.first <= peak.last < @end }
 
 // Looks for tops from second `from` to `until`.
 pub fn find(curve: Smoothed, min_plays: u32, from: Size, until: Size) -> List<Sighting> {
   claim are_in_order(result, curve.seconds)
+  claim has_the_steps(result, curve.plays, min_plays, from, until)
 
   var views = List<View>(), found = List<Sighting>(), fresh = List<Sighting>()
   var rises = curve.no_marks(), falls = curve.no_marks()
@@ -65,18 +94,51 @@ pub fn find(curve: Smoothed, min_plays: u32, from: Size, until: Size) -> List<Si
   for i, large in take curve.large_changes(min_plays, from, until) {
     invariant are_in_order(found, curve.seconds) and every view in views { view.is_of(curve) }
     invariant rises.room() == falls.room() == vectors.padded(curve.seconds)
+    invariant if i == 0 {
+      views.is_empty() and found.is_empty() and rises.is_empty() and falls.is_empty()
+    } else {
+      has_the_steps(found, curve.plays, min_plays, from, until)
+    }
 
     width = 1 << i
     if 2 * width > curve.seconds { break }
     var view = View.new(curve, width, min_plays, take large), done = 0
     unseen = curve.keep_tops(width, edit view.tops, rises, falls)
+    spec is_exact = i == 0 and is_noiseless(curve.plays)
+    prove if is_exact {
+      every t in from..min(until, curve.seconds) {
+        not is_clear(curve.plays, t, min_plays) or vectors.comes_in_turn(t, unseen, curve.seconds)
+      }
+    }
+
     fresh.clear()
     fresh.reserve(unseen.size)
-    for top in unseen {
+    for n, top in unseen {
       invariant view.is_of(curve) and every finer in views { finer.is_of(curve) }
       invariant rises.room() == falls.room() == vectors.padded(curve.seconds)
       invariant every sighting in fresh { 0 < sighting.first and sighting.last < curve.seconds }
+      invariant if is_exact {
+        view.is_exact
+          and view.least == min_plays
+          and views.is_empty()
+          and are_in_order(fresh, curve.seconds)
+          and (every sighting in fresh { sighting.second < done })
+          and (done == 0
+            or (done <= curve.seconds
+              and unseen[..n].has(done - 1)
+              and is_sighted(done - 1, fresh, curve.plays)))
+      }
 
+      invariant if is_exact {
+        every t in 0..curve.seconds {
+          if is_clear(curve.plays, t, min_plays)
+              and vectors.comes_in_turn(t, unseen[..n], curve.seconds) {
+            is_sighted(t, fresh, curve.plays)
+          }
+        }
+      }
+
+      proof next_turn(unseen, n, curve.seconds)
       if top < done { continue }
       sighting = view.sighting_at(curve, top) else continue
       done = sighting.last + 1
@@ -93,6 +155,30 @@ pub fn find(curve: Smoothed, min_plays: u32, from: Size, until: Size) -> List<Si
   found
 }
 
+// Whether every clear step from second `from` to `until` is sighted, if the curve has no noise.
+pub spec fn has_the_steps(
+  sightings: [Sighting],
+  plays: [u32],
+  min_plays: u32,
+  from: Int,
+  until: Int,
+) -> Bool {
+  not is_noiseless(plays) or every t in from..min(until, plays.size) {
+    not is_clear(plays, t, min_plays) or is_sighted(t, sightings, plays)
+  }
+}
+
+proof fn next_turn(tops: [Size], n: Int, seconds: Int) {
+  require 0 <= n < tops.size
+  claim tops[..n + 1] == tops[..n] + [tops[n]]
+  claim every t in 0..seconds {
+    if vectors.comes_in_turn(t, tops[..n + 1], seconds) {
+      vectors.comes_in_turn(t, tops[..n], seconds)
+        or (t == tops[n] and every top in tops[..n] { top <= t or top >= seconds })
+    }
+  }
+}
+
 // A second keeps the first sighting that it gets, which is the finest.
 fn merged(
   take found: List<Sighting>,
@@ -101,16 +187,21 @@ fn merged(
 ) -> List<Sighting> {
   proved require are_in_order(found, seconds)
   proved require every sighting in fresh { 0 < sighting.first and sighting.last < seconds }
-  claim are_in_order(result, seconds)
+  claim are_in_order(result, seconds) and every sighting in found { result.has(sighting) }
+  claim if found.is_empty() and are_in_order(fresh, seconds) { result == fresh }
 
   if fresh.is_empty() { return found }
   var all = List<Sighting>(), at: Size = 0
   all.reserve(found.size + fresh.size)
-  for sighting in fresh {
+  for i, sighting in fresh {
     invariant at <= found.size and are_in_order(all + found[at..], seconds)
+    invariant every kept in 0..at { all.has(found[kept]) }
+    invariant if found.is_empty() and are_in_order(fresh, seconds) { all == fresh[..i] }
 
     while at < found.size and found[at].second <= sighting.second {
       invariant at <= found.size and are_in_order(all + found[at..], seconds)
+      invariant every kept in 0..at { all.has(found[kept]) }
+      invariant if found.is_empty() and are_in_order(fresh, seconds) { all == fresh[..i] }
 
       all.push(found[at])
       at += 1
@@ -128,6 +219,7 @@ fn merged(
 fn is_hidden(curve: Smoothed, edit finer: [View], coarse: Sighting) -> Bool {
   proved require coarse.last < curve.seconds, every view in finer { view.is_of(curve) }
   claim every view in finer { view.is_of(curve) }
+  claim finer.size == old finer.size and if finer.is_empty() { not result }
 
   for edit view in finer {
     var from = max(coarse.first - top_reach, 0)
@@ -149,27 +241,49 @@ fn is_hidden(curve: Smoothed, edit finer: [View], coarse: Sighting) -> Bool {
 // The last block takes what's left over, so that no median comes from just a few seconds.
 fn View.new(curve: Smoothed, width: Width, min_plays: u32, take tops: Marks) -> View {
   proved require 2 * width <= curve.seconds, tops.room() == vectors.padded(curve.seconds)
-  claim result.is_of(curve) and result.width == width
+  claim result.is_of(curve) and result.width == width and result.least == width * min_plays
+  claim result.tops == tops
 
   end = curve.seconds - width + 1
   block_shift = min(width * block_widths, max_block_seconds).trailing_zeros()
   noise = List.filled(max((end - width) >> block_shift, 1), Noise {})
-  View { width, end, least: width * min_plays, tops, block_shift, noise }
+  View {
+    width,
+    end,
+    least: width * min_plays,
+    tops,
+    block_shift,
+    noise,
+    is_exact: proof_only(width == 1 and is_noiseless(curve.plays)),
+  }
 }
 
 // Returns the sighting that a top is part of, with the peaks on each side that run into it.
 fn View.sighting_at(edit self, curve: Smoothed, top: Size) -> Sighting? {
   proved require @is_of(curve), top < vectors.padded(curve.seconds)
   claim if result is some(sighting) { 0 < sighting.first and sighting.last < curve.seconds }
+  claim if @is_exact and is_clear(curve.plays, top, @least) { result is not none }
+  claim if @is_exact and result is some(sighting) {
+    sighting.first == sighting.last == top and sighting.direction == direction_at(curve.plays, top)
+  }
 
   if not @stands_out(curve, top) { return none }
   peak = try @peak_at(curve, top)
   var whole = copy peak, earliest = peak
   while whole.last - whole.first < max_spread and @joined_before(curve, earliest) is some(other) {
+    invariant @is_of(curve)
+      and @least == old @least
+      and @has(earliest)
+      and @has(whole)
+      and whole.first == earliest.first
+    invariant not @is_exact or (whole == peak and earliest == peak)
+
     (earliest, whole.first) = (other, other.first)
   }
 
   while whole.last - whole.first < max_spread and @joined_after(curve, whole) is some(other) {
+    invariant @is_of(curve) and @has(whole) and (not @is_exact or whole == peak)
+
     whole.last = other.last
   }
 
@@ -182,6 +296,7 @@ fn View.sighting_at(edit self, curve: Smoothed, top: Size) -> Sighting? {
 // another's top inside it, so they start and end in the order of their tops.
 inline fn View.joined_before(edit self, curve: Smoothed, peak: Peak) -> Peak? {
   proved require @is_of(curve), @has(peak)
+  claim if @is_exact and peak.is_step(curve.plays) { result is none }
   claim if result is some(other) { @has(other) and other.first < peak.first }
 
   var until = peak.first
@@ -190,6 +305,10 @@ inline fn View.joined_before(edit self, curve: Smoothed, peak: Peak) -> Peak? {
     other = @peak_at(curve, top) else continue
     if peak.first - other.last > max_gap { break }
     if not @stands_out(curve, top) { continue }
+    proof if @is_exact and peak.is_step(curve.plays) {
+      clean.steps_are_unlike(curve.plays, top, peak.first)
+    }
+
     return if other.direction == peak.direction { other } else { none }
   }
 
@@ -198,6 +317,7 @@ inline fn View.joined_before(edit self, curve: Smoothed, peak: Peak) -> Peak? {
 
 inline fn View.joined_after(edit self, curve: Smoothed, peak: Peak) -> Peak? {
   proved require @is_of(curve), @has(peak)
+  claim if @is_exact and peak.is_step(curve.plays) { result is none }
   claim if result is some(other) { @has(other) and peak.last < other.last }
 
   var from = peak.last + 1
@@ -206,6 +326,10 @@ inline fn View.joined_after(edit self, curve: Smoothed, peak: Peak) -> Peak? {
     other = @peak_at(curve, top) else continue
     if other.first - peak.last > max_gap { break }
     if not @stands_out(curve, top) { continue }
+    proof if @is_exact and peak.is_step(curve.plays) {
+      clean.steps_are_unlike(curve.plays, top, peak.first)
+    }
+
     return if other.direction == peak.direction { other } else { none }
   }
 
@@ -216,7 +340,9 @@ inline fn View.joined_after(edit self, curve: Smoothed, peak: Peak) -> Peak? {
 fn View.stands_out(edit self, curve: Smoothed, top: Size) -> Bool {
   proved require @is_of(curve), top < vectors.padded(curve.seconds)
   claim if result { @width <= top < @end }
+  claim if @is_exact { result == is_clear(curve.plays, top, @least) }
 
+  proof if 0 < top < curve.seconds { vectors.finest_change(curve, top) }
   if @is_large(curve, top) and @is_above_noise(curve, top) { return true }
   @tops.remove(top)
   false
@@ -233,6 +359,7 @@ inline fn View.is_large(self, curve: Smoothed, second: Size) -> Bool {
 // median is too low for its noisy part if the rest is quiet, as where the credits begin.
 inline fn View.is_above_noise(edit self, curve: Smoothed, second: Size) -> Bool {
   proved require @is_of(curve), @width <= second < @end
+  claim result or not @is_exact
 
   limit = u32((curve.change(second, @width).abs() - 1) / noise_factor)
   block = min((second - @width) >> @block_shift, @noise.size - 1)
@@ -243,6 +370,7 @@ inline fn View.is_above_noise(edit self, curve: Smoothed, second: Size) -> Bool 
 
 inline fn View.is_noise_within(edit self, curve: Smoothed, block: Size, limit: u32) -> Bool {
   proved require @is_of(curve), block < @noise.size
+  claim result or not @is_exact
 
   if limit >= @noise[block].at_most { return true }
   if limit < @noise[block].at_least { return false }
@@ -259,12 +387,19 @@ inline fn View.is_noise_within(edit self, curve: Smoothed, block: Size, limit: u
 fn View.peak_at(self, curve: Smoothed, top: Size) -> Peak? {
   proved require @is_of(curve), top < @end
   claim if result is some(peak) { @has(peak) and peak.first <= top <= peak.last }
+  claim if @is_exact and step_at(curve.plays, top) != 0 {
+    result is some(peak) and peak.is_step(curve.plays)
+  }
 
+  proof if @is_exact and step_at(curve.plays, top) != 0 { step_stands_alone(curve, top) }
   if top < @width { return none }
   direction: Direction = if curve.change(top, @width) > 0 { :rise } else { :fall }
   height = direction.sign * curve.change(top, @width)
   var first = top, last = top
   while first > max(top - max_spread, @width) {
+    invariant @width <= first <= top
+      and (first == top or not @is_exact or step_at(curve.plays, top) == 0)
+
     change = direction.sign * curve.change(first - 1, @width)
     if peak_foot * change < height { break }
     if change >= height { return none }
@@ -272,6 +407,9 @@ fn View.peak_at(self, curve: Smoothed, top: Size) -> Peak? {
   }
 
   while last < min(top + max_spread, @end - 1) {
+    invariant top <= last < @end
+      and (last == top or not @is_exact or step_at(curve.plays, top) == 0)
+
     change = direction.sign * curve.change(last + 1, @width)
     if peak_foot * change < height { break }
     if change > height { return none }
@@ -279,6 +417,19 @@ fn View.peak_at(self, curve: Smoothed, top: Size) -> Peak? {
   }
 
   Peak { direction, first, last }
+}
+
+proof fn step_stands_alone(curve: Smoothed, top: Size) {
+  require is_clean(curve.plays), 0 < top < curve.seconds
+  claim curve.change(top, 1) == step_at(curve.plays, top)
+  claim top == 1 or clean.are_unlike(curve.change(top, 1), curve.change(top - 1, 1))
+  claim top == curve.seconds - 1 or clean.are_unlike(curve.change(top, 1), curve.change(top + 1, 1))
+
+  vectors.finest_change(curve, top)
+  if top > 1 { vectors.finest_change(curve, top - 1) }
+  if top < curve.seconds - 1 { vectors.finest_change(curve, top + 1) }
+  clean.steps_are_unlike(curve.plays, top, top - 1)
+  clean.steps_are_unlike(curve.plays, top, top + 1)
 }
 
 // Returns the second by which half of a peak's change has happened. On a ramp that's much steadier
