@@ -3,7 +3,7 @@ import ./curve { Damaged, Problem, is_damage_of, without_mark }
 import ./findings { Finder, Survey }
 import ./lines { breaks_after, is_whole, plays_of, spells }
 import ./report { Table }
-import ./rules { Found, has_too_few, keeps_the_rules }
+import ./rules { Found, has_too_few, keeps_the_rules, misses_no_step }
 import ./windows { Piece }
 
 // `text` is the input, without any byte-order mark.
@@ -20,6 +20,8 @@ pub type Answer {
   claim not @is_turned_down or @rows.found == Found {}
   // The table's findings keep the rules, where line N is second N - 1.
   claim keeps_the_rules(@rows.found, plays_of(@text), @min_plays)
+  // A clean skip, replay or departure is found.
+  claim @is_turned_down or misses_no_step(@rows.found, plays_of(@text), @min_plays)
 
 pub fn of_whole(input: [u8], min_plays: u32) -> Answer fails Damaged {
   claim if succeeds {
@@ -46,7 +48,9 @@ pub type Draft {
   claim @rows.found == @finder.found and @rows.latest() <= @finder.settled()
 
 pub fn Draft.new(min_plays: u32) -> Draft {
-  claim result.text == [] and result.finder.min_plays == min_plays
+  claim result.text == []
+    and not result.finder.is_finished()
+    and result.finder.min_plays == min_plays
 
   proof lines.nothing_spells_nothing()
   Draft { finder: Finder.new(min_plays) }
@@ -54,9 +58,9 @@ pub fn Draft.new(min_plays: u32) -> Draft {
 
 // Surveys and adds the piece that was read from the next lines, which are `text`.
 pub fn Draft.add_piece(edit self, edit piece: Piece, is_last: Bool, text: ProofOnly<List<u8>>) {
-  proved require is_whole(@text), spells(text, piece.plays())
+  proved require not @finder.is_finished(), is_whole(@text), spells(text, piece.plays())
   claim @text == old @text + text and @finder.min_plays == old @finder.min_plays
-  claim if is_last { @finder.is_finished() }
+  claim @finder.is_finished() == is_last
 
   proof lines.texts_join(@text, @finder.curve, text, piece.plays())
   @rows.add(@finder.add_piece(edit piece, is_last))
@@ -66,6 +70,7 @@ pub fn Draft.add_piece(edit self, edit piece: Piece, is_last: Bool, text: ProofO
 // The same, for a piece that has been surveyed.
 pub fn Draft.add(edit self, survey: Survey, text: ProofOnly<List<u8>>) {
   proved require @finder.cutter.leads_to(survey.window), is_whole(@text) or text.is_empty()
+  proved require survey.min_plays == @finder.min_plays
   proved require spells(text, survey.window.plays[@finder.cutter.overlap.size..])
   claim @text == old @text + text
 

@@ -4,8 +4,9 @@ must only panic explicitly
 
 part proofs/backlog
 
-import ./edges { Edge, is_in_order, is_moved, is_on_curve, is_part_of }
-import ./pairs { Link, are_by_closing, is_open, reach }
+import ./clean { is_simple, step_at }
+import ./edges { Edge, are_the_steps, is_in_order, is_moved, is_on_curve, is_part_of }
+import ./pairs { Link, are_by_closing, are_neighbors, is_open, reach }
 import ./windows { Window }
 
 // Edges in order of time, and the pairs that they could make with each other.
@@ -19,15 +20,34 @@ pub spec fn are_genuine(edges: [Edge], links: [Link], plays: [u32], start: Int, 
     and every link in links { link.is_genuine(edges, plays) }
 }
 
+// Whether the edges are a simple curve's steps, which are linked if there are two.
+pub spec fn are_linked_steps(
+  edges: [Edge],
+  links: [Link],
+  plays: [u32],
+  start: Int,
+  end: Int,
+) -> Bool {
+  are_the_steps(edges, plays, start, end) and (edges.size != 2 or are_neighbors(1, links))
+}
+
 // Returns those of the seconds that a window answers for, counted from the window's own start. This
 // is nearly all of the work, and doesn't depend on any other window.
 pub fn candidates_in(window: Window, min_plays: u32) -> Candidates {
   claim are_genuine(result.edges, result.links, window.plays, window.start, window.end)
+  claim if is_simple(window.plays, min_plays)
+      and (window.plays.size >= 5 or window.start == window.end) {
+    are_linked_steps(result.edges, result.links, window.plays, window.start, window.end)
+  }
 
   if window.start == window.end { return Candidates { edges: [], links: [] } }
 
   found = edges.find(window.plays, min_plays, window.start, window.end)
   links = pairs.candidates(window.plays, found)
+  proof if is_simple(window.plays, min_plays) and window.plays.size >= 5 {
+    steps_make_a_pair(found, window.plays, min_plays)
+  }
+
   Candidates { edges: found, links }
 }
 
@@ -51,6 +71,10 @@ pub spec fn Backlog.follows(self, curve: [u32]) -> Bool {
     and are_closed_before(@origin, @edges)
 }
 
+pub spec fn Backlog.holds_the_steps(self, curve: [u32]) -> Bool {
+  are_linked_steps(@edges, @links, curve, 0, @seconds())
+}
+
 // Whether no later edge could close one that's before this second.
 spec fn are_closed_before(second: Int, edges: [Edge]) -> Bool {
   every i in max(edges.size - reach, 0)..edges.size {
@@ -58,10 +82,13 @@ spec fn are_closed_before(second: Int, edges: [Edge]) -> Bool {
   }
 }
 
-pub fn Backlog.is_empty(self) -> Bool { @edges.is_empty() }
+pub spec fn Backlog.is_empty(self) -> Bool { @edges.is_empty() }
 
 pub fn Backlog.new() -> Backlog {
-  claim result.is_empty() and result.follows([]) and result.seconds() == result.settled() == 0
+  claim result.is_empty()
+    and result.follows([])
+    and result.holds_the_steps([])
+    and result.seconds() == result.settled() == 0
 
   Backlog {}
 }
@@ -73,6 +100,7 @@ pub fn Backlog.add(
   window: Window,
   found: Candidates,
   curve: ProofOnly<List<u32>>,
+  min_plays: ProofOnly<u32>,
 ) -> Candidates {
   proved require @follows(curve), @seconds() == window.origin + window.start
   proved require is_part_of(window.plays, curve, window.origin)
@@ -82,15 +110,32 @@ pub fn Backlog.add(
   claim are_genuine(result.edges, result.links, curve, (old self).settled(), @settled())
   claim if window.is_last { @is_empty() }
 
+  // A simple curve's steps are all held until it ends.
+  spec has_steps = is_simple(curve, min_plays)
+    and (old self).holds_the_steps(curve)
+    and (window.origin == 0 or window.start > 0)
+    and are_linked_steps(found.edges, found.links, window.plays, window.start, window.end)
+  claim if has_steps and window.is_last {
+    are_linked_steps(result.edges, result.links, curve, 0, @seconds())
+  }
+
+  claim if has_steps and not window.is_last { result.edges.is_empty() and @holds_the_steps(curve) }
+
   earlier = @edges.size
   spec held = @edges
   extend_moved(edit @edges, found.edges, window.origin)
   proof joined_edges(held, @links, found, @edges, window, curve)
+  proof if has_steps {
+    joined_steps(held, found.edges, @edges, window, curve, min_plays)
+  }
+
   var links = @links_across(window, earlier, curve)
   add_in_order(edit links, found.links, earlier)
   prove every link in links { earlier <= link.closing and link.is_genuine(@edges, curve) }
   @links.extend(links)
   prove are_genuine(@edges, @links, curve, (old self).settled(), window.origin + window.end)
+
+  prove if has_steps and @edges.size == 2 { are_neighbors(1, @links) }
 
   open = first_open(@edges)
   proof if open < earlier {
@@ -100,7 +145,9 @@ pub fn Backlog.add(
   prove if open < earlier { @edges[open + 1..][..earlier - open - 1] == held[open + 1..] }
   @keep_plays(window, @edges.get(open)?.second else (window.origin + window.end), curve)
   prove @follows(curve)
-  @take_first(if window.is_last { @edges.size } else { @last_gap(open) }, curve)
+  count = if window.is_last { @edges.size } else { @last_gap(open) }
+  prove if has_steps { @holds_the_steps(curve) and (window.is_last or count == 0) }
+  @take_first(count, curve)
 }
 
 fn extend_moved(edit edges: List<Edge>, found: [Edge], origin: Size) {
@@ -130,6 +177,12 @@ fn Backlog.links_across(
 
   claim is_part_of(@plays, curve, @origin)
     and (old self).seconds() <= @seconds() <= window.origin + window.end
+  claim if 0 < earlier < @edges.size
+      and pairs.are_similar(@edges[earlier - 1], @edges[earlier])
+      and pairs.is_distinct(@edges[earlier - 1], @edges[earlier], curve) {
+    are_neighbors(earlier, result)
+  }
+
   claim are_by_closing(result)
   claim every link in result {
     earlier <= link.closing < earlier + reach and link.is_genuine(@edges, curve)
@@ -157,7 +210,8 @@ fn Backlog.links_across(
 fn add_in_order(edit links: List<Link>, found: [Link], earlier: Size) {
   proved require are_by_closing(found), every link in links { link.closing < earlier + reach }
   proved require every link in found { link.closing + earlier <= 1 << 56 }
-  claim are_by_closing(links)
+  claim are_by_closing(links) and every link in old links { links.has(link) }
+  claim if are_neighbors(1, found) { are_neighbors(earlier + 1, links) }
   claim every link in links {
     (old links).has(link) or any own in found {
       link.opening == own.opening + earlier and link.closing == own.closing + earlier
@@ -179,16 +233,27 @@ fn add_in_order(edit links: List<Link>, found: [Link], earlier: Size) {
   links[..first_few + 1].sort_by(link => link.closing)
   prove every link in links[..first_few + 1] { unsorted[..first_few + 1].has(link) }
   prove every link in links { unsorted.has(link) }
+  prove every link in unsorted[..first_few + 1] { links[..first_few + 1].has(link) }
+  prove every link in unsorted { links.has(link) }
+  prove every i, own in found {
+    links.has(unsorted[across + i]) and unsorted[across + i].closing == own.closing + earlier
+  }
 }
 
 // Returns the index of the earliest edge that a later one could close.
 fn first_open(edges: [Edge]) -> Size {
   claim max(edges.size - reach, 0) <= result <= edges.size
+  claim result < edges.size or edges.is_empty()
   claim result == edges.size or is_open(edges[result], edges[result + 1..])
   claim every i in max(edges.size - reach, 0)..result { not is_open(edges[i], edges[i + 1..]) }
 
   var open = max(edges.size - reach, 0)
-  while open < edges.size and not pairs.stays_open(edges[open], edges[open + 1..]) { open += 1 }
+  while open < edges.size and not pairs.stays_open(edges[open], edges[open + 1..]) {
+    invariant open < edges.size or edges.is_empty()
+
+    open += 1
+  }
+
   open
 }
 
@@ -243,6 +308,11 @@ fn Backlog.take_first(edit self, count: Size, curve: ProofOnly<List<u32>>) -> Ca
     and @edges == (old @edges)[count..]
     and result.edges == (old @edges)[..count]
   claim are_genuine(result.edges, result.links, curve, (old self).settled(), @settled())
+  claim if count == 0 {
+    @links == old @links
+  } else if count == old @edges.size {
+    result.links == old @links
+  }
 
   if count == 0 { return Candidates { edges: [], links: [] } }
 

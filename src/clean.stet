@@ -47,3 +47,39 @@ pub proof fn flat_between(plays: [u32], start: Int, end: Int) {
   require 0 <= start < end <= plays.size, every t in start + 1..end { step_at(plays, t) == 0 }
   claim every t in start..end { plays[t] == plays[start] }
 }
+
+pub proof fn part_is_simple(part: [u32], curve: [u32], origin: Int, min_plays: u32) {
+  require 0 <= origin <= curve.size - part.size, curve[origin..origin + part.size] == part
+  claim every t in 1..part.size { step_at(part, t) == step_at(curve, origin + t) }
+  claim if is_simple(curve, min_plays) { is_simple(part, min_plays) }
+
+  prove every t in 0..part.size { part[t] == curve[origin + t] }
+  prove every t in 1..part.size { step_at(part, t) == step_at(curve, origin + t) }
+  prove if is_clean(curve) { is_clean(part) }
+}
+
+// Any three levels make a simple curve, if they're a dip or a bump with similar sides, of which one
+// moves 5%.
+pub proof fn three_levels_are_simple(plays: [u32], start: Int, end: Int, min_plays: u32) {
+  require 0 < start < end < plays.size
+
+  spec (before, inside, after) = (Int(plays[0]), Int(plays[start]), Int(plays[end]))
+  spec (opening, closing) = ((inside - before).abs(), (after - inside).abs())
+
+  require every t, total in plays {
+    total == if t < start { before } else if t < end { inside } else { after }
+  }
+
+  require max(max(before, inside), after) < 134_217_728
+  require inside < min(before, after) or inside > max(before, after)
+  require opening <= 2 * closing, closing <= 2 * opening
+  require 20 * opening >= max(max(before, inside), min_plays)
+    or 20 * closing >= max(max(after, inside), min_plays)
+
+  claim is_simple(plays, min_plays)
+
+  prove every t in 0..plays.size {
+    step_at(plays, t)
+      == if t == start { inside - before } else if t == end { after - inside } else { 0 }
+  }
+}

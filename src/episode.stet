@@ -55,7 +55,9 @@ pub fn read_in_order(take input: io.Reader, min_plays: u32, sizes: Sizes = Sizes
   var draft = Draft.new(min_plays), piece = Piece.new()
   loop {
     invariant input.name == name and input.end == system.no_limit
-    invariant draft.finder.min_plays == min_plays and is_whole(draft.text)
+    invariant draft.finder.min_plays == min_plays
+      and is_whole(draft.text)
+      and not draft.finder.is_finished()
     invariant first <= input.position() and every contents: List<u8> {
       if io.holds(name, contents) {
         input.position() <= contents.size
@@ -168,6 +170,7 @@ fn Gatherer.add(edit self, part: Part, survey: Survey) fails Damaged | Changed {
     out_of_turn()
   }
 
+  if survey.min_plays != @draft.finder.min_plays { out_of_turn() }
   @draft.add(survey, part.text)
   if part.start < part.end { @position = part.end }
 }
@@ -218,7 +221,11 @@ fn read_on_cores(file: io.File, size: Size, min_plays: u32, sizes: Sizes) -> Ans
 }
 
 fn pass_along(edit part: Part, turn: Size, is_last: Bool, min_plays: u32) {
-  place = relay.in_turn(Cutting, turn, (edit cutter) => part.place(edit cutter, is_last))
+  place = relay.in_turn(Cutting, turn, (edit cutter) => {
+    if cutter.has_ended { out_of_turn() }
+    part.place(edit cutter, is_last)
+  })
+
   survey = Survey.of(part.piece.window(place), min_plays)
   relay.in_turn(Gathering, turn, (edit gatherer) => gatherer.add(part, survey))
 }

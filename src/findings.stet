@@ -3,11 +3,12 @@ must only panic explicitly
 
 part proofs/findings
 
-import ./backlog { Backlog, Candidates, are_genuine }
+import ./backlog { Backlog, Candidates, are_genuine, are_linked_steps }
+import ./clean { is_simple, step_at }
 import ./edges { Edge, is_in_order, is_on_curve, is_part_of }
 import ./pairs { Link, Pair, is_distinct }
 import ./plain/findings as plain
-import ./rules { Found, has_too_few, keeps_the_rules }
+import ./rules { Found, has_too_few, keeps_the_rules, misses_no_step }
 import ./vectors
 import ./windows { Cutter, Piece, Window }
 
@@ -49,14 +50,16 @@ pub fn find(plays: [u32], min_plays: u32, piece_seconds: PieceSeconds = 65_536) 
   claim (result is none) == has_too_few(plays, min_plays)
   claim if result is some(found) { found.are_between(0, plays.size) }
   claim if result is some(found) { keeps_the_rules(Found {}.plus(found), plays, min_plays) }
+  claim if result is some(found) { misses_no_step(Found {}.plus(found), plays, min_plays) }
 
   var all = Findings {}, finder = Finder.new(min_plays), piece = Piece.new(), start: Size = 0
-  while start < plays.size {
+  while not finder.is_finished() {
     invariant start <= plays.size
       and finder.curve == plays[..start]
       and finder.min_plays == min_plays
     invariant all.are_between(0, finder.settled())
-    invariant finder.found == Found {}.plus(all) and (start < plays.size or finder.is_finished())
+    invariant finder.found == Found {}.plus(all)
+      and (start == plays.size or not finder.is_finished())
 
     end = min(start + piece_seconds, plays.size)
     piece.clear()
@@ -73,15 +76,27 @@ pub fn find(plays: [u32], min_plays: u32, piece_seconds: PieceSeconds = 65_536) 
 }
 
 // All that can be learned from a window by itself.
-pub type Survey { pub readonly window: Window, candidates: Candidates, plays: i128 }
+pub type Survey {
+  pub readonly window: Window,
+  pub readonly min_plays: u32,
+  candidates: Candidates,
+  plays: i128,
+}
   claim are_genuine(@candidates.edges, @candidates.links, @window.plays, @window.start, @window.end)
+  claim if is_simple(@window.plays, @min_plays)
+      and (@window.plays.size >= 5 or @window.start == @window.end) {
+        are_linked_steps(
+          @candidates.edges, @candidates.links, @window.plays, @window.start, @window.end,
+        )
+      }
   claim @plays == @window.plays[@window.start..@window.end].sum()
 
 pub fn Survey.of(window: Window, min_plays: u32) -> Survey {
-  claim result.window == window
+  claim result.window == window and result.min_plays == min_plays
 
   Survey {
     window,
+    min_plays,
     candidates: backlog.candidates_in(window, min_plays),
     plays: vectors.total(window.plays[window.start..window.end]),
   }
@@ -103,14 +118,17 @@ pub type Finder {
   claim @backlog.follows(@curve) and @backlog.seconds() == @cutter.origin + @cutter.done
   claim @plays == @curve[..@cutter.origin + @cutter.done].sum()
   claim is_sound(@found, @curve, @min_plays, 0, @backlog.settled())
+  claim not @cutter.has_ended
+    or (@backlog.is_empty() and misses_no_step(@found, @curve, @min_plays))
+  claim if not @cutter.has_ended and is_simple(@curve, @min_plays) {
+    @backlog.holds_the_steps(@curve) and identical(@skip_score, 0.0)
+  }
 
 // Every finding before this second has been returned, and no other has.
 pub spec fn Finder.settled(self) -> Int { @backlog.settled() }
 
 // Whether every second has been answered for, and every finding returned.
-pub fn Finder.is_finished(self) -> Bool {
-  @backlog.is_empty() and @cutter.done == @cutter.overlap.size
-}
+pub fn Finder.is_finished(self) -> Bool { @cutter.has_ended }
 
 pub proof fn finder_keeps_the_rules(finder: Finder) {
   claim keeps_the_rules(finder.found, finder.curve, finder.min_plays)
@@ -120,7 +138,7 @@ pub proof fn finder_keeps_the_rules(finder: Finder) {
 
 pub fn Finder.new(min_plays: u32) -> Finder {
   claim result.min_plays == min_plays and result.curve == [] and result.found == Found {}
-  claim result.is_finished()
+  claim not result.is_finished()
 
   Finder { min_plays }
 }
@@ -135,9 +153,10 @@ pub fn Finder.has_enough_plays(self) -> Bool {
 
 // Surveys the curve's next piece, and adds that.
 pub fn Finder.add_piece(edit self, edit piece: Piece, is_last: Bool) -> Findings {
+  proved require not @is_finished()
   claim @curve == old @curve + (old piece).plays() and @found == (old @found).plus(result)
   claim (old self).settled() <= @settled() and result.are_between((old self).settled(), @settled())
-  claim if is_last { @is_finished() }
+  claim @is_finished() == is_last
 
   place = @cutter.place(edit piece, is_last)
   @add(Survey.of(piece.window(place), @min_plays))
@@ -145,11 +164,11 @@ pub fn Finder.add_piece(edit self, edit piece: Piece, is_last: Bool) -> Findings
 
 // Returns the findings that are now certain, which all come after those that it returned before.
 pub fn Finder.add(edit self, survey: Survey) -> Findings {
-  proved require @cutter.leads_to(survey.window)
+  proved require @cutter.leads_to(survey.window), survey.min_plays == @min_plays
   claim @curve == old @curve + survey.window.plays[old @cutter.overlap.size..]
   claim @found == (old @found).plus(result)
   claim (old self).settled() <= @settled() and result.are_between((old self).settled(), @settled())
-  claim if survey.window.is_last { @is_finished() }
+  claim @is_finished() == survey.window.is_last
 
   window = survey.window
   spec settled = @settled()
@@ -158,9 +177,16 @@ pub fn Finder.add(edit self, survey: Survey) -> Findings {
   proof backlog.still_follows(@backlog, old @curve, @curve)
   proof still_sound(@found, old @curve, @curve, @min_plays, settled)
   proof sums_join(@curve, window.plays, window.origin, window.start, window.end)
+  proof if is_simple(@curve, @min_plays) {
+    clean.part_is_simple(old @curve, @curve, 0, @min_plays)
+    clean.part_is_simple(window.plays, @curve, window.origin, @min_plays)
+    backlog.still_holds(@backlog, old @curve, @curve)
+  }
+
   @cutter.pass(window)
   @plays += survey.plays
-  Candidates { edges, links } = @backlog.add(window, survey.candidates, @curve)
+  Candidates { edges, links } =
+    @backlog.add(window, survey.candidates, @curve, proof_only(@min_plays))
   spec end = @backlog.settled()
   found = label(
     edges,
@@ -173,6 +199,10 @@ pub fn Finder.add(edit self, survey: Survey) -> Findings {
     proof_only(end),
   )
   proof sound_joins(@found, found, @curve, @min_plays, settled, end)
+  proof if window.is_last {
+    labeled_steps(edges, links, found, @found, @curve, @min_plays)
+  }
+
   @found = proof_only(@found.plus(found))
   found
 }
@@ -190,6 +220,8 @@ fn label(
   proved require are_genuine(edges, links, curve, start, end)
   claim is_sound(Found {}.plus(result), curve, min_plays, start, end)
     and result.are_between(start, end)
+  claim if edges.is_empty() { identical(skip_score, old skip_score) }
+  claim if identical(old skip_score, 0.0) { labels_the_few(result, edges, links, min_plays) }
 
   partners = pairs.partners(edges, links, edit round_scores)
   prove every i in 0..edges.size {
@@ -198,6 +230,7 @@ fn label(
         and is_distinct(edges[i], edges[partners[i]], curve))
   }
 
+  prove if is_one_pair(edges, links, min_plays) { partners[0] == 1 and partners[1] == 0 }
   var dips = List<Link>(), replays = List<Pair>(), departures = List<Edge>()
   dips.reserve(edges.size / 2)
   replays.reserve(edges.size / 2)
@@ -225,6 +258,21 @@ fn label(
       departure.second < done
         and rules.is_departure(departure, curve, min_plays)
         and any k in 0..edges.size { edges[k] == departure and partners[k] == k }
+    }
+
+    invariant if i > 0
+        and edges.size == 1
+        and rules.moves_five_percent(edges[0], min_plays)
+        and edges[0].direction() is :fall {
+      departures == [edges[0]]
+    }
+
+    invariant if is_one_pair(edges, links, min_plays) {
+      if edges[0].direction() is :fall {
+        i < 2 or not dips.is_empty()
+      } else {
+        i == 0 or any pair in replays { pair.opening == edges[0] and pair.closing == edges[1] }
+      }
     }
 
     partner = partners[i]

@@ -117,3 +117,23 @@ test "a chain of equal edges is paired as a whole, however it's cut" {
   plays = chain + steps([(100, 5000), (100, 90)]) + chain
   expect find(plays, 200, 900) == plain.find(plays, 200)
 }
+
+// The proof of this stops short of the largest totals, which go through the plain edge finder.
+test "a clean dip or bump is found exactly, at any size and wherever it's cut" (
+  before: u16,
+  inside: u16,
+  level: u32,
+  percent: u8,
+  is_dip: Bool,
+) {
+  start = 1 + Int(before % 3000)
+  end = start + 1 + inside % 3000
+  high = max(Int(level), 200)
+  low = high - (high * (5 + percent % 96)).ceil_div(100)
+  (outer, inner) = if is_dip { (high, low) } else { (low, high) }
+  plays = steps([(start, outer), (end - start, inner), (3 + before % 7, outer)])
+  found = find(plays, 0, 700) else panic("no plays are needed")
+  (wanted, other) = if is_dip { (found.skips, found.replays) } else { (found.replays, found.skips) }
+  expect wanted.map(pair => (pair.start(), pair.end(), pair.size())) == [(start, end, high - low)]
+  expect other.is_empty() and found.departures.is_empty()
+}

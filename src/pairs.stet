@@ -32,6 +32,8 @@ pub fn Pair.size(self) -> Int { min(@opening.size(), @closing.size()) }
 // Large and well-matched edges score the most. A short pair scores up to twice as much as a long
 // one, but never more, so that two skips outscore the gap between them.
 pub fn Pair.score(self) -> F64 {
+  claim result > 0.0
+
   likeness = F64(@size()) / F64(max(@opening.size(), @closing.size()))
   shortness = F64(typical_seconds) / F64(typical_seconds + @end() - @start())
   F64(@size()) * likeness * (1.0 + shortness)
@@ -109,9 +111,19 @@ pub spec fn are_by_closing(links: [Link]) -> Bool {
   }
 }
 
+// Whether the edge with this index is linked to the one before it.
+pub spec fn are_neighbors(closing: Int, links: [Link]) -> Bool {
+  any link in links { link.opening == closing - 1 and link.closing == closing }
+}
+
 pub fn candidates(plays: [u32], edges: [Edge]) -> List<Link> {
   proved require is_in_order(edges), every edge in edges { edge.second <= plays.size }
   claim are_by_closing(result) and every link in result { link.is_genuine(edges, plays) }
+  claim every i in 1..edges.size {
+    if are_similar(edges[i - 1], edges[i]) and is_distinct(edges[i - 1], edges[i], plays) {
+      are_neighbors(i, result)
+    }
+  }
 
   var links = well_shaped(edges, 0)
   keep_distinct(edit links, edges, plays, 0, proof_only(plays))
@@ -135,9 +147,15 @@ pub fn keep_distinct(
 
   claim are_by_closing(links)
   claim every link in links { (old links).has(link) and link.is_genuine(edges, curve) }
+  claim every link in old links {
+    not is_distinct(edges[link.opening], edges[link.closing], curve) or links.has(link)
+  }
 
   links.retain(link => stands_apart(edges[link.opening], edges[link.closing], plays, origin))
-  prove every link in links { is_distinct(edges[link.opening], edges[link.closing], curve) } by {
+  prove every link in old links {
+    (opening, closing) = (edges[link.opening], edges[link.closing])
+    stands_apart(opening, closing, plays, origin) == is_distinct(opening, closing, curve)
+  } by {
     (start, end) = (edges[link.opening].second, edges[link.closing].second)
     prove plays[start - origin..end - origin] == curve[start..end]
   }
@@ -150,12 +168,18 @@ pub fn well_shaped(edges: [Edge], from: Size) -> List<Link> {
   proved require from <= edges.size, is_in_order(edges)
   claim are_by_closing(result)
   claim every link in result { from <= link.closing and link.is_well_shaped(edges) }
+  claim every i in max(from, 1)..edges.size {
+    not are_similar(edges[i - 1], edges[i]) or are_neighbors(i, result)
+  }
 
   var links = List<Link>()
   links.reserve(2 * (edges.size - from))
   for last in from..edges.size {
     invariant are_by_closing(links)
     invariant every link in links { from <= link.closing < last and link.is_well_shaped(edges) }
+    invariant every i in max(from, 1)..last {
+      not are_similar(edges[i - 1], edges[i]) or are_neighbors(i, links)
+    }
 
     closing = edges[last]
     (sign, size, count) = (closing.change().sign(), closing.size(), links.size)
@@ -170,6 +194,10 @@ pub fn well_shaped(edges: [Edge], from: Size) -> List<Link> {
           and link.is_well_shaped(edges)
       }
 
+      invariant every i in max(from, 1)..if first < last { last + 1 } else { last } {
+        not are_similar(edges[i - 1], edges[i]) or are_neighbors(i, links)
+      }
+
       opening = edges[first]
       if are_similar(opening, closing) and stays_open(opening, edges[first + 1..last]) {
         links.push(Link { opening: first, closing: last })
@@ -179,7 +207,11 @@ pub fn well_shaped(edges: [Edge], from: Size) -> List<Link> {
       if 2 * depth < size { break }
     }
 
+    spec unturned = links
     links[count..].reverse()
+    prove every i in 0..links.size {
+      unturned[i] == links[if i < count { i } else { count + links.size - 1 - i }]
+    }
   }
 
   links
@@ -218,6 +250,7 @@ pub proof fn was_open(opening: Edge, inside: [Edge], count: Int) {
 pub inline fn stays_open(opening: Edge, inside: [Edge]) -> Bool {
   proved require inside.size <= reach
   claim result == is_open(opening, inside)
+  claim result or not inside.is_empty()
 
   sign = opening.change().sign()
   var depth = opening.size()
@@ -312,6 +345,12 @@ data Gain { link: Link, total: F64 }
 pub fn best_apart(edges: [Edge], links: [Link], edit best: F64) -> List<Link> {
   proved require every link in links { link.fits(edges) }
   claim every link in result { links.has(link) }
+  claim if links.is_empty() {
+    identical(best, old best)
+  } else if identical(old best, 0.0) {
+    not result.is_empty()
+  }
+
   claim every j in 0..result.size {
     every i in 0..j { result[i].closing < result[j].opening }
   }
@@ -319,7 +358,12 @@ pub fn best_apart(edges: [Edge], links: [Link], edit best: F64) -> List<Link> {
   start = copy best
   var gains = List<Gain>()
   gains.reserve(links.size)
-  for link in links {
+  for i, link in links {
+    invariant every gain in gains { links.has(gain.link) }
+    invariant if gains.is_empty() {
+      identical(best, start) and (i == 0 or not identical(start, 0.0))
+    }
+
     earlier = gains.last_where(gain => gain.link.closing < link.opening)?.total else start
     total = earlier + link.pair(edges).score()
     if total > best {
@@ -330,8 +374,9 @@ pub fn best_apart(edges: [Edge], links: [Link], edit best: F64) -> List<Link> {
 
   var chosen = List<Link>(), room = edges.size
   chosen.reserve(gains.size)
-  for gain in reverse gains {
+  for at, gain in reverse gains {
     invariant every link in chosen { room <= link.opening }
+    invariant not chosen.is_empty() or (room == edges.size and at == gains.size)
     invariant every j in 0..chosen.size {
       every i in 0..j { chosen[j].closing < chosen[i].opening }
     }

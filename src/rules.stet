@@ -1,4 +1,5 @@
 // The rules that findings keep, in terms of the curve alone. Only claims use this.
+import ./clean { is_simple, step_at }
 import ./edges { Edge, is_on_curve }
 import ./findings { Findings }
 import ./pairs { Pair, is_mostly_above, is_mostly_below }
@@ -30,6 +31,39 @@ pub spec fn keeps_the_rules(found: Found, plays: [u32], min_plays: u32) -> Bool 
     and are_unmatched(found.departures, found.skips)
     and are_unmatched(found.departures, found.replays)
     and (not never_rises(plays) or (found.skips.is_empty() and found.replays.is_empty()))
+}
+
+// Whether a simple curve's dip is a skip, its bump a replay and its lone fall a departure, at their
+// exact seconds, if a step moves 5%.
+pub spec fn misses_no_step(found: Found, plays: [u32], min_plays: u32) -> Bool {
+  opaque
+
+  not is_simple(plays, min_plays)
+    or plays.size < 5
+    or ((every end in 0..plays.size {
+      every start in 0..end {
+        if step_at(plays, start) != 0
+            and step_at(plays, end) != 0
+            and (is_large_step(plays, start, min_plays) or is_large_step(plays, end, min_plays)) {
+          spans(if step_at(plays, start) < 0 { found.skips } else { found.replays }, start, end)
+        }
+      }
+    })
+      and every t in 0..plays.size {
+        if is_large_step(plays, t, min_plays) and never_rises(plays) {
+          any edge in found.departures { edge.second == t }
+        }
+      })
+}
+
+pub spec fn spans(pairs: [Pair], start: Int, end: Int) -> Bool {
+  any pair in pairs { pair.opening.second == start and pair.closing.second == end }
+}
+
+pub spec fn is_large_step(plays: [u32], second: Int, min_plays: u32) -> Bool {
+  step_at(plays, second) != 0
+    and 100 * step_at(plays, second).abs()
+      >= 5 * max(max(plays[second - 1], plays[second]), min_plays)
 }
 
 pub spec fn is_skip(pair: Pair, plays: [u32], min_plays: u32) -> Bool {

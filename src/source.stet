@@ -29,6 +29,7 @@ pub fn Part.new(expected_seconds: Size) -> Part {
 
 // Makes the cutter's next window of it.
 pub fn Part.place(edit self, edit cutter: Cutter, is_last: Bool) -> Place {
+  proved require not cutter.has_ended
   claim @piece.has(result)
 
   place = cutter.place(edit @piece, is_last)

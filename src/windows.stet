@@ -101,7 +101,9 @@ pub type Cutter {
   pub readonly overlap: List<u32> = [],
   pub readonly origin: Size = 0,
   pub readonly done: Size = 0,
+  pub readonly has_ended: Bool = false,
 }
+  claim (@origin == 0 or @done >= lead) and (not @has_ended or @done == @overlap.size)
   claim @done <= @overlap.size <= max_overlap, @origin + @overlap.size <= max_seconds
 
 pub fn Cutter.new() -> Cutter { Cutter {} }
@@ -114,7 +116,8 @@ fn Cutter.end_of(self, seconds: Size, is_last: Bool) -> Size {
 // Makes a window of the curve's next piece, which may be of any size.
 pub fn Cutter.place(self, edit piece: Piece, is_last: Bool) -> Place {
   claim piece.plays() == (old piece).plays() and piece.has(result) and result.is_last == is_last
-  claim @leads_to(piece.window(result)) and piece.window(result).plays == @overlap + piece.plays()
+  claim (@has_ended or @leads_to(piece.window(result)))
+    and piece.window(result).plays == @overlap + piece.plays()
 
   if @seconds() + piece.seconds() > max_seconds { too_long() }
   offset = max_overlap - @overlap.size
@@ -127,7 +130,8 @@ fn too_long() -> never { panic("no curve is a billion years long") }
 
 // Whether the window takes up exactly where the last one left off.
 pub fn Cutter.leads_to(self, window: Window) -> Bool {
-  window.origin == @origin
+  not @has_ended
+    and window.origin == @origin
     and window.start == @done
     and window.end == @end_of(window.plays.size, window.is_last)
     and window.plays.starts_with(@overlap)
@@ -137,10 +141,11 @@ pub fn Cutter.leads_to(self, window: Window) -> Bool {
 pub fn Cutter.pass(edit self, window: Window) {
   proved require @leads_to(window)
   claim window.origin <= @origin and @origin + @done == window.origin + window.end
-  claim @overlap == window.plays[@origin - window.origin..]
+  claim @has_ended == window.is_last and @overlap == window.plays[@origin - window.origin..]
 
   dropped = max(window.end - lead, 0).round_down(max_block_seconds)
   (@origin, @done) = (@origin + dropped, window.end - dropped)
+  @has_ended = window.is_last
   @overlap.clear()
   @overlap.extend(window.plays[dropped..])
 }

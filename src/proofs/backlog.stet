@@ -77,3 +77,84 @@ proof fn joined_edges(
     )
   }
 }
+
+// A simple curve has at most two steps, and two of them make a pair.
+pub proof fn steps_make_a_pair(found: [Edge], plays: [u32], min_plays: u32) {
+  require is_simple(plays, min_plays),
+    is_in_order(found),
+    every edge in found { edges.is_step(edge, plays) }
+  claim found.size <= 2
+  claim if found.size == 2 {
+    pairs.are_similar(found[0], found[1]) and pairs.is_distinct(found[0], found[1], plays)
+  }
+
+  prove clean.is_clean(plays)
+  prove every edge in found { step_at(plays, edge.second) == edge.after - edge.before }
+
+  if found.size >= 2 {
+    (opening, closing) = (found[0], found[1])
+    (start, end) = (opening.second, closing.second)
+    clean.steps_are_unlike(plays, start, end)
+    prove every t in 0..plays.size { t == start or t == end or step_at(plays, t) == 0 } by {
+      clean.steps_are_unlike(plays, start, t)
+      clean.steps_are_unlike(plays, end, t)
+    }
+
+    prove found.size == 2 or step_at(plays, found[2].second) == 0
+    clean.flat_between(plays, start, end)
+    prove closing.before == opening.after
+      and every total in plays[start..end] { total == opening.after }
+    if opening.after < opening.before {
+      prove plays[start..end].count(total => total < min(opening.before, closing.after))
+        == end - start
+    } else {
+      prove plays[start..end].count(total => total > max(opening.before, closing.after))
+        == end - start
+    }
+  }
+}
+
+proof fn joined_steps(
+  held: [Edge],
+  found: [Edge],
+  all: [Edge],
+  window: Window,
+  curve: [u32],
+  min_plays: u32,
+) {
+  require is_simple(curve, min_plays),
+    is_part_of(window.plays, curve, window.origin),
+    window.origin == 0 or window.start > 0
+  require are_the_steps(held, curve, 0, window.origin + window.start)
+  require are_the_steps(found, window.plays, window.start, window.end)
+  require is_in_order(all), all.size == held.size + found.size, all[..held.size] == held
+  require every i, edge in found { is_moved(edge, all[held.size + i], window.origin) }
+  claim are_the_steps(all, curve, 0, window.origin + window.end) and all.size <= 2
+  claim if all.size == 2 {
+    pairs.are_similar(all[0], all[1]) and pairs.is_distinct(all[0], all[1], curve)
+  }
+
+  clean.part_is_simple(window.plays, curve, window.origin, min_plays)
+  prove every t in 0..window.plays.size { window.plays[t] == curve[window.origin + t] }
+  prove every i in held.size..all.size { edges.is_step(all[i], curve) } by {
+    prove is_moved(found[i - held.size], all[i], window.origin)
+  }
+
+  prove every t in window.origin + window.start..window.origin + window.end {
+    step_at(curve, t) == 0 or any edge in all { edge.second == t }
+  } by {
+    prove step_at(curve, t) == step_at(window.plays, t - window.origin)
+  }
+
+  steps_make_a_pair(all, curve, min_plays)
+}
+
+pub proof fn still_holds(held: Backlog, curve: [u32], longer: [u32]) {
+  require is_part_of(curve, longer, 0), held.follows(curve), held.holds_the_steps(curve)
+  require held.seconds() <= curve.size
+  claim held.holds_the_steps(longer)
+
+  prove every t in 0..curve.size {
+    curve[t] == longer[t] and step_at(curve, t) == step_at(longer, t)
+  }
+}

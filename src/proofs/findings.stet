@@ -111,3 +111,69 @@ proof fn rise_is_real(edge: Edge, curve: [u32]) {
     }
   }
 }
+
+spec fn is_one_pair(found: [Edge], links: [Link], min_plays: u32) -> Bool {
+  found.size == 2
+    and pairs.are_neighbors(1, links)
+    and (rules.moves_five_percent(found[0], min_plays)
+      or rules.moves_five_percent(found[1], min_plays))
+}
+
+// Whether a lone fall is a departure, and a lone pair is a skip or a replay.
+spec fn labels_the_few(labeled: Findings, found: [Edge], links: [Link], min_plays: u32) -> Bool {
+  if is_one_pair(found, links, min_plays) {
+    rules.spans(
+      if found[0].after < found[0].before { labeled.skips } else { labeled.replays },
+      found[0].second,
+      found[1].second,
+    )
+  } else if found.size == 1
+      and found[0].after < found[0].before
+      and rules.moves_five_percent(found[0], min_plays) {
+    labeled.departures.has(found[0])
+  } else {
+    true
+  }
+}
+
+proof fn labeled_steps(
+  found: [Edge],
+  links: [Link],
+  labeled: Findings,
+  earlier: Found,
+  curve: [u32],
+  min_plays: u32,
+) {
+  spec applies = is_simple(curve, min_plays) and curve.size >= 5
+
+  require is_in_order(found)
+  require not applies
+    or (are_linked_steps(found, links, curve, 0, curve.size)
+      and labels_the_few(labeled, found, links, min_plays))
+
+  claim misses_no_step(earlier.plus(labeled), curve, min_plays)
+
+  if applies {
+    backlog.steps_make_a_pair(found, curve, min_plays)
+    prove every edge in found {
+      step_at(curve, edge.second) == edge.after - edge.before
+        and rules.is_large_step(curve, edge.second, min_plays)
+          == rules.moves_five_percent(edge, min_plays)
+    }
+
+    prove every t in 0..curve.size {
+      step_at(curve, t) == 0
+        or (found.size > 0 and t == found[0].second)
+        or (found.size == 2 and t == found[1].second)
+    }
+
+    prove if rules.never_rises(curve) {
+      found.size < 2 and every edge in found { edge.after < edge.before }
+    }
+
+    prove every pair in labeled.skips { earlier.plus(labeled).skips.has(pair) }
+    prove every pair in labeled.replays { earlier.plus(labeled).replays.has(pair) }
+    prove every edge in labeled.departures { earlier.plus(labeled).departures.has(edge) }
+    unfold misses_no_step(earlier.plus(labeled), curve, min_plays)
+  }
+}
