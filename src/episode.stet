@@ -17,12 +17,20 @@ pub data Sizes { read_bytes: Size = 64 << 10, piece_bytes: Size = 256 << 10 }
   where read_bytes >= 4, piece_bytes >= 4
 
 pub fn read(take file: io.File, min_plays: u32, sizes: Sizes = Sizes {}) -> Answer {
+  claim never uses files except [files.read]
   claim if succeeds { result.min_plays == min_plays }
 
-  // Unless it was read on all cores, the answer is proved to be about what the file holds.
+  // Unless it was read on all cores, the answer or the complaint is proved to be about what the
+  // file holds.
   claim every contents: List<u8> {
     if succeeds and io.holds(file.name, contents) and not read_on_cores called {
       result.text == without_mark(contents)
+    }
+  }
+
+  claim every contents: List<u8> {
+    if fails Damaged(damage) and io.holds(file.name, contents) and not read_on_cores called {
+      is_damage_of(damage, without_mark(contents))
     }
   }
 

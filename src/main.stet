@@ -61,12 +61,13 @@ fn report_error(exit_code: u8, message: Str) -> u8 {
 
 fn main() -> u8 {
   // All that it prints is the table of an Answer, whose type has the rules.
-  claim if result == 0 and read_findings called {
-    any read_findings(_) returned found {
+  claim if result == 0 {
+    not cli.read<Options> returned _ or any read_findings(_) returned found {
       io.printed() is some(out) and found.rows.is_printed_as(out)
     }
   }
 
+  claim if read_findings failed _ { result != 0 }
   claim before io.write_stdout(_) { read_findings returned _ }
   claim before read_findings(options) {
     any cli.read<Options>(_, _, _, _, _) returned given { given.min_plays == options.min_plays }

@@ -65,3 +65,16 @@ test "on rough curves, the pairs are those that the plain version finds" (seed: 
   expected = plain.find(plays, edges.find(plays, 200))
   expect ranges(plays) == expected.map(pair => (Int(pair.start()), Int(pair.end()))).sorted()
 }
+
+// The edges inside are far too small to pair with the dip's.
+test "a pair has fewer than 32 other edges inside it" {
+  wobble = steps([(20, 500), (20, 530)]).repeat(16)
+  expect ranges(steps([(100, 1000)]) + wobble + steps([(100, 1000)])).has((100, 740))
+  expect not ranges(steps([(100, 1000)]) + wobble + steps([(20, 500), (100, 1000)])).has((100, 760))
+}
+
+test "a dip reaches over a return of half of those who left, and no more" {
+  expect ranges(steps([(100, 1000), (50, 600), (10, 800), (50, 600), (100, 1000)])).has((100, 210))
+  expect not ranges(steps([(100, 1000), (50, 600), (10, 801), (50, 600), (100, 1000)]))
+    .has((100, 210))
+}
