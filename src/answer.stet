@@ -52,7 +52,6 @@ pub fn Draft.new(min_plays: u32) -> Draft {
     and not result.finder.is_finished()
     and result.finder.min_plays == min_plays
 
-  proof lines.nothing_spells_nothing()
   Draft { finder: Finder.new(min_plays) }
 }
 

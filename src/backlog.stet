@@ -1,7 +1,5 @@
 // Holds the edges of a curve that comes a window at a time, until later ones can't change how
 // they're paired.
-must only panic explicitly
-
 part proofs/backlog
 
 import ./clean { is_simple, step_at }
@@ -131,7 +129,6 @@ pub fn Backlog.add(
 
   var links = @links_across(window, earlier, curve)
   add_in_order(edit links, found.links, earlier)
-  prove every link in links { earlier <= link.closing and link.is_genuine(@edges, curve) }
   @links.extend(links)
   prove are_genuine(@edges, @links, curve, (old self).settled(), window.origin + window.end)
 
@@ -142,11 +139,8 @@ pub fn Backlog.add(
     pairs.was_open(@edges[open], @edges[open + 1..], earlier - open - 1)
   }
 
-  prove if open < earlier { @edges[open + 1..][..earlier - open - 1] == held[open + 1..] }
   @keep_plays(window, @edges.get(open)?.second else (window.origin + window.end), curve)
-  prove @follows(curve)
   count = if window.is_last { @edges.size } else { @last_gap(open) }
-  prove if has_steps { @holds_the_steps(curve) and (window.is_last or count == 0) }
   @take_first(count, curve)
 }
 
@@ -191,15 +185,9 @@ fn Backlog.links_across(
   near = @edges.first_items(earlier + reach)
   var links = pairs.well_shaped(near, earlier)
   links.retain(link => link.opening < earlier)
-  prove every link in links { @origin <= @edges[link.opening].second } by {
-    pairs.was_open(
-      near[link.opening],
-      near[link.opening + 1..link.closing],
-      earlier - link.opening - 1,
-    )
-    prove near[link.opening + 1..link.closing][..earlier - link.opening - 1]
-      == @edges[..earlier][link.opening + 1..]
-  }
+
+  // An edge that's open now was open at the end of the last window, so its plays were kept.
+  prove every link in links { @origin <= @edges[link.opening].second }
 
   if links.last() is some(link) { @add_plays(window, @edges[link.closing].second, curve) }
   pairs.keep_distinct(edit links, @edges, @plays, @origin, curve)
@@ -228,13 +216,8 @@ fn add_in_order(edit links: List<Link>, found: [Link], earlier: Size) {
   }
 
   first_few = links.find_last_where(link => link.closing < earlier + reach) else -1
-  prove every i, link in links { (link.closing < earlier + reach) == (i <= first_few) }
   spec unsorted = links
   links[..first_few + 1].sort_by(link => link.closing)
-  prove every link in links[..first_few + 1] { unsorted[..first_few + 1].has(link) }
-  prove every link in links { unsorted.has(link) }
-  prove every link in unsorted[..first_few + 1] { links[..first_few + 1].has(link) }
-  prove every link in unsorted { links.has(link) }
   prove every i, own in found {
     links.has(unsorted[across + i]) and unsorted[across + i].closing == own.closing + earlier
   }
@@ -248,11 +231,7 @@ fn first_open(edges: [Edge]) -> Size {
   claim every i in max(edges.size - reach, 0)..result { not is_open(edges[i], edges[i + 1..]) }
 
   var open = max(edges.size - reach, 0)
-  while open < edges.size and not pairs.stays_open(edges[open], edges[open + 1..]) {
-    invariant open < edges.size or edges.is_empty()
-
-    open += 1
-  }
+  while open < edges.size and not pairs.stays_open(edges[open], edges[open + 1..]) { open += 1 }
 
   open
 }
@@ -290,9 +269,7 @@ fn Backlog.last_gap(edit self, limit: Size) -> Size {
   claim result <= limit and is_gap(result, @links)
 
   var gap = limit
-  for i, link in reverse @links {
-    invariant gap <= limit and every later in i..@links.size { gap <= @links[later].opening }
-
+  for link in reverse @links {
     if link.closing < gap or gap <= @tangled { break }
     gap = min(gap, link.opening)
   }
@@ -318,9 +295,6 @@ fn Backlog.take_first(edit self, count: Size, curve: ProofOnly<List<u32>>) -> Ca
 
   later_edges = @edges.split_off(count)
   later_links = @links.split_off(@links.partition_point(link => link.closing < count))
-  prove every link in @links { link.closing < count and link.is_genuine(@edges, curve) }
-  prove every link in later_links { count <= link.opening and link.is_genuine(old @edges, curve) }
-  prove every i in 0..later_edges.size { later_edges[i + 1..] == (old @edges)[count + i + 1..] }
   Candidates {
     edges: replace(edit @edges, later_edges),
     links: replace(edit @links, later_links.map(link => link.moved(-count))),

@@ -52,10 +52,6 @@ pub proof fn part_is_simple(part: [u32], curve: [u32], origin: Int, min_plays: u
   require 0 <= origin <= curve.size - part.size, curve[origin..origin + part.size] == part
   claim every t in 1..part.size { step_at(part, t) == step_at(curve, origin + t) }
   claim if is_simple(curve, min_plays) { is_simple(part, min_plays) }
-
-  prove every t in 0..part.size { part[t] == curve[origin + t] }
-  prove every t in 1..part.size { step_at(part, t) == step_at(curve, origin + t) }
-  prove if is_clean(curve) { is_clean(part) }
 }
 
 // Any three levels make a simple curve, if they're a dip or a bump with similar sides, of which one
@@ -77,9 +73,4 @@ pub proof fn three_levels_are_simple(plays: [u32], start: Int, end: Int, min_pla
     or 20 * closing >= max(max(after, inside), min_plays)
 
   claim is_simple(plays, min_plays)
-
-  prove every t in 0..plays.size {
-    step_at(plays, t)
-      == if t == start { inside - before } else if t == end { after - inside } else { 0 }
-  }
 }

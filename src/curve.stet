@@ -78,7 +78,6 @@ pub simd fn add_lines(text: [u8], edit plays: List<u32>) fails Problem {
     breaks_after(text, plays[old plays.size..])
   }
 
-  proof lines.nothing_spells_nothing()
   var at: Size = 0
   while at < text.size {
     invariant has_read(text, at, old plays, plays)
@@ -87,11 +86,8 @@ pub simd fn add_lines(text: [u8], edit plays: List<u32>) fails Problem {
     at = digits.add_even_lines(text, at, edit plays)
     proof {
       lines.texts_join(text[..from], before[old plays.size..], text[from..at], plays[before.size..])
-      prove text[..from] + text[from..at] == text[..at]
-      prove before[old plays.size..] + plays[before.size..] == plays[old plays.size..]
     }
 
-    prove has_read(text, at, old plays, plays)
     if at == text.size { break }
 
     // Lines of mixed lengths are found a block at a time, so that none waits for the one before.
@@ -110,14 +106,12 @@ pub simd fn add_lines(text: [u8], edit plays: List<u32>) fails Problem {
     }
 
     while newlines != 0 {
-      invariant has_read(text, at, old plays, plays) and block <= at
       invariant newlines == 0
         or (block + 72 <= text.size and every k in 0..64 {
           has_bit(newlines, k) == (block + k >= at and text[block + k] == '\n')
         })
 
       end = block + masks.first_set_bit(newlines)
-      prove every i in at..end { text[i] != '\n' } by { prove not has_bit(newlines, i - block) }
       proof read_line(text, at, end, old plays, plays)
       plays.push(total_at(text, at, end))
       newlines = masks.clear_first_set_bit(newlines)
@@ -142,9 +136,6 @@ proof fn read_line(text: [u8], at: Int, end: Int, earlier: [u32], plays: [u32]) 
   }
 
   lines.next_line(text, at, end, plays[earlier.size..])
-  if total_of(text[at..end]) is some(total) {
-    prove (plays + [total])[earlier.size..] == plays[earlier.size..] + [total]
-  }
 }
 
 // Like `total_on`, for a line that has a word's worth of text from its start.
@@ -158,8 +149,6 @@ inline fn total_at(text: [u8], start: Size, end: Size) -> u32 fails Problem {
 
   size = end - start - Int(end > start and text[end - 1] == '\r')
   total = digits.short_total(text, start, size) else return total_on(text[start..end])
-  prove text[start..end][..size] == text[start..start + size]
-  proof lines.digits_are_a_total(text[start..end], size, total)
   total
 }
 

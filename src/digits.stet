@@ -139,9 +139,7 @@ inline fn totals_of(first: [u8; 64], second: [u8; 64]) -> [u32; 16] {
   var fours = [i16(0); 32], totals = [u32(0); 16]
   for k in 0..16 { fours[k] = i16.wrap(early[k]) }
   for k in 0..16 { fours[16 + k] = i16.wrap(late[k]) }
-  prove every k in 0..16 { fours[k] == early[k] and fours[16 + k] == late[k] }
   for k in 0..16 { totals[k] = u32.wrap(weighted_pair(fours, ten_thousands, k)) }
-  prove every k in 0..16 { totals[k] == 10_000 * fours[2 * k] + fours[2 * k + 1] }
   totals
 }
 
@@ -160,7 +158,6 @@ inline fn fours_of(digits: [u8; 64]) -> [i32; 16] {
     twos[k] = i16(two.clamp(-32768, 32767))
   }
 
-  prove every k in 0..32 { twos[k] == 10 * digits[2 * k] + digits[2 * k + 1] }
   for k in 0..16 { fours[k] = weighted_pair(twos, hundreds, k) }
   fours
 }

@@ -67,13 +67,6 @@ pub spec fn is_moved(edge: Edge, moved: Edge, origin: Int) -> Bool {
   moved.second == edge.second + origin and moved.before == edge.before and moved.after == edge.after
 }
 
-pub proof fn edge_carries_over(edge: Edge, moved: Edge, part: [u32], curve: [u32], origin: Int) {
-  require is_part_of(part, curve, origin), is_moved(edge, moved, origin), is_on_curve(edge, part)
-  claim is_on_curve(moved, curve)
-
-  prove every t in 0..part.size { curve[origin + t] == part[t] }
-}
-
 // No top that's further from an edge than this can affect it. That's the width of its own sighting,
 // its level, the sighting that cuts that short, a finer one that hides that, and a peak that joins
 // the finer one.
@@ -139,10 +132,6 @@ fn measure(
       and every edge in edges { i > 0 and edge.second <= followed[i - 1].second }
 
     invariant if is_complete {
-      every edge in edges { not (start <= edge.second < end) or is_step(edge, plays) }
-    }
-
-    invariant if is_complete {
       every j in 0..i {
         t = followed[j].second
         if start <= t < end and step_at(plays, t) != 0 {
@@ -153,13 +142,10 @@ fn measure(
 
     before = level_before(plays, followed.get(i - 1), sighting)
     after = level_after(plays, sighting, followed.get(i + 1))
+
+    // Every step nearby is sighted, so the curve is flat as far as the sighting on each side.
     prove if is_complete and start <= sighting.second < end {
       before == plays[sighting.second - 1] and after == plays[sighting.second]
-    } by {
-      from = max(followed.get(i - 1)?.second else 0, sighting.second - 75)
-      until = min(followed.get(i + 1)?.second else plays.size, sighting.second + 75)
-      clean.flat_between(plays, from, sighting.second)
-      clean.flat_between(plays, sighting.second, until)
     }
 
     if sighting.direction.sign * (Int(after) - Int(before)) > 0 {

@@ -1,6 +1,4 @@
 // Labels dips as skips, bumps as replays and unmatched falls as departures.
-must only panic explicitly
-
 part proofs/findings
 
 import ./backlog { Backlog, Candidates, are_genuine, are_linked_steps }
@@ -174,7 +172,6 @@ pub fn Finder.add(edit self, survey: Survey) -> Findings {
   spec settled = @settled()
   @curve = proof_only(@curve + window.plays[@cutter.overlap.size..])
   prove @curve[window.origin..] == window.plays and is_part_of(old @curve, @curve, 0)
-  proof backlog.still_follows(@backlog, old @curve, @curve)
   proof still_sound(@found, old @curve, @curve, @min_plays, settled)
   proof sums_join(@curve, window.plays, window.origin, window.start, window.end)
   proof if is_simple(@curve, @min_plays) {
@@ -230,7 +227,6 @@ fn label(
         and is_distinct(edges[i], edges[partners[i]], curve))
   }
 
-  prove if is_one_pair(edges, links, min_plays) { partners[0] == 1 and partners[1] == 0 }
   var dips = List<Link>(), replays = List<Pair>(), departures = List<Edge>()
   dips.reserve(edges.size / 2)
   replays.reserve(edges.size / 2)

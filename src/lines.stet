@@ -86,12 +86,8 @@ pub proof fn next_line(text: [u8], start: Int, end: Int, plays: [u32]) {
 
   next = min(end + 1, text.size)
   parts_one(text[start..end], '\n')
-  prove (text[start..next].strip_suffix("\n") else text[start..next]) == text[start..end]
-  prove lines_of(text[start..next]) == [text[start..end]]
   lines_join(text[..start], text[start..next])
-  prove text[..start] + text[start..next] == text[..next]
   lines_join(text[..next], text[next..])
-  prove text[..next] + text[next..] == text
 }
 
 // A line of digits has their value, whether it ends with LF or with CR LF.
@@ -100,6 +96,4 @@ pub proof fn digits_are_a_total(line: [u8], size: Int, total: u32) {
   require every i in 0..size { '0' <= line[i] <= '9' }
   require value_of_digits(line[..size], 10) == total
   claim total_of(line) == total
-
-  prove line.trim() == line[..size]
 }

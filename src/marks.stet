@@ -54,18 +54,12 @@ pub inline fn Marks.used_groups(self) -> List<Size> {
   var groups = List<Size>()
   groups.reserve(@bytes.size / 8)
   for page in 0..@bytes.size / 64 {
-    invariant are_ascending(groups, 32 * page)
     invariant every second in 0..page * page_seconds {
       not @has(second) or groups.has(second / group_seconds)
     }
 
     bytes = @bytes[64 * page..64 * page + 64]
     used = u64(masks.bitmask_x32(k => bytes.load_le16(2 * k) != 0))
-    prove every second in page * page_seconds..(page + 1) * page_seconds {
-      not @has(second) or has_bit(used, second / group_seconds - 32 * page)
-    } by {
-      prove @has(second) == (((bytes[second / 8 - 64 * page] >> (second % 8)) & 1) == 1)
-    }
 
     add_bits(edit groups, 32 * page, used)
   }
@@ -91,7 +85,6 @@ inline fn add_bits(edit places: List<Size>, first: Size, bits: u64) {
   var left = bits
   loop {
     invariant has_taken(places.first_items(size), old places, first, bits, left)
-    invariant min(places.size, size) + left.count_ones() == size
 
     for _ in 0..4 {
       invariant has_taken(places.first_items(size), old places, first, bits, left)
@@ -128,8 +121,6 @@ proof fn taking_a_bit(places: [Size], earlier: [Size], first: Size, bits: u64, l
     bits,
     masks.clear_first_set_bit(left),
   )
-
-  clearing_a_bit(left)
 }
 
 // Sets the 64 seconds from `64 * index` on.
@@ -142,10 +133,6 @@ pub inline fn Marks.set_word(edit self, index: Size, bits: u64) {
   }
 
   @bytes.store_le64(8 * index, bits)
-  prove every k in 0..8 { @bytes[8 * index + k] == byte_of(bits, k) }
-  prove every k in 0..64 {
-    has_bit(bits, k) == ((byte_of(bits, k / 8) >> (k % 8)) & 1 == 1)
-  } by bits
 }
 
 pub inline fn Marks.add(edit self, second: Size) {

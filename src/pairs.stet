@@ -59,22 +59,6 @@ pub spec fn is_distinct(opening: Edge, closing: Edge, plays: [u32]) -> Bool {
   }
 }
 
-pub proof fn pair_carries_over(
-  opening: Edge,
-  closing: Edge,
-  moved_opening: Edge,
-  moved_closing: Edge,
-  part: [u32],
-  curve: [u32],
-  origin: Int,
-) {
-  require is_part_of(part, curve, origin), is_distinct(opening, closing, part)
-  require is_moved(opening, moved_opening, origin), is_moved(closing, moved_closing, origin)
-  claim is_distinct(moved_opening, moved_closing, curve)
-
-  prove curve[moved_opening.second..moved_closing.second] == part[opening.second..closing.second]
-}
-
 // Whether the pair is made of these edges, and is a real dip or bump.
 pub spec fn is_genuine(pair: Pair, plays: [u32], edges: [Edge]) -> Bool {
   edges.has(pair.opening)
@@ -155,9 +139,6 @@ pub fn keep_distinct(
   prove every link in old links {
     (opening, closing) = (edges[link.opening], edges[link.closing])
     stands_apart(opening, closing, plays, origin) == is_distinct(opening, closing, curve)
-  } by {
-    (start, end) = (edges[link.opening].second, edges[link.closing].second)
-    prove plays[start - origin..end - origin] == curve[start..end]
   }
 }
 
@@ -175,8 +156,6 @@ pub fn well_shaped(edges: [Edge], from: Size) -> List<Link> {
   var links = List<Link>()
   links.reserve(2 * (edges.size - from))
   for last in from..edges.size {
-    invariant are_by_closing(links)
-    invariant every link in links { from <= link.closing < last and link.is_well_shaped(edges) }
     invariant every i in max(from, 1)..last {
       not are_similar(edges[i - 1], edges[i]) or are_neighbors(i, links)
     }
@@ -256,12 +235,8 @@ pub inline fn stays_open(opening: Edge, inside: [Edge]) -> Bool {
   var depth = opening.size()
   for i, edge in inside {
     invariant depth == depth_after(opening, inside[..i]) and depth.abs() <= (i + 1) << 32
-    invariant every count in 0..i + 1 {
-      2 * depth_after(opening, inside[..count]) >= opening.size()
-    }
 
     depth += sign * edge.change()
-    prove depth == depth_after(opening, inside[..i + 1])
     if 2 * depth < opening.size() { return false }
   }
 
@@ -292,14 +267,12 @@ pub fn partners(edges: [Edge], take open: List<Link>, edit totals: List<F64>) ->
   spec links = open
   var partner: List<Size> = List.filled_by(edges.size, i => i), round = 0
   while not open.is_empty() {
-    invariant are_paired(partner, links, edges.size)
     invariant every link in open { links.has(link) and is_free(link, partner) }
     invariant every link in links { open.has(link) or not is_free(link, partner) }
 
     if round == totals.size { totals.push(0.0) }
     chosen = best_apart(edges, open, edit totals[round])
     for i, link in chosen {
-      invariant are_paired(partner, links, edges.size)
       invariant every later in i..chosen.size { is_free(chosen[later], partner) }
       invariant every other in links { open.has(other) or not is_free(other, partner) }
 

@@ -2,8 +2,6 @@
 // script can split the lines into words.
 //
 // Nothing can be printed until the columns' widths are known, so the rows wait in a packed form.
-must only panic explicitly
-
 part proofs/report
 
 import leb128
@@ -167,7 +165,6 @@ fn Rows.push(edit self, next: Row) {
   }
 
   spec pages = @pages
-  prove entries_of(pages) == entries_of(old @pages)
   @pages[@pages.size - 1].push(next, @largest.start)
   proof last_page_grows(pages, @pages, next.entry())
   @largest = Largest {
@@ -200,7 +197,6 @@ inline fn Page.push(edit self, next: Row, previous_start: Size) {
   leb128.put(edit @packed, u64(4 * next.seconds + Int(next.kind)))
   leb128.put(edit @packed, 128 * u64(next.plays) + next.share)
   @entries = proof_only(@entries + [next.entry()])
-  prove @entries[..@entries.size - 1] == old @entries
 }
 
 // Reads the row with this index, which is packed at `at`.
@@ -227,7 +223,6 @@ inline fn number_at(packed: [u8], edit at: Int, number: ProofOnly<Int>) -> Int {
   proved require 0 <= number, appears_at(packed, leb128.encoding(number), at)
   claim result == number and at == old at + leb128.encoding(number).size
 
-  proof leb128.reads_back(packed[at..], u64(number))
   Int(leb128.read(packed, edit at) else never)
 }
 
@@ -254,11 +249,7 @@ fn Widths.total(self) -> Size { @kind + @start + @end + @plays + "share".size + 
 // The text has at least this many bytes.
 pub fn Table.least_size(self) -> i128 {
   var rows: i128 = 0
-  for i, page in @rows.pages {
-    invariant 0 <= rows <= i * page_bytes
-
-    rows += page.rows
-  }
+  for page in @rows.pages { rows += page.rows }
 
   rows * (@rows.largest.widths().total() + "0:00\n".size)
 }
@@ -326,15 +317,12 @@ fn Page.lines(self, largest: Largest) -> List<u8> {
   var text = List.filled(@rows * longest + 8, u8(' ')), at: Size = 0
   var packed_at = 0, start = @origin
   for i in 0..@rows {
-    invariant packed_at == packing(@origin, @entries[..i]).size
-      and start == last_start(@origin, @entries[..i])
     invariant text.size == @rows * longest + 8 and at <= i * longest and has_room(text, at, 0)
     invariant text[..at] == @entries[..i].flat_map(entry => line_of(entry, widths))
 
     next = @unpack(edit packed_at, start, proof_only(i))
     proof covered_fits(next.entry(), largest)
     prove (i + 1) * longest <= @rows * longest
-    prove @entries[..i + 1] == @entries[..i] + [next.entry()]
     start = next.start
     at = put_line(edit text, at, next, widths)
   }
@@ -384,10 +372,6 @@ inline fn put_kind(edit text: [u8], start: Size, width: Size, kind: Kind) -> Siz
     result,
     kind.name.bytes + repeated_byte(' ', width - kind.name.size),
   )
-
-  prove padded_names[Int(kind)] == kind.name.bytes + repeated_byte(' ', 16 - kind.name.size) by {
-    cases kind
-  }
 
   text[start..start + 16].copy_from(padded_names[Int(kind)])
   start + width

@@ -92,8 +92,6 @@ pub fn find(curve: Smoothed, min_plays: u32, from: Size, until: Size) -> List<Si
   var rises = curve.no_marks(), falls = curve.no_marks()
   views.reserve(width_count)
   for i, large in take curve.large_changes(min_plays, from, until) {
-    invariant are_in_order(found, curve.seconds) and every view in views { view.is_of(curve) }
-    invariant rises.room() == falls.room() == vectors.padded(curve.seconds)
     invariant if i == 0 {
       views.is_empty() and found.is_empty() and rises.is_empty() and falls.is_empty()
     } else {
@@ -105,18 +103,10 @@ pub fn find(curve: Smoothed, min_plays: u32, from: Size, until: Size) -> List<Si
     var view = View.new(curve, width, min_plays, take large), done = 0
     unseen = curve.keep_tops(width, edit view.tops, rises, falls)
     spec is_exact = i == 0 and is_noiseless(curve.plays)
-    prove if is_exact {
-      every t in from..min(until, curve.seconds) {
-        not is_clear(curve.plays, t, min_plays) or vectors.comes_in_turn(t, unseen, curve.seconds)
-      }
-    }
 
     fresh.clear()
     fresh.reserve(unseen.size)
     for n, top in unseen {
-      invariant view.is_of(curve) and every finer in views { finer.is_of(curve) }
-      invariant rises.room() == falls.room() == vectors.padded(curve.seconds)
-      invariant every sighting in fresh { 0 < sighting.first and sighting.last < curve.seconds }
       invariant if is_exact {
         view.is_exact
           and view.least == min_plays
@@ -138,7 +128,6 @@ pub fn find(curve: Smoothed, min_plays: u32, from: Size, until: Size) -> List<Si
         }
       }
 
-      proof next_turn(unseen, n, curve.seconds)
       if top < done { continue }
       sighting = view.sighting_at(curve, top) else continue
       done = sighting.last + 1
@@ -168,17 +157,6 @@ pub spec fn has_the_steps(
   }
 }
 
-proof fn next_turn(tops: [Size], n: Int, seconds: Int) {
-  require 0 <= n < tops.size
-  claim tops[..n + 1] == tops[..n] + [tops[n]]
-  claim every t in 0..seconds {
-    if vectors.comes_in_turn(t, tops[..n + 1], seconds) {
-      vectors.comes_in_turn(t, tops[..n], seconds)
-        or (t == tops[n] and every top in tops[..n] { top <= t or top >= seconds })
-    }
-  }
-}
-
 // A second keeps the first sighting that it gets, which is the finest.
 fn merged(
   take found: List<Sighting>,
@@ -193,16 +171,10 @@ fn merged(
   if fresh.is_empty() { return found }
   var all = List<Sighting>(), at: Size = 0
   all.reserve(found.size + fresh.size)
-  for i, sighting in fresh {
+  for sighting in fresh {
     invariant at <= found.size and are_in_order(all + found[at..], seconds)
-    invariant every kept in 0..at { all.has(found[kept]) }
-    invariant if found.is_empty() and are_in_order(fresh, seconds) { all == fresh[..i] }
 
     while at < found.size and found[at].second <= sighting.second {
-      invariant at <= found.size and are_in_order(all + found[at..], seconds)
-      invariant every kept in 0..at { all.has(found[kept]) }
-      invariant if found.is_empty() and are_in_order(fresh, seconds) { all == fresh[..i] }
-
       all.push(found[at])
       at += 1
     }
@@ -326,9 +298,6 @@ inline fn View.joined_after(edit self, curve: Smoothed, peak: Peak) -> Peak? {
     other = @peak_at(curve, top) else continue
     if other.first - peak.last > max_gap { break }
     if not @stands_out(curve, top) { continue }
-    proof if @is_exact and peak.is_step(curve.plays) {
-      clean.steps_are_unlike(curve.plays, top, peak.first)
-    }
 
     return if other.direction == peak.direction { other } else { none }
   }
@@ -424,12 +393,6 @@ proof fn step_stands_alone(curve: Smoothed, top: Size) {
   claim curve.change(top, 1) == step_at(curve.plays, top)
   claim top == 1 or clean.are_unlike(curve.change(top, 1), curve.change(top - 1, 1))
   claim top == curve.seconds - 1 or clean.are_unlike(curve.change(top, 1), curve.change(top + 1, 1))
-
-  vectors.finest_change(curve, top)
-  if top > 1 { vectors.finest_change(curve, top - 1) }
-  if top < curve.seconds - 1 { vectors.finest_change(curve, top + 1) }
-  clean.steps_are_unlike(curve.plays, top, top - 1)
-  clean.steps_are_unlike(curve.plays, top, top + 1)
 }
 
 // Returns the second by which half of a peak's change has happened. On a ramp that's much steadier

@@ -22,10 +22,7 @@ pub type Part {
   claim @start <= @end <= @file_size and (@start < @end or @text.is_empty())
   claim is_whole(@text) or @end == @file_size
 
-pub fn Part.new(expected_seconds: Size) -> Part {
-  proof lines.nothing_spells_nothing()
-  Part { piece: Piece.new(expected_seconds) }
-}
+pub fn Part.new(expected_seconds: Size) -> Part { Part { piece: Piece.new(expected_seconds) } }
 
 // Makes the cutter's next window of it.
 pub fn Part.place(edit self, edit cutter: Cutter, is_last: Bool) -> Place {
@@ -67,7 +64,6 @@ pub fn Source.fill(edit self, edit part: Part, start: Size, end: Size) fails io.
   }
 
   first = if start == 0 { @mark_size() } else { @first_line(start, end) }
-  proof lines.nothing_spells_nothing()
   part.piece.clear()
   (part.problem, part.text, part.file_size) = (none, proof_only([]), @size)
   (part.start, part.end) = (if start == 0 { 0 } else { first }, first)
@@ -75,11 +71,6 @@ pub fn Source.fill(edit self, edit part: Part, start: Size, end: Size) fails io.
     invariant first <= part.end
       and part.file_size == @size
       and part.start == if start == 0 { 0 } else { first }
-    invariant every contents: List<u8> {
-      if io.holds(@file.name, contents) and contents.size == @size {
-        part.text == contents[first..part.end]
-      }
-    }
 
     loaded = @load_lines(part.end, end)
     part.add_lines(@buffer[..loaded])
@@ -118,8 +109,6 @@ fn Source.first_line(edit self, start: Size, end: Size) -> Size fails io.Error {
 
   var at = start - 1
   while at < end {
-    invariant start - 1 <= at <= @size
-
     loaded = @load(at, usual_line_bytes + at - start)
     if @buffer[..loaded].find('\n') is some(newline) { return at + newline + 1 }
     at += loaded

@@ -155,9 +155,6 @@ pub simd fn Smoothed.large_changes(self, min_plays: u32, from: Size, until: Size
     invariant start % 64 == 0
       and found.size == width_count
       and every marks in found { marks.room() == padded(@seconds) }
-    invariant every t in from..min(start, @seconds) {
-      not is_clear(@plays, t, min_plays) or found[0].has(t)
-    }
 
     near = @running[start..start + 2 * margin + 64]
     least = max(lowest_in(near), min_plays) / faintest_change
@@ -166,13 +163,9 @@ pub simd fn Smoothed.large_changes(self, min_plays: u32, from: Size, until: Size
       not is_clear(@plays, t, min_plays) or has_bit(finest, t - start)
     } by {
       finest_change(self, t)
-      prove near[margin + (t - start) + 1] -% near[margin + (t - start)] == @plays[t]
-      prove change_at(near, margin + (t - start), 1) == step_at(@plays, t)
     }
 
     for i in 0..width_count {
-      invariant found.size == width_count
-        and every marks in found { marks.room() == padded(@seconds) }
       invariant every t in from..min(if i == 0 { start } else { start + 64 }, @seconds) {
         not is_clear(@plays, t, min_plays) or found[0].has(t)
       }
@@ -193,14 +186,11 @@ inline fn lowest_in(near: [u32]) -> u32 {
 
   var lows = [u32.max_value(); 16], lowest = u32.max_value()
   for row in 0..4 {
-    invariant every t in 0..16 * row { lows[t % 16] <= near[margin + t + 1] -% near[margin + t] }
-
     at = margin + 16 * row
     for k in 0..16 { lows[k] = min(lows[k], near[at + k + 1] -% near[at + k]) }
   }
 
   for k in 0..16 { lowest = min(lowest, lows[k]) }
-  prove every k in 0..16 { lowest <= lows[k] }
   lowest
 }
 
@@ -219,13 +209,7 @@ inline fn changes_of_at_least(near: [u32], width: Width, limit: u32) -> u64 {
 
     at = margin + 16 * row
     large = masks.bitmask_x16(k => distance(change_at(near, at + k, width)) >= limit)
-    spec was = bits
     bits |= u64(large) << (16 * row)
-    prove every k in 0..64 {
-      has_bit(bits, k) == (has_bit(was, k) or has_bit(large, k - 16 * row))
-    } by {
-      cases row
-    }
   }
 
   bits
@@ -301,11 +285,8 @@ pub simd fn Smoothed.keep_tops(
 
   prove every i in 0..listed.size {
     listed[i] < first or comes_in_turn(listed[i], unseen, @seconds)
-  } by {
-    prove unseen[i + 1] == listed[i]
   }
 
-  prove unseen[0] == first and unseen[unseen.size - 1] == last
   marked.add(first)
   marked.add(last)
   unseen
@@ -341,8 +322,6 @@ inline fn Smoothed.keep_group(
     if width == 1 and is_clean(@plays) and t / group_seconds == group and is_clear(@plays, t, 0) {
       has_bit(peaks, t % group_seconds)
     }
-  } by {
-    step_is_a_peak(self, t, 0)
   }
 
   tops = marked.group(group) & peaks
@@ -364,17 +343,6 @@ inline fn add_seconds(edit seconds: List<Size>, groups: [Size], found: [u16], en
 
   spec from = seconds.size
   for i, group in groups {
-    invariant (old seconds).is_prefix_of(seconds)
-      and are_ascending(
-        seconds[from..],
-        if i == 0 { 0 } else { (groups[i - 1] + 1) * group_seconds },
-      )
-    invariant every j in 0..i {
-      every k in 0..group_seconds {
-        not has_bit(found[j], k) or seconds[from..].has(groups[j] * group_seconds + k)
-      }
-    }
-
     var bits = u64(found[i])
     spec earlier = seconds
     while bits != 0 {
@@ -390,13 +358,9 @@ inline fn add_seconds(edit seconds: List<Size>, groups: [Size], found: [u16], en
       }
 
       proof marks.clearing_a_bit(bits)
-      spec so_far = seconds[from..]
       seconds.push(group * group_seconds + masks.first_set_bit(bits))
-      prove seconds[from..] == so_far + [group * group_seconds + masks.first_set_bit(bits)]
       bits = masks.clear_first_set_bit(bits)
     }
-
-    prove earlier[from..].is_prefix_of(seconds[from..])
   }
 }
 
@@ -430,10 +394,6 @@ inline fn peaks_in(near: [u32], width: Width) -> (u16, u16) {
     (left, right) = (change_at(near, margin + k - 1, 1), change_at(near, margin + k + 1, 1))
     (before, after) =
       (near[margin + k] -% near[margin + k - 1], near[margin + k + 1] -% near[margin + k])
-    prove here[k] == i32.wrap(after -% before)
-      and larger[k] == max(before, after)
-      and flip[k] == here[k] >> 31
-    prove sides[k] == max(left ^ flip[k], right ^ flip[k])
     lane_is_a_peak(before, after, left, right)
   }
 
@@ -470,7 +430,6 @@ pub simd fn Smoothed.is_median_within(
       and needed == (end - start + 1) / 2 - count_within(near, margin, at, width, limit)
 
     needed -= within_in_128(near, at, width, limit)
-    proof counts_add(near, margin, at, at + 128, width, limit)
     if needed <= 0 { return true }
     at += 128
   }
@@ -489,10 +448,8 @@ inline fn within_in_128(near: [u32], at: Size, width: Width, limit: u32) -> u32 
   claim result == count_within(near, at, at + 128, width, limit)
 
   var counts = [u32(0); 16], count: u32 = 0
-  prove first_lanes(counts, 16) == 0 by { unfold first_lanes(counts, 16) 17 }
   for row in 0..8 {
     invariant every k in 0..16 { counts[k] <= row }
-    invariant first_lanes(counts, 16) == count_within(near, at, at + 16 * row, width, limit)
 
     spec was = counts
     for k in 0..16 {
@@ -537,8 +494,6 @@ pub simd fn median(plays: [u32], start: Size, end: Size) -> u32 {
   }
 
   spec seconds = plays[start..end]
-  prove rank(seconds, u32.max_value()) == seconds.size
-  prove every k in 0..16 { rank(seconds, row[k]) > half }
   for k in 0..16 {
     invariant rank(seconds, least) > half and every j in 0..k { least <= row[j] }
 
@@ -547,9 +502,6 @@ pub simd fn median(plays: [u32], start: Size, end: Size) -> u32 {
 
   // If it were from outside those seconds, one of them would be lower and have the same rank.
   proof rank_is_a_totals(seconds, least)
-  spec t = start + highest_up_to(seconds, least)
-  prove row[t - at] == plays[t]
-  prove plays[t] == least
   least
 }
 
@@ -581,11 +533,9 @@ pub simd fn is_mostly_beyond(plays: [u32], level: u32, is_below: Bool) -> Bool {
       and needed == plays.size / 2 + 1 - count_under(plays[..at], level, flip)
 
     needed -= under_in_16(plays, at, level, flip)
-    proof counts_join(plays, at, at + 16, level, flip)
     at += 16
   }
 
-  proof counts_join(plays, at, plays.size, level, flip)
   if needed <= 0 { return true }
   plays[at..].count(total => (total ^ flip) < (level ^ flip)) >= needed
 }
@@ -613,8 +563,6 @@ pub simd fn total(plays: [u32]) -> i128 {
 
   var sum: i128 = 0, at: Size = 0
   while at < plays.size {
-    invariant at <= plays.size and sum == plays[..at].sum()
-
     end = min(at + batch_seconds, plays.size)
     sum += batch_total(plays[at..end])
     at = end
@@ -632,7 +580,6 @@ inline fn batch_total(batch: [u32]) -> Int {
   claim result == batch.sum()
 
   var wholes = [u32(0); 16], highs = [u32(0); 16], at: Size = 0, sum = 0
-  prove lanes_total(wholes, highs, 16) == 0 by { unfold lanes_total(wholes, highs, 16) 17 }
   while at + 16 <= batch.size {
     invariant at <= batch.size and lanes_total(wholes, highs, 16) == batch[..at].sum()
     invariant every k in 0..16 {

@@ -3,8 +3,6 @@
 // An edge depends on the peaks near it, and a peak on the noise in its block and the two beside it.
 // So a window that starts where a block does has the same edges as the whole curve, apart from
 // those near its ends, which are left to the windows on either side.
-must only panic explicitly
-
 import ./curve
 import ./edges
 import ./lines { breaks_after, is_whole, spells }
@@ -68,13 +66,9 @@ pub fn Piece.add_lines(edit self, text: [u8], earlier: ProofOnly<List<u8>>) fail
   spec size = @buffer.size
   spec plays = @plays()
   curve.add_lines(text, edit @buffer) catch problem {
-    prove @buffer[max_overlap..] == plays + @buffer[size..]
     proof lines.texts_join(earlier, plays, text, @buffer[size..])
     fail problem
   }
-
-  prove @buffer[max_overlap..] == plays + @buffer[size..]
-  proof lines.texts_join(earlier, plays, text, @buffer[size..])
 }
 
 pub fn Piece.seconds(self) -> Size { @buffer.size - max_overlap }

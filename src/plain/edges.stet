@@ -11,11 +11,7 @@ pub fn find(plays: [u32], min_plays: u32) -> List<Edge> {
   claim is_in_order(result)
 
   var followed = List<Sighting>()
-  for finer in reverse at_each_width(plays, min_plays) {
-    invariant are_in_order(followed, plays.size)
-
-    followed = follow(followed, finer)
-  }
+  for finer in reverse at_each_width(plays, min_plays) { followed = follow(followed, finer) }
 
   measure(plays, followed).filter(edge => edge.moves_one_in(faintest_change, min_plays))
 }
@@ -73,9 +69,6 @@ fn measure(plays: [u32], followed: [Sighting]) -> List<Edge> {
 
   var edges = List<Edge>()
   for i, sighting in followed {
-    invariant is_in_order(edges)
-      and every edge in edges { i > 0 and edge.second <= followed[i - 1].second }
-
     before = level_before(plays, followed.get(i - 1), sighting)
     after = level_after(plays, sighting, followed.get(i + 1))
     if sighting.direction.sign * (Int(after) - Int(before)) > 0 {

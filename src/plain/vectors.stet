@@ -26,11 +26,7 @@ pub simd fn widen(edit sums: List<Sum>, width: Size) {
     at += 8
   }
 
-  for i in at..count {
-    invariant is_widened_to(i, sums, old sums, width)
-
-    sums[i] += sums[i + width]
-  }
+  for i in at..count { sums[i] += sums[i + width] }
 
   sums.truncate(count)
 }
@@ -62,8 +58,6 @@ pub simd fn large_changes(before: [Sum], after: [Sum], least: Int) -> List<Size>
   }
 
   for i in at..before.size {
-    invariant are_ascending(found, i)
-
     if is_large(before[i], after[i], least) { found.push(i) }
   }
 

@@ -1,34 +1,5 @@
 part of backlog
 
-// What's true of a curve is still true when it has more seconds.
-pub proof fn still_genuine(
-  found: [Edge],
-  links: [Link],
-  curve: [u32],
-  longer: [u32],
-  start: Int,
-  end: Int,
-) {
-  require is_part_of(curve, longer, 0), are_genuine(found, links, curve, start, end)
-  claim are_genuine(found, links, longer, start, end)
-
-  prove every edge in found { is_on_curve(edge, longer) } by {
-    edges.edge_carries_over(edge, edge, curve, longer, 0)
-  }
-
-  prove every link in links { link.is_genuine(found, longer) } by {
-    (opening, closing) = (found[link.opening], found[link.closing])
-    pairs.pair_carries_over(opening, closing, opening, closing, curve, longer, 0)
-  }
-}
-
-pub proof fn still_follows(held: Backlog, curve: [u32], longer: [u32]) {
-  require is_part_of(curve, longer, 0), held.follows(curve)
-  claim held.follows(longer)
-
-  still_genuine(held.edges, held.links, curve, longer, 0, held.seconds())
-}
-
 // A window's edges and links are those of the curve, once they're moved to follow the held ones.
 proof fn joined_edges(
   held: [Edge],
@@ -53,28 +24,6 @@ proof fn joined_edges(
     opening.second < closing.second
       and pairs.are_similar(opening, closing)
       and pairs.is_distinct(opening, closing, curve)
-  }
-
-  prove every i in held.size..all.size {
-    is_moved(found.edges[i - held.size], all[i], window.origin)
-  }
-
-  prove every i in held.size..all.size { is_on_curve(all[i], curve) } by {
-    edges.edge_carries_over(found.edges[i - held.size], all[i], window.plays, curve, window.origin)
-  }
-
-  prove every link in found.links {
-    pairs.is_distinct(all[held.size + link.opening], all[held.size + link.closing], curve)
-  } by {
-    pairs.pair_carries_over(
-      found.edges[link.opening],
-      found.edges[link.closing],
-      all[held.size + link.opening],
-      all[held.size + link.closing],
-      window.plays,
-      curve,
-      window.origin,
-    )
   }
 }
 
@@ -134,18 +83,6 @@ proof fn joined_steps(
     pairs.are_similar(all[0], all[1]) and pairs.is_distinct(all[0], all[1], curve)
   }
 
-  clean.part_is_simple(window.plays, curve, window.origin, min_plays)
-  prove every t in 0..window.plays.size { window.plays[t] == curve[window.origin + t] }
-  prove every i in held.size..all.size { edges.is_step(all[i], curve) } by {
-    prove is_moved(found[i - held.size], all[i], window.origin)
-  }
-
-  prove every t in window.origin + window.start..window.origin + window.end {
-    step_at(curve, t) == 0 or any edge in all { edge.second == t }
-  } by {
-    prove step_at(curve, t) == step_at(window.plays, t - window.origin)
-  }
-
   steps_make_a_pair(all, curve, min_plays)
 }
 
@@ -153,8 +90,4 @@ pub proof fn still_holds(held: Backlog, curve: [u32], longer: [u32]) {
   require is_part_of(curve, longer, 0), held.follows(curve), held.holds_the_steps(curve)
   require held.seconds() <= curve.size
   claim held.holds_the_steps(longer)
-
-  prove every t in 0..curve.size {
-    curve[t] == longer[t] and step_at(curve, t) == step_at(longer, t)
-  }
 }

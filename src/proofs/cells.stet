@@ -44,8 +44,6 @@ proof fn shifted_digits(digits: u64, skipped: Int) {
   spec word = ((digits | zeros) >> (8 * skipped)) | spaces
   claim every k in 0..8 {
     byte_of(word, k) == if k < 8 - skipped { '0' + byte_of(digits, skipped + k) } else { ' ' }
-  } by {
-    cases skipped
   }
 }
 
@@ -68,8 +66,7 @@ proof fn digits_spell(digits: u64, skipped: Int) {
       == 10 * value_of_digits(cell[..n - 1], 10) + byte_of(digits, skipped + n - 1)
   }
 
-  prove value_of_digits(cell[..0], 10) == 0
-  prove value_of_digits(cell[..cell.size], 10) == value_of_word(digits) by { cases skipped }
+  prove value_of_digits(cell[..cell.size], 10) == value_of_word(digits)
   one_decimal(cell)
 }
 

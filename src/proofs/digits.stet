@@ -35,15 +35,6 @@ proof fn lanes_have_the_value(lanes: [u8], digits: [u8]) {
   require are_lanes_of(lanes, digits)
   claim every i in 0..digits.size { '0' <= digits[i] <= '9' }
   claim value_of_digits(digits, 10) == value_of_lanes(lanes)
-
-  prove every i in 0..digits.size { digits[i] == '0' + lanes[i + 8 - digits.size] }
-  prove every n in 1..digits.size + 1 {
-    value_of_digits(digits[..n], 10)
-      == 10 * value_of_digits(digits[..n - 1], 10) + lanes[n + 7 - digits.size]
-  }
-
-  prove value_of_digits(digits[..0], 10) == 0
-  prove value_of_digits(digits[..digits.size], 10) == value_of_lanes(lanes) by { cases digits.size }
 }
 
 // Whether `row` is the lines at `at`, spread out by the layout, and every lane is valid.
@@ -78,16 +69,9 @@ proof fn lanes_are_a_line(
 
   (start, lanes) = (at + line * length, row[8 * line..8 * line + 8])
   prove 0 <= line * length <= 64 - length
-  prove every i in 8 - digits..8 {
-    layout.source[8 * line + i] == line * length + i - (8 - digits)
-      and layout.least[8 * line + i] == '0'
-      and layout.spread[8 * line + i] == 9
-  }
 
   prove every i in 8 - digits..8 {
     lanes[i] <= 9 and lanes[i] == text[start + i - (8 - digits)] - '0'
-  } by {
-    prove row[8 * line + i] == text[start + i - (8 - digits)] -% '0'
   }
 
   prove every i in 0..8 - digits { lanes[i] == 0 } by { prove layout.spread[8 * line + i] == 0 }
@@ -97,7 +81,6 @@ proof fn lanes_are_a_line(
   prove layout.source[before] == line * length + length - 1
     and layout.least[before] == '\n'
     and row[before] == 0
-  prove text[start + length - 1] == '\n'
   if length == digits + 2 {
     prove layout.source[before - 1] == line * length + digits
       and layout.least[before - 1] == '\r'
@@ -105,12 +88,6 @@ proof fn lanes_are_a_line(
     prove text[start + digits] == '\r'
   }
 
-  lanes_have_the_value(lanes, text[start..start + digits])
-  prove every i in start..start + digits { '0' <= text[i] <= '9' } by {
-    prove text[start..start + digits][i - start] == text[i]
-  }
-
-  prove text[start..start + length - 1][..digits] == text[start..start + digits]
   lines.digits_are_a_total(text[start..start + length - 1], digits, u32(value_of_lanes(lanes)))
 }
 
@@ -140,7 +117,6 @@ proof fn row_is_lines(
     row_is_lines(row, text, at, layout, length, digits, plays, totals, count - 1)
     lanes_are_a_line(row, text, at, layout, length, digits, count - 1)
     lines.next_line(text, start, start + length - 1, plays + totals[..count - 1])
-    prove plays + totals[..count - 1] + [totals[count - 1]] == plays + totals[..count]
   }
 }
 

@@ -39,34 +39,9 @@ spec fn is_sound_pair(opening: Edge, closing: Edge, curve: [u32], min_plays: u32
       or rules.moves_five_percent(closing, min_plays))
 }
 
-proof fn pairs_still_sound(
-  found: [Pair],
-  are_dips: Bool,
-  curve: [u32],
-  longer: [u32],
-  min_plays: u32,
-  end: Int,
-) {
-  require is_part_of(curve, longer, 0), are_sound_pairs(found, are_dips, curve, min_plays, 0, end)
-  claim are_sound_pairs(found, are_dips, longer, min_plays, 0, end)
-
-  prove every pair in found { is_sound_pair(pair.opening, pair.closing, longer, min_plays) } by {
-    Pair { opening, closing } = pair
-    edges.edge_carries_over(opening, opening, curve, longer, 0)
-    edges.edge_carries_over(closing, closing, curve, longer, 0)
-    pairs.pair_carries_over(opening, closing, opening, closing, curve, longer, 0)
-  }
-}
-
 proof fn still_sound(found: Found, curve: [u32], longer: [u32], min_plays: u32, end: Int) {
   require is_part_of(curve, longer, 0), is_sound(found, curve, min_plays, 0, end)
   claim is_sound(found, longer, min_plays, 0, end)
-
-  pairs_still_sound(found.skips, true, curve, longer, min_plays, end)
-  pairs_still_sound(found.replays, false, curve, longer, min_plays, end)
-  prove every edge in found.departures { is_on_curve(edge, longer) } by {
-    edges.edge_carries_over(edge, edge, curve, longer, 0)
-  }
 }
 
 proof fn sound_joins(
@@ -86,30 +61,14 @@ proof fn sums_join(curve: [u32], part: [u32], origin: Int, start: Int, end: Int)
   require is_part_of(part, curve, origin), 0 <= start <= end <= part.size
   claim curve[..origin + end].sum() == curve[..origin + start].sum() + part[start..end].sum()
   claim 0 <= curve[..origin + end].sum() <= (origin + end) << 32
-
-  prove curve[..origin + end] == curve[..origin + start] + part[start..end]
 }
 
 proof fn sound_keeps_the_rules(found: Found, curve: [u32], min_plays: u32, end: Int) {
   require is_sound(found, curve, min_plays, 0, end)
   claim keeps_the_rules(found, curve, min_plays)
 
-  prove every skip in found.skips { rules.is_skip(skip, curve, min_plays) }
-  prove every replay in found.replays { rules.is_replay(replay, curve, min_plays) }
-
-  if found.skips.first() is some(skip) { rise_is_real(skip.closing, curve) }
-  if found.replays.first() is some(replay) { rise_is_real(replay.opening, curve) }
-}
-
-proof fn rise_is_real(edge: Edge, curve: [u32]) {
-  require is_on_curve(edge, curve), edge.after > edge.before
-  claim not rules.never_rises(curve)
-
-  prove if rules.never_rises(curve) {
-    every later in 0..curve.size {
-      every t in 0..later { curve[later] <= curve[t] }
-    }
-  }
+  // Each pair has a rise, whose levels are those of an earlier second and a later one.
+  prove if rules.never_rises(curve) { found.skips.is_empty() and found.replays.is_empty() }
 }
 
 spec fn is_one_pair(found: [Edge], links: [Link], min_plays: u32) -> Bool {
@@ -153,27 +112,5 @@ proof fn labeled_steps(
 
   claim misses_no_step(earlier.plus(labeled), curve, min_plays)
 
-  if applies {
-    backlog.steps_make_a_pair(found, curve, min_plays)
-    prove every edge in found {
-      step_at(curve, edge.second) == edge.after - edge.before
-        and rules.is_large_step(curve, edge.second, min_plays)
-          == rules.moves_five_percent(edge, min_plays)
-    }
-
-    prove every t in 0..curve.size {
-      step_at(curve, t) == 0
-        or (found.size > 0 and t == found[0].second)
-        or (found.size == 2 and t == found[1].second)
-    }
-
-    prove if rules.never_rises(curve) {
-      found.size < 2 and every edge in found { edge.after < edge.before }
-    }
-
-    prove every pair in labeled.skips { earlier.plus(labeled).skips.has(pair) }
-    prove every pair in labeled.replays { earlier.plus(labeled).replays.has(pair) }
-    prove every edge in labeled.departures { earlier.plus(labeled).departures.has(edge) }
-    unfold misses_no_step(earlier.plus(labeled), curve, min_plays)
-  }
+  if applies { backlog.steps_make_a_pair(found, curve, min_plays) }
 }

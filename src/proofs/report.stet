@@ -28,17 +28,6 @@ spec fn are_packable(origin: Int, entries: [Entry]) -> Bool {
   }
 }
 
-proof fn packing_grows(origin: Int, entries: [Entry], count: Int) {
-  require 0 <= count <= entries.size
-  decreases entries.size
-  claim packing(origin, entries[..count]).is_prefix_of(packing(origin, entries))
-
-  if count < entries.size {
-    packing_grows(origin, entries[..entries.size - 1], count)
-    prove entries[..entries.size - 1][..count] == entries[..count]
-  }
-}
-
 proof fn row_is_packed(origin: Int, entries: [Entry], index: Int) {
   require 0 <= index < entries.size
 
@@ -50,11 +39,6 @@ proof fn row_is_packed(origin: Int, entries: [Entry], index: Int) {
   claim appears_at(packing(origin, entries), length, at + gap.size)
   claim appears_at(packing(origin, entries), size, at + gap.size + length.size)
   claim packing(origin, entries[..index + 1]).size == at + gap.size + length.size + size.size
-
-  packing_grows(origin, entries, index + 1)
-  prove entries[..index + 1][..index] == entries[..index]
-  prove packing(origin, entries[..index + 1])
-    == packing(origin, entries[..index]) + gap + length + size
 }
 
 // The findings so far, with the first few of each kind of the new ones.
@@ -96,9 +80,6 @@ proof fn next_entry(
       entries + [listing.stretch(:skip, pair)],
       with_first(found, more, skips + 1, replays, departures),
     )
-  } by {
-    prove found.skips + more.skips[..skips + 1]
-      == found.skips + more.skips[..skips] + [more.skips[skips]]
   }
 
   claim if more.replays.get(replays) is some(pair) and latest <= pair.opening.second {
@@ -106,9 +87,6 @@ proof fn next_entry(
       entries + [listing.stretch(:replay, pair)],
       with_first(found, more, skips, replays + 1, departures),
     )
-  } by {
-    prove found.replays + more.replays[..replays + 1]
-      == found.replays + more.replays[..replays] + [more.replays[replays]]
   }
 
   claim if more.departures.get(departures) is some(edge) and latest <= edge.second {
@@ -116,9 +94,6 @@ proof fn next_entry(
       entries + [listing.departure(edge)],
       with_first(found, more, skips, replays, departures + 1),
     )
-  } by {
-    prove found.departures + more.departures[..departures + 1]
-      == found.departures + more.departures[..departures] + [more.departures[departures]]
   }
 }
 
@@ -126,9 +101,6 @@ proof fn last_page_grows(pages: [Page], grown: [Page], entry: Entry) {
   require 0 < pages.size == grown.size, grown[..pages.size - 1] == pages[..pages.size - 1]
   require grown[pages.size - 1].entries == pages[pages.size - 1].entries + [entry]
   claim entries_of(grown) == entries_of(pages) + [entry]
-
-  last = pages.size - 1
-  prove pages == pages[..last] + [pages[last]] and grown == grown[..last] + [grown[last]]
 }
 
 proof fn one_more_page(pages: [Page], index: Int, widths: Widths) {
@@ -137,11 +109,6 @@ proof fn one_more_page(pages: [Page], index: Int, widths: Widths) {
     == listing.text_of(entries_of(pages[..index]), widths)
       + pages[index].entries.flat_map(entry => line_of(entry, widths))
   claim every entry in pages[index].entries { entries_of(pages).has(entry) }
-
-  prove pages[..index + 1] == pages[..index] + [pages[index]]
-  prove entries_of(pages[..index + 1]) == entries_of(pages[..index]) + pages[index].entries
-  prove pages == pages[..index + 1] + pages[index + 1..]
-  prove entries_of(pages) == entries_of(pages[..index + 1]) + entries_of(pages[index + 1..])
 }
 
 spec fn line_size(entry: Entry, widths: Widths) -> Int {
@@ -156,7 +123,6 @@ proof fn clock_size(second: Int, latest: Int) {
   claim listing.clock(second).size <= signed_decimal(latest / 3600).size + 6
 
   cells.larger_is_no_shorter(second / 3600, latest / 3600)
-  if second < 3600 { cells.larger_is_no_shorter(second / 60, 59) }
 }
 
 proof fn covered_fits(entry: Entry, largest: Largest) {
@@ -182,6 +148,4 @@ pub proof fn all_pages(rows: Table) {
   prove every entry in rows.rows.entries() { listing.fits(entry, rows.rows.largest.widths()) } by {
     covered_fits(entry, rows.rows.largest)
   }
-
-  prove rows.rows.pages[..rows.page_count()] == rows.rows.pages
 }

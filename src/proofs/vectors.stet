@@ -18,10 +18,6 @@ proof fn rank_is_a_totals(plays: [u32], level: u32) {
   require rank(plays, level) > 0
   claim highest_up_to(plays, level) >= 0
   claim rank(plays, plays[highest_up_to(plays, level)]) == rank(plays, level)
-
-  count_range(plays, total => total <= level)
-  highest = plays[highest_up_to(plays, level)]
-  count_same(plays, total => total <= level, total => total <= highest)
 }
 
 proof fn halve_mask(mask: u64) {
@@ -39,7 +35,6 @@ proof fn mask_counts<T: Exact>(mask: u64, items: [T], passes: fn(T) -> Bool) {
   if items.size > 0 {
     halve_mask(mask)
     mask_counts(mask >> 1, items[1..], passes)
-    count_join(items[..1], items[1..], passes)
   }
 }
 
@@ -53,8 +48,6 @@ proof fn flipped_count(plays: [u32], level: u32, flip: u32, is_below: Bool) {
 
   if is_below {
     count_same(plays, total => (total ^ flip) < (level ^ flip), total => total < level)
-  } else {
-    count_same(plays, total => (total ^ flip) < (level ^ flip), total => total > level)
   }
 }
 
@@ -191,33 +184,7 @@ proof fn clean_is_quiet(curve: Smoothed, start: Int, end: Int, limit: u32) {
   if start < end {
     clean_is_quiet(curve, start, end - 1, limit)
     finest_change(curve, end - 1)
-    prove step_at(curve.plays, end - 1) != 0
-      or is_within(curve.running[start..], margin + end - 1 - start, 1, limit)
-    prove every t in start..end - 1 {
-      clean.are_unlike(step_at(curve.plays, t), step_at(curve.plays, end - 1))
-    } by {
-      clean.steps_are_unlike(curve.plays, t, end - 1)
-    }
   }
-}
-
-// A clear step in a clean curve is a peak, if it has a second with a change on each side.
-proof fn step_is_a_peak(curve: Smoothed, second: Size, min_plays: u32) {
-  require is_clean(curve.plays),
-    is_clear(curve.plays, second, min_plays),
-    1 < second < curve.seconds - 1
-
-  spec start = second / group_seconds * group_seconds
-  claim is_finest_peak(
-    curve.running[start..start + group_seconds + 2 * margin],
-    second % group_seconds,
-  )
-
-  finest_change(curve, second - 1)
-  finest_change(curve, second)
-  finest_change(curve, second + 1)
-  clean.steps_are_unlike(curve.plays, second, second - 1)
-  clean.steps_are_unlike(curve.plays, second, second + 1)
 }
 
 // Whether second k of a group has a large change at width 1, and its neighbors don't go that way.
