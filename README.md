@@ -26,7 +26,7 @@ With no file, or `-`, it reads standard input. An episode that averages fewer th
 It exits with 0 if it read the episode, whatever it found, with 1 for damaged input, with 2 for a bad option or a file that can't be read, and with 3 if output was lost.
 
 ## Speed
-An episode takes about a millisecond. 20,000 of them end to end, which are 54 million lines and 380 MB, take about 0.1 s and 7 MB on four cores, or 0.3 s on one. A file of over 512 KB is read on all cores, unless `STET_CORES` allows fewer, and a pipe on one. To time it:
+An episode takes about a millisecond. 20,000 of them end to end, which are 54 million lines and 380 MB, take about 0.1 s and 8 MB on four cores, or 0.3 s on one. A file of over 512 KB is read on all cores, unless `STET_CORES` allows fewer, and a pipe on one. To time it:
 
 ```sh
 stet build bench/episodes.stet -o tmp/episodes && tmp/episodes 20000 > tmp/load
@@ -36,32 +36,49 @@ stet build && time tmp/main tmp/load > tmp/out
 Memory grows with what can't be settled yet: 4 bytes for each second after an edge that a later one could still close, and the edges of an unbroken chain of possible pairs. Ten million seconds with an edge every four take about 0.4 s and 160 MB. Stretches with a total of 134,217,728 or more don't fit the 32-bit lanes, and take about ten times as long.
 
 ## How it works
-1. **Read** (src/episode.stet, src/curve.stet, src/digits.stet). Lines of the same length are parsed 16 at a time. A long curve is cut into overlapping windows (src/windows.stet), which makes no difference to the answer.
+1. **Read** (src/episode.stet, src/source.stet, src/curve.stet, src/digits.stet). Lines of the same length are parsed 16 at a time. A long curve is cut into overlapping windows (src/windows.stet), which makes no difference to the answer.
 2. **Smooth** (src/vectors.stet). Vector code compares the 1, 2, 4, 8 and 16 seconds on either side of each second.
 3. **Sight** (src/sightings.stet). At each width, a large change that stands out from the noise nearby is a sharp rise or fall. Each is kept at the finest width that shows it.
 4. **Measure** (src/edges.stet). Its size is measured on the curve.
 5. **Pair** (src/pairs.stet). Opposite edges of similar size are paired, so that the whole episode fits best. Edges wait in src/backlog.stet until later windows can't change that.
 6. **Label** (src/findings.stet). Dips are skips, bumps are replays, and unmatched falls are departures.
+7. **Print** (src/answer.stet, src/report.stet, src/cells.stet). However the input was read, the findings end up in an `Answer`, whose table is printed.
 
 src/plain has a slow, plain version of the same steps. The command only runs it to find the edges of those very large totals, so both take their thresholds from src/thresholds.stet.
 
 NOTES.md gives the thresholds, and the cases that totals can't settle.
 
 ## How we know it's right
-**Proved** of the command: no input can crash the code that turns lines into totals. Cutting a long input into pieces for it is only tested.
+The claims to read are those on `main` and on `Answer`, in src/answer.stet. Their terms are in src/rules.stet, src/clean.stet, src/lines.stet and src/listing.stet, which only claims use. src/proofs has lemmas.
 
-**Proved of the plain version, and only tested of the command,** for any list of totals:
-- Each skip is a range of whole seconds inside the episode, and no two overlap.
-- The audience leaves and comes back. Within 75 seconds before a skip, and again within 75 seconds after it, there's a second with more plays than most of the seconds that it jumps over.
-- A curve that never rises gives no skips.
-- An episode is turned down for too few plays exactly when its average is under `--min-plays`.
+### Proved of the command
+These hold for short files, long files and pipes, whenever it reads an episode and exits with 0.
+- **Skips.** Each is a range of whole seconds inside the episode, and no two overlap. The audience leaves and comes back: within 75 seconds before a skip, and again within 75 seconds after it, there's a second with more plays than most of the seconds that it jumps over.
+- **Replays.** Each is inside the episode, and most of its seconds have more plays than one within 75 seconds before it, and than one within 75 seconds after.
+- **Departures.** Each is inside the episode, and isn't where a listed skip or replay starts or ends. A second within 75 after it has fewer plays than one within 75 before, by at least 5% of the earlier one's, and of `--min-plays`.
+- **Sizes.** An edge's two levels are the plays of real seconds within 75 on each side. The two edges of a skip or a replay go opposite ways, neither is over twice the other, and at least one moves 5%.
+- **A curve that never rises** gives no skips and no replays.
+- **Too few plays.** An episode is turned down exactly when its average is under `--min-plays`, and then it gets no findings.
+- **Clean shapes are found.** Take a curve that's flat but for one dip or one bump, whose sides each take one second and have sizes as above. It gets a skip or a replay at exactly those seconds. One that's flat but for a single fall of 5% or more gets a departure there. The curve has to have enough plays, at least 5 seconds, and totals under 134,217,728.
+- **Lines.** Line N is second N - 1, and every line is a total. On a long file this also rests on a check, below.
+- **The table** is all that's printed on standard output. It has one row for each of those findings, in order of time, with its kind, seconds, plays, share and time, and spaces between them.
 
-None of this says that a real skip is found, or that the rest can't stop on a failed check.
+And on any run:
+- A complaint about damage is true: the input is empty, or the line that it names is the first that isn't a total. On a long file this rests on the same check.
+- No index, conversion or sum in the program's own code can stop it, other than a 64-bit counter running out. It can still stop at the checks below.
 
-**Checked as it runs:** indexes and arithmetic that aren't proved safe, including that an edge spans under a minute, which the 75 seconds rely on.
+### Where the proofs stop
+- They take it that the input doesn't change while it's read. They don't cover parsing the options, choosing which file to open, or panics inside Stet's own libraries.
+- They don't say that a run ends, what it costs, or that it exits with 0 on good input.
+- They say that what's listed is real, but only on the clean shapes that nothing is missed. So they don't say that a skip is found among noise or beside other edges, or that the best pairs are chosen.
 
-**Only tested:**
-- That the command gives the plain version's totals, findings, table and complaints about damage, wherever the input is cut and in whatever order the cores run.
-- That skips, replays and departures are found, at the right second and size, and that noise and drift give none. The tests use clean shapes, generated staircases, and simulated audiences of 2,000 viewers.
-- That the vector code agrees with plain loops, and that the plain version's choice among overlapping pairs agrees with trying every choice.
-- Reading the totals, refusing damaged ones, and printing the table.
+### Checked as it runs
+- A proof can't follow what one core hands to another, which happens for a file of over 512 KB. Each part of it is proved to be the file's own bytes, and its totals to be their lines. That the parts follow on from each other and cover the file is checked as each is added. If their bytes don't, the command exits with 2, and if their seconds don't, it panics. Either way it prints no findings.
+- It panics on a curve of over 2^55 seconds.
+
+### Only tested
+- That skips, replays and departures are found at the right second and size on other curves, and that noise and drift give none. The tests use clean shapes of any height, generated staircases, and simulated audiences of 2,000 viewers.
+- Each threshold at its limit, on both ordinary totals and very large ones.
+- That the command gives the plain version's totals, findings, table and complaints about damage, wherever the input is cut and in whatever order the cores run. Three `tested claim`s compare the two on the other tests' calls too.
+- That the plain version's choice among overlapping pairs agrees with trying every choice.
+- The words of each message, and which failure gets which exit code.
