@@ -35,6 +35,17 @@ test "a dip inside a dip gives one skip, the deeper, and no departure" {
   expect places(deep_outside) == Places { skips: [(100, 190)] }
 }
 
+// Some leave for good at 100. Others drift off half an hour later, and come back at 2220.
+test "a stretch that has about as many plays as what follows it isn't a skip" {
+  plays = steps([(100, 1000), (2000, 899)]) + ramp(90, 899, 800) + steps([(30, 800), (100, 900)])
+  expect places(plays) == Places { departures: [100] }
+}
+
+test "a stretch that has about as many plays as what's before it isn't a replay" {
+  plays = steps([(100, 900), (30, 1000)]) + ramp(90, 1000, 901) + steps([(2000, 901), (100, 800)])
+  expect places(plays) == Places { departures: [2220] }
+}
+
 test "a finding has to move 5% of the audience" {
   expect places(steps([(60, 1000), (60, 950)])) == Places { departures: [60] }
   expect places(steps([(60, 1000), (60, 951)])) == Places {}
