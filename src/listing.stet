@@ -2,7 +2,7 @@
 import ./edges { Edge }
 import ./pairs { Pair }
 import ./report { Kind, Widths }
-import ./rules { Found, size_of }
+import ./rules { Found, moved_by, size_of }
 
 // A departure's `end` is its `start`, and isn't shown.
 pub spec data Entry { kind: Kind, start: Int, end: Int, plays: Int, share: Int }
@@ -20,7 +20,7 @@ pub spec fn lists(entries: [Entry], found: Found) -> Bool {
 }
 
 pub spec fn stretch(kind: Kind, pair: Pair) -> Entry {
-  plays = min(size_of(pair.opening), size_of(pair.closing))
+  plays = moved_by(pair)
   Entry {
     kind,
     start: pair.opening.second,

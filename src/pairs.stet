@@ -40,12 +40,12 @@ pub fn Pair.score(self) -> F64 {
 }
 
 // Whether more than half of the seconds in a range have fewer plays than `level`.
-pub spec fn is_mostly_below(plays: [u32], start: Int, end: Int, level: u32) -> Bool {
+pub spec fn is_mostly_below(plays: [u32], start: Int, end: Int, level: Int) -> Bool {
   0 <= start < end <= plays.size
     and 2 * plays[start..end].count(total => total < level) > end - start
 }
 
-pub spec fn is_mostly_above(plays: [u32], start: Int, end: Int, level: u32) -> Bool {
+pub spec fn is_mostly_above(plays: [u32], start: Int, end: Int, level: Int) -> Bool {
   0 <= start < end <= plays.size
     and 2 * plays[start..end].count(total => total > level) > end - start
 }

@@ -69,13 +69,13 @@ pub spec fn is_large_step(plays: [u32], second: Int, min_plays: u32) -> Bool {
 pub spec fn is_skip(pair: Pair, plays: [u32], min_plays: u32) -> Bool {
   pair.opening.after < pair.opening.before
     and is_matched(pair, plays, min_plays)
-    and audience_returns(plays, pair.opening.second, pair.closing.second)
+    and audience_returns(plays, pair.opening.second, pair.closing.second, moved_by(pair))
 }
 
 pub spec fn is_replay(pair: Pair, plays: [u32], min_plays: u32) -> Bool {
   pair.opening.after > pair.opening.before
     and is_matched(pair, plays, min_plays)
-    and audience_swells(plays, pair.opening.second, pair.closing.second)
+    and audience_swells(plays, pair.opening.second, pair.closing.second, moved_by(pair))
 }
 
 pub spec fn is_departure(edge: Edge, plays: [u32], min_plays: u32) -> Bool {
@@ -103,25 +103,29 @@ pub spec fn size_of(edge: Edge) -> Int {
   max(edge.before, edge.after) - min(edge.before, edge.after)
 }
 
+// The plays that the table gives for a skip or a replay.
+pub spec fn moved_by(pair: Pair) -> Int { min(size_of(pair.opening), size_of(pair.closing)) }
+
 pub spec fn moves_five_percent(edge: Edge, min_plays: u32) -> Bool {
   100 * size_of(edge) >= 5 * max(max(edge.before, edge.after), min_plays)
 }
 
 // Whether the audience leaves and comes back: there's a second shortly before the skip, and one
-// shortly after, that both have more plays than most of the seconds that it jumps over.
-pub spec fn audience_returns(plays: [u32], start: Int, end: Int) -> Bool {
+// shortly after, that both have more plays than most of the seconds that it jumps over, by more
+// than a quarter of the plays that it `moved`.
+pub spec fn audience_returns(plays: [u32], start: Int, end: Int, moved: Int) -> Bool {
   any earlier in max(start - 75, 0)..min(start, plays.size) {
     any later in max(end, 0)..min(end + 75, plays.size) {
-      is_mostly_below(plays, start, end, min(plays[earlier], plays[later]))
+      is_mostly_below(plays, start, end, min(plays[earlier], plays[later]) - moved / 4)
     }
   }
 }
 
 // The same for a replay, whose seconds mostly have more plays than those two.
-pub spec fn audience_swells(plays: [u32], start: Int, end: Int) -> Bool {
+pub spec fn audience_swells(plays: [u32], start: Int, end: Int, moved: Int) -> Bool {
   any earlier in max(start - 75, 0)..min(start, plays.size) {
     any later in max(end, 0)..min(end + 75, plays.size) {
-      is_mostly_above(plays, start, end, max(plays[earlier], plays[later]))
+      is_mostly_above(plays, start, end, max(plays[earlier], plays[later]) + moved / 4)
     }
   }
 }

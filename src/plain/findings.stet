@@ -19,7 +19,7 @@ pub fn find(plays: [u32], min_plays: u32) -> Findings? {
   claim if result is some(found) {
     every skip in found.skips {
       0 < skip.start() < skip.end() < plays.size
-        and audience_returns(plays, skip.start(), skip.end())
+        and audience_returns(plays, skip.start(), skip.end(), skip.size())
     }
   }
 
@@ -44,7 +44,7 @@ pub fn find(plays: [u32], min_plays: u32) -> Findings? {
 
   // If there were a skip, a later second would have more plays than one inside it.
   prove if never_rises(plays) and not skips.is_empty() { false } by {
-    prove audience_returns(plays, skips[0].start(), skips[0].end())
+    prove audience_returns(plays, skips[0].start(), skips[0].end(), skips[0].size())
   }
 
   Findings {
