@@ -24,6 +24,7 @@
 - A change that takes over about a minute is a slope, and isn't listed, however many people it loses.
 - An edge that takes several seconds is placed where half of it has happened. Steps that go the same way within 4 seconds are one edge.
 - An edge's size includes the drift in the seconds beside it. So a small, gradual skip can be listed as a departure where the audience is shrinking fast, as in the first minute.
+- A skip can be listed as a departure if over one and a half times as many people drift away during it as skip it, since too little of it is then lower than what follows.
 - A rise with no fall to match isn't listed. So a skip needs at least one second before it and one after, and credits that are skipped to the end are a departure.
 - If an edge could pair either way, larger, better matched and shorter pairs win. A pair has fewer than 32 other edges inside it.
 - Of dips that overlap, only the best scoring are suggested, which usually means the deepest. The others aren't listed.

@@ -5,6 +5,7 @@
 must not panic
 
 import ./edges { Edge, is_in_order, is_moved, is_on_curve, is_part_of }
+import ./thresholds { least_depth }
 import ./vectors
 
 // An edge's partner is at most this many edges later, which keeps the work linear.
@@ -50,12 +51,14 @@ pub spec fn is_mostly_above(plays: [u32], start: Int, end: Int, level: Int) -> B
     and 2 * plays[start..end].count(total => total > level) > end - start
 }
 
-// Whether most of a dip's seconds are below the levels on both sides, or most of a bump's above.
+// Whether most of a dip's seconds are well below the levels on both sides, or a bump's well above.
 pub spec fn is_distinct(opening: Edge, closing: Edge, plays: [u32]) -> Bool {
+  (start, end) = (opening.second, closing.second)
+  margin = min(opening.size(), closing.size()) / least_depth
   if opening.after < opening.before {
-    is_mostly_below(plays, opening.second, closing.second, min(opening.before, closing.after))
+    is_mostly_below(plays, start, end, min(opening.before, closing.after) - margin)
   } else {
-    is_mostly_above(plays, opening.second, closing.second, max(opening.before, closing.after))
+    is_mostly_above(plays, start, end, max(opening.before, closing.after) + margin)
   }
 }
 
@@ -246,9 +249,11 @@ pub inline fn stays_open(opening: Edge, inside: [Edge]) -> Bool {
 // The test of `is_distinct`, where `plays[0]` is second `origin`.
 fn stands_apart(opening: Edge, closing: Edge, plays: [u32], origin: Size) -> Bool {
   require origin <= opening.second < closing.second <= origin + plays.size
+  require opening.direction() != closing.direction()
 
   (before, after, is_dip) = (opening.before, closing.after, opening.direction() is :fall)
-  level = if is_dip { min(before, after) } else { max(before, after) }
+  margin = u32(min(opening.size(), closing.size()) / least_depth)
+  level = if is_dip { min(before, after) - margin } else { max(before, after) + margin }
   vectors.is_mostly_beyond(plays[opening.second - origin..closing.second - origin], level, is_dip)
 }
 

@@ -1,5 +1,6 @@
-// What counts as an edge. The vector code and ./plain both go by these, since a curve's very large
-// totals go through one and its others through the other. thresholds.tests tries each at its limit.
+// What counts as an edge, a dip or a bump. The vector code and ./plain both go by these, since a
+// curve's very large totals go through one and its others through the other. thresholds.tests tries
+// each at its limit.
 
 // The smoothing widths are 1, 2, 4, 8 and 16 seconds.
 pub const width_count = 5
@@ -29,3 +30,7 @@ pub const max_gap = 4
 
 // The level on each side of an edge is the median of at most this many seconds.
 pub const level_seconds = 15
+
+// Most of a dip or a bump is beyond both of its sides by more than 1 part in this many of its size.
+// Asking for more would lose small skips in an audience that's shrinking.
+pub const least_depth = 4

@@ -1,6 +1,7 @@
 // Each test has a curve on either side of one threshold, in numbers of its own. It's tried as it
 // is, which the vector code handles, and scaled up until only the plain code can.
 import ./edges { Edge }
+import ./findings
 import ./shapes { ramp, rough, steps }
 import ./vectors
 
@@ -87,4 +88,20 @@ test "a huge total far away changes no edge" (seed: u32) {
   var with_huge = copy plays
   with_huge[plays.size - 1] = u32.max_value()
   expect edges.find(with_huge, 20, 0, 1200) == edges.find(plays, 20, 0, 1200)
+}
+
+// Returns the seconds of each skip, and then of each replay.
+fn stretches_in(plays: [u32], is_huge: Bool) -> List<(Int, Int)> {
+  scale: u32 = if is_huge { 1 << 18 } else { 1 }
+  found = findings.find(plays.map(total => total * scale), 0) else panic("no plays are needed")
+  (found.skips + found.replays).map(pair => (Int(pair.start()), Int(pair.end())))
+}
+
+test "most of a dip or a bump is beyond its sides by over a quarter of its size" {
+  is_huge = each(false, true)
+  (depth, expected) = each((51, 1), (50, 0))
+  dip = steps([(100, 1200), (2000, 1000 - depth)]) + ramp(200, 1000 - depth, 800)
+  expect stretches_in(dip + steps([(30, 800), (100, 1000)]), is_huge).size == expected
+  bump = ramp(200, 1200, 1000 + depth) + steps([(2000, 1000 + depth), (100, 800)])
+  expect stretches_in(steps([(100, 1000), (30, 1200)]) + bump, is_huge).size == expected
 }

@@ -1,6 +1,7 @@
 // The plain version of ../pairs, which tries every edge in reach and works on a whole curve.
 import ../edges { Edge, is_in_order }
 import ../pairs { Pair, are_similar, is_genuine, reach }
+import ../thresholds { least_depth }
 
 // Each edge is in at most one pair. Pairs may overlap, since each round works on the edges that
 // the earlier ones left, and finds the pairs inside or around theirs.
@@ -62,15 +63,16 @@ fn stays_open(pair: Pair, inside: [Edge]) -> Bool {
   true
 }
 
-// Whether most of a dip's seconds are below the levels on both sides, or most of a bump's above.
+// Whether most of a dip's seconds are well below the levels on both sides, or a bump's well above.
 fn stands_apart(pair: Pair, plays: [u32]) -> Bool {
   require pair.end() <= plays.size
 
   seconds = plays[pair.start()..pair.end()]
+  margin = pair.size() / least_depth
   count = if pair.is_dip() {
-    seconds.count(total => total < min(pair.opening.before, pair.closing.after))
+    seconds.count(total => total < min(pair.opening.before, pair.closing.after) - margin)
   } else {
-    seconds.count(total => total > max(pair.opening.before, pair.closing.after))
+    seconds.count(total => total > max(pair.opening.before, pair.closing.after) + margin)
   }
 
   2 * count > seconds.size
