@@ -46,6 +46,18 @@ test "a stretch that has about as many plays as what's before it isn't a replay"
   expect places(plays) == Places { departures: [2220] }
 }
 
+test "a skip doesn't jump over minutes that everyone gradually came back for" {
+  watched = ramp(90, 600, 1000) + steps([(500, 1000)]) + ramp(90, 1000, 600)
+  plays = steps([(100, 1000), (300, 600)]) + watched + steps([(300, 600), (100, 1000)])
+  expect places(plays)?.skips == []
+}
+
+test "a replay doesn't take in minutes that nobody replayed" {
+  ordinary = ramp(90, 1400, 1000) + steps([(500, 1000)]) + ramp(90, 1000, 1400)
+  plays = steps([(100, 1000), (300, 1400)]) + ordinary + steps([(300, 1400), (100, 1000)])
+  expect places(plays)?.replays == []
+}
+
 test "a finding has to move 5% of the audience" {
   expect places(steps([(60, 1000), (60, 950)])) == Places { departures: [60] }
   expect places(steps([(60, 1000), (60, 951)])) == Places {}
