@@ -51,6 +51,17 @@ pub spec fn is_mostly_above(plays: [u32], start: Int, end: Int, level: Int) -> B
     and 2 * plays[start..end].count(total => total > level) > end - start
 }
 
+// Whether a dip never has 30 seconds in a row that are above `level`, or a bump 30 that are below.
+pub spec fn has_no_lapse(seconds: [u32], level: Int, is_dip: Bool) -> Bool {
+  opaque
+
+  every start in 0..seconds.size - 29 {
+    any t in start..start + 30 {
+      if is_dip { seconds[t] <= level } else { seconds[t] >= level }
+    }
+  }
+}
+
 // Whether most of a dip's seconds are well below the levels on both sides, or a bump's well above.
 pub spec fn is_distinct(opening: Edge, closing: Edge, plays: [u32]) -> Bool {
   (start, end) = (opening.second, closing.second)

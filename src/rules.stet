@@ -2,7 +2,7 @@
 import ./clean { is_simple, step_at }
 import ./edges { Edge, is_on_curve }
 import ./findings { Findings }
-import ./pairs { Pair, is_mostly_above, is_mostly_below }
+import ./pairs { Pair, has_no_lapse, is_mostly_above, is_mostly_below }
 
 // Findings, in any number.
 pub spec data Found {
@@ -70,12 +70,18 @@ pub spec fn is_skip(pair: Pair, plays: [u32], min_plays: u32) -> Bool {
   pair.opening.after < pair.opening.before
     and is_matched(pair, plays, min_plays)
     and audience_returns(plays, pair.opening.second, pair.closing.second, moved_by(pair))
+    and has_no_lapse(plays[pair.opening.second..pair.closing.second], middle_of(pair.opening), true)
 }
 
 pub spec fn is_replay(pair: Pair, plays: [u32], min_plays: u32) -> Bool {
   pair.opening.after > pair.opening.before
     and is_matched(pair, plays, min_plays)
     and audience_swells(plays, pair.opening.second, pair.closing.second, moved_by(pair))
+    and has_no_lapse(
+      plays[pair.opening.second..pair.closing.second],
+      middle_of(pair.closing),
+      false,
+    )
 }
 
 pub spec fn is_departure(edge: Edge, plays: [u32], min_plays: u32) -> Bool {
@@ -102,6 +108,8 @@ pub spec fn is_inside(edge: Edge, plays: [u32]) -> Bool {
 pub spec fn size_of(edge: Edge) -> Int {
   max(edge.before, edge.after) - min(edge.before, edge.after)
 }
+
+pub spec fn middle_of(edge: Edge) -> Int { (edge.before + edge.after) / 2 }
 
 // The plays that the table gives for a skip or a replay.
 pub spec fn moved_by(pair: Pair) -> Int { min(size_of(pair.opening), size_of(pair.closing)) }
