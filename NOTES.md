@@ -28,4 +28,4 @@
 - A rise with no fall to match isn't listed. So a skip needs at least one second before it and one after, and credits that are skipped to the end are a departure.
 - If an edge could pair either way, larger, better matched and shorter pairs win. A pair has fewer than 32 other edges inside it.
 - Of dips that overlap, only the best scoring are suggested, which usually means the deepest. The others aren't listed.
-- A skip doesn't reach over a sharp return of more than half of those who left. It may hold a smaller bump, which is listed as a replay.
+- A skip doesn't reach over a sharp return of more than half of those who left, or a gradual one that lasts 30 seconds. It may hold a smaller bump, which is listed as a replay.

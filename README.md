@@ -53,8 +53,8 @@ The claims to read are those on `main` and on `Answer`, in src/answer.stet. Thei
 
 ### Proved of the command
 These hold for short files, long files and pipes, whenever it reads an episode and exits with 0.
-- **Skips.** Each is a range of whole seconds inside the episode, and no two overlap. The audience leaves and comes back: within 75 seconds before a skip, and again within 75 seconds after it, there's a second with more plays than most of the seconds that it jumps over, by over a quarter of the row's `plays`.
-- **Replays.** Each is inside the episode, and most of its seconds have more plays than one within 75 seconds before it, and than one within 75 seconds after, by over a quarter of the row's `plays`.
+- **Skips.** Each is a range of whole seconds inside the episode, and no two overlap. The audience leaves and comes back: within 75 seconds before a skip, and again within 75 seconds after it, there's a second with more plays than most of the seconds that it jumps over, by over a quarter of the row's `plays`. It never jumps over 30 seconds in a row that are above the middle of its fall.
+- **Replays.** Each is inside the episode, and most of its seconds have more plays than one within 75 seconds before it, and than one within 75 seconds after, by over a quarter of the row's `plays`. It never has 30 seconds in a row that are below the middle of its fall.
 - **Departures.** Each is inside the episode, and isn't where a listed skip or replay starts or ends. A second within 75 after it has fewer plays than one within 75 before, by at least 5% of the earlier one's, and of `--min-plays`.
 - **Sizes.** An edge's two levels are the plays of real seconds within 75 on each side. The two edges of a skip or a replay go opposite ways, neither is over twice the other, and at least one moves 5%.
 - **A curve that never rises** gives no skips and no replays.

@@ -17,6 +17,7 @@ pub fn Edge.direction(self) -> Direction {
 pub fn Edge.change(self) -> Int { Int(@after) - Int(@before) }
 pub fn Edge.size(self) -> Int { @change().abs() }
 pub fn Edge.higher_level(self) -> u32 { max(@before, @after) }
+pub fn Edge.middle(self) -> u32 { u32((Int(@before) + @after) / 2) }
 
 pub inline fn Edge.moved(self, seconds: Size) -> Edge { Edge { ..self, second: @second + seconds } }
 

@@ -5,7 +5,7 @@
 must not panic
 
 import ./edges { Edge, is_in_order, is_moved, is_on_curve, is_part_of }
-import ./thresholds { least_depth }
+import ./thresholds { lapse_seconds, least_depth }
 import ./vectors
 
 // An edge's partner is at most this many edges later, which keeps the work linear.
@@ -62,14 +62,17 @@ pub spec fn has_no_lapse(seconds: [u32], level: Int, is_dip: Bool) -> Bool {
   }
 }
 
-// Whether most of a dip's seconds are well below the levels on both sides, or a bump's well above.
+// Whether most of a dip's seconds are well below the levels on both sides, or a bump's well above,
+// and it has no lapse. That's judged from its fall, so that a shrinking audience never makes one.
 pub spec fn is_distinct(opening: Edge, closing: Edge, plays: [u32]) -> Bool {
   (start, end) = (opening.second, closing.second)
   margin = min(opening.size(), closing.size()) / least_depth
   if opening.after < opening.before {
     is_mostly_below(plays, start, end, min(opening.before, closing.after) - margin)
+      and has_no_lapse(plays[start..end], opening.middle(), true)
   } else {
     is_mostly_above(plays, start, end, max(opening.before, closing.after) + margin)
+      and has_no_lapse(plays[start..end], closing.middle(), false)
   }
 }
 
@@ -265,7 +268,31 @@ fn stands_apart(opening: Edge, closing: Edge, plays: [u32], origin: Size) -> Boo
   (before, after, is_dip) = (opening.before, closing.after, opening.direction() is :fall)
   margin = u32(min(opening.size(), closing.size()) / least_depth)
   level = if is_dip { min(before, after) - margin } else { max(before, after) + margin }
-  vectors.is_mostly_beyond(plays[opening.second - origin..closing.second - origin], level, is_dip)
+  seconds = plays[opening.second - origin..closing.second - origin]
+  vectors.is_mostly_beyond(seconds, level, is_dip)
+    and not lapses(seconds, if is_dip { opening.middle() } else { closing.middle() }, is_dip)
+}
+
+// It tries each place for a lapse from its far end, so it usually passes over most of the seconds.
+fn lapses(seconds: [u32], level: u32, is_dip: Bool) -> Bool {
+  claim result != has_no_lapse(seconds, level, is_dip)
+
+  var start: Size = 0
+  while start + lapse_seconds <= seconds.size {
+    invariant start <= seconds.size and every earlier in 0..start {
+      any t in earlier..min(earlier + lapse_seconds, start) {
+        if is_dip { seconds[t] <= level } else { seconds[t] >= level }
+      }
+    }
+
+    held = seconds[start..start + lapse_seconds].find_last_where(total => {
+      if is_dip { total <= level } else { total >= level }
+    })
+
+    start += 1 + (held else return true)
+  }
+
+  false
 }
 
 // Returns the index of each edge's partner, or its own if it has none. Pairs may overlap, since

@@ -34,3 +34,7 @@ pub const level_seconds = 15
 // Most of a dip or a bump is beyond both of its sides by more than 1 part in this many of its size.
 // Asking for more would lose small skips in an audience that's shrinking.
 pub const least_depth = 4
+
+// A dip or a bump is over once it has been half undone for this many seconds in a row. Fewer could
+// be the inner half of one of its own edges.
+pub const lapse_seconds = max_spread / 2

@@ -1,7 +1,7 @@
 // The plain version of ../pairs, which tries every edge in reach and works on a whole curve.
 import ../edges { Edge, is_in_order }
-import ../pairs { Pair, are_similar, is_genuine, reach }
-import ../thresholds { least_depth }
+import ../pairs { Pair, are_similar, has_no_lapse, is_genuine, reach }
+import ../thresholds { lapse_seconds, least_depth }
 
 // Each edge is in at most one pair. Pairs may overlap, since each round works on the edges that
 // the earlier ones left, and finds the pairs inside or around theirs.
@@ -35,7 +35,8 @@ fn candidates(plays: [u32], edges: [Edge]) -> List<Pair> {
       opening = edges[first]
       if not are_similar(opening, closing) { continue }
       pair = Pair { opening, closing }
-      if stays_open(pair, edges[first + 1..last]) and stands_apart(pair, plays) { found.push(pair) }
+      if not stays_open(pair, edges[first + 1..last]) { continue }
+      if stands_apart(pair, plays) and not lapses(pair, plays) { found.push(pair) }
     }
   }
 
@@ -76,6 +77,23 @@ fn stands_apart(pair: Pair, plays: [u32]) -> Bool {
   }
 
   2 * count > seconds.size
+}
+
+// Whether a dip is above the middle of its fall for too long, or a bump below the middle of its
+// own.
+fn lapses(pair: Pair, plays: [u32]) -> Bool {
+  require pair.end() <= plays.size
+  spec fall = if pair.is_dip() { pair.opening } else { pair.closing }
+  claim result != has_no_lapse(plays[pair.start()..pair.end()], fall.middle(), pair.is_dip())
+
+  seconds = plays[pair.start()..pair.end()]
+  for start in 0..seconds.size - lapse_seconds + 1 {
+    run = seconds[start..start + lapse_seconds]
+    if pair.is_dip() and run.all(total => total > pair.opening.middle()) { return true }
+    if not pair.is_dip() and run.all(total => total < pair.closing.middle()) { return true }
+  }
+
+  false
 }
 
 // Returns the pairs that have the best total score without overlapping or sharing an edge, in order
