@@ -58,6 +58,11 @@ test "a replay doesn't take in minutes that nobody replayed" {
   expect places(plays)?.replays == []
 }
 
+test "a skip is found when some leave at once, and the rest over the next half minute" {
+  plays = steps([(300, 1000), (1, 920)]) + ramp(30, 920, 600) + steps([(60, 600), (900, 1000)])
+  expect places(plays) == Places { skips: [(300, 391)] }
+}
+
 test "a finding has to move 5% of the audience" {
   expect places(steps([(60, 1000), (60, 950)])) == Places { departures: [60] }
   expect places(steps([(60, 1000), (60, 951)])) == Places {}
