@@ -165,3 +165,27 @@ test "a clean dip or bump is found exactly, at any size and wherever it's cut" (
   expect wanted.map(pair => (pair.start(), pair.end(), pair.size())) == [(start, end, high - low)]
   expect other.is_empty() and found.departures.is_empty()
 }
+
+// The edge is a slope of up to 40 seconds, with a step anywhere in it. Each of its two levels may
+// be short by a change that's too faint to see, which is 2.5% of the plays.
+test "an edge that's partly sharp and partly gradual is paired at its whole size" (
+  slope_seconds: u8,
+  slope_plays: u16,
+  step_second: u8,
+  step_plays: u16,
+  is_dip: Bool,
+  is_closing: Bool,
+) {
+  (seconds, sharp) = (1 + Int(slope_seconds) % 40, Int(step_plays) % 3000)
+  size = sharp + 2000 + slope_plays % 4000
+  var moved = ramp(seconds, 0, size - sharp)
+  for edit total in moved[step_second % seconds..] { total += u32(sharp) }
+  moved = steps([(600, 0)]) + moved + steps([(60, size), (600, 0)])
+  if is_closing { moved.reverse() }
+
+  plays = moved.map(total => if is_dip { 10_000 - total } else { u32(10_000 - size) + total })
+  found = find(plays, 200) else panic("it has enough plays")
+  (wanted, other) = if is_dip { (found.skips, found.replays) } else { (found.replays, found.skips) }
+  expect wanted.size == 1 and other.is_empty() and found.departures.is_empty()
+  expect size - 500 <= wanted[0].size() <= size
+}
