@@ -23,6 +23,7 @@
 - An edge has to be over 8 times the median change in the minutes around it. So in noisy totals a small skip can be missed, or only one of its edges found, which may be listed as a departure or paired with another.
 - A change that takes over about a minute is a slope, and isn't listed, however many people it loses.
 - An edge that takes several seconds is placed where half of it has happened. Steps that go the same way within 4 seconds are one edge.
+- An edge that's partly sharp and partly gradual is placed at its sharp part. Its size is the whole change, if that takes no more than about 45 seconds and the curve is seen to rest on both sides, which needs at least 23 seconds with no other edge. Otherwise it's measured in the 15 seconds beside its sharp part.
 - An edge's size includes the drift in the seconds beside it. So a small, gradual skip can be listed as a departure where the audience is shrinking fast, as in the first minute.
 - A skip can be listed as a departure if over one and a half times as many people drift away during it as skip it, since too little of it is then lower than what follows.
 - A rise with no fall to match isn't listed. So a skip needs at least one second before it and one after, and credits that are skipped to the end are a departure.

@@ -4,7 +4,7 @@ must not panic
 import ./clean { is_simple, step_at }
 import ./plain/edges as plain
 import ./sightings { Direction, Sighting, are_in_order, is_sighted }
-import ./thresholds { faintest_change, level_seconds, max_spread }
+import ./thresholds { faintest_change, level_reach, level_seconds, max_spread, rest_seconds }
 import ./vectors
 
 // `second` is the first one on the far side of the edge. `before` and `after` are the levels.
@@ -68,10 +68,9 @@ pub spec fn is_moved(edge: Edge, moved: Edge, origin: Int) -> Bool {
   moved.second == edge.second + origin and moved.before == edge.before and moved.after == edge.after
 }
 
-// No top that's further from an edge than this can affect it. That's the width of its own sighting,
-// its level, the sighting that cuts that short, a finer one that hides that, and a peak that joins
-// the finer one.
-pub const influence = 3 * max_spread + level_seconds + sightings.top_reach
+// No top that's further from an edge than this can affect it. That's the reach of its level, the
+// sighting that cuts that short, a finer one that hides that, and a peak that joins the finer one.
+pub const influence = level_reach + 2 * max_spread + sightings.top_reach
 
 // Returns the edges from second `start` to just before `end`.
 pub fn find(plays: [u32], min_plays: u32, start: Size = 0, end: Size = 1 << 48) -> List<Edge> {
@@ -141,8 +140,7 @@ fn measure(
       }
     }
 
-    before = level_before(plays, followed.get(i - 1), sighting)
-    after = level_after(plays, sighting, followed.get(i + 1))
+    (before, after) = levels(plays, followed.get(i - 1), sighting, followed.get(i + 1))
 
     // Every step nearby is sighted, so the curve is flat as far as the sighting on each side.
     prove if is_complete and start <= sighting.second < end {
@@ -157,38 +155,83 @@ fn measure(
   edges
 }
 
-fn level_before(plays: [u32], previous: Sighting?, sighting: Sighting) -> u32 {
+// A sighting may be just the sharpest part of an edge. So if the curve is seen to rest on both
+// sides within a minute, the levels are taken there. Otherwise they're taken beside the sighting.
+fn levels(plays: [u32], previous: Sighting?, sighting: Sighting, next: Sighting?) -> (u32, u32) {
   proved require 0 < sighting.first, sighting.last < plays.size
   proved require previous is not some(left) or left.second < sighting.second
-  claim has_level(
-    plays,
-    max(previous?.second else 0, sighting.second - 75),
-    sighting.second,
-    result,
-  )
-
-  (start, end) = if previous is some(left) { plateau(left, sighting) } else { (0, sighting.first) }
-  median(plays, max(start, end - level_seconds), end)
-}
-
-fn level_after(plays: [u32], sighting: Sighting, next: Sighting?) -> u32 {
-  proved require sighting.last < plays.size
   proved require next is not some(right)
     or (sighting.second < right.second and right.last < plays.size)
-  claim has_level(
-    plays,
-    sighting.second,
-    min(next?.second else plays.size, sighting.second + 75),
-    result,
-  )
+
+  spec second = sighting.second
+  claim has_level(plays, max(previous?.second else 0, second - 75), second, result.0)
+  claim has_level(plays, second, min(next?.second else plays.size, second + 75), result.1)
+
+  (earlier, later) = (side_before(previous, sighting), side_after(sighting, next, plays.size))
+  beside = (earlier.level(plays, 0), later.level(plays, 0))
+  before = earlier.rest(plays, beside.0, sighting.direction) else return beside
+  after = later.rest(plays, beside.1, sighting.direction) else return beside
+  spread = before.distance + sighting.last - sighting.first + after.distance
+  if spread < max_spread { (before.level, after.level) } else { beside }
+}
+
+// The seconds on one side of a sighting that its level can be taken from.
+data Side { start: Size, end: Size, is_after: Bool } where start < end
+
+// A level that begins `distance` seconds from a sighting.
+data Rest { level: u32, distance: Size }
+
+fn side_before(previous: Sighting?, sighting: Sighting) -> Side {
+  proved require 0 < sighting.first, previous is not some(left) or left.second < sighting.second
+
+  (start, end) = if previous is some(left) { plateau(left, sighting) } else { (0, sighting.first) }
+  Side { start: max(start, sighting.second - level_reach), end, is_after: false }
+}
+
+fn side_after(sighting: Sighting, next: Sighting?, seconds: Size) -> Side {
+  proved require sighting.last < seconds, next is not some(right) or sighting.second < right.second
 
   (start, end) = if next is some(right) {
     plateau(sighting, right)
   } else {
-    (sighting.last, plays.size)
+    (sighting.last, seconds)
   }
 
-  median(plays, start, min(end, start + level_seconds))
+  Side { start, end: min(end, sighting.second + level_reach), is_after: true }
+}
+
+inline fn Side.level(self, plays: [u32], distance: Size) -> u32 {
+  proved require @end <= plays.size, distance < @end - @start
+  claim has_level(plays, @start, @end, result)
+
+  if @is_after {
+    median(plays, @start + distance, min(@start + distance + level_seconds, @end))
+  } else {
+    median(plays, max(@end - distance - level_seconds, @start), @end - distance)
+  }
+}
+
+// Goes outward from the level `beside` a sighting, until the next one no longer carries on its
+// change. Returns none if the side ends first.
+inline fn Side.rest(self, plays: [u32], beside: u32, direction: Direction) -> Rest? {
+  proved require @end <= plays.size, has_level(plays, @start, @end, beside)
+  claim if result is some(rest) { has_level(plays, @start, @end, rest.level) }
+
+  outward = if @is_after { direction.sign } else { -direction.sign }
+  var level = beside, distance: Size = 0
+  while distance + level_seconds + rest_seconds <= @end - @start {
+    invariant has_level(plays, @start, @end, level)
+
+    further = @level(plays, distance + level_seconds)
+    change = outward * (Int(further) - level)
+    if change <= 0 or change * faintest_change < max(level, further) {
+      return Rest { level, distance }
+    }
+
+    (level, distance) = (further, distance + level_seconds)
+  }
+
+  none
 }
 
 // Returns the range of seconds in which the curve rests between two edges. If one is still going

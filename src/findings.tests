@@ -63,6 +63,12 @@ test "a skip is found when some leave at once, and the rest over the next half m
   expect places(plays) == Places { skips: [(300, 391)] }
 }
 
+test "those who give up in the first minute aren't counted with a skip among them" {
+  var plays = ramp(70, 1000, 650) + steps([(2000, 650)])
+  for edit total in plays[25..150] { total -= 100 }
+  expect places(plays) == Places { skips: [(25, 150)] }
+}
+
 test "a finding has to move 5% of the audience" {
   expect places(steps([(60, 1000), (60, 950)])) == Places { departures: [60] }
   expect places(steps([(60, 1000), (60, 951)])) == Places {}

@@ -31,6 +31,12 @@ pub const max_gap = 4
 // The level on each side of an edge is the median of at most this many seconds.
 pub const level_seconds = 15
 
+// It's taken no further than this from the edge.
+pub const level_reach = max_spread + level_seconds
+
+// It takes this many seconds beyond a level to see that the curve has come to rest at it.
+pub const rest_seconds = 8
+
 // Most of a dip or a bump is beyond both of its sides by more than 1 part in this many of its size.
 // Asking for more would lose small skips in an audience that's shrinking.
 pub const least_depth = 4

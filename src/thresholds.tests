@@ -83,6 +83,28 @@ test "a level is the median of 15 seconds" {
   expect edges_in(steps([(100, 990), (7, 1000), (100, 600)]), is_huge) == [(107, 990, 600)]
 }
 
+test "an edge is measured past a slope beside it, unless that takes a minute" {
+  is_huge = each(false, true)
+  step = steps([(300, 9000), (1, 8000)])
+  expect edges_in(step + ramp(52, 8000, 5400) + steps([(900, 5400)]), is_huge)
+    == [(300, 9000, 5400)]
+  expect edges_in(step + ramp(60, 8000, 5000) + steps([(900, 5000)]), is_huge)
+    == [(300, 9000, 7650)]
+
+  slope = steps([(300, 9000)]) + ramp(30, 9000, 7500) + [6500]
+  expect edges_in(slope + ramp(22, 6500, 5400) + steps([(900, 5400)]), is_huge)
+    == [(330, 9000, 5400)]
+  expect edges_in(slope + ramp(30, 6500, 5000) + steps([(900, 5000)]), is_huge)
+    == [(330, 7850, 6150)]
+}
+
+test "it takes 8 seconds beyond a level to see that the curve rests" {
+  is_huge = each(false, true)
+  fall = steps([(1, 8000)]) + ramp(20, 8000, 7000) + steps([(900, 7000)])
+  expect edges_in(steps([(23, 9000)]) + fall, is_huge) == [(23, 9000, 7000)]
+  expect edges_in(steps([(22, 9000)]) + fall, is_huge) == [(22, 9000, 7650)]
+}
+
 test "a huge total far away changes no edge" (seed: u32) {
   plays = rough(seed, 1200) + steps([(2400, 1000)])
   var with_huge = copy plays

@@ -1,7 +1,9 @@
 // The plain version of ../edges, which works out every sighting at every width.
 import ../edges { Edge, has_level, is_in_order, is_on_curve }
 import ../sightings { Sighting, are_in_order }
-import ../thresholds { faintest_change, level_seconds, max_width }
+import ../thresholds {
+  faintest_change, level_reach, level_seconds, max_spread, max_width, rest_seconds,
+}
 import ./sightings as at_one_width
 import ./vectors { Sum }
 
@@ -69,8 +71,10 @@ fn measure(plays: [u32], followed: [Sighting]) -> List<Edge> {
 
   var edges = List<Edge>()
   for i, sighting in followed {
-    before = level_before(plays, followed.get(i - 1), sighting)
-    after = level_after(plays, sighting, followed.get(i + 1))
+    earlier = levels_before(plays, followed.get(i - 1), sighting)
+    later = levels_after(plays, sighting, followed.get(i + 1))
+    (back, on) = rests(earlier, sighting, later) else (0, 0)
+    (before, after) = (earlier[back], later[on])
     if sighting.direction.sign * (Int(after) - Int(before)) > 0 {
       edges.push(Edge { second: sighting.second, before, after })
     }
@@ -79,29 +83,66 @@ fn measure(plays: [u32], followed: [Sighting]) -> List<Edge> {
   edges
 }
 
-fn level_before(plays: [u32], previous: Sighting?, sighting: Sighting) -> u32 {
-  proved require 0 < sighting.first, sighting.last < plays.size
-  proved require previous is not some(left) or left.second < sighting.second
-  claim has_level(plays, sighting.second - 75, sighting.second, result)
+// Returns the index of the level at which the curve rests on each side, if that's within a minute.
+fn rests(earlier: [u32], sighting: Sighting, later: [u32]) -> (Size, Size)? {
+  claim if result is some((back, on)) { back < earlier.size and on < later.size }
 
-  (start, end) = if previous is some(left) { plateau(left, sighting) } else { (0, sighting.first) }
-  median(plays, max(start, end - level_seconds), end)
+  back = try first_rest(earlier, sighting.direction is :fall)
+  on = try first_rest(later, sighting.direction is :rise)
+  spread = (back + on) * level_seconds + sighting.last - sighting.first
+  if spread < max_spread { (back, on) } else { none }
 }
 
-fn level_after(plays: [u32], sighting: Sighting, next: Sighting?) -> u32 {
+fn first_rest(levels: [u32], are_rising: Bool) -> Size? {
+  claim if result is some(index) { index < levels.size }
+
+  for i in 0..levels.size - 1 {
+    (low, high) = if are_rising { (levels[i], levels[i + 1]) } else { (levels[i + 1], levels[i]) }
+    if high <= low or Int(high - low) * faintest_change < high { return i }
+  }
+
+  none
+}
+
+// Lists the levels in reach, nearest first.
+fn levels_before(plays: [u32], previous: Sighting?, sighting: Sighting) -> List<u32> {
+  proved require 0 < sighting.first, sighting.last < plays.size
+  proved require previous is not some(left) or left.second < sighting.second
+  claim not result.is_empty()
+  claim every level in result {
+    has_level(plays, sighting.second - 75, sighting.second, level)
+  }
+
+  (from, end) = if previous is some(left) { plateau(left, sighting) } else { (0, sighting.first) }
+  start = max(from, sighting.second - level_reach)
+  List.filled_by(level_count(end - start), i => {
+    median(plays, max(start, end - (i + 1) * level_seconds), end - i * level_seconds)
+  })
+}
+
+fn levels_after(plays: [u32], sighting: Sighting, next: Sighting?) -> List<u32> {
   proved require sighting.last < plays.size
   proved require next is not some(right)
     or (sighting.second < right.second and right.last < plays.size)
-  claim has_level(plays, sighting.second, sighting.second + 75, result)
+  claim not result.is_empty()
+  claim every level in result {
+    has_level(plays, sighting.second, sighting.second + 75, level)
+  }
 
-  (start, end) = if next is some(right) {
+  (start, until) = if next is some(right) {
     plateau(sighting, right)
   } else {
     (sighting.last, plays.size)
   }
 
-  median(plays, start, min(end, start + level_seconds))
+  end = min(until, sighting.second + level_reach)
+  List.filled_by(level_count(end - start), i => {
+    median(plays, start + i * level_seconds, min(end, start + (i + 1) * level_seconds))
+  })
 }
+
+// The first level may have any number of seconds, and a later one needs `rest_seconds`.
+fn level_count(seconds: Size) -> Size { 1 + max(seconds - rest_seconds, 0) / level_seconds }
 
 // Returns the range of seconds in which the curve rests between two edges. If one is still going
 // when the next begins, it's all the seconds between them.
