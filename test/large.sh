@@ -54,3 +54,10 @@ test "$(wc -l < out)" -eq 125001
 awk 'NR > 1 && $2 != 8 * (NR - 2) + 4 { exit 1 }' out
 { code=0; "$PROGRAM" busy 2> err || code=$?; echo "$code" > code; } | head -n 1 > /dev/null
 test "$(cat code)" = 3
+
+# The smallest possible skip is found after millions of the largest.
+{
+  yes "$(printf '%s\n' 4294967295 4294967295 4294967295 4294967295 0 4294967295)" | head -n 13800000
+  awk 'BEGIN { for (t = 0; t < 6000; t++) print 20 - (t >= 3000 && t < 3060) }'
+} | "$PROGRAM" --min-plays 0 | tail -n 1 > out
+test "$(awk '{ print $1, $2, $3 }' out)" = 'skip 13803000 13803060'
