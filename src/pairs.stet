@@ -361,11 +361,7 @@ data Gain { link: Link, total: F64 }
 pub fn best_apart(edges: [Edge], links: [Link], edit best: F64) -> List<Link> {
   proved require every link in links { link.fits(edges) }
   claim every link in result { links.has(link) }
-  claim if links.is_empty() {
-    identical(best, old best)
-  } else if identical(old best, 0.0) {
-    not result.is_empty()
-  }
+  claim if links.is_empty() { identical(best, old best) } else { not result.is_empty() }
 
   claim every j in 0..result.size {
     every i in 0..j { result[i].closing < result[j].opening }
