@@ -106,8 +106,6 @@ pub type Finder {
   pub readonly min_plays: u32,
   pub readonly cutter: Cutter = Cutter.new(),
   backlog: Backlog = Backlog.new(),
-  round_scores: List<F64> = [],
-  skip_score: F64 = 0.0,
   plays: i128 = 0,
   pub readonly curve: ProofOnly<List<u32>> = proof_only([]),
   pub readonly found: ProofOnly<Found> = proof_only(Found {}),
@@ -119,7 +117,7 @@ pub type Finder {
   claim not @cutter.has_ended
     or (@backlog.is_empty() and misses_no_step(@found, @curve, @min_plays))
   claim if not @cutter.has_ended and is_simple(@curve, @min_plays) {
-    @backlog.holds_the_steps(@curve) and identical(@skip_score, 0.0)
+    @backlog.holds_the_steps(@curve)
   }
 
 // Every finding before this second has been returned, and no other has.
@@ -185,16 +183,7 @@ pub fn Finder.add(edit self, survey: Survey) -> Findings {
   Candidates { edges, links } =
     @backlog.add(window, survey.candidates, @curve, proof_only(@min_plays))
   spec end = @backlog.settled()
-  found = label(
-    edges,
-    links,
-    @min_plays,
-    edit @round_scores,
-    edit @skip_score,
-    @curve,
-    proof_only(settled),
-    proof_only(end),
-  )
+  found = label(edges, links, @min_plays, @curve, proof_only(settled), proof_only(end))
   proof sound_joins(@found, found, @curve, @min_plays, settled, end)
   proof if window.is_last {
     labeled_steps(edges, links, found, @found, @curve, @min_plays)
@@ -208,8 +197,6 @@ fn label(
   edges: [Edge],
   links: [Link],
   min_plays: u32,
-  edit round_scores: List<F64>,
-  edit skip_score: F64,
   curve: ProofOnly<List<u32>>,
   start: ProofOnly<Int>,
   end: ProofOnly<Int>,
@@ -217,10 +204,9 @@ fn label(
   proved require are_genuine(edges, links, curve, start, end)
   claim is_sound(Found {}.plus(result), curve, min_plays, start, end)
     and result.are_between(start, end)
-  claim if edges.is_empty() { identical(skip_score, old skip_score) }
-  claim if identical(old skip_score, 0.0) { labels_the_few(result, edges, links, min_plays) }
+  claim labels_the_few(result, edges, links, min_plays)
 
-  partners = pairs.partners(edges, links, edit round_scores)
+  partners = pairs.partners(edges, links)
   prove every i in 0..edges.size {
     partners[i] <= i
       or (pairs.are_similar(edges[i], edges[partners[i]])
@@ -282,7 +268,7 @@ fn label(
     }
   }
 
-  chosen = pairs.best_apart(edges, dips, edit skip_score)
+  chosen = pairs.best_apart(edges, dips)
   skips = chosen.map(link => link.pair(edges))
   prove every i, skip in skips {
     skip.opening == edges[chosen[i].opening] and skip.closing == edges[chosen[i].closing]

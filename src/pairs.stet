@@ -30,14 +30,16 @@ pub fn Pair.is_dip(self) -> Bool { @opening.direction() is :fall }
 // The plays that both edges account for. In a dip, those are the ones that leave and come back.
 pub fn Pair.size(self) -> Int { min(@opening.size(), @closing.size()) }
 
+// Plays, with 24 bits of fraction. Sums of these are exact, so no pair's score is rounded away, and
+// it makes no difference where a curve is cut.
+type Score = Int where 0 < it < 1 << 57
+
 // Large and well-matched edges score the most. A short pair scores up to twice as much as a long
 // one, but never more, so that two skips outscore the gap between them.
-pub fn Pair.score(self) -> F64 {
-  claim result > 0.0
-
-  likeness = F64(@size()) / F64(max(@opening.size(), @closing.size()))
-  shortness = F64(typical_seconds) / F64(typical_seconds + @end() - @start())
-  F64(@size()) * likeness * (1.0 + shortness)
+pub fn Pair.score(self) -> Score {
+  likeness = (@size() << 24) / max(@opening.size(), @closing.size())
+  matched = @size() * likeness
+  matched + matched * typical_seconds / (typical_seconds + @end() - @start())
 }
 
 // Whether more than half of the seconds in a range have fewer plays than `level`.
@@ -297,8 +299,8 @@ fn lapses(seconds: [u32], level: u32, is_dip: Bool) -> Bool {
 
 // Returns the index of each edge's partner, or its own if it has none. Pairs may overlap, since
 // each round works on the edges that the earlier ones left, and finds the pairs inside or around
-// theirs. `totals` has each round's score so far.
-pub fn partners(edges: [Edge], take open: List<Link>, edit totals: List<F64>) -> List<Size> {
+// theirs.
+pub fn partners(edges: [Edge], take open: List<Link>) -> List<Size> {
   proved require every link in open { link.fits(edges) }
   claim are_paired(result, old open, edges.size)
 
@@ -308,13 +310,12 @@ pub fn partners(edges: [Edge], take open: List<Link>, edit totals: List<F64>) ->
   }
 
   spec links = open
-  var partner: List<Size> = List.filled_by(edges.size, i => i), round = 0
+  var partner: List<Size> = List.filled_by(edges.size, i => i)
   while not open.is_empty() {
     invariant every link in open { links.has(link) and is_free(link, partner) }
     invariant every link in links { open.has(link) or not is_free(link, partner) }
 
-    if round == totals.size { totals.push(0.0) }
-    chosen = best_apart(edges, open, edit totals[round])
+    chosen = best_apart(edges, open)
     for i, link in chosen {
       invariant every later in i..chosen.size { is_free(chosen[later], partner) }
       invariant every other in links { open.has(other) or not is_free(other, partner) }
@@ -325,8 +326,6 @@ pub fn partners(edges: [Edge], take open: List<Link>, edit totals: List<F64>) ->
     open.retain(link => {
       (partner[link.opening] == link.opening) & (partner[link.closing] == link.closing)
     })
-
-    round += 1
   }
 
   partner
@@ -351,32 +350,25 @@ spec fn is_free(link: Link, partners: [Size]) -> Bool {
 }
 
 // A link that's in the best choice among those up to it, and that choice's total.
-data Gain { link: Link, total: F64 }
+data Gain { link: Link, total: i128 }
 
 // Returns the links that have the best total score without overlapping or sharing an edge, in order
 // of time. This is weighted interval scheduling.
-//
-// `best` starts as the total of the curve's earlier links. Sums are rounded, so starting from 0
-// could break a tie another way, and the answer would depend on where the curve was cut.
-pub fn best_apart(edges: [Edge], links: [Link], edit best: F64) -> List<Link> {
+pub fn best_apart(edges: [Edge], links: [Link]) -> List<Link> {
   proved require every link in links { link.fits(edges) }
   claim every link in result { links.has(link) }
-  claim if links.is_empty() { identical(best, old best) } else { not result.is_empty() }
-
+  claim result.is_empty() == links.is_empty()
   claim every j in 0..result.size {
     every i in 0..j { result[i].closing < result[j].opening }
   }
 
-  start = copy best
-  var gains = List<Gain>()
+  var gains = List<Gain>(), best: i128 = 0
   gains.reserve(links.size)
   for i, link in links {
-    invariant every gain in gains { links.has(gain.link) }
-    invariant if gains.is_empty() {
-      identical(best, start) and (i == 0 or not identical(start, 0.0))
-    }
+    invariant every gain in gains { links.has(gain.link) and 0 < gain.total <= best }
+    invariant 0 <= best <= i << 57 and (not gains.is_empty() or i == 0)
 
-    earlier = gains.last_where(gain => gain.link.closing < link.opening)?.total else start
+    earlier = gains.last_where(gain => gain.link.closing < link.opening)?.total else 0
     total = earlier + link.pair(edges).score()
     if total > best {
       gains.push(Gain { link, total })

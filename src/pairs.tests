@@ -3,8 +3,8 @@ import ./shapes { ramp, rough, steps }
 
 fn ranges(plays: [u32]) -> List<(Int, Int)> {
   found = edges.find(plays, 200)
-  var paired = List<(Int, Int)>(), totals = List<F64>()
-  for i, partner in partners(found, candidates(plays, found), edit totals) {
+  var paired = List<(Int, Int)>()
+  for i, partner in partners(found, candidates(plays, found)) {
     if i < partner { paired.push((found[i].second, found[partner].second)) }
   }
 

@@ -108,8 +108,10 @@ pub fn best_apart(pairs: [Pair]) -> List<Pair> {
   by_end.sort_by_int(pair => pair.end())
 
   // best[n] is the best total of the first n pairs.
-  var best: List<F64> = [0.0]
+  var best: List<i128> = [0]
   for i, pair in by_end {
+    invariant best.size == i + 1 and every total in best { 0 <= total <= i << 57 }
+
     earlier = by_end[..i].partition_point(other => other.end() < pair.start())
     best.push(max(best[i], best[earlier] + pair.score()))
   }

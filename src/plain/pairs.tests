@@ -10,15 +10,13 @@ fn Sketch.pair(self) -> Pair {
 }
 
 // Tries each pair both in and out.
-fn best_total(pairs: [Pair]) -> F64 {
-  first = pairs.first() else return 0.0
+fn best_total(pairs: [Pair]) -> Int {
+  first = pairs.first() else return 0
   apart = pairs[1..].filter(other => other.end() < first.start() or first.end() < other.start())
   max(best_total(pairs[1..]), first.score() + best_total(apart))
 }
 
 test "no other choice of pairs has a better total" (sketches: List<Sketch>) {
   pairs = sketches.first_items(12).map(sketch => sketch.pair())
-  var total = 0.0
-  for pair in best_apart(pairs) { total += pair.score() }
-  expect (total - best_total(pairs)).abs() < 0.000001
+  expect best_apart(pairs).sum(pair => Int(pair.score())) == best_total(pairs)
 }
