@@ -1,5 +1,7 @@
 // These tests run the real main on a simulated machine.
-import server/scenarios { CommandResult, run_command, start_command }
+import sim
+import tasks
+import server/scenarios { CommandResult, run_command, start_command, write_file }
 import ./shapes { steps }
 
 fn lines_of(parts: [(Int, Int)]) -> Text { steps(parts).map(total => "{total}\n").join("") }
@@ -82,5 +84,35 @@ test "a file that can't be read exits with 2" with scenarios {
   with_tool(() => {
     expect run_command("x")
       == CommandResult { exit_code: 2, stderr: "scenes: \"x\": no such file or folder\n" }
+  })
+}
+
+// With 150 seconds, this is long enough to be read on all cores.
+fn wide_lines_of(parts: [(Int, Int)]) -> Text {
+  steps(parts).map(total => "{total}\n".pad_start(4000)).join("")
+}
+
+// Also returns whether the command got as far as that file operation.
+fn run_while_rewritten(operation: Int, rewritten: Str) -> (CommandResult, Bool) {
+  (outcome, write) = sim.pause_at_file_operation(
+    operation,
+    1m,
+    () => run_command("long"),
+    _ => {
+      _ = tasks.sleep(1s)
+      write_file("long", rewritten)
+    },
+  )
+
+  (outcome, write is not none)
+}
+
+const busy = "scenes: \"long\": it's busy\n"
+
+test "a long file that's rewritten as it's read gives no skip that it never had" with scenarios {
+  with_tool(() => {
+    write_file("long", wide_lines_of([(10, 1000), (140, 600)]))
+    (outcome, _) = run_while_rewritten(16, wide_lines_of([(140, 600), (10, 1000)]))
+    expect outcome == CommandResult { exit_code: 2, stderr: busy }
   })
 }
