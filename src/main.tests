@@ -116,3 +116,26 @@ test "a long file that's rewritten as it's read gives no skip that it never had"
     expect outcome == CommandResult { exit_code: 2, stderr: busy }
   })
 }
+
+test "whenever a long file is rewritten, it's answered as one version or refused" with scenarios {
+  first = wide_lines_of([(10, 1000), (140, 600)])
+  second = each(
+    wide_lines_of([(120, 600), (10, 1000), (20, 600)]),
+    wide_lines_of([(100, 900), (10, 500), (90, 900)]),
+    wide_lines_of([(100, 900), (40, 500)]),
+    " ".repeat(1000) + first,
+  )
+
+  operation = each(1..=40)
+  with_tool(() => {
+    versions = [second, first].map(text => {
+      write_file("long", text)
+      run_command("long")
+    })
+
+    (outcome, was_rewritten) = run_while_rewritten(operation, second)
+    expect versions.has(outcome) or outcome == CommandResult { exit_code: 2, stderr: busy }
+    expect was_rewritten or outcome == versions[1]
+    if operation == 40 { expect not was_rewritten }  // So no operation was left out.
+  })
+}
