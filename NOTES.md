@@ -18,7 +18,7 @@
 
 ## Other rules that a user would notice
 - A total is from 0 to 4,294,967,295. Spaces around it, CR LF and a byte-order mark are allowed. A heading, a blank line or an empty file is refused.
-- A file of over 512 KB that shrinks while it's read, or whose lines move so that its parts no longer join, is refused as busy, with exit code 2. Other changes to it aren't noticed.
+- A file of over 512 KB that changes while it's read is refused as busy, with exit code 2. A change that keeps both its size and its time of last change may not be noticed.
 - A departure, or at least one edge of a skip or a replay, has to move 5% of the plays on its higher side, and 5% of `--min-plays`. The other edge needs only half of that.
 - An edge has to be over 8 times the median change in the minutes around it. So in noisy totals a small skip can be missed, or only one of its edges found, which may be listed as a departure or paired with another.
 - A change that takes over about a minute is a slope, and isn't listed, however many people it loses.

@@ -34,10 +34,23 @@ pub fn read(take file: io.File, min_plays: u32, sizes: Sizes = Sizes {}) -> Answ
     }
   }
 
-  if file.stat().kind is not :file { return read_in_order(file.into_reader(), min_plays, sizes) }
+  at_first = file.stat()
+  if at_first.kind is not :file { return read_in_order(file.into_reader(), min_plays, sizes) }
   size = file.size()
-  if size > 2 * sizes.piece_bytes { return read_on_cores(file, size, min_plays, sizes) }
-  answer.of_whole(file.read_all(), min_plays)
+  if size <= 2 * sizes.piece_bytes { return answer.of_whole(file.read_all(), min_plays) }
+
+  found = read_on_cores(file, size, min_plays, sizes) catch Damaged(damage) {
+    refuse_if_changed(file, at_first)
+    fail damage
+  }
+
+  refuse_if_changed(file, at_first)
+  found
+}
+
+// Parts of two versions of a file could make a finding, or damage, that neither of them has.
+fn refuse_if_changed(file: io.File, at_first: io.Stat) {
+  if file.stat() != at_first { fail file.error(:busy) }
 }
 
 // Like `read`, for input that may be a stream.
