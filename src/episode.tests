@@ -69,6 +69,19 @@ test "the cores give the same answer in any order, and report the first damage" 
   })
 }
 
+test "whichever read fails, no core is left waiting and there's no partial answer" {
+  input = steps([(40, 1000), (30, 600), (40, 990)]).map(total => "{total}\n").join("")
+  io.save("episode", input)
+  file = io.open("episode")
+  call = each(0..=40)
+  Fs.failing_calls = [call]
+  sizes = Sizes { read_bytes: 64, piece_bytes: 64 }
+  outcome = shown(() => read_on_cores(file, input.size, 20, sizes)) catch io.Error(_) { "failed" }
+  expect outcome
+    == if call < Disk.read_at_yielding.calls.size { "failed" } else { plain_answer(input) }
+  if call == 40 { expect outcome != "failed" }  // So no read was left out.
+}
+
 test "a file that has shrunk since it was opened is refused" {
   io.save("episode", "1000\n".repeat(100))
   sizes = Sizes { read_bytes: 64, piece_bytes: 64 }
