@@ -5,7 +5,11 @@
 - **What does the input look like?** We take one total on each line, starting with second 0, and one episode for each run.
 - **How similar is "similar"?** We pair two edges if the smaller is at least half of the larger.
 - **Should a skip have a shortest or a longest length?** The spec gives none, so a one-second dip is suggested, and so is one of half an hour.
+- **How long must the audience stay back?** We take one second as enough. So if a fifth leave at 1:40, and a scene at 35:00 is replayed just before the credits, that's a skip of 33 minutes. A longest skip, or a shortest return, would make it a departure.
 - **May one rise answer several falls?** The spec pairs edges, so we say no. If people leave at three separate points and all land on the same second, each fall may be too small for the rise, and they're listed as departures.
+- **Is a fall a departure if the audience comes back some other way?** The spec says that any unmatched fall is. So it's one if they return over more than a minute, or in several small steps, or straight into a replay that makes the rise over twice the fall. Such a fall could be left out instead.
+- **Must the last line end with a newline?** We say no. So an input that's cut off inside a number is read as whole, and gets a false departure at its last second. Asking for the newline would catch that, and refuse some good files.
+- **Should a damaged pipe be refused at once?** We read to its end first, so that its writer doesn't fail too. If it never ends, neither does the command.
 
 ## Rules that must always hold
 1. A skip is suggested only where the audience leaves and then comes back, so a curve that never rises gives none.
@@ -21,6 +25,7 @@
 - A file of over 512 KB that changes while it's read is refused as busy, with exit code 2. A change that keeps both its size and its time of last change may not be noticed.
 - A departure, or at least one edge of a skip or a replay, has to move 5% of the plays on its higher side, and 5% of `--min-plays`. The other edge needs only half of that.
 - An edge has to be over 8 times the median change in the minutes around it. So in noisy totals a small skip can be missed, or only one of its edges found, which may be listed as a departure or paired with another.
+- A curve of under 5 seconds may give no findings, since its own steps count as its noise.
 - A change that takes over about a minute is a slope, and isn't listed, however many people it loses.
 - An edge that takes several seconds is placed where half of it has happened. Steps that go the same way within 4 seconds are one edge.
 - An edge that's partly sharp and partly gradual is placed at its sharp part. Its size is the whole change, if that takes no more than about 45 seconds and the curve is seen to rest on both sides, which needs at least 23 seconds with no other edge. Otherwise it's measured in the 15 seconds beside its sharp part.

@@ -33,7 +33,7 @@ stet build bench/episodes.stet -o tmp/episodes && tmp/episodes 20000 > tmp/load
 stet build && time tmp/main tmp/load > tmp/out
 ```
 
-Memory grows with what can't be settled yet: 4 bytes for each second after an edge that a later one could still close, and the edges of an unbroken chain of possible pairs. Ten million seconds with an edge every four take about 0.4 s and 160 MB. Stretches with a total of 134,217,728 or more don't fit the 32-bit lanes, and take about ten times as long.
+Memory grows with what can't be settled yet: 4 bytes for each second after an edge that a later one could still close, and the edges of an unbroken chain of possible pairs. Ten million seconds with an edge every four take about 0.4 s and up to 210 MB. Stretches with a total of 134,217,728 or more don't fit the 32-bit lanes, and take about ten times as long.
 
 ## How it works
 1. **Read** (src/episode.stet, src/source.stet, src/curve.stet, src/digits.stet). Lines of the same length are parsed 16 at a time. A long curve is cut into overlapping windows (src/windows.stet), which makes no difference to the answer.
@@ -49,7 +49,7 @@ src/plain has a slow, plain version of the same steps. The command only runs it 
 NOTES.md gives the thresholds, and the cases that totals can't settle.
 
 ## How we know it's right
-The claims to read are those on `main` and on `Answer`, in src/answer.stet. Their terms are in src/rules.stet, src/clean.stet, src/lines.stet and src/listing.stet, which only claims use. src/proofs has lemmas.
+The claims to read are those on `main` and on `Answer`, in src/answer.stet. Their terms are in src/rules.stet, src/clean.stet, src/lines.stet and src/listing.stet, which only claims use, and in the spec functions that those import from src/edges.stet and src/pairs.stet. src/proofs has lemmas.
 
 ### Proved of the command
 These hold for short files, long files and pipes, whenever it reads an episode and exits with 0.
@@ -71,14 +71,16 @@ And on any run:
 - They take it that the input doesn't change while it's read. They don't cover parsing the options, choosing which file to open, or panics inside Stet's own libraries.
 - They don't say that a run ends, what it costs, or that it exits with 0 on good input.
 - They say that what's listed is real, but only on the clean shapes that nothing is missed. So they don't say that a skip is found among noise or beside other edges, or that the best pairs are chosen.
+- On other curves, they only place an edge within 75 seconds of its levels. They don't say that the audience stays away after a departure, or stays back after a skip.
 
 ### Checked as it runs
 - A proof can't follow what one core hands to another, which happens for a file of over 512 KB. Each part of it is proved to be the file's own bytes, and its totals to be their lines. That the parts follow on from each other and cover the file is checked as each is added. If their bytes don't, the command exits with 2, and if their seconds don't, it panics. Either way it prints no findings.
 - It panics on a curve of over 2^55 seconds.
 
 ### Only tested
-- That skips, replays and departures are found at the right second and size on other curves, and that noise and drift give none. The tests use clean shapes of any height, generated staircases, and simulated audiences of 2,000 viewers.
+- That skips, replays and departures are found at the right second and size on other curves, and that noise and drift give none. The tests use clean shapes of any height, generated staircases, edges that are part step and part slope, and simulated audiences of 2,000 viewers.
 - Each threshold at its limit, on both ordinary totals and very large ones.
 - That the command gives the plain version's totals, findings, table and complaints about damage, wherever the input is cut and in whatever order the cores run. Three `tested claim`s compare the two on the other tests' calls too.
 - That the plain version's choice among overlapping pairs agrees with trying every choice.
+- That a long file is refused if it changes while it's read, or if a read fails.
 - The words of each message, and which failure gets which exit code.
