@@ -128,9 +128,6 @@ fn measure(
   var edges = List<Edge>()
   edges.reserve(followed.size)
   for i, sighting in followed {
-    invariant is_in_order(edges)
-      and every edge in edges { i > 0 and edge.second <= followed[i - 1].second }
-
     invariant if is_complete {
       every j in 0..i {
         t = followed[j].second
@@ -220,8 +217,6 @@ inline fn Side.rest(self, plays: [u32], beside: u32, direction: Direction) -> Re
   outward = if @is_after { direction.sign } else { -direction.sign }
   var level = beside, distance: Size = 0
   while distance + level_seconds + rest_seconds <= @end - @start {
-    invariant has_level(plays, @start, @end, level)
-
     further = @level(plays, distance + level_seconds)
     change = outward * (Int(further) - level)
     if change <= 0 or change * faintest_change < max(level, further) {

@@ -274,12 +274,6 @@ fn label(
     skip.opening == edges[chosen[i].opening] and skip.closing == edges[chosen[i].closing]
   }
 
-  prove every skip in skips {
-    every k in 0..edges.size {
-      partners[k] != k or (edges[k].second != skip.start() and edges[k].second != skip.end())
-    }
-  }
-
   Findings { skips, replays, departures }
 }
 

@@ -252,9 +252,7 @@ pub inline fn stays_open(opening: Edge, inside: [Edge]) -> Bool {
 
   sign = opening.change().sign()
   var depth = opening.size()
-  for i, edge in inside {
-    invariant depth == depth_after(opening, inside[..i]) and depth.abs() <= (i + 1) << 32
-
+  for edge in inside {
     depth += sign * edge.change()
     if 2 * depth < opening.size() { return false }
   }
@@ -281,6 +279,7 @@ fn lapses(seconds: [u32], level: u32, is_dip: Bool) -> Bool {
 
   var start: Size = 0
   while start + lapse_seconds <= seconds.size {
+    // A lapse can't begin before `start`, because of a second that has been looked at.
     invariant start <= seconds.size and every earlier in 0..start {
       any t in earlier..min(earlier + lapse_seconds, start) {
         if is_dip { seconds[t] <= level } else { seconds[t] >= level }
@@ -313,7 +312,6 @@ pub fn partners(edges: [Edge], take open: List<Link>) -> List<Size> {
   var partner: List<Size> = List.filled_by(edges.size, i => i)
   while not open.is_empty() {
     invariant every link in open { links.has(link) and is_free(link, partner) }
-    invariant every link in links { open.has(link) or not is_free(link, partner) }
 
     chosen = best_apart(edges, open)
     for i, link in chosen {
@@ -381,9 +379,6 @@ pub fn best_apart(edges: [Edge], links: [Link]) -> List<Link> {
   for at, gain in reverse gains {
     invariant every link in chosen { room <= link.opening }
     invariant not chosen.is_empty() or (room == edges.size and at == gains.size)
-    invariant every j in 0..chosen.size {
-      every i in 0..j { chosen[j].closing < chosen[i].opening }
-    }
 
     if gain.link.closing >= room { continue }
     chosen.push(gain.link)

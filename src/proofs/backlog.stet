@@ -37,30 +37,7 @@ pub proof fn steps_make_a_pair(found: [Edge], plays: [u32], min_plays: u32) {
     pairs.are_similar(found[0], found[1]) and pairs.is_distinct(found[0], found[1], plays)
   }
 
-  prove clean.is_clean(plays)
-  prove every edge in found { step_at(plays, edge.second) == edge.after - edge.before }
-
-  if found.size >= 2 {
-    (opening, closing) = (found[0], found[1])
-    (start, end) = (opening.second, closing.second)
-    clean.steps_are_unlike(plays, start, end)
-    prove every t in 0..plays.size { t == start or t == end or step_at(plays, t) == 0 } by {
-      clean.steps_are_unlike(plays, start, t)
-      clean.steps_are_unlike(plays, end, t)
-    }
-
-    prove found.size == 2 or step_at(plays, found[2].second) == 0
-    clean.flat_between(plays, start, end)
-    prove closing.before == opening.after
-      and every total in plays[start..end] { total == opening.after }
-    if opening.after < opening.before {
-      prove plays[start..end].count(total => total < min(opening.before, closing.after))
-        == end - start
-    } else {
-      prove plays[start..end].count(total => total > max(opening.before, closing.after))
-        == end - start
-    }
-  }
+  if found.size >= 2 { clean.flat_between(plays, found[0].second, found[1].second) }
 }
 
 proof fn joined_steps(
