@@ -35,26 +35,30 @@ test "a dip inside a dip gives one skip, the deeper, and no departure" {
   expect places(deep_outside) == Places { skips: [(100, 190)] }
 }
 
-// Some leave for good at 100. Others drift off half an hour later, and come back at 2220.
+// Some leave for good at 100. Others drift off later, and come back.
 test "a stretch that has about as many plays as what follows it isn't a skip" {
-  plays = steps([(100, 1000), (2000, 899)]) + ramp(90, 899, 800) + steps([(30, 800), (100, 900)])
+  watched = steps([(100, 1000), (each(170, 2000), 899)])
+  plays = watched + ramp(90, 899, 800) + steps([(30, 800), (100, 900)])
   expect places(plays) == Places { departures: [100] }
 }
 
 test "a stretch that has about as many plays as what's before it isn't a replay" {
-  plays = steps([(100, 900), (30, 1000)]) + ramp(90, 1000, 901) + steps([(2000, 901), (100, 800)])
-  expect places(plays) == Places { departures: [2220] }
+  watched = steps([(each(170, 2000), 901), (100, 800)])
+  plays = steps([(100, 900), (30, 1000)]) + ramp(90, 1000, 901) + watched
+  expect places(plays) == Places { departures: [plays.size - 100] }
 }
 
 test "a skip doesn't jump over minutes that everyone gradually came back for" {
-  watched = ramp(90, 600, 1000) + steps([(500, 1000)]) + ramp(90, 1000, 600)
-  plays = steps([(100, 1000), (300, 600)]) + watched + steps([(300, 600), (100, 1000)])
+  (side, top) = each((40, 30), (300, 500))
+  watched = ramp(90, 600, 1000) + steps([(top, 1000)]) + ramp(90, 1000, 600)
+  plays = steps([(100, 1000), (side, 600)]) + watched + steps([(side, 600), (100, 1000)])
   expect places(plays)?.skips == []
 }
 
 test "a replay doesn't take in minutes that nobody replayed" {
-  ordinary = ramp(90, 1400, 1000) + steps([(500, 1000)]) + ramp(90, 1000, 1400)
-  plays = steps([(100, 1000), (300, 1400)]) + ordinary + steps([(300, 1400), (100, 1000)])
+  (side, bottom) = each((40, 30), (300, 500))
+  ordinary = ramp(90, 1400, 1000) + steps([(bottom, 1000)]) + ramp(90, 1000, 1400)
+  plays = steps([(100, 1000), (side, 1400)]) + ordinary + steps([(side, 1400), (100, 1000)])
   expect places(plays)?.replays == []
 }
 

@@ -24,12 +24,13 @@ test "a short scene between two dips isn't a bump, even if its edges match best"
 }
 
 test "an early departure doesn't take the rise of a later bump" {
-  plays = steps([(100, 1000), (900, 800), (20, 1000), (100, 810)])
-  expect ranges(plays) == [(1000, 1020)]
+  start = each(380, 1000)
+  plays = steps([(100, 1000), (start - 100, 800), (20, 1000), (100, 810)])
+  expect ranges(plays) == [(start, start + 20)]
 }
 
 test "a dip keeps its rise when a departure follows" {
-  plays = steps([(100, 1000), (60, 700), (900, 980), (100, 700)])
+  plays = steps([(100, 1000), (60, 700), (each(280, 900), 980), (100, 700)])
   expect ranges(plays) == [(100, 160)]
 }
 
@@ -55,7 +56,8 @@ test "a dip doesn't reach over a scene that the audience came back for" {
 }
 
 test "a fall isn't paired with a rise if the audience had drifted back long before" {
-  plays = steps([(100, 1000)]) + ramp(900, 700, 1000) + steps([(2000, 1000), (100, 1300)])
+  (drift, rest) = each((100, 190), (900, 2000))
+  plays = steps([(100, 1000)]) + ramp(drift, 700, 1000) + steps([(rest, 1000), (100, 1300)])
   expect edges.find(plays, 200).size == 2
   expect ranges(plays).is_empty()
 }
@@ -68,9 +70,9 @@ test "on rough curves, the pairs are those that the plain version finds" (seed: 
 
 // The edges inside are far too small to pair with the dip's.
 test "a pair has fewer than 32 other edges inside it" {
-  wobble = steps([(20, 500), (20, 530)]).repeat(16)
-  expect ranges(steps([(100, 1000)]) + wobble + steps([(100, 1000)])).has((100, 740))
-  expect not ranges(steps([(100, 1000)]) + wobble + steps([(20, 500), (100, 1000)])).has((100, 760))
+  wobble = steps([(9, 500), (9, 530)]).repeat(16)
+  expect ranges(steps([(100, 1000)]) + wobble + steps([(100, 1000)])).has((100, 388))
+  expect not ranges(steps([(100, 1000)]) + wobble + steps([(9, 500), (100, 1000)])).has((100, 397))
 }
 
 test "a dip reaches over a return of half of those who left, and no more" {

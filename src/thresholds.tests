@@ -122,24 +122,24 @@ fn stretches_in(plays: [u32], is_huge: Bool) -> List<(Int, Int)> {
 test "most of a dip or a bump is beyond its sides by over a quarter of its size" {
   is_huge = each(false, true)
   (depth, expected) = each((51, 1), (50, 0))
-  dip = steps([(100, 1200), (2000, 1000 - depth)]) + ramp(200, 1000 - depth, 800)
+  dip = steps([(100, 1200), (160, 1000 - depth)]) + ramp(100, 1000 - depth, 800)
   expect stretches_in(dip + steps([(30, 800), (100, 1000)]), is_huge).size == expected
-  bump = ramp(200, 1200, 1000 + depth) + steps([(2000, 1000 + depth), (100, 800)])
+  bump = ramp(100, 1200, 1000 + depth) + steps([(160, 1000 + depth), (100, 800)])
   expect stretches_in(steps([(100, 1000), (30, 1200)]) + bump, is_huge).size == expected
 }
 
-// The slopes take 100 seconds to reach the middle of the fall, so they have no edges.
+// The slopes take 90 seconds to reach the middle of the fall, so they have no edges.
 test "a dip or a bump can be half undone for 29 seconds, and no longer" {
   is_huge = each(false, true)
   (seconds, expected) = each((29, 1), (30, 0))
   (inside, undone) = each((600, 801), (1400, 1199))
   middle = (1000 + inside) / 2
-  side = steps([(100, 1000), (each(300, 307, 329), inside)]) + ramp(100, inside, middle)
+  side = steps([(100, 1000), (each(10, 17, 39), inside)]) + ramp(90, inside, middle)
   expect stretches_in(side + steps([(seconds, undone)]) + side.reversed(), is_huge).size == expected
 }
 
 test "a shrinking audience doesn't undo a dip or a bump" {
   is_huge = each(false, true)
-  inside = each(ramp(600, 900, 780), ramp(600, 1100, 980))
-  expect stretches_in(steps([(100, 1000)]) + inside + steps([(100, 880)]), is_huge) == [(100, 700)]
+  inside = each(ramp(300, 900, 780), ramp(300, 1100, 980))
+  expect stretches_in(steps([(100, 1000)]) + inside + steps([(100, 880)]), is_huge) == [(100, 400)]
 }
