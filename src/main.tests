@@ -40,6 +40,90 @@ test "findings are listed in order of time, whatever their kind" with scenarios 
   })
 }
 
+// Gives the episode to the command as a pipe, as a short file and as one that's read on all cores.
+fn expect_table(parts: [(Int, Int)], rows: [Str]) {
+  plays = steps(parts)
+  expected = CommandResult { stdout: rows.join("\n") + "\n" }
+  with_tool(() => {
+    expect run_command("", input: lines_of(parts)) == expected
+    for width in [0, 600_000 / plays.size] {
+      write_file("file", plays.map(total => "{total}\n".pad_start(width)).join(""))
+      expect run_command("file") == expected
+    }
+  })
+}
+
+test "an early departure and a replay before the credits aren't one skip" with scenarios {
+  expect_table(
+    [(100, 1000), (2000, 800), (30, 1000), (90, 200)],
+    [
+      "kind       start  end  plays  share  time",
+      "departure    100    -    200    20%  1:40",
+      "departure   2130    -    800    80%  35:30",
+    ],
+  )
+}
+
+test "starting after the recap and leaving at the credits isn't a replay" with scenarios {
+  expect_table(
+    [(45, 600), (2500, 1000), (90, 400)],
+    ["kind       start  end  plays  share  time", "departure   2545    -    600    60%  42:25"],
+  )
+}
+
+test "the titles are a skip when many start after the recap" with scenarios {
+  expect_table(
+    [(45, 600), (200, 1000), (60, 600), (1000, 1000), (60, 400)],
+    [
+      "kind       start  end  plays  share  time",
+      "skip         245  305    400    40%  4:05-5:05",
+      "departure   1305    -    600    60%  21:45",
+    ],
+  )
+}
+
+test "a dip of five minutes is a skip, and a longer one is a departure" with scenarios {
+  expect_table(
+    [(60, 1000), (300, 600), (100, 1000)],
+    ["kind  start  end  plays  share  time", "skip     60  360    400    40%  1:00-6:00"],
+  )
+  expect_table(
+    [(60, 1000), (301, 600), (100, 1000)],
+    ["kind       start  end  plays  share  time", "departure     60    -    400    40%  1:00"],
+  )
+}
+
+test "a bump of five minutes is a replay, and a longer one ends in a departure" with scenarios {
+  expect_table(
+    [(60, 1000), (300, 1400), (400, 1000), (301, 1400), (100, 1000)],
+    [
+      "kind       start  end  plays  share  time",
+      "replay        60  360    400    29%  1:00-6:00",
+      "departure   1061    -    400    29%  17:41",
+    ],
+  )
+}
+
+test "a dip that's too long doesn't hide a skip inside it" with scenarios {
+  expect_table(
+    [(60, 1000), (200, 600), (40, 300), (200, 600), (100, 1000)],
+    [
+      "kind       start  end  plays  share  time",
+      "departure     60    -    400    40%  1:00",
+      "skip         260  300    300    50%  4:20-5:00",
+    ],
+  )
+}
+
+test "a skip can be one second long, and the last line needs no newline" with scenarios {
+  input = lines_of([(20, 1000), (1, 500), (20, 1000)])
+  with_tool(() => {
+    expect run_command("", input: input.trim_end()) == CommandResult {
+      stdout: "kind  start  end  plays  share  time\nskip     20   21    500    50%  0:20-0:21\n",
+    }
+  })
+}
+
 test "an episode with nothing to find gives just the heading" with scenarios {
   with_tool(() => {
     expect run_command("", input: "900\n") == CommandResult { stdout: empty_report }
