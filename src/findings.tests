@@ -156,24 +156,76 @@ test "a chain of equal edges is paired as a whole, however it's cut" {
   expect find(plays, 200, 900) == plain.find(plays, 200)
 }
 
-// The proof of this stops short of the largest totals, which go through the plain edge finder.
-test "a clean dip or bump is found exactly, at any size and wherever it's cut" (
-  before: u16,
+// A curve that's flat but for one dip or bump, whose edges move at least 5% of the plays.
+data Clean { before: u16, level: u32, percent: u8, is_dip: Bool }
+
+fn Clean.start(self) -> Int { 1 + Int(@before % 3000) }
+fn Clean.high(self) -> Int { max(Int(@level), 200) }
+fn Clean.size(self) -> Int { (@high() * (5 + @percent % 96)).ceil_div(100) }
+
+fn Clean.findings(self, seconds: Int) -> Findings {
+  low = @high() - @size()
+  (outer, inner) = if @is_dip { (@high(), low) } else { (low, @high()) }
+  plays = steps([(@start(), outer), (seconds, inner), (3 + @before % 7, outer)])
+  find(plays, 0, 700) else panic("no plays are needed")
+}
+
+// The proofs of these two stop short of the largest totals, which go through the plain edge finder.
+test "a clean dip or bump of up to five minutes is found exactly, at any size, however it's cut" (
+  shape: Clean,
   inside: u16,
-  level: u32,
-  percent: u8,
-  is_dip: Bool,
 ) {
-  start = 1 + Int(before % 3000)
-  end = start + 1 + inside % 3000
-  high = max(Int(level), 200)
-  low = high - (high * (5 + percent % 96)).ceil_div(100)
-  (outer, inner) = if is_dip { (high, low) } else { (low, high) }
-  plays = steps([(start, outer), (end - start, inner), (3 + before % 7, outer)])
-  found = find(plays, 0, 700) else panic("no plays are needed")
-  (wanted, other) = if is_dip { (found.skips, found.replays) } else { (found.replays, found.skips) }
-  expect wanted.map(pair => (pair.start(), pair.end(), pair.size())) == [(start, end, high - low)]
+  seconds = 1 + Int(inside % 300)
+  found = shape.findings(seconds)
+  (wanted, other) = if shape.is_dip {
+    (found.skips, found.replays)
+  } else {
+    (found.replays, found.skips)
+  }
+
+  expect wanted.map(pair => (pair.start(), pair.end(), pair.size()))
+    == [(shape.start(), shape.start() + seconds, shape.size())]
   expect other.is_empty() and found.departures.is_empty()
+}
+
+test "the fall of a longer one is a departure, and is all that's found" (
+  shape: Clean,
+  inside: u16,
+) {
+  seconds = 301 + Int(inside % 2700)
+  found = shape.findings(seconds)
+  fall = shape.start() + if shape.is_dip { 0 } else { seconds }
+  expect found.departures.map(edge => (edge.second, edge.size())) == [(fall, shape.size())]
+  expect found.skips.is_empty() and found.replays.is_empty()
+}
+
+// A level that's held for over five minutes.
+data Plateau { extra_seconds: u8, level: u16 }
+
+fn Plateau.part(self) -> (Int, Int) { (301 + Int(@extra_seconds), 1000 + Int(@level % 1000)) }
+
+test "steps that are over five minutes from a skip, and from each other, don't change it" (
+  earlier: List<Plateau>,
+  host: Plateau,
+  later: List<Plateau>,
+  inside: u16,
+  skipping: u16,
+) {
+  (seconds, level) = host.part()
+  before = earlier.first_items(3).map(plateau => plateau.part()) + [(seconds, level)]
+  after = [(seconds, level)] + later.first_items(3).map(plateau => plateau.part())
+  dip = (1 + Int(inside % 300), level - 100 - skipping % 900)
+  start = before.sum(part => part.0)
+  end = start + dip.0
+
+  var departures = List<Int>()
+  for (origin, side) in [(0, steps(before)), (end, steps(after))] {
+    for t in 1..side.size {
+      if 100 * Int(side[t]) <= 95 * Int(side[t - 1]) { departures.push(origin + t) }
+    }
+  }
+
+  expect places(steps(before + [dip] + after)) == Places { skips: [(start, end)], departures }
 }
 
 // The edge is a slope of up to 40 seconds, with a step anywhere in it. Each of its two levels may

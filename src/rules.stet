@@ -33,8 +33,8 @@ pub spec fn keeps_the_rules(found: Found, plays: [u32], min_plays: u32) -> Bool 
     and (not never_rises(plays) or (found.skips.is_empty() and found.replays.is_empty()))
 }
 
-// Whether a simple curve's dip is a skip, its bump a replay and its lone fall a departure, at their
-// exact seconds, if a step moves 5%.
+// Whether a simple curve's dip of up to five minutes is a skip, such a bump is a replay, and any
+// other fall is a departure, at their exact seconds, if a step moves 5%.
 pub spec fn misses_no_step(found: Found, plays: [u32], min_plays: u32) -> Bool {
   opaque
 
@@ -44,13 +44,14 @@ pub spec fn misses_no_step(found: Found, plays: [u32], min_plays: u32) -> Bool {
       every start in 0..end {
         if step_at(plays, start) != 0
             and step_at(plays, end) != 0
+            and end - start <= 300
             and (is_large_step(plays, start, min_plays) or is_large_step(plays, end, min_plays)) {
           spans(if step_at(plays, start) < 0 { found.skips } else { found.replays }, start, end)
         }
       }
     })
       and every t in 0..plays.size {
-        if is_large_step(plays, t, min_plays) and never_rises(plays) {
+        if is_large_step(plays, t, min_plays) and is_lone_fall(plays, t) {
           any edge in found.departures { edge.second == t }
         }
       })
@@ -64,6 +65,12 @@ pub spec fn is_large_step(plays: [u32], second: Int, min_plays: u32) -> Bool {
   step_at(plays, second) != 0
     and 100 * step_at(plays, second).abs()
       >= 5 * max(max(plays[second - 1], plays[second]), min_plays)
+}
+
+// Whether the plays fall at this second, and don't rise within five minutes of it.
+pub spec fn is_lone_fall(plays: [u32], second: Int) -> Bool {
+  step_at(plays, second) < 0
+    and every t in 0..plays.size { step_at(plays, t) <= 0 or (t - second).abs() > 300 }
 }
 
 pub spec fn is_skip(pair: Pair, plays: [u32], min_plays: u32) -> Bool {
@@ -88,10 +95,11 @@ pub spec fn is_departure(edge: Edge, plays: [u32], min_plays: u32) -> Bool {
   edge.after < edge.before and is_inside(edge, plays) and moves_five_percent(edge, min_plays)
 }
 
-// Whether a pair's edges go opposite ways, neither is over twice the other, and one is large.
+// Whether a pair's edges are at most five minutes apart and go opposite ways, neither is over twice
+// the other, and one is large.
 pub spec fn is_matched(pair: Pair, plays: [u32], min_plays: u32) -> Bool {
   Pair { opening, closing } = pair
-  opening.second < closing.second
+  opening.second < closing.second <= opening.second + 300
     and is_inside(opening, plays)
     and is_inside(closing, plays)
     and (opening.after < opening.before) == (closing.after > closing.before)
