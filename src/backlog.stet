@@ -4,7 +4,8 @@ part proofs/backlog
 
 import ./clean { is_simple, step_at }
 import ./edges { Edge, are_the_steps, is_in_order, is_moved, is_on_curve, is_part_of }
-import ./pairs { Link, are_by_closing, are_neighbors, is_open, reach }
+import ./pairs { Link, are_by_closing, are_near, are_neighbors, is_open, reach }
+import ./thresholds { max_pair_seconds }
 import ./windows { Window }
 
 // Edges in order of time, and the pairs that they could make with each other.
@@ -18,7 +19,7 @@ pub spec fn are_genuine(edges: [Edge], links: [Link], plays: [u32], start: Int, 
     and every link in links { link.is_genuine(edges, plays) }
 }
 
-// Whether the edges are a simple curve's steps, which are linked if there are two.
+// Whether the edges are a simple curve's steps, which are linked if there are two that are near.
 pub spec fn are_linked_steps(
   edges: [Edge],
   links: [Link],
@@ -26,7 +27,8 @@ pub spec fn are_linked_steps(
   start: Int,
   end: Int,
 ) -> Bool {
-  are_the_steps(edges, plays, start, end) and (edges.size != 2 or are_neighbors(1, links))
+  are_the_steps(edges, plays, start, end)
+    and (edges.size != 2 or not are_near(edges[0], edges[1]) or are_neighbors(1, links))
 }
 
 // Returns those of the seconds that a window answers for, counted from the window's own start. This
@@ -52,7 +54,7 @@ pub fn candidates_in(window: Window, min_plays: u32) -> Candidates {
 pub type Backlog {
   edges: List<Edge> = [],
   links: List<Link> = [],
-  plays: List<u32> = [],  // since the earliest edge that a later one can close
+  plays: List<u32> = [],  // since the earliest edge that's still open
   origin: Size = 0,       // the second of plays[0]
   tangled: Size = 0,      // a link crosses every gap between edges up to this index
 }
@@ -69,8 +71,15 @@ pub spec fn Backlog.follows(self, curve: [u32]) -> Bool {
     and are_closed_before(@origin, @edges)
 }
 
+// Whether it holds a simple curve's steps, but for any that are too early to pair with the rest.
 pub spec fn Backlog.holds_the_steps(self, curve: [u32]) -> Bool {
-  are_linked_steps(@edges, @links, curve, 0, @seconds())
+  are_linked_steps(@edges, @links, curve, @settled(), @seconds())
+    and is_flat_before(@settled(), curve)
+}
+
+// Whether there's no step before this second that's near enough to pair with one from it on.
+pub spec fn is_flat_before(second: Int, curve: [u32]) -> Bool {
+  every t in second - max_pair_seconds..second { step_at(curve, t) == 0 }
 }
 
 // Whether no later edge could close one that's before this second.
@@ -108,23 +117,23 @@ pub fn Backlog.add(
   claim are_genuine(result.edges, result.links, curve, (old self).settled(), @settled())
   claim if window.is_last { @is_empty() }
 
-  // A simple curve's steps are all held until it ends.
+  // A simple curve's steps are all returned, and together if they're near.
   spec has_steps = is_simple(curve, min_plays)
     and (old self).holds_the_steps(curve)
     and (window.origin == 0 or window.start > 0)
     and are_linked_steps(found.edges, found.links, window.plays, window.start, window.end)
-  claim if has_steps and window.is_last {
-    are_linked_steps(result.edges, result.links, curve, 0, @seconds())
+  claim if has_steps {
+    are_linked_steps(result.edges, result.links, curve, (old self).settled(), @settled())
   }
 
-  claim if has_steps and not window.is_last { result.edges.is_empty() and @holds_the_steps(curve) }
+  claim if has_steps and not window.is_last { @holds_the_steps(curve) }
 
   earlier = @edges.size
   spec held = @edges
   extend_moved(edit @edges, found.edges, window.origin)
   proof joined_edges(held, @links, found, @edges, window, curve)
   proof if has_steps {
-    joined_steps(held, found.edges, @edges, window, curve, min_plays)
+    joined_steps(held, (old self).settled(), found.edges, @edges, window, curve, min_plays)
   }
 
   var links = @links_across(window, earlier, curve)
@@ -132,7 +141,9 @@ pub fn Backlog.add(
   @links.extend(links)
   prove are_genuine(@edges, @links, curve, (old self).settled(), window.origin + window.end)
 
-  prove if has_steps and @edges.size == 2 { are_neighbors(1, @links) }
+  prove if has_steps and @edges.size == 2 and are_near(@edges[0], @edges[1]) {
+    are_neighbors(1, @links)
+  }
 
   open = first_open(@edges)
   proof if open < earlier {
@@ -172,7 +183,7 @@ fn Backlog.links_across(
   claim is_part_of(@plays, curve, @origin)
     and (old self).seconds() <= @seconds() <= window.origin + window.end
   claim if 0 < earlier < @edges.size
-      and pairs.are_similar(@edges[earlier - 1], @edges[earlier])
+      and pairs.can_pair(@edges[earlier - 1], @edges[earlier])
       and pairs.is_distinct(@edges[earlier - 1], @edges[earlier], curve) {
     are_neighbors(earlier, result)
   }
@@ -223,7 +234,7 @@ fn add_in_order(edit links: List<Link>, found: [Link], earlier: Size) {
   }
 }
 
-// Returns the index of the earliest edge that a later one could close.
+// Returns the index of the earliest edge that's in reach and still open, however long ago it was.
 fn first_open(edges: [Edge]) -> Size {
   claim max(edges.size - reach, 0) <= result <= edges.size
   claim result < edges.size or edges.is_empty()

@@ -6,7 +6,7 @@ import ./clean { is_simple, step_at }
 import ./edges { Edge, is_in_order, is_on_curve, is_part_of }
 import ./pairs { Link, Pair, is_distinct }
 import ./plain/findings as plain
-import ./rules { Found, has_too_few, keeps_the_rules, misses_no_step }
+import ./rules { Found, has_too_few, keeps_the_rules, misses_no_step, misses_none_before }
 import ./vectors
 import ./windows { Cutter, Piece, Window }
 
@@ -117,7 +117,7 @@ pub type Finder {
   claim not @cutter.has_ended
     or (@backlog.is_empty() and misses_no_step(@found, @curve, @min_plays))
   claim if not @cutter.has_ended and is_simple(@curve, @min_plays) {
-    @backlog.holds_the_steps(@curve)
+    @backlog.holds_the_steps(@curve) and misses_none_before(@settled(), @found, @curve, @min_plays)
   }
 
 // Every finding before this second has been returned, and no other has.
@@ -176,6 +176,7 @@ pub fn Finder.add(edit self, survey: Survey) -> Findings {
     clean.part_is_simple(old @curve, @curve, 0, @min_plays)
     clean.part_is_simple(window.plays, @curve, window.origin, @min_plays)
     backlog.still_holds(@backlog, old @curve, @curve)
+    still_misses_none(@found, old @curve, @curve, @min_plays, settled)
   }
 
   @cutter.pass(window)
@@ -185,8 +186,8 @@ pub fn Finder.add(edit self, survey: Survey) -> Findings {
   spec end = @backlog.settled()
   found = label(edges, links, @min_plays, @curve, proof_only(settled), proof_only(end))
   proof sound_joins(@found, found, @curve, @min_plays, settled, end)
-  proof if window.is_last {
-    labeled_steps(edges, links, found, @found, @curve, @min_plays)
+  proof if is_simple(@curve, @min_plays) and (@curve.size >= 5 or not window.is_last) {
+    labeled_steps(edges, links, found, @found, @curve, @min_plays, settled, end)
   }
 
   @found = proof_only(@found.plus(found))
@@ -209,7 +210,7 @@ fn label(
   partners = pairs.partners(edges, links)
   prove every i in 0..edges.size {
     partners[i] <= i
-      or (pairs.are_similar(edges[i], edges[partners[i]])
+      or (pairs.can_pair(edges[i], edges[partners[i]])
         and is_distinct(edges[i], edges[partners[i]], curve))
   }
 
@@ -242,11 +243,8 @@ fn label(
         and any k in 0..edges.size { edges[k] == departure and partners[k] == k }
     }
 
-    invariant if i > 0
-        and edges.size == 1
-        and rules.moves_five_percent(edges[0], min_plays)
-        and edges[0].direction() is :fall {
-      departures == [edges[0]]
+    invariant every k in 0..i {
+      if partners[k] == k and is_large_fall(edges[k], min_plays) { departures.has(edges[k]) }
     }
 
     invariant if is_one_pair(edges, links, min_plays) {

@@ -143,10 +143,26 @@ test "it makes no difference where a long curve is cut" (seed: u32, piece_second
   expect find(plays, 20, 100 + piece_seconds % 3000) == find(plays, 20)
 }
 
-test "a skip is found however many windows it reaches over" {
+test "a dip that reaches over many windows is a departure" {
   plays = steps([(100, 1000), (9000, 600), (3000, 1000)])
   found = find(plays, 200, each(700, 4096)) else panic("it has enough plays")
-  expect found.skips.map(pair => (pair.start(), pair.end())) == [(100, 9100)]
+  expect found.skips.is_empty() and found.departures.map(edge => edge.second) == [100]
+}
+
+// The dips take up nearly half of the curve, so many windows end inside one. The stretches between
+// them are too long to be bumps.
+test "the limit of five minutes is the same for a dip that reaches into the next window" {
+  seconds = each(300, 301)
+  plays = steps([(100, 1000)]) + steps([(seconds, 600), (650 - seconds, 1000)]).repeat(20)
+  found = find(plays, 200, each(700, 4096)) else panic("it has enough plays")
+  falls = List.filled_by(20, i => 100 + 650 * i)
+  skips = found.skips.map(pair => (Int(pair.start()), Int(pair.end())))
+  departures = found.departures.map(edge => Int(edge.second))
+  if seconds == 300 {
+    expect skips == falls.map(fall => (fall, fall + 300)) and departures.is_empty()
+  } else {
+    expect departures == falls and skips.is_empty()
+  }
 }
 
 // Each edge could pair with the one before it or the one after, and the last settles them all.

@@ -1,11 +1,11 @@
-// Pairs falls with rises of similar size, into dips and bumps.
+// Pairs falls with nearby rises of similar size, into dips and bumps.
 //
 // An edge could often go either way: the rise that ends one skip and the fall that starts the next
 // look just like a bump. So every plausible pair gets a score, and the best total wins.
 must not panic
 
 import ./edges { Edge, is_in_order, is_moved, is_on_curve, is_part_of }
-import ./thresholds { lapse_seconds, least_depth }
+import ./thresholds { lapse_seconds, least_depth, max_pair_seconds }
 import ./vectors
 
 // An edge's partner is at most this many edges later, which keeps the work linear.
@@ -16,11 +16,20 @@ const typical_seconds = 60
 
 // A dip if it opens with a fall, and a bump if it opens with a rise.
 pub data Pair { opening: Edge, closing: Edge }
-  where opening.second < closing.second, are_similar(opening, closing)
+  where opening.second < closing.second, are_near(opening, closing), are_similar(opening, closing)
+
+pub fn are_near(opening: Edge, closing: Edge) -> Bool {
+  closing.second - opening.second <= max_pair_seconds
+}
 
 // Whether the edges go opposite ways, and neither is more than twice the other.
 pub fn are_similar(a: Edge, b: Edge) -> Bool {
   a.direction() != b.direction() and a.size() <= 2 * b.size() and b.size() <= 2 * a.size()
+}
+
+// Whether the edges could make a Pair.
+pub spec fn can_pair(opening: Edge, closing: Edge) -> Bool {
+  opening.second < closing.second and are_near(opening, closing) and are_similar(opening, closing)
 }
 
 pub fn Pair.start(self) -> Size { @opening.second }
@@ -99,9 +108,7 @@ pub inline fn Link.moved(self, places: Int) -> Link {
 
 // Whether its edges are in the list, and could make a Pair.
 pub spec fn Link.fits(self, edges: [Edge]) -> Bool {
-  @closing < edges.size
-    and edges[@opening].second < edges[@closing].second
-    and are_similar(edges[@opening], edges[@closing])
+  @closing < edges.size and can_pair(edges[@opening], edges[@closing])
 }
 
 pub spec fn Link.is_genuine(self, edges: [Edge], plays: [u32]) -> Bool {
@@ -123,7 +130,7 @@ pub fn candidates(plays: [u32], edges: [Edge]) -> List<Link> {
   proved require is_in_order(edges), every edge in edges { edge.second <= plays.size }
   claim are_by_closing(result) and every link in result { link.is_genuine(edges, plays) }
   claim every i in 1..edges.size {
-    if are_similar(edges[i - 1], edges[i]) and is_distinct(edges[i - 1], edges[i], plays) {
+    if can_pair(edges[i - 1], edges[i]) and is_distinct(edges[i - 1], edges[i], plays) {
       are_neighbors(i, result)
     }
   }
@@ -161,22 +168,22 @@ pub fn keep_distinct(
   }
 }
 
-// Lists the similar edges between which the others never undo more than half of the opening, or of
-// the closing when read backward. It adds up changes and doesn't compare levels, so a slow decline
-// doesn't affect it. It leaves out those that close before index `from`.
+// Lists the near and similar edges between which the others never undo more than half of the
+// opening, or of the closing when read backward. It adds up changes and doesn't compare levels, so
+// a slow decline doesn't affect it. It leaves out those that close before index `from`.
 pub fn well_shaped(edges: [Edge], from: Size) -> List<Link> {
   proved require from <= edges.size, is_in_order(edges)
   claim are_by_closing(result)
   claim every link in result { from <= link.closing and link.is_well_shaped(edges) }
   claim every i in max(from, 1)..edges.size {
-    not are_similar(edges[i - 1], edges[i]) or are_neighbors(i, result)
+    not can_pair(edges[i - 1], edges[i]) or are_neighbors(i, result)
   }
 
   var links = List<Link>()
   links.reserve(2 * (edges.size - from))
   for last in from..edges.size {
     invariant every i in max(from, 1)..last {
-      not are_similar(edges[i - 1], edges[i]) or are_neighbors(i, links)
+      not can_pair(edges[i - 1], edges[i]) or are_neighbors(i, links)
     }
 
     closing = edges[last]
@@ -193,10 +200,11 @@ pub fn well_shaped(edges: [Edge], from: Size) -> List<Link> {
       }
 
       invariant every i in max(from, 1)..if first < last { last + 1 } else { last } {
-        not are_similar(edges[i - 1], edges[i]) or are_neighbors(i, links)
+        not can_pair(edges[i - 1], edges[i]) or are_neighbors(i, links)
       }
 
       opening = edges[first]
+      if not are_near(opening, closing) { break }
       if are_similar(opening, closing) and stays_open(opening, edges[first + 1..last]) {
         links.push(Link { opening: first, closing: last })
       }

@@ -8,7 +8,7 @@ fn findings_of(sketches: [Sketch]) -> Findings {
   for sketch in sketches {
     limit = u64(1) << (sketch.bits % 42)
     second += 1 + Int(sketch.gap % limit)
-    end = second + 1 + Int(sketch.seconds % limit)
+    end = second + 1 + Int(sketch.seconds % limit % 300)
     high = max(u32(sketch.high % limit), 1)
     low = sketch.low % high
     fall = Edge { second, before: high, after: low }

@@ -40,21 +40,27 @@ pub spec fn misses_no_step(found: Found, plays: [u32], min_plays: u32) -> Bool {
 
   not is_simple(plays, min_plays)
     or plays.size < 5
-    or ((every end in 0..plays.size {
-      every start in 0..end {
-        if step_at(plays, start) != 0
-            and step_at(plays, end) != 0
-            and end - start <= 300
-            and (is_large_step(plays, start, min_plays) or is_large_step(plays, end, min_plays)) {
-          spans(if step_at(plays, start) < 0 { found.skips } else { found.replays }, start, end)
-        }
+    or misses_none_before(plays.size, found, plays, min_plays)
+}
+
+pub spec fn misses_none_before(second: Int, found: Found, plays: [u32], min_plays: u32) -> Bool {
+  opaque
+
+  (every end in 0..second {
+    every start in 0..end {
+      if step_at(plays, start) != 0
+          and step_at(plays, end) != 0
+          and end - start <= 300
+          and (is_large_step(plays, start, min_plays) or is_large_step(plays, end, min_plays)) {
+        spans(if step_at(plays, start) < 0 { found.skips } else { found.replays }, start, end)
       }
-    })
-      and every t in 0..plays.size {
-        if is_large_step(plays, t, min_plays) and is_lone_fall(plays, t) {
-          any edge in found.departures { edge.second == t }
-        }
-      })
+    }
+  })
+    and every t in 0..second {
+      if is_large_step(plays, t, min_plays) and is_lone_fall(plays, t) {
+        any edge in found.departures { edge.second == t }
+      }
+    }
 }
 
 pub spec fn spans(pairs: [Pair], start: Int, end: Int) -> Bool {

@@ -37,6 +37,10 @@ pub const level_reach = max_spread + level_seconds
 // It takes this many seconds beyond a level to see that the curve has come to rest at it.
 pub const rest_seconds = 8
 
+// A fall and a rise are a pair only if they're at most this many seconds apart. Totals can't tell
+// whether two distant edges are the same people.
+pub const max_pair_seconds = 300
+
 // Most of a dip or a bump is beyond both of its sides by more than 1 part in this many of its size.
 // Asking for more would lose small skips in an audience that's shrinking.
 pub const least_depth = 4

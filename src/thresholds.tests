@@ -119,6 +119,13 @@ fn stretches_in(plays: [u32], is_huge: Bool) -> List<(Int, Int)> {
   (found.skips + found.replays).map(pair => (Int(pair.start()), Int(pair.end())))
 }
 
+test "a dip or a bump can last 300 seconds, and no longer" {
+  is_huge = each(false, true)
+  inside = each(600, 1400)
+  expect stretches_in(steps([(100, 1000), (300, inside), (100, 1000)]), is_huge) == [(100, 400)]
+  expect stretches_in(steps([(100, 1000), (301, inside), (100, 1000)]), is_huge) == []
+}
+
 test "most of a dip or a bump is beyond its sides by over a quarter of its size" {
   is_huge = each(false, true)
   (depth, expected) = each((51, 1), (50, 0))

@@ -1,7 +1,7 @@
 // The plain version of ../pairs, which tries every edge in reach and works on a whole curve.
 import ../edges { Edge, is_in_order }
 import ../pairs { Pair, are_similar, has_no_lapse, is_genuine, reach }
-import ../thresholds { lapse_seconds, least_depth }
+import ../thresholds { lapse_seconds, least_depth, max_pair_seconds }
 
 // Each edge is in at most one pair. Pairs may overlap, since each round works on the edges that
 // the earlier ones left, and finds the pairs inside or around theirs.
@@ -33,6 +33,7 @@ fn candidates(plays: [u32], edges: [Edge]) -> List<Pair> {
   for last, closing in edges {
     for first in max(last - reach, 0)..last {
       opening = edges[first]
+      if closing.second > opening.second + max_pair_seconds { continue }
       if not are_similar(opening, closing) { continue }
       pair = Pair { opening, closing }
       if not stays_open(pair, edges[first + 1..last]) { continue }

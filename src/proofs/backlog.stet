@@ -21,13 +21,11 @@ proof fn joined_edges(
   claim are_genuine(all, links, curve, 0, window.origin + window.end)
   claim every link in found.links {
     (opening, closing) = (all[held.size + link.opening], all[held.size + link.closing])
-    opening.second < closing.second
-      and pairs.are_similar(opening, closing)
-      and pairs.is_distinct(opening, closing, curve)
+    pairs.can_pair(opening, closing) and pairs.is_distinct(opening, closing, curve)
   }
 }
 
-// A simple curve has at most two steps, and two of them make a pair.
+// A simple curve has at most two steps, and two of them make a pair if they're near.
 pub proof fn steps_make_a_pair(found: [Edge], plays: [u32], min_plays: u32) {
   require is_simple(plays, min_plays),
     is_in_order(found),
@@ -42,6 +40,7 @@ pub proof fn steps_make_a_pair(found: [Edge], plays: [u32], min_plays: u32) {
 
 proof fn joined_steps(
   held: [Edge],
+  start: Int,
   found: [Edge],
   all: [Edge],
   window: Window,
@@ -51,11 +50,12 @@ proof fn joined_steps(
   require is_simple(curve, min_plays),
     is_part_of(window.plays, curve, window.origin),
     window.origin == 0 or window.start > 0
-  require are_the_steps(held, curve, 0, window.origin + window.start)
+  require 0 <= start <= window.origin + window.start,
+    are_the_steps(held, curve, start, window.origin + window.start)
   require are_the_steps(found, window.plays, window.start, window.end)
   require is_in_order(all), all.size == held.size + found.size, all[..held.size] == held
   require every i, edge in found { is_moved(edge, all[held.size + i], window.origin) }
-  claim are_the_steps(all, curve, 0, window.origin + window.end) and all.size <= 2
+  claim are_the_steps(all, curve, start, window.origin + window.end) and all.size <= 2
   claim if all.size == 2 {
     pairs.are_similar(all[0], all[1]) and pairs.is_distinct(all[0], all[1], curve)
   }

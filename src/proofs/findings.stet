@@ -78,7 +78,11 @@ spec fn is_one_pair(found: [Edge], links: [Link], min_plays: u32) -> Bool {
       or rules.moves_five_percent(found[1], min_plays))
 }
 
-// Whether a lone fall is a departure, and a lone pair is a skip or a replay.
+spec fn is_large_fall(edge: Edge, min_plays: u32) -> Bool {
+  edge.after < edge.before and rules.moves_five_percent(edge, min_plays)
+}
+
+// Whether a lone pair is a skip or a replay, and large falls are departures if nothing is linked.
 spec fn labels_the_few(labeled: Findings, found: [Edge], links: [Link], min_plays: u32) -> Bool {
   if is_one_pair(found, links, min_plays) {
     rules.spans(
@@ -86,15 +90,24 @@ spec fn labels_the_few(labeled: Findings, found: [Edge], links: [Link], min_play
       found[0].second,
       found[1].second,
     )
-  } else if found.size == 1
-      and found[0].after < found[0].before
-      and rules.moves_five_percent(found[0], min_plays) {
-    labeled.departures.has(found[0])
+  } else if links.is_empty() {
+    every edge in found {
+      not is_large_fall(edge, min_plays) or labeled.departures.has(edge)
+    }
   } else {
     true
   }
 }
 
+proof fn still_misses_none(found: Found, curve: [u32], longer: [u32], min_plays: u32, end: Int) {
+  require is_part_of(curve, longer, 0), end <= curve.size
+  require misses_none_before(end, found, curve, min_plays)
+  claim misses_none_before(end, found, longer, min_plays)
+
+  clean.part_is_simple(curve, longer, 0, min_plays)
+}
+
+// `found` is a simple curve's steps from second `start` to just before `end`.
 proof fn labeled_steps(
   found: [Edge],
   links: [Link],
@@ -102,15 +115,15 @@ proof fn labeled_steps(
   earlier: Found,
   curve: [u32],
   min_plays: u32,
+  start: Int,
+  end: Int,
 ) {
-  spec applies = is_simple(curve, min_plays) and curve.size >= 5
+  require is_simple(curve, min_plays), backlog.is_flat_before(start, curve)
+  require is_in_order(found), every link in links { link.fits(found) }
+  require are_linked_steps(found, links, curve, start, end)
+  require labels_the_few(labeled, found, links, min_plays)
+  require misses_none_before(start, earlier, curve, min_plays)
+  claim misses_none_before(end, earlier.plus(labeled), curve, min_plays)
 
-  require is_in_order(found)
-  require not applies
-    or (are_linked_steps(found, links, curve, 0, curve.size)
-      and labels_the_few(labeled, found, links, min_plays))
-
-  claim misses_no_step(earlier.plus(labeled), curve, min_plays)
-
-  if applies { backlog.steps_make_a_pair(found, curve, min_plays) }
+  backlog.steps_make_a_pair(found, curve, min_plays)
 }
