@@ -32,6 +32,23 @@ test "$code" = 1
 test ! -s out
 test "$(cat err)" = 'scenes: line 3000000: expected a whole number of plays'
 
+# Dips of 300 seconds are skips, and those of 301 are departures, wherever the input is cut.
+awk 'BEGIN {
+  for (t = 0; t < 1000 * 1403; t++) {
+    s = t % 1403
+    print (s >= 100 && s < 400 || s >= 800 && s < 1101) ? 600 : 1000
+  }
+}' > dips
+awk 'BEGIN {
+  for (t = 0; t < 1000 * 1403; t += 1403) {
+    print "skip", t + 100, t + 400
+    print "departure", t + 800, "-"
+  }
+}' > expected
+"$PROGRAM" dips > out
+awk 'NR > 1 { print $1, $2, $3 }' out | cmp - expected
+cat dips | "$PROGRAM" | cmp - out
+
 # Gentle ramps, which only the wider smoothings can see.
 awk 'BEGIN {
   for (t = 0; t < 100 * 1001; t++) {
