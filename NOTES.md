@@ -1,27 +1,24 @@
 # Notes
 
 ## Open questions about the spec
-- **How few plays are too few?** We take an average of under 200 plays a second, and `--min-plays` changes it. Such an episode gets no replays or departures either.
-- **What does the input look like?** We take one total on each line, starting with second 0, and one episode for each run.
-- **How similar is "similar"?** We pair two edges if the smaller is at least half of the larger.
-- **Should a skip have a shortest or a longest length?** The spec gives none, so a one-second dip is suggested, and so is one of half an hour.
-- **How long must the audience stay back?** We take one second as enough. So if a fifth leave at 1:40, and a scene at 35:00 is replayed just before the credits, that's a skip of 33 minutes. A longest skip, or a shortest return, would make it a departure.
-- **May one rise answer several falls?** The spec pairs edges, so we say no. If people leave at three separate points and all land on the same second, each fall may be too small for the rise, and they're listed as departures.
-- **Is a fall a departure if the audience comes back some other way?** The spec says that any unmatched fall is. So it's one if they return over more than a minute, or in several small steps, or straight into a replay that makes the rise over twice the fall. Such a fall could be left out instead.
-- **Must the last line end with a newline?** We say no. So an input that's cut off inside a number is read as whole, and gets a false departure at its last second. Asking for the newline would catch that, and refuse some good files.
-- **Should a damaged pipe be refused at once?** We read to its end first, so that its writer doesn't fail too. If it never ends, neither does the command.
+None.
 
 ## Rules that must always hold
 1. A skip is suggested only where the audience leaves and then comes back, so a curve that never rises gives none.
 2. Each suggested skip is a range of whole seconds inside the episode, and no two overlap.
 3. An episode with too few plays gets no suggestions.
 4. A skip button doesn't jump over a stretch that people mostly watch.
-5. A clear skip, replay or departure is found at the second where it happens, and noise or a slow decline isn't taken for one.
+5. A clear departure, or a clear skip or replay of up to five minutes, is found at the second where it happens, and noise or a slow decline isn't taken for one.
 6. A damaged file is refused, and never gives buttons at the wrong seconds.
 7. One set of thresholds applies to a whole curve, however large its totals are.
+8. No skip or replay is longer than five minutes, whether the input is a short file, a long file or a pipe.
+9. A clean dip or bump of up to five minutes is found at its exact seconds, and the fall of a longer one is listed as a departure, if it's as large as a departure must be.
 
 ## Other rules that a user would notice
+- An episode has too few plays if it averages under 200 a second, or under `--min-plays`. It then gets no replays or departures either.
+- A run reads one episode, with one total on each line, starting with second 0. The last line needs no newline.
 - A total is from 0 to 4,294,967,295. Spaces around it, CR LF and a byte-order mark are allowed. A heading, a blank line or an empty file is refused.
+- A damaged pipe is read to its end before it's refused, so that its writer doesn't fail too. If it never ends, neither does the command.
 - A file of over 512 KB that changes while it's read is refused as busy, with exit code 2. A change that keeps both its size and its time of last change may not be noticed.
 - A departure, or at least one edge of a skip or a replay, has to move 5% of the plays on its higher side, and 5% of `--min-plays`. The other edge needs only half of that.
 - An edge has to be over 8 times the median change in the minutes around it. So in noisy totals a small skip can be missed, or only one of its edges found, which may be listed as a departure or paired with another.
@@ -31,6 +28,11 @@
 - An edge that's partly sharp and partly gradual is placed at its sharp part. Its size is the whole change, if that takes no more than about 45 seconds and the curve is seen to rest on both sides, which needs at least 23 seconds with no other edge. Otherwise it's measured in the 15 seconds beside its sharp part.
 - An edge's size includes the drift in the seconds beside it. So a small, gradual skip can be listed as a departure where the audience is shrinking fast, as in the first minute.
 - A skip can be listed as a departure if over one and a half times as many people drift away during it as skip it, since too little of it is then lower than what follows.
+- Two edges are similar enough to pair if the smaller is at least half of the larger.
+- Edges that are over 300 seconds apart are never a pair. Each is free to pair with another, and they don't hide a skip between them.
+- There's no shortest skip, and one second is enough to count as coming back.
+- One rise answers one fall. If people leave at three separate points and all land on the same second, each fall may be too small for the rise, and they're listed as departures.
+- An unmatched fall is a departure even if the audience returns some other way: over more than a minute, in several small steps, or straight into a replay that makes the rise over twice the fall.
 - A rise with no fall to match isn't listed. So a skip needs at least one second before it and one after, and credits that are skipped to the end are a departure.
 - If an edge could pair either way, larger, better matched and shorter pairs win. A pair has fewer than 32 other edges inside it.
 - Of dips that overlap, only the best scoring are suggested, which usually means the deepest. The others aren't listed.

@@ -21,6 +21,10 @@ departure   1110    -    670    69%  18:30
 - `plays` is the size of the smaller edge. For a skip, that's how many leave and come back.
 - `share` is that as a part of the plays just before a skip or a departure, or at the start of a replay.
 
+A skip or a replay lasts at most five minutes: `end` less `start` is 300 or under. Totals can't tell whether two edges that are further apart are the same people. So a real skip of over five minutes is listed as a departure, and so is the end of a replay that long, unless its fall pairs with some other rise nearby. A longer stretch isn't cut down or split to fit.
+
+The last line needs no newline. So beware of input that's cut off inside its last number: it's read as whole, and can show a false departure at its last second.
+
 With no file, or `-`, it reads standard input. An episode that averages fewer than 200 plays a second gets just the heading, and a note on standard error. `--min-plays N` changes that number.
 
 It exits with 0 if it read the episode, whatever it found, with 1 for damaged input, with 2 for a bad option or a file that can't be read, and with 3 if output was lost.
@@ -33,14 +37,14 @@ stet build bench/episodes.stet -o tmp/episodes && tmp/episodes 20000 > tmp/load
 stet build && time tmp/main tmp/load > tmp/out
 ```
 
-Memory grows with what can't be settled yet: 4 bytes for each second after an edge that a later one could still close, and the edges of an unbroken chain of possible pairs. Ten million seconds with an edge every four take about 0.4 s and up to 210 MB. Stretches with a total of 134,217,728 or more don't fit the 32-bit lanes, and take about ten times as long.
+Memory grows with what can't be settled yet: 4 bytes for each second after one of the last 32 edges that later ones haven't half undone, even beyond five minutes, and the edges of an unbroken chain of possible pairs. Ten million seconds with an edge every four take about 0.4 s and up to 210 MB. Stretches with a total of 134,217,728 or more don't fit the 32-bit lanes, and take about ten times as long.
 
 ## How it works
 1. **Read** (src/episode.stet, src/source.stet, src/curve.stet, src/digits.stet). Lines of the same length are parsed 16 at a time. A long curve is cut into overlapping windows (src/windows.stet), which makes no difference to the answer.
 2. **Smooth** (src/vectors.stet). Vector code compares the 1, 2, 4, 8 and 16 seconds on either side of each second.
 3. **Sight** (src/sightings.stet). At each width, a large change that stands out from the noise nearby is a sharp rise or fall. Each is kept at the finest width that shows it.
 4. **Measure** (src/edges.stet). Its size is measured on the curve.
-5. **Pair** (src/pairs.stet). Opposite edges of similar size are paired, so that the whole episode fits best. Edges wait in src/backlog.stet until later windows can't change that.
+5. **Pair** (src/pairs.stet). Opposite edges of similar size, at most 300 seconds apart, are paired, so that the whole episode fits best. Edges wait in src/backlog.stet until later windows can't change that.
 6. **Label** (src/findings.stet). Dips are skips, bumps are replays, and unmatched falls are departures.
 7. **Print** (src/answer.stet, src/report.stet, src/cells.stet). However the input was read, the findings end up in an `Answer`, whose table is printed.
 
@@ -55,11 +59,12 @@ The claims to read are those on `main` and on `Answer`, in src/answer.stet. Thei
 These hold for short files, long files and pipes, whenever it reads an episode and exits with 0.
 - **Skips.** Each is a range of whole seconds inside the episode, and no two overlap. The audience leaves and comes back: within 75 seconds before a skip, and again within 75 seconds after it, there's a second with more plays than most of the seconds that it jumps over, by over a quarter of the row's `plays`. It never jumps over 30 seconds in a row that are above the middle of its fall.
 - **Replays.** Each is inside the episode, and most of its seconds have more plays than one within 75 seconds before it, and than one within 75 seconds after, by over a quarter of the row's `plays`. It never has 30 seconds in a row that are below the middle of its fall.
+- **Length.** No skip or replay is longer than 300 seconds.
 - **Departures.** Each is inside the episode, and isn't where a listed skip or replay starts or ends. A second within 75 after it has fewer plays than one within 75 before, by at least 5% of the earlier one's, and of `--min-plays`.
 - **Sizes.** An edge's two levels are the plays of real seconds within 75 on each side. The two edges of a skip or a replay go opposite ways, neither is over twice the other, and at least one moves 5%.
 - **A curve that never rises** gives no skips and no replays.
 - **Too few plays.** An episode is turned down exactly when its average is under `--min-plays`, and then it gets no findings.
-- **Clean shapes are found.** Take a curve that's flat but for one dip or one bump, whose sides each take one second and have sizes as above. It gets a skip or a replay at exactly those seconds. One that's flat but for a single fall of 5% or more gets a departure there. The curve has to have enough plays, at least 5 seconds, and totals under 134,217,728.
+- **Clean shapes are found.** Take a curve that's flat but for one dip or one bump, whose sides each take one second and have sizes as above. If they're at most 300 seconds apart, it gets a skip or a replay at exactly those seconds. If they're further apart, and its fall moves 5%, it gets a departure at exactly that second. One that's flat but for a single fall of 5% or more gets a departure there. The curve has to have enough plays, at least 5 seconds, and totals under 134,217,728.
 - **Lines.** Line N is second N - 1, and every line is a total. On a long file this also rests on a check, below.
 - **The table** is all that's printed on standard output. It has one row for each of those findings, in order of time, with its kind, seconds, plays, share and time, and spaces between them.
 
@@ -79,6 +84,7 @@ And on any run:
 
 ### Only tested
 - That skips, replays and departures are found at the right second and size on other curves, and that noise and drift give none. The tests use clean shapes of any height, generated staircases, edges that are part step and part slope, and simulated audiences of 2,000 viewers.
+- That edges over five minutes apart leave each other free to pair, and don't hide a skip between them.
 - Each threshold at its limit, on both ordinary totals and very large ones.
 - That the command gives the plain version's totals, findings, table and complaints about damage, wherever the input is cut and in whatever order the cores run. Three `tested claim`s compare the two on the other tests' calls too.
 - That the plain version's choice among overlapping pairs agrees with trying every choice.
