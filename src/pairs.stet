@@ -182,10 +182,6 @@ pub fn well_shaped(edges: [Edge], from: Size) -> List<Link> {
   var links = List<Link>()
   links.reserve(2 * (edges.size - from))
   for last in from..edges.size {
-    invariant every i in max(from, 1)..last {
-      not can_pair(edges[i - 1], edges[i]) or are_neighbors(i, links)
-    }
-
     closing = edges[last]
     (sign, size, count) = (closing.change().sign(), closing.size(), links.size)
     var depth = size

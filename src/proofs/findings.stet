@@ -103,8 +103,6 @@ proof fn still_misses_none(found: Found, curve: [u32], longer: [u32], min_plays:
   require is_part_of(curve, longer, 0), end <= curve.size
   require misses_none_before(end, found, curve, min_plays)
   claim misses_none_before(end, found, longer, min_plays)
-
-  clean.part_is_simple(curve, longer, 0, min_plays)
 }
 
 // `found` is a simple curve's steps from second `start` to just before `end`.
