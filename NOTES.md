@@ -1,18 +1,20 @@
 # Notes
 
 ## Open questions about the spec
-None.
+- Should a trough's skip stop at a stretch that everyone gradually comes back for? A stage is judged by its median alone, so nearly half of it may be fully watched, where a dip would be refused after 30 such seconds. The ticket for `--stages` says that its rules replace the old ones, so it's suggested.
 
 ## Rules that must always hold
-1. A skip is suggested only where the audience leaves and then comes back, so a curve that never rises gives none.
-2. Each suggested skip is a range of whole seconds inside the episode, and no two overlap.
+1. A skip is suggested only where the audience leaves and then comes back, so a curve that never rises gives none. In a trough, they may be away from second 0, and come back only at its end.
+2. Each suggested skip is a range of whole seconds inside the episode, and no two share a second. Only a trough's may start at second 0, or where another ends.
 3. An episode with too few plays gets no suggestions.
-4. A skip button doesn't jump over a stretch that people mostly watch.
-5. A clear departure, or a clear skip or replay of up to five minutes, is found at the second where it happens, and noise or a slow decline isn't taken for one.
+4. A skip button doesn't jump over a stretch that people mostly watch. For a trough's skip, that means that most of its seconds have at least 5% fewer plays than some second after the trough.
+5. A clear departure, or a clear skip or replay of up to five minutes, is found at the second where it happens, and noise or a slow decline isn't taken for one. A trough's edges go by its own rules, which README.md gives.
 6. A damaged file is refused, and never gives buttons at the wrong seconds.
 7. One set of thresholds applies to a whole curve, however large its totals are.
 8. No skip or replay is longer than five minutes, whether the input is a short file, a long file or a pipe.
-9. A clean dip or bump of up to five minutes is found at its exact seconds, and the fall of a longer one is listed as a departure, if it's as large as a departure must be.
+9. A clean dip or bump of up to five minutes is found at its exact seconds, and the fall of a longer one is listed as a departure, if it's as large as a departure must be. With `--stages`, an opening trough comes first.
+10. Troughs are only looked for with `--stages`, and an episode that has none gets the same answer with it as without.
+11. A trough's edges are in no other skip, replay or departure, and no pair reaches across a trough.
 
 ## Other rules that a user would notice
 - An episode has too few plays if it averages under 200 a second, or under `--min-plays`. It then gets no replays or departures either.
@@ -20,7 +22,7 @@ None.
 - A total is from 0 to 4,294,967,295. Spaces around it, CR LF and a byte-order mark are allowed. A heading, a blank line or an empty file is refused.
 - A damaged pipe is read to its end before it's refused, so that its writer doesn't fail too. If it never ends, neither does the command.
 - A file of over 512 KB that changes while it's read is refused as busy, with exit code 2. A change that keeps both its size and its time of last change may not be noticed.
-- A departure, or at least one edge of a skip or a replay, has to move 5% of the plays on its higher side, and 5% of `--min-plays`. The other edge needs only half of that.
+- A departure, or at least one edge of a dip or a replay, has to move 5% of the plays on its higher side, and 5% of `--min-plays`. The other edge needs only half of that.
 - An edge has to be over 8 times the median change in the minutes around it. So in noisy totals a small skip can be missed, or only one of its edges found, which may be listed as a departure or paired with another.
 - A curve of under 5 seconds may give no findings, since its own steps count as its noise.
 - A change that takes over about a minute is a slope, and isn't listed, however many people it loses.
@@ -31,9 +33,12 @@ None.
 - Two edges are similar enough to pair if the smaller is at least half of the larger.
 - Edges that are over 300 seconds apart are never a pair. Each is free to pair with another, and they don't hide a skip between them.
 - There's no shortest skip, and one second is enough to count as coming back.
-- One rise answers one fall. If people leave at three separate points and all land on the same second, each fall may be too small for the rise, and they're listed as departures.
-- An unmatched fall is a departure even if the audience returns some other way: over more than a minute, in several small steps, or straight into a replay that makes the rise over twice the fall.
-- A rise with no fall to match isn't listed. So a skip needs at least one second before it and one after, and credits that are skipped to the end are a departure.
+- Outside a trough, one rise answers one fall. If people leave at three separate points and all land on the same second, each fall may be too small for the rise, and they're listed as departures.
+- An unmatched fall that's in no trough is a departure even if the audience returns some other way: over more than a minute, in several small steps, or straight into a replay that makes the rise over twice the fall.
+- Outside a trough, a rise with no fall to match isn't listed. So a dip needs at least one second before it and one after, and credits that are skipped to the end are a departure.
 - If an edge could pair either way, larger, better matched and shorter pairs win. A pair has fewer than 32 other edges inside it.
 - Of dips that overlap, only the best scoring are suggested, which usually means the deepest. The others aren't listed.
-- A skip doesn't reach over a sharp return of more than half of those who left, or a gradual one that lasts 30 seconds. It may hold a smaller bump, which is listed as a replay.
+- A dip's skip doesn't reach over a sharp return of more than half of those who left, or a gradual one that lasts 30 seconds. It may hold a smaller bump, which is listed as a replay.
+- Second 0 counts as an edge when troughs are compared, so an opening trough wins a tie.
+- A trough's edges need only be large enough to be found, which is 2.5%. It's the depths that need 5%.
+- With `--stages`, any lasting rise of 5% that's the first edge, and is in the first five minutes, gives a skip from second 0. Totals can't tell those who skip a recap from those who join late.
