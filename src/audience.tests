@@ -67,17 +67,20 @@ fn Audience.totals(self, seed: Int, has_scenes: Bool) -> List<u32> {
   plays
 }
 
+fn Audience.is_close(self, scene: Scene, start: Int, end: Int) -> Bool {
+  max((start - scene.start).abs(), (end - scene.end).abs()) <= @tolerance
+}
+
 test "what the viewers did is found where they did it, and nothing else is" {
   audience = each(Audience.all)
   found = findings.find(audience.totals(each(0..10), true), 200) else panic("it has enough plays")
   expect (found.skips.size, found.replays.size, found.departures.size) == (2, 2, 1)
-  for (pairs, scenes) in [(found.skips, skipped), (found.replays, replayed)] {
-    for scene in scenes {
-      expect pairs.any(pair => {
-        max((pair.start() - scene.start).abs(), (pair.end() - scene.end).abs())
-          <= audience.tolerance
-      })
-    }
+  for scene in skipped {
+    expect found.skips.any(skip => audience.is_close(scene, skip.start(), skip.end()))
+  }
+
+  for scene in replayed {
+    expect found.replays.any(pair => audience.is_close(scene, pair.start(), pair.end()))
   }
 
   expect (found.departures[0].second - credits).abs() <= audience.tolerance

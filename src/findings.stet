@@ -7,6 +7,7 @@ import ./edges { Edge, is_in_order, is_on_curve, is_part_of }
 import ./pairs { Link, Pair, is_distinct }
 import ./plain/findings as plain
 import ./rules { Found, has_too_few, keeps_the_rules, misses_no_step, misses_none_before }
+import ./skips { Skip }
 import ./vectors
 import ./windows { Cutter, Piece, Window }
 
@@ -15,20 +16,28 @@ import ./windows { Cutter, Piece, Window }
 const faintest_finding = 20
 
 // Each list is in order of time.
-pub data Findings { skips: List<Pair> = [], replays: List<Pair> = [], departures: List<Edge> = [] }
+pub data Findings { skips: List<Skip> = [], replays: List<Pair> = [], departures: List<Edge> = [] }
 
 // Whether each list is in order of time, and starts from second `start` to just before `end`.
 pub spec fn Findings.are_between(self, start: Int, end: Int) -> Bool {
-  are_in_order(@skips, start, end)
+  are_skips_in_order(@skips, start, end)
     and are_in_order(@replays, start, end)
     and is_in_order(@departures)
     and every departure in @departures { start <= departure.second < end }
 }
 
 pub spec fn Findings.has_one_at(self, second: Int) -> Bool {
-  (any skip in @skips { skip.opening.second == second })
+  (any skip in @skips { skip.start() == second })
     or (any replay in @replays { replay.opening.second == second })
     or any departure in @departures { departure.second == second }
+}
+
+pub spec fn are_skips_in_order(found: [Skip], start: Int, end: Int) -> Bool {
+  every j in 0..found.size {
+    start <= found[j].start()
+      and found[j].end() < end
+      and every i in 0..j { found[i].start() < found[j].start() }
+  }
 }
 
 pub spec fn are_in_order(found: [Pair], start: Int, end: Int) -> Bool {
@@ -267,9 +276,11 @@ fn label(
   }
 
   chosen = pairs.best_apart(edges, dips)
-  skips = chosen.map(link => link.pair(edges))
+  skips = chosen.map(link => Skip.dip(link.pair(edges)))
   prove every i, skip in skips {
-    skip.opening == edges[chosen[i].opening] and skip.closing == edges[chosen[i].closing]
+    skip is :dip(pair)
+      and pair.opening == edges[chosen[i].opening]
+      and pair.closing == edges[chosen[i].closing]
   }
 
   Findings { skips, replays, departures }

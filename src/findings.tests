@@ -15,6 +15,15 @@ fn places(plays: [u32], min_plays: u32 = 200) -> Places? {
   }
 }
 
+// The start, end and size of each skip, or else of each replay.
+fn Findings.stretches(self, are_skips: Bool) -> List<(Size, Size, Int)> {
+  if are_skips {
+    @skips.map(skip => (skip.start(), skip.end(), skip.size()))
+  } else {
+    @replays.map(pair => (pair.start(), pair.end(), pair.size()))
+  }
+}
+
 test "a dip is a skip, a bump is a replay and an unmatched fall is a departure" {
   plays = steps([(30, 1000), (60, 600), (500, 980), (20, 1200), (500, 970), (90, 300)])
   expect places(plays) == Places { skips: [(30, 90)], replays: [(590, 610)], departures: [1110] }
@@ -193,14 +202,8 @@ test "a clean dip or bump of up to five minutes is found exactly, at any size, h
 ) {
   seconds = 1 + Int(inside % 300)
   found = shape.findings(seconds)
-  (wanted, other) = if shape.is_dip {
-    (found.skips, found.replays)
-  } else {
-    (found.replays, found.skips)
-  }
-
-  expect wanted.map(pair => (pair.start(), pair.end(), pair.size()))
-    == [(shape.start(), shape.start() + seconds, shape.size())]
+  (wanted, other) = (found.stretches(shape.is_dip), found.stretches(not shape.is_dip))
+  expect wanted == [(shape.start(), shape.start() + seconds, shape.size())]
   expect other.is_empty() and found.departures.is_empty()
 }
 
@@ -263,7 +266,7 @@ test "an edge that's partly sharp and partly gradual is paired at its whole size
 
   plays = moved.map(total => if is_dip { 10_000 - total } else { u32(10_000 - size) + total })
   found = find(plays, 200) else panic("it has enough plays")
-  (wanted, other) = if is_dip { (found.skips, found.replays) } else { (found.replays, found.skips) }
+  (wanted, other) = (found.stretches(is_dip), found.stretches(not is_dip))
   expect wanted.size == 1 and other.is_empty() and found.departures.is_empty()
-  expect size - 500 <= wanted[0].size() <= size
+  expect size - 500 <= wanted[0].2 <= size
 }

@@ -3,13 +3,14 @@ import ./edges { Edge }
 import ./pairs { Pair }
 import ./report { Kind, Widths }
 import ./rules { Found, moved_by, size_of }
+import ./skips { Skip }
 
 // A departure's `end` is its `start`, and isn't shown.
 pub spec data Entry { kind: Kind, start: Int, end: Int, plays: Int, share: Int }
 
 // Whether there's an entry for each finding and no other, in order of time.
 pub spec fn lists(entries: [Entry], found: Found) -> Bool {
-  entries.filter(entry => entry.kind is :skip) == found.skips.map(pair => stretch(:skip, pair))
+  entries.filter(entry => entry.kind is :skip) == found.skips.map(skip => skipped(skip))
     and entries.filter(entry => entry.kind is :replay)
       == found.replays.map(pair => stretch(:replay, pair))
     and entries.filter(entry => entry.kind is :departure)
@@ -17,6 +18,19 @@ pub spec fn lists(entries: [Entry], found: Found) -> Bool {
     and every j in 0..entries.size {
       every i in 0..j { entries[i].start <= entries[j].start }
     }
+}
+
+pub spec fn skipped(skip: Skip) -> Entry {
+  match skip {
+    :dip(pair) => stretch(:skip, pair)
+    :staged(staged) => Entry {
+      kind: :skip,
+      start: staged.start,
+      end: staged.end,
+      plays: staged.plays,
+      share: percentage(staged.plays, staged.base),
+    }
+  }
 }
 
 pub spec fn stretch(kind: Kind, pair: Pair) -> Entry {
@@ -41,9 +55,15 @@ pub spec fn departure(edge: Edge) -> Entry {
   }
 }
 
-// As a percentage of the edge's higher side, to the nearest whole number.
+// As a percentage of the edge's higher side.
 pub spec fn share_of(plays: Int, edge: Edge) -> Int {
-  whole = max(edge.before, edge.after)
+  percentage(plays, max(edge.before, edge.after))
+}
+
+// To the nearest whole number.
+pub spec fn percentage(plays: Int, whole: Int) -> Int {
+  require whole > 0
+
   (100 * plays + whole / 2) / whole
 }
 

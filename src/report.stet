@@ -11,6 +11,7 @@ import ./findings { Findings }
 import ./listing { Entry, line_of, lists }
 import ./pairs { Pair }
 import ./rules { Found }
+import ./skips { Skip }
 
 pub type Kind = skip | replay | departure
 
@@ -113,10 +114,10 @@ pub fn Table.add(edit self, found: Findings) {
       @rows.largest.start,
     )
     if skip < min(replay, departure) {
-      @rows.push(stretch(:skip, found.skips[skips]))
+      @rows.push(skipping(found.skips[skips]))
       skips += 1
     } else if replay < departure {
-      @rows.push(stretch(:replay, found.replays[replays]))
+      @rows.push(replaying(found.replays[replays]))
       replays += 1
     } else if departure < never_comes {
       @rows.push(leaving(found.departures[departures]))
@@ -129,21 +130,26 @@ pub fn Table.add(edit self, found: Findings) {
   @found = proof_only(@found.plus(found))
 }
 
-inline fn stretch(kind: Kind, pair: Pair) -> Row {
-  claim result.entry() == listing.stretch(kind, pair) and result.share <= 100
+inline fn skipping(skip: Skip) -> Row {
+  claim result.entry() == listing.skipped(skip) and result.share <= 100
 
-  row(kind, pair.opening, pair.end() - pair.start(), pair.size())
+  row(:skip, skip.start(), skip.end(), skip.size(), skip.base())
+}
+
+inline fn replaying(pair: Pair) -> Row {
+  claim result.entry() == listing.stretch(:replay, pair) and result.share <= 100
+
+  row(:replay, pair.start(), pair.end(), pair.size(), pair.opening.higher_level())
 }
 
 inline fn leaving(edge: Edge) -> Row {
   claim result.entry() == listing.departure(edge) and result.share <= 100
 
-  row(:departure, edge, 0, edge.size())
+  row(:departure, edge.second, edge.second, edge.size(), edge.higher_level())
 }
 
-inline fn row(kind: Kind, opening: Edge, seconds: Size, plays: Int) -> Row {
-  share = percent(u32(plays), opening.higher_level())
-  Row { kind, start: opening.second, seconds, plays: u32(plays), share }
+inline fn row(kind: Kind, start: Size, end: Size, plays: Int, whole: u32) -> Row {
+  Row { kind, start, seconds: end - start, plays: u32(plays), share: percent(u32(plays), whole) }
 }
 
 // Rounds to the nearest whole number.

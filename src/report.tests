@@ -1,7 +1,16 @@
 import ./plain/report as plain
+import ./skips { Staged }
 
 // Each number is `bits` long at most, so that every width of a column comes up.
-data Sketch { kind: Kind, gap: u64, seconds: u64, high: u32, low: u32, bits: u8 }
+data Sketch {
+  kind: Kind,
+  gap: u64,
+  seconds: u64,
+  high: u32,
+  low: u32,
+  bits: u8,
+  is_staged: Bool = false,
+}
 
 fn findings_of(sketches: [Sketch]) -> Findings {
   var found = Findings {}, second = 0
@@ -14,7 +23,13 @@ fn findings_of(sketches: [Sketch]) -> Findings {
     fall = Edge { second, before: high, after: low }
     rise = Edge { second, before: low, after: high }
     match sketch.kind {
-      :skip => found.skips.push(Pair { opening: fall, closing: Edge { ..rise, second: end } })
+      :skip => found.skips.push(
+        if sketch.is_staged {
+          :staged(Staged { start: second, end, trough_end: end, plays: high - low, base: high })
+        } else {
+          :dip(Pair { opening: fall, closing: Edge { ..rise, second: end } })
+        }
+      )
       :replay => found.replays.push(Pair { opening: rise, closing: Edge { ..fall, second: end } })
       :departure => found.departures.push(fall)
     }

@@ -3,10 +3,11 @@ import ./clean { is_simple, step_at }
 import ./edges { Edge, is_on_curve }
 import ./findings { Findings }
 import ./pairs { Pair, has_no_lapse, is_mostly_above, is_mostly_below }
+import ./skips { Skip }
 
 // Findings, in any number.
 pub spec data Found {
-  skips: List<Pair> = [],
+  skips: List<Skip> = [],
   replays: List<Pair> = [],
   departures: List<Edge> = [],
 }
@@ -24,12 +25,11 @@ pub spec fn has_too_few(plays: [u32], min_plays: u32) -> Bool {
 }
 
 pub spec fn keeps_the_rules(found: Found, plays: [u32], min_plays: u32) -> Bool {
-  (every skip in found.skips { is_skip(skip, plays, min_plays) })
+  (every skip in found.skips { skip is :dip(pair) and is_dip(pair, plays, min_plays) })
     and (every replay in found.replays { is_replay(replay, plays, min_plays) })
     and (every departure in found.departures { is_departure(departure, plays, min_plays) })
     and are_apart(found.skips)
-    and are_unmatched(found.departures, found.skips)
-    and are_unmatched(found.departures, found.replays)
+    and are_departures_unmatched(found)
     and (not never_rises(plays) or (found.skips.is_empty() and found.replays.is_empty()))
 }
 
@@ -52,7 +52,7 @@ pub spec fn misses_none_before(second: Int, found: Found, plays: [u32], min_play
           and step_at(plays, end) != 0
           and end - start <= 300
           and (is_large_step(plays, start, min_plays) or is_large_step(plays, end, min_plays)) {
-        spans(if step_at(plays, start) < 0 { found.skips } else { found.replays }, start, end)
+        spans(found, step_at(plays, start) < 0, start, end)
       }
     }
   })
@@ -63,8 +63,27 @@ pub spec fn misses_none_before(second: Int, found: Found, plays: [u32], min_play
     }
 }
 
-pub spec fn spans(pairs: [Pair], start: Int, end: Int) -> Bool {
-  any pair in pairs { pair.opening.second == start and pair.closing.second == end }
+// Whether there's a skip at exactly these seconds, or else a replay.
+pub spec fn spans(found: Found, is_skip: Bool, start: Int, end: Int) -> Bool {
+  if is_skip {
+    any skip in found.skips { start_of(skip) == start and end_of(skip) == end }
+  } else {
+    any pair in found.replays { pair.opening.second == start and pair.closing.second == end }
+  }
+}
+
+pub spec fn start_of(skip: Skip) -> Int {
+  match skip {
+    :dip(pair) => pair.opening.second
+    :staged(staged) => staged.start
+  }
+}
+
+pub spec fn end_of(skip: Skip) -> Int {
+  match skip {
+    :dip(pair) => pair.closing.second
+    :staged(staged) => staged.end
+  }
 }
 
 pub spec fn is_large_step(plays: [u32], second: Int, min_plays: u32) -> Bool {
@@ -79,7 +98,7 @@ pub spec fn is_lone_fall(plays: [u32], second: Int) -> Bool {
     and every t in 0..plays.size { step_at(plays, t) <= 0 or (t - second).abs() > 300 }
 }
 
-pub spec fn is_skip(pair: Pair, plays: [u32], min_plays: u32) -> Bool {
+pub spec fn is_dip(pair: Pair, plays: [u32], min_plays: u32) -> Bool {
   pair.opening.after < pair.opening.before
     and is_matched(pair, plays, min_plays)
     and audience_returns(plays, pair.opening.second, pair.closing.second, moved_by(pair))
@@ -152,17 +171,20 @@ pub spec fn audience_swells(plays: [u32], start: Int, end: Int, moved: Int) -> B
   }
 }
 
-pub spec fn are_apart(skips: [Pair]) -> Bool {
+pub spec fn are_apart(skips: [Skip]) -> Bool {
   every j in 0..skips.size {
-    every i in 0..j { skips[i].closing.second < skips[j].opening.second }
+    every i in 0..j { end_of(skips[i]) < start_of(skips[j]) }
   }
 }
 
-pub spec fn are_unmatched(departures: [Edge], pairs: [Pair]) -> Bool {
-  every departure in departures {
-    every pair in pairs {
-      departure.second != pair.opening.second and departure.second != pair.closing.second
-    }
+pub spec fn are_departures_unmatched(found: Found) -> Bool {
+  every departure in found.departures {
+    (every skip in found.skips {
+      departure.second != start_of(skip) and departure.second != end_of(skip)
+    })
+      and every pair in found.replays {
+        departure.second != pair.opening.second and departure.second != pair.closing.second
+      }
   }
 }
 

@@ -116,7 +116,8 @@ test "a huge total far away changes no edge" (seed: u32) {
 fn stretches_in(plays: [u32], is_huge: Bool) -> List<(Int, Int)> {
   scale: u32 = if is_huge { 1 << 18 } else { 1 }
   found = findings.find(plays.map(total => total * scale), 0) else panic("no plays are needed")
-  (found.skips + found.replays).map(pair => (Int(pair.start()), Int(pair.end())))
+  found.skips.map(skip => (Int(skip.start()), Int(skip.end())))
+    + found.replays.map(pair => (Int(pair.start()), Int(pair.end())))
 }
 
 test "a dip or a bump can last 300 seconds, and no longer" {

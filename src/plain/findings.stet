@@ -1,6 +1,7 @@
 // The plain version of ../findings, which works on a whole curve.
 import ../findings { Findings, is_notable }
 import ../rules { audience_returns, never_rises }
+import ../skips { Skip }
 import ./edges
 import ./pairs
 
@@ -48,7 +49,7 @@ pub fn find(plays: [u32], min_plays: u32) -> Findings? {
   }
 
   Findings {
-    skips,
+    skips: skips.map(pair => Skip.dip(pair)),
     replays: notable.filter(pair => not pair.is_dip()).sorted_by(pair => pair.start()),
     departures: all_edges.filter(edge => {
       edge.direction() is :fall and not paired.has(edge.second) and is_notable(edge, min_plays)

@@ -1,39 +1,53 @@
 // The plain version of ../report, which makes a Text of every cell.
 import unicode
-import ../edges { Edge }
 import ../findings { Findings }
 import ../pairs { Pair }
+import ../skips { Skip, Staged }
 
 type Kind = skip | replay | departure
 
 // A departure has no end, since those who left don't come back.
-data Row { kind: Kind, opening: Edge, end: Size?, plays: Int }
+data Row { kind: Kind, start: Size, end: Size?, plays: Int, whole: u32 }
 
 pub fn format(found: Findings) -> Text {
-  var rows = found.skips.map(pair => stretch(:skip, pair))
+  var rows = found.skips.map(skip => skipped(skip))
   rows += found.replays.map(pair => stretch(:replay, pair))
   rows += found.departures.map(fall => {
-    Row { kind: :departure, opening: fall, end: none, plays: fall.size() }
+    Row { kind: :departure, start: fall.second, end: none, plays: fall.size(), whole: fall.before }
   })
 
-  rows.sort_by_int(row => row.opening.second)
+  rows.sort_by_int(row => row.start)
   var lines: List<List<Text>> = [["kind", "start", "end", "plays", "share", "time"]]
   for row in rows { lines.push(row.cells()) }
   unicode.format_table(lines, [:left, :right, :right, :right, :right, :left])
 }
 
+fn skipped(skip: Skip) -> Row {
+  match skip {
+    :dip(pair) => stretch(:skip, pair)
+    :staged(Staged { start, end, plays, base, .. }) => Row {
+      kind: :skip,
+      start,
+      end,
+      plays,
+      whole: base,
+    }
+  }
+}
+
 fn stretch(kind: Kind, pair: Pair) -> Row {
-  Row { kind, opening: pair.opening, end: pair.end(), plays: pair.size() }
+  whole = pair.opening.higher_level()
+  Row { kind, start: pair.start(), end: pair.end(), plays: pair.size(), whole }
 }
 
 fn Row.cells(self) -> List<Text> {
-  start = @opening.second
+  start = @start
   (end, time) = match @end {
     some(second) => ("{second}", "{clock(start)}-{clock(second)}")
     none => ("-", clock(start))
   }
 
-  [@kind.name, "{start}", end, "{@plays}", "{percent(@plays, @opening.higher_level())}%", time]
+  [@kind.name, "{start}", end, "{@plays}", "{percent(@plays, @whole)}%", time]
 }
 
 // Rounds to the nearest whole number.

@@ -5,30 +5,31 @@ part of findings
 spec fn is_sound(found: Found, curve: [u32], min_plays: u32, start: Int, end: Int) -> Bool {
   opaque
 
-  are_sound_pairs(found.skips, true, curve, min_plays, start, end)
-    and are_sound_pairs(found.replays, false, curve, min_plays, start, end)
+  (every skip in found.skips {
+    skip is :dip(pair) and is_sound_between(pair, true, curve, min_plays, start, end)
+  })
+    and (every pair in found.replays {
+      is_sound_between(pair, false, curve, min_plays, start, end)
+    })
     and (every edge in found.departures {
       start <= edge.second < end and rules.is_departure(edge, curve, min_plays)
     })
     and rules.are_apart(found.skips)
-    and rules.are_unmatched(found.departures, found.skips)
-    and rules.are_unmatched(found.departures, found.replays)
+    and rules.are_departures_unmatched(found)
 }
 
-spec fn are_sound_pairs(
-  found: [Pair],
-  are_dips: Bool,
+spec fn is_sound_between(
+  pair: Pair,
+  is_dip: Bool,
   curve: [u32],
   min_plays: u32,
   start: Int,
   end: Int,
 ) -> Bool {
-  every pair in found {
-    start <= pair.opening.second
-      and pair.closing.second < end
-      and (pair.opening.after < pair.opening.before) == are_dips
-      and is_sound_pair(pair.opening, pair.closing, curve, min_plays)
-  }
+  start <= pair.opening.second
+    and pair.closing.second < end
+    and (pair.opening.after < pair.opening.before) == is_dip
+    and is_sound_pair(pair.opening, pair.closing, curve, min_plays)
 }
 
 spec fn is_sound_pair(opening: Edge, closing: Edge, curve: [u32], min_plays: u32) -> Bool {
@@ -86,7 +87,8 @@ spec fn is_large_fall(edge: Edge, min_plays: u32) -> Bool {
 spec fn labels_the_few(labeled: Findings, found: [Edge], links: [Link], min_plays: u32) -> Bool {
   if is_one_pair(found, links, min_plays) {
     rules.spans(
-      if found[0].after < found[0].before { labeled.skips } else { labeled.replays },
+      Found {}.plus(labeled),
+      found[0].after < found[0].before,
       found[0].second,
       found[1].second,
     )

@@ -75,9 +75,9 @@ proof fn next_entry(
     0 <= departures <= more.departures.size
   require lists(entries, with_first(found, more, skips, replays, departures))
   require every entry in entries { entry.start <= latest }
-  claim if more.skips.get(skips) is some(pair) and latest <= pair.opening.second {
+  claim if more.skips.get(skips) is some(skip) and latest <= skip.start() {
     lists(
-      entries + [listing.stretch(:skip, pair)],
+      entries + [listing.skipped(skip)],
       with_first(found, more, skips + 1, replays, departures),
     )
   }
