@@ -18,6 +18,12 @@ const faintest_finding = 20
 // Each list is in order of time.
 pub data Findings { skips: List<Skip> = [], replays: List<Pair> = [], departures: List<Edge> = [] }
 
+pub fn Findings.append(edit self, take later: Findings) {
+  @skips += later.skips
+  @replays += later.replays
+  @departures += later.departures
+}
+
 // Whether each list is in order of time, and starts from second `start` to just before `end`.
 pub spec fn Findings.are_between(self, start: Int, end: Int) -> Bool {
   are_skips_in_order(@skips, start, end)
@@ -53,7 +59,7 @@ type PieceSeconds = Size where it > 0
 // Returns none if the episode averages fewer than `min_plays` plays a second. It takes
 // `piece_seconds` at a time, which makes no difference to the answer.
 pub fn find(plays: [u32], min_plays: u32, piece_seconds: PieceSeconds = 65_536) -> Findings? {
-  tested claim same as plain.find
+  tested claim result == plain.find(plays, min_plays)
   claim (result is none) == has_too_few(plays, min_plays)
   claim if result is some(found) { found.are_between(0, plays.size) }
   claim if result is some(found) { keeps_the_rules(Found {}.plus(found), plays, min_plays) }
@@ -71,10 +77,7 @@ pub fn find(plays: [u32], min_plays: u32, piece_seconds: PieceSeconds = 65_536) 
     end = min(start + piece_seconds, plays.size)
     piece.clear()
     piece.extend(plays[start..end])
-    found = finder.add_piece(edit piece, end == plays.size)
-    all.skips += found.skips
-    all.replays += found.replays
-    all.departures += found.departures
+    all.append(finder.add_piece(edit piece, end == plays.size))
     start = end
   }
 

@@ -1,9 +1,11 @@
 // The plain version of ../findings, which works on a whole curve.
+import ../edges as measured { Edge, is_in_order, is_on_curve }
 import ../findings { Findings, is_notable }
 import ../rules { audience_returns, never_rises }
 import ../skips { Skip }
 import ./edges
 import ./pairs
+import ./troughs
 
 // The average is used and not the peak, which one person could raise by looping a few seconds.
 fn has_enough_plays(plays: [u32], min_plays: u32) -> Bool {
@@ -15,26 +17,43 @@ fn has_enough_plays(plays: [u32], min_plays: u32) -> Bool {
 }
 
 // Returns none if the episode averages fewer than `min_plays` plays a second.
-pub fn find(plays: [u32], min_plays: u32) -> Findings? {
+pub fn find(plays: [u32], min_plays: u32, with_stages: Bool = false) -> Findings? {
   claim (result is none) == (plays.sum() < min_plays * plays.size)
-  claim if result is some(found) {
-    every skip in found.skips {
-      0 < skip.start() < skip.end() < plays.size
-        and audience_returns(plays, skip.start(), skip.end(), skip.size())
-    }
-  }
-
-  claim if result is some(found) {
-    every j in 0..found.skips.size {
-      every i in 0..j { found.skips[i].end() < found.skips[j].start() }
-    }
-  }
-
-  claim if result is some(found) and never_rises(plays) { found.skips.is_empty() }
+  claim if result is some(found) and not with_stages { are_real_dips(found.skips, plays) }
 
   if not has_enough_plays(plays, min_plays) { return none }
 
   all_edges = edges.find(plays, min_plays)
+  if not with_stages { return label(plays, all_edges, min_plays) }
+
+  // The edges between one trough and the next are labeled as if there were no others.
+  var found = Findings {}, start = 0
+  for trough in troughs.find(plays, all_edges, min_plays) {
+    between = all_edges.filter(edge => start <= edge.second < trough.start())
+    found.append(label(plays, between, min_plays))
+    found.skips += trough.skips(plays).map(staged => Skip.staged(staged))
+    start = trough.end() + 1
+  }
+
+  found.append(label(plays, all_edges.filter(edge => start <= edge.second), min_plays))
+  found
+}
+
+spec fn are_real_dips(skips: [Skip], plays: [u32]) -> Bool {
+  (every skip in skips {
+    0 < skip.start() < skip.end() < plays.size
+      and audience_returns(plays, skip.start(), skip.end(), skip.size())
+  })
+    and (every j in 0..skips.size {
+      every i in 0..j { skips[i].end() < skips[j].start() }
+    })
+    and (not never_rises(plays) or skips.is_empty())
+}
+
+fn label(plays: [u32], all_edges: [Edge], min_plays: u32) -> Findings {
+  proved require is_in_order(all_edges), every edge in all_edges { is_on_curve(edge, plays) }
+  claim are_real_dips(result.skips, plays)
+
   all_pairs = pairs.find(plays, all_edges)
   paired = Set.of(all_pairs.flat_map(pair => [pair.start(), pair.end()]))
   notable = all_pairs.filter(pair => {
