@@ -155,7 +155,7 @@ pub fn Backlog.add(
   @take_first(count, curve)
 }
 
-fn extend_moved(edit edges: List<Edge>, found: [Edge], origin: Size) {
+pub fn extend_moved(edit edges: List<Edge>, found: [Edge], origin: Size) {
   proved require every edge in found { edge.second + origin <= 1 << 55 }
   claim edges.size == old edges.size + found.size and edges[..old edges.size] == old edges
   claim every i, edge in found { is_moved(edge, edges[old edges.size + i], origin) }

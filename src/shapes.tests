@@ -40,3 +40,23 @@ pub fn rough(seed: u32, seconds: Size) -> List<u32> {
   plays.truncate(seconds)
   plays
 }
+
+// Flights of steps that go down and up in turn, which often make troughs, and often just fail to.
+pub fn stairs(seed: u32, seconds: Size) -> List<u32> {
+  var rng = random.new(seed), plays = List<u32>(), level = 800, is_rising = rng.chance(0.5)
+  noise = rng.choice([1, 1, 12]) else panic("there are choices")
+  while plays.size < seconds {
+    goal = if is_rising { 900 + 50 * rng.below(6) } else { 200 + 50 * rng.below(14) }
+    longest = rng.choice([20, 20, 60, 200]) else panic("there are choices")
+    var rest = if not is_rising and rng.chance(0.5) { rng.below(700) } else { 0 }
+    for left in reverse 1..2 + rng.below(4) {
+      for _ in 0..rest + 1 + rng.below(longest) { plays.push(u32(level + rng.below(noise))) }
+      (level, rest) = (level + (goal - level) / left, 0)
+    }
+
+    is_rising = not is_rising
+  }
+
+  plays.truncate(seconds)
+  plays
+}

@@ -6,7 +6,9 @@
 import ./curve
 import ./edges
 import ./lines { breaks_after, is_whole, spells }
+import ./search
 import ./thresholds { max_block_seconds, max_width }
+import ./troughs
 
 // A window's first block lacks its earlier neighbor.
 const lead = 2 * max_block_seconds
@@ -16,6 +18,9 @@ const lag = 4 * max_block_seconds
 
 expect lead >= max_block_seconds + max_width + edges.influence
 expect lag >= 3 * max_block_seconds + max_width + edges.influence
+
+// A window has all the plays that are needed for the troughs that are chosen as it's added.
+expect lead >= search.delay and lag >= troughs.stay_seconds
 
 // The most seconds that a window shares with the next.
 const max_overlap = max_block_seconds + lead + lag
