@@ -52,7 +52,7 @@ pub fn Draft.new(min_plays: u32) -> Draft {
     and not result.finder.is_finished()
     and result.finder.min_plays == min_plays
 
-  Draft { finder: Finder.new(min_plays) }
+  Draft { finder: Finder.new(min_plays, false) }
 }
 
 // Surveys and adds the piece that was read from the next lines, which are `text`.

@@ -60,10 +60,10 @@ pub type Backlog {
 }
 
 // How many seconds the windows so far have answered for.
-pub spec fn Backlog.seconds(self) -> Int { @origin + @plays.size }
+pub fn Backlog.seconds(self) -> Int { @origin + @plays.size }
 
 // Every edge before this second has been returned, and no other has.
-pub spec fn Backlog.settled(self) -> Int { @edges.first()?.second else @seconds() }
+pub fn Backlog.settled(self) -> Int { @edges.first()?.second else @seconds() }
 
 pub spec fn Backlog.follows(self, curve: [u32]) -> Bool {
   is_part_of(@plays, curve, @origin)
@@ -100,21 +100,24 @@ pub fn Backlog.new() -> Backlog {
   Backlog {}
 }
 
-// Takes the next window's candidates, and returns those that no later edge is linked to. `curve` is
-// all the plays up to the window's last.
+// Takes the next window's candidates, and returns those before second `horizon` that no later edge
+// is linked to. `curve` is all the plays up to the window's last.
 pub fn Backlog.add(
   edit self,
   window: Window,
   found: Candidates,
+  horizon: Size,
   curve: ProofOnly<List<u32>>,
   min_plays: ProofOnly<u32>,
 ) -> Candidates {
   proved require @follows(curve), @seconds() == window.origin + window.start
   proved require is_part_of(window.plays, curve, window.origin)
+  proved require not window.is_last or horizon == window.origin + window.end
   proved require are_genuine(found.edges, found.links, window.plays, window.start, window.end)
   claim @follows(curve) and @seconds() == window.origin + window.end
   claim (old self).settled() <= @settled() <= @seconds()
   claim are_genuine(result.edges, result.links, curve, (old self).settled(), @settled())
+  claim every edge in result.edges { edge.second < horizon }
   claim if window.is_last { @is_empty() }
 
   // A simple curve's steps are all returned, and together if they're near.
@@ -151,7 +154,8 @@ pub fn Backlog.add(
   }
 
   @keep_plays(window, @edges.get(open)?.second else (window.origin + window.end), curve)
-  count = if window.is_last { @edges.size } else { @last_gap(open) }
+  ready = @edges[..open].partition_point(edge => edge.second < horizon)
+  count = if window.is_last { @edges.size } else { @last_gap(ready) }
   @take_first(count, curve)
 }
 

@@ -8,7 +8,8 @@ with Fs, Disk, FileInfo, FileControl = FakeDisk.new()
 
 fn plain_answer(input: [u8]) -> Text {
   plays = plain_curve.parse(input) catch damage { return "{damage}" }
-  plain_findings.find(plays, 20).map(found => plain_report.format(found)) else "too few plays"
+  plain_findings.find(plays, 20, false).map(found => plain_report.format(found))
+    else "too few plays"
 }
 
 fn shown<E>(attempt: fn() -> Answer fails E | Damaged) -> Text fails E {

@@ -6,7 +6,10 @@ import ./clean { is_simple, step_at }
 import ./edges { Edge, is_in_order, is_on_curve, is_part_of }
 import ./pairs { Link, Pair, is_distinct }
 import ./plain/findings as plain
-import ./rules { Found, has_too_few, keeps_the_rules, misses_no_step, misses_none_before }
+import ./rules {
+  Found, has_too_few, has_trough, keeps_the_rules, misses_no_step, misses_none_before,
+}
+import ./search { Search }
 import ./skips { Skip }
 import ./vectors
 import ./windows { Cutter, Piece, Window }
@@ -58,18 +61,33 @@ type PieceSeconds = Size where it > 0
 
 // Returns none if the episode averages fewer than `min_plays` plays a second. It takes
 // `piece_seconds` at a time, which makes no difference to the answer.
-pub fn find(plays: [u32], min_plays: u32, piece_seconds: PieceSeconds = 65_536) -> Findings? {
-  tested claim result == plain.find(plays, min_plays)
+pub fn find(
+  plays: [u32],
+  min_plays: u32,
+  with_stages: Bool = false,
+  piece_seconds: PieceSeconds = 65_536,
+) -> Findings? {
+  tested claim same as plain.find
   claim (result is none) == has_too_few(plays, min_plays)
   claim if result is some(found) { found.are_between(0, plays.size) }
   claim if result is some(found) { keeps_the_rules(Found {}.plus(found), plays, min_plays) }
-  claim if result is some(found) { misses_no_step(Found {}.plus(found), plays, min_plays) }
+  claim if result is some(found) {
+    if has_trough(found.skips) {
+      with_stages
+    } else {
+      misses_no_step(Found {}.plus(found), plays, min_plays)
+    }
+  }
 
-  var all = Findings {}, finder = Finder.new(min_plays), piece = Piece.new(), start: Size = 0
+  var all = Findings {}
+  var finder = Finder.new(min_plays, with_stages)
+  var piece = Piece.new()
+  var start: Size = 0
   while not finder.is_finished() {
     invariant start <= plays.size
       and finder.curve == plays[..start]
       and finder.min_plays == min_plays
+      and finder.with_stages == with_stages
     invariant all.are_between(0, finder.settled())
     invariant finder.found == Found {}.plus(all)
       and (start == plays.size or not finder.is_finished())
@@ -116,7 +134,9 @@ pub fn Survey.of(window: Window, min_plays: u32) -> Survey {
 // has been given, and `found` is all that it has returned.
 pub type Finder {
   pub readonly min_plays: u32,
+  pub readonly with_stages: Bool,
   pub readonly cutter: Cutter = Cutter.new(),
+  search: Search = Search.new(),
   backlog: Backlog = Backlog.new(),
   plays: i128 = 0,
   pub readonly curve: ProofOnly<List<u32>> = proof_only([]),
@@ -125,15 +145,21 @@ pub type Finder {
   claim @cutter.origin <= @curve.size and @cutter.overlap == @curve[@cutter.origin..]
   claim @backlog.follows(@curve) and @backlog.seconds() == @cutter.origin + @cutter.done
   claim @plays == @curve[..@cutter.origin + @cutter.done].sum()
-  claim is_sound(@found, @curve, @min_plays, 0, @backlog.settled())
-  claim not @cutter.has_ended
-    or (@backlog.is_empty() and misses_no_step(@found, @curve, @min_plays))
-  claim if not @cutter.has_ended and is_simple(@curve, @min_plays) {
-    @backlog.holds_the_steps(@curve) and misses_none_before(@settled(), @found, @curve, @min_plays)
+  claim is_sound(@found, @curve, @min_plays, 0, @settled())
+  claim not @cutter.has_ended or (@backlog.is_empty() and @search.skips.is_empty())
+  claim @with_stages or not @has_met_trough()
+  claim not @cutter.has_ended or @has_met_trough() or misses_no_step(@found, @curve, @min_plays)
+  claim if not @cutter.has_ended and not @has_met_trough() and is_simple(@curve, @min_plays) {
+    @backlog.holds_the_steps(@curve)
+      and misses_none_before(@backlog.settled(), @found, @curve, @min_plays)
   }
 
+spec fn Finder.has_met_trough(self) -> Bool {
+  has_trough(@found.skips) or not @search.skips.is_empty()
+}
+
 // Every finding before this second has been returned, and no other has.
-pub spec fn Finder.settled(self) -> Int { @backlog.settled() }
+pub spec fn Finder.settled(self) -> Int { min(@backlog.settled(), @search.settled()) }
 
 // Whether every second has been answered for, and every finding returned.
 pub fn Finder.is_finished(self) -> Bool { @cutter.has_ended }
@@ -144,11 +170,11 @@ pub proof fn finder_keeps_the_rules(finder: Finder) {
   sound_keeps_the_rules(finder.found, finder.curve, finder.min_plays, finder.settled())
 }
 
-pub fn Finder.new(min_plays: u32) -> Finder {
+pub fn Finder.new(min_plays: u32, with_stages: Bool) -> Finder {
   claim result.min_plays == min_plays and result.curve == [] and result.found == Found {}
-  claim not result.is_finished()
+  claim result.with_stages == with_stages and not result.is_finished()
 
-  Finder { min_plays }
+  Finder { min_plays, with_stages }
 }
 
 // The average is used and not the peak, which one person could raise by looping a few seconds.
@@ -179,30 +205,68 @@ pub fn Finder.add(edit self, survey: Survey) -> Findings {
   claim @is_finished() == survey.window.is_last
 
   window = survey.window
-  spec settled = @settled()
+  spec (settled, paired) = (@settled(), @backlog.settled())
   @curve = proof_only(@curve + window.plays[@cutter.overlap.size..])
   prove @curve[window.origin..] == window.plays and is_part_of(old @curve, @curve, 0)
   proof still_sound(@found, old @curve, @curve, @min_plays, settled)
   proof sums_join(@curve, window.plays, window.origin, window.start, window.end)
-  proof if is_simple(@curve, @min_plays) {
+  proof if is_simple(@curve, @min_plays) and not (old self).has_met_trough() {
     clean.part_is_simple(old @curve, @curve, 0, @min_plays)
     clean.part_is_simple(window.plays, @curve, window.origin, @min_plays)
     backlog.still_holds(@backlog, old @curve, @curve)
-    still_misses_none(@found, old @curve, @curve, @min_plays, settled)
+    still_misses_none(@found, old @curve, @curve, @min_plays, paired)
   }
 
   @cutter.pass(window)
   @plays += survey.plays
+  if @with_stages {
+    @search.add(window, survey.candidates.edges, @min_plays)
+  } else {
+    @search.rule_out_before(window.origin + window.end)
+  }
+
   Candidates { edges, links } =
-    @backlog.add(window, survey.candidates, @curve, proof_only(@min_plays))
-  spec end = @backlog.settled()
-  found = label(edges, links, @min_plays, @curve, proof_only(settled), proof_only(end))
-  proof sound_joins(@found, found, @curve, @min_plays, settled, end)
-  proof if is_simple(@curve, @min_plays) and (@curve.size >= 5 or not window.is_last) {
-    labeled_steps(edges, links, found, @found, @curve, @min_plays, settled, end)
+    @backlog.add(window, survey.candidates, @search.horizon, @curve, proof_only(@min_plays))
+  end = @backlog.settled()
+  spec is_plain = not has_trough(@found.skips) and @search.skips.is_empty()
+  found = if @search.skips.is_empty() {
+    label(
+      edges,
+      links,
+      @min_plays,
+      @curve,
+      proof_only(settled),
+      proof_only(min(end, @search.horizon)),
+    )
+  } else {
+    label_with_troughs(edges, links, edit @search, end, @min_plays, @curve, proof_only(settled))
+  }
+
+  proof sound_joins(@found, found, @curve, @min_plays, settled, min(end, @search.settled()))
+  proof if is_plain and is_simple(@curve, @min_plays) and (@curve.size >= 5 or not window.is_last) {
+    labeled_steps(edges, links, found, @found, @curve, @min_plays, paired, end)
   }
 
   @found = proof_only(@found.plus(found))
+  found
+}
+
+// Labels the edges that are in no trough, and adds the skips of the troughs before second `end`.
+fn label_with_troughs(
+  edges: [Edge],
+  links: [Link],
+  edit search: Search,
+  end: Size,
+  min_plays: u32,
+  curve: ProofOnly<List<u32>>,
+  start: ProofOnly<Int>,
+) -> Findings {
+  clear =
+    links.filter(link => search.is_clear(edges[link.opening].second, edges[link.closing].second))
+  var found = label(edges, clear, min_plays, curve, start, proof_only(min(end, search.horizon)))
+  found.departures.retain(edge => search.is_clear(edge.second, edge.second))
+  found.skips += search.take_before(end).map(staged => Skip.staged(staged))
+  found.skips.sort_by_int(skip => skip.start())
   found
 }
 

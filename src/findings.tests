@@ -1,4 +1,6 @@
-import ./shapes { ramp, rough, steps }
+import ./plain/troughs as plain_troughs
+import ./shapes { ramp, rough, stairs, steps }
+import ./skips { Staged }
 
 data Places {
   skips: List<(Int, Int)> = [],
@@ -6,8 +8,8 @@ data Places {
   departures: List<Int> = [],
 }
 
-fn places(plays: [u32], min_plays: u32 = 200) -> Places? {
-  found = try find(plays, min_plays)
+fn places(plays: [u32], min_plays: u32 = 200, with_stages: Bool = false) -> Places? {
+  found = try find(plays, min_plays, with_stages)
   Places {
     skips: found.skips.map(pair => (Int(pair.start()), Int(pair.end()))),
     replays: found.replays.map(pair => (Int(pair.start()), Int(pair.end()))),
@@ -134,7 +136,8 @@ test "on any curve, the edges that findings use are distinct, and skips are apar
 }
 
 test "a curve that never rises gives no skips or replays" (stretches: List<Stretch>) {
-  found = places(curve_of(stretches).sorted().reversed(), 0) else panic("no plays are needed")
+  found = places(curve_of(stretches).sorted().reversed(), 0, each(false, true))
+    else panic("no plays are needed")
   expect found.skips.is_empty() and found.replays.is_empty()
 }
 
@@ -144,17 +147,17 @@ test "raw totals of any kind are handled" (plays: List<u32>, min_plays: u32) {
 
 test "on rough curves, the findings are those of the plain version" (seed: u32, size: u16) {
   plays = rough(seed, size % 3000)
-  expect find(plays, 20) == plain.find(plays, 20)
+  expect find(plays, 20) == plain.find(plays, 20, false)
 }
 
 test "it makes no difference where a long curve is cut" (seed: u32, piece_seconds: u16) {
   plays = rough(seed, 3000) + rough(seed / 2, 2000 + seed % 2000) + rough(seed / 4, 3000)
-  expect find(plays, 20, 100 + piece_seconds % 3000) == find(plays, 20)
+  expect find(plays, 20, piece_seconds: 100 + piece_seconds % 3000) == find(plays, 20)
 }
 
 test "a dip that reaches over many windows is a departure" {
   plays = steps([(100, 1000), (9000, 600), (3000, 1000)])
-  found = find(plays, 200, each(700, 4096)) else panic("it has enough plays")
+  found = find(plays, 200, piece_seconds: each(700, 4096)) else panic("it has enough plays")
   expect found.skips.is_empty() and found.departures.map(edge => edge.second) == [100]
 }
 
@@ -163,7 +166,7 @@ test "a dip that reaches over many windows is a departure" {
 test "the limit of five minutes is the same for a dip that reaches into the next window" {
   seconds = each(300, 301)
   plays = steps([(100, 1000)]) + steps([(seconds, 600), (650 - seconds, 1000)]).repeat(20)
-  found = find(plays, 200, each(700, 4096)) else panic("it has enough plays")
+  found = find(plays, 200, piece_seconds: each(700, 4096)) else panic("it has enough plays")
   falls = List.filled_by(20, i => 100 + 650 * i)
   skips = found.skips.map(pair => (Int(pair.start()), Int(pair.end())))
   departures = found.departures.map(edge => Int(edge.second))
@@ -178,7 +181,7 @@ test "the limit of five minutes is the same for a dip that reaches into the next
 test "a chain of equal edges is paired as a whole, however it's cut" {
   chain = steps([(20, 1000), (20, 600)]).repeat(150) + steps([(each(0, 20), 1000)])
   plays = chain + steps([(100, 5000), (100, 90)]) + chain
-  expect find(plays, 200, 900) == plain.find(plays, 200)
+  expect find(plays, 200, piece_seconds: 900) == plain.find(plays, 200, false)
 }
 
 // A curve that's flat but for one dip or bump, whose edges move at least 5% of the plays.
@@ -192,7 +195,7 @@ fn Clean.findings(self, seconds: Int) -> Findings {
   low = @high() - @size()
   (outer, inner) = if @is_dip { (@high(), low) } else { (low, @high()) }
   plays = steps([(@start(), outer), (seconds, inner), (3 + @before % 7, outer)])
-  find(plays, 0, 700) else panic("no plays are needed")
+  find(plays, 0, piece_seconds: 700) else panic("no plays are needed")
 }
 
 // The proofs of these two stop short of the largest totals, which go through the plain edge finder.
@@ -269,4 +272,57 @@ test "an edge that's partly sharp and partly gradual is paired at its whole size
   (wanted, other) = (found.stretches(is_dip), found.stretches(not is_dip))
   expect wanted.size == 1 and other.is_empty() and found.departures.is_empty()
   expect size - 500 <= wanted[0].2 <= size
+}
+
+test "a trough's edges are in no other finding" {
+  plays = steps([(30, 700), (20, 1000), (45, 700), (60, 400), (400, 1000), (60, 300)])
+  expect places(plays)?.replays == [(30, 50)]
+  expect places(steps([(400, 700)]) + plays, with_stages: true)
+    == Places { skips: [(450, 495), (495, 555)], departures: [955] }
+}
+
+test "edges don't pair across a trough" {
+  plays = steps([(400, 2000), (50, 1000), (20, 900), (20, 800), (50, 1000), (10, 960), (400, 2000)])
+  expect places(plays)?.skips == [(400, 550)]
+  expect places(plays, with_stages: true)
+    == Places { skips: [(450, 470), (470, 490)], departures: [400] }
+}
+
+test "a clean dip is part of an opening trough if more come back than had started" {
+  expect places(steps([(30, 1000), (60, 600), (400, 1052)]), with_stages: true)?.skips == [(30, 90)]
+  expect places(steps([(30, 1000), (60, 600), (400, 1053)]), with_stages: true)?.skips
+    == [(0, 30), (30, 90)]
+}
+
+test "with stages, the findings are the plain version's, wherever the curve is cut" (
+  seed: u32,
+  is_rough: Bool,
+  piece_seconds: u16,
+) {
+  plays = if is_rough { rough(seed, 4000) } else { stairs(seed, 4000) }
+  expect find(plays, 20, true, 200 + piece_seconds % 3000) == plain.find(plays, 20, true)
+}
+
+test "an episode with no trough gets the same findings with stages as without" (
+  seed: u32,
+  size: u16,
+) {
+  plays = rough(seed, size % 3000)
+  has_none = plain_troughs.find(plays, edges.find(plays, 20), 20).is_empty()
+  expect not has_none or find(plays, 20, true, 300) == find(plays, 20)
+}
+
+test "on any curve, a trough's skips are short, apart, and mostly 5% below a later second" (
+  stretches: List<Stretch>,
+  last_level: u32,
+) {
+  plays = curve_of(stretches) + steps([(400, last_level)])
+  found = find(plays, 0, true) else panic("no plays are needed")
+  for i, skip in found.skips {
+    expect skip.end() < plays.size and skip.end() - skip.start() <= 300
+    expect i == 0 or found.skips[i - 1].end() <= skip.start()
+    :staged(Staged { start, end, trough_end, .. }) = skip else continue
+    most = plays[trough_end..].max() else panic("a trough ends inside the episode")
+    expect 2 * plays[start..end].count(total => 100 * Int(total) <= 95 * Int(most)) > end - start
+  }
 }

@@ -3,7 +3,7 @@ import ./clean { is_simple, step_at }
 import ./edges { Edge, is_on_curve }
 import ./findings { Findings }
 import ./pairs { Pair, has_no_lapse, is_mostly_above, is_mostly_below }
-import ./skips { Skip }
+import ./skips { Skip, Staged }
 
 // Findings, in any number.
 pub spec data Found {
@@ -25,11 +25,12 @@ pub spec fn has_too_few(plays: [u32], min_plays: u32) -> Bool {
 }
 
 pub spec fn keeps_the_rules(found: Found, plays: [u32], min_plays: u32) -> Bool {
-  (every skip in found.skips { skip is :dip(pair) and is_dip(pair, plays, min_plays) })
+  (every skip in found.skips { is_skip(skip, plays, min_plays) })
     and (every replay in found.replays { is_replay(replay, plays, min_plays) })
     and (every departure in found.departures { is_departure(departure, plays, min_plays) })
     and are_apart(found.skips)
     and are_departures_unmatched(found)
+    and are_troughs_alone(found)
     and (not never_rises(plays) or (found.skips.is_empty() and found.replays.is_empty()))
 }
 
@@ -96,6 +97,65 @@ pub spec fn is_large_step(plays: [u32], second: Int, min_plays: u32) -> Bool {
 pub spec fn is_lone_fall(plays: [u32], second: Int) -> Bool {
   step_at(plays, second) < 0
     and every t in 0..plays.size { step_at(plays, t) <= 0 or (t - second).abs() > 300 }
+}
+
+pub spec fn is_skip(skip: Skip, plays: [u32], min_plays: u32) -> Bool {
+  match skip {
+    :dip(pair) => is_dip(pair, plays, min_plays)
+    :staged(staged) => is_in_trough(staged, plays, min_plays)
+  }
+}
+
+// Whether a trough's skip is inside the episode, its trough ends within five minutes of its start,
+// it moves 5%, and the audience comes back and stays.
+pub spec fn is_in_trough(skip: Staged, plays: [u32], min_plays: u32) -> Bool {
+  0 <= skip.start < skip.end <= skip.trough_end < plays.size
+    and skip.trough_end - skip.start <= 300
+    and 100 * skip.plays >= 5 * max(skip.base, min_plays)
+    and audience_recovers(plays, skip)
+    and audience_stays(plays, skip)
+}
+
+// Whether most of its seconds have at least 5% fewer plays than one shortly after its trough.
+pub spec fn audience_recovers(plays: [u32], skip: Staged) -> Bool {
+  any later in skip.trough_end..min(skip.trough_end + 75, plays.size) {
+    is_mostly_below(plays, skip.start, skip.end, 95 * plays[later] / 100 + 1)
+  }
+}
+
+// Whether 301 of the 600 seconds after its trough have more plays than most of its own.
+pub spec fn audience_stays(plays: [u32], skip: Staged) -> Bool {
+  any level: u32 {
+    is_mostly_below(plays, skip.start, skip.end, level + 1)
+      and stays_above(plays, skip.trough_end, level)
+  }
+}
+
+pub spec fn stays_above(plays: [u32], second: Int, level: u32) -> Bool {
+  0 <= second <= plays.size
+    and plays[second..min(second + 600, plays.size)].count(total => total > level) >= 301
+}
+
+pub spec fn has_trough(skips: [Skip]) -> Bool {
+  any skip in skips { skip is :staged(_) }
+}
+
+// Whether no dip, replay or departure has a second of a trough, or that of its last rise. A
+// trough's first skip starts where the trough does.
+pub spec fn are_troughs_alone(found: Found) -> Bool {
+  every skip in found.skips { skip is not :staged(staged) or is_alone(staged, found) }
+}
+
+pub spec fn is_alone(staged: Staged, found: Found) -> Bool {
+  (every skip in found.skips {
+    skip is :staged(_) or avoids(start_of(skip), end_of(skip), staged)
+  })
+    and (every pair in found.replays { avoids(pair.opening.second, pair.closing.second, staged) })
+    and every edge in found.departures { avoids(edge.second, edge.second, staged) }
+}
+
+pub spec fn avoids(first: Int, last: Int, staged: Staged) -> Bool {
+  last < staged.start or staged.trough_end < first
 }
 
 pub spec fn is_dip(pair: Pair, plays: [u32], min_plays: u32) -> Bool {
@@ -171,10 +231,23 @@ pub spec fn audience_swells(plays: [u32], start: Int, end: Int, moved: Int) -> B
   }
 }
 
+// Whether they share no second. Only two of one trough's may meet.
 pub spec fn are_apart(skips: [Skip]) -> Bool {
   every j in 0..skips.size {
-    every i in 0..j { end_of(skips[i]) < start_of(skips[j]) }
+    every i in 0..j { is_before(skips[i], skips[j]) }
   }
+}
+
+pub spec fn is_before(skip: Skip, later: Skip) -> Bool {
+  if skip is :staged(a) and later is :staged(b) {
+    leads(a, b)
+  } else {
+    end_of(skip) < start_of(later)
+  }
+}
+
+pub spec fn leads(skip: Staged, later: Staged) -> Bool {
+  skip.trough_end < later.start or (skip.trough_end == later.trough_end and skip.end <= later.start)
 }
 
 pub spec fn are_departures_unmatched(found: Found) -> Bool {

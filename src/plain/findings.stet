@@ -17,7 +17,7 @@ fn has_enough_plays(plays: [u32], min_plays: u32) -> Bool {
 }
 
 // Returns none if the episode averages fewer than `min_plays` plays a second.
-pub fn find(plays: [u32], min_plays: u32, with_stages: Bool = false) -> Findings? {
+pub fn find(plays: [u32], min_plays: u32, with_stages: Bool) -> Findings? {
   claim (result is none) == (plays.sum() < min_plays * plays.size)
   claim if result is some(found) and not with_stages { are_real_dips(found.skips, plays) }
 
