@@ -3,7 +3,7 @@ import ./curve { Damaged, Problem, is_damage_of, without_mark }
 import ./findings { Finder, Survey }
 import ./lines { breaks_after, is_whole, plays_of, spells }
 import ./report { Table }
-import ./rules { Found, has_too_few, keeps_the_rules, misses_no_step }
+import ./rules { Found, has_too_few, has_trough, keeps_the_rules, misses_no_step }
 import ./windows { Piece }
 
 // `text` is the input, without any byte-order mark.
@@ -11,6 +11,7 @@ pub type Answer {
   pub readonly rows: Table,
   pub readonly is_turned_down: Bool,
   pub readonly min_plays: u32,
+  pub readonly with_stages: Bool,
   pub readonly text: ProofOnly<List<u8>>,
 }
   // Every line is a total, and there's at least one.
@@ -20,22 +21,36 @@ pub type Answer {
   claim not @is_turned_down or @rows.found == Found {}
   // The table's findings keep the rules, where line N is second N - 1.
   claim keeps_the_rules(@rows.found, plays_of(@text), @min_plays)
-  // A clean skip, replay or departure is found.
-  claim @is_turned_down or misses_no_step(@rows.found, plays_of(@text), @min_plays)
+  // Troughs are listed only if they were asked for.
+  claim @with_stages or not has_trough(@rows.found.skips)
+  // A clean skip, replay or departure is found, unless a trough is.
+  claim @is_turned_down
+    or has_trough(@rows.found.skips)
+    or misses_no_step(@rows.found, plays_of(@text), @min_plays)
 
-pub fn of_whole(input: [u8], min_plays: u32) -> Answer fails Damaged {
+pub spec fn Answer.is_for(self, min_plays: u32, with_stages: Bool) -> Bool {
+  @min_plays == min_plays and @with_stages == with_stages
+}
+
+pub fn of_whole(input: [u8], min_plays: u32, with_stages: Bool) -> Answer fails Damaged {
   claim if succeeds {
-    result.text == without_mark(input) and result.min_plays == min_plays
+    result.text == without_mark(input) and result.is_for(min_plays, with_stages)
   }
 
   claim if fails damage { is_damage_of(damage, without_mark(input)) }
 
   plays = curve.parse(input)
   proof lines.spelled_plays(without_mark(input), plays)
-  found = findings.find(plays, min_plays)
+  found = findings.find(plays, min_plays, with_stages)
   var rows = Table.new()
   if found is some(all) { rows.add(all) }
-  Answer { rows, is_turned_down: found is none, min_plays, text: proof_only(without_mark(input)) }
+  Answer {
+    rows,
+    is_turned_down: found is none,
+    min_plays,
+    with_stages,
+    text: proof_only(without_mark(input)),
+  }
 }
 
 // The findings so far of an input that comes in pieces. `text` is the lines of those pieces.
@@ -47,18 +62,18 @@ pub type Draft {
   claim spells(@text, @finder.curve)
   claim @rows.found == @finder.found and @rows.latest() <= @finder.settled()
 
-pub fn Draft.new(min_plays: u32) -> Draft {
+pub fn Draft.new(min_plays: u32, with_stages: Bool) -> Draft {
   claim result.text == []
     and not result.finder.is_finished()
-    and result.finder.min_plays == min_plays
+    and result.finder.is_for(min_plays, with_stages)
 
-  Draft { finder: Finder.new(min_plays, false) }
+  Draft { finder: Finder.new(min_plays, with_stages) }
 }
 
 // Surveys and adds the piece that was read from the next lines, which are `text`.
 pub fn Draft.add_piece(edit self, edit piece: Piece, is_last: Bool, text: ProofOnly<List<u8>>) {
   proved require not @finder.is_finished(), is_whole(@text), spells(text, piece.plays())
-  claim @text == old @text + text and @finder.min_plays == old @finder.min_plays
+  claim @text == old @text + text and @finder.is_for(old @finder.min_plays, old @finder.with_stages)
   claim @finder.is_finished() == is_last
 
   proof lines.texts_join(@text, @finder.curve, text, piece.plays())
@@ -95,7 +110,7 @@ pub fn Draft.damage(self, piece: Piece, problem: Problem, text: ProofOnly<List<u
 pub fn Draft.finish(take self) -> Answer fails Damaged {
   proved require @finder.is_finished()
   claim if succeeds {
-    result.text == @text and result.min_plays == @finder.min_plays
+    result.text == @text and result.is_for(@finder.min_plays, @finder.with_stages)
   }
 
   claim if fails damage { damage is :empty and @text.is_empty() }
@@ -105,5 +120,11 @@ pub fn Draft.finish(take self) -> Answer fails Damaged {
   if @finder.cutter.seconds() == 0 { fail :empty }
   is_turned_down = not @finder.has_enough_plays()
   rows = if is_turned_down { Table.new() } else { take @rows }
-  Answer { rows, is_turned_down, min_plays: @finder.min_plays, text: @text }
+  Answer {
+    rows,
+    is_turned_down,
+    min_plays: @finder.min_plays,
+    with_stages: @finder.with_stages,
+    text: @text,
+  }
 }

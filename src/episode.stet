@@ -16,9 +16,14 @@ import ./windows { Cutter, Piece }
 pub data Sizes { read_bytes: Size = 64 << 10, piece_bytes: Size = 256 << 10 }
   where read_bytes >= 4, piece_bytes >= 4
 
-pub fn read(take file: io.File, min_plays: u32, sizes: Sizes = Sizes {}) -> Answer {
+pub fn read(
+  take file: io.File,
+  min_plays: u32,
+  with_stages: Bool,
+  sizes: Sizes = Sizes {},
+) -> Answer {
   claim never uses files except [files.read]
-  claim if succeeds { result.min_plays == min_plays }
+  claim if succeeds { result.is_for(min_plays, with_stages) }
 
   // Unless it was read on all cores, the answer or the complaint is proved to be about what the
   // file holds.
@@ -35,11 +40,16 @@ pub fn read(take file: io.File, min_plays: u32, sizes: Sizes = Sizes {}) -> Answ
   }
 
   at_first = file.stat()
-  if at_first.kind is not :file { return read_in_order(file.into_reader(), min_plays, sizes) }
-  size = file.size()
-  if size <= 2 * sizes.piece_bytes { return answer.of_whole(file.read_all(), min_plays) }
+  if at_first.kind is not :file {
+    return read_in_order(file.into_reader(), min_plays, with_stages, sizes)
+  }
 
-  found = read_on_cores(file, size, min_plays, sizes) catch Damaged(damage) {
+  size = file.size()
+  if size <= 2 * sizes.piece_bytes {
+    return answer.of_whole(file.read_all(), min_plays, with_stages)
+  }
+
+  found = read_on_cores(file, size, min_plays, with_stages, sizes) catch Damaged(damage) {
     refuse_if_changed(file, at_first)
     fail damage
   }
@@ -54,10 +64,15 @@ fn refuse_if_changed(file: io.File, at_first: io.Stat) {
 }
 
 // Like `read`, for input that may be a stream.
-pub fn read_in_order(take input: io.Reader, min_plays: u32, sizes: Sizes = Sizes {}) -> Answer {
+pub fn read_in_order(
+  take input: io.Reader,
+  min_plays: u32,
+  with_stages: Bool,
+  sizes: Sizes = Sizes {},
+) -> Answer {
   proved require input.position() == 0, input.end == system.no_limit
   claim never uses files except [files.read]
-  claim if succeeds { result.min_plays == min_plays }
+  claim if succeeds { result.is_for(min_plays, with_stages) }
   claim every contents: List<u8> {
     if succeeds and io.holds(input.name, contents) { result.text == without_mark(contents) }
   }
@@ -73,10 +88,10 @@ pub fn read_in_order(take input: io.Reader, min_plays: u32, sizes: Sizes = Sizes
   if input.buffered().starts_with(curve.byte_order_mark) { input.skip(curve.byte_order_mark.size) }
   spec first = input.position()
 
-  var draft = Draft.new(min_plays), piece = Piece.new()
+  var draft = Draft.new(min_plays, with_stages), piece = Piece.new()
   loop {
     invariant input.name == name and input.end == system.no_limit
-    invariant draft.finder.min_plays == min_plays
+    invariant draft.finder.is_for(min_plays, with_stages)
       and is_whole(draft.text)
       and not draft.finder.is_finished()
     invariant first <= input.position() and every contents: List<u8> {
@@ -196,13 +211,17 @@ fn Gatherer.add(edit self, part: Part, survey: Survey) fails Damaged | Changed {
   if part.start < part.end { @position = part.end }
 }
 
-fn Gatherer.finish(take self, file_size: Size, min_plays: u32) -> Answer fails Damaged | Changed {
+fn Gatherer.finish(take self, file_size: Size, min_plays: u32, with_stages: Bool) -> Answer
+    fails Damaged | Changed {
   claim if succeeds {
-    @position == file_size and result.text == @draft.text and result.min_plays == min_plays
+    @position == file_size and result.text == @draft.text and result.is_for(min_plays, with_stages)
   }
 
   if @position != file_size { fail Changed {} }
-  if not @draft.finder.is_finished() or @draft.finder.min_plays != min_plays { out_of_turn() }
+  if not @draft.finder.is_finished() or not @draft.finder.is_for(min_plays, with_stages) {
+    out_of_turn()
+  }
+
   @draft.finish()
 }
 
@@ -215,13 +234,19 @@ locked port Gathering = Relay<Gatherer>
 
 // Each core reads a piece and surveys it while it's in that core's cache. Two brief steps go in
 // order: finding out which second the piece starts at, and adding its survey to the draft.
-fn read_on_cores(file: io.File, size: Size, min_plays: u32, sizes: Sizes) -> Answer {
+fn read_on_cores(
+  file: io.File,
+  size: Size,
+  min_plays: u32,
+  with_stages: Bool,
+  sizes: Sizes,
+) -> Answer {
   require size > sizes.piece_bytes
-  claim if succeeds { result.min_plays == min_plays }
+  claim if succeeds { result.is_for(min_plays, with_stages) }
 
   count = size.ceil_div(sizes.piece_bytes)
   workers = min(cores.count(), count)
-  start_of_file = Gatherer { draft: Draft.new(min_plays), file_size: size }
+  start_of_file = Gatherer { draft: Draft.new(min_plays, with_stages), file_size: size }
   with Cutting = relay.new(Cutter.new()), Gathering = relay.new(start_of_file) {
     {
       cores.each(workers, worker => {
@@ -234,7 +259,7 @@ fn read_on_cores(file: io.File, size: Size, min_plays: u32, sizes: Sizes) -> Ans
         }
       })
 
-      (Gathering.take_for(count) else out_of_turn()).finish(size, min_plays)
+      (Gathering.take_for(count) else out_of_turn()).finish(size, min_plays, with_stages)
     } catch Changed(_) {
       fail file.error(:busy)
     }

@@ -2,13 +2,13 @@ import system { FakeDisk }
 import ./plain/curve as plain_curve
 import ./plain/findings as plain_findings
 import ./plain/report as plain_report
-import ./shapes { rough, steps }
+import ./shapes { rough, stairs, steps }
 
 with Fs, Disk, FileInfo, FileControl = FakeDisk.new()
 
-fn plain_answer(input: [u8]) -> Text {
+fn plain_answer(input: [u8], with_stages: Bool = false) -> Text {
   plays = plain_curve.parse(input) catch damage { return "{damage}" }
-  plain_findings.find(plays, 20, false).map(found => plain_report.format(found))
+  plain_findings.find(plays, 20, with_stages).map(found => plain_report.format(found))
     else "too few plays"
 }
 
@@ -17,11 +17,11 @@ fn shown<E>(attempt: fn() -> Answer fails E | Damaged) -> Text fails E {
   if found.is_turned_down { "too few plays" } else { found.rows.text().into_text_lossy() }
 }
 
-fn expect_plain_answer(input: [u8], sizes: Sizes) {
+fn expect_plain_answer(input: [u8], sizes: Sizes, with_stages: Bool = false) {
   io.save("episode", input)
-  expected = plain_answer(input)
-  expect shown(() => read_in_order(io.reader("episode"), 20, sizes)) == expected
-  expect shown(() => read(io.open("episode"), 20, sizes)) == expected
+  expected = plain_answer(input, with_stages)
+  expect shown(() => read_in_order(io.reader("episode"), 20, with_stages, sizes)) == expected
+  expect shown(() => read(io.open("episode"), 20, with_stages, sizes)) == expected
 }
 
 type Line = total(u16) | padded(u8, u16) | windows(u16) | other(u8)
@@ -57,6 +57,12 @@ test "a long curve gives the plain version's answer, damaged or not" (seed: u32,
   expect_plain_answer(input, Sizes { read_bytes: 1000, piece_bytes: 2000 + seed % 9000 })
 }
 
+test "with stages, a long curve gives the plain version's answer" (seed: u32) {
+  input = stairs(seed, 4000).map(total => "{total}\n").join("")
+  sizes = Sizes { read_bytes: 1000, piece_bytes: 2000 + seed % 4000 }
+  expect_plain_answer(input, sizes, with_stages: true)
+}
+
 test "the cores give the same answer in any order, and report the first damage" {
   var input: List<u8> = copy steps([(40, 1000), (30, 600), (40, 990), (20, 300)])
     .map(total => "{total}\n")
@@ -66,7 +72,7 @@ test "the cores give the same answer in any order, and report the first damage" 
   expected = plain_answer(input)
   simulate(only: [], () => {
     sizes = Sizes { read_bytes: 64, piece_bytes: 64 }
-    expect shown(() => read(io.open("episode"), 20, sizes)) == expected
+    expect shown(() => read(io.open("episode"), 20, false, sizes)) == expected
   })
 }
 
@@ -77,7 +83,10 @@ test "whichever read fails, no core is left waiting and there's no partial answe
   call = each(0..=40)
   Fs.failing_calls = [call]
   sizes = Sizes { read_bytes: 64, piece_bytes: 64 }
-  outcome = shown(() => read_on_cores(file, input.size, 20, sizes)) catch io.Error(_) { "failed" }
+  outcome = shown(() => read_on_cores(file, input.size, 20, false, sizes)) catch io.Error(_) {
+    "failed"
+  }
+
   expect outcome
     == if call < Disk.read_at_yielding.calls.size { "failed" } else { plain_answer(input) }
   if call == 40 { expect outcome != "failed" }  // So no read was left out.
@@ -86,7 +95,10 @@ test "whichever read fails, no core is left waiting and there's no partial answe
 test "a file that has shrunk since it was opened is refused" {
   io.save("episode", "1000\n".repeat(100))
   sizes = Sizes { read_bytes: 64, piece_bytes: 64 }
-  expect read_on_cores(io.open("episode"), 505, 20, sizes) fails io.Error { reason: :busy, .. }
+  expect read_on_cores(io.open("episode"), 505, 20, false, sizes) fails io.Error {
+    reason: :busy,
+    ..,
+  }
 }
 
 // Reads the bytes from `start` to `end` as the file has them now, and gathers them.
@@ -99,7 +111,7 @@ fn gather(edit gatherer: Gatherer, edit cutter: Cutter, start: Size, end: Size) 
 }
 
 test "a file whose lines move while it's read is refused, and isn't read at the wrong seconds" {
-  var gatherer = Gatherer { draft: Draft.new(20), file_size: 120 }, cutter = Cutter.new()
+  var gatherer = Gatherer { draft: Draft.new(20, false), file_size: 120 }, cutter = Cutter.new()
   io.save("episode", "1000\n".repeat(24))
   gather(edit gatherer, edit cutter, 0, 62)
   io.save("episode", "999\n".repeat(30))
@@ -107,9 +119,9 @@ test "a file whose lines move while it's read is refused, and isn't read at the 
 }
 
 test "a file with a part left out is refused" {
-  var gatherer = Gatherer { draft: Draft.new(20), file_size: 120 }, cutter = Cutter.new()
+  var gatherer = Gatherer { draft: Draft.new(20, false), file_size: 120 }, cutter = Cutter.new()
   io.save("episode", "1000\n".repeat(24))
   gather(edit gatherer, edit cutter, 0, 40)
   expect gather(edit gatherer, edit cutter, 80, 120) fails Changed {}
-  expect gatherer.finish(120, 20) fails Changed {}
+  expect gatherer.finish(120, 20, false) fails Changed {}
 }

@@ -86,8 +86,7 @@ pub fn find(
   while not finder.is_finished() {
     invariant start <= plays.size
       and finder.curve == plays[..start]
-      and finder.min_plays == min_plays
-      and finder.with_stages == with_stages
+      and finder.is_for(min_plays, with_stages)
     invariant all.are_between(0, finder.settled())
     invariant finder.found == Found {}.plus(all)
       and (start == plays.size or not finder.is_finished())
@@ -161,6 +160,10 @@ spec fn Finder.has_met_trough(self) -> Bool {
 // Every finding before this second has been returned, and no other has.
 pub spec fn Finder.settled(self) -> Int { min(@backlog.settled(), @search.settled()) }
 
+pub fn Finder.is_for(self, min_plays: u32, with_stages: Bool) -> Bool {
+  @min_plays == min_plays and @with_stages == with_stages
+}
+
 // Whether every second has been answered for, and every finding returned.
 pub fn Finder.is_finished(self) -> Bool { @cutter.has_ended }
 
@@ -171,8 +174,8 @@ pub proof fn finder_keeps_the_rules(finder: Finder) {
 }
 
 pub fn Finder.new(min_plays: u32, with_stages: Bool) -> Finder {
-  claim result.min_plays == min_plays and result.curve == [] and result.found == Found {}
-  claim result.with_stages == with_stages and not result.is_finished()
+  claim result.is_for(min_plays, with_stages) and result.curve == [] and result.found == Found {}
+  claim not result.is_finished()
 
   Finder { min_plays, with_stages }
 }

@@ -1,4 +1,4 @@
-// scenes [--min-plays N] [FILE]
+// scenes [--min-plays N] [--stages] [FILE]
 must only panic explicitly
 
 import cli
@@ -13,17 +13,19 @@ import ./report { Table }
 // Finds the stretches of an episode that audiences skip, replay or abandon.
 data Options {
   file: cli.FileOrDash?,  // the total plays of each second, one on each line (default: stdin)
-  min_plays: u32 = 200,   // suggest nothing if the episode averages fewer plays a second
+  min_plays: u32 = 200,  // suggest nothing if the episode averages fewer plays a second
+  stages: Bool,  // also find skips where people leave or come back in steps, or skip the opening
 }
 
 Options is cli.Cli { file as "FILE" }
 
 fn read_findings(options: Options) -> Answer {
-  claim if succeeds { result.min_plays == options.min_plays }
+  claim if succeeds { result.is_for(options.min_plays, options.stages) }
 
   opened = if options.file?.path() is some(path) { io.open(path) } else { io.open_stdin() }
-  file = take opened else return episode.read_in_order(io.stdin(), options.min_plays)
-  episode.read(file, options.min_plays)
+  file =
+    take opened else return episode.read_in_order(io.stdin(), options.min_plays, options.stages)
+  episode.read(file, options.min_plays, options.stages)
 }
 
 // A pipe can take this much in one write, which then succeeds even under `| head`.
@@ -70,7 +72,9 @@ fn main() -> u8 {
   claim if read_findings failed _ { result != 0 }
   claim before io.write_stdout(_) { read_findings returned _ }
   claim before read_findings(options) {
-    any cli.read<Options>(_, _, _, _, _) returned given { given.min_plays == options.min_plays }
+    any cli.read<Options>(_, _, _, _, _) returned given {
+      given.min_plays == options.min_plays and given.stages == options.stages
+    }
   }
 
   options = cli.read<Options>("scenes") catch e { return cli.report(e) }

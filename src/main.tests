@@ -41,14 +41,14 @@ test "findings are listed in order of time, whatever their kind" with scenarios 
 }
 
 // Gives the episode to the command as a pipe, as a short file and as one that's read on all cores.
-fn expect_table(parts: [(Int, Int)], rows: [Str]) {
+fn expect_table(parts: [(Int, Int)], rows: [Str], options: Str = "") {
   plays = steps(parts)
   expected = CommandResult { stdout: rows.join("\n") + "\n" }
   with_tool(() => {
-    expect run_command("", input: lines_of(parts)) == expected
+    expect run_command(options, input: lines_of(parts)) == expected
     for width in [0, 600_000 / plays.size] {
       write_file("file", plays.map(total => "{total}\n".pad_start(width)).join(""))
-      expect run_command("file") == expected
+      expect run_command("{options} file".trim()) == expected
     }
   })
 }
@@ -115,6 +115,106 @@ test "a dip that's too long doesn't hide a skip inside it" with scenarios {
   )
 }
 
+test "with --stages, a recap that runs into the titles gets both buttons" with scenarios {
+  expect_table(
+    [(30, 1000), (45, 700), (60, 400), (600, 1000), (60, 300)],
+    [
+      "kind       start  end  plays  share  time",
+      "skip          30   75    300    30%  0:30-1:15",
+      "skip          75  135    600    60%  1:15-2:15",
+      "departure    735    -    700    70%  12:15",
+    ],
+    "--stages",
+  )
+}
+
+test "without --stages, that recap is a departure" with scenarios {
+  expect_table(
+    [(30, 1000), (45, 700), (60, 400), (600, 1000), (60, 300)],
+    [
+      "kind       start  end  plays  share  time",
+      "departure     30    -    300    30%  0:30",
+      "skip          75  135    300    43%  1:15-2:15",
+      "departure    735    -    700    70%  12:15",
+    ],
+  )
+}
+
+test "a short stage is joined to the next skip, or left out" with scenarios {
+  expect_table(
+    [(30, 1000), (10, 800), (14, 600), (40, 400), (10, 700), (301, 980)],
+    ["kind  start  end  plays  share  time", "skip     30   94    580    58%  0:30-1:34"],
+    "--stages",
+  )
+}
+
+test "an opening recap is a skip, and the titles after it are another" with scenarios {
+  expect_table(
+    [(45, 600), (30, 1000), (60, 600), (400, 1000)],
+    [
+      "kind  start  end  plays  share  time",
+      "skip      0   45    400    40%  0:00-0:45",
+      "skip     75  135    400    40%  1:15-2:15",
+    ],
+    "--stages",
+  )
+}
+
+test "a trough goes by --min-plays, and leaves a later rise to its replay" with scenarios {
+  expect_table(
+    [(40, 70), (60, 40), (50, 100), (20, 130), (400, 100)],
+    [
+      "kind    start  end  plays  share  time",
+      "skip        0   40     30    30%  0:00-0:40",
+      "skip       40  100     60    60%  0:40-1:40",
+      "replay    150  170     30    23%  2:30-2:50",
+    ],
+    "--min-plays 50 --stages",
+  )
+}
+
+test "a fall that isn't undone is left out of a trough, and similar stages are joined"
+    with scenarios {
+  expect_table(
+    [(60, 1200), (50, 1000), (15, 700), (30, 400), (30, 360), (400, 1000)],
+    [
+      "kind       start  end  plays  share  time",
+      "departure     60    -    200    17%  1:00",
+      "skip         110  125    300    30%  1:50-2:05",
+      "skip         125  185    600    60%  2:05-3:05",
+    ],
+    "--stages",
+  )
+}
+
+test "a trough lasts at most five minutes" with scenarios {
+  expect_table(
+    [(60, 1000), (240, 700), (60, 400), (400, 1000), (241, 700), (60, 400), (400, 1000)],
+    [
+      "kind       start   end  plays  share  time",
+      "skip          60   300    300    30%  1:00-5:00",
+      "skip         300   360    600    60%  5:00-6:00",
+      "departure    760     -    300    30%  12:40",
+      "skip        1001  1061    300    43%  16:41-17:41",
+    ],
+    "--stages",
+  )
+}
+
+test "there's no trough unless the audience stays" with scenarios {
+  expect_table(
+    [(30, 1000), (20, 1300), (400, 1000), (50, 900), (50, 800), (20, 1000), (400, 800)],
+    [
+      "kind       start  end  plays  share  time",
+      "replay        30   50    300    23%  0:30-0:50",
+      "departure    450    -    100    10%  7:30",
+      "departure    500    -    100    11%  8:20",
+      "replay       550  570    200    20%  9:10-9:30",
+    ],
+    "--stages",
+  )
+}
+
 test "a skip can be one second long, and the last line needs no newline" with scenarios {
   input = lines_of([(20, 1000), (1, 500), (20, 1000)])
   with_tool(() => {
@@ -140,6 +240,7 @@ test "an episode with too few plays gets no suggestions, and a note that says wh
 
     expect run_command("--min-plays 80", input: small).stdout.contains("0:30-1:00")
     expect run_command("--min-plays 1000 episode").stdout == empty_report
+    expect run_command("--stages", input: lines_of([(45, 60), (400, 100)])).stdout == empty_report
     expect run_command("--min-plays -1 episode").exit_code == 2
   })
 }
