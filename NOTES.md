@@ -2,6 +2,7 @@
 
 ## Open questions about the spec
 - Should a trough's skip stop at a stretch that everyone gradually comes back for? A stage is judged by its median alone, so nearly half of it may be fully watched, where a dip would be refused after 30 such seconds. The ticket for `--stages` says that its rules replace the old ones, so it's suggested.
+- Should the titles count against the audience staying after an opening recap? They do, as the ticket words it. So if a scene comes between the two, and about 15% drift away in the first six minutes, a recap that 30% skip may get no button.
 
 ## Rules that must always hold
 1. A skip is suggested only where the audience leaves and then comes back, so a curve that never rises gives none. In a trough, they may be away from second 0, and come back only at its end.

@@ -2,12 +2,14 @@
 // did can be read back from the totals. The seeds are fixed, since with enough audiences one will
 // make a pattern by chance.
 import random
+import ./edges
 import ./findings
 
 const episode_seconds = 2700
 const viewers = 2000
 
-data Scene { start: Int, end: Int }
+// `chance` is that of a viewer skipping or replaying it.
+data Scene { start: Int, end: Int, chance: F64 = 0.3 }
 
 const skipped = [Scene { start: 20, end: 70 }, Scene { start: 130, end: 220 }]
 const replayed = [Scene { start: 900, end: 925 }, Scene { start: 2000, end: 2040 }]
@@ -42,17 +44,17 @@ fn play(edit changes: [Int], start: Int, end: Int, count: Int) {
   changes[end] -= count
 }
 
-fn Audience.totals(self, seed: Int, has_scenes: Bool) -> List<u32> {
+fn Audience.totals(self, seed: Int, has_scenes: Bool, skippable: [Scene] = skipped) -> List<u32> {
   var rng = random.new(seed), changes = List.filled(episode_seconds + 1, 0)
   for _ in 0..viewers {
     var leaves = drifts_away_at(edit rng)
     if has_scenes and rng.chance(0.6) { leaves = min(leaves, @near(credits, edit rng)) }
     play(edit changes, 0, leaves, 1)
     if not has_scenes { continue }
-    for (scenes, count) in [(skipped, -1), (replayed, 1)] {
+    for (scenes, count) in [(skippable, -1), (replayed[..], 1)] {
       for scene in scenes {
-        if not rng.chance(0.3) { continue }
-        start = @near(scene.start, edit rng)
+        if not rng.chance(scene.chance) { continue }
+        start = if scene.start == 0 { 0 } else { @near(scene.start, edit rng) }
         play(edit changes, start, min(@near(scene.end, edit rng), leaves), count)
       }
     }
@@ -86,7 +88,34 @@ test "what the viewers did is found where they did it, and nothing else is" {
   expect (found.departures[0].second - credits).abs() <= audience.tolerance
 }
 
+fn stays_after_first_edge(plays: [u32]) -> Bool {
+  rise = edges.find(plays, 200)[0]
+  plays[rise.second..rise.second + 600].count(total => total > rise.middle()) >= 301
+}
+
+test "with stages, a recap and the titles each get a button, and neither is a departure" {
+  audience = each(Audience.exact, Audience.ragged, Audience.noisy)
+  (start, gap) = each((0, 0), (0, 40), (30, 0))
+  recap = Scene { start, end: start + 45 }
+  titles = Scene { start: recap.end + gap, end: recap.end + gap + 60, chance: 0.6 }
+  plays = audience.totals(each(0..4), true, [recap, titles])
+  found = findings.find(plays, 200, with_stages: true) else panic("it has enough plays")
+
+  // A recap that ends before the titles is a trough by itself, so they count against its staying.
+  wanted: List<Scene> = if gap == 0 or stays_after_first_edge(plays) {
+    [recap, titles]
+  } else {
+    [titles]
+  }
+
+  expect (found.skips.size, found.replays.size, found.departures.size) == (wanted.size, 2, 1)
+  for i, scene in wanted {
+    expect audience.is_close(scene, found.skips[i].start(), found.skips[i].end())
+  }
+}
+
 test "an audience that only drifts away gives no findings" {
   plays = each(Audience.exact, Audience.noisy).totals(each(0..20), false)
-  expect findings.find(plays, 200) == findings.Findings { skips: [], replays: [], departures: [] }
+  expect findings.find(plays, 200, each(false, true))
+    == findings.Findings { skips: [], replays: [], departures: [] }
 }

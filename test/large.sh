@@ -24,6 +24,9 @@ awk 'NR > 1 { print $1, $2, $3 }' out | cmp - expected
 cat episodes | "$PROGRAM" | cmp - out
 STET_CORES=7 "$PROGRAM" < episodes | cmp - out
 
+# They have no trough, so --stages changes nothing.
+"$PROGRAM" --stages episodes | cmp - out
+
 # Whichever core meets damage first, it's the earliest line that's reported, and nothing is printed.
 sed '3000000s/.*/x/; 3040000s/.*/4294967296/' episodes > damaged
 code=0
@@ -48,6 +51,26 @@ awk 'BEGIN {
 "$PROGRAM" dips > out
 awk 'NR > 1 { print $1, $2, $3 }' out | cmp - expected
 cat dips | "$PROGRAM" | cmp - out
+
+# Troughs of 300 seconds are found wherever the input is cut, and those of 301 aren't.
+awk 'BEGIN {
+  for (t = 0; t < 1000 * 1403; t++) {
+    s = t % 1403
+    if (s < 240 || s >= 700 && s < 941) print 700
+    else print (s < 300 || s >= 941 && s < 1001) ? 400 : 1000
+  }
+}' > troughs
+awk 'BEGIN {
+  for (t = 0; t < 1000 * 1403; t += 1403) {
+    print "skip", t, t + 240, 300
+    print "skip", t + 240, t + 300, 600
+    print "departure", t + 700, "-", 300
+    print "skip", t + 941, t + 1001, 300
+  }
+}' > expected
+"$PROGRAM" --stages troughs > out
+awk 'NR > 1 { print $1, $2, $3, $4 }' out | cmp - expected
+cat troughs | "$PROGRAM" --stages | cmp - out
 
 # Gentle ramps, which only the wider smoothings can see.
 awk 'BEGIN {
