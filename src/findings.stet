@@ -10,7 +10,8 @@ import ./rules {
   Found, has_too_few, has_trough, keeps_the_rules, misses_no_step, misses_none_before,
 }
 import ./search { Search }
-import ./skips { Skip }
+import ./skips { Skip, Staged }
+import ./troughs { are_skips_of }
 import ./vectors
 import ./windows { Cutter, Piece, Window }
 
@@ -143,6 +144,8 @@ pub type Finder {
 }
   claim @cutter.origin <= @curve.size and @cutter.overlap == @curve[@cutter.origin..]
   claim @backlog.follows(@curve) and @backlog.seconds() == @cutter.origin + @cutter.done
+  claim @search.follows(@curve, @min_plays, @backlog.seconds())
+  claim @search.horizon >= @backlog.seconds() - search.delay
   claim @plays == @curve[..@cutter.origin + @cutter.done].sum()
   claim is_sound(@found, @curve, @min_plays, 0, @settled())
   claim not @cutter.has_ended or (@backlog.is_empty() and @search.skips.is_empty())
@@ -212,6 +215,7 @@ pub fn Finder.add(edit self, survey: Survey) -> Findings {
   @curve = proof_only(@curve + window.plays[@cutter.overlap.size..])
   prove @curve[window.origin..] == window.plays and is_part_of(old @curve, @curve, 0)
   proof still_sound(@found, old @curve, @curve, @min_plays, settled)
+  proof search.still_follows(@search, old @curve, @curve, @min_plays, @backlog.seconds())
   proof sums_join(@curve, window.plays, window.origin, window.start, window.end)
   proof if is_simple(@curve, @min_plays) and not (old self).has_met_trough() {
     clean.part_is_simple(old @curve, @curve, 0, @min_plays)
@@ -221,9 +225,10 @@ pub fn Finder.add(edit self, survey: Survey) -> Findings {
   }
 
   @cutter.pass(window)
+  prove 0 <= @plays + survey.plays <= 1 << 87
   @plays += survey.plays
   if @with_stages {
-    @search.add(window, survey.candidates.edges, @min_plays)
+    @search.add(window, survey.candidates.edges, @min_plays, @curve)
   } else {
     @search.rule_out_before(window.origin + window.end)
   }
@@ -231,6 +236,7 @@ pub fn Finder.add(edit self, survey: Survey) -> Findings {
   Candidates { edges, links } =
     @backlog.add(window, survey.candidates, @search.horizon, @curve, proof_only(@min_plays))
   end = @backlog.settled()
+  spec linked = links
   spec is_plain = not has_trough(@found.skips) and @search.skips.is_empty()
   found = if @search.skips.is_empty() {
     label(
@@ -247,7 +253,7 @@ pub fn Finder.add(edit self, survey: Survey) -> Findings {
 
   proof sound_joins(@found, found, @curve, @min_plays, settled, min(end, @search.settled()))
   proof if is_plain and is_simple(@curve, @min_plays) and (@curve.size >= 5 or not window.is_last) {
-    labeled_steps(edges, links, found, @found, @curve, @min_plays, paired, end)
+    labeled_steps(edges, linked, found, @found, @curve, @min_plays, paired, end)
   }
 
   @found = proof_only(@found.plus(found))
@@ -257,20 +263,94 @@ pub fn Finder.add(edit self, survey: Survey) -> Findings {
 // Labels the edges that are in no trough, and adds the skips of the troughs before second `end`.
 fn label_with_troughs(
   edges: [Edge],
-  links: [Link],
+  take links: List<Link>,
   edit search: Search,
   end: Size,
   min_plays: u32,
   curve: ProofOnly<List<u32>>,
   start: ProofOnly<Int>,
 ) -> Findings {
-  clear =
-    links.filter(link => search.is_clear(edges[link.opening].second, edges[link.closing].second))
-  var found = label(edges, clear, min_plays, curve, start, proof_only(min(end, search.horizon)))
-  found.departures.retain(edge => search.is_clear(edge.second, edge.second))
-  found.skips += search.take_before(end).map(staged => Skip.staged(staged))
-  found.skips.sort_by_int(skip => skip.start())
+  proved require are_genuine(edges, links, curve, start, min(end, search.horizon))
+  proved require are_skips_of(search.skips, curve, min_plays, start, search.horizon)
+  claim are_skips_of(search.skips, curve, min_plays, start, search.horizon)
+  claim is_sound(Found {}.plus(result), curve, min_plays, start, min(end, search.settled()))
+  claim result.are_between(start, min(end, search.settled()))
+  claim every skip in search.skips { skip.trough_end >= end }
+  claim (old search).skips.is_empty() or has_trough(result.skips) or not search.skips.is_empty()
+
+  spec (held, until) = (search.skips, min(end, search.horizon))
+  var found = label_outside(edges, links, search, min_plays, curve, start, proof_only(until))
+  spec labeled = found
+  staged = search.take_before(end)
+  add_in_order(edit found.skips, staged)
+  prove every skip in staged { held.has(skip) }
+  prove are_skips_of(staged, curve, min_plays, start, until)
+  proof troughs_join(labeled, staged, found, curve, min_plays, start, until)
+  proof if not search.skips.is_empty() {
+    still_alone(held[staged.size], labeled, staged, found)
+    all_before(found, held[staged.size], curve, min_plays, start, until)
+  }
+
   found
+}
+
+// Leaves out each edge that's in one of the search's troughs, and each pair that reaches across
+// one.
+fn label_outside(
+  edges: [Edge],
+  take links: List<Link>,
+  search: Search,
+  min_plays: u32,
+  curve: ProofOnly<List<u32>>,
+  start: ProofOnly<Int>,
+  end: ProofOnly<Int>,
+) -> Findings {
+  proved require are_genuine(edges, links, curve, start, end), troughs.are_in_turn(search.skips)
+  proved require every link in links { link.closing < edges.size }
+  claim is_sound(Found {}.plus(result), curve, min_plays, start, end)
+  claim result.are_between(start, end)
+    and rules.are_apart(result.skips)
+    and not has_trough(result.skips)
+  claim every skip in search.skips { rules.is_alone(skip, Found {}.plus(result)) }
+
+  links.retain(link => search.is_clear(edges[link.opening].second, edges[link.closing].second))
+  prove every link in links {
+    every skip in search.skips {
+      rules.avoids(edges[link.opening].second, edges[link.closing].second, skip)
+    }
+  }
+
+  var found = label(edges, links, min_plays, curve, start, end)
+  found.departures.retain(edge => search.is_clear(edge.second, edge.second))
+  prove every edge in found.departures {
+    every skip in search.skips { rules.avoids(edge.second, edge.second, skip) }
+  }
+
+  found
+}
+
+fn add_in_order(edit skips: List<Skip>, staged: [Staged]) {
+  proved require rules.are_apart(skips), troughs.are_in_turn(staged), not has_trough(skips)
+  proved require every other in staged {
+    every skip in skips { rules.avoids(skip.start(), skip.end(), other) }
+  }
+
+  claim are_merged(skips, old skips, staged)
+
+  skips += staged.map(skip => Skip.staged(skip))
+  prove every j in 0..skips.size {
+    every i in 0..j {
+      rules.is_before(skips[i], skips[j]) or rules.is_before(skips[j], skips[i])
+    }
+  }
+
+  prove staged.is_empty() or skips[old skips.size] is :staged(_)
+  skips.sort_by_int(skip => skip.start())
+  prove every j in 0..skips.size {
+    every i in 0..j {
+      rules.is_before(skips[i], skips[j]) or rules.is_before(skips[j], skips[i])
+    }
+  }
 }
 
 fn label(
@@ -285,6 +365,8 @@ fn label(
   claim is_sound(Found {}.plus(result), curve, min_plays, start, end)
     and result.are_between(start, end)
   claim labels_the_few(result, edges, links, min_plays)
+  claim every skip in result.skips { skip is :dip(pair) and is_linked(pair, edges, links) }
+  claim every pair in result.replays { is_linked(pair, edges, links) }
 
   partners = pairs.partners(edges, links)
   prove every i in 0..edges.size {
@@ -300,7 +382,8 @@ fn label(
     spec done = if i < edges.size { edges[i].second } else { end }
 
     invariant every link in dips {
-      link.fits(edges)
+      links.has(link)
+        and link.fits(edges)
         and partners[link.opening] == link.closing
         and is_sound_pair(edges[link.opening], edges[link.closing], curve, min_plays)
         and edges[link.opening].direction() is :fall
@@ -310,6 +393,7 @@ fn label(
     invariant every pair in replays {
       pair.opening.second < done
         and not pair.is_dip()
+        and is_linked(pair, edges, links)
         and is_sound_pair(pair.opening, pair.closing, curve, min_plays)
         and every k in 0..edges.size {
           partners[k] != k or (edges[k].second != pair.start() and edges[k].second != pair.end())

@@ -109,6 +109,8 @@ pub spec fn is_skip(skip: Skip, plays: [u32], min_plays: u32) -> Bool {
 // Whether a trough's skip is inside the episode, its trough ends within five minutes of its start,
 // it moves 5%, and the audience comes back and stays.
 pub spec fn is_in_trough(skip: Staged, plays: [u32], min_plays: u32) -> Bool {
+  opaque
+
   0 <= skip.start < skip.end <= skip.trough_end < plays.size
     and skip.trough_end - skip.start <= 300
     and 100 * skip.plays >= 5 * max(skip.base, min_plays)
@@ -147,6 +149,8 @@ pub spec fn are_troughs_alone(found: Found) -> Bool {
 }
 
 pub spec fn is_alone(staged: Staged, found: Found) -> Bool {
+  opaque
+
   (every skip in found.skips {
     skip is :staged(_) or avoids(start_of(skip), end_of(skip), staged)
   })

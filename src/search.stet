@@ -1,9 +1,10 @@
 // Searches for the troughs of a curve that comes a window at a time, and holds their skips until
 // the findings before them are settled.
 import ./backlog
-import ./edges { Edge }
+import ./edges { Edge, is_in_order, is_on_curve, is_part_of }
+import ./rules
 import ./skips { Staged }
-import ./troughs { max_seconds }
+import ./troughs { are_edges_of, are_in_turn, are_skips_of, max_seconds }
 import ./windows { Window }
 
 // A trough is chosen once the edges are known for `max_seconds` from its first rise, and it may
@@ -16,17 +17,59 @@ pub type Search {
   pub readonly skips: List<Staged> = [],
 }
 
+// Whether what it holds is the curve's, whose edges are known before second `known`.
+pub spec fn Search.follows(self, curve: [u32], min_plays: u32, known: Int) -> Bool {
+  @horizon <= known
+    and are_edges_of(@edges, curve, @horizon, max(known, 1))
+    and are_skips_of(@skips, curve, min_plays, 0, @horizon)
+}
+
+pub proof fn still_follows(
+  search: Search,
+  curve: [u32],
+  longer: [u32],
+  min_plays: u32,
+  known: Int,
+) {
+  require is_part_of(curve, longer, 0), search.follows(curve, min_plays, known)
+  claim search.follows(longer, min_plays, known)
+
+  prove every skip in search.skips { rules.is_in_trough(skip, longer, min_plays) } by {
+    troughs.still_in_trough(skip, curve, longer, min_plays)
+  }
+}
+
 pub fn Search.new() -> Search { Search {} }
 
 // Takes the next window's edges, whose seconds are counted from its own start.
-pub fn Search.add(edit self, window: Window, found: [Edge], min_plays: u32) {
+pub fn Search.add(
+  edit self,
+  window: Window,
+  found: [Edge],
+  min_plays: u32,
+  curve: ProofOnly<List<u32>>,
+) {
+  proved require @follows(curve, min_plays, window.origin + window.start), window.origin <= @horizon
+  proved require is_part_of(window.plays, curve, window.origin)
+  proved require backlog.are_genuine(found, [], window.plays, window.start, window.end)
+  claim @follows(curve, min_plays, window.origin + window.end)
+  claim @horizon >= window.origin + window.end - if window.is_last { 0 } else { delay }
+  claim (old self).settled() <= @settled() and @skips.size >= old @skips.size
+
   backlog.extend_moved(edit @edges, found, window.origin)
   known = window.origin + window.end
+  prove are_edges_of(@edges, curve, window.origin, max(known, 1))
   for turn, edge in @edges {
+    invariant old @horizon <= @horizon <= known and @skips.size >= old @skips.size
+    invariant are_skips_of(@skips, curve, min_plays, (old self).settled(), @horizon)
+    invariant every i in 0..turn {
+      @edges[i].second < @horizon or @edges[i].direction() is :fall
+    }
+
     if edge.second < @horizon or edge.direction() is :fall { continue }
     if edge.second + max_seconds > known and not window.is_last { break }
 
-    staged = skips_around(@edges, turn, @horizon, window, min_plays)
+    staged = skips_around(@edges, turn, @horizon, window, min_plays, curve)
     @horizon = 1 + (staged.last()?.trough_end else edge.second)
     @skips += staged
   }
@@ -42,7 +85,15 @@ fn skips_around(
   horizon: Size,
   window: Window,
   min_plays: u32,
+  curve: ProofOnly<List<u32>>,
 ) -> List<Staged> {
+  proved require turn < edges.size, edges[turn].direction() is :rise
+  proved require every i in 0..turn { edges[i].second < horizon or edges[i].direction() is :fall }
+  proved require is_part_of(window.plays, curve, window.origin)
+  proved require are_edges_of(edges, curve, window.origin, window.origin + window.end)
+  claim are_skips_of(result, curve, min_plays, horizon, window.origin + window.end)
+  claim every skip in result { skip.trough_end >= edges[turn].second }
+
   second = edges[turn].second
   first = edges[..turn].partition_point(edge => edge.second < max(horizon, second - max_seconds))
   if first == turn { return [] }
@@ -54,7 +105,7 @@ fn skips_around(
     end += 1
   }
 
-  troughs.skips_among(edges[first..end], turn - first, window, min_plays)
+  troughs.skips_among(edges[first..end], turn - first, window, min_plays, curve)
 }
 
 // Stops looking for troughs that start before this second.
@@ -69,12 +120,23 @@ pub spec fn Search.settled(self) -> Int { @skips.first()?.start else @horizon }
 // Whether no trough that it holds has any of the seconds from `first` to `last`, counting the
 // second of its last rise.
 pub fn Search.is_clear(self, first: Size, last: Size) -> Bool {
+  claim if are_in_turn(@skips) {
+    result == every skip in @skips { rules.avoids(first, last, skip) }
+  }
+
   next = @skips.partition_point(skip => skip.trough_end < first)
   next == @skips.size or last < @skips[next].start
 }
 
 // Returns the skips of the troughs that end before this second.
 pub fn Search.take_before(edit self, second: Size) -> List<Staged> {
+  proved require are_in_turn(@skips)
+  claim result.size <= old @skips.size
+    and result == (old @skips)[..result.size]
+    and @skips == (old @skips)[result.size..]
+  claim every skip in result { skip.trough_end < second }
+  claim every skip in @skips { skip.trough_end >= second }
+
   later = @skips.split_off(@skips.partition_point(skip => skip.trough_end < second))
   replace(edit @skips, later)
 }

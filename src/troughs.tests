@@ -21,7 +21,13 @@ fn edges_of(parts: [(Int, Int)]) -> List<Edge> {
 fn skips_on(plays: [u32], found: [Edge], min_plays: u32) -> List<(Size, Size, u32)> {
   all = [opening] + found
   window = Window { plays, origin: 0, start: 0, end: plays.size, is_last: true }
-  staged = skips_among(all, all.count(edge => edge.direction() is :fall), window, min_plays)
+  staged = skips_among(
+    all,
+    all.count(edge => edge.direction() is :fall),
+    window,
+    min_plays,
+    proof_only(plays),
+  )
   expect staged == plain.find(plays, found, min_plays).flat_map(trough => trough.skips(plays))
   staged.map(skip => (skip.start, skip.end, skip.plays))
 }

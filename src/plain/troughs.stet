@@ -4,7 +4,7 @@ import ../edges { Edge }
 import ../skips { Staged }
 
 // `seconds` has the second of each edge, and `rise` is the last of those edges.
-pub data Trough { seconds: List<Size>, base: u32, rise: Edge }
+pub data Trough { seconds: List<Size>, base: u32, rise: Edge } where seconds.size >= 2
 
 pub fn Trough.start(self) -> Size { @seconds[0] }
 pub fn Trough.end(self) -> Size { @rise.second }
@@ -46,13 +46,14 @@ fn well_shaped(edges: [Edge]) -> List<Trough> {
   found
 }
 
-data Stage { start: Size, end: Size, level: Int, depth: Int }
+data Stage { start: Size, end: Size, level: u32, depth: Int } where -(1 << 32) < depth < 1 << 32
 
 fn Trough.stages(self, plays: [u32]) -> List<Stage> {
   List.filled_by(@seconds.size - 1, i => {
     (start, end) = (@seconds[i], @seconds[i + 1])
-    level = Int(plays[start..end].sorted()[(end - start) / 2])
-    Stage { start, end, level, depth: min(@base, @rise.after) - level }
+    if not (start < end <= plays.size) { panic("edges are in order, and inside the curve") }
+    level = plays[start..end].sorted()[(end - start) / 2]
+    Stage { start, end, level, depth: Int(min(@base, @rise.after)) - level }
   })
 }
 
@@ -62,10 +63,11 @@ fn Trough.holds(self, plays: [u32], min_plays: u32) -> Bool {
   stages = @stages(plays)
   if stages.any(stage => 100 * stage.depth < 5 * Int(max(@base, min_plays))) { return false }
 
-  lowest = stages.map(stage => stage.level).sorted()[0]
-  (drop, climb) = (@base - lowest, @rise.after - lowest)
+  lowest = stages.map(stage => stage.level).min() else panic("a trough has a stage")
+  (drop, climb) = (Int(@base) - lowest, Int(@rise.after) - lowest)
   if drop > 2 * climb or climb > 2 * drop { return false }
 
+  if @end() > plays.size { panic("edges are inside the curve") }
   staying = plays[@end()..].first_items(600).count(total => {
     2 * Int(total) > Int(@rise.before) + @rise.after and stages.all(stage => total > stage.level)
   })
@@ -87,6 +89,10 @@ pub fn Trough.skips(self, plays: [u32]) -> List<Staged> {
 
     start = if first == 0 { @start() } else { kept[first - 1].end }
     least = kept[first..i + 1].map(joined => joined.depth).sorted()[0]
+    if not (start < stage.end <= @end() and 0 < least <= @base) {
+      panic("a trough's stages are in order, and below its base")
+    }
+
     skips.push(Staged { start, end: stage.end, trough_end: @end(), plays: u32(least), base: @base })
     first = i + 1
   }

@@ -6,7 +6,12 @@ spec fn is_sound(found: Found, curve: [u32], min_plays: u32, start: Int, end: In
   opaque
 
   (every skip in found.skips {
-    skip is :dip(pair) and is_sound_between(pair, true, curve, min_plays, start, end)
+    match skip {
+      :dip(pair) => is_sound_between(pair, true, curve, min_plays, start, end)
+      :staged(staged) => start <= staged.start
+        and staged.trough_end < end
+        and rules.is_in_trough(staged, curve, min_plays)
+    }
   })
     and (every pair in found.replays {
       is_sound_between(pair, false, curve, min_plays, start, end)
@@ -16,6 +21,7 @@ spec fn is_sound(found: Found, curve: [u32], min_plays: u32, start: Int, end: In
     })
     and rules.are_apart(found.skips)
     and rules.are_departures_unmatched(found)
+    and rules.are_troughs_alone(found)
 }
 
 spec fn is_sound_between(
@@ -43,6 +49,12 @@ spec fn is_sound_pair(opening: Edge, closing: Edge, curve: [u32], min_plays: u32
 proof fn still_sound(found: Found, curve: [u32], longer: [u32], min_plays: u32, end: Int) {
   require is_part_of(curve, longer, 0), is_sound(found, curve, min_plays, 0, end)
   claim is_sound(found, longer, min_plays, 0, end)
+
+  prove every skip in found.skips {
+    if skip is :staged(staged) { rules.is_in_trough(staged, longer, min_plays) }
+  } by {
+    if skip is :staged(staged) { troughs.still_in_trough(staged, curve, longer, min_plays) }
+  }
 }
 
 proof fn sound_joins(
@@ -56,6 +68,62 @@ proof fn sound_joins(
   require 0 <= middle <= end, is_sound(found, curve, min_plays, 0, middle)
   require is_sound(Found {}.plus(more), curve, min_plays, middle, end)
   claim is_sound(found.plus(more), curve, min_plays, 0, end)
+}
+
+spec fn is_linked(pair: Pair, found: [Edge], links: [Link]) -> Bool {
+  any link in links {
+    link.closing < found.size
+      and pair.opening == found[link.opening]
+      and pair.closing == found[link.closing]
+  }
+}
+
+// Whether `all` are apart and come from the two lists, and have a trough's skip if there's any.
+spec fn are_merged(all: [Skip], dips: [Skip], staged: [Staged]) -> Bool {
+  rules.are_apart(all) and (staged.is_empty() or has_trough(all)) and every skip in all {
+    if skip is :staged(added) { staged.has(added) } else { dips.has(skip) }
+  }
+}
+
+proof fn troughs_join(
+  labeled: Findings,
+  staged: [Staged],
+  all: Findings,
+  curve: [u32],
+  min_plays: u32,
+  start: Int,
+  end: Int,
+) {
+  require is_sound(Found {}.plus(labeled), curve, min_plays, start, end),
+    labeled.are_between(start, end)
+  require are_skips_of(staged, curve, min_plays, start, end)
+  require every skip in staged { rules.is_alone(skip, Found {}.plus(labeled)) }
+  require are_merged(all.skips, labeled.skips, staged)
+  require all.replays == labeled.replays, all.departures == labeled.departures
+  claim is_sound(Found {}.plus(all), curve, min_plays, start, end) and all.are_between(start, end)
+}
+
+proof fn still_alone(next: Staged, labeled: Findings, staged: [Staged], all: Findings) {
+  require rules.is_alone(next, Found {}.plus(labeled)), are_merged(all.skips, labeled.skips, staged)
+  require all.replays == labeled.replays, all.departures == labeled.departures
+  claim rules.is_alone(next, Found {}.plus(all))
+}
+
+// Findings that end before a trough does, and keep out of it, end before it starts.
+proof fn all_before(
+  found: Findings,
+  next: Staged,
+  curve: [u32],
+  min_plays: u32,
+  start: Int,
+  end: Int,
+) {
+  require is_sound(Found {}.plus(found), curve, min_plays, start, end),
+    found.are_between(start, end)
+  require end <= next.trough_end, rules.is_alone(next, Found {}.plus(found))
+  require every skip in found.skips { skip is not :staged(staged) or rules.leads(staged, next) }
+  claim is_sound(Found {}.plus(found), curve, min_plays, start, min(end, next.start))
+  claim found.are_between(start, min(end, next.start))
 }
 
 proof fn sums_join(curve: [u32], part: [u32], origin: Int, start: Int, end: Int) {
