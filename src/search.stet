@@ -137,6 +137,10 @@ pub fn Search.take_before(edit self, second: Size) -> List<Staged> {
   claim every skip in result { skip.trough_end < second }
   claim every skip in @skips { skip.trough_end >= second }
 
-  later = @skips.split_off(@skips.partition_point(skip => skip.trough_end < second))
+  // A long chain of possible pairs holds them all back, so they mustn't be copied for each window.
+  count = @skips.partition_point(skip => skip.trough_end < second)
+  if count == 0 { return [] }
+
+  later = @skips.split_off(count)
   replace(edit @skips, later)
 }
