@@ -29,6 +29,32 @@ With no file, or `-`, it reads standard input. An episode that averages fewer th
 
 It exits with 0 if it read the episode, whatever it found, with 1 for damaged input, with 2 for a bad option or a file that can't be read, and with 3 if output was lost.
 
+## Recaps and titles
+With `--stages`, it first looks for *troughs*, where people leave or come back in steps, or skip the opening. Here a recap runs straight into the titles:
+
+```sh
+{ plays 30 1000; plays 45 700; plays 60 400; plays 600 1000; } | tmp/main --stages
+```
+```text
+kind  start  end  plays  share  time
+skip     30   75    300    30%  0:30-1:15
+skip     75  135    600    60%  1:15-2:15
+```
+
+A trough is three or more neighboring edges: falls, and then rises. Its *base* is the level before it, and its *return* is the level after. A *stage* runs from one edge to the next, and its *depth* is how far its median is below the lower of those two. All of these have to hold:
+1. The trough lasts at most 300 seconds.
+2. Every depth is at least 5% of the base, and 5% of `--min-plays`.
+3. Of the drop from the base to the lowest stage, and the climb from there to the return, neither is over twice the other.
+4. Of the 600 seconds from its last rise, at least 301 are above the middle of that rise, and above every stage. **So a trough in the last five minutes isn't found.**
+
+Second 0 can serve as the first fall, so a skip may start there. That trough's base is its return, and it needs only one other edge. Of troughs that share an edge, the one with the most edges is taken, and then the earliest.
+
+- A stage is a skip if it lasts at least 15 seconds, or if none is deeper. Its `plays` is its depth, and `share` is that as a part of the base.
+- Any other stage is joined to the front of the trough's next skip. If there's none it's left out, and the button lands early.
+- Neighboring skips whose `plays` differ by under 5% of the base are then joined, and keep the least `plays`.
+
+A trough's edges are in no other row. The rest are listed as they are without the option, but never pair across a trough.
+
 ## Speed
 An episode takes about a millisecond. 20,000 of them end to end, which are 54 million lines and 380 MB, take about 0.1 s and 8 MB on four cores, or 0.3 s on one. A file of over 512 KB is read on all cores, unless `STET_CORES` allows fewer, and a pipe on one. To time it:
 
@@ -39,13 +65,15 @@ stet build && time tmp/main tmp/load > tmp/out
 
 Memory grows with what can't be settled yet: 4 bytes for each second after one of the last 32 edges that later ones haven't half undone, even beyond five minutes, and the edges of an unbroken chain of possible pairs. Ten million seconds with an edge every four take about 0.4 s and up to 210 MB. Stretches with a total of 134,217,728 or more don't fit the 32-bit lanes, and take about ten times as long.
 
+`--stages` adds about a tenth to the time of those episodes. Ten million seconds of nothing but steps, five seconds apart, take 0.3 to 0.5 s with it.
+
 ## How it works
 1. **Read** (src/episode.stet, src/source.stet, src/curve.stet, src/digits.stet). Lines of the same length are parsed 16 at a time. A long curve is cut into overlapping windows (src/windows.stet), which makes no difference to the answer.
 2. **Smooth** (src/vectors.stet). Vector code compares the 1, 2, 4, 8 and 16 seconds on either side of each second.
 3. **Sight** (src/sightings.stet). At each width, a large change that stands out from the noise nearby is a sharp rise or fall. Each is kept at the finest width that shows it.
 4. **Measure** (src/edges.stet). Its size is measured on the curve.
 5. **Pair** (src/pairs.stet). Opposite edges of similar size, at most 300 seconds apart, are paired, so that the whole episode fits best. Edges wait in src/backlog.stet until later windows can't change that.
-6. **Label** (src/findings.stet). Dips are skips, bumps are replays, and unmatched falls are departures.
+6. **Label** (src/findings.stet). Dips are skips, bumps are replays, and unmatched falls are departures. With `--stages`, edges also wait until src/search.stet has looked for troughs among them, by the rules in src/troughs.stet.
 7. **Print** (src/answer.stet, src/report.stet, src/cells.stet). However the input was read, the findings end up in an `Answer`, whose table is printed.
 
 src/plain has a slow, plain version of the same steps. The command only runs it to find the edges of those very large totals, so both take their thresholds from src/thresholds.stet.
@@ -57,14 +85,16 @@ The claims to read are those on `main` and on `Answer`, in src/answer.stet. Thei
 
 ### Proved of the command
 These hold for short files, long files and pipes, whenever it reads an episode and exits with 0.
-- **Skips.** Each is a range of whole seconds inside the episode, and no two overlap. The audience leaves and comes back: within 75 seconds before a skip, and again within 75 seconds after it, there's a second with more plays than most of the seconds that it jumps over, by over a quarter of the row's `plays`. It never jumps over 30 seconds in a row that are above the middle of its fall.
+- **Skips.** Each is a range of whole seconds inside the episode, and no two share a second. Only a trough's can start at second 0, and only two of one trough's can meet.
+- **A dip's skip.** The audience leaves and comes back: within 75 seconds before a skip, and again within 75 seconds after it, there's a second with more plays than most of the seconds that it jumps over, by over a quarter of the row's `plays`. It never jumps over 30 seconds in a row that are above the middle of its fall.
+- **A trough's skip** is listed only with `--stages`. The trough ends within 300 seconds of the skip's start. Most of the skip's seconds have at least 5% fewer plays than some second within 75 after that end, and at least 301 of the 600 seconds from there have more plays than most of the skip's. Its `plays` is at least 5% of the base, and of `--min-plays`. No dip, replay or departure has a second from its start to the trough's end.
 - **Replays.** Each is inside the episode, and most of its seconds have more plays than one within 75 seconds before it, and than one within 75 seconds after, by over a quarter of the row's `plays`. It never has 30 seconds in a row that are below the middle of its fall.
 - **Length.** No skip or replay is longer than 300 seconds.
 - **Departures.** Each is inside the episode, and isn't where a listed skip or replay starts or ends. A second within 75 after it has fewer plays than one within 75 before, by at least 5% of the earlier one's, and of `--min-plays`.
-- **Sizes.** An edge's two levels are the plays of real seconds within 75 on each side. The two edges of a skip or a replay go opposite ways, neither is over twice the other, and at least one moves 5%.
+- **Sizes.** An edge's two levels are the plays of real seconds within 75 on each side. The two edges of a dip or a replay go opposite ways, neither is over twice the other, and at least one moves 5%.
 - **A curve that never rises** gives no skips and no replays.
 - **Too few plays.** An episode is turned down exactly when its average is under `--min-plays`, and then it gets no findings.
-- **Clean shapes are found.** Take a curve that's flat but for one dip or one bump, whose sides each take one second and have sizes as above. If they're at most 300 seconds apart, it gets a skip or a replay at exactly those seconds. If they're further apart, and its fall moves 5%, it gets a departure at exactly that second. One that's flat but for a single fall of 5% or more gets a departure there. The curve has to have enough plays, at least 5 seconds, and totals under 134,217,728.
+- **Clean shapes are found.** Take a curve that's flat but for one dip or one bump, whose sides each take one second and have sizes as above. If they're at most 300 seconds apart, it gets a skip or a replay at exactly those seconds. If they're further apart, and its fall moves 5%, it gets a departure at exactly that second. One that's flat but for a single fall of 5% or more gets a departure there. The curve has to have enough plays, at least 5 seconds, and totals under 134,217,728. With `--stages`, this holds unless a trough is listed.
 - **Lines.** Line N is second N - 1, and every line is a total. On a long file this also rests on a check, below.
 - **The table** is all that's printed on standard output. It has one row for each of those findings, in order of time, with its kind, seconds, plays, share and time, and spaces between them.
 
@@ -76,7 +106,8 @@ And on any run:
 - They take it that the input doesn't change while it's read. They don't cover parsing the options, choosing which file to open, or panics inside Stet's own libraries.
 - They don't say that a run ends, what it costs, or that it exits with 0 on good input.
 - They say that what's listed is real, but only on the clean shapes that nothing is missed. So they don't say that a skip is found among noise or beside other edges, or that the best pairs are chosen.
-- On other curves, they only place an edge within 75 seconds of its levels. They don't say that the audience stays away after a departure, or stays back after a skip.
+- On other curves, they only place an edge within 75 seconds of its levels. They don't say that the audience stays away after a departure, or stays back after a dip.
+- They don't say that any trough is found, or that its skips start and end at edges and have the right base and depth.
 
 ### Checked as it runs
 - A proof can't follow what one core hands to another, which happens for a file of over 512 KB. Each part of it is proved to be the file's own bytes, and its totals to be their lines. That the parts follow on from each other and cover the file is checked as each is added. If their bytes don't, the command exits with 2, and if their seconds don't, it panics. Either way it prints no findings.
@@ -85,7 +116,9 @@ And on any run:
 ### Only tested
 - That skips, replays and departures are found at the right second and size on other curves, and that noise and drift give none. The tests use clean shapes of any height, generated staircases, edges that are part step and part slope, and simulated audiences of 2,000 viewers.
 - That edges over five minutes apart leave each other free to pair, and don't hide a skip between them.
-- Each threshold at its limit, on both ordinary totals and very large ones.
+- That troughs are found, chosen and turned into rows as above, with each of their thresholds at its limit, and that the other edges are then paired as before.
+- That an episode with no trough gets the same answer with `--stages` as without.
+- Each other threshold at its limit, on both ordinary totals and very large ones.
 - That the command gives the plain version's totals, findings, table and complaints about damage, wherever the input is cut and in whatever order the cores run. Three `tested claim`s compare the two on the other tests' calls too.
 - That the plain version's choice among overlapping pairs agrees with trying every choice.
 - That a long file is refused if it changes while it's read, or if a read fails.
