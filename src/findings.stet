@@ -225,7 +225,6 @@ pub fn Finder.add(edit self, survey: Survey) -> Findings {
   }
 
   @cutter.pass(window)
-  prove 0 <= @plays + survey.plays <= 1 << 87
   @plays += survey.plays
   if @with_stages {
     @search.add(window, survey.candidates.edges, @min_plays, @curve)
@@ -283,19 +282,15 @@ fn label_with_troughs(
   spec labeled = found
   staged = search.take_before(end)
   add_in_order(edit found.skips, staged)
-  prove every skip in staged { held.has(skip) }
-  prove are_skips_of(staged, curve, min_plays, start, until)
   proof troughs_join(labeled, staged, found, curve, min_plays, start, until)
   proof if not search.skips.is_empty() {
-    still_alone(held[staged.size], labeled, staged, found)
     all_before(found, held[staged.size], curve, min_plays, start, until)
   }
 
   found
 }
 
-// Leaves out each edge that's in one of the search's troughs, and each pair that reaches across
-// one.
+// Leaves out the edges of the search's troughs, and the pairs that reach across them.
 fn label_outside(
   edges: [Edge],
   take links: List<Link>,
@@ -344,13 +339,7 @@ fn add_in_order(edit skips: List<Skip>, staged: [Staged]) {
     }
   }
 
-  prove staged.is_empty() or skips[old skips.size] is :staged(_)
   skips.sort_by_int(skip => skip.start())
-  prove every j in 0..skips.size {
-    every i in 0..j {
-      rules.is_before(skips[i], skips[j]) or rules.is_before(skips[j], skips[i])
-    }
-  }
 }
 
 fn label(
@@ -369,11 +358,6 @@ fn label(
   claim every pair in result.replays { is_linked(pair, edges, links) }
 
   partners = pairs.partners(edges, links)
-  prove every i in 0..edges.size {
-    partners[i] <= i
-      or (pairs.can_pair(edges[i], edges[partners[i]])
-        and is_distinct(edges[i], edges[partners[i]], curve))
-  }
 
   var dips = List<Link>(), replays = List<Pair>(), departures = List<Edge>()
   dips.reserve(edges.size / 2)
@@ -389,7 +373,6 @@ fn label(
         and edges[link.opening].direction() is :fall
     }
 
-    invariant are_in_order(replays, start, end) and is_in_order(departures)
     invariant every pair in replays {
       pair.opening.second < done
         and not pair.is_dip()
@@ -431,11 +414,6 @@ fn label(
 
   chosen = pairs.best_apart(edges, dips)
   skips = chosen.map(link => Skip.dip(link.pair(edges)))
-  prove every i, skip in skips {
-    skip is :dip(pair)
-      and pair.opening == edges[chosen[i].opening]
-      and pair.closing == edges[chosen[i].closing]
-  }
 
   Findings { skips, replays, departures }
 }

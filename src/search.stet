@@ -62,6 +62,8 @@ pub fn Search.add(
   for turn, edge in @edges {
     invariant old @horizon <= @horizon <= known and @skips.size >= old @skips.size
     invariant are_skips_of(@skips, curve, min_plays, (old self).settled(), @horizon)
+
+    // Each rise moves the horizon past itself, so the edges since the horizon are all falls.
     invariant every i in 0..turn {
       @edges[i].second < @horizon or @edges[i].direction() is :fall
     }
@@ -77,8 +79,7 @@ pub fn Search.add(
   @rule_out_before(if window.is_last { known } else { max(known - delay, @horizon) })
 }
 
-// Returns the skips of the trough whose first rise has index `turn`, if there's one. The edges from
-// the horizon to there are all falls, since each rise moves the horizon past itself.
+// Returns the skips of the trough whose first rise has index `turn`, if there's one.
 fn skips_around(
   edges: [Edge],
   turn: Size,

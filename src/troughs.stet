@@ -55,7 +55,7 @@ pub spec fn are_in_turn(found: [Staged]) -> Bool {
 }
 
 // `edges` are falls as far as index `turn`, and then rises. Every trough among them has the two
-// edges at the turn, so only one is taken. Returns its skips, or none if there's no trough.
+// edges at the turn, so only one is taken. Returns its skips, if there is one.
 pub fn skips_among(
   edges: [Edge],
   turn: Size,
@@ -120,10 +120,7 @@ fn median(seconds: [u32]) -> u32 {
   require not seconds.is_empty()
   claim is_mostly_below(seconds, 0, seconds.size, result + 1)
 
-  (sorted, half) = (seconds.sorted(), seconds.size / 2)
-  prove sorted[..half + 1].count(total => total < sorted[half] + 1) == half + 1
-  prove sorted.count(total => total < sorted[half] + 1) > half
-  sorted[half]
+  seconds.sorted()[seconds.size / 2]
 }
 
 fn Trough.depth(self, level: u32) -> Int { Int(min(@base, @rise.after)) - level }
@@ -201,7 +198,6 @@ fn Trough.skips(self, curve: ProofOnly<List<u32>>, min_plays: ProofOnly<u32>) ->
 
     // Skips are all joined at once, so it's compared with the last as that was before joining.
     depth = @depth(stage.level)
-    prove 0 < depth <= @base and start < stage.end <= @rise.second
     if not found.is_empty() and (depth - last_depth).abs() * faintest_depth < @base {
       edit last = found[found.size - 1]
       proof stretches_join(curve, last.start, start, stage.end, highest, highest)

@@ -103,12 +103,6 @@ proof fn troughs_join(
   claim is_sound(Found {}.plus(all), curve, min_plays, start, end) and all.are_between(start, end)
 }
 
-proof fn still_alone(next: Staged, labeled: Findings, staged: [Staged], all: Findings) {
-  require rules.is_alone(next, Found {}.plus(labeled)), are_merged(all.skips, labeled.skips, staged)
-  require all.replays == labeled.replays, all.departures == labeled.departures
-  claim rules.is_alone(next, Found {}.plus(all))
-}
-
 // Findings that end before a trough does, and keep out of it, end before it starts.
 proof fn all_before(
   found: Findings,

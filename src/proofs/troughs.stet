@@ -20,8 +20,6 @@ proof fn stretches_join(curve: [u32], start: Int, middle: Int, end: Int, level: 
   require start == middle or is_mostly_below(curve, start, middle, highest + 1)
   require is_mostly_below(curve, middle, end, level + 1), level <= highest
   claim is_mostly_below(curve, start, end, highest + 1)
-
-  prove is_mostly_below(curve, middle, end, highest + 1)
 }
 
 proof fn skip_is_in_trough(skip: Staged, rise: Edge, highest: u32, curve: [u32], min_plays: u32) {
@@ -31,8 +29,6 @@ proof fn skip_is_in_trough(skip: Staged, rise: Edge, highest: u32, curve: [u32],
   require is_mostly_below(curve, skip.start, skip.end, highest + 1)
   require rules.stays_above(curve, rise.second, highest)
   claim is_in_trough(skip, curve, min_plays)
-
-  prove is_mostly_below(curve, skip.start, skip.end, 95 * rise.after / 100 + 1)
 }
 
 // If the audience stays above a level in a part of the curve, it stays above any lower one.
@@ -52,7 +48,6 @@ proof fn stays_in_curve(
   if rules.stays_above(part, second - origin, level) {
     spec end = min(second + 600, origin + part.size)
     prove curve[second..end] == part[second - origin..min(second - origin + 600, part.size)]
-    prove curve[second..end].count(total => total > lower) >= 301
   }
 }
 
@@ -60,7 +55,6 @@ pub proof fn still_in_trough(skip: Staged, curve: [u32], longer: [u32], min_play
   require is_part_of(curve, longer, 0), is_in_trough(skip, curve, min_plays)
   claim is_in_trough(skip, longer, min_plays)
 
-  prove longer[skip.start..skip.end] == curve[skip.start..skip.end]
   prove every level: u32 {
     if rules.stays_above(curve, skip.trough_end, level) {
       rules.stays_above(longer, skip.trough_end, level)
