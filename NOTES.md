@@ -1,8 +1,7 @@
 # Notes
 
 ## Open questions about the spec
-- Should a trough's skip stop at a stretch that everyone gradually comes back for? A stage is judged by its median alone, so nearly half of it may be fully watched, where a dip would be refused after 30 such seconds. The ticket for `--stages` says that its rules replace the old ones, so it's suggested.
-- Should the titles count against the audience staying after an opening recap? They do, as the ticket words it. So if a scene comes between the two, and about 15% drift away in the first six minutes, a recap that 30% skip may get no button.
+- May `--lead` break a rule below? The ticket starts each skip N seconds earlier, and doesn't name rules 2, 4, 8 and 11, so they hold, and a skip that would break one gets less of a lead. A dip then starts no earlier than second 1, or a second after the last skip's end. A skip of 298 seconds moves by 2, a clean one of 5 seconds by 4, and only the first of a trough's skips moves at all.
 
 ## Rules that must always hold
 1. A skip is suggested only where the audience leaves and then comes back, so a curve that never rises gives none. In a trough, they may be away from second 0, and come back only at its end.
@@ -16,6 +15,7 @@
 9. A clean dip or bump of up to five minutes is found at its exact seconds, and the fall of a longer one is listed as a departure, if it's as large as a departure must be. With `--stages`, an opening trough comes first.
 10. Troughs are only looked for with `--stages`, and an episode that has none gets the same answer with it as without.
 11. A trough's edges are in no other skip, replay or departure, and no pair reaches across a trough.
+12. `--lead` only moves the starts of skips. It never adds or removes a row, or changes where a button lands. Rules 5 and 9 say where a skip is found, and it's shown from the earliest second, up to N before that, at which the other rules hold.
 
 ## Other rules that a user would notice
 - An episode has too few plays if it averages under 200 a second, or under `--min-plays`. It then gets no replays or departures either.
@@ -43,3 +43,4 @@
 - Second 0 counts as an edge when troughs are compared, so an opening trough wins a tie.
 - A trough's edges need only be large enough to be found, which is 2.5%. It's the depths that need 5%.
 - With `--stages`, any lasting rise of 5% that's the first edge, and is in the first five minutes, gives a skip from second 0. Totals can't tell those who skip a recap from those who join late.
+- A skip's lead may cover a departure, or the end of a replay. Those are listed as they are without it.
