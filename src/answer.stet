@@ -1,6 +1,6 @@
 // The command's answer for an input. However that was read, only this module can make one.
 import ./curve { Damaged, Problem, is_damage_of, without_mark }
-import ./findings { Finder, Survey }
+import ./findings { Finder, Findings, Survey }
 import ./lines { breaks_after, is_whole, plays_of, spells }
 import ./report { Table }
 import ./rules { Found, has_too_few, has_trough, keeps_the_rules, misses_no_step }
@@ -43,7 +43,7 @@ pub fn of_whole(input: [u8], min_plays: u32, with_stages: Bool) -> Answer fails 
   proof lines.spelled_plays(without_mark(input), plays)
   found = findings.find(plays, min_plays, with_stages)
   var rows = Table.new()
-  if found is some(all) { rows.add(all) }
+  if found is some(all) { add_rows(edit rows, all) }
   Answer {
     rows,
     is_turned_down: found is none,
@@ -51,6 +51,10 @@ pub fn of_whole(input: [u8], min_plays: u32, with_stages: Bool) -> Answer fails 
     with_stages,
     text: proof_only(without_mark(input)),
   }
+}
+
+fn add_rows(edit rows: Table, found: Findings) {
+  rows.add(found, found.skips.map(skip => skip.start()))
 }
 
 // The findings so far of an input that comes in pieces. `text` is the lines of those pieces.
@@ -77,7 +81,7 @@ pub fn Draft.add_piece(edit self, edit piece: Piece, is_last: Bool, text: ProofO
   claim @finder.is_finished() == is_last
 
   proof lines.texts_join(@text, @finder.curve, text, piece.plays())
-  @rows.add(@finder.add_piece(edit piece, is_last))
+  add_rows(edit @rows, @finder.add_piece(edit piece, is_last))
   @text = proof_only(@text + text)
 }
 
@@ -94,7 +98,7 @@ pub fn Draft.add(edit self, survey: Survey, text: ProofOnly<List<u8>>) {
     text,
     survey.window.plays[@finder.cutter.overlap.size..],
   )
-  @rows.add(@finder.add(survey))
+  add_rows(edit @rows, @finder.add(survey))
   @text = proof_only(@text + text)
 }
 

@@ -8,8 +8,8 @@ with Fs, Disk, FileInfo, FileControl = FakeDisk.new()
 
 fn plain_answer(input: [u8], with_stages: Bool = false) -> Text {
   plays = plain_curve.parse(input) catch damage { return "{damage}" }
-  plain_findings.find(plays, 20, with_stages).map(found => plain_report.format(found))
-    else "too few plays"
+  found = plain_findings.find(plays, 20, with_stages) else return "too few plays"
+  plain_report.format(found, found.skips.map(skip => skip.start()))
 }
 
 fn shown<E>(attempt: fn() -> Answer fails E | Damaged) -> Text fails E {

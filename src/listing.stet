@@ -8,9 +8,10 @@ import ./skips { Skip }
 // A departure's `end` is its `start`, and isn't shown.
 pub spec data Entry { kind: Kind, start: Int, end: Int, plays: Int, share: Int }
 
-// Whether there's an entry for each finding and no other, in order of time.
-pub spec fn lists(entries: [Entry], found: Found) -> Bool {
-  entries.filter(entry => entry.kind is :skip) == found.skips.map(skip => skipped(skip))
+// Whether there's an entry for each finding and no other, in order of time. `starts` has the second
+// that each skip is shown from.
+pub spec fn lists(entries: [Entry], found: Found, starts: [Int]) -> Bool {
+  are_shown_from(entries.filter(entry => entry.kind is :skip), found.skips, starts)
     and entries.filter(entry => entry.kind is :replay)
       == found.replays.map(pair => stretch(:replay, pair))
     and entries.filter(entry => entry.kind is :departure)
@@ -20,12 +21,17 @@ pub spec fn lists(entries: [Entry], found: Found) -> Bool {
     }
 }
 
-pub spec fn skipped(skip: Skip) -> Entry {
+pub spec fn are_shown_from(entries: [Entry], skips: [Skip], starts: [Int]) -> Bool {
+  entries.size == skips.size == starts.size
+    and every i, skip in skips { entries[i] == skipped(skip, starts[i]) }
+}
+
+pub spec fn skipped(skip: Skip, start: Int) -> Entry {
   match skip {
-    :dip(pair) => stretch(:skip, pair)
+    :dip(pair) => Entry { ..stretch(:skip, pair), start }
     :staged(staged) => Entry {
       kind: :skip,
-      start: staged.start,
+      start,
       end: staged.end,
       plays: staged.plays,
       share: percentage(staged.plays, staged.base),

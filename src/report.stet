@@ -48,9 +48,13 @@ spec fn Largest.covers(self, entry: Entry) -> Bool {
     and 0 <= entry.share <= 100
 }
 
-// `found` is all that has been added.
-pub type Table { rows: Rows = Rows {}, pub readonly found: ProofOnly<Found> = proof_only(Found {}) }
-  claim lists(@rows.entries(), @found)
+// `found` and `starts` are all that has been added.
+pub type Table {
+  rows: Rows = Rows {},
+  pub readonly found: ProofOnly<Found> = proof_only(Found {}),
+  pub readonly starts: ProofOnly<List<Int>> = proof_only([]),
+}
+  claim lists(@rows.entries(), @found, @starts)
 
 type Rows { pages: List<Page> = [], largest: Largest = Largest {} }
   claim every entry in entries_of(@pages) { @largest.covers(entry) }
@@ -65,22 +69,31 @@ pub spec fn Table.latest(self) -> Int { @rows.largest.start }
 // Whether these bytes are the table of its findings.
 pub spec fn Table.is_printed_as(self, text: [u8]) -> Bool {
   (entries, widths) = (@rows.entries(), @rows.largest.widths())
-  lists(entries, @found)
+  lists(entries, @found, @starts)
     and (every entry in entries { listing.fits(entry, widths) })
     and text == listing.text_of(entries, widths)
 }
 
 pub fn Table.new() -> Table {
-  claim result.found == Found {} and result.latest() == 0
+  claim result.found == Found {} and result.starts == [] and result.latest() == 0
 
   Table {}
 }
 
-// The findings have to come after those that were added before.
-pub fn Table.add(edit self, found: Findings) {
+// Whether each is no later than its skip's own start, and they're in order from second `first` on.
+pub spec fn are_starts_of(starts: [Size], skips: [Skip], first: Int) -> Bool {
+  starts.size == skips.size and every j, skip in skips {
+    first <= starts[j] <= skip.start() and every i in 0..j { starts[i] <= starts[j] }
+  }
+}
+
+// The findings have to come after those that were added before. `starts` has the second that each
+// skip is shown from. A skip that ties with another row was moved there, so it goes second.
+pub fn Table.add(edit self, found: Findings, starts: [Size]) {
   proved require found.are_between(@latest(), Int.max_value())
-  claim @found == (old @found).plus(found)
-  claim @latest() == (old self).latest() or found.has_one_at(@latest())
+  proved require are_starts_of(starts, found.skips, @latest())
+  claim @found == (old @found).plus(found) and @starts == old @starts + starts
+  claim @latest() == (old self).latest() or found.has_one_at(@latest()) or starts.has(@latest())
 
   var skips: Size = 0, replays: Size = 0, departures: Size = 0
   never_comes = Int.max_value()
@@ -88,15 +101,20 @@ pub fn Table.add(edit self, found: Findings) {
     invariant skips <= found.skips.size
       and replays <= found.replays.size
       and departures <= found.departures.size
-    invariant lists(@rows.entries(), with_first(old @found, found, skips, replays, departures))
+    invariant lists(
+      @rows.entries(),
+      with_first(old @found, found, skips, replays, departures),
+      old @starts + starts[..skips],
+    )
     invariant @rows.largest.start == old @rows.largest.start
       or found.has_one_at(@rows.largest.start)
-    invariant skips == found.skips.size or @rows.largest.start <= found.skips[skips].start()
+      or starts.has(@rows.largest.start)
+    invariant skips == found.skips.size or @rows.largest.start <= starts[skips]
     invariant replays == found.replays.size or @rows.largest.start <= found.replays[replays].start()
     invariant departures == found.departures.size
       or @rows.largest.start <= found.departures[departures].second
 
-    skip = if skips < found.skips.size { found.skips[skips].start() } else { never_comes }
+    skip = if skips < found.skips.size { starts[skips] } else { never_comes }
     replay = if replays < found.replays.size { found.replays[replays].start() } else { never_comes }
     departure = if departures < found.departures.size {
       found.departures[departures].second
@@ -108,13 +126,15 @@ pub fn Table.add(edit self, found: Findings) {
       @rows.entries(),
       old @found,
       found,
+      old @starts + starts[..skips],
+      skip,
       skips,
       replays,
       departures,
       @rows.largest.start,
     )
     if skip < min(replay, departure) {
-      @rows.push(skipping(found.skips[skips]))
+      @rows.push(skipping(found.skips[skips], starts[skips]))
       skips += 1
     } else if replay < departure {
       @rows.push(replaying(found.replays[replays]))
@@ -127,13 +147,13 @@ pub fn Table.add(edit self, found: Findings) {
     }
   }
 
-  @found = proof_only(@found.plus(found))
+  (@found, @starts) = (proof_only(@found.plus(found)), proof_only(@starts + starts))
 }
 
-inline fn skipping(skip: Skip) -> Row {
-  claim result.entry() == listing.skipped(skip) and result.share <= 100
+inline fn skipping(skip: Skip, start: Size) -> Row {
+  claim result.entry() == listing.skipped(skip, start) and result.share <= 100
 
-  row(:skip, skip.start(), skip.end(), skip.size(), skip.base())
+  row(:skip, start, skip.end(), skip.size(), skip.base())
 }
 
 inline fn replaying(pair: Pair) -> Row {

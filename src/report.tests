@@ -38,15 +38,21 @@ fn findings_of(sketches: [Sketch]) -> Findings {
   found
 }
 
-fn text_of(found: Findings) -> Text {
+// Moves each skip back by `lead` seconds, or as far as second 0.
+fn starts_of(found: Findings, lead: Size) -> List<Size> {
+  found.skips.map(skip => max(skip.start() - lead, 0))
+}
+
+fn text_of(found: Findings, starts: [Size]) -> Text {
   var rows = Table.new()
-  rows.add(found)
+  rows.add(found, starts)
   rows.text().into_text_lossy()
 }
 
 test "the table is the one that the plain version lays out" (sketches: List<Sketch>) {
   found = findings_of(sketches.first_items(100))
-  expect text_of(found) == plain.format(found)
+  starts = starts_of(found, each(0, 1, 10))
+  expect text_of(found, starts) == plain.format(found, starts)
 }
 
 test "the pages of a long table line up" {
@@ -55,8 +61,9 @@ test "the pages of a long table line up" {
     Sketch { kind: Kind.all[i % 3], gap: n % 61, seconds: n, high: n * n, low: n, bits: 30 }
   }))
 
+  starts = starts_of(found, each(0, 10))
   var rows = Table.new()
-  rows.add(found)
+  rows.add(found, starts)
   expect rows.least_size() <= rows.text().size
-  expect rows.page_count() > 2 and rows.text().into_text_lossy() == plain.format(found)
+  expect rows.page_count() > 2 and rows.text().into_text_lossy() == plain.format(found, starts)
 }

@@ -9,12 +9,22 @@ type Kind = skip | replay | departure
 // A departure has no end, since those who left don't come back.
 data Row { kind: Kind, start: Size, end: Size?, plays: Int, whole: u32 }
 
-pub fn format(found: Findings) -> Text {
+// `starts` has the second that each skip is shown from.
+pub fn format(found: Findings, starts: [Size]) -> Text {
   var rows = found.skips.map(skip => skipped(skip))
   rows += found.replays.map(pair => stretch(:replay, pair))
   rows += found.departures.map(fall => {
     Row { kind: :departure, start: fall.second, end: none, plays: fall.size(), whole: fall.before }
   })
+
+  // The sort is stable, so rows that come to tie keep the order that they had.
+  rows.sort_by_int(row => row.start)
+  var skips: Size = 0
+  for edit row in rows {
+    if row.kind is not :skip { continue }
+    row.start = starts[skips]
+    skips += 1
+  }
 
   rows.sort_by_int(row => row.start)
   var lines: List<List<Text>> = [["kind", "start", "end", "plays", "share", "time"]]

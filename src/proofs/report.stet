@@ -65,6 +65,8 @@ proof fn next_entry(
   entries: [Entry],
   found: Found,
   more: Findings,
+  starts: [Int],
+  start: Int,
   skips: Int,
   replays: Int,
   departures: Int,
@@ -73,12 +75,13 @@ proof fn next_entry(
   require 0 <= skips <= more.skips.size,
     0 <= replays <= more.replays.size,
     0 <= departures <= more.departures.size
-  require lists(entries, with_first(found, more, skips, replays, departures))
+  require lists(entries, with_first(found, more, skips, replays, departures), starts)
   require every entry in entries { entry.start <= latest }
-  claim if more.skips.get(skips) is some(skip) and latest <= skip.start() {
+  claim if more.skips.get(skips) is some(skip) and latest <= start {
     lists(
-      entries + [listing.skipped(skip)],
+      entries + [listing.skipped(skip, start)],
       with_first(found, more, skips + 1, replays, departures),
+      starts + [start],
     )
   }
 
@@ -86,6 +89,7 @@ proof fn next_entry(
     lists(
       entries + [listing.stretch(:replay, pair)],
       with_first(found, more, skips, replays + 1, departures),
+      starts,
     )
   }
 
@@ -93,6 +97,7 @@ proof fn next_entry(
     lists(
       entries + [listing.departure(edge)],
       with_first(found, more, skips, replays, departures + 1),
+      starts,
     )
   }
 }
