@@ -278,7 +278,7 @@ fn stands_apart(opening: Edge, closing: Edge, plays: [u32], origin: Size) -> Boo
 }
 
 // It tries each place for a lapse from its far end, so it usually passes over most of the seconds.
-fn lapses(seconds: [u32], level: u32, is_dip: Bool) -> Bool {
+pub fn lapses(seconds: [u32], level: u32, is_dip: Bool) -> Bool {
   claim result != has_no_lapse(seconds, level, is_dip)
 
   var start: Size = 0
