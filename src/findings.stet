@@ -161,7 +161,7 @@ spec fn Finder.has_met_trough(self) -> Bool {
 }
 
 // Every finding before this second has been returned, and no other has.
-pub spec fn Finder.settled(self) -> Int { min(@backlog.settled(), @search.settled()) }
+pub fn Finder.settled(self) -> Int { min(@backlog.settled(), @search.settled()) }
 
 pub fn Finder.is_for(self, min_plays: u32, with_stages: Bool) -> Bool {
   @min_plays == min_plays and @with_stages == with_stages

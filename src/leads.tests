@@ -1,7 +1,7 @@
 import ./edges { Edge }
-import ./findings
 import ./pairs { Pair }
 import ./plain/leads as plain
+import ./plain/report as plain_report
 import ./shapes { rough, stairs, steps }
 import ./skips { Staged }
 
@@ -27,4 +27,60 @@ test "a trough's lead counts as skipped if it's 5% below a second soon after the
   plays = steps([(60, base), (5, 700), (5, 400), (wait, 960), (600, 1000)])
   skip = Staged { start: 60, end: 70, trough_end: 70, plays: u32(base - 400), base: u32(base) }
   expect starts_of([:staged(skip)], plays, 10) == [start]
+}
+
+// Gives a Leader the findings that end in each `step` seconds, and no more plays than it's owed.
+fn table_of(found: Findings, plays: [u32], lead: Lead, step: Size) -> Text {
+  var leader = Leader.new(lead), settled = 0, known = 0
+  for second in 1..=plays.size {
+    if second % step != 0 and second < plays.size { continue }
+    if found.skips.any(skip => skip.start() < second <= last_edge(skip)) { continue }
+    if found.replays.any(pair => pair.start() < second <= pair.end()) { continue }
+
+    leader.extend(plays[known..min(second + level_reach, plays.size)])
+    leader.add(
+      Findings {
+        skips: found.skips.filter(skip => settled <= skip.start() < second),
+        replays: found.replays.filter(pair => settled <= pair.start() < second),
+        departures: found.departures.filter(edge => settled <= edge.second < second),
+      },
+      second,
+    )
+
+    (settled, known) = (second, min(second + level_reach, plays.size))
+  }
+
+  leader.finish().text().into_text_lossy()
+}
+
+fn last_edge(skip: Skip) -> Size {
+  if skip is :staged(staged) { staged.trough_end } else { skip.end() }
+}
+
+test "the table is the plain version's, wherever the findings are cut" (
+  seed: u32,
+  lead: Lead,
+  with_stages: Bool,
+) {
+  plays = if seed % 2 == 0 { rough(seed, 1500) } else { stairs(seed, 1500) }
+  found = findings.find(plays, 0, with_stages) else panic("any plays are enough")
+  expect table_of(found, plays, lead, 1 + seed % 7)
+    == plain_report.format(found, plain.starts(found.skips, plays, lead))
+}
+
+test "a skip goes before a departure that was settled earlier, unless they tie" {
+  (lead, kinds) = each((6, "departure skip"), (7, "departure skip"), (8, "skip departure"))
+  plays = steps([(100, 1000), (7, 850), (60, 350), (400, 850)])
+  found = findings.find(plays, 200) else panic("it has enough plays")
+  lines = table_of(found, plays, lead, 1).lines()
+  expect lines[1..].map(line => line.cut(' ').0).join(" ") == kinds
+}
+
+test "plays aren't kept once no skip can jump over them" {
+  var leader = Leader.new(each(0, 10))
+  for piece in 1..=20 {
+    leader.extend(steps([(100, 1000)]))
+    leader.add(Findings {}, 100 * piece)
+    expect leader.plays.size == leader.lead
+  }
 }

@@ -116,7 +116,7 @@ pub fn Search.rule_out_before(edit self, second: Size) {
 }
 
 // Every skip before this second has been returned, and no other has.
-pub spec fn Search.settled(self) -> Int { @skips.first()?.start else @horizon }
+pub fn Search.settled(self) -> Int { @skips.first()?.start else @horizon }
 
 // Whether no trough that it holds has any of the seconds from `first` to `last`, counting the
 // second of its last rise.

@@ -37,7 +37,7 @@ const max_seconds = 1 << 55
 pub type Piece { buffer: List<u32> }
   claim @buffer.size >= max_overlap
 
-pub spec fn Piece.plays(self) -> [u32] { @buffer[max_overlap..] }
+pub fn Piece.plays(self) -> [u32] { @buffer[max_overlap..] }
 
 pub fn Piece.new(expected_seconds: Size = 0) -> Piece {
   claim result.plays() == []
