@@ -1,6 +1,7 @@
 // The command's answer for an input. However that was read, only this module can make one.
 import ./curve { Damaged, Problem, is_damage_of, without_mark }
-import ./findings { Finder, Findings, Survey }
+import ./findings { Finder, Survey }
+import ./leads { Lead, Leader }
 import ./lines { breaks_after, is_whole, plays_of, spells }
 import ./report { Table }
 import ./rules { Found, has_too_few, has_trough, keeps_the_rules, misses_no_step }
@@ -12,6 +13,7 @@ pub type Answer {
   pub readonly is_turned_down: Bool,
   pub readonly min_plays: u32,
   pub readonly with_stages: Bool,
+  pub readonly lead: Lead,
   pub readonly text: ProofOnly<List<u8>>,
 }
   // Every line is a total, and there's at least one.
@@ -28,13 +30,14 @@ pub type Answer {
     or has_trough(@rows.found.skips)
     or misses_no_step(@rows.found, plays_of(@text), @min_plays)
 
-pub spec fn Answer.is_for(self, min_plays: u32, with_stages: Bool) -> Bool {
-  @min_plays == min_plays and @with_stages == with_stages
+pub spec fn Answer.is_for(self, min_plays: u32, with_stages: Bool, lead: Lead) -> Bool {
+  @min_plays == min_plays and @with_stages == with_stages and @lead == lead
 }
 
-pub fn of_whole(input: [u8], min_plays: u32, with_stages: Bool) -> Answer fails Damaged {
+pub fn of_whole(input: [u8], min_plays: u32, with_stages: Bool, lead: Lead) -> Answer
+    fails Damaged {
   claim if succeeds {
-    result.text == without_mark(input) and result.is_for(min_plays, with_stages)
+    result.text == without_mark(input) and result.is_for(min_plays, with_stages, lead)
   }
 
   claim if fails damage { is_damage_of(damage, without_mark(input)) }
@@ -42,46 +45,50 @@ pub fn of_whole(input: [u8], min_plays: u32, with_stages: Bool) -> Answer fails 
   plays = curve.parse(input)
   proof lines.spelled_plays(without_mark(input), plays)
   found = findings.find(plays, min_plays, with_stages)
-  var rows = Table.new()
-  if found is some(all) { add_rows(edit rows, all) }
+  var leader = Leader.new(lead)
+  leader.extend(plays)
+  if found is some(all) { leader.add(all, plays.size) }
   Answer {
-    rows,
+    rows: leader.finish(),
     is_turned_down: found is none,
     min_plays,
     with_stages,
+    lead,
     text: proof_only(without_mark(input)),
   }
-}
-
-fn add_rows(edit rows: Table, found: Findings) {
-  rows.add(found, found.skips.map(skip => skip.start()))
 }
 
 // The findings so far of an input that comes in pieces. `text` is the lines of those pieces.
 pub type Draft {
   pub readonly finder: Finder,
-  rows: Table = Table.new(),
+  pub readonly leader: Leader,
   pub readonly text: ProofOnly<List<u8>> = proof_only([]),
 }
   claim spells(@text, @finder.curve)
-  claim @rows.found == @finder.found and @rows.latest() <= @finder.settled()
 
-pub fn Draft.new(min_plays: u32, with_stages: Bool) -> Draft {
+pub fn Draft.new(min_plays: u32, with_stages: Bool, lead: Lead) -> Draft {
   claim result.text == []
     and not result.finder.is_finished()
-    and result.finder.is_for(min_plays, with_stages)
+    and result.is_for(min_plays, with_stages, lead)
 
-  Draft { finder: Finder.new(min_plays, with_stages) }
+  Draft { finder: Finder.new(min_plays, with_stages), leader: Leader.new(lead) }
+}
+
+pub fn Draft.is_for(self, min_plays: u32, with_stages: Bool, lead: Lead) -> Bool {
+  @finder.is_for(min_plays, with_stages) and @leader.lead == lead
 }
 
 // Surveys and adds the piece that was read from the next lines, which are `text`.
 pub fn Draft.add_piece(edit self, edit piece: Piece, is_last: Bool, text: ProofOnly<List<u8>>) {
   proved require not @finder.is_finished(), is_whole(@text), spells(text, piece.plays())
-  claim @text == old @text + text and @finder.is_for(old @finder.min_plays, old @finder.with_stages)
+  claim @text == old @text + text
+    and @is_for(old @finder.min_plays, old @finder.with_stages, old @leader.lead)
   claim @finder.is_finished() == is_last
 
   proof lines.texts_join(@text, @finder.curve, text, piece.plays())
-  add_rows(edit @rows, @finder.add_piece(edit piece, is_last))
+  @leader.extend(piece.plays())
+  found = @finder.add_piece(edit piece, is_last)
+  @leader.add(found, @finder.settled())
   @text = proof_only(@text + text)
 }
 
@@ -98,7 +105,9 @@ pub fn Draft.add(edit self, survey: Survey, text: ProofOnly<List<u8>>) {
     text,
     survey.window.plays[@finder.cutter.overlap.size..],
   )
-  add_rows(edit @rows, @finder.add(survey))
+  @leader.extend(survey.window.plays[@finder.cutter.overlap.size..])
+  found = @finder.add(survey)
+  @leader.add(found, @finder.settled())
   @text = proof_only(@text + text)
 }
 
@@ -114,7 +123,7 @@ pub fn Draft.damage(self, piece: Piece, problem: Problem, text: ProofOnly<List<u
 pub fn Draft.finish(take self) -> Answer fails Damaged {
   proved require @finder.is_finished()
   claim if succeeds {
-    result.text == @text and result.is_for(@finder.min_plays, @finder.with_stages)
+    result.text == @text and result.is_for(@finder.min_plays, @finder.with_stages, @leader.lead)
   }
 
   claim if fails damage { damage is :empty and @text.is_empty() }
@@ -123,12 +132,14 @@ pub fn Draft.finish(take self) -> Answer fails Damaged {
   proof findings.finder_keeps_the_rules(@finder)
   if @finder.cutter.seconds() == 0 { fail :empty }
   is_turned_down = not @finder.has_enough_plays()
-  rows = if is_turned_down { Table.new() } else { take @rows }
+  lead = @leader.lead
+  rows = if is_turned_down { Table.new() } else { (take @leader).finish() }
   Answer {
     rows,
     is_turned_down,
     min_plays: @finder.min_plays,
     with_stages: @finder.with_stages,
+    lead,
     text: @text,
   }
 }

@@ -6,6 +6,7 @@ import system
 import ./answer { Answer, Draft }
 import ./curve { Damaged, Problem, is_damage_of, without_mark }
 import ./findings { Survey }
+import ./leads { Lead }
 import ./lines { breaks_after, is_whole, spells }
 import ./relay { Relay }
 import ./source { Part, Source }
@@ -20,10 +21,11 @@ pub fn read(
   take file: io.File,
   min_plays: u32,
   with_stages: Bool,
+  lead: Lead,
   sizes: Sizes = Sizes {},
 ) -> Answer {
   claim never uses files except [files.read]
-  claim if succeeds { result.is_for(min_plays, with_stages) }
+  claim if succeeds { result.is_for(min_plays, with_stages, lead) }
 
   // Unless it was read on all cores, the answer or the complaint is proved to be about what the
   // file holds.
@@ -41,15 +43,15 @@ pub fn read(
 
   at_first = file.stat()
   if at_first.kind is not :file {
-    return read_in_order(file.into_reader(), min_plays, with_stages, sizes)
+    return read_in_order(file.into_reader(), min_plays, with_stages, lead, sizes)
   }
 
   size = file.size()
   if size <= 2 * sizes.piece_bytes {
-    return answer.of_whole(file.read_all(), min_plays, with_stages)
+    return answer.of_whole(file.read_all(), min_plays, with_stages, lead)
   }
 
-  found = read_on_cores(file, size, min_plays, with_stages, sizes) catch Damaged(damage) {
+  found = read_on_cores(file, size, min_plays, with_stages, lead, sizes) catch Damaged(damage) {
     refuse_if_changed(file, at_first)
     fail damage
   }
@@ -68,11 +70,12 @@ pub fn read_in_order(
   take input: io.Reader,
   min_plays: u32,
   with_stages: Bool,
+  lead: Lead,
   sizes: Sizes = Sizes {},
 ) -> Answer {
   proved require input.position() == 0, input.end == system.no_limit
   claim never uses files except [files.read]
-  claim if succeeds { result.is_for(min_plays, with_stages) }
+  claim if succeeds { result.is_for(min_plays, with_stages, lead) }
   claim every contents: List<u8> {
     if succeeds and io.holds(input.name, contents) { result.text == without_mark(contents) }
   }
@@ -88,10 +91,10 @@ pub fn read_in_order(
   if input.buffered().starts_with(curve.byte_order_mark) { input.skip(curve.byte_order_mark.size) }
   spec first = input.position()
 
-  var draft = Draft.new(min_plays, with_stages), piece = Piece.new()
+  var draft = Draft.new(min_plays, with_stages, lead), piece = Piece.new()
   loop {
     invariant input.name == name and input.end == system.no_limit
-    invariant draft.finder.is_for(min_plays, with_stages)
+    invariant draft.is_for(min_plays, with_stages, lead)
       and is_whole(draft.text)
       and not draft.finder.is_finished()
     invariant first <= input.position() and every contents: List<u8> {
@@ -211,14 +214,21 @@ fn Gatherer.add(edit self, part: Part, survey: Survey) fails Damaged | Changed {
   if part.start < part.end { @position = part.end }
 }
 
-fn Gatherer.finish(take self, file_size: Size, min_plays: u32, with_stages: Bool) -> Answer
-    fails Damaged | Changed {
+fn Gatherer.finish(
+  take self,
+  file_size: Size,
+  min_plays: u32,
+  with_stages: Bool,
+  lead: Lead,
+) -> Answer fails Damaged | Changed {
   claim if succeeds {
-    @position == file_size and result.text == @draft.text and result.is_for(min_plays, with_stages)
+    @position == file_size
+      and result.text == @draft.text
+      and result.is_for(min_plays, with_stages, lead)
   }
 
   if @position != file_size { fail Changed {} }
-  if not @draft.finder.is_finished() or not @draft.finder.is_for(min_plays, with_stages) {
+  if not @draft.finder.is_finished() or not @draft.is_for(min_plays, with_stages, lead) {
     out_of_turn()
   }
 
@@ -239,14 +249,15 @@ fn read_on_cores(
   size: Size,
   min_plays: u32,
   with_stages: Bool,
+  lead: Lead,
   sizes: Sizes,
 ) -> Answer {
   require size > sizes.piece_bytes
-  claim if succeeds { result.is_for(min_plays, with_stages) }
+  claim if succeeds { result.is_for(min_plays, with_stages, lead) }
 
   count = size.ceil_div(sizes.piece_bytes)
   workers = min(cores.count(), count)
-  start_of_file = Gatherer { draft: Draft.new(min_plays, with_stages), file_size: size }
+  start_of_file = Gatherer { draft: Draft.new(min_plays, with_stages, lead), file_size: size }
   with Cutting = relay.new(Cutter.new()), Gathering = relay.new(start_of_file) {
     {
       cores.each(workers, worker => {
@@ -259,7 +270,7 @@ fn read_on_cores(
         }
       })
 
-      (Gathering.take_for(count) else out_of_turn()).finish(size, min_plays, with_stages)
+      (Gathering.take_for(count) else out_of_turn()).finish(size, min_plays, with_stages, lead)
     } catch Changed(_) {
       fail file.error(:busy)
     }

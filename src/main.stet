@@ -1,4 +1,4 @@
-// scenes [--min-plays N] [--stages] [FILE]
+// scenes [--min-plays N] [--stages] [--lead N] [FILE]
 must only panic explicitly
 
 import cli
@@ -8,6 +8,7 @@ import system
 import ./answer { Answer }
 import ./curve
 import ./episode
+import ./leads { Lead }
 import ./report { Table }
 
 // Finds the stretches of an episode that audiences skip, replay or abandon.
@@ -15,17 +16,20 @@ data Options {
   file: cli.FileOrDash?,  // the total plays of each second, one on each line (default: stdin)
   min_plays: u32 = 200,  // suggest nothing if the episode averages fewer plays a second
   stages: Bool,  // also find skips where people leave or come back in steps, or skip the opening
+  lead: Lead = 0,  // start each skip up to N seconds earlier
 }
 
 Options is cli.Cli { file as "FILE" }
 
 fn read_findings(options: Options) -> Answer {
-  claim if succeeds { result.is_for(options.min_plays, options.stages) }
+  claim if succeeds {
+    result.is_for(options.min_plays, options.stages, options.lead)
+  }
 
   opened = if options.file?.path() is some(path) { io.open(path) } else { io.open_stdin() }
-  file =
-    take opened else return episode.read_in_order(io.stdin(), options.min_plays, options.stages)
-  episode.read(file, options.min_plays, options.stages)
+  Options { min_plays, stages, lead, .. } = options
+  file = take opened else return episode.read_in_order(io.stdin(), min_plays, stages, lead)
+  episode.read(file, min_plays, stages, lead)
 }
 
 // A pipe can take this much in one write, which then succeeds even under `| head`.
@@ -73,7 +77,9 @@ fn main() -> u8 {
   claim before io.write_stdout(_) { read_findings returned _ }
   claim before read_findings(options) {
     any cli.read<Options>(_, _, _, _, _) returned given {
-      given.min_plays == options.min_plays and given.stages == options.stages
+      given.min_plays == options.min_plays
+        and given.stages == options.stages
+        and given.lead == options.lead
     }
   }
 

@@ -215,6 +215,120 @@ test "there's no trough unless the audience stays" with scenarios {
   )
 }
 
+test "--lead starts a skip sooner, and leaves the other rows alone" with scenarios {
+  (lead, skip) = each(
+    (0, "skip          30   90    380    38%  0:30-1:30"),
+    (3, "skip          27   90    380    38%  0:27-1:30"),
+  )
+
+  expect_table(
+    [(30, 1000), (60, 600), (500, 980), (20, 1200), (500, 970), (90, 300)],
+    [
+      "kind       start  end  plays  share  time",
+      skip,
+      "replay       590  610    220    18%  9:50-10:10",
+      "departure   1110    -    670    69%  18:30",
+    ],
+    "--lead {lead}",
+  )
+}
+
+test "a lead can reach back over a minute or an hour" with scenarios {
+  expect_table(
+    [(65, 1000), (45, 700), (3495, 1000), (55, 500), (100, 1000)],
+    [
+      "kind  start   end  plays  share  time",
+      "skip     55   110    300    30%  0:55-1:50",
+      "skip   3595  3660    500    50%  59:55-1:01:00",
+    ],
+    "--lead 10",
+  )
+}
+
+test "a trough's skip gets a lead" with scenarios {
+  expect_table(
+    [(30, 1000), (10, 800), (10, 600), (40, 400), (600, 1000)],
+    ["kind  start  end  plays  share  time", "skip     25   90    600    60%  0:25-1:30"],
+    "--stages --lead 5",
+  )
+}
+
+test "rows are in order of the start that's shown, and a tie keeps its order" with scenarios {
+  parts = [(100, 1000), (7, 850), (60, 350), (400, 850)]
+  heading = "kind       start  end  plays  share  time"
+  departure = "departure    100    -    150    15%  1:40"
+  expect_table(
+    parts,
+    [heading, "skip          97  167    500    59%  1:37-2:47", departure],
+    "--lead 10",
+  )
+  expect_table(
+    parts,
+    [heading, departure, "skip         100  167    500    59%  1:40-2:47"],
+    "--lead 7",
+  )
+}
+
+test "a lead stops short of second 0, another skip, five minutes, and outweighing its skip"
+    with scenarios {
+  expect_table(
+    [
+      (6, 1000),
+      (60, 600),
+      (8, 1000),
+      (26, 600),
+      (400, 1000),
+      (298, 600),
+      (402, 1000),
+      (5, 600),
+      (60, 1000),
+    ],
+    [
+      "kind  start   end  plays  share  time",
+      "skip      1    66    400    40%  0:01-1:06",
+      "skip     67   100    400    40%  1:07-1:40",
+      "skip    498   798    400    40%  8:18-13:18",
+      "skip   1196  1205    400    40%  19:56-20:05",
+    ],
+    "--lead 10",
+  )
+}
+
+test "only the first of a trough's skips has room for a lead, which may reach second 0"
+    with scenarios {
+  expect_table(
+    [(6, 1000), (45, 700), (60, 400), (600, 1000)],
+    [
+      "kind  start  end  plays  share  time",
+      "skip      0   51    300    30%  0:00-0:51",
+      "skip     51  111    600    60%  0:51-1:51",
+    ],
+    "--stages --lead 10",
+  )
+}
+
+test "a lead gives no suggestions to an episode with too few plays" with scenarios {
+  input = lines_of([(30, 1000), (60, 600), (200, 1000)])
+  with_tool(() => {
+    write_file("file", input)
+    expected = CommandResult {
+      stdout: empty_report,
+      stderr: "scenes: no suggestions, as the episode averages under 1000 plays a second\n",
+    }
+
+    expect run_command("--lead 4 --min-plays 1000", input: input) == expected
+    expect run_command("--lead 4 --min-plays 1000 file") == expected
+  })
+}
+
+test "a lead that isn't a whole number from 0 to 10 is a bad option" with scenarios {
+  lead = each(" 11", " 2.5", " -1", " x", " 99999999999999999999", "=", "")
+  with_tool(() => {
+    outcome = run_command("--lead{lead}", input: lines_of([(30, 1000), (60, 600), (30, 1000)]))
+    expect outcome.exit_code == 2 and outcome.stdout == "" and outcome.stderr.contains("--lead")
+  })
+}
+
 test "a skip can be one second long, and the last line needs no newline" with scenarios {
   input = lines_of([(20, 1000), (1, 500), (20, 1000)])
   with_tool(() => {
