@@ -27,6 +27,13 @@ STET_CORES=7 "$PROGRAM" < episodes | cmp - out
 # They have no trough, so --stages changes nothing.
 "$PROGRAM" --stages episodes | cmp - out
 
+# A lead moves the start of each skip, and nothing else.
+"$PROGRAM" --lead 0 episodes | cmp - out
+awk 'NR > 1 { print $1, $2 - 7 * ($1 == "skip"), $3, $4, $5 }' out > expected
+"$PROGRAM" --lead 7 episodes > out
+awk 'NR > 1 { print $1, $2, $3, $4, $5 }' out | cmp - expected
+cat episodes | "$PROGRAM" --lead 7 | cmp - out
+
 # Whichever core meets damage first, it's the earliest line that's reported, and nothing is printed.
 sed '3000000s/.*/x/; 3040000s/.*/4294967296/' episodes > damaged
 code=0
@@ -72,6 +79,23 @@ awk 'BEGIN {
 awk 'NR > 1 { print $1, $2, $3, $4 }' out | cmp - expected
 cat troughs | "$PROGRAM" --stages | cmp - out
 
+# With a lead, each skip goes before the departure that it now covers, wherever the input is cut.
+awk 'BEGIN {
+  for (t = 0; t < 3000 * 1003; t++) {
+    s = t % 1003
+    print (s >= 107 && s < 167 ? 350 : s >= 100 && s < 600 ? 850 : 1000)
+  }
+}' > covered
+awk 'BEGIN {
+  for (t = 0; t < 3000 * 1003; t += 1003) {
+    print "skip", t + 97, t + 167
+    print "departure", t + 100, "-"
+  }
+}' > expected
+"$PROGRAM" --lead 10 covered > out
+awk 'NR > 1 { print $1, $2, $3 }' out | cmp - expected
+cat covered | "$PROGRAM" --lead 10 | cmp - out
+
 # Gentle ramps, which only the wider smoothings can see.
 awk 'BEGIN {
   for (t = 0; t < 100 * 1001; t++) {
@@ -89,6 +113,9 @@ awk 'BEGIN { for (t = 0; t < 1000000; t++) print (t % 8 == 4 ? 500 : 1000) }' > 
 "$PROGRAM" busy > out
 test "$(grep -c '^skip' out)" = 125000
 test "$(wc -l < out)" -eq 125001
+
+# Skips of one second have no room for a lead.
+"$PROGRAM" --lead 10 busy | cmp - out
 
 # That table is long enough for the cores to take turns printing it.
 awk 'NR > 1 && $2 != 8 * (NR - 2) + 4 { exit 1 }' out
