@@ -1,4 +1,5 @@
 // The command's answer for an input. However that was read, only this module can make one.
+import ./buttons { are_led, are_safe }
 import ./curve { Damaged, Problem, is_damage_of, without_mark }
 import ./findings { Finder, Survey }
 import ./leads { Lead, Leader }
@@ -23,6 +24,9 @@ pub type Answer {
   claim not @is_turned_down or @rows.found == Found {}
   // The table's findings keep the rules, where line N is second N - 1.
   claim keeps_the_rules(@rows.found, plays_of(@text), @min_plays)
+  // Each skip is shown from up to `lead` seconds earlier, as far as the rules allow and no further.
+  claim are_led(@rows.starts, @rows.found.skips, plays_of(@text), @lead)
+  claim are_safe(@rows.starts, @rows.found.skips, plays_of(@text))
   // Troughs are listed only if they were asked for.
   claim @with_stages or not has_trough(@rows.found.skips)
   // A clean skip, replay or departure is found, unless a trough is.
@@ -47,9 +51,15 @@ pub fn of_whole(input: [u8], min_plays: u32, with_stages: Bool, lead: Lead) -> A
   found = findings.find(plays, min_plays, with_stages)
   var leader = Leader.new(lead)
   leader.extend(plays)
-  if found is some(all) { leader.add(all, plays.size) }
+  if found is some(all) {
+    proof leads.skips_are_known(all.skips, plays, min_plays)
+    leader.add(all, plays.size)
+  }
+
+  rows = leader.finish()
+  proof leads.led_is_safe(rows.starts, rows.found, plays, min_plays, lead)
   Answer {
-    rows: leader.finish(),
+    rows,
     is_turned_down: found is none,
     min_plays,
     with_stages,
@@ -65,6 +75,9 @@ pub type Draft {
   pub readonly text: ProofOnly<List<u8>> = proof_only([]),
 }
   claim spells(@text, @finder.curve)
+  claim @leader.curve == @finder.curve
+    and @leader.found == @finder.found
+    and @leader.settled == @finder.settled()
 
 pub fn Draft.new(min_plays: u32, with_stages: Bool, lead: Lead) -> Draft {
   claim result.text == []
@@ -88,6 +101,8 @@ pub fn Draft.add_piece(edit self, edit piece: Piece, is_last: Bool, text: ProofO
   proof lines.texts_join(@text, @finder.curve, text, piece.plays())
   @leader.extend(piece.plays())
   found = @finder.add_piece(edit piece, is_last)
+  proof findings.finder_keeps_the_rules(@finder)
+  proof leads.skips_are_known(found.skips, @finder.curve, @finder.min_plays)
   @leader.add(found, @finder.settled())
   @text = proof_only(@text + text)
 }
@@ -107,6 +122,8 @@ pub fn Draft.add(edit self, survey: Survey, text: ProofOnly<List<u8>>) {
   )
   @leader.extend(survey.window.plays[@finder.cutter.overlap.size..])
   found = @finder.add(survey)
+  proof findings.finder_keeps_the_rules(@finder)
+  proof leads.skips_are_known(found.skips, @finder.curve, @finder.min_plays)
   @leader.add(found, @finder.settled())
   @text = proof_only(@text + text)
 }
@@ -133,7 +150,9 @@ pub fn Draft.finish(take self) -> Answer fails Damaged {
   if @finder.cutter.seconds() == 0 { fail :empty }
   is_turned_down = not @finder.has_enough_plays()
   lead = @leader.lead
+  spec finder = @finder
   rows = if is_turned_down { Table.new() } else { (take @leader).finish() }
+  proof leads.led_is_safe(rows.starts, rows.found, finder.curve, finder.min_plays, lead)
   Answer {
     rows,
     is_turned_down,

@@ -6,7 +6,8 @@ import ./shapes { rough, stairs, steps }
 import ./skips { Staged }
 
 fn starts_of(skips: [Skip], plays: [u32], lead: Lead) -> List<Size> {
-  List.filled_by(skips.size, i => shown_start(skips[i], skips[..i].last(), lead, plays, 0))
+  curve: ProofOnly<List<u32>> = proof_only(plays)
+  List.filled_by(skips.size, i => shown_start(skips[i], skips[..i].last(), lead, plays, 0, curve))
 }
 
 test "skips start where the plain version starts them" (seed: u32, lead: Lead, with_stages: Bool) {

@@ -151,6 +151,7 @@ pub fn Table.add(edit self, found: Findings, starts: [Size]) {
 }
 
 inline fn skipping(skip: Skip, start: Size) -> Row {
+  proved require start <= skip.start()
   claim result.entry() == listing.skipped(skip, start) and result.share <= 100
 
   row(:skip, start, skip.end(), skip.size(), skip.base())
