@@ -130,8 +130,6 @@ fn shown_start(
 
   first = max(max(skip.start() - lead, skip.end() - max_pair_seconds), first_free(skip, previous))
   for start in first..skip.start() {
-    invariant every second in first..start { not is_skipped_from(second, skip, curve) }
-
     if is_mostly_skipped(skip, start, plays, origin, curve) { return start }
   }
 

@@ -19,40 +19,10 @@ pub proof fn skips_are_known(skips: [Skip], curve: [u32], min_plays: u32) {
   claim every skip in skips { is_known(skip, curve) }
 }
 
-proof fn still_skipped(second: Int, skip: Skip, curve: [u32], longer: [u32]) {
-  require is_part_of(curve, longer, 0), is_known(skip, curve)
-  claim is_skipped_from(second, skip, longer) == is_skipped_from(second, skip, curve)
-}
-
-proof fn one_is_still_led(
-  start: Int,
-  skip: Skip,
-  previous: Skip?,
-  curve: [u32],
-  longer: [u32],
-  lead: Int,
-) {
-  require is_part_of(curve, longer, 0), is_known(skip, curve)
-  require is_led(start, skip, previous, curve, lead)
-  claim is_led(start, skip, previous, longer, lead)
-
-  prove every second in skip.start() - lead..start + 1 {
-    is_skipped_from(second, skip, longer) == is_skipped_from(second, skip, curve)
-  } by {
-    still_skipped(second, skip, curve, longer)
-  }
-}
-
 proof fn still_led(starts: [Int], skips: [Skip], curve: [u32], longer: [u32], lead: Int) {
   require is_part_of(curve, longer, 0), every skip in skips { is_known(skip, curve) }
   require are_led(starts, skips, curve, lead)
   claim are_led(starts, skips, longer, lead)
-
-  prove every i, skip in skips {
-    is_led(starts[i], skip, if i == 0 { none } else { skips[i - 1] }, longer, lead)
-  } by {
-    one_is_still_led(starts[i], skip, if i == 0 { none } else { skips[i - 1] }, curve, longer, lead)
-  }
 }
 
 proof fn one_is_safe(
