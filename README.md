@@ -55,6 +55,29 @@ Second 0 can serve as the first fall, so a skip may start there. That trough's b
 
 A trough's edges are in no other row. The rest are listed as they are without the option, but never pair across a trough.
 
+It has two limits:
+- A stage is judged by its median alone. So a trough's skip can jump over a stretch that everyone gradually comes back for, if that's under half of the stage.
+- The titles count against the audience staying after an opening recap, if a scene comes between the two. So **an opening recap is often missed where 15% or more drift away in the first six minutes.**
+
+## Showing the button sooner
+People take a few seconds to reach for the remote, so the fall comes after the scene has begun. `--lead N` starts each skip N seconds earlier, where N is from 0 to 10, and is 0 by default:
+
+```sh
+{ plays 30 1000; plays 60 600; plays 600 1000; } | tmp/main --lead 3
+```
+```text
+kind  start  end  plays  share  time
+skip     27   90    400    40%  0:27-1:30
+```
+
+Only a skip's `start` changes, with the first half of its `time`. Rows are in order of the `start` that's shown, and at a tie they keep the order that they have without the option.
+
+A skip gets less of a lead, or none, where the whole of it would break one of these rules:
+- It starts inside the episode, and shares no second with another skip. Only a trough's skip may start at second 0, or where another ends. So of a trough's skips, only the first moves.
+- It starts after the last rise of any earlier trough.
+- It lasts at most five minutes, so one of 298 seconds moves by 2.
+- It doesn't jump over a stretch that people mostly watch. The seconds of a lead usually are watched, so a clean dip of 5 seconds moves by 4.
+
 ## Speed
 An episode takes about a millisecond. 20,000 of them end to end, which are 54 million lines and 380 MB, take about 0.1 s and 8 MB on four cores, or 0.3 s on one. A file of over 512 KB is read on all cores, unless `STET_CORES` allows fewer, and a pipe on one. To time it:
 
@@ -67,6 +90,8 @@ Memory grows with what can't be settled yet: 4 bytes for each second after one o
 
 `--stages` adds about a tenth to the time of those episodes. Ten million seconds of nothing but steps, five seconds apart, take 0.3 to 0.5 s with it.
 
+`--lead` adds about a tenth too, and keeps 4 more bytes for each second that can't be settled yet.
+
 ## How it works
 1. **Read** (src/episode.stet, src/source.stet, src/curve.stet, src/digits.stet). Lines of the same length are parsed 16 at a time. A long curve is cut into overlapping windows (src/windows.stet), which makes no difference to the answer.
 2. **Smooth** (src/vectors.stet). Vector code compares the 1, 2, 4, 8 and 16 seconds on either side of each second.
@@ -74,17 +99,17 @@ Memory grows with what can't be settled yet: 4 bytes for each second after one o
 4. **Measure** (src/edges.stet). Its size is measured on the curve.
 5. **Pair** (src/pairs.stet). Opposite edges of similar size, at most 300 seconds apart, are paired, so that the whole episode fits best. Edges wait in src/backlog.stet until later windows can't change that.
 6. **Label** (src/findings.stet). Dips are skips, bumps are replays, and unmatched falls are departures. With `--stages`, edges also wait until src/search.stet has looked for troughs among them, by the rules in src/troughs.stet.
-7. **Print** (src/answer.stet, src/report.stet, src/cells.stet). However the input was read, the findings end up in an `Answer`, whose table is printed.
+7. **Print** (src/answer.stet, src/report.stet, src/cells.stet). src/leads.stet gives each skip its lead. However the input was read, the findings end up in an `Answer`, whose table is printed.
 
 src/plain has a slow, plain version of the same steps. The command only runs it to find the edges of those very large totals, so both take their thresholds from src/thresholds.stet.
 
 NOTES.md gives the thresholds, and the cases that totals can't settle.
 
 ## How we know it's right
-The claims to read are those on `main` and on `Answer`, in src/answer.stet. Their terms are in src/rules.stet, src/clean.stet, src/lines.stet and src/listing.stet, which only claims use, and in the spec functions that those import from src/edges.stet and src/pairs.stet. src/proofs has lemmas.
+The claims to read are those on `main` and on `Answer`, in src/answer.stet. Their terms are in src/rules.stet, src/buttons.stet, src/clean.stet, src/lines.stet and src/listing.stet, which only claims use, and in the spec functions that those import from src/edges.stet and src/pairs.stet. src/proofs has lemmas.
 
 ### Proved of the command
-These hold for short files, long files and pipes, whenever it reads an episode and exits with 0.
+These hold for short files, long files and pipes, whenever it reads an episode and exits with 0. A skip's start and seconds are those that it has without `--lead`, except under **Lead** and **The table**.
 - **Skips.** Each is a range of whole seconds inside the episode, and no two share a second. Only a trough's can start at second 0, and only two of one trough's can meet.
 - **A dip's skip.** The audience leaves and comes back: within 75 seconds before a skip, and again within 75 seconds after it, there's a second with more plays than most of the seconds that it jumps over, by over a quarter of the row's `plays`. It never jumps over 30 seconds in a row that are above the middle of its fall.
 - **A trough's skip** is listed only with `--stages`. The trough ends within 300 seconds of the skip's start. Most of the skip's seconds have at least 5% fewer plays than some second within 75 after that end, and at least 301 of the 600 seconds from there have more plays than most of the skip's. Its `plays` is at least 5% of the base, and of `--min-plays`. No dip, replay or departure has a second from its start to the trough's end.
@@ -95,8 +120,9 @@ These hold for short files, long files and pipes, whenever it reads an episode a
 - **A curve that never rises** gives no skips and no replays.
 - **Too few plays.** An episode is turned down exactly when its average is under `--min-plays`, and then it gets no findings.
 - **Clean shapes are found.** Take a curve that's flat but for one dip or one bump, whose sides each take one second and have sizes as above. If they're at most 300 seconds apart, it gets a skip or a replay at exactly those seconds. If they're further apart, and its fall moves 5%, it gets a departure at exactly that second. One that's flat but for a single fall of 5% or more gets a departure there. The curve has to have enough plays, at least 5 seconds, and totals under 134,217,728. With `--stages`, this holds unless a trough is listed.
+- **Lead.** Each skip is shown from the earliest second, up to `--lead` before its start, that keeps the rules under "Showing the button sooner". So with a lead of 0 it doesn't move. As it's shown, it's inside the episode, lasts at most 300 seconds, and shares no second with another. Most of a dip's seconds are still below a second within 75 before its fall, and one within 75 after its rise, by over a quarter of the row's `plays`, and no 30 in a row are above the middle of its fall. Most of the seconds of a trough's skip still have at least 5% fewer plays than one within 75 after the trough.
 - **Lines.** Line N is second N - 1, and every line is a total. On a long file this also rests on a check, below.
-- **The table** is all that's printed on standard output. It has one row for each of those findings, in order of time, with its kind, seconds, plays, share and time, and spaces between them.
+- **The table** is all that's printed on standard output. It has one row for each of those findings, in order of the start that's shown, with its kind, seconds, plays, share and time, and spaces between them. A lead changes nothing in a row but a skip's start and time.
 
 And on any run:
 - A complaint about damage is true: the input is empty, or the line that it names is the first that isn't a total. On a long file this rests on the same check.
@@ -118,6 +144,7 @@ And on any run:
 - That edges over five minutes apart leave each other free to pair, and don't hide a skip between them.
 - That troughs are found, chosen and turned into rows as above, with each of their thresholds at its limit, and that the other edges are then paired as before.
 - That an episode with no trough gets the same answer with `--stages` as without.
+- That the same rows are found with `--lead` as without, and that those which come to tie keep their order.
 - Each other threshold at its limit, on both ordinary totals and very large ones.
 - That the command gives the plain version's totals, findings, table and complaints about damage, wherever the input is cut and in whatever order the cores run. Three `tested claim`s compare the two on the other tests' calls too.
 - That the plain version's choice among overlapping pairs agrees with trying every choice.
