@@ -109,20 +109,29 @@ NOTES.md gives the thresholds, and the cases that totals can't settle.
 The claims to read are those on `main` and on `Answer`, in src/answer.stet. Their terms are in src/rules.stet, src/buttons.stet, src/clean.stet, src/lines.stet and src/listing.stet, which only claims use, and in the spec functions that those import from src/edges.stet and src/pairs.stet. src/proofs has lemmas.
 
 ### Proved of the command
-These hold for short files, long files and pipes, whenever it reads an episode and exits with 0. A skip's start and seconds are those that it has without `--lead`, except under **Lead** and **The table**.
+These hold for short files, long files and pipes, whenever it reads an episode and exits with 0. "Most" means over half, and "shortly" means within 75 seconds. A skip's start is where it's found, before any lead, except under **Lead** and **The table**.
 - **Skips.** Each is a range of whole seconds inside the episode, and no two share a second. Only a trough's can start at second 0, and only two of one trough's can meet.
-- **A dip's skip.** The audience leaves and comes back: within 75 seconds before a skip, and again within 75 seconds after it, there's a second with more plays than most of the seconds that it jumps over, by over a quarter of the row's `plays`. It never jumps over 30 seconds in a row that are above the middle of its fall.
-- **A trough's skip** is listed only with `--stages`. The trough ends within 300 seconds of the skip's start. Most of the skip's seconds have at least 5% fewer plays than some second within 75 after that end, and at least 301 of the 600 seconds from there have more plays than most of the skip's. Its `plays` is at least 5% of the base, and of `--min-plays`. No dip, replay or departure has a second from its start to the trough's end.
-- **Replays.** Each is inside the episode, and most of its seconds have more plays than one within 75 seconds before it, and than one within 75 seconds after, by over a quarter of the row's `plays`. It never has 30 seconds in a row that are below the middle of its fall.
+- **A dip's skip.** The plays fall and come back: most of its seconds are below some second shortly before it, and some second shortly after, by over a quarter of the row's `plays`. It never jumps over 30 seconds in a row that are above the middle of its fall.
+- **A trough's skip** is listed only with `--stages`, and the trough ends within 300 seconds of its start.
+  - The plays come back: most of its seconds are at least 5% below some second shortly after the trough.
+  - They stay: of the 600 seconds after the trough, at least 301 are above most of its seconds.
+  - Its `plays` is at least 5% of the base, and of `--min-plays`.
+  - No dip, replay or departure has a second from its start to the trough's end.
+- **Replays.** Each is inside the episode. Most of its seconds are above some second shortly before it, and some second shortly after, by over a quarter of the row's `plays`. It never has 30 seconds in a row that are below the middle of its fall.
 - **Length.** No skip or replay is longer than 300 seconds.
-- **Departures.** Each is inside the episode, and isn't where a listed skip or replay starts or ends. A second within 75 after it has fewer plays than one within 75 before, by at least 5% of the earlier one's, and of `--min-plays`.
-- **Sizes.** An edge's two levels are the plays of real seconds within 75 on each side. The two edges of a dip or a replay go opposite ways, neither is over twice the other, and at least one moves 5%.
+- **Departures.** Each is inside the episode, and isn't where a listed skip or replay starts or ends. Some second shortly after it is below some second shortly before, by at least 5% of the earlier one's plays, and of `--min-plays`.
+- **Sizes.** An edge is measured from some second shortly before it to some second shortly after. The two edges of a dip or a replay go opposite ways, neither is over twice the other, and at least one moves 5%.
 - **A curve that never rises** gives no skips and no replays.
 - **Too few plays.** An episode is turned down exactly when its average is under `--min-plays`, and then it gets no findings.
-- **Clean shapes are found.** Take a curve that's flat but for one dip or one bump, whose sides each take one second and have sizes as above. If they're at most 300 seconds apart, it gets a skip or a replay at exactly those seconds. If they're further apart, and its fall moves 5%, it gets a departure at exactly that second. One that's flat but for a single fall of 5% or more gets a departure there. The curve has to have enough plays, at least 5 seconds, and totals under 134,217,728. With `--stages`, this holds unless a trough is listed.
-- **Lead.** Each skip is shown from the earliest second, up to `--lead` before its start, that keeps the rules under "Showing the button sooner". So with a lead of 0 it doesn't move. As it's shown, it's inside the episode, lasts at most 300 seconds, and shares no second with another. Most of a dip's seconds are still below a second within 75 before its fall, and one within 75 after its rise, by over a quarter of the row's `plays`, and no 30 in a row are above the middle of its fall. Most of the seconds of a trough's skip still have at least 5% fewer plays than one within 75 after the trough.
+- **Clean shapes are found,** at their exact seconds. A clean curve is flat but for one fall, dip or bump, whose edges each take one second and have sizes as above. It has enough plays, at least 5 seconds, and totals under 134,217,728. With `--stages`, this holds unless a trough is listed.
+  - A dip of up to 300 seconds gets a skip, and such a bump gets a replay.
+  - A lone fall, or the fall of a longer dip or bump, gets a departure if it moves 5%.
+- **Lead.** Each skip is shown from the earliest second, up to `--lead` before its start, that keeps the rules under "Showing the button sooner". So with a lead of 0 it doesn't move. Counting its lead:
+  - It's still inside the episode, lasts at most 300 seconds, and shares no second with another skip.
+  - A dip's skip still keeps the rules under **A dip's skip**, where "shortly before" is counted from its fall.
+  - Most of a trough's skip is still at least 5% below some second shortly after the trough.
 - **Lines.** Line N is second N - 1, and every line is a total. On a long file this also rests on a check, below.
-- **The table** is all that's printed on standard output. It has one row for each of those findings, in order of the start that's shown, with its kind, seconds, plays, share and time, and spaces between them. A lead changes nothing in a row but a skip's start and time.
+- **The table** is all that's printed on standard output. It has one row for each finding, in order of the start that's shown, with its kind, seconds, plays, share and time, and spaces between them. A skip's lead shows only in its start and time.
 
 And on any run:
 - A complaint about damage is true: the input is empty, or the line that it names is the first that isn't a total. On a long file this rests on the same check.
@@ -131,20 +140,22 @@ And on any run:
 ### Where the proofs stop
 - They take it that the input doesn't change while it's read. They don't cover parsing the options, choosing which file to open, or panics inside Stet's own libraries.
 - They don't say that a run ends, what it costs, or that it exits with 0 on good input.
-- They say that what's listed is real, but only on the clean shapes that nothing is missed. So they don't say that a skip is found among noise or beside other edges, or that the best pairs are chosen.
-- On other curves, they only place an edge within 75 seconds of its levels. They don't say that the audience stays away after a departure, or stays back after a dip.
-- They don't say that any trough is found, or that its skips start and end at edges and have the right base and depth.
+- **They don't say that a row is a real skip, replay or departure.** Most of the rules above compare it with just one second on each side, so noise or a slow decline can meet them. They don't say that an edge is sharp, or that the audience stays away after a departure, or stays back after a dip.
+- They don't say that a row's `plays` and `share` are the right size. Except on clean shapes, an edge could also be up to 75 seconds from the real change.
+- Only on clean shapes do they say that nothing is missed. So they don't say that a skip is found among noise or beside other edges, or that the best pairs are chosen.
+- They don't say that any trough is found, that anyone left at its start, or that its skips start and end at edges and have the right base and depth.
 
 ### Checked as it runs
 - A proof can't follow what one core hands to another, which happens for a file of over 512 KB. Each part of it is proved to be the file's own bytes, and its totals to be their lines. That the parts follow on from each other and cover the file is checked as each is added. If their bytes don't, the command exits with 2, and if their seconds don't, it panics. Either way it prints no findings.
 - It panics on a curve of over 2^55 seconds.
 
 ### Only tested
-- That skips, replays and departures are found at the right second and size on other curves, and that noise and drift give none. The tests use clean shapes of any height, generated staircases, edges that are part step and part slope, and simulated audiences of 2,000 viewers.
+- That skips, replays and departures have the right size, and are found at the right second on curves that aren't clean. The tests use clean shapes of any height, generated staircases, edges that are part step and part slope, and simulated audiences of 2,000 viewers.
+- That noise and gentle drift give no rows. **A steep decline with a little noise does give false departures, and sometimes a false skip,** most often in the first minutes. REVIEWS.md has examples.
 - That edges over five minutes apart leave each other free to pair, and don't hide a skip between them.
 - That troughs are found, chosen and turned into rows as above, with each of their thresholds at its limit, and that the other edges are then paired as before.
 - That an episode with no trough gets the same answer with `--stages` as without.
-- That the same rows are found with `--lead` as without, and that those which come to tie keep their order.
+- That the same rows are found with `--lead` as without, so that no button lands elsewhere, and that rows with the same start keep their order.
 - Each other threshold at its limit, on both ordinary totals and very large ones.
 - That the command gives the plain version's totals, findings, table and complaints about damage, wherever the input is cut and in whatever order the cores run. Three `tested claim`s compare the two on the other tests' calls too.
 - That the plain version's choice among overlapping pairs agrees with trying every choice.
