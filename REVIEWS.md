@@ -53,3 +53,96 @@ The two limits of troughs, which the owner has settled, behave as README.md says
 - Bad options and damaged lines. A link, a slow pipe, a partly read standard input, a full disk, and its own output as input.
 - A long file that's cut, added to or overwritten while it's read is refused. One that's replaced by a rename is read as it was.
 - Nine kinds of curve at 8 and 32 million seconds. The time grew about in line with the size, and the longest was 4 s.
+
+## 2027-01-08, second review, at c68d835
+Three more bugs, worst first. The code is the same as above, so that bug still stands. Each run below exits with 0 and gives no warning. They use these:
+
+```sh
+plays() { yes "$2" | head -n "$1"; }  # SECONDS TOTAL
+noisy() { python3 -c "import random, sys; r = random.Random($1)  # SEED NOISE
+for line in sys.stdin: print(round(int(line) * r.gauss(1, $2)))"; }
+titles() { python3 -c "import random; r = random.Random($1)  # SEED VIEWERS SKIPPERS MEAN_DELAY
+left = [120 + int(r.expovariate(1 / $4)) for _ in range($3)]
+for t in range(2700): print($2 - sum(second <= t < 210 for second in left))"; }
+```
+
+### Bug 1: noise that lasts two seconds gives dozens of skip buttons on a flat curve
+This audience stays at 10,000 for 45 minutes, with 2% noise. Each total is written twice, as it would be if plays were counted every two seconds:
+
+```sh
+plays 1350 10000 | noisy 0 0.02 | sed p | tmp/main
+```
+
+**The right answer** is just the heading, as it gives without `sed p`. Rule 5 of NOTES.md says that noise isn't taken for a finding.
+
+**The program** lists 38 skips, 38 replays and a departure. The first skip is from 174 to 176.
+
+All 50 seeds that I tried give false skips at 2% and at 3% noise, whether each total lasts 2, 3, 5 or 10 seconds. At 1%, up to 4 do.
+
+### Bug 2: ordinary noise in a short, busy stretch gives skips, replays and departures
+These have 3% noise that's new each second, as the project's own noisy audience does. In the first, one scene is heavily replayed. In the second, 70% leave after 50 seconds:
+
+```sh
+{ plays 1000 1000; plays 50 3000; plays 1650 1000; } | noisy 0 0.03 | tmp/main
+{ plays 50 10000; plays 2650 3000; } | noisy 2 0.03 | tmp/main
+```
+
+**The right answer** is just the replay, and just the departure at 50, by rule 5. NOTES.md warns that noise can hide a small skip, but not that it can make one.
+
+**The program** puts a button inside the most watched scene of each:
+
+```text
+kind       start   end  plays  share  time
+replay      1000  1050   1992    65%  16:40-17:30
+skip        1024  1026    363    12%  17:04-17:06
+departure   1029     -    254     8%  17:09
+
+kind       start  end  plays  share  time
+departure      1    -    825     8%  0:01
+skip          32   33   1003    10%  0:32-0:33
+departure     50    -   7029    70%  0:50
+```
+
+- Of seeds 0 to 99, 56 give false rows on the first curve, and 69 on the second. So do 70 with a deep, early skip: 40×10000, 180×2000, 2400×10000.
+- It's rare if only half leave (2 of 100), or if the noise is just the square root of each total (at most 1 of 100).
+
+### Bug 3: in a small audience, people who are slow to skip are listed as departing
+People take some seconds to skip the titles at 120, and every one of them lands at 210. Nobody departs, and no noise is added:
+
+```sh
+titles 0 500 300 8 | tmp/main
+titles 41 300 120 10 | tmp/main
+```
+
+**The right answer** is one skip that ends at 210, of about 300 plays in the first and 120 in the second, by rule 5. Each has one fall, which goes on without a pause of over 4 seconds through both of the starts below. NOTES.md says that "steps that go the same way within 4 seconds are one edge", so these aren't its people who leave at separate points.
+
+**The program** says that a fifth of the audience departed, and gives the second no button:
+
+```text
+kind       start  end  plays  share  time
+skip         124  210    245    49%  2:04-3:30
+departure    139    -     46    18%  2:19
+
+kind       start  end  plays  share  time
+departure    121    -     51    17%  2:01
+departure    130    -     54    22%  2:10
+```
+
+- Of seeds 0 to 99, 23 give false departures for the first audience. For the second, 22 do, and 3 lose the button.
+- With a mean delay of 3 seconds, it's up to 9 of 100. With 1,000 viewers it's up to 3, and I saw none with 2,000, which is what the tests use.
+- `--stages` gives no false departures here, but splits the skip into two buttons on up to 25 of 100.
+
+### More for the owner to decide
+README.md or NOTES.md allows each of these, but they could hurt a user. Only the last comes with a note.
+1. **One odd second can take a skip's button.** 100×1000, 40×600, 1×0, 49×600, 600×1000 gives only a skip from 140 to 141, and not the one from 100 to 190. With 1×850 there, it gives a departure of 40% and a replay.
+2. **So can a tiny one in a gradual fall.** 1000×1000, 40×(1000→600), 60×600, 1000×1000 gives a skip of 40%. Add 30 plays to second 1030, and it gives only a departure of 17%.
+3. **A large departure is hidden if it shares its fall with a skip.** 100×1000, 60×400, 600×700 gives a skip, and no row for the 30% who never come back. With 699 at the end, it gives a departure of 60% and no button.
+4. **A replay that builds up slowly is a departure,** though nobody leaves. 1000×1000, 70×(1000→1500), 600×1000 gives one of 31%.
+5. **A long, little watched ending turns down a well watched start.** 30×1000, 60×600, 300×1000, 2310×50 has too few plays, though 400 people skip and 950 depart.
+
+### What else I tried, and found no bug in
+- 10,000 dips and bumps with no noise and ramps of up to 44 seconds, half with `--stages`. Each got one row, within 4 seconds and 15% of the truth. Bell shapes, cliffs after slopes, and ramps at either end of the episode.
+- Rule 7: 1,000 random curves gave the same rows with their totals and `--min-plays` multiplied by up to 1,500,000. 1,000 curves that never rise gave only departures, with `--stages --lead 10`.
+- Signs, separators, Unicode digits and UTF-16 in the input, lines of 100 MB, odd file names, and odd ways to write an option.
+- Input from a terminal, a named pipe, a socket that's reset and a non-blocking pipe, and closed input and output.
+- A table of 200,000 skips with `--lead`, checked cell by cell, and written to a non-blocking pipe.
