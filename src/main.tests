@@ -115,6 +115,21 @@ test "a dip that's too long doesn't hide a skip inside it" with scenarios {
   )
 }
 
+// Each word is a total, which lasts for `period` seconds.
+fn counts_in(text: [u8], period: Int = 1) -> List<(Int, Int)> {
+  text.words().map(word => (period, word.to_int() else panic("each word is a total")))
+}
+
+const noisy_replay: [u8] = embed "../test/cases/noisy-replay.txt"
+
+test "the noise in a much replayed scene gets no button" with scenarios {
+  expect_table(
+    counts_in(noisy_replay),
+    ["kind    start   end  plays  share  time", "replay   1000  1050   1975    66%  16:40-17:30"],
+    each("", "--stages --lead 10"),
+  )
+}
+
 test "with --stages, a recap that runs into the titles gets both buttons" with scenarios {
   expect_table(
     [(30, 1000), (45, 700), (60, 400), (600, 1000), (60, 300)],
