@@ -11,6 +11,13 @@ pub fn ramp(seconds: Size, from: Int, to: Int) -> List<u32> {
   List.filled_by(seconds, i => u32(from + (to - from) * (i + 1) / seconds))
 }
 
+// Multiplies each total by a Gaussian draw, whose mean is 1 and whose standard deviation is `noise`.
+pub fn noisy(plays: [u32], noise: F64, edit rng: random.Rng) -> List<u32> {
+  plays.map(total => {
+    u32((F64(total) * (1.0 + noise * rng.normal())).round().to_int_clamped(0, u32.max_value()))
+  })
+}
+
 // Steps, ramps, spikes and ragged edges of every size, close together or far apart, under noise
 // that comes and goes. A small audience makes ties.
 pub fn rough(seed: u32, seconds: Size) -> List<u32> {

@@ -1,0 +1,66 @@
+// Draws curves at random from a known truth, and expects the true rows and no others. Noise can
+// always look like an edge by chance, so 95 draws in 100 are enough, and the seeds are fixed.
+import random { Rng }
+import ./findings
+import ./shapes { noisy, steps }
+
+type Kind = skip | replay | departure
+
+// A departure ends where it starts.
+data Row { kind: Kind, start: Int, end: Int }
+
+fn skip(start: Int, end: Int) -> Row { Row { kind: :skip, start, end } }
+fn replay(start: Int, end: Int) -> Row { Row { kind: :replay, start, end } }
+fn departure(second: Int) -> Row { Row { kind: :departure, start: second, end: second } }
+
+// `tolerance` is how far off a row may be, in seconds.
+data Draw { plays: List<u32>, rows: List<Row> = [], tolerance: Int = 0 }
+
+fn Draw.is_read_right(self, with_stages: Bool) -> Bool {
+  found = findings.find(@plays, 200, with_stages) else panic("it has enough plays")
+  rows = found.skips.map(one => skip(one.start(), one.end()))
+    + found.replays.map(one => replay(one.start(), one.end()))
+    + found.departures.map(one => departure(one.second))
+  rows.size == @rows.size and @rows.all(wanted => rows.any(row => {
+    row.kind == wanted.kind
+      and max((row.start - wanted.start).abs(), (row.end - wanted.end).abs()) <= @tolerance
+  }))
+}
+
+// Every other draw is read with --stages.
+fn expect_95_in_100(draw: fn(edit Rng) -> Draw) {
+  var right = 0
+  for seed in 0..100 {
+    var rng = random.new(seed)
+    right += Int(draw(edit rng).is_read_right(seed % 2 == 1))
+  }
+
+  expect right >= 95
+}
+
+test "a 90-second skip of 10% is found in 2% noise" {
+  expect_95_in_100((edit rng) => {
+    start = rng.between(30, 2500)
+    plays = noisy(steps([(start, 10_000), (90, 9000), (2610 - start, 10_000)]), 0.02, edit rng)
+    Draw { plays, rows: [skip(start, start + 90)], tolerance: 2 }
+  })
+}
+
+test "the noise in a short, busy stretch gives no rows" {
+  (exact, row) = each(
+    (steps([(1000, 1000), (50, 3000), (1650, 1000)]), replay(1000, 1050)),
+    (steps([(50, 10_000), (2650, 3000)]), departure(50)),
+    (steps([(40, 10_000), (180, 2000), (2400, 10_000)]), skip(40, 220)),
+  )
+
+  expect_95_in_100((edit rng) => Draw { plays: noisy(exact, 0.03, edit rng), rows: [row] })
+}
+
+test "nor does it, wherever the stretch is, however long, and however busy" {
+  expect_95_in_100((edit rng) => {
+    (start, seconds, level) = (rng.between(1, 900), rng.between(5, 300), rng.between(300, 9000))
+    exact = steps([(start, level), (seconds, level * rng.between(2, 20)), (400, level)])
+    plays = noisy(exact, 0.01 + 0.02 * rng.float(), edit rng)
+    Draw { plays, rows: [replay(start, start + seconds)] }
+  })
+}
