@@ -11,7 +11,8 @@ pub fn ramp(seconds: Size, from: Int, to: Int) -> List<u32> {
   List.filled_by(seconds, i => u32(from + (to - from) * (i + 1) / seconds))
 }
 
-// Multiplies each total by a Gaussian draw, whose mean is 1 and whose standard deviation is `noise`.
+// Multiplies each total by a Gaussian draw, whose mean is 1 and whose standard deviation is
+// `noise`.
 pub fn noisy(plays: [u32], noise: F64, edit rng: random.Rng) -> List<u32> {
   plays.map(total => {
     u32((F64(total) * (1.0 + noise * rng.normal())).round().to_int_clamped(0, u32.max_value()))

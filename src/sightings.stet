@@ -3,6 +3,7 @@
 //
 // An edge makes a peak at most widths, and only the finest matters. So this starts from the finest,
 // and doesn't look at a wider peak whose top is inside an edge that it already has.
+import ./background
 import ./clean { is_clean, is_clear, step_at }
 import ./marks { Marks }
 import ./thresholds {
@@ -312,7 +313,12 @@ fn View.stands_out(edit self, curve: Smoothed, top: Size) -> Bool {
   claim if @is_exact { result == is_clear(curve.plays, top, @least) }
 
   proof if 0 < top < curve.seconds { vectors.finest_change(curve, top) }
-  if @is_large(curve, top) and @is_above_noise(curve, top) { return true }
+  if @is_large(curve, top)
+      and @is_above_noise(curve, top)
+      and background.stands_out(curve, top, @width) {
+    return true
+  }
+
   @tops.remove(top)
   false
 }

@@ -19,6 +19,13 @@ pub const block_widths = 128
 // At wide smoothing, that would be most of an episode, whose start has the most plays and noise.
 pub const max_block_seconds = 512
 
+// The median is also taken of this many counts on each side, as shares of their own plays, since a
+// short stretch can have a much larger audience than its block.
+pub const near_counts = 64
+
+// Shares are rounded down to 1 part in this many.
+pub const whole_share = 1 << 16
+
 // A peak goes on for as long as the change is at least 1 part in this many of its top's.
 pub const peak_foot = 4
 

@@ -38,6 +38,14 @@ test "an edge has to be over 8 times the noise" {
   expect seconds_in(around + [3895] + around.reversed(), is_huge) == []
 }
 
+// The jitter is in under half of each block, but in most of the seconds around the dip.
+test "an edge has to be over 8 times the noise in the minute on each side" {
+  is_huge = each(false, true)
+  around = steps([(216, 1000)]) + jitter(40, 4000, 15)
+  expect seconds_in(around + [3894] + around.reversed(), is_huge) == [216, 256, 257, 297]
+  expect seconds_in(around + [3896] + around.reversed(), is_huge) == [216, 297]
+}
+
 test "noise hides an edge in the next block of 128 seconds, and no further" {
   is_huge = each(false, true)
   noisy = jitter(257, 4000, 16)

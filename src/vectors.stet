@@ -21,11 +21,7 @@ const margin = 32
 // The curve smoothed at every width at once: `running[margin + t]` is the plays before second t, so
 // any window is a difference of two. They're kept modulo 2^32, and as no window has that many
 // plays, the differences are exact. The curve is padded to whole pages, with no plays.
-pub type Smoothed {
-  running: List<u32>,
-  pub readonly seconds: Size,
-  pub readonly plays: ProofOnly<List<u32>>,
-}
+pub type Smoothed { running: List<u32>, pub readonly seconds: Size, pub readonly plays: [u32] }
   claim @plays.size == @seconds
     and adds_up(@running, @plays)
     and every total in @plays { total <= max_plays }
@@ -86,11 +82,7 @@ pub simd fn smooth(plays: [u32]) -> Smoothed? {
   }
 
   running.grow_to(size, so_far)
-  if highest > max_plays {
-    none
-  } else {
-    Smoothed { running, seconds: plays.size, plays: proof_only(plays) }
-  }
+  if highest > max_plays { none } else { Smoothed { running, seconds: plays.size, plays } }
 }
 
 inline fn running_sums(row: [u32; 16]) -> [u32; 16] {

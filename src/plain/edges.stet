@@ -30,7 +30,7 @@ pub fn at_each_width(plays: [u32], min_plays: u32) -> List<List<Sighting>> {
     invariant width is 1 | 2 | 4 | 8 | 16 and sums.size + width == plays.size + 1
     invariant every sum in sums { sum < width << 32 }
 
-    by_width.push(at_one_width.find(sums, width, min_plays))
+    by_width.push(at_one_width.find(plays, sums, width, min_plays))
     if width == max_width { break }
     vectors.widen(edit sums, width)
     width *= 2

@@ -8,6 +8,7 @@ import ../thresholds {
   block_widths, faintest_change, max_block_seconds, max_gap, max_spread, max_width, noise_factor,
   peak_foot,
 }
+import ./background
 import ./vectors { Sum }
 
 // The two windows on either side of each second that has room for both. Index 0 is second `width`.
@@ -17,8 +18,8 @@ type Windows { before: [Sum], after: [Sum] } where before.size == after.size
 data Peak { direction: Direction, first: Size, last: Size }
 
 // `sums[t]` is the plays in the `width` seconds from t on. The result is in order of time.
-pub fn find(sums: [Sum], width: Size, min_plays: u32) -> List<Sighting> {
-  require 1 <= width <= max_width, width < sums.size
+pub fn find(plays: [u32], sums: [Sum], width: Size, min_plays: u32) -> List<Sighting> {
+  require 1 <= width <= max_width, width < sums.size, sums.size + width == plays.size + 1
   claim every sighting in result { width <= sighting.first and sighting.last < sums.size }
 
   windows = Windows { before: sums[..sums.size - width], after: sums[width..] }
@@ -31,6 +32,7 @@ pub fn find(sums: [Sum], width: Size, min_plays: u32) -> List<Sighting> {
     }
 
     peak = windows.peak_at(index) else continue
+    if not background.stands_out(plays, index + width, width) { continue }
     if edit peaks.last() is some(previous) and previous.runs_into(peak) {
       previous.last = peak.last
     } else {

@@ -3,7 +3,7 @@ import ../shapes { ramp, steps }
 fn seen(plays: [u32], width: Size) -> List<Sighting> {
   sums: List<Sum> =
     List.filled_by(plays.size - width + 1, t => plays[t..t + width].sum(n => Int(n)))
-  find(sums, width, 200)
+  find(plays, sums, width, 200)
 }
 
 fn places(plays: [u32], width: Size) -> List<(Direction, Int)> {
@@ -45,7 +45,8 @@ test "a step has to stand out from the noise around it" {
   jitter = List.filled_by(300, t => u32(1000 + t % 2 * 50))
   plays = jitter + jitter.map(total => total - 200) + steps([(300, 800), (300, 700)])
   expect places(plays, 1) == [(:fall, 900)]
-  expect places(plays, 2) == [(:fall, 300), (:fall, 600), (:fall, 900)]
+  expect places(plays, 2) == [(:fall, 600), (:fall, 900)]
+  expect places(plays, 8) == [(:fall, 300), (:fall, 600), (:fall, 900)]
 }
 
 test "a handful of plays isn't an edge, however few are left" {
