@@ -130,6 +130,21 @@ test "the noise in a much replayed scene gets no button" with scenarios {
   )
 }
 
+const flat_every_2: [u8] = embed "../test/cases/flat-every-2.txt"
+const skip_every_5: [u8] = embed "../test/cases/skip-every-5.txt"
+
+test "a flat audience that's counted every two seconds gets no rows" with scenarios {
+  expect_table(counts_in(flat_every_2, 2), [empty_report.trim()], each("", "--stages --lead 10"))
+}
+
+test "a skip that's counted every five seconds is the only row" with scenarios {
+  expect_table(
+    counts_in(skip_every_5, 5),
+    ["kind  start  end  plays  share  time", "skip    120  210   3886    39%  2:00-3:30"],
+    each("", "--stages"),
+  )
+}
+
 test "with --stages, a recap that runs into the titles gets both buttons" with scenarios {
   expect_table(
     [(30, 1000), (45, 700), (60, 400), (600, 1000), (60, 300)],
