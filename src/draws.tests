@@ -2,7 +2,7 @@
 // always look like an edge by chance, so 95 draws in 100 are enough, and the seeds are fixed.
 import random { Rng }
 import ./findings
-import ./shapes { noisy, steps }
+import ./shapes { counted, noisy, steps }
 
 type Kind = skip | replay | departure
 
@@ -63,4 +63,26 @@ test "nor does it, wherever the stretch is, however long, and however busy" {
     plays = noisy(exact, 0.01 + 0.02 * rng.float(), edit rng)
     Draw { plays, rows: [replay(start, start + seconds)] }
   })
+}
+
+test "a flat audience gives no rows, however seldom it's counted, up to every 10 seconds" {
+  (period, noise) = (each(1..=10), each(0.02, 0.03))
+  exact = steps([(2700, 10_000)])
+  expect_95_in_100((edit rng) => Draw { plays: counted(noisy(exact, noise, edit rng), period) })
+}
+
+test "a skip or a replay is the only row, however seldom it's counted" {
+  period = each(2, 3, 5, 10)
+  (inside, row) = each((6000, skip(120, 210)), (30_000, replay(120, 210)))
+  exact = steps([(120, 10_000), (90, inside), (2490, 10_000)])
+  expect_95_in_100((edit rng) => {
+    Draw { plays: counted(noisy(exact, 0.02, edit rng), period), rows: [row] }
+  })
+}
+
+test "clean dips aren't taken for seldom counted noise, however many and close they are" {
+  (seconds, count) = (each(2..=13), each(3, 40))
+  plays = steps([(seconds, 1000), (seconds, 950)]).repeat(count) + steps([(seconds, 1000)])
+  rows = List.filled_by(count, i => skip((2 * i + 1) * seconds, (2 * i + 2) * seconds))
+  expect Draw { plays, rows }.is_read_right(false)
 }

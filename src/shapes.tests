@@ -19,6 +19,11 @@ pub fn noisy(plays: [u32], noise: F64, edit rng: random.Rng) -> List<u32> {
   })
 }
 
+// Counts the plays every `period` seconds, and repeats each count until the next.
+pub fn counted(plays: [u32], period: Int) -> List<u32> {
+  List.filled_by(plays.size, t => plays[t - t % period])
+}
+
 // Steps, ramps, spikes and ragged edges of every size, close together or far apart, under noise
 // that comes and goes. A small audience makes ties.
 pub fn rough(seed: u32, seconds: Size) -> List<u32> {
