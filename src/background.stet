@@ -1,17 +1,24 @@
 // Tells a change from what the curve is doing anyway in the minute or so around it.
 //
-// A block's median change is in plays, and so is too low for a short stretch that has many more of
-// them. This takes each change as a share of its own plays.
-import ./thresholds { near_counts, noise_factor, whole_share }
+// A block's median change is too low for a short stretch that has many more plays, and is 0 if each
+// total is repeated until the next count. So this goes from one count to the next, and takes each
+// step as a share of its own plays.
+import ./thresholds {
+  fewest_changes, max_block_seconds, max_noise_share, near_counts, noise_factor, whole_share,
+}
 import ./vectors { Smoothed, Width }
 
-// In parts of `whole_share`. A limit can be more than a whole.
+// In parts of `whole_share`.
 type Share = u32
+
+// The seconds from one count of the plays to the next.
+type Period = Int where 1 <= it <= near_counts
 
 // Whether the change at this second is over `noise_factor` times the median one around it.
 pub fn stands_out(curve: Smoothed, second: Size, width: Width) -> Bool {
   proved require width <= second <= curve.seconds - width
 
+  period = period_at(curve.plays, second) else return true
   before = curve.plays_in(second - width, second)
   after = curve.plays_in(second, second + width)
   change = (after - before).abs()
@@ -19,14 +26,47 @@ pub fn stands_out(curve: Smoothed, second: Size, width: Width) -> Bool {
 
   // The mean of n counts has the noise of one, divided by the square root of n.
   share = change * whole_share / max(before, after)
-  limit = Share((share * share * width).isqrt().ceil_div(noise_factor))
-  is_quiet(around(curve.plays, second), limit)
+  limit = Share((share * share * max(width, period) / period).isqrt().ceil_div(noise_factor))
+  if period == 1 {
+    is_quiet(around(curve.plays, second, 1), limit)
+  } else {
+    limit >= max_noise_share
+      or not is_counted_noise(around(curve.plays, second, period), period, limit)
+  }
 }
 
-fn around(plays: [u32], second: Size) -> [u32] {
+// Goes by the side that has more changes. Returns none if the curve is still on both.
+simd fn period_at(plays: [u32], second: Size) -> Period? {
+  proved require second <= plays.size
+
+  earlier = plays[..second].last_items(near_counts + 1)
+  later = plays[second..].first_items(near_counts + 1)
+  (back, on) = (changes_in(earlier), changes_in(later))
+  (side, changes) = if back >= on { (earlier, back) } else { (later, on) }
+  if changes < fewest_changes { return none }
+
+  var repeated = 0
+  for t in 2..side.size {
+    repeated += Int((side[t - 2] != side[t - 1]) & (side[t - 1] == side[t]))
+  }
+
+  if 2 * repeated > changes { (side.size - 1 + changes / 2) / changes } else { 1 }
+}
+
+inline fn changes_in(plays: [u32]) -> Size {
+  claim result <= max(plays.size - 1, 0)
+
+  var changes: Size = 0
+  for t in 1..plays.size { changes += Int(plays[t - 1] != plays[t]) }
+  changes
+}
+
+// The seconds of the nearest counts. The first is a whole number of periods before `second`.
+inline fn around(plays: [u32], second: Size, period: Period) -> [u32] {
   proved require second < plays.size
 
-  plays[max(second - near_counts, 0)..min(second + near_counts + 1, plays.size)]
+  reach = min(near_counts * period, max_block_seconds)
+  plays[second - min(reach, second).round_down(period)..min(second + reach + 1, plays.size)]
 }
 
 // Whether at least half of the steps from one second to the next are under `limit`.
@@ -34,6 +74,19 @@ simd fn is_quiet(plays: [u32], limit: Share) -> Bool {
   var quiet = 0
   for t in 1..plays.size { quiet += Int(is_under(plays[t - 1], plays[t], limit)) }
   2 * quiet >= plays.size - 1
+}
+
+// Whether most of the steps between counts reach `limit`, and most are small enough to be noise.
+fn is_counted_noise(plays: [u32], period: Period, limit: Share) -> Bool {
+  var steps = 0, loud = 0, slight = 0
+  for t in period..plays.size by period {
+    (before, after) = (plays[t - period], plays[t])
+    steps += 1
+    loud += Int(not is_under(before, after, limit))
+    slight += Int((before != after) & is_under(before, after, max_noise_share))
+  }
+
+  min(loud, slight) > steps / 2
 }
 
 inline fn is_under(before: u32, after: u32, limit: Share) -> Bool {

@@ -1,5 +1,5 @@
 import ./plain/troughs as plain_troughs
-import ./shapes { ramp, rough, stairs, steps }
+import ./shapes { counted, ramp, rough, stairs, steps }
 import ./skips { Staged }
 
 data Places {
@@ -153,6 +153,15 @@ test "on rough curves, the findings are those of the plain version" (seed: u32, 
 test "it makes no difference where a long curve is cut" (seed: u32, piece_seconds: u16) {
   plays = rough(seed, 3000) + rough(seed / 2, 2000 + seed % 2000) + rough(seed / 4, 3000)
   expect find(plays, 20, piece_seconds: 100 + piece_seconds % 3000) == find(plays, 20)
+}
+
+test "seldom counted plays get the plain version's findings, wherever they're cut" (
+  seed: u32,
+  period: u8,
+  piece_seconds: u16,
+) {
+  plays = counted(rough(seed, 4500), 2 + period % 12)
+  expect find(plays, 20, piece_seconds: 500 + piece_seconds % 3000) == plain.find(plays, 20, false)
 }
 
 test "a dip that reaches over many windows is a departure" {

@@ -26,6 +26,14 @@ pub const near_counts = 64
 // Shares are rounded down to 1 part in this many.
 pub const whole_share = 1 << 16
 
+// A curve is still, and has no noise, where it changes fewer times than this in the `near_counts`
+// seconds on each side. So the plays have to be counted at least every 12 seconds.
+pub const fewest_changes = 5
+
+// Totals that are repeated between counts are noisy only if most of their steps are under this
+// share. Larger ones are the edges of clean shapes.
+pub const max_noise_share = whole_share / 20
+
 // A peak goes on for as long as the change is at least 1 part in this many of its top's.
 pub const peak_foot = 4
 

@@ -46,6 +46,21 @@ test "an edge has to be over 8 times the noise in the minute on each side" {
   expect seconds_in(around + [3896] + around.reversed(), is_huge) == [216, 297]
 }
 
+// Goes between 4000 and `low` plays every `period` seconds.
+fn wobble(period: Int, low: Int) -> List<u32> { steps([(period, 4000), (period, low)]).repeat(30) }
+
+test "steps are noise if they come at least every 12 seconds" {
+  is_huge = each(false, true)
+  expect seconds_in(wobble(12, 3880), is_huge) == []
+  expect seconds_in(wobble(13, 3880), is_huge).size == 59
+}
+
+test "steps that come every few seconds are noise if they're under 5%" {
+  is_huge = each(false, true)
+  expect seconds_in(wobble(5, 3801), is_huge) == []
+  expect seconds_in(wobble(5, 3800), is_huge).size == 59
+}
+
 test "noise hides an edge in the next block of 128 seconds, and no further" {
   is_huge = each(false, true)
   noisy = jitter(257, 4000, 16)

@@ -1,18 +1,35 @@
 // The plain version of ../background, which works out each share.
-import ../thresholds { near_counts, noise_factor, whole_share }
+import ../thresholds {
+  fewest_changes, max_block_seconds, max_noise_share, near_counts, noise_factor, whole_share,
+}
 import ../vectors { Width }
+
+type Share = Int where 0 <= it <= whole_share
+type Period = Int where 1 <= it <= near_counts
+
+// The plays at one count and the next.
+data Step { before: u32, after: u32 }
+
+fn Step.share(self) -> Share {
+  share_of((Int(@after) - @before).abs(), max(@before, @after))
+}
+
+fn Step.is_slight(self) -> Bool { @before != @after and @share() < max_noise_share }
 
 pub fn stands_out(plays: [u32], second: Size, width: Width) -> Bool {
   require width <= second <= plays.size - width
 
+  period = period_at(plays, second) else return true
   (before, after) = (plays_in(plays, second - width, width), plays_in(plays, second, width))
-  share = share_of((after - before).abs(), max(before, after))
-  weighted = (share * share * width).isqrt()
-  steps = steps_around(plays, second)
-  2 * steps.count(step => noise_factor * step < weighted) >= steps.size
-}
+  change = (after - before).abs()
 
-type Share = Int where 0 <= it <= whole_share
+  steps = steps_around(plays, second, period)
+  if period > 1 and 2 * steps.count(step => step.is_slight()) <= steps.size { return true }
+
+  share = share_of(change, max(before, after))
+  weighted = (share * share * max(width, period) / period).isqrt()
+  2 * steps.count(step => noise_factor * step.share() < weighted) >= steps.size
+}
 
 fn share_of(change: Int, plays: Int) -> Share {
   require 0 <= change <= plays < 1 << 40
@@ -29,12 +46,40 @@ fn plays_in(plays: [u32], start: Size, width: Width) -> Int {
   sum
 }
 
-fn steps_around(plays: [u32], second: Size) -> List<Share> {
-  var steps = List<Share>()
-  for i in -near_counts..near_counts {
-    before = plays.get(second + i) else continue
-    after = plays.get(second + i + 1) else break
-    steps.push(share_of((Int(after) - before).abs(), max(before, after)))
+fn period_at(plays: [u32], second: Size) -> Period? {
+  require second <= plays.size
+
+  earlier = plays[..second].last_items(near_counts + 1)
+  later = plays[second..].first_items(near_counts + 1)
+  side = if changes_in(earlier).size >= changes_in(later).size { earlier } else { later }
+  changes = changes_in(side)
+  if changes.size < fewest_changes { return none }
+
+  repeated = changes.count(t => side.get(t + 1) == side.get(t))
+  if 2 * repeated > changes.size { (side.size - 1 + changes.size / 2) / changes.size } else { 1 }
+}
+
+// Lists the seconds whose total isn't that of the one before.
+fn changes_in(plays: [u32]) -> List<Size> {
+  claim result.size <= max(plays.size - 1, 0)
+
+  var changes = List<Size>()
+  changes.reserve(plays.size)
+  for t in 1..plays.size {
+    if plays[t] != plays[t - 1] { changes.push(t) }
+  }
+
+  changes
+}
+
+fn steps_around(plays: [u32], second: Size, period: Period) -> List<Step> {
+  counts = min(near_counts, max_block_seconds / period)
+  var steps = List<Step>()
+  steps.reserve(2 * counts)
+  for i in -counts..counts {
+    before = plays.get(second + i * period) else continue
+    after = plays.get(second + (i + 1) * period) else break
+    steps.push(Step { before, after })
   }
 
   steps
