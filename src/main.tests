@@ -145,6 +145,17 @@ test "a skip that's counted every five seconds is the only row" with scenarios {
   )
 }
 
+const noisy_decline: [u8] = embed "../test/cases/noisy-decline.txt"
+
+test "a steady decline with noise gets no rows" with scenarios {
+  expect_table(counts_in(noisy_decline), [empty_report.trim()], each("", "--stages --lead 10"))
+}
+
+test "a steady decline in small steps gets no rows" with scenarios {
+  parts = List.filled_by(90, i => (2, 1000 - 9 * i)) + [(2520, 190)]
+  expect_table(parts, [empty_report.trim()], each("", "--stages --lead 10", "--min-plays 0"))
+}
+
 test "with --stages, a recap that runs into the titles gets both buttons" with scenarios {
   expect_table(
     [(30, 1000), (45, 700), (60, 400), (600, 1000), (60, 300)],
