@@ -2,7 +2,7 @@
 // always look like an edge by chance, so 95 draws in 100 are enough, and the seeds are fixed.
 import random { Rng }
 import ./findings
-import ./shapes { counted, noisy, steps }
+import ./shapes { counted, noisy, ramp, steps }
 
 type Kind = skip | replay | departure
 
@@ -85,4 +85,29 @@ test "clean dips aren't taken for seldom counted noise, however many and close t
   plays = steps([(seconds, 1000), (seconds, 950)]).repeat(count) + steps([(seconds, 1000)])
   rows = List.filled_by(count, i => skip((2 * i + 1) * seconds, (2 * i + 2) * seconds))
   expect Draw { plays, rows }.is_read_right(false)
+}
+
+test "a noisy decline in the first minutes gives no rows" {
+  straight = ramp(180, 10_000, 4000) + steps([(2520, 4000)])
+  curved = List.filled_by(2700, t => u32(4000 + 1_200_000 / (200 + t)))
+  (exact, noise) = (each(straight, curved), each(0.01, 0.03))
+  expect_95_in_100((edit rng) => Draw { plays: noisy(exact, noise, edit rng) })
+}
+
+test "nor does a slope of two minutes or more, wherever it is, and however it's counted" {
+  (period, noise) = (each(1, 2, 5, 10), each(0.0, 0.01, 0.02))
+  expect_95_in_100((edit rng) => {
+    (start, seconds, low) = (rng.below(600), rng.between(120, 400), rng.between(4000, 9000))
+    exact = steps([(start, 10_000)]) + ramp(seconds, 10_000, low) + steps([(900, low)])
+    Draw { plays: counted(noisy(exact, noise, edit rng), period) }
+  })
+}
+
+test "a skip or a departure on a noisy slope is the only row" {
+  (end, row) = each((150, skip(60, 150)), (1500, departure(60)))
+  var exact = ramp(300, 10_000, 6000) + steps([(1200, 6000)])
+  for edit total in exact[60..end] { total -= total / 4 }
+  expect_95_in_100((edit rng) => {
+    Draw { plays: noisy(exact, 0.02, edit rng), rows: [row], tolerance: 1 }
+  })
 }
