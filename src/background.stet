@@ -2,9 +2,10 @@
 //
 // A block's median change is too low for a short stretch that has many more plays, and is 0 if each
 // total is repeated until the next count. So this goes from one count to the next, and takes each
-// step as a share of its own plays.
+// step as a share of its own plays. It also allows for a slope that's too short to raise a block's.
 import ./thresholds {
-  fewest_changes, max_block_seconds, max_noise_share, near_counts, noise_factor, whole_share,
+  fewest_changes, max_block_seconds, max_noise_share, max_width, near_counts, noise_factor,
+  slope_factor, slope_points, whole_share,
 }
 import ./vectors { Smoothed, Width }
 
@@ -14,19 +15,24 @@ type Share = u32
 // The seconds from one count of the plays to the next.
 type Period = Int where 1 <= it <= near_counts
 
-// Whether the change at this second is over `noise_factor` times the median one around it.
+// Whether the change at this second, beyond any slope, is over `noise_factor` times the median one
+// around it.
 pub fn stands_out(curve: Smoothed, second: Size, width: Width) -> Bool {
   proved require width <= second <= curve.seconds - width
 
   period = period_at(curve.plays, second) else return true
   before = curve.plays_in(second - width, second)
   after = curve.plays_in(second, second + width)
-  change = (after - before).abs()
+  slope = slope_at(curve, second, after > before)
+
+  // The middles of the two windows are `width` apart, but a count gets a whole period's drift.
+  apart = max(width, period)
+  change = (after - before).abs() - drift(slope, slope_factor * width * apart)
   if change <= 0 { return false }
 
   // The mean of n counts has the noise of one, divided by the square root of n.
   share = change * whole_share / max(before, after)
-  limit = Share((share * share * max(width, period) / period).isqrt().ceil_div(noise_factor))
+  limit = Share((share * share * apart / period).isqrt().ceil_div(noise_factor))
   if period == 1 {
     is_quiet(around(curve.plays, second, 1), limit)
   } else {
@@ -35,7 +41,38 @@ pub fn stands_out(curve: Smoothed, second: Size, width: Width) -> Bool {
   }
 }
 
-// Goes by the side that has more changes. Returns none if the curve is still on both.
+// The change that a slope makes at the widest smoothing.
+pub type Slope = Int where 0 <= it <= 1 << 31
+
+// Returns the steepest rise, or else fall, that's kept up for over a minute, through this second or
+// beside it. An edge is too short to count.
+pub fn slope_at(curve: Smoothed, second: Size, is_rising: Bool) -> Slope {
+  var changes: [Slope; 2 * slope_points + 1] = [0; 2 * slope_points + 1], steepest: Slope = 0
+  for i in 0..changes.size {
+    at = second + (i - slope_points) * max_width
+    if at < max_width or at > curve.seconds - max_width { continue }
+    change = curve.change(at, max_width)
+    changes[i] = max(if is_rising { change } else { -change }, 0)
+  }
+
+  for first in 0..changes.size - slope_points + 1 {
+    var kept_up = changes[first]
+    for i in 1..slope_points { kept_up = min(kept_up, changes[first + i]) }
+    steepest = max(steepest, kept_up)
+  }
+
+  steepest
+}
+
+// The plays that a slope moves in this many seconds.
+pub inline fn drift(slope: Slope, seconds: Size) -> Int {
+  proved require seconds <= 1 << 16
+
+  slope * seconds / (max_width * max_width)
+}
+
+// Goes by the side that has more changes. If most of its new totals are repeated, that's the mean
+// gap between them. Returns none if the curve is still on both sides.
 simd fn period_at(plays: [u32], second: Size) -> Period? {
   proved require second <= plays.size
 
@@ -50,7 +87,13 @@ simd fn period_at(plays: [u32], second: Size) -> Period? {
     repeated += Int((side[t - 2] != side[t - 1]) & (side[t - 1] == side[t]))
   }
 
-  if 2 * repeated > changes { (side.size - 1 + changes / 2) / changes } else { 1 }
+  if 2 * repeated <= changes { return 1 }
+
+  var first = 1, last = side.size - 1
+  while first < last and side[first - 1] == side[first] { first += 1 }
+  while first < last and side[last - 1] == side[last] { last -= 1 }
+  gaps = changes - 1
+  (last - first + gaps / 2) / gaps
 }
 
 inline fn changes_in(plays: [u32]) -> Size {

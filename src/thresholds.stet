@@ -40,6 +40,13 @@ pub const peak_foot = 4
 // A change that takes longer than this many seconds is a slope, and not an edge.
 pub const max_spread = 60
 
+// Noise breaks up a slope's peak, so a slope is also known by going the same way at this many
+// seconds that are `max_width` apart. The first and last are over `max_spread` apart.
+pub const slope_points = 5
+
+// A change only counts beyond this many times the slope that it's on or beside.
+pub const slope_factor = 2
+
 // Peaks that go the same way, and are at most this many seconds apart, are one ragged edge.
 pub const max_gap = 4
 

@@ -84,6 +84,23 @@ test "a change of a minute is an edge, and a longer one is a slope" {
   expect seconds_in(before + ramp(61, 0, 7320) + after, is_huge) == []
 }
 
+test "a flight of steps is a slope if it takes well over a minute" {
+  is_huge = each(false, true)
+  (count, expected) = each((12, 12), (18, 0))
+  flight = steps(List.filled_by(count, i => (5, 9000 - 300 * i)))
+  plays = steps([(900, 9000)]) + flight + steps([(900, 9000 - 300 * count)])
+  expect seconds_in(plays, is_huge).size == expected
+}
+
+// The flight's other steps are of 400 plays.
+test "a step on a slope has to be over twice as steep" {
+  is_huge = each(false, true)
+  (extra, expected) = each((401, 1), (400, 0))
+  flight = List.filled_by(19, i => (8, 8000 - 400 * i - if i >= 9 { extra } else { 0 }))
+  plays = steps([(900, 8000)] + flight + [(900, 800 - extra)])
+  expect seconds_in(plays, is_huge).size == expected
+}
+
 test "steps within 4 seconds are one edge" {
   is_huge = each(false, true)
   expect seconds_in(steps([(100, 1000), (4, 900), (100, 600)]), is_huge) == [104]

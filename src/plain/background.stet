@@ -1,6 +1,7 @@
 // The plain version of ../background, which works out each share.
 import ../thresholds {
-  fewest_changes, max_block_seconds, max_noise_share, near_counts, noise_factor, whole_share,
+  fewest_changes, max_block_seconds, max_noise_share, max_width, near_counts, noise_factor,
+  slope_factor, slope_points, whole_share,
 }
 import ../vectors { Width }
 
@@ -21,7 +22,10 @@ pub fn stands_out(plays: [u32], second: Size, width: Width) -> Bool {
 
   period = period_at(plays, second) else return true
   (before, after) = (plays_in(plays, second - width, width), plays_in(plays, second, width))
-  change = (after - before).abs()
+  slope = slope_at(plays, second, after > before)
+  drift = slope_factor * slope * width * max(width, period) / (max_width * max_width)
+  change = (after - before).abs() - drift
+  if change <= 0 { return false }
 
   steps = steps_around(plays, second, period)
   if period > 1 and 2 * steps.count(step => step.is_slight()) <= steps.size { return true }
@@ -46,6 +50,32 @@ fn plays_in(plays: [u32], start: Size, width: Width) -> Int {
   sum
 }
 
+type Slope = Int where 0 <= it <= max_width << 32
+
+// The greatest change at the widest smoothing that all of some neighboring points reach.
+pub fn slope_at(plays: [u32], second: Size, is_rising: Bool) -> Slope {
+  var steepest: Slope = 0
+  for first in -slope_points..2 {
+    var least: Slope = max_width << 32
+    for i in first..first + slope_points {
+      least = min(least, widest_change(plays, second + i * max_width, is_rising))
+      if least <= steepest { break }
+    }
+
+    steepest = max(steepest, least)
+  }
+
+  steepest
+}
+
+// It's 0 if it goes the other way, or has no room.
+fn widest_change(plays: [u32], second: Int, is_rising: Bool) -> Slope {
+  if second < max_width or second > plays.size - max_width { return 0 }
+
+  rise = plays_in(plays, second, max_width) - plays_in(plays, second - max_width, max_width)
+  max(if is_rising { rise } else { -rise }, 0)
+}
+
 fn period_at(plays: [u32], second: Size) -> Period? {
   require second <= plays.size
 
@@ -56,13 +86,14 @@ fn period_at(plays: [u32], second: Size) -> Period? {
   if changes.size < fewest_changes { return none }
 
   repeated = changes.count(t => side.get(t + 1) == side.get(t))
-  if 2 * repeated > changes.size { (side.size - 1 + changes.size / 2) / changes.size } else { 1 }
+  if 2 * repeated <= changes.size { return 1 }
+
+  gaps = changes.size - 1
+  (changes[gaps] - changes[0] + gaps / 2) / gaps
 }
 
 // Lists the seconds whose total isn't that of the one before.
 fn changes_in(plays: [u32]) -> List<Size> {
-  claim result.size <= max(plays.size - 1, 0)
-
   var changes = List<Size>()
   changes.reserve(plays.size)
   for t in 1..plays.size {
