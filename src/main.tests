@@ -156,6 +156,21 @@ test "a steady decline in small steps gets no rows" with scenarios {
   expect_table(parts, [empty_report.trim()], each("", "--stages --lead 10", "--min-plays 0"))
 }
 
+test "people who are slow to skip get one button, from where half have left" with scenarios {
+  (options, skip) = each(
+    ("", "skip    129  210    120    40%  2:09-3:30"),
+    ("--stages", "skip    129  210    120    40%  2:09-3:30"),
+    ("--lead 9", "skip    120  210    120    40%  2:00-3:30"),
+  )
+
+  leaving = List.filled_by(9, i => (1, 280 - 3 * i)) + List.filled_by(9, i => (1, 224 - 3 * i))
+  expect_table(
+    [(120, 300)] + leaving + [(72, 180), (600, 300)],
+    ["kind  start  end  plays  share  time", skip],
+    options,
+  )
+}
+
 test "with --stages, a recap that runs into the titles gets both buttons" with scenarios {
   expect_table(
     [(30, 1000), (45, 700), (60, 400), (600, 1000), (60, 300)],
