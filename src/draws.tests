@@ -111,3 +111,47 @@ test "a skip or a departure on a noisy slope is the only row" {
     Draw { plays: noisy(exact, 0.02, edit rng), rows: [row], tolerance: 1 }
   })
 }
+
+// People skip at these seconds, and all land at second 210. The skip is from where half have left.
+fn titles(viewers: Int, leaving: [Int], tolerance: Int) -> Draw {
+  var plays = steps([(900, viewers)])
+  for second in leaving {
+    for t in second..210 { plays[t] -= 1 }
+  }
+
+  Draw { plays, rows: [skip(leaving.sorted()[leaving.size / 2], 210)], tolerance }
+}
+
+test "a small audience that's slow to skip gives one skip" {
+  (viewers, skippers) = each((300, 120), (500, 300))
+  mean_delay = each(3, 8, 10)
+  expect_95_in_100((edit rng) => {
+    leaving = List.filled_by(skippers, _ => {
+      120 + ((-F64(mean_delay) * (1.0 - rng.float()).ln()).to_int() else panic("it's finite"))
+    })
+
+    titles(viewers, leaving, mean_delay)
+  })
+}
+
+test "so does one that leaves in lumps, with somebody leaving in every second" {
+  expect_95_in_100((edit rng) => {
+    seconds = rng.between(10, 30)
+    lumps = List.filled_by(rng.between(3, 6), _ => 120 + rng.below(seconds))
+    leaving = List.filled_by(120, i => if i < seconds { 120 + i } else { lumps[i % lumps.size] })
+    titles(300, leaving, 4)
+  })
+}
+
+test "two falls stay apart if the audience only drifts between them" {
+  expect_95_in_100((edit rng) => {
+    (first, second) = (100, 100 + rng.between(5, 55))
+    var plays = ramp(300, 10_000, rng.between(7000, 10_000))
+    plays += steps([(900, plays[299])])
+    for t in first..plays.size {
+      plays[t] -= if t < second { 1000 } else { 2000 }
+    }
+
+    Draw { plays, rows: [departure(first), departure(second)] }
+  })
+}
