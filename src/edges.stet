@@ -5,6 +5,7 @@ import ./clean { is_simple, step_at }
 import ./plain/edges as plain
 import ./sightings { Direction, Sighting, are_in_order, is_sighted }
 import ./thresholds { faintest_change, level_reach, level_seconds, max_spread, rest_seconds }
+import ./trickles
 import ./vectors
 
 // `second` is the first one on the far side of the edge. `before` and `after` are the levels.
@@ -69,8 +70,9 @@ pub spec fn is_moved(edge: Edge, moved: Edge, origin: Int) -> Bool {
 }
 
 // No top that's further from an edge than this can affect it. That's the reach of its level, the
-// sighting that cuts that short, a finer one that hides that, and a peak that joins the finer one.
-pub const influence = level_reach + 2 * max_spread + sightings.top_reach
+// run of sightings that cuts that short, one more that would make the run too long, a finer one
+// that hides that, and a peak that joins the finer one.
+pub const influence = level_reach + 3 * max_spread + sightings.top_reach
 
 // Returns the edges from second `start` to just before `end`.
 pub fn find(plays: [u32], min_plays: u32, start: Size = 0, end: Size = 1 << 48) -> List<Edge> {
@@ -84,12 +86,8 @@ pub fn find(plays: [u32], min_plays: u32, start: Size = 0, end: Size = 1 << 48) 
   var edges = match vectors.smooth(plays) {
     some(curve) => {
       until = min(end, plays.size) + influence
-      measure(
-        plays,
-        sightings.find(curve, min_plays, max(start - influence, 0), until),
-        proof_only(start),
-        proof_only(end),
-      )
+      seen = sightings.find(curve, min_plays, max(start - influence, 0), until)
+      measure(plays, trickles.joined(curve, seen), proof_only(start), proof_only(end))
     }
     none => plain.find(plays, min_plays)  // Hundreds of millions don't fit the vector code's lanes.
   }

@@ -1,3 +1,4 @@
+import random
 import ./shapes { ramp, rough, steps }
 
 fn edge(second: Size, before: u32, after: u32) -> Edge { Edge { second, before, after } }
@@ -50,6 +51,23 @@ test "on rough curves, the edges are those that the plain version finds" (seed: 
   plays = rough(seed, size % 3000)
   min_plays: u32 = if seed % 4 == 0 { 0 } else { 200 }
   expect find(plays, min_plays) == plain.find(plays, min_plays)
+}
+
+test "so are those of a small audience that comes and goes in lumps" (seed: u32, start: u8) {
+  var rng = random.new(seed), plays = steps([(200, 1000)]), level = 1000
+  for _ in 0..4 {
+    sign = if level < 1000 { 1 } else { -1 }
+    for _ in 0..rng.below(80) {
+      level = max(level + sign * rng.below(if rng.chance(0.15) { 70 } else { 6 }), 0)
+      plays.push(u32(level))
+    }
+
+    plays += steps([(rng.below(200), level)])
+  }
+
+  expected = plain.find(plays, 200)
+  expect find(plays, 200) == expected
+  expect find(plays, 200, 500 + Int(start)) == expected.filter(e => e.second >= 500 + Int(start))
 }
 
 test "a coarse edge gives way to a finer one at its second that goes the other way" {

@@ -50,13 +50,17 @@ pub const slope_factor = 2
 // Peaks that go the same way, and are at most this many seconds apart, are one ragged edge.
 pub const max_gap = 4
 
+// So are any two between which the curve keeps going, over this many times as fast as their slope.
+pub const trickle_factor = 4
+
 // The level on each side of an edge is the median of at most this many seconds.
 pub const level_seconds = 15
 
 // It's taken no further than this from the edge.
 pub const level_reach = max_spread + level_seconds
 
-// It takes this many seconds beyond a level to see that the curve has come to rest at it.
+// It takes this many seconds to see that the curve has come to rest, beyond a level or between two
+// sightings.
 pub const rest_seconds = 8
 
 // A fall and a rise are a pair only if they're at most this many seconds apart. Totals can't tell

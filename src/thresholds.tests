@@ -107,6 +107,34 @@ test "steps within 4 seconds are one edge" {
   expect seconds_in(steps([(100, 1000), (5, 900), (100, 600)]), is_huge) == [100, 105]
 }
 
+// Two steps of 600 plays, between which the curve falls by `rate` in each of `seconds`, and then
+// rests for `pause`.
+fn lumps(seconds: Size, rate: Int, pause: Int = 0) -> List<u32> {
+  low = 8400 - rate * seconds
+  steps([(900, 9000), (1, 8400)])
+    + ramp(seconds, 8400, low)
+    + steps([(pause, low), (900, low - 600)])
+}
+
+test "steps are one edge if the trickle between them would match the smaller in a minute" {
+  is_huge = each(false, true)
+  expect edges_in(lumps(20, 10), is_huge) == [(910, 9000, 7600)]
+  expect seconds_in(lumps(20, 9), is_huge) == [900, 921]
+}
+
+test "a trickle can pause for 7 seconds, and no longer" {
+  is_huge = each(false, true)
+  expect seconds_in(lumps(10, 100, 7), is_huge) == [905]
+  expect seconds_in(lumps(10, 100, 8), is_huge) == [900, 919]
+}
+
+// Near that limit, the trickle counts as a slope.
+test "steps aren't joined into an edge of over a minute" {
+  is_huge = each(false, true)
+  (seconds, expected) = each((45, 1), (59, 2))
+  expect seconds_in(lumps(seconds, 100), is_huge).size == expected
+}
+
 // A tail that's part of the edge puts off the second by which half of it has happened.
 test "an edge goes on while it's a quarter as steep as at its top" {
   is_huge = each(false, true)

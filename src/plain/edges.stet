@@ -5,6 +5,7 @@ import ../thresholds {
   faintest_change, level_reach, level_seconds, max_spread, max_width, rest_seconds,
 }
 import ./sightings as at_one_width
+import ./trickles
 import ./vectors { Sum }
 
 // Returns the edges in order of time.
@@ -15,7 +16,8 @@ pub fn find(plays: [u32], min_plays: u32) -> List<Edge> {
   var followed = List<Sighting>()
   for finer in reverse at_each_width(plays, min_plays) { followed = follow(followed, finer) }
 
-  measure(plays, followed).filter(edge => edge.moves_one_in(faintest_change, min_plays))
+  measure(plays, trickles.joined(plays, followed))
+    .filter(edge => edge.moves_one_in(faintest_change, min_plays))
 }
 
 // Returns the sightings at widths of 1, 2, 4, 8 and 16 seconds, as far as the episode has room.

@@ -1,0 +1,81 @@
+// Joins the sightings that are only the lumps of one slow edge. A small audience leaves a few at a
+// time, so some of those seconds are sighted, and the trickle between them isn't.
+import ./background
+import ./clean { is_clean, step_at }
+import ./sightings { Sighting, are_in_order, is_sighted }
+import ./thresholds { max_gap, max_spread, rest_seconds, trickle_factor }
+import ./vectors { Smoothed }
+
+// A run that would take too long to be an edge is left as it is.
+pub fn joined(curve: Smoothed, found: [Sighting]) -> List<Sighting> {
+  proved require are_in_order(found, curve.seconds)
+  claim are_in_order(result, curve.seconds)
+  claim if is_clean(curve.plays) {
+    every t in 0..curve.seconds {
+      if step_at(curve.plays, t) != 0 and is_sighted(t, found, curve.plays) {
+        is_sighted(t, result, curve.plays)
+      }
+    }
+  }
+
+  var all = List<Sighting>(), start: Size = 0
+  all.reserve(found.size)
+  for i, last in found {
+    if found.get(i + 1) is some(next) and runs_into(curve, last, next) { continue }
+    if start < i and last.last - found[start].first < max_spread {
+      all.push(whole(curve.plays, found[start], last))
+    } else {
+      all.extend(found[start..i + 1])
+    }
+
+    start = i + 1
+  }
+
+  all
+}
+
+// Whether the curve keeps going their way between them, much faster than any slope that they're on,
+// and fast enough to match the smaller in a minute.
+fn runs_into(curve: Smoothed, left: Sighting, right: Sighting) -> Bool {
+  proved require are_in_order([left, right], curve.seconds)
+
+  if left.direction != right.direction or right.last - left.first >= max_spread { return false }
+
+  (start, end) = if right.first - left.last > max_gap {
+    (left.last, right.first)
+  } else {
+    (left.second, right.second)
+  }
+
+  span = min(rest_seconds, end - start - 1)
+  slope = background.slope_at(curve, left.second, left.direction is :rise)
+  smaller = min(size_of(curve.plays, left), size_of(curve.plays, right))
+  least =
+    max(background.drift(slope, trickle_factor * span) + 1, (smaller * span).ceil_div(max_spread))
+  for t in start..end - span {
+    if left.direction.sign * (Int(curve.plays[t + span]) - curve.plays[t]) < least { return false }
+  }
+
+  true
+}
+
+fn size_of(plays: [u32], sighting: Sighting) -> Int {
+  proved require 0 < sighting.first, sighting.last < plays.size
+
+  (Int(plays[sighting.last]) - plays[sighting.first - 1]).abs()
+}
+
+// The run from `first` to `last`, which is placed where half of it has happened.
+fn whole(plays: [u32], first: Sighting, last: Sighting) -> Sighting {
+  proved require are_in_order([first, last], plays.size), last.last - first.first < max_spread
+  claim result.first == first.first and result.last == last.last
+  claim first.second <= result.second <= last.second
+
+  ends = Int(plays[first.first - 1]) + plays[last.last]
+  var second = first.second
+  while second < last.second and first.direction.sign * (2 * Int(plays[second]) - ends) < 0 {
+    second += 1
+  }
+
+  Sighting { ..first, second, last: last.last }
+}
