@@ -171,6 +171,31 @@ test "people who are slow to skip get one button, from where half have left" wit
   )
 }
 
+test "three skips in a row each get a button" with scenarios {
+  expect_table(
+    [(40, 1000), (200, 600), (10, 1000), (200, 600), (10, 1000), (200, 600), (600, 1000)],
+    [
+      "kind  start  end  plays  share  time",
+      "skip     40  240    400    40%  0:40-4:00",
+      "skip    250  450    400    40%  4:10-7:30",
+      "skip    460  660    400    40%  7:40-11:00",
+    ],
+    each("", "--stages"),
+  )
+}
+
+test "a run that ends in a fall is a departure and a replay" with scenarios {
+  expect_table(
+    [(600, 1000), (200, 800), (20, 1000), (600, 800)],
+    [
+      "kind       start  end  plays  share  time",
+      "departure    600    -    200    20%  10:00",
+      "replay       800  820    200    20%  13:20-13:40",
+    ],
+    each("", "--stages"),
+  )
+}
+
 test "with --stages, a recap that runs into the titles gets both buttons" with scenarios {
   expect_table(
     [(30, 1000), (45, 700), (60, 400), (600, 1000), (60, 300)],
