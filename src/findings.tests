@@ -1,3 +1,4 @@
+import random
 import ./plain/troughs as plain_troughs
 import ./shapes { counted, ramp, rough, stairs, steps }
 import ./skips { Staged }
@@ -191,6 +192,25 @@ test "a chain of equal edges is paired as a whole, however it's cut" {
   chain = steps([(20, 1000), (20, 600)]).repeat(150) + steps([(each(0, 20), 1000)])
   plays = chain + steps([(100, 5000), (100, 90)]) + chain
   expect find(plays, 200, piece_seconds: 900) == plain.find(plays, 200, false)
+}
+
+// The gaps are short, so that they often outscore the dips.
+test "equal dips in a row are all skips, however many and long, and however they're cut" (
+  seed: u32,
+  with_stages: Bool,
+) {
+  var rng = random.new(seed), plays = steps([(40, 1000)]), expected = List<(Size, Size, Int)>()
+  (size, longest_gap) = (rng.between(50, 1000), rng.between(2, 40))
+  for _ in 0..rng.between(2, 16) {
+    seconds = rng.between(20, 300)
+    expected.push((plays.size, plays.size + seconds, size))
+    plays += steps([(seconds, 1000 - size), (rng.between(1, longest_gap), 1000)])
+  }
+
+  plays += steps([(2100, 1000)])
+  found = find(plays, 200, with_stages, 700) else panic("it has enough plays")
+  expect found.stretches(true) == expected
+  expect found.replays.is_empty() and found.departures.is_empty()
 }
 
 // A curve that's flat but for one dip or bump, whose edges move at least 5% of the plays.
