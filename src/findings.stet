@@ -2,6 +2,7 @@
 part proofs/findings
 
 import ./backlog { Backlog, Candidates, are_genuine, are_linked_steps }
+import ./chains
 import ./clean { is_simple, step_at }
 import ./edges { Edge, is_in_order, is_on_curve, is_part_of }
 import ./pairs { Link, Pair, is_distinct }
@@ -357,7 +358,8 @@ fn label(
   claim every skip in result.skips { skip is :dip(pair) and is_linked(pair, edges, links) }
   claim every pair in result.replays { is_linked(pair, edges, links) }
 
-  partners = pairs.partners(edges, links)
+  var partners = pairs.partners(edges, links)
+  chains.mend(edit partners, edges, links, min_plays)
 
   var dips = List<Link>(), replays = List<Pair>(), departures = List<Edge>()
   dips.reserve(edges.size / 2)

@@ -213,6 +213,33 @@ test "equal dips in a row are all skips, however many and long, and however they
   expect found.replays.is_empty() and found.departures.is_empty()
 }
 
+test "a row of dips is paired afresh only if each fall could pair with the next rise" {
+  start = steps([(40, 1000), (200, 600), (10, 1000), (200, 600), (10, 1000)])
+  as_scored = Places { departures: [40], replays: [(240, 250), (450, 460)] }
+  expect places(start + steps([(300, 600), (600, 800)]))
+    == Places { skips: [(40, 240), (250, 450), (460, 760)] }
+  expect places(start + steps([(301, 600), (600, 800)])) == as_scored
+  expect places(start + steps([(300, 600), (600, 799)])) == as_scored
+  expect places(start + steps([(100, 600), (100, 580), (600, 1000)])) == as_scored
+}
+
+test "and only if its first fall is large enough to be a departure" {
+  rest = steps([(10, 1020), (200, 950), (600, 990)])
+  expect places(steps([(40, 1000), (200, 950)]) + rest) == Places { skips: [(40, 240), (250, 450)] }
+  expect places(steps([(40, 999), (200, 950)]) + rest) == Places { replays: [(240, 250)] }
+}
+
+test "rows of uneven dips are paired as the plain version pairs them" (seed: u32) {
+  var rng = random.new(seed), plays = steps([(40, 1000)])
+  size = rng.between(30, 300)
+  for _ in 0..12 {
+    plays += steps([(rng.between(60, 330), 1000 - size - rng.below(size))])
+    plays += steps([(rng.between(1, 20), 1000 - rng.below(size / 2))])
+  }
+
+  expect find(plays, 200, piece_seconds: 300) == plain.find(plays, 200, false)
+}
+
 // A curve that's flat but for one dip or bump, whose edges move at least 5% of the plays.
 data Clean { before: u16, level: u32, percent: u8, is_dip: Bool }
 

@@ -25,7 +25,7 @@ pub fn find(plays: [u32], edges: [Edge]) -> List<Pair> {
   pairs
 }
 
-fn candidates(plays: [u32], edges: [Edge]) -> List<Pair> {
+pub fn candidates(plays: [u32], edges: [Edge]) -> List<Pair> {
   proved require is_in_order(edges), every edge in edges { edge.second <= plays.size }
   claim every pair in result { is_genuine(pair, plays, edges) }
 
