@@ -3,6 +3,7 @@
 // A block's median change is too low for a short stretch that has many more plays, and is 0 if each
 // total is repeated until the next count. So this goes from one count to the next, and takes each
 // step as a share of its own plays. It also allows for a slope that's too short to raise a block's.
+import masks
 import ./thresholds {
   fewest_changes, max_block_seconds, max_noise_share, max_width, near_counts, noise_factor,
   slope_factor, slope_points, whole_share,
@@ -79,28 +80,31 @@ simd fn period_at(plays: [u32], second: Size) -> Period? {
   earlier = plays[..second].last_items(near_counts + 1)
   later = plays[second..].first_items(near_counts + 1)
   (back, on) = (changes_in(earlier), changes_in(later))
-  (side, changes) = if back >= on { (earlier, back) } else { (later, on) }
-  if changes < fewest_changes { return none }
+  (side, changes) = if back.count_ones() >= on.count_ones() { (earlier, back) } else { (later, on) }
+  count = changes.count_ones()
+  if count < fewest_changes { return none }
 
-  var repeated = 0
-  for t in 2..side.size {
-    repeated += Int((side[t - 2] != side[t - 1]) & (side[t - 1] == side[t]))
-  }
+  // A change to the side's last second isn't seen to be repeated.
+  (first, last) = (changes.trailing_zeros(), changes.bit_width() - 1)
+  repeated = (changes & ~(changes >> 1)).count_ones() - Int(last == side.size - 2)
+  if 2 * repeated <= count { return 1 }
 
-  if 2 * repeated <= changes { return 1 }
-
-  var first = 1, last = side.size - 1
-  while first < last and side[first - 1] == side[first] { first += 1 }
-  while first < last and side[last - 1] == side[last] { last -= 1 }
-  gaps = changes - 1
+  gaps = count - 1
   (last - first + gaps / 2) / gaps
 }
 
-inline fn changes_in(plays: [u32]) -> Size {
-  claim result <= max(plays.size - 1, 0)
+// Returns a bit for each second whose total isn't that of the next.
+inline fn changes_in(plays: [u32]) -> u64 {
+  proved require plays.size <= near_counts + 1
 
-  var changes: Size = 0
-  for t in 1..plays.size { changes += Int(plays[t - 1] != plays[t]) }
+  if plays.size == 65 {
+    low = masks.bitmask_x32(k => plays[k] != plays[k + 1])
+    high = masks.bitmask_x32(k => plays[32 + k] != plays[33 + k])
+    return u64(low) | u64(high) << 32
+  }
+
+  var changes: u64 = 0
+  for t in 0..plays.size - 1 { changes |= u64(plays[t] != plays[t + 1]) << t }
   changes
 }
 
@@ -114,8 +118,10 @@ inline fn around(plays: [u32], second: Size, period: Period) -> [u32] {
 
 // Whether at least half of the steps from one second to the next are under `limit`.
 simd fn is_quiet(plays: [u32], limit: Share) -> Bool {
-  var quiet = 0
-  for t in 1..plays.size { quiet += Int(is_under(plays[t - 1], plays[t], limit)) }
+  proved require plays.size <= 2 * near_counts + 1
+
+  var quiet: u32 = 0
+  for t in 1..plays.size { quiet += u32(is_under(plays[t - 1], plays[t], limit)) }
   2 * quiet >= plays.size - 1
 }
 
