@@ -3,7 +3,11 @@
 // A block's median change is too low for a short stretch that has many more plays, and is 0 if each
 // total is repeated until the next count. So this goes from one count to the next, and takes each
 // step as a share of its own plays. It also allows for a slope that's too short to raise a block's.
+part proofs/background
+
 import masks
+import ./clean { is_clean, step_at }
+import ./marks
 import ./thresholds {
   fewest_changes, max_block_seconds, max_noise_share, max_width, near_counts, noise_factor,
   slope_factor, slope_points, whole_share,
@@ -20,6 +24,7 @@ type Period = Int where 1 <= it <= near_counts
 // around it.
 pub fn stands_out(curve: Smoothed, second: Size, width: Width) -> Bool {
   proved require width <= second <= curve.seconds - width
+  claim result or not is_clean(curve.plays)
 
   period = period_at(curve.plays, second) else return true
   before = curve.plays_in(second - width, second)
@@ -76,12 +81,15 @@ pub inline fn drift(slope: Slope, seconds: Size) -> Int {
 // gap between them. Returns none if the curve is still on both sides.
 simd fn period_at(plays: [u32], second: Size) -> Period? {
   proved require second <= plays.size
+  claim result is none or not is_clean(plays)
 
   earlier = plays[..second].last_items(near_counts + 1)
   later = plays[second..].first_items(near_counts + 1)
   (back, on) = (changes_in(earlier), changes_in(later))
   (side, changes) = if back.count_ones() >= on.count_ones() { (earlier, back) } else { (later, on) }
   count = changes.count_ones()
+  spec start = if back.count_ones() >= on.count_ones() { second - earlier.size } else { second }
+  proof if is_clean(plays) { clean_is_still(plays, start, changes) }
   if count < fewest_changes { return none }
 
   // A change to the side's last second isn't seen to be repeated.
@@ -89,13 +97,22 @@ simd fn period_at(plays: [u32], second: Size) -> Period? {
   repeated = (changes & ~(changes >> 1)).count_ones() - Int(last == side.size - 2)
   if 2 * repeated <= count { return 1 }
 
-  gaps = count - 1
-  (last - first + gaps / 2) / gaps
+  proof bits_span(changes)
+  mean_gap(last - first, count - 1)
+}
+
+inline fn mean_gap(seconds: Int, gaps: Int) -> Period {
+  proved require 1 <= gaps <= seconds < near_counts
+
+  (seconds + gaps / 2) / gaps
 }
 
 // Returns a bit for each second whose total isn't that of the next.
 inline fn changes_in(plays: [u32]) -> u64 {
   proved require plays.size <= near_counts + 1
+  claim every t in 0..64 {
+    has_bit(result, t) == (t + 1 < plays.size and plays[t] != plays[t + 1])
+  }
 
   if plays.size == 65 {
     low = masks.bitmask_x32(k => plays[k] != plays[k + 1])

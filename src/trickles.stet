@@ -21,6 +21,11 @@ pub fn joined(curve: Smoothed, found: [Sighting]) -> List<Sighting> {
   var all = List<Sighting>(), start: Size = 0
   all.reserve(found.size)
   for i, last in found {
+    invariant start <= i and are_in_order(all, curve.seconds)
+    invariant every sighting in all { start > 0 and sighting.second <= found[start - 1].second }
+    invariant start == i or (i < found.size and not is_lone_step(found[i], curve.plays))
+    invariant every j in 0..i { not is_lone_step(found[j], curve.plays) or all.has(found[j]) }
+
     if found.get(i + 1) is some(next) and runs_into(curve, last, next) { continue }
     if start < i and last.last - found[start].first < max_spread {
       all.push(whole(curve.plays, found[start], last))
@@ -34,10 +39,30 @@ pub fn joined(curve: Smoothed, found: [Sighting]) -> List<Sighting> {
   all
 }
 
+// Whether it's at a clean curve's only step that goes its way.
+spec fn is_lone_step(sighting: Sighting, plays: [u32]) -> Bool {
+  is_clean(plays) and sighting.direction.sign * step_at(plays, sighting.second) > 0
+}
+
+// Nowhere else does such a curve go that way.
+proof fn only_there(sighting: Sighting, plays: [u32], start: Int, end: Int) {
+  require 0 <= start <= end < plays.size, sighting.second <= start or end < sighting.second
+  decreases end - start
+  claim if is_lone_step(sighting, plays) {
+    sighting.direction.sign * (plays[end] - plays[start]) <= 0
+  }
+
+  if start < end and is_lone_step(sighting, plays) {
+    only_there(sighting, plays, start, end - 1)
+    clean.steps_are_unlike(plays, sighting.second, end)
+  }
+}
+
 // Whether the curve keeps going their way between them, much faster than any slope that they're on,
 // and fast enough to match the smaller in a minute.
 fn runs_into(curve: Smoothed, left: Sighting, right: Sighting) -> Bool {
   proved require are_in_order([left, right], curve.seconds)
+  claim not result or not (is_lone_step(left, curve.plays) or is_lone_step(right, curve.plays))
 
   if left.direction != right.direction or right.last - left.first >= max_spread { return false }
 
@@ -52,6 +77,8 @@ fn runs_into(curve: Smoothed, left: Sighting, right: Sighting) -> Bool {
   smaller = min(size_of(curve.plays, left), size_of(curve.plays, right))
   least =
     max(background.drift(slope, trickle_factor * span) + 1, (smaller * span).ceil_div(max_spread))
+  proof only_there(left, curve.plays, start, start + span)
+  proof only_there(right, curve.plays, start, start + span)
   for t in start..end - span {
     if left.direction.sign * (Int(curve.plays[t + span]) - curve.plays[t]) < least { return false }
   }

@@ -94,9 +94,13 @@ fn period_at(plays: [u32], second: Size) -> Period? {
 
 // Lists the seconds whose total isn't that of the one before.
 fn changes_in(plays: [u32]) -> List<Size> {
+  claim every i, t in result { result[0] + i <= t < plays.size }
+
   var changes = List<Size>()
   changes.reserve(plays.size)
   for t in 1..plays.size {
+    invariant every i, second in changes { changes[0] + i <= second < min(t, plays.size) }
+
     if plays[t] != plays[t - 1] { changes.push(t) }
   }
 
