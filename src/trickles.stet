@@ -21,7 +21,6 @@ pub fn joined(curve: Smoothed, found: [Sighting]) -> List<Sighting> {
   var all = List<Sighting>(), start: Size = 0
   all.reserve(found.size)
   for i, last in found {
-    invariant start <= i and are_in_order(all, curve.seconds)
     invariant every sighting in all { start > 0 and sighting.second <= found[start - 1].second }
     invariant start == i or (i < found.size and not is_lone_step(found[i], curve.plays))
     invariant every j in 0..i { not is_lone_step(found[j], curve.plays) or all.has(found[j]) }
@@ -52,10 +51,7 @@ proof fn only_there(sighting: Sighting, plays: [u32], start: Int, end: Int) {
     sighting.direction.sign * (plays[end] - plays[start]) <= 0
   }
 
-  if start < end and is_lone_step(sighting, plays) {
-    only_there(sighting, plays, start, end - 1)
-    clean.steps_are_unlike(plays, sighting.second, end)
-  }
+  if start < end and is_lone_step(sighting, plays) { only_there(sighting, plays, start, end - 1) }
 }
 
 // Whether the curve keeps going their way between them, much faster than any slope that they're on,

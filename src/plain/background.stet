@@ -99,8 +99,6 @@ fn changes_in(plays: [u32]) -> List<Size> {
   var changes = List<Size>()
   changes.reserve(plays.size)
   for t in 1..plays.size {
-    invariant every i, second in changes { changes[0] + i <= second < min(t, plays.size) }
-
     if plays[t] != plays[t - 1] { changes.push(t) }
   }
 

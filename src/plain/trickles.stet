@@ -9,7 +9,6 @@ pub fn joined(plays: [u32], found: [Sighting]) -> List<Sighting> {
 
   var all = List<Sighting>(), start: Size = 0
   while start < found.size {
-    invariant start <= found.size and are_in_order(all, plays.size)
     invariant every sighting in all { start > 0 and sighting.second <= found[start - 1].second }
 
     var end = start + 1
