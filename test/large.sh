@@ -96,6 +96,41 @@ awk 'BEGIN {
 awk 'NR > 1 { print $1, $2, $3 }' out | cmp - expected
 cat covered | "$PROGRAM" --lead 10 | cmp - out
 
+# Each episode has three skips in a row, one that people are slow to take, and a decline in steps.
+awk 'BEGIN {
+  for (t = 0; t < 200 * 2701; t++) {
+    s = t % 2701
+    if (s >= 400 && s < 1020 && (s - 400) % 210 < 200) print 6000
+    else if (s >= 1400 && s < 1418) print (s < 1409 ? 9300 : 8200) - 100 * (s - 1400)
+    else if (s >= 1418 && s < 1490) print 5800
+    else if (s < 1900) print 10000
+    else if (s < 2100) print 10000 - 150 * int((s - 1900) / 5)
+    else print 4000
+  }
+}' > uneven
+awk 'BEGIN {
+  for (t = 0; t < 200 * 2701; t += 2701) {
+    for (s = 400; s < 1020; s += 210) print "skip", t + s, t + s + 200
+    print "skip", t + 1409, t + 1490
+  }
+}' > expected
+"$PROGRAM" uneven > out
+awk 'NR > 1 { print $1, $2, $3 }' out | cmp - expected
+cat uneven | "$PROGRAM" | cmp - out
+"$PROGRAM" --stages uneven | cmp - out
+
+# Noise that's counted every five seconds gives no rows, wherever the input is cut.
+awk 'BEGIN {
+  draw = 1
+  for (t = 0; t < 1000000; t++) {
+    if (t % 5 == 0) draw = draw * 16807 % 2147483647
+    print 9650 + draw % 700
+  }
+}' > counted
+"$PROGRAM" counted > out
+test "$(wc -l < out)" -eq 1
+cat counted | "$PROGRAM" --stages | cmp - out
+
 # Gentle ramps, which only the wider smoothings can see.
 awk 'BEGIN {
   for (t = 0; t < 100 * 1001; t++) {
