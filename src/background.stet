@@ -10,7 +10,7 @@ import ./clean { is_clean, step_at }
 import ./marks
 import ./thresholds {
   fewest_changes, max_block_seconds, max_noise_share, max_width, near_counts, noise_factor,
-  slope_factor, slope_points, whole_share,
+  slope_factor, slope_points, slope_spacing, whole_share,
 }
 import ./vectors { Smoothed, Width }
 
@@ -53,9 +53,10 @@ pub type Slope = Int where 0 <= it <= 1 << 31
 // Returns the steepest rise, or else fall, that's kept up for over a minute, through this second or
 // beside it. An edge is too short to count.
 pub fn slope_at(curve: Smoothed, second: Size, is_rising: Bool) -> Slope {
+  middle = max(min(second, curve.seconds - max_width), max_width)  // The nearest that has room.
   var changes: [Slope; 2 * slope_points + 1] = [0; 2 * slope_points + 1], steepest: Slope = 0
   for i in 0..changes.size {
-    at = second + (i - slope_points) * max_width
+    at = middle + (i - slope_points) * slope_spacing
     if at < max_width or at > curve.seconds - max_width { continue }
     change = curve.change(at, max_width)
     changes[i] = max(if is_rising { change } else { -change }, 0)
@@ -147,6 +148,7 @@ fn is_counted_noise(plays: [u32], period: Period, limit: Share) -> Bool {
   var steps = 0, loud = 0, slight = 0
   for t in period..plays.size by period {
     (before, after) = (plays[t - period], plays[t])
+    if max(before, after) == 0 { continue }  // With nobody watching, there's no noise to see.
     steps += 1
     loud += Int(not is_under(before, after, limit))
     slight += Int((before != after) & is_under(before, after, max_noise_share))

@@ -80,6 +80,13 @@ test "a skip or a replay is the only row, however seldom it's counted" {
   })
 }
 
+test "a departure is the only row where seldom counted plays end in a long stretch with none" {
+  (exact, period) = (steps([(1200, 10_000), (900, 0)]), each(2, 5, 10))
+  expect_95_in_100((edit rng) => {
+    Draw { plays: counted(noisy(exact, 0.02, edit rng), period), rows: [departure(1200)] }
+  })
+}
+
 test "clean dips aren't taken for seldom counted noise, however many and close they are" {
   (seconds, count) = (each(2..=13), each(3, 40))
   plays = steps([(seconds, 1000), (seconds, 950)]).repeat(count) + steps([(seconds, 1000)])

@@ -1,5 +1,6 @@
 import random
-import ./shapes { ramp, rough, steps }
+import ./plain/background
+import ./shapes { counted, ramp, rough, steps }
 
 fn edge(second: Size, before: u32, after: u32) -> Edge { Edge { second, before, after } }
 
@@ -32,10 +33,24 @@ test "a steady decline has no edges, however steep" {
   expect find(ramp(each(20, 100, 3000), 90_000, 0), 200).is_empty()
 }
 
+test "nor has one that's seldom counted, whether or not the episode ends with it" {
+  plays = steps([(900, 10_000)]) + ramp(each(120, 121, 183), 10_000, 2000)
+  expect find(counted(plays + steps([(each(0, 900), 2000)]), each(2, 5, 10)), 200).is_empty()
+}
+
+// Whether a step has five others in the 64 seconds on one side, and the curve keeps going its way
+// for over a minute. That's just how a seldom counted slope looks.
+fn is_in_flight(step: Edge, all: [Edge], plays: [u32]) -> Bool {
+  [-1, 1].any(side => all.count(other => 0 < side * (other.second - step.second) <= 64) >= 5)
+    and background.slope_at(plays, step.second, step.direction() is :rise) > 0
+}
+
 data Plateau { extra_seconds: u8, level: u8 }
 
 // Each plateau is at least 5 seconds long, and any two levels differ by more than 2.5%.
-test "every step of a clean staircase is found exactly, and nothing else" (stairs: List<Plateau>) {
+test "every step of a clean staircase is found exactly, unless it may be a slope" (
+  stairs: List<Plateau>,
+) {
   var plays = steps([(300, 1000)]), expected = List<Edge>()
   for stair in stairs {
     previous = plays[plays.size - 1]
@@ -44,7 +59,15 @@ test "every step of a clean staircase is found exactly, and nothing else" (stair
     plays += steps([(5 + Int(stair.extra_seconds), Int(level))])
   }
 
-  expect find(plays, 200) == expected
+  found = find(plays, 200)
+  certain = expected.filter(step => not is_in_flight(step, expected, plays))
+  if certain == expected { expect found == expected }
+  expect certain.all(step => found.any(one => one.second == step.second))
+}
+
+test "a cluster of steps that go both ways isn't a slope" {
+  plays = steps([(300, 1000), (5, 100), (5, 0), (16, 600), (6, 0), (7, 600), (5, 500), (27, 0)])
+  expect find(plays, 200).map(found => found.second) == [300, 305, 310, 326, 332, 339, 344]
 }
 
 test "on rough curves, the edges are those that the plain version finds" (seed: u32, size: u16) {

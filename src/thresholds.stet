@@ -41,8 +41,9 @@ pub const peak_foot = 4
 pub const max_spread = 60
 
 // Noise breaks up a slope's peak, so a slope is also known by going the same way at this many
-// seconds that are `max_width` apart. The first and last are over `max_spread` apart.
-pub const slope_points = 5
+// seconds, which are `slope_spacing` apart. The first and last are over `max_spread` apart.
+pub const slope_points = 7
+pub const slope_spacing = 12
 
 // A change only counts beyond this many times the slope that it's on or beside.
 pub const slope_factor = 2

@@ -1,7 +1,7 @@
 // The plain version of ../background, which works out each share.
 import ../thresholds {
   fewest_changes, max_block_seconds, max_noise_share, max_width, near_counts, noise_factor,
-  slope_factor, slope_points, whole_share,
+  slope_factor, slope_points, slope_spacing, whole_share,
 }
 import ../vectors { Width }
 
@@ -54,11 +54,12 @@ type Slope = Int where 0 <= it <= max_width << 32
 
 // The greatest change at the widest smoothing that all of some neighboring points reach.
 pub fn slope_at(plays: [u32], second: Size, is_rising: Bool) -> Slope {
+  middle = max(min(second, plays.size - max_width), max_width)
   var steepest: Slope = 0
   for first in -slope_points..2 {
     var least: Slope = max_width << 32
     for i in first..first + slope_points {
-      least = min(least, widest_change(plays, second + i * max_width, is_rising))
+      least = min(least, widest_change(plays, middle + i * slope_spacing, is_rising))
       if least <= steepest { break }
     }
 
@@ -112,7 +113,7 @@ fn steps_around(plays: [u32], second: Size, period: Period) -> List<Step> {
   for i in -counts..counts {
     before = plays.get(second + i * period) else continue
     after = plays.get(second + (i + 1) * period) else break
-    steps.push(Step { before, after })
+    if period == 1 or max(before, after) > 0 { steps.push(Step { before, after }) }
   }
 
   steps
