@@ -1,14 +1,14 @@
 # Notes
 
 ## Open questions about the spec
-- May `--lead` break a rule below? The ticket starts each skip N seconds earlier, and doesn't name rules 2, 4, 8 and 11, so they hold, and a skip that would break one gets less of a lead. A dip then starts no earlier than second 1, or a second after the last skip's end. A skip of 298 seconds moves by 2, a clean one of 5 seconds by 4, and only the first of a trough's skips moves at all.
+None.
 
 ## Rules that must always hold
 1. A skip is suggested only where the audience leaves and then comes back, so a curve that never rises gives none. In a trough, they may be away from second 0, and come back only at its end.
 2. Each suggested skip is a range of whole seconds inside the episode, and no two share a second. Only a trough's may start at second 0, or where another ends.
 3. An episode with too few plays gets no suggestions.
 4. A skip button doesn't jump over a stretch that people mostly watch. For a trough's skip, that means that most of its seconds have at least 5% fewer plays than some second after the trough.
-5. A clear departure, or a clear skip or replay of up to five minutes, is found at the second where it happens, and noise or a slow decline isn't taken for one. A trough's edges go by its own rules, which README.md gives.
+5. A clear departure, or a clear skip or replay of up to five minutes, is found at the second where it happens, and noise or a slow decline isn't taken for one, within the limits that README.md gives. A trough's edges go by its own rules, which are there too.
 6. A damaged file is refused, and never gives buttons at the wrong seconds.
 7. One set of thresholds applies to a whole curve, however large its totals are.
 8. No skip or replay is longer than five minutes, whether the input is a short file, a long file or a pipe.
@@ -24,11 +24,15 @@
 - A damaged pipe is read to its end before it's refused, so that its writer doesn't fail too. If it never ends, neither does the command.
 - A file of over 512 KB that changes while it's read is refused as busy, with exit code 2. A change that keeps both its size and its time of last change may not be noticed.
 - A departure, or at least one edge of a dip or a replay, has to move 5% of the plays on its higher side, and 5% of `--min-plays`. The other edge needs only half of that.
-- An edge has to be over 8 times the median change in the minutes around it. So in noisy totals a small skip can be missed, or only one of its edges found, which may be listed as a departure or paired with another.
+- An edge has to be over 8 times the median change in the minutes around it, in plays, and in the 64 counts on each side, as a share of their plays. So in noisy totals a small skip can be missed, or only one of its edges found, which may be listed as a departure or paired with another.
+- Where the total changes under 5 times in the 64 seconds on each side, the second of those tests isn't made, and no slope is allowed for.
+- The plays are taken to be counted every few seconds where most new totals nearby are repeated. Their steps are then noise only if most of them, up to 512 seconds away, are under 5%. So a long run of such steps, up to 12 seconds apart, gives no edges.
 - A curve of under 5 seconds may give no findings, since its own steps count as its noise.
-- A change that takes over about a minute is a slope, and isn't listed, however many people it loses.
+- A change that takes over about a minute is a slope, and isn't listed, however many people it loses. That includes a flight of steps that are up to 12 seconds apart.
+- An edge on or beside a slope only counts by how much it's over twice as steep. So of two gradual falls that take well over a minute together, the gentler can be missed.
 - An edge that takes several seconds is placed where half of it has happened. Steps that go the same way within 4 seconds are one edge.
-- An edge that's partly sharp and partly gradual is placed at its sharp part. Its size is the whole change, if that takes no more than about 45 seconds and the curve is seen to rest on both sides, which needs at least 23 seconds with no other edge. Otherwise it's measured in the 15 seconds beside its sharp part.
+- So are steps with a trickle between them, if the whole takes up to a minute. In every 8 seconds, the trickle has to be fast enough to match the smaller step in a minute, and over 4 times as fast as any slope that they're on.
+- An edge that's partly gradual and has one sharp part is placed there. Its size is the whole change, if that takes no more than about 45 seconds and the curve is seen to rest on both sides, which needs at least 23 seconds with no other edge. Otherwise it's measured in the 15 seconds beside its sharp part.
 - An edge's size includes the drift in the seconds beside it. So a small, gradual skip can be listed as a departure where the audience is shrinking fast, as in the first minute.
 - A skip can be listed as a departure if over one and a half times as many people drift away during it as skip it, since too little of it is then lower than what follows.
 - Two edges are similar enough to pair if the smaller is at least half of the larger.
@@ -37,7 +41,7 @@
 - Outside a trough, one rise answers one fall. If people leave at three separate points and all land on the same second, each fall may be too small for the rise, and they're listed as departures.
 - An unmatched fall that's in no trough is a departure even if the audience returns some other way: over more than a minute, in several small steps, or straight into a replay that makes the rise over twice the fall.
 - Outside a trough, a rise with no fall to match isn't listed. So a dip needs at least one second before it and one after, and credits that are skipped to the end are a departure.
-- If an edge could pair either way, larger, better matched and shorter pairs win. A pair has fewer than 32 other edges inside it.
+- If an edge could pair either way, larger, better matched and shorter pairs win, except in a row of skips, as README.md says. A pair has fewer than 32 other edges inside it.
 - Of dips that overlap, only the best scoring are suggested, which usually means the deepest. The others aren't listed.
 - A dip's skip doesn't reach over a sharp return of more than half of those who left, or a gradual one that lasts 30 seconds. It may hold a smaller bump, which is listed as a replay.
 - Second 0 counts as an edge when troughs are compared, so an opening trough wins a tie.

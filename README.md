@@ -29,6 +29,19 @@ With no file, or `-`, it reads standard input. An episode that averages fewer th
 
 It exits with 0 if it read the episode, whatever it found, with 1 for damaged input, with 2 for a bad option or a file that can't be read, and with 3 if output was lost.
 
+## What it can tell apart
+Noise can always look like an edge by chance. Within these limits, at least 95 random episodes in 100 get the right rows and no others. "2% noise" multiplies each total by a Gaussian draw with mean 1 and standard deviation 0.02.
+
+- **Noise** of up to 3% gives no rows, even in a short stretch with many times the plays of the rest. A 90-second skip of 10% is found in 2% noise that's new each second.
+- **The plays may be counted as seldom as every 10 seconds,** or every 5 for an audience of a few hundred. The counts have to be evenly spaced, with each total repeated until the next. **Counts that are further apart, or repeated ones with over 3% noise, can give many false rows.** Fewer counts also show less: at every 5 seconds in 2% noise, a skip of 20% is found, but one of 10% is usually missed.
+- **A slow decline,** of two minutes or more, gives no rows, whether it's smooth, noisy or in steps of up to 10 seconds. A change of up to a minute is an edge, and one in between may be read either way. **A steep decline can still give false departures if it starts from under 1,000 viewers,** who leave in lumps. So can one that loses over 60% where the counts are both noisy and repeated.
+- **People who are slow to skip** make one skip, if their delays average up to 10 seconds. Where they leave in several lumps, it starts where half of those have left. This needs a count at least every 3 seconds. **If they're counted every 5 seconds or more, each count can be an edge, and they may be listed as departures.** Two gradual falls that run into each other are one edge too.
+
+Totals can't always tell a return from a replay. Where neighboring edges would give a departure, one or more replays and an unmatched rise, and each fall could pair with the next rise, they're a row of skips. A run that ends in a fall isn't read that way, since a false button is worse than a missing one. So beware of these:
+- **Credits before a last scene can be listed as a departure and a replay,** with no button.
+- **One odd second inside a skip can cost it its button.** If one second of a 90-second skip has no plays, only that second is listed.
+- **A skip straight after a replay is missed,** since one fall ends the replay and starts the skip.
+
 ## Recaps and titles
 With `--stages`, it first looks for *troughs*, where people leave or come back in steps, or skip the opening. Here a recap runs straight into the titles:
 
@@ -86,7 +99,7 @@ stet build bench/episodes.stet -o tmp/episodes && tmp/episodes 20000 > tmp/load
 stet build && time tmp/main tmp/load > tmp/out
 ```
 
-Memory grows with what can't be settled yet: 4 bytes for each second after one of the last 32 edges that later ones haven't half undone, even beyond five minutes, and the edges of an unbroken chain of possible pairs. Ten million seconds with an edge every four take about 0.4 s and up to 210 MB. Stretches with a total of 134,217,728 or more don't fit the 32-bit lanes, and take about ten times as long.
+Memory grows with what can't be settled yet: 4 bytes for each second after one of the last 32 edges that later ones haven't half undone, even beyond five minutes, and the edges of an unbroken chain of possible pairs. Ten million seconds with an edge every four take about 0.5 s and up to 210 MB. Stretches with a total of 134,217,728 or more don't fit the 32-bit lanes, and take about ten times as long. Noisy plays that are counted every few seconds are about as slow as those.
 
 `--stages` adds about a tenth to the time of those episodes. Ten million seconds of nothing but steps, five seconds apart, take 0.3 to 0.5 s with it.
 
@@ -95,9 +108,9 @@ Memory grows with what can't be settled yet: 4 bytes for each second after one o
 ## How it works
 1. **Read** (src/episode.stet, src/source.stet, src/curve.stet, src/digits.stet). Lines of the same length are parsed 16 at a time. A long curve is cut into overlapping windows (src/windows.stet), which makes no difference to the answer.
 2. **Smooth** (src/vectors.stet). Vector code compares the 1, 2, 4, 8 and 16 seconds on either side of each second.
-3. **Sight** (src/sightings.stet). At each width, a large change that stands out from the noise nearby is a sharp rise or fall. Each is kept at the finest width that shows it.
+3. **Sight** (src/sightings.stet, src/background.stet). At each width, a large change that stands out from the noise and the slope nearby is a sharp rise or fall. Each is kept at the finest width that shows it, and src/trickles.stet joins the lumps of a slow one.
 4. **Measure** (src/edges.stet). Its size is measured on the curve.
-5. **Pair** (src/pairs.stet). Opposite edges of similar size, at most 300 seconds apart, are paired, so that the whole episode fits best. Edges wait in src/backlog.stet until later windows can't change that.
+5. **Pair** (src/pairs.stet). Opposite edges of similar size, at most 300 seconds apart, are paired, so that the whole episode fits best, and src/chains.stet mends a row of skips. Edges wait in src/backlog.stet until later windows can't change that.
 6. **Label** (src/findings.stet). Dips are skips, bumps are replays, and unmatched falls are departures. With `--stages`, edges also wait until src/search.stet has looked for troughs among them, by the rules in src/troughs.stet.
 7. **Print** (src/answer.stet, src/report.stet, src/cells.stet). src/leads.stet gives each skip its lead. However the input was read, the findings end up in an `Answer`, whose table is printed.
 
@@ -151,7 +164,8 @@ And on any run:
 
 ### Only tested
 - That skips, replays and departures have the right size, and are found at the right second on curves that aren't clean. The tests use clean shapes of any height, generated staircases, edges that are part step and part slope, and simulated audiences of 2,000 viewers.
-- That noise and gentle drift give no rows. **A steep decline with a little noise does give false departures, and sometimes a false skip,** most often in the first minutes. REVIEWS.md has examples.
+- That noise and slow declines give no rows, and that people who are slow to skip give one. src/draws.tests draws 100 curves of each kind.
+- That a row of skips gets its buttons, and that a run which ends in a fall doesn't.
 - That edges over five minutes apart leave each other free to pair, and don't hide a skip between them.
 - That troughs are found, chosen and turned into rows as above, with each of their thresholds at its limit, and that the other edges are then paired as before.
 - That an episode with no trough gets the same answer with `--stages` as without.

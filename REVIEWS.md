@@ -1,4 +1,5 @@
 # Reviews
+The four bugs below have been mended, and the owner has settled the other matters. README.md gives the limits that remain.
 
 ## 2027-01-08, at 7b24383
 One bug. Curves are written as seconds×plays, and `20×(1000→500)` is a ramp of 20 seconds.
