@@ -5,21 +5,16 @@ None.
 
 ## Rules that must always hold
 1. A skip is suggested only where the audience leaves and then comes back, so a curve that never rises gives none. In a trough, they may be away from second 0, and come back only at its end.
-2. Each suggested skip is a range of whole seconds inside the episode, and no two share a second. Only a trough's may start at second 0, or where another ends.
+2. Each skip or replay is a range of whole seconds inside the episode, and lasts at most five minutes. No two skips share a second, and only a trough's may start at second 0, or where another ends.
 3. An episode with too few plays gets no suggestions.
 4. A skip button doesn't jump over a stretch that people mostly watch. For a trough's skip, that means that most of its seconds have at least 5% fewer plays than some second after the trough.
-5. A clear departure, or a clear skip or replay of up to five minutes, is found at the second where it happens, and noise or a slow decline isn't taken for one, within the limits that README.md gives. A trough's edges go by its own rules, which are there too.
+5. A clear skip, replay or departure is found at the second where it happens, and noise or a slow decline isn't taken for one, within the limits that README.md gives. On a clean curve those seconds are exact, and a dip or a bump that's too long gives a departure, if its fall is large enough. With `--stages`, a trough comes first, and goes by its own rules.
 6. A damaged file is refused, and never gives buttons at the wrong seconds.
-7. One set of thresholds applies to a whole curve, however large its totals are.
-8. No skip or replay is longer than five minutes, whether the input is a short file, a long file or a pipe.
-9. A clean dip or bump of up to five minutes is found at its exact seconds, and the fall of a longer one is listed as a departure, if it's as large as a departure must be. With `--stages`, an opening trough comes first.
-10. Troughs are only looked for with `--stages`, and an episode that has none gets the same answer with it as without.
-11. A trough's edges are in no other skip, replay or departure, and no pair reaches across a trough.
-12. `--lead` only moves the starts of skips. It never adds or removes a row, or changes where a button lands. Rules 5 and 9 say where a skip is found, and it's shown from the earliest second, up to N before that, at which the other rules hold.
+7. One set of thresholds applies to a whole curve, however large its totals are and however it's read.
+8. `--stages` changes the answer only for an episode that has a trough. A trough's edges are in no other skip, replay or departure, and no pair reaches across it.
+9. `--lead N` only moves the starts of skips, each to the earliest second, up to N before where it's found, at which the other rules hold. It never adds or removes a row, or changes where a button lands.
 
 ## Other rules that a user would notice
-- An episode has too few plays if it averages under 200 a second, or under `--min-plays`. It then gets no replays or departures either.
-- A run reads one episode, with one total on each line, starting with second 0. The last line needs no newline.
 - A total is from 0 to 4,294,967,295. Spaces around it, CR LF and a byte-order mark are allowed. A heading, a blank line or an empty file is refused.
 - A damaged pipe is read to its end before it's refused, so that its writer doesn't fail too. If it never ends, neither does the command.
 - A file of over 512 KB that changes while it's read is refused as busy, with exit code 2. A change that keeps both its size and its time of last change may not be noticed.
@@ -36,7 +31,6 @@ None.
 - An edge's size includes the drift in the seconds beside it. So a small, gradual skip can be listed as a departure where the audience is shrinking fast, as in the first minute.
 - A skip can be listed as a departure if over one and a half times as many people drift away during it as skip it, since too little of it is then lower than what follows.
 - Two edges are similar enough to pair if the smaller is at least half of the larger.
-- Edges that are over 300 seconds apart are never a pair. Each is free to pair with another, and they don't hide a skip between them.
 - There's no shortest skip, and one second is enough to count as coming back.
 - Outside a trough, one rise answers one fall. If people leave at three separate points and all land on the same second, each fall may be too small for the rise, and they're listed as departures.
 - An unmatched fall that's in no trough is a departure even if the audience returns some other way: over more than a minute, in several small steps, or straight into a replay that makes the rise over twice the fall.
@@ -47,4 +41,4 @@ None.
 - Second 0 counts as an edge when troughs are compared, so an opening trough wins a tie.
 - A trough's edges need only be large enough to be found, which is 2.5%. It's the depths that need 5%.
 - With `--stages`, any lasting rise of 5% that's the first edge, and is in the first five minutes, gives a skip from second 0. Totals can't tell those who skip a recap from those who join late.
-- A skip's lead may cover a departure, or the end of a replay. Those are listed as they are without it.
+- A skip's lead may cover a departure, or the end of a replay.
