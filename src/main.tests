@@ -115,6 +115,28 @@ test "a dip that's too long doesn't hide a skip inside it" with scenarios {
   )
 }
 
+test "a small bump inside a skip is a replay, and doesn't split the skip" with scenarios {
+  expect_table(
+    [(60, 1000), (40, 500), (20, 600), (40, 500), (100, 1000)],
+    [
+      "kind    start  end  plays  share  time",
+      "skip       60  160    500    50%  1:00-2:40",
+      "replay    100  120    100    17%  1:40-2:00",
+    ],
+  )
+}
+
+test "the largest totals get their exact plays and shares" with scenarios {
+  expect_table(
+    [(30, 4294967295), (40, 0), (330, 4294967295), (30, 2147483648)],
+    [
+      "kind       start  end       plays  share  time",
+      "skip          30   70  4294967295   100%  0:30-1:10",
+      "departure    400    -  2147483647    50%  6:40",
+    ],
+  )
+}
+
 // Each word is a total, which lasts for `period` seconds.
 fn counts_in(text: [u8], period: Int = 1) -> List<(Int, Int)> {
   text.words().map(word => (period, word.to_int() else panic("each word is a total")))
@@ -388,6 +410,30 @@ test "only the first of a trough's skips has room for a lead, which may reach se
   )
 }
 
+test "a lead of under 10 is cut short wherever the whole of it would break a rule" with scenarios {
+  early = [(4, 1000), (50, 600), (6, 1000), (40, 600)]
+  expect_table(
+    early + [(320, 1000), (297, 600), (323, 1000), (4, 600), (40, 1000)],
+    [
+      "kind  start   end  plays  share  time",
+      "skip      1    54    400    40%  0:01-0:54",
+      "skip     55   100    400    40%  0:55-1:40",
+      "skip    417   717    400    40%  6:57-11:57",
+      "skip   1037  1044    400    40%  17:17-17:24",
+    ],
+    "--lead 8",
+  )
+  expect_table(
+    [(4, 1000), (40, 750), (50, 500), (400, 1000)],
+    [
+      "kind  start  end  plays  share  time",
+      "skip      0   44    250    25%  0:00-0:44",
+      "skip     44   94    500    50%  0:44-1:34",
+    ],
+    "--stages --lead 6",
+  )
+}
+
 test "a lead gives no suggestions to an episode with too few plays" with scenarios {
   input = lines_of([(30, 1000), (60, 600), (200, 1000)])
   with_tool(() => {
@@ -415,6 +461,15 @@ test "a skip can be one second long, and the last line needs no newline" with sc
   with_tool(() => {
     expect run_command("", input: input.trim_end()) == CommandResult {
       stdout: "kind  start  end  plays  share  time\nskip     20   21    500    50%  0:20-0:21\n",
+    }
+  })
+}
+
+test "a pipe may have a byte-order mark, spaces and CR LF" with scenarios {
+  lines = steps([(20, 1000), (15, 700), (20, 1000)]).map(total => " {total} ")
+  with_tool(() => {
+    expect run_command("-", input: "\u{feff}" + lines.join("\r\n")) == CommandResult {
+      stdout: "kind  start  end  plays  share  time\nskip     20   35    300    30%  0:20-0:35\n",
     }
   })
 }
@@ -457,6 +512,24 @@ test "damaged input exits with 1, and prints no findings" with scenarios {
 
     expect run_command("", input: "")
       == CommandResult { exit_code: 1, stderr: "scenes: the input is empty\n" }
+  })
+}
+
+test "a blank line is refused, and a skip before it isn't printed" with scenarios {
+  input = lines_of([(30, 1000), (30, 600), (30, 1000)]) + "\n" + lines_of([(10, 1000)])
+  with_tool(() => {
+    expect run_command("", input: input) == CommandResult {
+      exit_code: 1,
+      stderr: "scenes: line 91: expected a whole number of plays\n",
+    }
+  })
+}
+
+test "a total that's too large is refused, by its line number" with scenarios {
+  with_tool(() => {
+    write_file("file", "1000\n".repeat(11) + "4294967296\n" + "1000\n".repeat(10))
+    expect run_command("file")
+      == CommandResult { exit_code: 1, stderr: "scenes: line 12: more than 4,294,967,295 plays\n" }
   })
 }
 
