@@ -45,24 +45,52 @@ fn is_in_flight(step: Edge, all: [Edge], plays: [u32]) -> Bool {
     and background.slope_at(plays, step.second, step.direction() is :rise) > 0
 }
 
+// It's at least 5 seconds long, and any two levels differ by more than 2.5%.
 data Plateau { extra_seconds: u8, level: u8 }
 
-// Each plateau is at least 5 seconds long, and any two levels differ by more than 2.5%.
-test "every step of a clean staircase is found exactly, unless it may be a slope" (
-  stairs: List<Plateau>,
-) {
-  var plays = steps([(300, 1000)]), expected = List<Edge>()
-  for stair in stairs {
-    previous = plays[plays.size - 1]
-    level = 100 * u32(stair.level % 30)
-    if level != previous { expected.push(edge(plays.size, previous, level)) }
-    plays += steps([(5 + Int(stair.extra_seconds), Int(level))])
+fn Plateau.part(self) -> (Int, Int) { (5 + Int(@extra_seconds), 100 * Int(@level % 30)) }
+
+data Staircase { true_edges: List<Edge>, in_flights: List<Edge>, found: List<Edge> }
+
+fn Staircase.of(parts: [(Int, Int)]) -> Staircase {
+  plays = steps([(300, 1000)] + parts)
+  var true_edges = List<Edge>()
+  for t in 1..plays.size {
+    if plays[t] != plays[t - 1] { true_edges.push(edge(t, plays[t - 1], plays[t])) }
   }
 
-  found = find(plays, 200)
-  certain = expected.filter(step => not is_in_flight(step, expected, plays))
-  if certain == expected { expect found == expected }
-  expect certain.all(step => found.any(one => one.second == step.second))
+  in_flights = true_edges.filter(step => is_in_flight(step, true_edges, plays))
+  Staircase { true_edges, in_flights, found: find(plays, 200) }
+}
+
+// A level is taken up to 75 seconds from its edge, so a step that's missed can change those nearer.
+fn Staircase.away_from_flights(self, all: [Edge]) -> List<Edge> {
+  all.filter(one => @in_flights.all(step => (step.second - one.second).abs() > 75))
+}
+
+test "every step of a staircase is found exactly, away from any flight that may be a slope" (
+  plateaus: List<Plateau>,
+) {
+  stairs = Staircase.of(plateaus.map(plateau => plateau.part()))
+  expect stairs.away_from_flights(stairs.found) == stairs.away_from_flights(stairs.true_edges)
+  for step in stairs.true_edges {
+    expect stairs.in_flights.has(step) or stairs.found.any(one => one.second == step.second)
+  }
+}
+
+// Generated staircases seldom have a flight, so this gives each one.
+test "the steps before and after a flight keep their levels, and gain no other edges" (
+  earlier: List<Plateau>,
+  later: List<Plateau>,
+  extra_seconds: u8,
+  is_rising: Bool,
+) {
+  var flight =
+    List.filled_by(20, i => Plateau { extra_seconds: extra_seconds % 8, level: u8(25 - i) })
+  if is_rising { flight.reverse() }
+  plateaus = earlier.first_items(4) + flight + later.first_items(4)
+  stairs = Staircase.of(plateaus.map(plateau => plateau.part()))
+  expect stairs.away_from_flights(stairs.found) == stairs.away_from_flights(stairs.true_edges)
 }
 
 test "a cluster of steps that go both ways isn't a slope" {
