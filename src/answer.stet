@@ -109,7 +109,7 @@ pub fn Draft.add_piece(edit self, edit piece: Piece, is_last: Bool, text: ProofO
 
 // The same, for a piece that has been surveyed.
 pub fn Draft.add(edit self, survey: Survey, text: ProofOnly<List<u8>>) {
-  proved require @finder.cutter.leads_to(survey.window), is_whole(@text) or text.is_empty()
+  proved require @finder.cutter.expects(survey.window), is_whole(@text) or text.is_empty()
   proved require survey.min_plays == @finder.min_plays
   proved require spells(text, survey.window.plays[@finder.cutter.overlap.size..])
   claim @text == old @text + text

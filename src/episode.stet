@@ -204,8 +204,7 @@ fn Gatherer.add(edit self, part: Part, survey: Survey) fails Damaged | Changed {
   if part.problem is some(problem) { fail @draft.damage(part.piece, problem, part.text) }
 
   (cutter, window) = (@draft.finder.cutter, survey.window)
-  if not cutter.leads_to(window)
-      or window.plays.size != cutter.overlap.size + part.piece.seconds() {
+  if not cutter.expects(window) or window.plays.size != cutter.overlap.size + part.piece.seconds() {
     out_of_turn()
   }
 

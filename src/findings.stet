@@ -205,7 +205,7 @@ pub fn Finder.add_piece(edit self, edit piece: Piece, is_last: Bool) -> Findings
 
 // Returns the findings that are now certain, which all come after those that it returned before.
 pub fn Finder.add(edit self, survey: Survey) -> Findings {
-  proved require @cutter.leads_to(survey.window), survey.min_plays == @min_plays
+  proved require @cutter.expects(survey.window), survey.min_plays == @min_plays
   claim @curve == old @curve + survey.window.plays[old @cutter.overlap.size..]
   claim @found == (old @found).plus(result)
   claim (old self).settled() <= @settled() and result.are_between((old self).settled(), @settled())

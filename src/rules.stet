@@ -244,13 +244,13 @@ pub spec fn are_apart(skips: [Skip]) -> Bool {
 
 pub spec fn is_before(skip: Skip, later: Skip) -> Bool {
   if skip is :staged(a) and later is :staged(b) {
-    leads(a, b)
+    is_staged_before(a, b)
   } else {
     end_of(skip) < start_of(later)
   }
 }
 
-pub spec fn leads(skip: Staged, later: Staged) -> Bool {
+pub spec fn is_staged_before(skip: Staged, later: Staged) -> Bool {
   skip.trough_end < later.start or (skip.trough_end == later.trough_end and skip.end <= later.start)
 }
 

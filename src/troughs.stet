@@ -50,7 +50,7 @@ pub spec fn are_skips_of(
 
 pub spec fn are_in_turn(found: [Staged]) -> Bool {
   every j in 0..found.size {
-    every i in 0..j { rules.leads(found[i], found[j]) }
+    every i in 0..j { rules.is_staged_before(found[i], found[j]) }
   }
 }
 

@@ -10,20 +10,22 @@ import ./search
 import ./thresholds { max_block_seconds, max_width }
 import ./troughs
 
-// A window's first block lacks its earlier neighbor.
-const lead = 2 * max_block_seconds
+// A window has this many seconds before those that it answers for, since its first block lacks its
+// earlier neighbor.
+const context_before = 2 * max_block_seconds
 
-// Its last block can be twice as long as the real one, and the block before is judged by it.
-const lag = 4 * max_block_seconds
+// It has this many after them, since its last block can be twice as long as the real one, and the
+// block before is judged by it.
+const context_after = 4 * max_block_seconds
 
-expect lead >= max_block_seconds + max_width + edges.influence
-expect lag >= 3 * max_block_seconds + max_width + edges.influence
+expect context_before >= max_block_seconds + max_width + edges.influence
+expect context_after >= 3 * max_block_seconds + max_width + edges.influence
 
 // A window has all the plays that are needed for the troughs that are chosen as it's added.
-expect lead >= search.delay and lag >= troughs.stay_seconds
+expect context_before >= search.delay and context_after >= troughs.stay_seconds
 
 // The most seconds that a window shares with the next.
-const max_overlap = max_block_seconds + lead + lag
+const max_overlap = max_block_seconds + context_before + context_after
 
 // `plays[0]` is second `origin` of the curve. The window answers for `plays[start..end]`.
 pub data Window { plays: [u32], origin: Size, start: Size, end: Size, is_last: Bool }
@@ -102,20 +104,20 @@ pub type Cutter {
   pub readonly done: Size = 0,
   pub readonly has_ended: Bool = false,
 }
-  claim (@origin == 0 or @done >= lead) and (not @has_ended or @done == @overlap.size)
+  claim (@origin == 0 or @done >= context_before) and (not @has_ended or @done == @overlap.size)
   claim @done <= @overlap.size <= max_overlap, @origin + @overlap.size <= max_seconds
 
 pub fn Cutter.new() -> Cutter { Cutter {} }
 pub fn Cutter.seconds(self) -> Size { @origin + @overlap.size }
 
 fn Cutter.end_of(self, seconds: Size, is_last: Bool) -> Size {
-  if is_last { seconds } else { max(seconds - lag, @done) }
+  if is_last { seconds } else { max(seconds - context_after, @done) }
 }
 
 // Makes a window of the curve's next piece, which may be of any size.
 pub fn Cutter.place(self, edit piece: Piece, is_last: Bool) -> Place {
   claim piece.plays() == (old piece).plays() and piece.has(result) and result.is_last == is_last
-  claim (@has_ended or @leads_to(piece.window(result)))
+  claim (@has_ended or @expects(piece.window(result)))
     and piece.window(result).plays == @overlap + piece.plays()
 
   if @seconds() + piece.seconds() > max_seconds { too_long() }
@@ -128,7 +130,7 @@ pub fn Cutter.place(self, edit piece: Piece, is_last: Bool) -> Place {
 fn too_long() -> never { panic("no curve is a billion years long") }
 
 // Whether the window takes up exactly where the last one left off.
-pub fn Cutter.leads_to(self, window: Window) -> Bool {
+pub fn Cutter.expects(self, window: Window) -> Bool {
   not @has_ended
     and window.origin == @origin
     and window.start == @done
@@ -138,11 +140,11 @@ pub fn Cutter.leads_to(self, window: Window) -> Bool {
 
 // Keeps what the next window shares with this one.
 pub fn Cutter.pass(edit self, window: Window) {
-  proved require @leads_to(window)
+  proved require @expects(window)
   claim window.origin <= @origin and @origin + @done == window.origin + window.end
   claim @has_ended == window.is_last and @overlap == window.plays[@origin - window.origin..]
 
-  dropped = max(window.end - lead, 0).round_down(max_block_seconds)
+  dropped = max(window.end - context_before, 0).round_down(max_block_seconds)
   (@origin, @done) = (@origin + dropped, window.end - dropped)
   @has_ended = window.is_last
   @overlap.clear()

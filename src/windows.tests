@@ -9,10 +9,10 @@ test "only the window that comes next is taken for it" {
   first_place = cutter.place(edit first, false)
   cutter.pass(first.window(first_place))
   place = cutter.place(edit second, false)
-  expect cutter.leads_to(second.window(place))
+  expect cutter.expects(second.window(place))
 
-  expect not cutter.leads_to(first.window(first_place))
-  expect not cutter.leads_to(second.window(Place { ..place, origin: place.origin + 512 }))
+  expect not cutter.expects(first.window(first_place))
+  expect not cutter.expects(second.window(Place { ..place, origin: place.origin + 512 }))
   second.buffer[each(place.offset, max_overlap - 1)] += 1
-  expect not cutter.leads_to(second.window(place))
+  expect not cutter.expects(second.window(place))
 }

@@ -115,7 +115,10 @@ proof fn all_before(
   require is_sound(Found {}.plus(found), curve, min_plays, start, end),
     found.are_between(start, end)
   require end <= next.trough_end, rules.is_alone(next, Found {}.plus(found))
-  require every skip in found.skips { skip is not :staged(staged) or rules.leads(staged, next) }
+  require every skip in found.skips {
+    skip is not :staged(staged) or rules.is_staged_before(staged, next)
+  }
+
   claim is_sound(Found {}.plus(found), curve, min_plays, start, min(end, next.start))
   claim found.are_between(start, min(end, next.start))
 }
