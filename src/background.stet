@@ -6,7 +6,7 @@
 part proofs/background
 
 import masks
-import ./clean { is_clean, step_at }
+import ./clean { moves_once_each_way, step_at }
 import ./marks
 import ./thresholds {
   fewest_changes, max_block_seconds, max_noise_share, max_width, near_counts, noise_factor,
@@ -24,7 +24,7 @@ type Period = Int where 1 <= it <= near_counts
 // around it.
 pub fn stands_out(curve: Smoothed, second: Size, width: Width) -> Bool {
   proved require width <= second <= curve.seconds - width
-  claim result or not is_clean(curve.plays)
+  claim result or not moves_once_each_way(curve.plays)
 
   period = period_at(curve.plays, second) else return true
   before = curve.plays_in(second - width, second)
@@ -82,7 +82,7 @@ pub inline fn drift(slope: Slope, seconds: Size) -> Int {
 // gap between them. Returns none if the curve is still on both sides.
 simd fn period_at(plays: [u32], second: Size) -> Period? {
   proved require second <= plays.size
-  claim result is none or not is_clean(plays)
+  claim result is none or not moves_once_each_way(plays)
 
   earlier = plays[..second].last_items(near_counts + 1)
   later = plays[second..].first_items(near_counts + 1)
@@ -90,7 +90,7 @@ simd fn period_at(plays: [u32], second: Size) -> Period? {
   (side, changes) = if back.count_ones() >= on.count_ones() { (earlier, back) } else { (later, on) }
   count = changes.count_ones()
   spec start = if back.count_ones() >= on.count_ones() { second - earlier.size } else { second }
-  proof if is_clean(plays) { clean_is_still(plays, start, changes) }
+  proof if moves_once_each_way(plays) { two_steps_are_still(plays, start, changes) }
   if count < fewest_changes { return none }
 
   // A change to the side's last second isn't seen to be repeated.

@@ -2,7 +2,7 @@
 // they're paired.
 part proofs/backlog
 
-import ./clean { is_simple, step_at }
+import ./clean { is_clean, step_at }
 import ./edges { Edge, are_the_steps, is_in_order, is_moved, is_on_curve, is_part_of }
 import ./pairs { Link, are_by_closing, are_near, are_neighbors, is_open, reach }
 import ./thresholds { max_pair_seconds }
@@ -19,7 +19,7 @@ pub spec fn are_genuine(edges: [Edge], links: [Link], plays: [u32], start: Int, 
     and every link in links { link.is_genuine(edges, plays) }
 }
 
-// Whether the edges are a simple curve's steps, which are linked if there are two that are near.
+// Whether the edges are a clean curve's steps, which are linked if there are two that are near.
 pub spec fn are_linked_steps(
   edges: [Edge],
   links: [Link],
@@ -35,7 +35,7 @@ pub spec fn are_linked_steps(
 // is nearly all of the work, and doesn't depend on any other window.
 pub fn candidates_in(window: Window, min_plays: u32) -> Candidates {
   claim are_genuine(result.edges, result.links, window.plays, window.start, window.end)
-  claim if is_simple(window.plays, min_plays)
+  claim if is_clean(window.plays, min_plays)
       and (window.plays.size >= 5 or window.start == window.end) {
     are_linked_steps(result.edges, result.links, window.plays, window.start, window.end)
   }
@@ -44,7 +44,7 @@ pub fn candidates_in(window: Window, min_plays: u32) -> Candidates {
 
   found = edges.find(window.plays, min_plays, window.start, window.end)
   links = pairs.candidates(window.plays, found)
-  proof if is_simple(window.plays, min_plays) and window.plays.size >= 5 {
+  proof if is_clean(window.plays, min_plays) and window.plays.size >= 5 {
     steps_make_a_pair(found, window.plays, min_plays)
   }
 
@@ -71,7 +71,7 @@ pub spec fn Backlog.follows(self, curve: [u32]) -> Bool {
     and are_closed_before(@origin, @edges)
 }
 
-// Whether it holds a simple curve's steps, but for any that are too early to pair with the rest.
+// Whether it holds a clean curve's steps, but for any that are too early to pair with the rest.
 pub spec fn Backlog.holds_the_steps(self, curve: [u32]) -> Bool {
   are_linked_steps(@edges, @links, curve, @settled(), @seconds())
     and is_flat_before(@settled(), curve)
@@ -120,8 +120,8 @@ pub fn Backlog.add(
   claim every edge in result.edges { edge.second < horizon }
   claim if window.is_last { @is_empty() }
 
-  // A simple curve's steps are all returned, and together if they're near.
-  spec has_steps = is_simple(curve, min_plays)
+  // A clean curve's steps are all returned, and together if they're near.
+  spec has_steps = is_clean(curve, min_plays)
     and (old self).holds_the_steps(curve)
     and (window.origin == 0 or window.start > 0)
     and are_linked_steps(found.edges, found.links, window.plays, window.start, window.end)

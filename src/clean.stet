@@ -7,7 +7,7 @@ pub spec fn step_at(plays: [u32], second: Int) -> Int {
 }
 
 // Whether it falls at most once, and rises at most once.
-pub spec fn is_clean(plays: [u32]) -> Bool {
+pub spec fn moves_once_each_way(plays: [u32]) -> Bool {
   opaque
 
   every later in 0..plays.size {
@@ -18,7 +18,7 @@ pub spec fn is_clean(plays: [u32]) -> Bool {
 pub spec fn are_unlike(a: Int, b: Int) -> Bool { not (a > 0 and b > 0) and not (a < 0 and b < 0) }
 
 pub proof fn steps_are_unlike(plays: [u32], a: Int, b: Int) {
-  require is_clean(plays), a != b
+  require moves_once_each_way(plays), a != b
   claim are_unlike(step_at(plays, a), step_at(plays, b))
 }
 
@@ -28,12 +28,12 @@ pub spec fn is_clear(plays: [u32], second: Int, min_plays: Int) -> Bool {
     and 40 * step_at(plays, second).abs() >= max(max(plays[second - 1], plays[second]), min_plays)
 }
 
-// Whether it's clean, its steps are clear, neither is over twice the other, and its totals are ones
-// that the vector code handles.
-pub spec fn is_simple(plays: [u32], min_plays: u32) -> Bool {
+// README.md's clean curve: it moves at most once each way, its steps are clear, neither is over
+// twice the other, and its totals are ones that the vector code handles.
+pub spec fn is_clean(plays: [u32], min_plays: u32) -> Bool {
   opaque
 
-  is_clean(plays)
+  moves_once_each_way(plays)
     and (every total in plays { total < 134_217_728 })
     and (every t in 0..plays.size { step_at(plays, t) == 0 or is_clear(plays, t, min_plays) })
     and every a in 0..plays.size {
@@ -48,15 +48,15 @@ pub proof fn flat_between(plays: [u32], start: Int, end: Int) {
   claim every t in start..end { plays[t] == plays[start] }
 }
 
-pub proof fn part_is_simple(part: [u32], curve: [u32], origin: Int, min_plays: u32) {
+pub proof fn part_is_clean(part: [u32], curve: [u32], origin: Int, min_plays: u32) {
   require 0 <= origin <= curve.size - part.size, curve[origin..origin + part.size] == part
   claim every t in 1..part.size { step_at(part, t) == step_at(curve, origin + t) }
-  claim if is_simple(curve, min_plays) { is_simple(part, min_plays) }
+  claim if is_clean(curve, min_plays) { is_clean(part, min_plays) }
 }
 
-// Any three levels make a simple curve, if they're a dip or a bump with similar sides, of which one
+// Any three levels make a clean curve, if they're a dip or a bump with similar sides, of which one
 // moves 5%.
-pub proof fn three_levels_are_simple(plays: [u32], start: Int, end: Int, min_plays: u32) {
+pub proof fn three_levels_are_clean(plays: [u32], start: Int, end: Int, min_plays: u32) {
   require 0 < start < end < plays.size
 
   spec (before, inside, after) = (Int(plays[0]), Int(plays[start]), Int(plays[end]))
@@ -72,5 +72,5 @@ pub proof fn three_levels_are_simple(plays: [u32], start: Int, end: Int, min_pla
   require 20 * opening >= max(max(before, inside), min_plays)
     or 20 * closing >= max(max(after, inside), min_plays)
 
-  claim is_simple(plays, min_plays)
+  claim is_clean(plays, min_plays)
 }

@@ -1,7 +1,7 @@
 // Measures each sharp rise or fall on the curve itself.
 must not panic
 
-import ./clean { is_simple, step_at }
+import ./clean { is_clean, step_at }
 import ./plain/edges as plain
 import ./sightings { Direction, Sighting, are_in_order, is_sighted }
 import ./thresholds { faintest_change, level_reach, level_seconds, max_spread, rest_seconds }
@@ -79,7 +79,7 @@ pub fn find(plays: [u32], min_plays: u32, start: Size = 0, end: Size = 1 << 48) 
   tested claim result == plain.find(plays, min_plays).filter(edge => start <= edge.second < end)
   claim every edge in result { start <= edge.second < end and is_on_curve(edge, plays) }
   claim is_in_order(result)
-  claim if is_simple(plays, min_plays) and plays.size >= 5 {
+  claim if is_clean(plays, min_plays) and plays.size >= 5 {
     are_the_steps(result, plays, start, end)
   }
 

@@ -3,7 +3,7 @@ part proofs/findings
 
 import ./backlog { Backlog, Candidates, are_genuine, are_linked_steps }
 import ./chains
-import ./clean { is_simple, step_at }
+import ./clean { is_clean, step_at }
 import ./edges { Edge, is_in_order, is_on_curve, is_part_of }
 import ./pairs { Link, Pair, is_distinct }
 import ./plain/findings as plain
@@ -112,7 +112,7 @@ pub type Survey {
   plays: i128,
 }
   claim are_genuine(@candidates.edges, @candidates.links, @window.plays, @window.start, @window.end)
-  claim if is_simple(@window.plays, @min_plays)
+  claim if is_clean(@window.plays, @min_plays)
       and (@window.plays.size >= 5 or @window.start == @window.end) {
         are_linked_steps(
           @candidates.edges, @candidates.links, @window.plays, @window.start, @window.end,
@@ -152,7 +152,7 @@ pub type Finder {
   claim not @cutter.has_ended or (@backlog.is_empty() and @search.skips.is_empty())
   claim @with_stages or not @has_met_trough()
   claim not @cutter.has_ended or @has_met_trough() or misses_no_step(@found, @curve, @min_plays)
-  claim if not @cutter.has_ended and not @has_met_trough() and is_simple(@curve, @min_plays) {
+  claim if not @cutter.has_ended and not @has_met_trough() and is_clean(@curve, @min_plays) {
     @backlog.holds_the_steps(@curve)
       and misses_none_before(@backlog.settled(), @found, @curve, @min_plays)
   }
@@ -218,9 +218,9 @@ pub fn Finder.add(edit self, survey: Survey) -> Findings {
   proof still_sound(@found, old @curve, @curve, @min_plays, settled)
   proof search.still_follows(@search, old @curve, @curve, @min_plays, @backlog.seconds())
   proof sums_join(@curve, window.plays, window.origin, window.start, window.end)
-  proof if is_simple(@curve, @min_plays) and not (old self).has_met_trough() {
-    clean.part_is_simple(old @curve, @curve, 0, @min_plays)
-    clean.part_is_simple(window.plays, @curve, window.origin, @min_plays)
+  proof if is_clean(@curve, @min_plays) and not (old self).has_met_trough() {
+    clean.part_is_clean(old @curve, @curve, 0, @min_plays)
+    clean.part_is_clean(window.plays, @curve, window.origin, @min_plays)
     backlog.still_holds(@backlog, old @curve, @curve)
     still_misses_none(@found, old @curve, @curve, @min_plays, paired)
   }
@@ -252,7 +252,7 @@ pub fn Finder.add(edit self, survey: Survey) -> Findings {
   }
 
   proof sound_joins(@found, found, @curve, @min_plays, settled, min(end, @search.settled()))
-  proof if is_plain and is_simple(@curve, @min_plays) and (@curve.size >= 5 or not window.is_last) {
+  proof if is_plain and is_clean(@curve, @min_plays) and (@curve.size >= 5 or not window.is_last) {
     labeled_steps(edges, linked, found, @found, @curve, @min_plays, paired, end)
   }
 

@@ -1,5 +1,5 @@
 // The rules that findings keep, in terms of the curve alone. Only claims use this.
-import ./clean { is_simple, step_at }
+import ./clean { is_clean, step_at }
 import ./edges { Edge, is_on_curve }
 import ./findings { Findings }
 import ./pairs { Pair, has_no_lapse, is_mostly_above, is_mostly_below }
@@ -34,12 +34,12 @@ pub spec fn keeps_the_rules(found: Found, plays: [u32], min_plays: u32) -> Bool 
     and (not never_rises(plays) or (found.skips.is_empty() and found.replays.is_empty()))
 }
 
-// Whether a simple curve's dip of up to five minutes is a skip, such a bump is a replay, and any
+// Whether a clean curve's dip of up to five minutes is a skip, such a bump is a replay, and any
 // other fall is a departure, at their exact seconds, if a step moves 5%.
 pub spec fn misses_no_step(found: Found, plays: [u32], min_plays: u32) -> Bool {
   opaque
 
-  not is_simple(plays, min_plays)
+  not is_clean(plays, min_plays)
     or plays.size < 5
     or misses_none_before(plays.size, found, plays, min_plays)
 }

@@ -4,7 +4,7 @@
 // An edge makes a peak at most widths, and only the finest matters. So this starts from the finest,
 // and doesn't look at a wider peak whose top is inside an edge that it already has.
 import ./background
-import ./clean { is_clean, is_clear, step_at }
+import ./clean { moves_once_each_way, is_clear, step_at }
 import ./marks { Marks }
 import ./thresholds {
   block_widths, faintest_change, max_block_seconds, max_gap, max_spread, noise_factor, peak_foot,
@@ -65,7 +65,7 @@ spec fn View.is_of(self, curve: Smoothed) -> Bool {
 }
 
 // A shorter curve may have more changes than not.
-pub spec fn is_noiseless(plays: [u32]) -> Bool { is_clean(plays) and plays.size >= 5 }
+pub spec fn is_noiseless(plays: [u32]) -> Bool { moves_once_each_way(plays) and plays.size >= 5 }
 
 // Whether there's a sighting at this second that goes the way of its step.
 pub spec fn is_sighted(second: Int, sightings: [Sighting], plays: [u32]) -> Bool {
@@ -395,7 +395,7 @@ fn View.peak_at(self, curve: Smoothed, top: Size) -> Peak? {
 }
 
 proof fn step_stands_alone(curve: Smoothed, top: Size) {
-  require is_clean(curve.plays), 0 < top < curve.seconds
+  require moves_once_each_way(curve.plays), 0 < top < curve.seconds
   claim curve.change(top, 1) == step_at(curve.plays, top)
   claim top == 1 or clean.are_unlike(curve.change(top, 1), curve.change(top - 1, 1))
   claim top == curve.seconds - 1 or clean.are_unlike(curve.change(top, 1), curve.change(top + 1, 1))

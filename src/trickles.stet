@@ -1,7 +1,7 @@
 // Joins the sightings that are only the lumps of one slow edge. A small audience leaves a few at a
 // time, so some of those seconds are sighted, and the trickle between them isn't.
 import ./background
-import ./clean { is_clean, step_at }
+import ./clean { moves_once_each_way, step_at }
 import ./sightings { Sighting, are_in_order, is_sighted }
 import ./thresholds { max_gap, max_spread, rest_seconds, trickle_factor }
 import ./vectors { Smoothed }
@@ -10,7 +10,7 @@ import ./vectors { Smoothed }
 pub fn joined(curve: Smoothed, found: [Sighting]) -> List<Sighting> {
   proved require are_in_order(found, curve.seconds)
   claim are_in_order(result, curve.seconds)
-  claim if is_clean(curve.plays) {
+  claim if moves_once_each_way(curve.plays) {
     every t in 0..curve.seconds {
       if step_at(curve.plays, t) != 0 and is_sighted(t, found, curve.plays) {
         is_sighted(t, result, curve.plays)
@@ -38,9 +38,9 @@ pub fn joined(curve: Smoothed, found: [Sighting]) -> List<Sighting> {
   all
 }
 
-// Whether it's at a clean curve's only step that goes its way.
+// Whether it's at a step of a curve that has no other going its way, and at most one going back.
 spec fn is_lone_step(sighting: Sighting, plays: [u32]) -> Bool {
-  is_clean(plays) and sighting.direction.sign * step_at(plays, sighting.second) > 0
+  moves_once_each_way(plays) and sighting.direction.sign * step_at(plays, sighting.second) > 0
 }
 
 // Nowhere else does such a curve go that way.

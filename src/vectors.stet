@@ -6,7 +6,7 @@
 part proofs/vectors
 
 import masks
-import ./clean { is_clean, is_clear, step_at }
+import ./clean { moves_once_each_way, is_clear, step_at }
 import ./marks { Marks, are_ascending, group_seconds, page_seconds }
 import ./thresholds { faintest_change, max_width, width_count }
 
@@ -230,7 +230,7 @@ pub simd fn Smoothed.keep_tops(
   require 2 * width <= @seconds
   proved require marked.room() == rises.room() == falls.room() == padded(@seconds)
   claim marked.room() == padded(@seconds) and every top in result { top < padded(@seconds) }
-  claim if width == 1 and rises.is_empty() and falls.is_empty() and is_clean(@plays) {
+  claim if width == 1 and rises.is_empty() and falls.is_empty() and moves_once_each_way(@plays) {
     every t in 0..@seconds {
       if is_clear(@plays, t, 0) and (old marked).has(t) { comes_in_turn(t, result, @seconds) }
     }
@@ -239,7 +239,8 @@ pub simd fn Smoothed.keep_tops(
   var groups = marked.used_groups(), count: Size = 0
   var fresh = List.filled(groups.size, u16(0))
   spec used = groups
-  spec is_first_pass = width == 1 and rises.is_empty() and falls.is_empty() and is_clean(@plays)
+  spec is_first_pass =
+    width == 1 and rises.is_empty() and falls.is_empty() and moves_once_each_way(@plays)
   for i in 0..groups.size {
     invariant marked.room() == padded(@seconds) and count <= i
     invariant groups.size == fresh.size == used.size and groups[i..] == used[i..]
@@ -300,7 +301,7 @@ inline fn Smoothed.keep_group(
     t / group_seconds == group or marked.has(t) == (old marked).has(t)
   }
 
-  claim if width == 1 and rises.is_empty() and falls.is_empty() and is_clean(@plays) {
+  claim if width == 1 and rises.is_empty() and falls.is_empty() and moves_once_each_way(@plays) {
     every t in 2..@seconds - 1 {
       if t / group_seconds == group and is_clear(@plays, t, 0) and (old marked).has(t) {
         has_bit(result, t % group_seconds)
@@ -311,7 +312,10 @@ inline fn Smoothed.keep_group(
   start = group * group_seconds
   (peaks, falling) = peaks_in(@running[start..start + group_seconds + 2 * margin], width)
   prove every t in 2..@seconds - 1 {
-    if width == 1 and is_clean(@plays) and t / group_seconds == group and is_clear(@plays, t, 0) {
+    if width == 1
+        and moves_once_each_way(@plays)
+        and t / group_seconds == group
+        and is_clear(@plays, t, 0) {
       has_bit(peaks, t % group_seconds)
     }
   }
@@ -411,11 +415,14 @@ pub simd fn Smoothed.is_median_within(
   limit: u32,
 ) -> Bool {
   proved require start <= end <= @seconds
-  claim if width == 1 and is_clean(@plays) and 0 < start <= end - 4 { result }
+  claim if width == 1 and moves_once_each_way(@plays) and 0 < start <= end - 4 { result }
 
   near = @running[start..]
   until = margin + end - start
-  proof if is_clean(@plays) and 0 < start { clean_is_quiet(self, start, end, limit) }
+  proof if moves_once_each_way(@plays) and 0 < start {
+    two_steps_are_quiet(self, start, end, limit)
+  }
+
   var needed = (end - start + 1) / 2, at: Size = margin
   while at + 128 <= until {
     invariant margin <= at <= until

@@ -1,8 +1,8 @@
 part of background
 
 // Of three steps, two would go the same way.
-proof fn clean_is_still(plays: [u32], start: Int, changes: u64) {
-  require is_clean(plays)
+proof fn two_steps_are_still(plays: [u32], start: Int, changes: u64) {
+  require moves_once_each_way(plays)
   require every t in 0..64 {
     not has_bit(changes, t) or step_at(plays, start + t + 1) != 0
   }

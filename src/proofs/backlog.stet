@@ -25,9 +25,9 @@ proof fn joined_edges(
   }
 }
 
-// A simple curve has at most two steps, and two of them make a pair if they're near.
+// A clean curve has at most two steps, and two of them make a pair if they're near.
 pub proof fn steps_make_a_pair(found: [Edge], plays: [u32], min_plays: u32) {
-  require is_simple(plays, min_plays),
+  require is_clean(plays, min_plays),
     is_in_order(found),
     every edge in found { edges.is_step(edge, plays) }
   claim found.size <= 2
@@ -47,7 +47,7 @@ proof fn joined_steps(
   curve: [u32],
   min_plays: u32,
 ) {
-  require is_simple(curve, min_plays),
+  require is_clean(curve, min_plays),
     is_part_of(window.plays, curve, window.origin),
     window.origin == 0 or window.start > 0
   require 0 <= start <= window.origin + window.start,

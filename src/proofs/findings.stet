@@ -172,7 +172,7 @@ proof fn still_misses_none(found: Found, curve: [u32], longer: [u32], min_plays:
   claim misses_none_before(end, found, longer, min_plays)
 }
 
-// `found` is a simple curve's steps from second `start` to just before `end`.
+// `found` is a clean curve's steps from second `start` to just before `end`.
 proof fn labeled_steps(
   found: [Edge],
   links: [Link],
@@ -183,7 +183,7 @@ proof fn labeled_steps(
   start: Int,
   end: Int,
 ) {
-  require is_simple(curve, min_plays), backlog.is_flat_before(start, curve)
+  require is_clean(curve, min_plays), backlog.is_flat_before(start, curve)
   require is_in_order(found), every link in links { link.fits(found) }
   require are_linked_steps(found, links, curve, start, end)
   require labels_the_few(labeled, found, links, min_plays)

@@ -171,9 +171,9 @@ proof fn lanes_count(
   }
 }
 
-// At the finest width, all of a clean curve's changes are 0 but for one rise and one fall.
-proof fn clean_is_quiet(curve: Smoothed, start: Int, end: Int, limit: u32) {
-  require is_clean(curve.plays), 0 < start <= end <= curve.seconds
+// At the finest width, all of such a curve's changes are 0 but for one rise and one fall.
+proof fn two_steps_are_quiet(curve: Smoothed, start: Int, end: Int, limit: u32) {
+  require moves_once_each_way(curve.plays), 0 < start <= end <= curve.seconds
   decreases end - start
   claim count_within(curve.running[start..], margin, margin + end - start, 1, limit)
     >= end
@@ -182,7 +182,7 @@ proof fn clean_is_quiet(curve: Smoothed, start: Int, end: Int, limit: u32) {
       - Int(any t in start..end { step_at(curve.plays, t) < 0 })
 
   if start < end {
-    clean_is_quiet(curve, start, end - 1, limit)
+    two_steps_are_quiet(curve, start, end - 1, limit)
     finest_change(curve, end - 1)
   }
 }
