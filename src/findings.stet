@@ -2,7 +2,7 @@
 part proofs/findings
 
 import ./backlog { Backlog, Candidates, are_genuine, are_linked_steps }
-import ./chains
+import ./series
 import ./clean { is_clean, step_at }
 import ./edges { Edge, is_in_order, is_on_curve, is_part_of }
 import ./pairs { Link, Pair, is_distinct }
@@ -359,7 +359,7 @@ fn label(
   claim every pair in result.replays { is_linked(pair, edges, links) }
 
   var partners = pairs.partners(edges, links)
-  chains.mend(edit partners, edges, links, min_plays)
+  series.mend(edit partners, edges, links, min_plays)
 
   var dips = List<Link>(), replays = List<Pair>(), departures = List<Edge>()
   dips.reserve(edges.size / 2)

@@ -213,7 +213,7 @@ test "equal dips in a row are all skips, however many and long, and however they
   expect found.replays.is_empty() and found.departures.is_empty()
 }
 
-test "a row of dips is paired afresh only if each fall could pair with the next rise" {
+test "a series of dips is paired afresh only if each fall could pair with the next rise" {
   start = steps([(40, 1000), (200, 600), (10, 1000), (200, 600), (10, 1000)])
   as_scored = Places { departures: [40], replays: [(240, 250), (450, 460)] }
   expect places(start + steps([(300, 600), (600, 800)]))
@@ -229,7 +229,7 @@ test "and only if its first fall is large enough to be a departure" {
   expect places(steps([(40, 999), (200, 950)]) + rest) == Places { replays: [(240, 250)] }
 }
 
-test "rows of uneven dips are paired as the plain version pairs them" (seed: u32) {
+test "a series of uneven dips is paired as the plain version pairs it" (seed: u32) {
   var rng = random.new(seed), plays = steps([(40, 1000)])
   size = rng.between(30, 300)
   for _ in 0..12 {
@@ -344,7 +344,7 @@ test "edges don't pair across a trough" {
     == Places { skips: [(450, 470), (470, 490)], departures: [400] }
 }
 
-test "a clean dip is part of an opening trough if more come back than had started" {
+test "a clean dip is part of a trough from second 0 if more come back than had started" {
   expect places(steps([(30, 1000), (60, 600), (400, 1052)]), with_stages: true)?.skips == [(30, 90)]
   expect places(steps([(30, 1000), (60, 600), (400, 1053)]), with_stages: true)?.skips
     == [(0, 30), (30, 90)]

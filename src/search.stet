@@ -4,16 +4,16 @@ import ./backlog
 import ./edges { Edge, is_in_order, is_on_curve, is_part_of }
 import ./rules
 import ./skips { Staged }
-import ./troughs { are_edges_of, are_in_turn, are_skips_of, max_seconds }
+import ./troughs { are_edges_of, are_in_turn, are_skips_of, max_trough_seconds }
 import ./windows { Window }
 
 // A trough is chosen once the edges are known for `max_seconds` from its first rise, and it may
 // start as long before that rise.
-pub const delay = 2 * max_seconds
+pub const delay = 2 * max_trough_seconds
 
 pub type Search {
   pub readonly horizon: Size = 0,  // every trough that starts before this second has been found
-  edges: List<Edge> = [troughs.opening],  // from the horizon on
+  edges: List<Edge> = [troughs.stand_in_fall],  // from the horizon on
   pub readonly skips: List<Staged> = [],
 }
 
@@ -69,7 +69,7 @@ pub fn Search.add(
     }
 
     if edge.second < @horizon or edge.direction() is :fall { continue }
-    if edge.second + max_seconds > known and not window.is_last { break }
+    if edge.second + max_trough_seconds > known and not window.is_last { break }
 
     staged = skips_around(@edges, turn, @horizon, window, min_plays, curve)
     @horizon = 1 + (staged.last()?.trough_end else edge.second)
@@ -96,13 +96,14 @@ fn skips_around(
   claim every skip in result { skip.trough_end >= edges[turn].second }
 
   second = edges[turn].second
-  first = edges[..turn].partition_point(edge => edge.second < max(horizon, second - max_seconds))
+  first =
+    edges[..turn].partition_point(edge => edge.second < max(horizon, second - max_trough_seconds))
   if first == turn { return [] }
 
   var end = turn + 1
   while end < edges.size
       and edges[end].direction() is :rise
-      and edges[end].second < second + max_seconds {
+      and edges[end].second < second + max_trough_seconds {
     end += 1
   }
 

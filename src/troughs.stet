@@ -8,7 +8,7 @@ import ./skips { Staged }
 import ./windows { Window }
 
 // A trough lasts at most this long.
-pub const max_seconds = 300
+pub const max_trough_seconds = 300
 
 // The audience has to stay for more than half of this many seconds from a trough's last rise.
 pub const stay_seconds = 600
@@ -19,9 +19,9 @@ const faintest_depth = 20
 // A shorter stage is a skip only if none is deeper.
 const min_skip_seconds = 15
 
-// Those who skip an opening recap leave no fall, so this stands in for it. Its levels are only
-// there to make it a fall.
-pub const opening = Edge { second: 0, before: 1, after: 0 }
+// Those who skip from second 0 leave no fall, so this stands in for it. Its levels are only there
+// to make it a fall.
+pub const stand_in_fall = Edge { second: 0, before: 1, after: 0 }
 
 data Stage { start: Size, end: Size, level: u32 } where start < end
 
@@ -77,7 +77,7 @@ pub fn skips_among(
       last = first + count - 1
       if not are_enough(edges[first..last + 1]) { continue }
 
-      base = if edges[first] == opening { edges[last].after } else { edges[first].before }
+      base = if edges[first] == stand_in_fall { edges[last].after } else { edges[first].before }
       trough = Trough { stages: stages[first..last], base, rise: edges[last] }
       if trough.holds(window, min_plays, curve) {
         return trough.skips(curve, proof_only(min_plays))
@@ -91,7 +91,7 @@ pub fn skips_among(
 fn are_enough(edges: [Edge]) -> Bool {
   require not edges.is_empty()
 
-  edges.size >= if edges[0] == opening { 2 } else { 3 }
+  edges.size >= if edges[0] == stand_in_fall { 2 } else { 3 }
 }
 
 fn stages_between(edges: [Edge], window: Window, curve: ProofOnly<List<u32>>) -> List<Stage> {
@@ -142,7 +142,7 @@ fn Trough.holds(self, window: Window, min_plays: u32, curve: ProofOnly<List<u32>
   proved require window.origin <= @rise.second <= window.origin + window.end
   claim if result { @is_sound(curve, min_plays) }
 
-  if @rise.second - @stages[0].start > max_seconds { return false }
+  if @rise.second - @stages[0].start > max_trough_seconds { return false }
 
   (lowest, highest) = @levels()
   (drop, climb) = (Int(@base) - lowest, Int(@rise.after) - lowest)

@@ -19,7 +19,7 @@ fn edges_of(parts: [(Int, Int)]) -> List<Edge> {
 }
 
 fn skips_on(plays: [u32], found: [Edge], min_plays: u32) -> List<(Size, Size, u32)> {
-  all = [opening] + found
+  all = [stand_in_fall] + found
   window = Window { plays, origin: 0, start: 0, end: plays.size, is_last: true }
   staged = skips_among(
     all,
@@ -40,7 +40,7 @@ test "people may leave in steps or come back in steps, but two edges aren't a tr
   expect skips_of([(30, 1000), (45, 400), (600, 1000)]) == []
 }
 
-test "an opening trough needs only a rise, and its base is its return" {
+test "a trough from second 0 needs only a rise, and its base is its return" {
   expect skips_of([(45, 600), (400, 1000)]) == [(0, 45, 400)]
   expect skips_of([(45, 950), (400, 1000)]) == [(0, 45, 50)]
   expect skips_of([(45, 951), (400, 1000)]) == []

@@ -29,10 +29,10 @@ const max_overlap = max_block_seconds + context_before + context_after
 
 // `plays[0]` is second `origin` of the curve. The window answers for `plays[start..end]`.
 pub data Window { plays: [u32], origin: Size, start: Size, end: Size, is_last: Bool }
-  where start <= end <= plays.size, origin + plays.size <= max_seconds
+  where start <= end <= plays.size, origin + plays.size <= max_curve_seconds
 
 // That's over a billion years.
-const max_seconds = 1 << 55
+const max_curve_seconds = 1 << 55
 
 // The next seconds of a curve. `buffer` begins with room for the seconds that they share with the
 // last window, so a piece can be read before those are known.
@@ -86,7 +86,7 @@ pub data Place { offset: Size, origin: Size, start: Size, end: Size, is_last: Bo
 pub spec fn Piece.has(self, place: Place) -> Bool {
   place.offset <= max_overlap
     and place.start <= place.end <= @buffer.size - place.offset
-    and place.origin + @buffer.size - place.offset <= max_seconds
+    and place.origin + @buffer.size - place.offset <= max_curve_seconds
 }
 
 pub fn Piece.window(self, place: Place) -> Window {
@@ -105,7 +105,7 @@ pub type Cutter {
   pub readonly has_ended: Bool = false,
 }
   claim (@origin == 0 or @done >= context_before) and (not @has_ended or @done == @overlap.size)
-  claim @done <= @overlap.size <= max_overlap, @origin + @overlap.size <= max_seconds
+  claim @done <= @overlap.size <= max_overlap, @origin + @overlap.size <= max_curve_seconds
 
 pub fn Cutter.new() -> Cutter { Cutter {} }
 pub fn Cutter.seconds(self) -> Size { @origin + @overlap.size }
@@ -120,7 +120,7 @@ pub fn Cutter.place(self, edit piece: Piece, is_last: Bool) -> Place {
   claim (@has_ended or @expects(piece.window(result)))
     and piece.window(result).plays == @overlap + piece.plays()
 
-  if @seconds() + piece.seconds() > max_seconds { too_long() }
+  if @seconds() + piece.seconds() > max_curve_seconds { too_long() }
   offset = max_overlap - @overlap.size
   piece.buffer[offset..max_overlap].copy_from(@overlap)
   end = @end_of(piece.buffer.size - offset, is_last)

@@ -3,7 +3,7 @@ import ../edges as measured { Edge, is_in_order, is_on_curve }
 import ../findings { Findings, is_notable }
 import ../rules { audience_returns, never_rises }
 import ../skips { Skip }
-import ./chains
+import ./series
 import ./edges
 import ./pairs
 import ./troughs
@@ -55,7 +55,7 @@ fn label(plays: [u32], all_edges: [Edge], min_plays: u32) -> Findings {
   proved require is_in_order(all_edges), every edge in all_edges { is_on_curve(edge, plays) }
   claim are_real_dips(result.skips, plays)
 
-  all_pairs = chains.mended(pairs.find(plays, all_edges), plays, all_edges, min_plays)
+  all_pairs = series.mended(pairs.find(plays, all_edges), plays, all_edges, min_plays)
   paired = Set.of(all_pairs.flat_map(pair => [pair.start(), pair.end()]))
   notable = all_pairs.filter(pair => {
     is_notable(pair.opening, min_plays) or is_notable(pair.closing, min_plays)

@@ -24,7 +24,7 @@ pub fn find(plays: [u32], edges: [Edge], min_plays: u32) -> List<Trough> {
 // Lists the runs of falls and then rises.
 fn well_shaped(edges: [Edge]) -> List<Trough> {
   var found = List<Trough>()
-  for first, opening in edges {
+  for first, fall in edges {
     for last in first..edges.size {
       rise = edges[last]
       if rise.direction() is :fall {
@@ -37,8 +37,8 @@ fn well_shaped(edges: [Edge]) -> List<Trough> {
         found.push(Trough { seconds: [0] + seconds, base: rise.after, rise })
       }
 
-      if opening.direction() is :fall and seconds.size >= 3 {
-        found.push(Trough { seconds, base: opening.before, rise })
+      if fall.direction() is :fall and seconds.size >= 3 {
+        found.push(Trough { seconds, base: fall.before, rise })
       }
     }
   }

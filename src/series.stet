@@ -1,5 +1,5 @@
-// Mends the pairs of a row of skips, whose short gaps can outscore them as replays. That leaves the
-// first fall and the last rise unmatched, though everyone came back.
+// Mends the pairs of a series of skips, whose short gaps can outscore them as replays. That leaves
+// the first fall and the last rise unmatched, though everyone came back.
 import ./edges { Edge }
 import ./findings { is_notable }
 import ./pairs { Link, are_neighbors, are_paired }
@@ -20,7 +20,7 @@ pub fn mend(edit partners: List<Size>, edges: [Edge], links: [Link], min_plays: 
   }
 }
 
-// Returns how many dips are in the chain that starts with this departure, or 0 if there's none.
+// Returns how many dips are in the series that starts with this departure, or 0 if there's none.
 fn dips_from(first: Size, partners: [Size], edges: [Edge], links: [Link], min_plays: u32) -> Size {
   proved require partners.size == edges.size, first < edges.size
   claim result != 1 and first + 2 * result <= edges.size
