@@ -111,11 +111,11 @@ inline fn mean_gap(seconds: Int, gaps: Int) -> Period {
 // Returns a bit for each second whose total isn't that of the next.
 inline fn changes_in(plays: [u32]) -> u64 {
   proved require plays.size <= near_counts + 1
-  claim every t in 0..64 {
+  claim every t in 0..near_counts {
     has_bit(result, t) == (t + 1 < plays.size and plays[t] != plays[t + 1])
   }
 
-  if plays.size == 65 {
+  if plays.size == near_counts + 1 {
     low = masks.bitmask_x32(k => plays[k] != plays[k + 1])
     high = masks.bitmask_x32(k => plays[32 + k] != plays[33 + k])
     return u64(low) | u64(high) << 32
@@ -125,6 +125,9 @@ inline fn changes_in(plays: [u32]) -> u64 {
   for t in 0..plays.size - 1 { changes |= u64(plays[t] != plays[t + 1]) << t }
   changes
 }
+
+// Two masks of 32 bits cover a whole side.
+expect near_counts == 2 * 32
 
 // The seconds of the nearest counts. The first is a whole number of periods before `second`.
 inline fn around(plays: [u32], second: Size, period: Period) -> [u32] {

@@ -4,8 +4,8 @@ part proofs/backlog
 
 import ./clean { is_clean, step_at }
 import ./edges { Edge, are_the_steps, is_in_order, is_moved, is_on_curve, is_part_of }
-import ./pairs { Link, are_by_closing, are_near, are_neighbors, is_open, reach }
-import ./thresholds { max_pair_seconds }
+import ./pairs { Link, are_by_closing, are_near, are_neighbors, is_open }
+import ./thresholds { max_pair_seconds, pair_reach }
 import ./windows { Window }
 
 // Edges in order of time, and the pairs that they could make with each other.
@@ -84,7 +84,7 @@ pub spec fn is_flat_before(second: Int, curve: [u32]) -> Bool {
 
 // Whether no later edge could close one that's before this second.
 spec fn are_closed_before(second: Int, edges: [Edge]) -> Bool {
-  every i in max(edges.size - reach, 0)..edges.size {
+  every i in max(edges.size - pair_reach, 0)..edges.size {
     edges[i].second >= second or not is_open(edges[i], edges[i + 1..])
   }
 }
@@ -194,10 +194,10 @@ fn Backlog.links_across(
 
   claim are_by_closing(result)
   claim every link in result {
-    earlier <= link.closing < earlier + reach and link.is_genuine(@edges, curve)
+    earlier <= link.closing < earlier + pair_reach and link.is_genuine(@edges, curve)
   }
 
-  near = @edges.first_items(earlier + reach)
+  near = @edges.first_items(earlier + pair_reach)
   var links = pairs.well_shaped(near, earlier)
   links.retain(link => link.opening < earlier)
 
@@ -211,7 +211,7 @@ fn Backlog.links_across(
 
 // Adds a window's own links to those that reach into it from the `earlier` edges.
 fn add_in_order(edit links: List<Link>, found: [Link], earlier: Size) {
-  proved require are_by_closing(found), every link in links { link.closing < earlier + reach }
+  proved require are_by_closing(found), every link in links { link.closing < earlier + pair_reach }
   proved require every link in found { link.closing + earlier <= 1 << 56 }
   claim are_by_closing(links) and every link in old links { links.has(link) }
   claim if are_neighbors(1, found) { are_neighbors(earlier + 1, links) }
@@ -230,7 +230,7 @@ fn add_in_order(edit links: List<Link>, found: [Link], earlier: Size) {
       and links[i].closing == found[i - across].closing + earlier
   }
 
-  first_few = links.find_last_where(link => link.closing < earlier + reach) else -1
+  first_few = links.find_last_where(link => link.closing < earlier + pair_reach) else -1
   spec unsorted = links
   links[..first_few + 1].sort_by(link => link.closing)
   prove every i, own in found {
@@ -240,12 +240,12 @@ fn add_in_order(edit links: List<Link>, found: [Link], earlier: Size) {
 
 // Returns the index of the earliest edge that's in reach and still open, however long ago it was.
 fn first_open(edges: [Edge]) -> Size {
-  claim max(edges.size - reach, 0) <= result <= edges.size
+  claim max(edges.size - pair_reach, 0) <= result <= edges.size
   claim result < edges.size or edges.is_empty()
   claim result == edges.size or is_open(edges[result], edges[result + 1..])
-  claim every i in max(edges.size - reach, 0)..result { not is_open(edges[i], edges[i + 1..]) }
+  claim every i in max(edges.size - pair_reach, 0)..result { not is_open(edges[i], edges[i + 1..]) }
 
-  var open = max(edges.size - reach, 0)
+  var open = max(edges.size - pair_reach, 0)
   while open < edges.size and not pairs.stays_open(edges[open], edges[open + 1..]) { open += 1 }
 
   open

@@ -4,7 +4,9 @@ must not panic
 import ./clean { is_clean, step_at }
 import ./plain/edges as plain
 import ./sightings { Direction, Sighting, are_in_order, is_sighted }
-import ./thresholds { faintest_change, level_reach, level_seconds, max_spread, rest_seconds }
+import ./thresholds {
+  faintest_change, faintest_finding, level_reach, level_seconds, max_spread, rest_seconds,
+}
 import ./trickles
 import ./vectors
 
@@ -27,6 +29,9 @@ pub inline fn Edge.moved(self, seconds: Size) -> Edge { Edge { ..self, second: @
 pub fn Edge.moves_one_in(self, parts: u8, min_plays: u32) -> Bool {
   @size() * parts >= max(@higher_level(), min_plays)
 }
+
+// Whether it's large enough to be listed, as a departure or with its partner.
+pub fn Edge.is_notable(self, min_plays: u32) -> Bool { @moves_one_in(faintest_finding, min_plays) }
 
 // Whether some second from `start` to just before `end` has this many plays.
 pub spec fn has_level(plays: [u32], start: Int, end: Int, level: u32) -> Bool {

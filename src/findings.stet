@@ -16,10 +16,6 @@ import ./troughs { are_skips_of }
 import ./vectors
 import ./windows { Cutter, Piece, Window }
 
-// A finding has to move 1 in this many of the audience. Edges are found down to half that size, so
-// that a skip whose rise is a little too small to report isn't mistaken for a departure.
-const faintest_finding = 20
-
 // Each list is in order of time.
 pub data Findings { skips: List<Skip> = [], replays: List<Pair> = [], departures: List<Edge> = [] }
 
@@ -404,7 +400,7 @@ fn label(
     }
 
     partner = partners[i]
-    if not is_notable(edge, min_plays) and not is_notable(edges[partner], min_plays) { continue }
+    if not edge.is_notable(min_plays) and not edges[partner].is_notable(min_plays) { continue }
     match edge.direction() {
       :fall => if partner == i { departures.push(edge) }
       :rise if partner < i => dips.push(Link { opening: partner, closing: i })
@@ -420,8 +416,8 @@ fn label(
   Findings { skips, replays, departures }
 }
 
-pub fn is_notable(edge: Edge, min_plays: u32) -> Bool {
-  claim result == rules.moves_five_percent(edge, min_plays)
-
-  edge.moves_one_in(faintest_finding, min_plays)
+claim every edge: Edge {
+  every min_plays: u32 {
+    edge.is_notable(min_plays) == rules.moves_five_percent(edge, min_plays)
+  }
 }

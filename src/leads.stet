@@ -8,7 +8,7 @@ import ./pairs
 import ./report { Table }
 import ./rules { Found }
 import ./skips { Skip }
-import ./thresholds { least_depth, level_reach, max_pair_seconds }
+import ./thresholds { faintest_depth, least_depth, level_reach, max_pair_seconds }
 
 pub type Lead = Int where 0 <= it <= 10
 
@@ -167,7 +167,8 @@ fn is_mostly_skipped(
     }
     :staged(staged) => {
       later = plays[staged.trough_end - origin..][..level_reach].max() else never
-      is_mostly_below(seconds, 95 * Int(later) / 100 + 1)
+      highest_skipped = (faintest_depth - 1) * Int(later) / faintest_depth
+      is_mostly_below(seconds, highest_skipped + 1)
     }
   }
 }

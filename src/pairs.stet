@@ -5,14 +5,10 @@
 must not panic
 
 import ./edges { Edge, is_in_order, is_moved, is_on_curve, is_part_of }
-import ./thresholds { lapse_seconds, least_depth, max_pair_seconds }
+import ./thresholds {
+  lapse_seconds, least_depth, max_pair_seconds, max_size_ratio, pair_reach, typical_pair_seconds,
+}
 import ./vectors
-
-// An edge's partner is at most this many edges later, which keeps the work linear.
-pub const reach = 32
-
-// A pair of this many seconds gets half of the bonus for being short.
-const typical_seconds = 60
 
 // A dip if it opens with a fall, and a bump if it opens with a rise.
 pub data Pair { opening: Edge, closing: Edge }
@@ -24,7 +20,9 @@ pub fn are_near(opening: Edge, closing: Edge) -> Bool {
 
 // Whether the edges go opposite ways, and neither is more than twice the other.
 pub fn are_similar(a: Edge, b: Edge) -> Bool {
-  a.direction() != b.direction() and a.size() <= 2 * b.size() and b.size() <= 2 * a.size()
+  a.direction() != b.direction()
+    and a.size() <= max_size_ratio * b.size()
+    and b.size() <= max_size_ratio * a.size()
 }
 
 // Whether the edges could make a Pair.
@@ -48,7 +46,7 @@ type Score = Int where 0 < it < 1 << 57
 pub fn Pair.score(self) -> Score {
   likeness = (@size() << 24) / max(@opening.size(), @closing.size())
   matched = @size() * likeness
-  matched + matched * typical_seconds / (typical_seconds + @end() - @start())
+  matched + matched * typical_pair_seconds / (typical_pair_seconds + @end() - @start())
 }
 
 // Whether more than half of the seconds in a range have fewer plays than `level`.
@@ -185,7 +183,7 @@ pub fn well_shaped(edges: [Edge], from: Size) -> List<Link> {
     closing = edges[last]
     (sign, size, count) = (closing.change().sign(), closing.size(), links.size)
     var depth = size
-    for first in reverse max(last - reach, 0)..last {
+    for first in reverse max(last - pair_reach, 0)..last {
       invariant count <= links.size
         and are_by_closing(links)
         and depth.abs() <= (last - first + 1) << 32
@@ -221,7 +219,7 @@ pub fn well_shaped(edges: [Edge], from: Size) -> List<Link> {
 
 pub spec fn Link.is_well_shaped(self, edges: [Edge]) -> Bool {
   @fits(edges)
-    and @closing - @opening <= reach
+    and @closing - @opening <= pair_reach
     and is_open(edges[@opening], edges[@opening + 1..@closing])
 }
 
@@ -250,7 +248,7 @@ pub proof fn was_open(opening: Edge, inside: [Edge], count: Int) {
 }
 
 pub inline fn stays_open(opening: Edge, inside: [Edge]) -> Bool {
-  proved require inside.size <= reach
+  proved require inside.size <= pair_reach
   claim result == is_open(opening, inside)
   claim result or not inside.is_empty()
 

@@ -4,11 +4,12 @@ import ./backlog
 import ./edges { Edge, is_in_order, is_on_curve, is_part_of }
 import ./rules
 import ./skips { Staged }
-import ./troughs { are_edges_of, are_in_turn, are_skips_of, max_trough_seconds }
+import ./thresholds { max_trough_seconds }
+import ./troughs { are_edges_of, are_in_turn, are_skips_of }
 import ./windows { Window }
 
-// A trough is chosen once the edges are known for `max_seconds` from its first rise, and it may
-// start as long before that rise.
+// A trough is chosen once the edges are known for `max_trough_seconds` from its first rise, and it
+// may start as long before that rise.
 pub const delay = 2 * max_trough_seconds
 
 pub type Search {

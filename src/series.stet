@@ -1,7 +1,6 @@
 // Mends the pairs of a series of skips, whose short gaps can outscore them as replays. That leaves
 // the first fall and the last rise unmatched, though everyone came back.
 import ./edges { Edge }
-import ./findings { is_notable }
 import ./pairs { Link, are_neighbors, are_paired }
 
 // Where neighboring edges give a departure, one or more replays and an unmatched rise, pairs each
@@ -13,7 +12,7 @@ pub fn mend(edit partners: List<Size>, edges: [Edge], links: [Link], min_plays: 
 
   for first, edge in edges {
     if partners[first] != first or edge.direction() is :rise { continue }
-    if not is_notable(edge, min_plays) { continue }
+    if not edge.is_notable(min_plays) { continue }
     for dip in 0..dips_from(first, partners, edges, links, min_plays) {
       pair_with_next(edit partners, first + 2 * dip, proof_only(links))
     }
@@ -33,7 +32,7 @@ fn dips_from(first: Size, partners: [Size], edges: [Edge], links: [Link], min_pl
 
     fall = edges.get(rise + 1) else break
     if partners[rise] != rise + 1 { break }
-    if not is_notable(edges[rise], min_plays) and not is_notable(fall, min_plays) { break }
+    if not edges[rise].is_notable(min_plays) and not fall.is_notable(min_plays) { break }
   }
 
   0

@@ -1,6 +1,9 @@
-// What counts as an edge, a dip or a bump. The vector code and ./plain both go by these, since a
-// curve's very large totals go through one and its others through the other. thresholds.tests tries
-// each at its limit.
+// The numbers that decide which rows are listed, in the order that they come into play. Only the
+// options and the plain halves, such as "most" and "half undone", are elsewhere.
+//
+// The vector code and ./plain both go by these, since a curve's very large totals go through one
+// and its others through the other. The claims in ./rules spell out their own numbers.
+// thresholds.tests, pairs.tests, findings.tests and troughs.tests try them at their limits.
 
 // The smoothing widths are 1, 2, 4, 8 and 16 seconds.
 pub const width_count = 5
@@ -68,6 +71,12 @@ pub const rest_seconds = 8
 // whether two distant edges are the same people.
 pub const max_pair_seconds = 300
 
+// Neither edge of a pair is over this many times the other. Nor is a trough's drop or its climb.
+pub const max_size_ratio = 2
+
+// An edge's partner is at most this many edges later, which keeps the work linear.
+pub const pair_reach = 32
+
 // Most of a dip or a bump is beyond both of its sides by more than 1 part in this many of its size.
 // Asking for more would lose small skips in an audience that's shrinking.
 pub const least_depth = 4
@@ -75,3 +84,27 @@ pub const least_depth = 4
 // A dip or a bump is over once it has been half undone for this many seconds in a row. Fewer could
 // be the inner half of one of its own edges.
 pub const lapse_seconds = max_spread / 2
+
+// A pair of this many seconds gets half of the bonus for being short.
+pub const typical_pair_seconds = 60
+
+// A departure, or one edge of a pair, has to move 1 in this many of the audience to be listed.
+// Edges are found down to half that size, so that a skip whose rise is a little too small to list
+// isn't mistaken for a departure.
+pub const faintest_finding = 20
+
+// A trough has at least this many edges. One from second 0 needs only a rise.
+pub const fewest_trough_edges = 3
+
+// A trough lasts at most this long.
+pub const max_trough_seconds = 300
+
+// A stage's depth, or the difference between two stages, counts if it's 1 part in this many of the
+// trough's base. With its lead, most of a skip has to be as far below a second after the trough.
+pub const faintest_depth = 20
+
+// The audience has to stay for more than half of this many seconds from a trough's last rise.
+pub const stay_seconds = 600
+
+// A shorter stage is a skip only if none is deeper.
+pub const min_stage_seconds = 15

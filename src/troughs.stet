@@ -5,19 +5,11 @@ import ./edges { Edge, is_in_order, is_on_curve, is_part_of }
 import ./pairs { is_mostly_below }
 import ./rules { is_in_trough }
 import ./skips { Staged }
+import ./thresholds {
+  faintest_depth, fewest_trough_edges, max_size_ratio, max_trough_seconds, min_stage_seconds,
+  stay_seconds,
+}
 import ./windows { Window }
-
-// A trough lasts at most this long.
-pub const max_trough_seconds = 300
-
-// The audience has to stay for more than half of this many seconds from a trough's last rise.
-pub const stay_seconds = 600
-
-// A depth, or the difference between two skips, counts if it's 1 part in this many of the base.
-const faintest_depth = 20
-
-// A shorter stage is a skip only if none is deeper.
-const min_skip_seconds = 15
 
 // Those who skip from second 0 leave no fall, so this stands in for it. Its levels are only there
 // to make it a fall.
@@ -91,7 +83,7 @@ pub fn skips_among(
 fn are_enough(edges: [Edge]) -> Bool {
   require not edges.is_empty()
 
-  edges.size >= if edges[0] == stand_in_fall { 2 } else { 3 }
+  edges.size >= if edges[0] == stand_in_fall { 2 } else { fewest_trough_edges }
 }
 
 fn stages_between(edges: [Edge], window: Window, curve: ProofOnly<List<u32>>) -> List<Stage> {
@@ -155,8 +147,8 @@ fn Trough.holds(self, window: Window, min_plays: u32, curve: ProofOnly<List<u32>
     highest,
   )
   @depth(highest) * faintest_depth >= max(@base, min_plays)
-    and drop <= 2 * climb
-    and climb <= 2 * drop
+    and drop <= max_size_ratio * climb
+    and climb <= max_size_ratio * drop
     and stays_above(window.plays, @rise.second - window.origin, max(@rise.middle(), highest))
 }
 
@@ -194,7 +186,7 @@ fn Trough.skips(self, curve: ProofOnly<List<u32>>, min_plays: ProofOnly<u32>) ->
     }
 
     proof stretches_join(curve, start, stage.start, stage.end, stage.level, highest)
-    if stage.end - stage.start < min_skip_seconds and stage.level > lowest { continue }
+    if stage.end - stage.start < min_stage_seconds and stage.level > lowest { continue }
 
     // Skips are all joined at once, so it's compared with the last as that was before joining.
     depth = @depth(stage.level)

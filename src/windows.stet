@@ -7,8 +7,7 @@ import ./curve
 import ./edges
 import ./lines { breaks_after, is_whole, spells }
 import ./search
-import ./thresholds { max_block_seconds, max_width }
-import ./troughs
+import ./thresholds { max_block_seconds, max_width, stay_seconds }
 
 // A window has this many seconds before those that it answers for, since its first block lacks its
 // earlier neighbor.
@@ -22,7 +21,7 @@ expect context_before >= max_block_seconds + max_width + edges.influence
 expect context_after >= 3 * max_block_seconds + max_width + edges.influence
 
 // A window has all the plays that are needed for the troughs that are chosen as it's added.
-expect context_before >= search.delay and context_after >= troughs.stay_seconds
+expect context_before >= search.delay and context_after >= stay_seconds
 
 // The most seconds that a window shares with the next.
 const max_overlap = max_block_seconds + context_before + context_after

@@ -1,6 +1,6 @@
 // The plain version of ../findings, which works on a whole curve.
 import ../edges as measured { Edge, is_in_order, is_on_curve }
-import ../findings { Findings, is_notable }
+import ../findings { Findings }
 import ../rules { audience_returns, never_rises }
 import ../skips { Skip }
 import ./series
@@ -58,7 +58,7 @@ fn label(plays: [u32], all_edges: [Edge], min_plays: u32) -> Findings {
   all_pairs = series.mended(pairs.find(plays, all_edges), plays, all_edges, min_plays)
   paired = Set.of(all_pairs.flat_map(pair => [pair.start(), pair.end()]))
   notable = all_pairs.filter(pair => {
-    is_notable(pair.opening, min_plays) or is_notable(pair.closing, min_plays)
+    pair.opening.is_notable(min_plays) or pair.closing.is_notable(min_plays)
   })
 
   skips = pairs.best_apart(notable.filter(pair => pair.is_dip()))
@@ -72,7 +72,7 @@ fn label(plays: [u32], all_edges: [Edge], min_plays: u32) -> Findings {
     skips: skips.map(pair => Skip.dip(pair)),
     replays: notable.filter(pair => not pair.is_dip()).sorted_by(pair => pair.start()),
     departures: all_edges.filter(edge => {
-      edge.direction() is :fall and not paired.has(edge.second) and is_notable(edge, min_plays)
+      edge.direction() is :fall and not paired.has(edge.second) and edge.is_notable(min_plays)
     }),
   }
 }

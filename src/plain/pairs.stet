@@ -1,7 +1,7 @@
 // The plain version of ../pairs, which tries every edge in reach and works on a whole curve.
 import ../edges { Edge, is_in_order }
-import ../pairs { Pair, are_similar, has_no_lapse, is_genuine, reach }
-import ../thresholds { lapse_seconds, least_depth, max_pair_seconds }
+import ../pairs { Pair, are_similar, has_no_lapse, is_genuine }
+import ../thresholds { lapse_seconds, least_depth, max_pair_seconds, pair_reach }
 
 // Each edge is in at most one pair. Pairs may overlap, since each round works on the edges that
 // the earlier ones left, and finds the pairs inside or around theirs.
@@ -31,7 +31,7 @@ pub fn candidates(plays: [u32], edges: [Edge]) -> List<Pair> {
 
   var found = List<Pair>()
   for last, closing in edges {
-    for first in max(last - reach, 0)..last {
+    for first in max(last - pair_reach, 0)..last {
       opening = edges[first]
       if closing.second > opening.second + max_pair_seconds { continue }
       if not are_similar(opening, closing) { continue }
@@ -47,7 +47,7 @@ pub fn candidates(plays: [u32], edges: [Edge]) -> List<Pair> {
 // Whether the edges inside never undo more than half of the opening, or of the closing when read
 // backward. It adds up changes and doesn't compare levels, so a slow decline doesn't affect it.
 fn stays_open(pair: Pair, inside: [Edge]) -> Bool {
-  require inside.size < reach
+  require inside.size < pair_reach
 
   sign = pair.opening.direction().sign
   var depth = pair.opening.size()

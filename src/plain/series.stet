@@ -1,6 +1,5 @@
 // The plain version of ../chains, which works on the pairs themselves.
 import ../edges { Edge, is_in_order }
-import ../findings { is_notable }
 import ../pairs as scored { Pair, is_genuine }
 import ./pairs
 
@@ -12,14 +11,13 @@ pub fn mended(found: [Pair], plays: [u32], edges: [Edge], min_plays: u32) -> Lis
   possible = pairs.candidates(plays, edges)
   dips = spans(possible.filter(pair => pair.is_dip()))
   replays = spans(found.filter(pair => {
-    not pair.is_dip()
-      and (is_notable(pair.opening, min_plays) or is_notable(pair.closing, min_plays))
+    not pair.is_dip() and (pair.opening.is_notable(min_plays) or pair.closing.is_notable(min_plays))
   }))
 
   paired = Set.of(found.flat_map(pair => [pair.start(), pair.end()]))
   var added = Set<(Size, Size)>(), removed = Set<(Size, Size)>()
   for first, edge in edges {
-    if paired.has(edge.second) or not is_notable(edge, min_plays) { continue }
+    if paired.has(edge.second) or not edge.is_notable(min_plays) { continue }
     var last = first + 1
     while last + 2 < edges.size and replays.has((edges[last].second, edges[last + 1].second)) {
       last += 2
