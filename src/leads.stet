@@ -8,7 +8,8 @@ import ./pairs
 import ./report { Table }
 import ./rules { Found }
 import ./skips { Skip }
-import ./thresholds { faintest_depth, least_depth, level_reach, max_pair_seconds }
+import ./thresholds { faintest_depth, level_reach, max_pair_seconds }
+import ./vectors
 
 pub type Lead = Int where 0 <= it <= 10
 
@@ -161,18 +162,11 @@ fn is_mostly_skipped(
 
   seconds = plays[start - origin..skip.end() - origin]
   match skip {
-    :dip(pair) => {
-      level = min(pair.opening.before, pair.closing.after) - pair.size() / least_depth
-      is_mostly_below(seconds, level) and not pairs.lapses(seconds, pair.opening.middle(), true)
-    }
+    :dip(pair) => pairs.stands_apart(pair.opening, pair.closing, seconds)
     :staged(staged) => {
       later = plays[staged.trough_end - origin..][..level_reach].max() else never
       highest_skipped = (faintest_depth - 1) * Int(later) / faintest_depth
-      is_mostly_below(seconds, highest_skipped + 1)
+      vectors.is_mostly_beyond(seconds, u32(highest_skipped + 1), is_below: true)
     }
   }
-}
-
-fn is_mostly_below(seconds: [u32], level: Int) -> Bool {
-  2 * seconds.count(total => total < level) > seconds.size
 }

@@ -159,10 +159,10 @@ pub fn keep_distinct(
     not is_distinct(edges[link.opening], edges[link.closing], curve) or links.has(link)
   }
 
-  links.retain(link => stands_apart(edges[link.opening], edges[link.closing], plays, origin))
+  links.retain(link => stands_apart_in(edges[link.opening], edges[link.closing], plays, origin))
   prove every link in old links {
     (opening, closing) = (edges[link.opening], edges[link.closing])
-    stands_apart(opening, closing, plays, origin) == is_distinct(opening, closing, curve)
+    stands_apart_in(opening, closing, plays, origin) == is_distinct(opening, closing, curve)
   }
 }
 
@@ -263,20 +263,26 @@ pub inline fn stays_open(opening: Edge, inside: [Edge]) -> Bool {
 }
 
 // The test of `is_distinct`, where `plays[0]` is second `origin`.
-fn stands_apart(opening: Edge, closing: Edge, plays: [u32], origin: Size) -> Bool {
+fn stands_apart_in(opening: Edge, closing: Edge, plays: [u32], origin: Size) -> Bool {
   require origin <= opening.second < closing.second <= origin + plays.size
+  require opening.direction() != closing.direction()
+
+  stands_apart(opening, closing, plays[opening.second - origin..closing.second - origin])
+}
+
+// Whether these seconds make a dip or a bump between the two edges. They may include a skip's lead.
+pub inline fn stands_apart(opening: Edge, closing: Edge, seconds: [u32]) -> Bool {
   require opening.direction() != closing.direction()
 
   (before, after, is_dip) = (opening.before, closing.after, opening.direction() is :fall)
   margin = u32(min(opening.size(), closing.size()) / least_depth)
   level = if is_dip { min(before, after) - margin } else { max(before, after) + margin }
-  seconds = plays[opening.second - origin..closing.second - origin]
   vectors.is_mostly_beyond(seconds, level, is_dip)
     and not lapses(seconds, if is_dip { opening.middle() } else { closing.middle() }, is_dip)
 }
 
 // It tries each place for a lapse from its far end, so it usually passes over most of the seconds.
-pub fn lapses(seconds: [u32], level: u32, is_dip: Bool) -> Bool {
+fn lapses(seconds: [u32], level: u32, is_dip: Bool) -> Bool {
   claim result != has_no_lapse(seconds, level, is_dip)
 
   var start: Size = 0

@@ -7,7 +7,8 @@ import ./pairs { Pair }
 pub data Staged { start: Size, end: Size, trough_end: Size, plays: u32, base: u32 }
   where start < end <= trough_end, 0 < plays <= base
 
-pub type Skip = dip(Pair) | staged(Staged)
+pub type Dip = Pair where it.is_dip()
+pub type Skip = dip(Dip) | staged(Staged)
 
 pub fn Skip.start(self) -> Size {
   match self {

@@ -62,6 +62,11 @@ fn label(plays: [u32], all_edges: [Edge], min_plays: u32) -> Findings {
   })
 
   skips = pairs.best_apart(notable.filter(pair => pair.is_dip()))
+  prove every pair in skips {
+    pair.is_dip()
+      and 0 < pair.start() < pair.end() < plays.size
+      and audience_returns(plays, pair.start(), pair.end(), pair.size())
+  }
 
   // If there were a skip, a later second would have more plays than one inside it.
   prove if never_rises(plays) and not skips.is_empty() { false } by {
