@@ -20,31 +20,43 @@ type Share = u32
 // The seconds from one count of the plays to the next.
 type Period = Int where 1 <= it <= near_counts
 
-// Whether the change at this second, beyond any slope, is over `noise_factor` times the median one
-// around it.
-pub fn stands_out(curve: Smoothed, second: Size, width: Width) -> Bool {
+// Whether a slope, or the noise nearby, could account for the change at this second.
+pub fn explains(curve: Smoothed, second: Size, width: Width) -> Bool {
   proved require width <= second <= curve.seconds - width
-  claim result or not moves_once_each_way(curve.plays)
+  claim not result or not moves_once_each_way(curve.plays)
 
-  period = period_at(curve.plays, second) else return true
+  period = period_at(curve.plays, second) else return false
+  share = share_beyond_slope(curve, second, width, period) else return true
+  limit = noise_that_hides(share, width, period)
+  nearby = around(curve.plays, second, period)
+  if period == 1 { is_noisy(nearby, limit) } else { is_noisy_between_counts(nearby, period, limit) }
+}
+
+// Returns what's left of the change once its slope is allowed for, as a share of its higher side.
+inline fn share_beyond_slope(
+  curve: Smoothed,
+  second: Size,
+  width: Width,
+  period: Period,
+) -> Share? {
+  proved require width <= second <= curve.seconds - width
+  claim if result is some(share) { share <= whole_share }
+
   before = curve.plays_in(second - width, second)
   after = curve.plays_in(second, second + width)
   slope = slope_at(curve, second, after > before)
 
   // The middles of the two windows are `width` apart, but a count gets a whole period's drift.
-  apart = max(width, period)
-  change = (after - before).abs() - drift(slope, slope_factor * width * apart)
-  if change <= 0 { return false }
+  change = (after - before).abs() - drift(slope, slope_factor * width * max(width, period))
+  if change <= 0 { none } else { Share(change * whole_share / max(before, after)) }
+}
 
-  // The mean of n counts has the noise of one, divided by the square root of n.
-  share = change * whole_share / max(before, after)
-  limit = Share((share * share * apart / period).isqrt().ceil_div(noise_factor))
-  if period == 1 {
-    is_quiet(around(curve.plays, second, 1), limit)
-  } else {
-    limit >= max_noise_share
-      or not is_counted_noise(around(curve.plays, second, period), period, limit)
-  }
+// Returns the step from one count to the next at which a change of this share is lost in the noise.
+// The mean of n counts has the noise of one, divided by the square root of n.
+inline fn noise_that_hides(share: Share, width: Width, period: Period) -> Share {
+  proved require share <= whole_share
+
+  Share((Int(share) * share * max(width, period) / period).isqrt().ceil_div(noise_factor))
 }
 
 // The change that a slope makes at the widest smoothing.
@@ -137,17 +149,19 @@ inline fn around(plays: [u32], second: Size, period: Period) -> [u32] {
   plays[second - min(reach, second).round_down(period)..min(second + reach + 1, plays.size)]
 }
 
-// Whether at least half of the steps from one second to the next are under `limit`.
-simd fn is_quiet(plays: [u32], limit: Share) -> Bool {
+// Whether most of the steps from one second to the next reach `limit`.
+simd fn is_noisy(plays: [u32], limit: Share) -> Bool {
   proved require plays.size <= 2 * near_counts + 1
 
   var quiet: u32 = 0
   for t in 1..plays.size { quiet += u32(is_under(plays[t - 1], plays[t], limit)) }
-  2 * quiet >= plays.size - 1
+  2 * quiet < plays.size - 1
 }
 
 // Whether most of the steps between counts reach `limit`, and most are small enough to be noise.
-fn is_counted_noise(plays: [u32], period: Period, limit: Share) -> Bool {
+fn is_noisy_between_counts(plays: [u32], period: Period, limit: Share) -> Bool {
+  if limit >= max_noise_share { return false }  // No step could be both.
+
   var steps = 0, loud = 0, slight = 0
   for t in period..plays.size by period {
     (before, after) = (plays[t - period], plays[t])

@@ -306,7 +306,8 @@ inline fn View.joined_after(edit self, curve: Smoothed, peak: Peak) -> Peak? {
   none
 }
 
-// A top that doesn't is forgotten.
+// Whether a top's change is large, well above the noise of its block, and more than the slope and
+// the noise close by can account for. A top that doesn't stand out is forgotten.
 fn View.stands_out(edit self, curve: Smoothed, top: Size) -> Bool {
   proved require @is_of(curve), top < vectors.padded(curve.seconds)
   claim if result { @width <= top < @end }
@@ -314,8 +315,8 @@ fn View.stands_out(edit self, curve: Smoothed, top: Size) -> Bool {
 
   proof if 0 < top < curve.seconds { vectors.finest_change(curve, top) }
   if @is_large(curve, top)
-      and @is_above_noise(curve, top)
-      and background.stands_out(curve, top, @width) {
+      and @is_above_block_noise(curve, top)
+      and not background.explains(curve, top, @width) {
     return true
   }
 
@@ -332,7 +333,7 @@ inline fn View.is_large(self, curve: Smoothed, second: Size) -> Bool {
 
 // The noise is taken from the noisiest of its block and the two beside it, since a block's own
 // median is too low for its noisy part if the rest is quiet, as where the credits begin.
-inline fn View.is_above_noise(edit self, curve: Smoothed, second: Size) -> Bool {
+inline fn View.is_above_block_noise(edit self, curve: Smoothed, second: Size) -> Bool {
   proved require @is_of(curve), @width <= second < @end
   claim result or not @is_exact
 

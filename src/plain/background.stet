@@ -17,22 +17,22 @@ fn Step.share(self) -> Share {
 
 fn Step.is_slight(self) -> Bool { @before != @after and @share() < max_noise_share }
 
-pub fn stands_out(plays: [u32], second: Size, width: Width) -> Bool {
+pub fn explains(plays: [u32], second: Size, width: Width) -> Bool {
   require width <= second <= plays.size - width
 
-  period = period_at(plays, second) else return true
+  period = period_at(plays, second) else return false
   (before, after) = (plays_in(plays, second - width, width), plays_in(plays, second, width))
   slope = slope_at(plays, second, after > before)
   drift = slope_factor * slope * width * max(width, period) / (max_width * max_width)
   change = (after - before).abs() - drift
-  if change <= 0 { return false }
+  if change <= 0 { return true }
 
   steps = steps_around(plays, second, period)
-  if period > 1 and 2 * steps.count(step => step.is_slight()) <= steps.size { return true }
+  if period > 1 and 2 * steps.count(step => step.is_slight()) <= steps.size { return false }
 
   share = share_of(change, max(before, after))
   weighted = (share * share * max(width, period) / period).isqrt()
-  2 * steps.count(step => noise_factor * step.share() < weighted) >= steps.size
+  2 * steps.count(step => noise_factor * step.share() < weighted) < steps.size
 }
 
 fn share_of(change: Int, plays: Int) -> Share {

@@ -32,7 +32,7 @@ pub fn find(plays: [u32], sums: [Sum], width: Size, min_plays: u32) -> List<Sigh
     }
 
     peak = windows.peak_at(index) else continue
-    if not background.stands_out(plays, index + width, width) { continue }
+    if background.explains(plays, index + width, width) { continue }
     if edit peaks.last() is some(previous) and previous.runs_into(peak) {
       previous.last = peak.last
     } else {
