@@ -232,10 +232,10 @@ inline fn Side.rest(self, plays: [u32], beside: u32, direction: Direction) -> Re
   none
 }
 
-// Returns the range of seconds in which the curve rests between two edges. If one is still going
-// when the next begins, it's all the seconds between them.
+// Returns the range of seconds in which the curve rests between two edges. One is enough to take a
+// level from.
 fn plateau(left: Sighting, right: Sighting) -> (Size, Size) {
-  if left.last < right.first { (left.last, right.first) } else { (left.second, right.second) }
+  sightings.seconds_between(left, right, fewest: 1)
 }
 
 fn median(plays: [u32], start: Size, end: Size) -> u32 {

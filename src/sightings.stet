@@ -33,6 +33,16 @@ pub spec fn are_in_order(sightings: [Sighting], seconds: Int) -> Bool {
     }
 }
 
+// Returns the range of seconds from the end of one sighting to the start of the next. If there are
+// under `fewest` of those, it's from the middle of one to the middle of the other instead.
+pub inline fn seconds_between(left: Sighting, right: Sighting, fewest: Size) -> (Size, Size) {
+  if right.first - left.last >= fewest {
+    (left.last, right.first)
+  } else {
+    (left.second, right.second)
+  }
+}
+
 // The seconds around a top at which the change is at least a quarter of the top's.
 data Peak { direction: Direction, first: Size, last: Size }
 

@@ -62,12 +62,8 @@ fn runs_into(curve: Smoothed, left: Sighting, right: Sighting) -> Bool {
 
   if left.direction != right.direction or right.last - left.first >= max_spread { return false }
 
-  (start, end) = if right.first - left.last > max_gap {
-    (left.last, right.first)
-  } else {
-    (left.second, right.second)
-  }
-
+  // A rate takes more seconds to see than a level, since an edge may pause for `max_gap` of them.
+  (start, end) = sightings.seconds_between(left, right, fewest: max_gap + 1)
   span = min(rest_seconds, end - start - 1)
   slope = background.slope_at(curve, left.second, left.direction is :rise)
   smaller = min(size_of(curve.plays, left), size_of(curve.plays, right))
