@@ -2,8 +2,9 @@
 import ./buttons { are_led, are_safe }
 import ./curve { Damaged, Problem, is_damage_of, without_mark }
 import ./findings { Finder, Survey }
-import ./leads { Lead, Leader }
+import ./leads { Leader }
 import ./lines { breaks_after, is_whole, plays_of, spells }
+import ./options { Options }
 import ./report { Table }
 import ./rules { Found, has_too_few, has_trough, keeps_the_rules, misses_no_step }
 import ./windows { Piece }
@@ -12,60 +13,46 @@ import ./windows { Piece }
 pub type Answer {
   pub readonly rows: Table,
   pub readonly is_turned_down: Bool,
-  pub readonly min_plays: u32,
-  pub readonly with_stages: Bool,
-  pub readonly lead: Lead,
+  pub readonly options: Options,
   pub readonly text: ProofOnly<List<u8>>,
 }
   // Every line is a total, and there's at least one.
   claim spells(@text, plays_of(@text)) and not plays_of(@text).is_empty()
   // An episode is turned down exactly when it has too few plays, and then has no findings.
-  claim @is_turned_down == has_too_few(plays_of(@text), @min_plays)
+  claim @is_turned_down == has_too_few(plays_of(@text), @options.min_plays)
   claim not @is_turned_down or @rows.found == Found {}
   // The table's findings keep the rules, where line N is second N - 1.
-  claim keeps_the_rules(@rows.found, plays_of(@text), @min_plays)
+  claim keeps_the_rules(@rows.found, plays_of(@text), @options.min_plays)
   // Each skip is shown from up to `lead` seconds earlier, as far as the rules allow and no further.
-  claim are_led(@rows.starts, @rows.found.skips, plays_of(@text), @lead)
+  claim are_led(@rows.starts, @rows.found.skips, plays_of(@text), @options.lead)
   claim are_safe(@rows.starts, @rows.found.skips, plays_of(@text))
   // Troughs are listed only if they were asked for.
-  claim @with_stages or not has_trough(@rows.found.skips)
+  claim @options.with_stages or not has_trough(@rows.found.skips)
   // A clean skip, replay or departure is found, unless a trough is.
   claim @is_turned_down
     or has_trough(@rows.found.skips)
-    or misses_no_step(@rows.found, plays_of(@text), @min_plays)
+    or misses_no_step(@rows.found, plays_of(@text), @options.min_plays)
 
-pub spec fn Answer.is_for(self, min_plays: u32, with_stages: Bool, lead: Lead) -> Bool {
-  @min_plays == min_plays and @with_stages == with_stages and @lead == lead
-}
-
-pub fn of_whole(input: [u8], min_plays: u32, with_stages: Bool, lead: Lead) -> Answer
-    fails Damaged {
+pub fn of_whole(input: [u8], options: Options) -> Answer fails Damaged {
   claim if succeeds {
-    result.text == without_mark(input) and result.is_for(min_plays, with_stages, lead)
+    result.text == without_mark(input) and result.options == options
   }
 
   claim if fails damage { is_damage_of(damage, without_mark(input)) }
 
   plays = curve.parse(input)
   proof lines.spelled_plays(without_mark(input), plays)
-  found = findings.find(plays, min_plays, with_stages)
-  var leader = Leader.new(lead)
+  found = findings.find(plays, options)
+  var leader = Leader.new(options.lead)
   leader.extend(plays)
   if found is some(all) {
-    proof leads.skips_are_known(all.skips, plays, min_plays)
+    proof leads.skips_are_known(all.skips, plays, options.min_plays)
     leader.add(all, plays.size)
   }
 
   rows = leader.finish()
-  proof leads.led_is_safe(rows.starts, rows.found, plays, min_plays, lead)
-  Answer {
-    rows,
-    is_turned_down: found is none,
-    min_plays,
-    with_stages,
-    lead,
-    text: proof_only(without_mark(input)),
-  }
+  proof leads.led_is_safe(rows.starts, rows.found, plays, options.min_plays, options.lead)
+  Answer { rows, is_turned_down: found is none, options, text: proof_only(without_mark(input)) }
 }
 
 // The findings so far of an input that comes in pieces. `text` is the lines of those pieces.
@@ -78,31 +65,25 @@ pub type Draft {
   claim @leader.curve == @finder.curve
     and @leader.found == @finder.found
     and @leader.settled == @finder.settled()
+    and @leader.lead == @finder.options.lead
 
-pub fn Draft.new(min_plays: u32, with_stages: Bool, lead: Lead) -> Draft {
-  claim result.text == []
-    and not result.finder.is_finished()
-    and result.is_for(min_plays, with_stages, lead)
+pub fn Draft.new(options: Options) -> Draft {
+  claim result.text == [] and not result.finder.is_finished() and result.finder.options == options
 
-  Draft { finder: Finder.new(min_plays, with_stages), leader: Leader.new(lead) }
-}
-
-pub fn Draft.is_for(self, min_plays: u32, with_stages: Bool, lead: Lead) -> Bool {
-  @finder.is_for(min_plays, with_stages) and @leader.lead == lead
+  Draft { finder: Finder.new(options), leader: Leader.new(options.lead) }
 }
 
 // Surveys and adds the piece that was read from the next lines, which are `text`.
 pub fn Draft.add_piece(edit self, edit piece: Piece, is_last: Bool, text: ProofOnly<List<u8>>) {
   proved require not @finder.is_finished(), is_whole(@text), spells(text, piece.plays())
-  claim @text == old @text + text
-    and @is_for(old @finder.min_plays, old @finder.with_stages, old @leader.lead)
+  claim @text == old @text + text and @finder.options == old @finder.options
   claim @finder.is_finished() == is_last
 
   proof lines.texts_join(@text, @finder.curve, text, piece.plays())
   @leader.extend(piece.plays())
   found = @finder.add_piece(edit piece, is_last)
   proof findings.finder_keeps_the_rules(@finder)
-  proof leads.skips_are_known(found.skips, @finder.curve, @finder.min_plays)
+  proof leads.skips_are_known(found.skips, @finder.curve, @finder.options.min_plays)
   @leader.add(found, @finder.settled())
   @text = proof_only(@text + text)
 }
@@ -110,7 +91,7 @@ pub fn Draft.add_piece(edit self, edit piece: Piece, is_last: Bool, text: ProofO
 // The same, for a piece that has been surveyed.
 pub fn Draft.add(edit self, survey: Survey, text: ProofOnly<List<u8>>) {
   proved require @finder.cutter.expects(survey.window), is_whole(@text) or text.is_empty()
-  proved require survey.min_plays == @finder.min_plays
+  proved require survey.min_plays == @finder.options.min_plays
   proved require spells(text, survey.window.plays[@finder.cutter.overlap.size..])
   claim @text == old @text + text
 
@@ -123,7 +104,7 @@ pub fn Draft.add(edit self, survey: Survey, text: ProofOnly<List<u8>>) {
   @leader.extend(survey.window.plays[@finder.cutter.overlap.size..])
   found = @finder.add(survey)
   proof findings.finder_keeps_the_rules(@finder)
-  proof leads.skips_are_known(found.skips, @finder.curve, @finder.min_plays)
+  proof leads.skips_are_known(found.skips, @finder.curve, @finder.options.min_plays)
   @leader.add(found, @finder.settled())
   @text = proof_only(@text + text)
 }
@@ -139,9 +120,7 @@ pub fn Draft.damage(self, piece: Piece, problem: Problem, text: ProofOnly<List<u
 
 pub fn Draft.finish(take self) -> Answer fails Damaged {
   proved require @finder.is_finished()
-  claim if succeeds {
-    result.text == @text and result.is_for(@finder.min_plays, @finder.with_stages, @leader.lead)
-  }
+  claim if succeeds { result.text == @text and result.options == @finder.options }
 
   claim if fails damage { damage is :empty and @text.is_empty() }
 
@@ -149,16 +128,9 @@ pub fn Draft.finish(take self) -> Answer fails Damaged {
   proof findings.finder_keeps_the_rules(@finder)
   if @finder.cutter.seconds() == 0 { fail :empty }
   is_turned_down = not @finder.has_enough_plays()
-  lead = @leader.lead
+  options = @finder.options
   spec finder = @finder
   rows = if is_turned_down { Table.new() } else { (take @leader).finish() }
-  proof leads.led_is_safe(rows.starts, rows.found, finder.curve, finder.min_plays, lead)
-  Answer {
-    rows,
-    is_turned_down,
-    min_plays: @finder.min_plays,
-    with_stages: @finder.with_stages,
-    lead,
-    text: @text,
-  }
+  proof leads.led_is_safe(rows.starts, rows.found, finder.curve, options.min_plays, options.lead)
+  Answer { rows, is_turned_down, options, text: @text }
 }

@@ -2,6 +2,7 @@
 // always look like an edge by chance, so 95 draws in 100 are enough, and the seeds are fixed.
 import random { Rng }
 import ./findings
+import ./options { Options }
 import ./shapes { counted, noisy, ramp, steps }
 
 type Kind = skip | replay | departure
@@ -17,7 +18,7 @@ fn departure(second: Int) -> Row { Row { kind: :departure, start: second, end: s
 data Draw { plays: List<u32>, rows: List<Row> = [], tolerance: Int = 0 }
 
 fn Draw.is_read_right(self, with_stages: Bool) -> Bool {
-  found = findings.find(@plays, 200, with_stages) else panic("it has enough plays")
+  found = findings.find(@plays, Options { with_stages }) else panic("it has enough plays")
   rows = found.skips.map(one => skip(one.start(), one.end()))
     + found.replays.map(one => replay(one.start(), one.end()))
     + found.departures.map(one => departure(one.second))

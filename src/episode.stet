@@ -6,8 +6,8 @@ import system
 import ./answer { Answer, Draft }
 import ./curve { Damaged, Problem, is_damage_of, without_mark }
 import ./findings { Survey }
-import ./leads { Lead }
 import ./lines { breaks_after, is_whole, spells }
+import ./options { Options }
 import ./relay { Relay }
 import ./source { Part, Source }
 import ./windows { Cutter, Piece }
@@ -17,15 +17,9 @@ import ./windows { Cutter, Piece }
 pub data Sizes { read_bytes: Size = 64 << 10, piece_bytes: Size = 256 << 10 }
   where read_bytes >= 4, piece_bytes >= 4
 
-pub fn read(
-  take file: io.File,
-  min_plays: u32,
-  with_stages: Bool,
-  lead: Lead,
-  sizes: Sizes = Sizes {},
-) -> Answer {
+pub fn read(take file: io.File, options: Options, sizes: Sizes = Sizes {}) -> Answer {
   claim never uses files except [files.read]
-  claim if succeeds { result.is_for(min_plays, with_stages, lead) }
+  claim if succeeds { result.options == options }
 
   // Unless it was read on all cores, the answer or the complaint is proved to be about what the
   // file holds.
@@ -42,16 +36,12 @@ pub fn read(
   }
 
   at_first = file.stat()
-  if at_first.kind is not :file {
-    return read_in_order(file.into_reader(), min_plays, with_stages, lead, sizes)
-  }
+  if at_first.kind is not :file { return read_in_order(file.into_reader(), options, sizes) }
 
   size = file.size()
-  if size <= 2 * sizes.piece_bytes {
-    return answer.of_whole(file.read_all(), min_plays, with_stages, lead)
-  }
+  if size <= 2 * sizes.piece_bytes { return answer.of_whole(file.read_all(), options) }
 
-  found = read_on_cores(file, size, min_plays, with_stages, lead, sizes) catch Damaged(damage) {
+  found = read_on_cores(file, size, options, sizes) catch Damaged(damage) {
     refuse_if_changed(file, at_first)
     fail damage
   }
@@ -66,16 +56,10 @@ fn refuse_if_changed(file: io.File, at_first: io.Stat) {
 }
 
 // Like `read`, for input that may be a stream.
-pub fn read_in_order(
-  take input: io.Reader,
-  min_plays: u32,
-  with_stages: Bool,
-  lead: Lead,
-  sizes: Sizes = Sizes {},
-) -> Answer {
+pub fn read_in_order(take input: io.Reader, options: Options, sizes: Sizes = Sizes {}) -> Answer {
   proved require input.position() == 0, input.end == system.no_limit
   claim never uses files except [files.read]
-  claim if succeeds { result.is_for(min_plays, with_stages, lead) }
+  claim if succeeds { result.options == options }
   claim every contents: List<u8> {
     if succeeds and io.holds(input.name, contents) { result.text == without_mark(contents) }
   }
@@ -91,10 +75,10 @@ pub fn read_in_order(
   if input.buffered().starts_with(curve.byte_order_mark) { input.skip(curve.byte_order_mark.size) }
   spec first = input.position()
 
-  var draft = Draft.new(min_plays, with_stages, lead), piece = Piece.new()
+  var draft = Draft.new(options), piece = Piece.new()
   loop {
     invariant input.name == name and input.end == system.no_limit
-    invariant draft.is_for(min_plays, with_stages, lead)
+    invariant draft.finder.options == options
       and is_whole(draft.text)
       and not draft.finder.is_finished()
     invariant first <= input.position() and every contents: List<u8> {
@@ -208,28 +192,18 @@ fn Gatherer.add(edit self, part: Part, survey: Survey) fails Damaged | Changed {
     out_of_turn()
   }
 
-  if survey.min_plays != @draft.finder.min_plays { out_of_turn() }
+  if survey.min_plays != @draft.finder.options.min_plays { out_of_turn() }
   @draft.add(survey, part.text)
   if part.start < part.end { @position = part.end }
 }
 
-fn Gatherer.finish(
-  take self,
-  file_size: Size,
-  min_plays: u32,
-  with_stages: Bool,
-  lead: Lead,
-) -> Answer fails Damaged | Changed {
+fn Gatherer.finish(take self, file_size: Size, options: Options) -> Answer fails Damaged | Changed {
   claim if succeeds {
-    @position == file_size
-      and result.text == @draft.text
-      and result.is_for(min_plays, with_stages, lead)
+    @position == file_size and result.text == @draft.text and result.options == options
   }
 
   if @position != file_size { fail Changed {} }
-  if not @draft.finder.is_finished() or not @draft.is_for(min_plays, with_stages, lead) {
-    out_of_turn()
-  }
+  if not @draft.finder.is_finished() or @draft.finder.options != options { out_of_turn() }
 
   @draft.finish()
 }
@@ -243,20 +217,13 @@ locked port Gathering = Relay<Gatherer>
 
 // Each core reads a piece and surveys it while it's in that core's cache. Two brief steps go in
 // order: finding out which second the piece starts at, and adding its survey to the draft.
-fn read_on_cores(
-  file: io.File,
-  size: Size,
-  min_plays: u32,
-  with_stages: Bool,
-  lead: Lead,
-  sizes: Sizes,
-) -> Answer {
+fn read_on_cores(file: io.File, size: Size, options: Options, sizes: Sizes) -> Answer {
   require size > sizes.piece_bytes
-  claim if succeeds { result.is_for(min_plays, with_stages, lead) }
+  claim if succeeds { result.options == options }
 
   count = size.ceil_div(sizes.piece_bytes)
   workers = min(cores.count(), count)
-  start_of_file = Gatherer { draft: Draft.new(min_plays, with_stages, lead), file_size: size }
+  start_of_file = Gatherer { draft: Draft.new(options), file_size: size }
   with Cutting = relay.new(Cutter.new()), Gathering = relay.new(start_of_file) {
     {
       cores.each(workers, worker => {
@@ -265,11 +232,11 @@ fn read_on_cores(
         for turn in worker..count by workers {
           start = turn * sizes.piece_bytes
           source.fill(edit part, start, min(start + sizes.piece_bytes, size))
-          pass_along(edit part, turn, turn == count - 1, min_plays)
+          pass_along(edit part, turn, turn == count - 1, options.min_plays)
         }
       })
 
-      (Gathering.take_for(count) else out_of_turn()).finish(size, min_plays, with_stages, lead)
+      (Gathering.take_for(count) else out_of_turn()).finish(size, options)
     } catch Changed(_) {
       fail file.error(:busy)
     }

@@ -5,6 +5,7 @@ import ./backlog { Backlog, Candidates, are_genuine, are_linked_steps }
 import ./series
 import ./clean { is_clean, step_at }
 import ./edges { Edge, is_in_order, is_on_curve, is_part_of }
+import ./options { Options }
 import ./pairs { Link, Pair, is_distinct }
 import ./plain/findings as plain
 import ./rules {
@@ -59,32 +60,28 @@ type PieceSeconds = Size where it > 0
 
 // Returns none if the episode averages fewer than `min_plays` plays a second. It takes
 // `piece_seconds` at a time, which makes no difference to the answer.
-pub fn find(
-  plays: [u32],
-  min_plays: u32,
-  with_stages: Bool = false,
-  piece_seconds: PieceSeconds = 65_536,
-) -> Findings? {
+pub fn find(plays: [u32], options: Options, piece_seconds: PieceSeconds = 65_536) -> Findings? {
   tested claim same as plain.find
-  claim (result is none) == has_too_few(plays, min_plays)
+  claim (result is none) == has_too_few(plays, options.min_plays)
   claim if result is some(found) { found.are_between(0, plays.size) }
-  claim if result is some(found) { keeps_the_rules(Found {}.plus(found), plays, min_plays) }
+  claim if result is some(found) {
+    keeps_the_rules(Found {}.plus(found), plays, options.min_plays)
+  }
+
   claim if result is some(found) {
     if has_trough(found.skips) {
-      with_stages
+      options.with_stages
     } else {
-      misses_no_step(Found {}.plus(found), plays, min_plays)
+      misses_no_step(Found {}.plus(found), plays, options.min_plays)
     }
   }
 
   var all = Findings {}
-  var finder = Finder.new(min_plays, with_stages)
+  var finder = Finder.new(options)
   var piece = Piece.new()
   var start: Size = 0
   while not finder.is_finished() {
-    invariant start <= plays.size
-      and finder.curve == plays[..start]
-      and finder.is_for(min_plays, with_stages)
+    invariant start <= plays.size and finder.curve == plays[..start] and finder.options == options
     invariant all.are_between(0, finder.settled())
     invariant finder.found == Found {}.plus(all)
       and (start == plays.size or not finder.is_finished())
@@ -130,8 +127,7 @@ pub fn Survey.of(window: Window, min_plays: u32) -> Survey {
 // Turns the surveys of a curve's windows, in order, into findings. `curve` is all the plays that it
 // has been given, and `found` is all that it has returned.
 pub type Finder {
-  pub readonly min_plays: u32,
-  pub readonly with_stages: Bool,
+  pub readonly options: Options,
   pub readonly cutter: Cutter = Cutter.new(),
   search: Search = Search.new(),
   backlog: Backlog = Backlog.new(),
@@ -141,17 +137,21 @@ pub type Finder {
 }
   claim @cutter.origin <= @curve.size and @cutter.overlap == @curve[@cutter.origin..]
   claim @backlog.follows(@curve) and @backlog.seconds() == @cutter.origin + @cutter.done
-  claim @search.follows(@curve, @min_plays, @backlog.seconds())
+  claim @search.follows(@curve, @options.min_plays, @backlog.seconds())
   claim @search.horizon >= @backlog.seconds() - search.delay
   claim @plays == @curve[..@cutter.origin + @cutter.done].sum()
-  claim is_sound(@found, @curve, @min_plays, 0, @settled())
+  claim is_sound(@found, @curve, @options.min_plays, 0, @settled())
   claim not @cutter.has_ended or (@backlog.is_empty() and @search.skips.is_empty())
-  claim @with_stages or not @has_met_trough()
-  claim not @cutter.has_ended or @has_met_trough() or misses_no_step(@found, @curve, @min_plays)
-  claim if not @cutter.has_ended and not @has_met_trough() and is_clean(@curve, @min_plays) {
-    @backlog.holds_the_steps(@curve)
-      and misses_none_before(@backlog.settled(), @found, @curve, @min_plays)
-  }
+  claim @options.with_stages or not @has_met_trough()
+  claim not @cutter.has_ended
+    or @has_met_trough()
+    or misses_no_step(@found, @curve, @options.min_plays)
+  claim if not @cutter.has_ended
+      and not @has_met_trough()
+      and is_clean(@curve, @options.min_plays) {
+        @backlog.holds_the_steps(@curve)
+          and misses_none_before(@backlog.settled(), @found, @curve, @options.min_plays)
+      }
 
 spec fn Finder.has_met_trough(self) -> Bool {
   has_trough(@found.skips) or not @search.skips.is_empty()
@@ -160,32 +160,28 @@ spec fn Finder.has_met_trough(self) -> Bool {
 // Every finding before this second has been returned, and no other has.
 pub fn Finder.settled(self) -> Int { min(@backlog.settled(), @search.settled()) }
 
-pub fn Finder.is_for(self, min_plays: u32, with_stages: Bool) -> Bool {
-  @min_plays == min_plays and @with_stages == with_stages
-}
-
 // Whether every second has been answered for, and every finding returned.
 pub fn Finder.is_finished(self) -> Bool { @cutter.has_ended }
 
 pub proof fn finder_keeps_the_rules(finder: Finder) {
-  claim keeps_the_rules(finder.found, finder.curve, finder.min_plays)
+  claim keeps_the_rules(finder.found, finder.curve, finder.options.min_plays)
 
-  sound_keeps_the_rules(finder.found, finder.curve, finder.min_plays, finder.settled())
+  sound_keeps_the_rules(finder.found, finder.curve, finder.options.min_plays, finder.settled())
 }
 
-pub fn Finder.new(min_plays: u32, with_stages: Bool) -> Finder {
-  claim result.is_for(min_plays, with_stages) and result.curve == [] and result.found == Found {}
+pub fn Finder.new(options: Options) -> Finder {
+  claim result.options == options and result.curve == [] and result.found == Found {}
   claim not result.is_finished()
 
-  Finder { min_plays, with_stages }
+  Finder { options }
 }
 
 // The average is used and not the peak, which one person could raise by looping a few seconds.
 pub fn Finder.has_enough_plays(self) -> Bool {
   proved require @is_finished()
-  claim result != has_too_few(@curve, @min_plays)
+  claim result != has_too_few(@curve, @options.min_plays)
 
-  @plays >= i128(@min_plays) * @cutter.seconds()
+  @plays >= i128(@options.min_plays) * @cutter.seconds()
 }
 
 // Surveys the curve's next piece, and adds that.
@@ -196,12 +192,12 @@ pub fn Finder.add_piece(edit self, edit piece: Piece, is_last: Bool) -> Findings
   claim @is_finished() == is_last
 
   place = @cutter.place(edit piece, is_last)
-  @add(Survey.of(piece.window(place), @min_plays))
+  @add(Survey.of(piece.window(place), @options.min_plays))
 }
 
 // Returns the findings that are now certain, which all come after those that it returned before.
 pub fn Finder.add(edit self, survey: Survey) -> Findings {
-  proved require @cutter.expects(survey.window), survey.min_plays == @min_plays
+  proved require @cutter.expects(survey.window), survey.min_plays == @options.min_plays
   claim @curve == old @curve + survey.window.plays[old @cutter.overlap.size..]
   claim @found == (old @found).plus(result)
   claim (old self).settled() <= @settled() and result.are_between((old self).settled(), @settled())
@@ -211,26 +207,26 @@ pub fn Finder.add(edit self, survey: Survey) -> Findings {
   spec (settled, paired) = (@settled(), @backlog.settled())
   @curve = proof_only(@curve + window.plays[@cutter.overlap.size..])
   prove @curve[window.origin..] == window.plays and is_part_of(old @curve, @curve, 0)
-  proof still_sound(@found, old @curve, @curve, @min_plays, settled)
-  proof search.still_follows(@search, old @curve, @curve, @min_plays, @backlog.seconds())
+  proof still_sound(@found, old @curve, @curve, @options.min_plays, settled)
+  proof search.still_follows(@search, old @curve, @curve, @options.min_plays, @backlog.seconds())
   proof sums_join(@curve, window.plays, window.origin, window.start, window.end)
-  proof if is_clean(@curve, @min_plays) and not (old self).has_met_trough() {
-    clean.part_is_clean(old @curve, @curve, 0, @min_plays)
-    clean.part_is_clean(window.plays, @curve, window.origin, @min_plays)
+  proof if is_clean(@curve, @options.min_plays) and not (old self).has_met_trough() {
+    clean.part_is_clean(old @curve, @curve, 0, @options.min_plays)
+    clean.part_is_clean(window.plays, @curve, window.origin, @options.min_plays)
     backlog.still_holds(@backlog, old @curve, @curve)
-    still_misses_none(@found, old @curve, @curve, @min_plays, paired)
+    still_misses_none(@found, old @curve, @curve, @options.min_plays, paired)
   }
 
   @cutter.pass(window)
   @plays += survey.plays
-  if @with_stages {
-    @search.add(window, survey.candidates.edges, @min_plays, @curve)
+  if @options.with_stages {
+    @search.add(window, survey.candidates.edges, @options.min_plays, @curve)
   } else {
     @search.rule_out_before(window.origin + window.end)
   }
 
   Candidates { edges, links } =
-    @backlog.add(window, survey.candidates, @search.horizon, @curve, proof_only(@min_plays))
+    @backlog.add(window, survey.candidates, @search.horizon, @curve, proof_only(@options.min_plays))
   end = @backlog.settled()
   spec linked = links
   spec is_plain = not has_trough(@found.skips) and @search.skips.is_empty()
@@ -238,18 +234,28 @@ pub fn Finder.add(edit self, survey: Survey) -> Findings {
     label(
       edges,
       links,
-      @min_plays,
+      @options.min_plays,
       @curve,
       proof_only(settled),
       proof_only(min(end, @search.horizon)),
     )
   } else {
-    label_with_troughs(edges, links, edit @search, end, @min_plays, @curve, proof_only(settled))
+    label_with_troughs(
+      edges,
+      links,
+      edit @search,
+      end,
+      @options.min_plays,
+      @curve,
+      proof_only(settled),
+    )
   }
 
-  proof sound_joins(@found, found, @curve, @min_plays, settled, min(end, @search.settled()))
-  proof if is_plain and is_clean(@curve, @min_plays) and (@curve.size >= 5 or not window.is_last) {
-    labeled_steps(edges, linked, found, @found, @curve, @min_plays, paired, end)
+  proof sound_joins(@found, found, @curve, @options.min_plays, settled, min(end, @search.settled()))
+  proof if is_plain
+      and is_clean(@curve, @options.min_plays)
+      and (@curve.size >= 5 or not window.is_last) {
+    labeled_steps(edges, linked, found, @found, @curve, @options.min_plays, paired, end)
   }
 
   @found = proof_only(@found.plus(found))

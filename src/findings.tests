@@ -10,7 +10,7 @@ data Places {
 }
 
 fn places(plays: [u32], min_plays: u32 = 200, with_stages: Bool = false) -> Places? {
-  found = try find(plays, min_plays, with_stages)
+  found = try find(plays, Options { min_plays, with_stages })
   Places {
     skips: found.skips.map(pair => (Int(pair.start()), Int(pair.end()))),
     replays: found.replays.map(pair => (Int(pair.start()), Int(pair.end()))),
@@ -143,17 +143,19 @@ test "a curve that never rises gives no skips or replays" (stretches: List<Stret
 }
 
 test "raw totals of any kind are handled" (plays: List<u32>, min_plays: u32) {
-  expect (find(plays, min_plays) is none) == (plays.sum(n => Int(n)) < min_plays * plays.size)
+  expect (find(plays, Options { min_plays }) is none)
+    == (plays.sum(n => Int(n)) < min_plays * plays.size)
 }
 
 test "on rough curves, the findings are those of the plain version" (seed: u32, size: u16) {
   plays = rough(seed, size % 3000)
-  expect find(plays, 20) == plain.find(plays, 20, false)
+  expect find(plays, Options { min_plays: 20 }) == plain.find(plays, Options { min_plays: 20 })
 }
 
 test "it makes no difference where a long curve is cut" (seed: u32, piece_seconds: u16) {
   plays = rough(seed, 3000) + rough(seed / 2, 2000 + seed % 2000) + rough(seed / 4, 3000)
-  expect find(plays, 20, piece_seconds: 100 + piece_seconds % 3000) == find(plays, 20)
+  expect find(plays, Options { min_plays: 20 }, piece_seconds: 100 + piece_seconds % 3000)
+    == find(plays, Options { min_plays: 20 })
 }
 
 test "seldom counted plays get the plain version's findings, wherever they're cut" (
@@ -162,12 +164,13 @@ test "seldom counted plays get the plain version's findings, wherever they're cu
   piece_seconds: u16,
 ) {
   plays = counted(rough(seed, 4500), 2 + period % 12)
-  expect find(plays, 20, piece_seconds: 500 + piece_seconds % 3000) == plain.find(plays, 20, false)
+  expect find(plays, Options { min_plays: 20 }, piece_seconds: 500 + piece_seconds % 3000)
+    == plain.find(plays, Options { min_plays: 20 })
 }
 
 test "a dip that reaches over many windows is a departure" {
   plays = steps([(100, 1000), (9000, 600), (3000, 1000)])
-  found = find(plays, 200, piece_seconds: each(700, 4096)) else panic("it has enough plays")
+  found = find(plays, Options {}, piece_seconds: each(700, 4096)) else panic("it has enough plays")
   expect found.skips.is_empty() and found.departures.map(edge => edge.second) == [100]
 }
 
@@ -176,7 +179,7 @@ test "a dip that reaches over many windows is a departure" {
 test "the limit of five minutes is the same for a dip that reaches into the next window" {
   seconds = each(300, 301)
   plays = steps([(100, 1000)]) + steps([(seconds, 600), (650 - seconds, 1000)]).repeat(20)
-  found = find(plays, 200, piece_seconds: each(700, 4096)) else panic("it has enough plays")
+  found = find(plays, Options {}, piece_seconds: each(700, 4096)) else panic("it has enough plays")
   falls = List.filled_by(20, i => 100 + 650 * i)
   skips = found.skips.map(pair => (Int(pair.start()), Int(pair.end())))
   departures = found.departures.map(edge => Int(edge.second))
@@ -191,7 +194,7 @@ test "the limit of five minutes is the same for a dip that reaches into the next
 test "a chain of equal edges is paired as a whole, however it's cut" {
   chain = steps([(20, 1000), (20, 600)]).repeat(150) + steps([(each(0, 20), 1000)])
   plays = chain + steps([(100, 5000), (100, 90)]) + chain
-  expect find(plays, 200, piece_seconds: 900) == plain.find(plays, 200, false)
+  expect find(plays, Options {}, piece_seconds: 900) == plain.find(plays, Options {})
 }
 
 // The gaps are short, so that they often outscore the dips.
@@ -208,7 +211,7 @@ test "equal dips in a row are all skips, however many and long, and however they
   }
 
   plays += steps([(2100, 1000)])
-  found = find(plays, 200, with_stages, 700) else panic("it has enough plays")
+  found = find(plays, Options { with_stages }, 700) else panic("it has enough plays")
   expect found.stretches(true) == expected
   expect found.replays.is_empty() and found.departures.is_empty()
 }
@@ -237,7 +240,7 @@ test "a series of uneven dips is paired as the plain version pairs it" (seed: u3
     plays += steps([(rng.between(1, 20), 1000 - rng.below(size / 2))])
   }
 
-  expect find(plays, 200, piece_seconds: 300) == plain.find(plays, 200, false)
+  expect find(plays, Options {}, piece_seconds: 300) == plain.find(plays, Options {})
 }
 
 // A curve that's flat but for one dip or bump, whose edges move at least 5% of the plays.
@@ -251,7 +254,7 @@ fn Clean.findings(self, seconds: Int) -> Findings {
   low = @high() - @size()
   (outer, inner) = if @is_dip { (@high(), low) } else { (low, @high()) }
   plays = steps([(@start(), outer), (seconds, inner), (3 + @before % 7, outer)])
-  find(plays, 0, piece_seconds: 700) else panic("no plays are needed")
+  find(plays, Options { min_plays: 0 }, piece_seconds: 700) else panic("no plays are needed")
 }
 
 // The proofs of these two stop short of the largest totals, which go through the plain edge finder.
@@ -324,7 +327,7 @@ test "an edge that's partly sharp and partly gradual is paired at its whole size
   if is_closing { moved.reverse() }
 
   plays = moved.map(total => if is_dip { 10_000 - total } else { u32(10_000 - size) + total })
-  found = find(plays, 200) else panic("it has enough plays")
+  found = find(plays, Options {}) else panic("it has enough plays")
   (wanted, other) = (found.stretches(is_dip), found.stretches(not is_dip))
   expect wanted.size == 1 and other.is_empty() and found.departures.is_empty()
   expect size - 500 <= wanted[0].2 <= size
@@ -356,7 +359,8 @@ test "with stages, the findings are the plain version's, wherever the curve is c
   piece_seconds: u16,
 ) {
   plays = if is_rough { rough(seed, 4000) } else { stairs(seed, 4000) }
-  expect find(plays, 20, true, 200 + piece_seconds % 3000) == plain.find(plays, 20, true)
+  expect find(plays, Options { min_plays: 20, with_stages: true }, 200 + piece_seconds % 3000)
+    == plain.find(plays, Options { min_plays: 20, with_stages: true })
 }
 
 test "an episode with no trough gets the same findings with stages as without" (
@@ -365,7 +369,9 @@ test "an episode with no trough gets the same findings with stages as without" (
 ) {
   plays = rough(seed, size % 3000)
   has_none = plain_troughs.find(plays, edges.find(plays, 20), 20).is_empty()
-  expect not has_none or find(plays, 20, true, 300) == find(plays, 20)
+  expect not has_none
+    or find(plays, Options { min_plays: 20, with_stages: true }, 300)
+      == find(plays, Options { min_plays: 20 })
 }
 
 test "on any curve, a trough's skips are short, apart, and mostly 5% below a later second" (
@@ -373,7 +379,7 @@ test "on any curve, a trough's skips are short, apart, and mostly 5% below a lat
   last_level: u32,
 ) {
   plays = curve_of(stretches) + steps([(400, last_level)])
-  found = find(plays, 0, true) else panic("no plays are needed")
+  found = find(plays, Options { min_plays: 0, with_stages: true }) else panic("no plays are needed")
   for i, skip in found.skips {
     expect skip.end() < plays.size and skip.end() - skip.start() <= 300
     expect i == 0 or found.skips[i - 1].end() <= skip.start()

@@ -4,14 +4,13 @@ part proofs/leads
 import ./buttons { are_led, is_led, is_skipped_from }
 import ./edges { is_part_of }
 import ./findings { Findings }
+import ./options { Lead }
 import ./pairs
 import ./report { Table }
 import ./rules { Found }
 import ./skips { Skip }
 import ./thresholds { faintest_depth, level_reach, max_pair_seconds }
 import ./vectors
-
-pub type Lead = Int where 0 <= it <= 10
 
 // Makes the table of a curve's findings, as they come. `curve` and `found` are all that it has been
 // given, which is every finding before second `settled`.

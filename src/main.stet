@@ -8,28 +8,32 @@ import system
 import ./answer { Answer }
 import ./curve
 import ./episode
-import ./leads { Lead }
+import ./options { Lead, Options, default_min_plays }
 import ./report { Table }
 
 // Finds the stretches of an episode that audiences skip, replay or abandon.
-data Options {
+data CommandLine {
   file: cli.FileOrDash?,  // the total plays of each second, one on each line (default: stdin)
-  min_plays: u32 = 200,  // suggest nothing if the episode averages fewer plays a second
-  stages: Bool,  // also find skips where people leave or come back in steps, or skip the opening
+  // suggest nothing if the episode averages fewer plays a second
+  min_plays: u32 = default_min_plays,
+  stages: Bool,    // also find skips where people leave or come back in steps, or skip the opening
   lead: Lead = 0,  // start each skip up to N seconds earlier
 }
 
-Options is cli.Cli { file as "FILE" }
+CommandLine is cli.Cli { file as "FILE" }
 
-fn read_findings(options: Options) -> Answer {
-  claim if succeeds {
-    result.is_for(options.min_plays, options.stages, options.lead)
-  }
+fn CommandLine.options(self) -> Options {
+  claim result.min_plays == @min_plays and result.with_stages == @stages and result.lead == @lead
 
-  opened = if options.file?.path() is some(path) { io.open(path) } else { io.open_stdin() }
-  Options { min_plays, stages, lead, .. } = options
-  file = take opened else return episode.read_in_order(io.stdin(), min_plays, stages, lead)
-  episode.read(file, min_plays, stages, lead)
+  Options { min_plays: @min_plays, with_stages: @stages, lead: @lead }
+}
+
+fn read_findings(input: cli.FileOrDash?, options: Options) -> Answer {
+  claim if succeeds { result.options == options }
+
+  opened = if input?.path() is some(path) { io.open(path) } else { io.open_stdin() }
+  file = take opened else return episode.read_in_order(io.stdin(), options)
+  episode.read(file, options)
 }
 
 // A pipe can take this much in one write, which then succeeds even under `| head`.
@@ -68,23 +72,19 @@ fn report_error(exit_code: u8, message: Str) -> u8 {
 fn main() -> u8 {
   // All that it prints is the table of an Answer, whose type has the rules.
   claim if result == 0 {
-    not cli.read<Options> returned _ or any read_findings(_) returned found {
+    not cli.read<CommandLine> returned _ or any read_findings(_, _) returned found {
       io.printed() is some(out) and found.rows.is_printed_as(out)
     }
   }
 
   claim if read_findings failed _ { result != 0 }
   claim before io.write_stdout(_) { read_findings returned _ }
-  claim before read_findings(options) {
-    any cli.read<Options>(_, _, _, _, _) returned given {
-      given.min_plays == options.min_plays
-        and given.stages == options.stages
-        and given.lead == options.lead
-    }
+  claim before read_findings(_, options) {
+    any cli.read<CommandLine>(_, _, _, _, _) returned parsed { parsed.options() == options }
   }
 
-  options = cli.read<Options>("scenes") catch e { return cli.report(e) }
-  found = read_findings(options) catch e {
+  given = cli.read<CommandLine>("scenes") catch e { return cli.report(e) }
+  found = read_findings(given.file, given.options()) catch e {
     return match e {
       curve.Damaged(damage) => report_error(1, "{damage}")
       else => report_error(2, "{e}")
@@ -93,7 +93,7 @@ fn main() -> u8 {
 
   if found.is_turned_down {
     Log.line(
-      "scenes: no suggestions, as the episode averages under {options.min_plays} plays a second"
+      "scenes: no suggestions, as the episode averages under {given.min_plays} plays a second"
     )
   }
 

@@ -1,6 +1,7 @@
 // The plain version of ../findings, which works on a whole curve.
 import ../edges as measured { Edge, is_in_order, is_on_curve }
 import ../findings { Findings }
+import ../options { Options }
 import ../rules { audience_returns, never_rises }
 import ../skips { Skip }
 import ./series
@@ -18,14 +19,15 @@ fn has_enough_plays(plays: [u32], min_plays: u32) -> Bool {
 }
 
 // Returns none if the episode averages fewer than `min_plays` plays a second.
-pub fn find(plays: [u32], min_plays: u32, with_stages: Bool) -> Findings? {
-  claim (result is none) == (plays.sum() < min_plays * plays.size)
-  claim if result is some(found) and not with_stages { are_real_dips(found.skips, plays) }
+pub fn find(plays: [u32], options: Options) -> Findings? {
+  claim (result is none) == (plays.sum() < options.min_plays * plays.size)
+  claim if result is some(found) and not options.with_stages { are_real_dips(found.skips, plays) }
 
+  min_plays = options.min_plays
   if not has_enough_plays(plays, min_plays) { return none }
 
   all_edges = edges.find(plays, min_plays)
-  if not with_stages { return label(plays, all_edges, min_plays) }
+  if not options.with_stages { return label(plays, all_edges, min_plays) }
 
   // The edges between one trough and the next are labeled as if there were no others.
   var found = Findings {}, start = 0
