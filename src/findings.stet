@@ -13,7 +13,7 @@ import ./rules {
 }
 import ./search { Search }
 import ./skips { Skip, Staged }
-import ./troughs { are_skips_of }
+import ./troughs { are_skips_of, is_outside }
 import ./vectors
 import ./windows { Cutter, Piece, Window }
 
@@ -203,127 +203,48 @@ pub fn Finder.add(edit self, survey: Survey) -> Findings {
   claim (old self).settled() <= @settled() and result.are_between((old self).settled(), @settled())
   claim @is_finished() == survey.window.is_last
 
-  window = survey.window
+  (window, min_plays) = (survey.window, @options.min_plays)
   spec (settled, paired) = (@settled(), @backlog.settled())
   @curve = proof_only(@curve + window.plays[@cutter.overlap.size..])
   prove @curve[window.origin..] == window.plays and is_part_of(old @curve, @curve, 0)
-  proof still_sound(@found, old @curve, @curve, @options.min_plays, settled)
-  proof search.still_follows(@search, old @curve, @curve, @options.min_plays, @backlog.seconds())
+  proof still_sound(@found, old @curve, @curve, min_plays, settled)
+  proof search.still_follows(@search, old @curve, @curve, min_plays, @backlog.seconds())
   proof sums_join(@curve, window.plays, window.origin, window.start, window.end)
-  proof if is_clean(@curve, @options.min_plays) and not (old self).has_met_trough() {
-    clean.part_is_clean(old @curve, @curve, 0, @options.min_plays)
-    clean.part_is_clean(window.plays, @curve, window.origin, @options.min_plays)
+  proof if is_clean(@curve, min_plays) and not (old self).has_met_trough() {
+    clean.part_is_clean(old @curve, @curve, 0, min_plays)
+    clean.part_is_clean(window.plays, @curve, window.origin, min_plays)
     backlog.still_holds(@backlog, old @curve, @curve)
-    still_misses_none(@found, old @curve, @curve, @options.min_plays, paired)
+    still_misses_none(@found, old @curve, @curve, min_plays, paired)
   }
 
   @cutter.pass(window)
   @plays += survey.plays
-  if @options.with_stages {
-    @search.add(window, survey.candidates.edges, @options.min_plays, @curve)
-  } else {
-    @search.rule_out_before(window.origin + window.end)
-  }
-
+  @search.add(window, survey.candidates.edges, @options, @curve)
   Candidates { edges, links } =
-    @backlog.add(window, survey.candidates, @search.horizon, @curve, proof_only(@options.min_plays))
+    @backlog.add(window, survey.candidates, @search.horizon, @curve, proof_only(min_plays))
   end = @backlog.settled()
-  spec linked = links
-  spec is_plain = not has_trough(@found.skips) and @search.skips.is_empty()
-  found = if @search.skips.is_empty() {
-    label(
-      edges,
-      links,
-      @options.min_plays,
-      @curve,
-      proof_only(settled),
-      proof_only(min(end, @search.horizon)),
-    )
-  } else {
-    label_with_troughs(
-      edges,
-      links,
-      edit @search,
-      end,
-      @options.min_plays,
-      @curve,
-      proof_only(settled),
-    )
+  spec (linked, held, until) = (links, @search.skips, min(end, @search.horizon))
+  spec has_no_trough = not has_trough(@found.skips) and held.is_empty()
+
+  var found =
+    label(edges, links, @search.skips, min_plays, @curve, proof_only(settled), proof_only(until))
+  spec labeled = found
+  staged = @search.take_before(end)
+  add_in_order(edit found.skips, staged)
+
+  proof troughs_join(labeled, staged, found, @curve, min_plays, settled, until)
+  proof if not @search.skips.is_empty() {
+    all_before(found, held[staged.size], @curve, min_plays, settled, until)
   }
 
-  proof sound_joins(@found, found, @curve, @options.min_plays, settled, min(end, @search.settled()))
-  proof if is_plain
-      and is_clean(@curve, @options.min_plays)
+  proof sound_joins(@found, found, @curve, min_plays, settled, min(end, @search.settled()))
+  proof if has_no_trough
+      and is_clean(@curve, min_plays)
       and (@curve.size >= 5 or not window.is_last) {
-    labeled_steps(edges, linked, found, @found, @curve, @options.min_plays, paired, end)
+    labeled_steps(edges, linked, found, @found, @curve, min_plays, paired, end)
   }
 
   @found = proof_only(@found.plus(found))
-  found
-}
-
-// Labels the edges that are in no trough, and adds the skips of the troughs before second `end`.
-fn label_with_troughs(
-  edges: [Edge],
-  take links: List<Link>,
-  edit search: Search,
-  end: Size,
-  min_plays: u32,
-  curve: ProofOnly<List<u32>>,
-  start: ProofOnly<Int>,
-) -> Findings {
-  proved require are_genuine(edges, links, curve, start, min(end, search.horizon))
-  proved require are_skips_of(search.skips, curve, min_plays, start, search.horizon)
-  claim are_skips_of(search.skips, curve, min_plays, start, search.horizon)
-  claim is_sound(Found {}.plus(result), curve, min_plays, start, min(end, search.settled()))
-  claim result.are_between(start, min(end, search.settled()))
-  claim every skip in search.skips { skip.trough_end >= end }
-  claim (old search).skips.is_empty() or has_trough(result.skips) or not search.skips.is_empty()
-
-  spec (held, until) = (search.skips, min(end, search.horizon))
-  var found = label_outside(edges, links, search, min_plays, curve, start, proof_only(until))
-  spec labeled = found
-  staged = search.take_before(end)
-  add_in_order(edit found.skips, staged)
-  proof troughs_join(labeled, staged, found, curve, min_plays, start, until)
-  proof if not search.skips.is_empty() {
-    all_before(found, held[staged.size], curve, min_plays, start, until)
-  }
-
-  found
-}
-
-// Leaves out the edges of the search's troughs, and the pairs that reach across them.
-fn label_outside(
-  edges: [Edge],
-  take links: List<Link>,
-  search: Search,
-  min_plays: u32,
-  curve: ProofOnly<List<u32>>,
-  start: ProofOnly<Int>,
-  end: ProofOnly<Int>,
-) -> Findings {
-  proved require are_genuine(edges, links, curve, start, end), troughs.are_in_turn(search.skips)
-  proved require every link in links { link.closing < edges.size }
-  claim is_sound(Found {}.plus(result), curve, min_plays, start, end)
-  claim result.are_between(start, end)
-    and rules.are_apart(result.skips)
-    and not has_trough(result.skips)
-  claim every skip in search.skips { rules.is_alone(skip, Found {}.plus(result)) }
-
-  links.retain(link => search.is_clear(edges[link.opening].second, edges[link.closing].second))
-  prove every link in links {
-    every skip in search.skips {
-      rules.avoids(edges[link.opening].second, edges[link.closing].second, skip)
-    }
-  }
-
-  var found = label(edges, links, min_plays, curve, start, end)
-  found.departures.retain(edge => search.is_clear(edge.second, edge.second))
-  prove every edge in found.departures {
-    every skip in search.skips { rules.avoids(edge.second, edge.second, skip) }
-  }
-
   found
 }
 
@@ -333,8 +254,9 @@ fn add_in_order(edit skips: List<Skip>, staged: [Staged]) {
     every skip in skips { rules.avoids(skip.start(), skip.end(), other) }
   }
 
-  claim are_merged(skips, old skips, staged)
+  claim are_merged(skips, old skips, staged) and (not staged.is_empty() or skips == old skips)
 
+  if staged.is_empty() { return }
   skips += staged.map(skip => Skip.staged(skip))
   prove every j in 0..skips.size {
     every i in 0..j {
@@ -345,20 +267,35 @@ fn add_in_order(edit skips: List<Skip>, staged: [Staged]) {
   skips.sort_by_int(skip => skip.start())
 }
 
+// `staged` are the skips of the troughs among these edges. A trough's edges get no label, and no
+// pair reaches across it.
 fn label(
   edges: [Edge],
-  links: [Link],
+  take links: List<Link>,
+  staged: [Staged],
   min_plays: u32,
   curve: ProofOnly<List<u32>>,
   start: ProofOnly<Int>,
   end: ProofOnly<Int>,
 ) -> Findings {
-  proved require are_genuine(edges, links, curve, start, end)
+  proved require are_genuine(edges, links, curve, start, end), troughs.are_in_turn(staged)
+  proved require every link in links { link.closing < edges.size }
   claim is_sound(Found {}.plus(result), curve, min_plays, start, end)
-    and result.are_between(start, end)
-  claim labels_the_few(result, edges, links, min_plays)
-  claim every skip in result.skips { skip is :dip(pair) and is_linked(pair, edges, links) }
-  claim every pair in result.replays { is_linked(pair, edges, links) }
+  claim result.are_between(start, end) and rules.are_apart(result.skips)
+  claim every skip in staged { rules.is_alone(skip, Found {}.plus(result)) }
+  claim not staged.is_empty() or labels_the_few(result, edges, old links, min_plays)
+  claim every skip in result.skips { skip is :dip(pair) and is_linked(pair, edges, old links) }
+  claim every pair in result.replays { is_linked(pair, edges, old links) }
+
+  if not staged.is_empty() {
+    links.retain(link => is_outside(edges[link.opening].second, edges[link.closing].second, staged))
+  }
+
+  prove every link in links {
+    every skip in staged {
+      rules.avoids(edges[link.opening].second, edges[link.closing].second, skip)
+    }
+  }
 
   var partners = pairs.partners(edges, links)
   series.mend(edit partners, edges, links, min_plays)
@@ -390,10 +327,11 @@ fn label(
     invariant every departure in departures {
       departure.second < done
         and rules.is_departure(departure, curve, min_plays)
+        and (every skip in staged { rules.avoids(departure.second, departure.second, skip) })
         and any k in 0..edges.size { edges[k] == departure and partners[k] == k }
     }
 
-    invariant every k in 0..i {
+    invariant not staged.is_empty() or every k in 0..i {
       if partners[k] == k and is_large_fall(edges[k], min_plays) { departures.has(edges[k]) }
     }
 
@@ -408,7 +346,9 @@ fn label(
     partner = partners[i]
     if not edge.is_notable(min_plays) and not edges[partner].is_notable(min_plays) { continue }
     match edge.direction() {
-      :fall => if partner == i { departures.push(edge) }
+      :fall => if partner == i and is_outside(edge.second, edge.second, staged) {
+        departures.push(edge)
+      }
       :rise if partner < i => dips.push(Link { opening: partner, closing: i })
       :rise => if partner > i {
         replays.push(Pair { opening: edge, closing: edges[partner] })

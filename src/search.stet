@@ -2,6 +2,7 @@
 // the findings before them are settled.
 import ./backlog
 import ./edges { Edge, is_in_order, is_on_curve, is_part_of }
+import ./options { Options }
 import ./rules
 import ./skips { Staged }
 import ./thresholds { max_trough_seconds }
@@ -47,22 +48,26 @@ pub fn Search.add(
   edit self,
   window: Window,
   found: [Edge],
-  min_plays: u32,
+  options: Options,
   curve: ProofOnly<List<u32>>,
 ) {
-  proved require @follows(curve, min_plays, window.origin + window.start), window.origin <= @horizon
+  proved require @follows(curve, options.min_plays, window.origin + window.start),
+    window.origin <= @horizon
   proved require is_part_of(window.plays, curve, window.origin)
   proved require backlog.are_genuine(found, [], window.plays, window.start, window.end)
-  claim @follows(curve, min_plays, window.origin + window.end)
+  claim @follows(curve, options.min_plays, window.origin + window.end)
   claim @horizon >= window.origin + window.end - if window.is_last { 0 } else { delay }
   claim (old self).settled() <= @settled() and @skips.size >= old @skips.size
+  claim options.with_stages or @skips == old @skips
+
+  known = window.origin + window.end
+  if not options.with_stages { return @rule_out_before(known) }
 
   backlog.extend_moved(edit @edges, found, window.origin)
-  known = window.origin + window.end
   prove are_edges_of(@edges, curve, window.origin, max(known, 1))
   for turn, edge in @edges {
     invariant old @horizon <= @horizon <= known and @skips.size >= old @skips.size
-    invariant are_skips_of(@skips, curve, min_plays, (old self).settled(), @horizon)
+    invariant are_skips_of(@skips, curve, options.min_plays, (old self).settled(), @horizon)
 
     // Each rise moves the horizon past itself, so the edges since the horizon are all falls.
     invariant every i in 0..turn {
@@ -72,7 +77,7 @@ pub fn Search.add(
     if edge.second < @horizon or edge.direction() is :fall { continue }
     if edge.second + max_trough_seconds > known and not window.is_last { break }
 
-    staged = skips_around(@edges, turn, @horizon, window, min_plays, curve)
+    staged = skips_around(@edges, turn, @horizon, window, options.min_plays, curve)
     @horizon = 1 + (staged.last()?.trough_end else edge.second)
     @skips += staged
   }
@@ -112,24 +117,13 @@ fn skips_around(
 }
 
 // Stops looking for troughs that start before this second.
-pub fn Search.rule_out_before(edit self, second: Size) {
+fn Search.rule_out_before(edit self, second: Size) {
   @horizon = second
   @edges.retain(edge => edge.second >= second)
 }
 
 // Every skip before this second has been returned, and no other has.
 pub fn Search.settled(self) -> Int { @skips.first()?.start else @horizon }
-
-// Whether no trough that it holds has any of the seconds from `first` to `last`, counting the
-// second of its last rise.
-pub fn Search.is_clear(self, first: Size, last: Size) -> Bool {
-  claim if are_in_turn(@skips) {
-    result == every skip in @skips { rules.avoids(first, last, skip) }
-  }
-
-  next = @skips.partition_point(skip => skip.trough_end < first)
-  next == @skips.size or last < @skips[next].start
-}
 
 // Returns the skips of the troughs that end before this second.
 pub fn Search.take_before(edit self, second: Size) -> List<Staged> {

@@ -10,7 +10,8 @@ fn skips_in_pieces(plays: [u32], piece_seconds: Size) -> List<Staged> {
     place = cutter.place(edit piece, cutter.seconds() + seconds.size == plays.size)
     window = piece.window(place)
     cutter.pass(window)
-    search.add(window, backlog.candidates_in(window, 200).edges, 200, proof_only(plays))
+    candidates = backlog.candidates_in(window, 200)
+    search.add(window, candidates.edges, Options { with_stages: true }, proof_only(plays))
     found += search.take_before(search.horizon)
   }
 

@@ -46,6 +46,17 @@ pub spec fn are_in_turn(found: [Staged]) -> Bool {
   }
 }
 
+// Whether the seconds from `first` to `last` are outside the troughs of all these skips. A trough
+// includes the second of its last rise.
+pub fn is_outside(first: Size, last: Size, skips: [Staged]) -> Bool {
+  claim if are_in_turn(skips) {
+    result == every skip in skips { rules.avoids(first, last, skip) }
+  }
+
+  next = skips.partition_point(skip => skip.trough_end < first)
+  next == skips.size or last < skips[next].start
+}
+
 // `edges` are falls as far as index `turn`, and then rises. Every trough among them has the two
 // edges at the turn, so only one is taken. Returns its skips, if there is one.
 pub fn skips_among(
