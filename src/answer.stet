@@ -1,12 +1,13 @@
 // The command's answer for an input. However that was read, only this module can make one.
 import ./buttons { are_led, are_safe }
 import ./curve { Damaged, Problem, is_damage_of, without_mark }
-import ./findings { Finder, Survey }
+import ./finder { Finder, finder_keeps_the_rules }
 import ./leads { Leader }
 import ./lines { breaks_after, is_whole, plays_of, spells }
 import ./options { Options }
 import ./report { Table }
 import ./rules { Found, has_too_few, has_trough, keeps_the_rules, misses_no_step }
+import ./survey { Survey }
 import ./windows { Piece }
 
 // `text` is the input, without any byte-order mark.
@@ -42,7 +43,7 @@ pub fn of_whole(input: [u8], options: Options) -> Answer fails Damaged {
 
   plays = curve.parse(input)
   proof lines.spelled_plays(without_mark(input), plays)
-  found = findings.find(plays, options)
+  found = finder.find(plays, options)
   var leader = Leader.new(options.lead)
   leader.extend(plays)
   if found is some(all) {
@@ -82,7 +83,7 @@ pub fn Draft.add_piece(edit self, edit piece: Piece, is_last: Bool, text: ProofO
   proof lines.texts_join(@text, @finder.curve, text, piece.plays())
   @leader.extend(piece.plays())
   found = @finder.add_piece(edit piece, is_last)
-  proof findings.finder_keeps_the_rules(@finder)
+  proof finder_keeps_the_rules(@finder)
   proof leads.skips_are_known(found.skips, @finder.curve, @finder.options.min_plays)
   @leader.add(found, @finder.settled())
   @text = proof_only(@text + text)
@@ -103,7 +104,7 @@ pub fn Draft.add(edit self, survey: Survey, text: ProofOnly<List<u8>>) {
   )
   @leader.extend(survey.window.plays[@finder.cutter.overlap.size..])
   found = @finder.add(survey)
-  proof findings.finder_keeps_the_rules(@finder)
+  proof finder_keeps_the_rules(@finder)
   proof leads.skips_are_known(found.skips, @finder.curve, @finder.options.min_plays)
   @leader.add(found, @finder.settled())
   @text = proof_only(@text + text)
@@ -125,7 +126,7 @@ pub fn Draft.finish(take self) -> Answer fails Damaged {
   claim if fails damage { damage is :empty and @text.is_empty() }
 
   proof lines.spelled_plays(@text, @finder.curve)
-  proof findings.finder_keeps_the_rules(@finder)
+  proof finder_keeps_the_rules(@finder)
   if @finder.cutter.seconds() == 0 { fail :empty }
   is_turned_down = not @finder.has_enough_plays()
   options = @finder.options

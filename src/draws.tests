@@ -1,7 +1,7 @@
 // Draws curves at random from a known truth, and expects the true rows and no others. Noise can
 // always look like an edge by chance, so 95 draws in 100 are enough, and the seeds are fixed.
 import random { Rng }
-import ./findings
+import ./finder
 import ./options { Options }
 import ./shapes { counted, noisy, ramp, steps }
 
@@ -18,7 +18,7 @@ fn departure(second: Int) -> Row { Row { kind: :departure, start: second, end: s
 data Draw { plays: List<u32>, rows: List<Row> = [], tolerance: Int = 0 }
 
 fn Draw.is_read_right(self, with_stages: Bool) -> Bool {
-  found = findings.find(@plays, Options { with_stages }) else panic("it has enough plays")
+  found = finder.find(@plays, Options { with_stages }) else panic("it has enough plays")
   rows = found.skips.map(one => skip(one.start(), one.end()))
     + found.replays.map(one => replay(one.start(), one.end()))
     + found.departures.map(one => departure(one.second))

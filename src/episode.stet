@@ -5,11 +5,11 @@ import io
 import system
 import ./answer { Answer, Draft }
 import ./curve { Damaged, Problem, is_damage_of, without_mark }
-import ./findings { Survey }
 import ./lines { breaks_after, is_whole, spells }
 import ./options { Options }
 import ./relay { Relay }
 import ./source { Part, Source }
+import ./survey { Survey }
 import ./windows { Cutter, Piece }
 
 // How many bytes are read at once, and how many make a piece. These make no difference to the

@@ -1,6 +1,6 @@
 import system { FakeDisk }
 import ./plain/curve as plain_curve
-import ./plain/findings as plain_findings
+import ./plain/finder as plain_finder
 import ./plain/leads as plain_leads
 import ./plain/report as plain_report
 import ./shapes { rough, stairs, steps }
@@ -12,7 +12,7 @@ const lenient = Options { min_plays: 20 }
 
 fn plain_answer(input: [u8], options: Options = lenient) -> Text {
   plays = plain_curve.parse(input) catch damage { return "{damage}" }
-  found = plain_findings.find(plays, options) else return "too few plays"
+  found = plain_finder.find(plays, options) else return "too few plays"
   plain_report.format(found, plain_leads.starts(found.skips, plays, options.lead))
 }
 

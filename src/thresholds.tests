@@ -1,7 +1,7 @@
 // Each test has a curve on either side of one threshold, in numbers of its own. It's tried as it
 // is, which the vector code handles, and scaled up until only the plain code can.
 import ./edges { Edge }
-import ./findings
+import ./finder
 import ./options { Options }
 import ./shapes { ramp, rough, steps }
 import ./vectors
@@ -184,7 +184,7 @@ test "a huge total far away changes no edge" (seed: u32) {
 // Returns the seconds of each skip, and then of each replay.
 fn stretches_in(plays: [u32], is_huge: Bool) -> List<(Int, Int)> {
   scale: u32 = if is_huge { 1 << 18 } else { 1 }
-  found = findings.find(plays.map(total => total * scale), Options { min_plays: 0 })
+  found = finder.find(plays.map(total => total * scale), Options { min_plays: 0 })
     else panic("no plays are needed")
   found.skips.map(skip => (Int(skip.start()), Int(skip.end())))
     + found.replays.map(pair => (Int(pair.start()), Int(pair.end())))

@@ -1,11 +1,11 @@
 import ../edges { Edge }
 import ../options { Options }
 import ../shapes { steps }
-import ./findings
+import ./finder
 
 // Returns where each skip is shown to start and end.
 fn shown(plays: [u32], lead: Size, with_stages: Bool = false) -> List<(Int, Int)> {
-  found = findings.find(plays, Options { with_stages }) else panic("it has enough plays")
+  found = finder.find(plays, Options { with_stages }) else panic("it has enough plays")
   all = starts(found.skips, plays, lead)
   List.filled_by(all.size, i => (all[i], found.skips[i].end()))
 }

@@ -1,11 +1,10 @@
 import ../options { Options }
 import ../shapes { steps }
-import ./findings
+import ./finder
 
 // The start, end and plays of each skip.
 fn skips_in(parts: [(Int, Int)]) -> List<(Size, Size, Int)> {
-  found =
-    findings.find(steps(parts), Options { with_stages: true }) else panic("it has enough plays")
+  found = finder.find(steps(parts), Options { with_stages: true }) else panic("it has enough plays")
   found.skips.map(skip => (skip.start(), skip.end(), skip.size()))
 }
 

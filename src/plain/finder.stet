@@ -1,4 +1,4 @@
-// The plain version of ../findings, which works on a whole curve.
+// The plain version of ../finder and ../labels, which works on a whole curve.
 import ../edges as measured { Edge, is_in_order, is_on_curve }
 import ../findings { Findings }
 import ../options { Options }
