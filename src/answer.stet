@@ -74,35 +74,17 @@ pub fn Draft.new(options: Options) -> Draft {
   Draft { finder: Finder.new(options), leader: Leader.new(options.lead) }
 }
 
-// Surveys and adds the piece that was read from the next lines, which are `text`.
-pub fn Draft.add_piece(edit self, edit piece: Piece, is_last: Bool, text: ProofOnly<List<u8>>) {
-  proved require not @finder.is_finished(), is_whole(@text), spells(text, piece.plays())
-  claim @text == old @text + text and @finder.options == old @finder.options
-  claim @finder.is_finished() == is_last
-
-  proof lines.texts_join(@text, @finder.curve, text, piece.plays())
-  @leader.extend(piece.plays())
-  found = @finder.add_piece(edit piece, is_last)
-  proof finder_keeps_the_rules(@finder)
-  proof leads.skips_are_known(found.skips, @finder.curve, @finder.options.min_plays)
-  @leader.add(found, @finder.settled())
-  @text = proof_only(@text + text)
-}
-
-// The same, for a piece that has been surveyed.
+// Adds the survey of the piece that was read from the next lines, which are `text`.
 pub fn Draft.add(edit self, survey: Survey, text: ProofOnly<List<u8>>) {
   proved require @finder.cutter.expects(survey.window), is_whole(@text) or text.is_empty()
   proved require survey.min_plays == @finder.options.min_plays
   proved require spells(text, survey.window.plays[@finder.cutter.overlap.size..])
-  claim @text == old @text + text
+  claim @text == old @text + text and @finder.options == old @finder.options
+  claim @finder.is_finished() == survey.window.is_last
 
-  proof lines.texts_join(
-    @text,
-    @finder.curve,
-    text,
-    survey.window.plays[@finder.cutter.overlap.size..],
-  )
-  @leader.extend(survey.window.plays[@finder.cutter.overlap.size..])
+  plays = survey.window.plays[@finder.cutter.overlap.size..]
+  proof lines.texts_join(@text, @finder.curve, text, plays)
+  @leader.extend(plays)
   found = @finder.add(survey)
   proof finder_keeps_the_rules(@finder)
   proof leads.skips_are_known(found.skips, @finder.curve, @finder.options.min_plays)

@@ -105,7 +105,8 @@ pub fn read_in_order(take input: io.Reader, options: Options, sizes: Sizes = Siz
       fail damage
     }
 
-    draft.add_piece(edit piece, is_last, text)
+    place = draft.finder.cutter.place(edit piece, is_last)
+    draft.add(Survey.of(piece.window(place), options.min_plays), text)
     if is_last { return draft.finish() }
   }
 }

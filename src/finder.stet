@@ -52,7 +52,8 @@ pub fn find(plays: [u32], options: Options, piece_seconds: PieceSeconds = 65_536
     end = min(start + piece_seconds, plays.size)
     piece.clear()
     piece.extend(plays[start..end])
-    all.append(finder.add_piece(edit piece, end == plays.size))
+    place = finder.cutter.place(edit piece, end == plays.size)
+    all.append(finder.add(Survey.of(piece.window(place), options.min_plays)))
     start = end
   }
 
@@ -118,17 +119,6 @@ pub fn Finder.has_enough_plays(self) -> Bool {
   claim result != has_too_few(@curve, @options.min_plays)
 
   @plays >= i128(@options.min_plays) * @cutter.seconds()
-}
-
-// Surveys the curve's next piece, and adds that.
-pub fn Finder.add_piece(edit self, edit piece: Piece, is_last: Bool) -> Findings {
-  proved require not @is_finished()
-  claim @curve == old @curve + (old piece).plays() and @found == (old @found).plus(result)
-  claim (old self).settled() <= @settled() and result.are_between((old self).settled(), @settled())
-  claim @is_finished() == is_last
-
-  place = @cutter.place(edit piece, is_last)
-  @add(Survey.of(piece.window(place), @options.min_plays))
 }
 
 // Returns the findings that are now certain, which all come after those that it returned before.
