@@ -4,8 +4,8 @@
 import random
 import ./edges
 import ./finder
-import ./findings
 import ./options { Options }
+import ./rows { accepted, rows_in }
 
 const episode_seconds = 2700
 const viewers = 2000
@@ -77,8 +77,7 @@ fn Audience.is_close(self, scene: Scene, start: Int, end: Int) -> Bool {
 
 test "what the viewers did is found where they did it, and nothing else is" {
   audience = each(Audience.all)
-  found =
-    finder.find(audience.totals(each(0..10), true), Options {}) else panic("it has enough plays")
+  found = accepted(finder.find(audience.totals(each(0..10), true), Options {}))
   expect (found.skips.size, found.replays.size, found.departures.size) == (2, 2, 1)
   for scene in skipped {
     expect found.skips.any(skip => audience.is_close(scene, skip.start(), skip.end()))
@@ -102,7 +101,7 @@ test "with stages, a recap and the titles each get a button, and neither is a de
   recap = Scene { start, end: start + 45 }
   titles = Scene { start: recap.end + gap, end: recap.end + gap + 60, chance: 0.6 }
   plays = audience.totals(each(0..4), true, [recap, titles])
-  found = finder.find(plays, Options { with_stages: true }) else panic("it has enough plays")
+  found = accepted(finder.find(plays, Options { with_stages: true }))
 
   // A recap that ends before the titles is a trough by itself, so they count against its staying.
   wanted: List<Scene> = if gap == 0 or stays_after_first_edge(plays) {
@@ -119,6 +118,5 @@ test "with stages, a recap and the titles each get a button, and neither is a de
 
 test "an audience that only drifts away gives no findings" {
   plays = each(Audience.exact, Audience.noisy).totals(each(0..20), false)
-  expect finder.find(plays, Options { with_stages: each(false, true) })
-    == findings.Findings { skips: [], replays: [], departures: [] }
+  expect rows_in(plays, Options { with_stages: each(false, true) }) == []
 }

@@ -1,28 +1,16 @@
 // Draws curves at random from a known truth, and expects the true rows and no others. Noise can
 // always look like an edge by chance, so 95 draws in 100 are enough, and the seeds are fixed.
 import random { Rng }
-import ./finder
 import ./options { Options }
+import ./rows { Row, departure, replay, rows_in, skip }
 import ./shapes { counted, noisy, ramp, steps }
-
-type Kind = skip | replay | departure
-
-// A departure ends where it starts.
-data Row { kind: Kind, start: Int, end: Int }
-
-fn skip(start: Int, end: Int) -> Row { Row { kind: :skip, start, end } }
-fn replay(start: Int, end: Int) -> Row { Row { kind: :replay, start, end } }
-fn departure(second: Int) -> Row { Row { kind: :departure, start: second, end: second } }
 
 // `tolerance` is how far off a row may be, in seconds.
 data Draw { plays: List<u32>, rows: List<Row> = [], tolerance: Int = 0 }
 
 fn Draw.is_read_right(self, with_stages: Bool) -> Bool {
-  found = finder.find(@plays, Options { with_stages }) else panic("it has enough plays")
-  rows = found.skips.map(one => skip(one.start(), one.end()))
-    + found.replays.map(one => replay(one.start(), one.end()))
-    + found.departures.map(one => departure(one.second))
-  rows.size == @rows.size and @rows.all(wanted => rows.any(row => {
+  found = rows_in(@plays, Options { with_stages })
+  found.size == @rows.size and @rows.all(wanted => found.any(row => {
     row.kind == wanted.kind
       and max((row.start - wanted.start).abs(), (row.end - wanted.end).abs()) <= @tolerance
   }))

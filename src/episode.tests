@@ -3,14 +3,12 @@ import ./plain/curve as plain_curve
 import ./plain/finder as plain_finder
 import ./plain/leads as plain_leads
 import ./plain/report as plain_report
+import ./rows { small_audience }
 import ./shapes { rough, stairs, steps }
 
 with Fs, Disk, FileInfo, FileControl = FakeDisk.new()
 
-// Generated curves often have few plays.
-const lenient = Options { min_plays: 20 }
-
-fn plain_answer(input: [u8], options: Options = lenient) -> Text {
+fn plain_answer(input: [u8], options: Options = small_audience) -> Text {
   plays = plain_curve.parse(input) catch damage { return "{damage}" }
   found = plain_finder.find(plays, options) else return "too few plays"
   plain_report.format(found, plain_leads.starts(found.skips, plays, options.lead))
@@ -21,7 +19,7 @@ fn shown<E>(attempt: fn() -> Answer fails E | Damaged) -> Text fails E {
   if found.is_turned_down { "too few plays" } else { found.rows.text().into_text_lossy() }
 }
 
-fn expect_plain_answer(input: [u8], sizes: Sizes, options: Options = lenient) {
+fn expect_plain_answer(input: [u8], sizes: Sizes, options: Options = small_audience) {
   io.save("episode", input)
   expected = plain_answer(input, options)
   expect shown(() => read_in_order(io.reader("episode"), options, sizes)) == expected
@@ -64,14 +62,18 @@ test "a long curve gives the plain version's answer, damaged or not" (seed: u32,
 test "with stages, a long curve gives the plain version's answer" (seed: u32) {
   input = stairs(seed, 4000).map(total => "{total}\n").join("")
   sizes = Sizes { read_bytes: 1000, piece_bytes: 2000 + seed % 4000 }
-  expect_plain_answer(input, sizes, Options { ..lenient, with_stages: true })
+  expect_plain_answer(input, sizes, Options { ..small_audience, with_stages: true })
 }
 
 test "with a lead, a long curve gives the plain version's answer" (seed: u32, with_stages: Bool) {
   plays = if seed % 2 == 0 { rough(seed, 4000) } else { stairs(seed, 4000) }
   input = plays.map(total => "{total}\n").join("")
   sizes = Sizes { read_bytes: 200, piece_bytes: 200 + seed % 1000 }
-  expect_plain_answer(input, sizes, Options { ..lenient, with_stages, lead: 1 + seed / 2 % 10 })
+  expect_plain_answer(input, sizes, Options {
+    ..small_audience,
+    with_stages,
+    lead: 1 + seed / 2 % 10,
+  })
 }
 
 test "the cores give the same answer in any order, and report the first damage" {
@@ -80,7 +82,7 @@ test "the cores give the same answer in any order, and report the first damage" 
     .join("").bytes
   if each(false, true) { (input[130], input[260]) = ('x', 'y') }
   io.save("episode", input)
-  options = Options { ..lenient, lead: each(0, 10) }
+  options = Options { ..small_audience, lead: each(0, 10) }
   expected = plain_answer(input, options)
   simulate(only: [], () => {
     sizes = Sizes { read_bytes: 64, piece_bytes: 64 }
@@ -95,7 +97,7 @@ test "whichever read fails, no core is left waiting and there's no partial answe
   call = each(0..=40)
   Fs.failing_calls = [call]
   sizes = Sizes { read_bytes: 64, piece_bytes: 64 }
-  outcome = shown(() => read_on_cores(file, input.size, lenient, sizes)) catch io.Error(_) {
+  outcome = shown(() => read_on_cores(file, input.size, small_audience, sizes)) catch io.Error(_) {
     "failed"
   }
 
@@ -107,7 +109,10 @@ test "whichever read fails, no core is left waiting and there's no partial answe
 test "a file that has shrunk since it was opened is refused" {
   io.save("episode", "1000\n".repeat(100))
   sizes = Sizes { read_bytes: 64, piece_bytes: 64 }
-  expect read_on_cores(io.open("episode"), 505, lenient, sizes) fails io.Error { reason: :busy, .. }
+  expect read_on_cores(io.open("episode"), 505, small_audience, sizes) fails io.Error {
+    reason: :busy,
+    ..,
+  }
 }
 
 // Reads the bytes from `start` to `end` as the file has them now, and gathers them.
@@ -120,7 +125,8 @@ fn gather(edit gatherer: Gatherer, edit cutter: Cutter, start: Size, end: Size) 
 }
 
 test "a file whose lines move while it's read is refused, and isn't read at the wrong seconds" {
-  var gatherer = Gatherer { draft: Draft.new(lenient), file_size: 120 }, cutter = Cutter.new()
+  var gatherer = Gatherer { draft: Draft.new(small_audience), file_size: 120 }
+  var cutter = Cutter.new()
   io.save("episode", "1000\n".repeat(24))
   gather(edit gatherer, edit cutter, 0, 62)
   io.save("episode", "999\n".repeat(30))
@@ -128,9 +134,10 @@ test "a file whose lines move while it's read is refused, and isn't read at the 
 }
 
 test "a file with a part left out is refused" {
-  var gatherer = Gatherer { draft: Draft.new(lenient), file_size: 120 }, cutter = Cutter.new()
+  var gatherer = Gatherer { draft: Draft.new(small_audience), file_size: 120 }
+  var cutter = Cutter.new()
   io.save("episode", "1000\n".repeat(24))
   gather(edit gatherer, edit cutter, 0, 40)
   expect gather(edit gatherer, edit cutter, 80, 120) fails Changed {}
-  expect gatherer.finish(120, lenient) fails Changed {}
+  expect gatherer.finish(120, small_audience) fails Changed {}
 }

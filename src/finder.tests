@@ -1,113 +1,91 @@
 import random
 import ./plain/troughs as plain_troughs
+import ./rows {
+  Row, accepted, any_audience, departure, of_kind, replay, rows_in, rows_of, rows_with_plays, skip,
+  small_audience,
+}
 import ./shapes { counted, ramp, rough, stairs, steps }
 import ./skips { Staged }
 
-data Places {
-  skips: List<(Int, Int)> = [],
-  replays: List<(Int, Int)> = [],
-  departures: List<Int> = [],
-}
-
-fn places(plays: [u32], min_plays: u32 = 200, with_stages: Bool = false) -> Places? {
-  found = try find(plays, Options { min_plays, with_stages })
-  Places {
-    skips: found.skips.map(pair => (Int(pair.start()), Int(pair.end()))),
-    replays: found.replays.map(pair => (Int(pair.start()), Int(pair.end()))),
-    departures: found.departures.map(edge => Int(edge.second)),
-  }
-}
-
-// The start, end and size of each skip, or else of each replay.
-fn Findings.stretches(self, are_skips: Bool) -> List<(Size, Size, Int)> {
-  if are_skips {
-    @skips.map(skip => (skip.start(), skip.end(), skip.size()))
-  } else {
-    @replays.map(pair => (pair.start(), pair.end(), pair.size()))
-  }
-}
-
 test "a dip is a skip, a bump is a replay and an unmatched fall is a departure" {
   plays = steps([(30, 1000), (60, 600), (500, 980), (20, 1200), (500, 970), (90, 300)])
-  expect places(plays) == Places { skips: [(30, 90)], replays: [(590, 610)], departures: [1110] }
+  expect rows_in(plays) == [skip(30, 90), replay(590, 610), departure(1110)]
 }
 
-test "an unmatched rise has no label" {
-  expect places(steps([(60, 600), (500, 1000)])) == Places {}
-}
+test "an unmatched rise has no label" { expect rows_in(steps([(60, 600), (500, 1000)])) == [] }
 
 test "a fall that few come back from is a departure" {
-  expect places(steps([(60, 1000), (60, 400), (60, 500)])) == Places { departures: [60] }
+  expect rows_in(steps([(60, 1000), (60, 400), (60, 500)])) == [departure(60)]
 }
 
 test "a dip inside a dip gives one skip, the deeper, and no departure" {
   deep_inside = steps([(100, 1000), (30, 900), (30, 500), (30, 900), (100, 1000)])
-  expect places(deep_inside) == Places { skips: [(130, 160)] }
+  expect rows_in(deep_inside) == [skip(130, 160)]
   deep_outside = steps([(100, 1000), (30, 600), (30, 500), (30, 600), (100, 1000)])
-  expect places(deep_outside) == Places { skips: [(100, 190)] }
+  expect rows_in(deep_outside) == [skip(100, 190)]
 }
 
 // Some leave for good at 100. Others drift off later, and come back.
 test "a stretch that has about as many plays as what follows it isn't a skip" {
   watched = steps([(100, 1000), (each(170, 2000), 899)])
   plays = watched + ramp(90, 899, 800) + steps([(30, 800), (100, 900)])
-  expect places(plays) == Places { departures: [100] }
+  expect rows_in(plays) == [departure(100)]
 }
 
 test "a stretch that has about as many plays as what's before it isn't a replay" {
   watched = steps([(each(170, 2000), 901), (100, 800)])
   plays = steps([(100, 900), (30, 1000)]) + ramp(90, 1000, 901) + watched
-  expect places(plays) == Places { departures: [plays.size - 100] }
+  expect rows_in(plays) == [departure(plays.size - 100)]
 }
 
 test "a skip doesn't jump over minutes that everyone gradually came back for" {
   (side, top) = each((40, 30), (300, 500))
   watched = ramp(90, 600, 1000) + steps([(top, 1000)]) + ramp(90, 1000, 600)
   plays = steps([(100, 1000), (side, 600)]) + watched + steps([(side, 600), (100, 1000)])
-  expect places(plays)?.skips == []
+  expect of_kind(:skip, rows_in(plays)) == []
 }
 
 test "a replay doesn't take in minutes that nobody replayed" {
   (side, bottom) = each((40, 30), (300, 500))
   ordinary = ramp(90, 1400, 1000) + steps([(bottom, 1000)]) + ramp(90, 1000, 1400)
   plays = steps([(100, 1000), (side, 1400)]) + ordinary + steps([(side, 1400), (100, 1000)])
-  expect places(plays)?.replays == []
+  expect of_kind(:replay, rows_in(plays)) == []
 }
 
 test "a skip is found when some leave at once, and the rest over the next half minute" {
   plays = steps([(300, 1000), (1, 920)]) + ramp(30, 920, 600) + steps([(60, 600), (900, 1000)])
-  expect places(plays) == Places { skips: [(300, 391)] }
+  expect rows_in(plays) == [skip(300, 391)]
 }
 
 test "those who give up in the first minute aren't counted with a skip among them" {
   var plays = ramp(70, 1000, 650) + steps([(2000, 650)])
   for edit total in plays[25..150] { total -= 100 }
-  expect places(plays) == Places { skips: [(25, 150)] }
+  expect rows_in(plays) == [skip(25, 150)]
 }
 
 test "a finding has to move 5% of the audience" {
-  expect places(steps([(60, 1000), (60, 950)])) == Places { departures: [60] }
-  expect places(steps([(60, 1000), (60, 951)])) == Places {}
-  expect places(steps([(60, 1000), (60, 951), (60, 1000)])) == Places {}
+  expect rows_in(steps([(60, 1000), (60, 950)])) == [departure(60)]
+  expect rows_in(steps([(60, 1000), (60, 951)])) == []
+  expect rows_in(steps([(60, 1000), (60, 951), (60, 1000)])) == []
 }
 
 test "a skip whose rise is under 5% isn't a departure" {
-  expect places(steps([(60, 1000), (60, 945), (60, 985)])) == Places { skips: [(60, 120)] }
+  expect rows_in(steps([(60, 1000), (60, 945), (60, 985)])) == [skip(60, 120)]
 }
 
 test "everybody may skip, and the totals may be as large as they can be" {
   plays = steps([(60, 4294967295), (60, 0), (60, 4294967295)])
-  expect places(plays) == Places { skips: [(60, 120)] }
+  expect rows_in(plays) == [skip(60, 120)]
 }
 
 test "an episode needs an average of min_plays" {
   plays = steps([(50, 250), (50, 100), (50, 250)])
-  expect places(plays, 200) == Places { skips: [(50, 100)] }
-  expect places(plays, 201) is none
+  expect rows_in(plays, Options { min_plays: 200 }) == [skip(50, 100)]
+  expect find(plays, Options { min_plays: 201 }) is none
 }
 
 test "one person's loop doesn't make an episode popular" {
-  expect places(steps([(600, 5), (3, 4000), (600, 5)])) is none
+  expect find(steps([(600, 5), (3, 4000), (600, 5)]), Options {}) is none
 }
 
 // A run of seconds that holds a level, or slides to it. Short runs make edges crowd each other.
@@ -128,18 +106,19 @@ test "on any curve, the edges that findings use are distinct, and skips are apar
   stretches: List<Stretch>,
 ) {
   plays = curve_of(stretches)
-  found = places(plays, 0) else panic("any episode has at least no plays")
-  seconds =
-    (found.skips + found.replays).flat_map(((start, end)) => [start, end]) + found.departures
+  found = rows_in(plays, any_audience)
+  seconds = found.map(row => row.start)
+    + found.filter(row => row.kind is not :departure).map(row => row.end)
   expect Set.of(seconds).size == seconds.size
   expect seconds.all(second => 0 < second < plays.size)
-  for i in 1..found.skips.size { expect found.skips[i - 1].1 < found.skips[i].0 }
+  skips = of_kind(:skip, found)
+  for i in 1..skips.size { expect skips[i - 1].end < skips[i].start }
 }
 
 test "a curve that never rises gives no skips or replays" (stretches: List<Stretch>) {
-  found = places(curve_of(stretches).sorted().reversed(), 0, each(false, true))
-    else panic("no plays are needed")
-  expect found.skips.is_empty() and found.replays.is_empty()
+  options = Options { ..any_audience, with_stages: each(false, true) }
+  found = rows_in(curve_of(stretches).sorted().reversed(), options)
+  expect found.all(row => row.kind is :departure)
 }
 
 test "raw totals of any kind are handled" (plays: List<u32>, min_plays: u32) {
@@ -149,13 +128,13 @@ test "raw totals of any kind are handled" (plays: List<u32>, min_plays: u32) {
 
 test "on rough curves, the findings are those of the plain version" (seed: u32, size: u16) {
   plays = rough(seed, size % 3000)
-  expect find(plays, Options { min_plays: 20 }) == plain.find(plays, Options { min_plays: 20 })
+  expect find(plays, small_audience) == plain.find(plays, small_audience)
 }
 
 test "it makes no difference where a long curve is cut" (seed: u32, piece_seconds: u16) {
   plays = rough(seed, 3000) + rough(seed / 2, 2000 + seed % 2000) + rough(seed / 4, 3000)
-  expect find(plays, Options { min_plays: 20 }, piece_seconds: 100 + piece_seconds % 3000)
-    == find(plays, Options { min_plays: 20 })
+  expect find(plays, small_audience, piece_seconds: 100 + piece_seconds % 3000)
+    == find(plays, small_audience)
 }
 
 test "seldom counted plays get the plain version's findings, wherever they're cut" (
@@ -164,14 +143,14 @@ test "seldom counted plays get the plain version's findings, wherever they're cu
   piece_seconds: u16,
 ) {
   plays = counted(rough(seed, 4500), 2 + period % 12)
-  expect find(plays, Options { min_plays: 20 }, piece_seconds: 500 + piece_seconds % 3000)
-    == plain.find(plays, Options { min_plays: 20 })
+  expect find(plays, small_audience, piece_seconds: 500 + piece_seconds % 3000)
+    == plain.find(plays, small_audience)
 }
 
 test "a dip that reaches over many windows is a departure" {
   plays = steps([(100, 1000), (9000, 600), (3000, 1000)])
-  found = find(plays, Options {}, piece_seconds: each(700, 4096)) else panic("it has enough plays")
-  expect found.skips.is_empty() and found.departures.map(edge => edge.second) == [100]
+  found = find(plays, Options {}, piece_seconds: each(700, 4096))
+  expect rows_of(found) == [departure(100)]
 }
 
 // The dips take up nearly half of the curve, so many windows end inside one. The stretches between
@@ -179,15 +158,10 @@ test "a dip that reaches over many windows is a departure" {
 test "the limit of five minutes is the same for a dip that reaches into the next window" {
   seconds = each(300, 301)
   plays = steps([(100, 1000)]) + steps([(seconds, 600), (650 - seconds, 1000)]).repeat(20)
-  found = find(plays, Options {}, piece_seconds: each(700, 4096)) else panic("it has enough plays")
+  found = find(plays, Options {}, piece_seconds: each(700, 4096))
   falls = List.filled_by(20, i => 100 + 650 * i)
-  skips = found.skips.map(pair => (Int(pair.start()), Int(pair.end())))
-  departures = found.departures.map(edge => Int(edge.second))
-  if seconds == 300 {
-    expect skips == falls.map(fall => (fall, fall + 300)) and departures.is_empty()
-  } else {
-    expect departures == falls and skips.is_empty()
-  }
+  expect rows_of(found)
+    == falls.map(fall => if seconds == 300 { skip(fall, fall + 300) } else { departure(fall) })
 }
 
 // Each edge could pair with the one before it or the one after, and the last settles them all.
@@ -202,34 +176,33 @@ test "equal dips in a row are all skips, however many and long, and however they
   seed: u32,
   with_stages: Bool,
 ) {
-  var rng = random.new(seed), plays = steps([(40, 1000)]), expected = List<(Size, Size, Int)>()
+  var rng = random.new(seed), plays = steps([(40, 1000)]), expected = List<(Row, Int)>()
   (size, longest_gap) = (rng.between(50, 1000), rng.between(2, 40))
   for _ in 0..rng.between(2, 16) {
     seconds = rng.between(20, 300)
-    expected.push((plays.size, plays.size + seconds, size))
+    expected.push((skip(plays.size, plays.size + seconds), size))
     plays += steps([(seconds, 1000 - size), (rng.between(1, longest_gap), 1000)])
   }
 
   plays += steps([(2100, 1000)])
-  found = find(plays, Options { with_stages }, 700) else panic("it has enough plays")
-  expect found.stretches(true) == expected
-  expect found.replays.is_empty() and found.departures.is_empty()
+  found = find(plays, Options { with_stages }, 700)
+  expect rows_with_plays(found) == expected
 }
 
 test "a series of dips is paired afresh only if each fall could pair with the next rise" {
   start = steps([(40, 1000), (200, 600), (10, 1000), (200, 600), (10, 1000)])
-  as_scored = Places { departures: [40], replays: [(240, 250), (450, 460)] }
-  expect places(start + steps([(300, 600), (600, 800)]))
-    == Places { skips: [(40, 240), (250, 450), (460, 760)] }
-  expect places(start + steps([(301, 600), (600, 800)])) == as_scored
-  expect places(start + steps([(300, 600), (600, 799)])) == as_scored
-  expect places(start + steps([(100, 600), (100, 580), (600, 1000)])) == as_scored
+  as_scored = [replay(240, 250), replay(450, 460), departure(40)]
+  expect rows_in(start + steps([(300, 600), (600, 800)]))
+    == [skip(40, 240), skip(250, 450), skip(460, 760)]
+  expect rows_in(start + steps([(301, 600), (600, 800)])) == as_scored
+  expect rows_in(start + steps([(300, 600), (600, 799)])) == as_scored
+  expect rows_in(start + steps([(100, 600), (100, 580), (600, 1000)])) == as_scored
 }
 
 test "and only if its first fall is large enough to be a departure" {
   rest = steps([(10, 1020), (200, 950), (600, 990)])
-  expect places(steps([(40, 1000), (200, 950)]) + rest) == Places { skips: [(40, 240), (250, 450)] }
-  expect places(steps([(40, 999), (200, 950)]) + rest) == Places { replays: [(240, 250)] }
+  expect rows_in(steps([(40, 1000), (200, 950)]) + rest) == [skip(40, 240), skip(250, 450)]
+  expect rows_in(steps([(40, 999), (200, 950)]) + rest) == [replay(240, 250)]
 }
 
 test "a series of uneven dips is paired as the plain version pairs it" (seed: u32) {
@@ -250,11 +223,11 @@ fn Clean.start(self) -> Int { 1 + Int(@before % 3000) }
 fn Clean.high(self) -> Int { max(Int(@level), 200) }
 fn Clean.size(self) -> Int { (@high() * (5 + @percent % 96)).ceil_div(100) }
 
-fn Clean.findings(self, seconds: Int) -> Findings {
+fn Clean.rows(self, seconds: Int) -> List<(Row, Int)> {
   low = @high() - @size()
   (outer, inner) = if @is_dip { (@high(), low) } else { (low, @high()) }
   plays = steps([(@start(), outer), (seconds, inner), (3 + @before % 7, outer)])
-  find(plays, Options { min_plays: 0 }, piece_seconds: 700) else panic("no plays are needed")
+  rows_with_plays(find(plays, any_audience, piece_seconds: 700))
 }
 
 // The proofs of these two stop short of the largest totals, which go through the plain edge finder.
@@ -263,10 +236,9 @@ test "a clean dip or bump of up to five minutes is found exactly, at any size, h
   inside: u16,
 ) {
   seconds = 1 + Int(inside % 300)
-  found = shape.findings(seconds)
-  (wanted, other) = (found.stretches(shape.is_dip), found.stretches(not shape.is_dip))
-  expect wanted == [(shape.start(), shape.start() + seconds, shape.size())]
-  expect other.is_empty() and found.departures.is_empty()
+  (start, end) = (shape.start(), shape.start() + seconds)
+  row = if shape.is_dip { skip(start, end) } else { replay(start, end) }
+  expect shape.rows(seconds) == [(row, shape.size())]
 }
 
 test "the fall of a longer one is a departure, and is all that's found" (
@@ -274,10 +246,8 @@ test "the fall of a longer one is a departure, and is all that's found" (
   inside: u16,
 ) {
   seconds = 301 + Int(inside % 2700)
-  found = shape.findings(seconds)
   fall = shape.start() + if shape.is_dip { 0 } else { seconds }
-  expect found.departures.map(edge => (edge.second, edge.size())) == [(fall, shape.size())]
-  expect found.skips.is_empty() and found.replays.is_empty()
+  expect shape.rows(seconds) == [(departure(fall), shape.size())]
 }
 
 // A level that's held for over five minutes.
@@ -299,14 +269,14 @@ test "steps that are over five minutes from a skip, and from each other, don't c
   start = before.sum(part => part.0)
   end = start + dip.0
 
-  var departures = List<Int>()
+  var departures = List<Row>()
   for (origin, side) in [(0, steps(before)), (end, steps(after))] {
     for t in 1..side.size {
-      if 100 * Int(side[t]) <= 95 * Int(side[t - 1]) { departures.push(origin + t) }
+      if 100 * Int(side[t]) <= 95 * Int(side[t - 1]) { departures.push(departure(origin + t)) }
     }
   }
 
-  expect places(steps(before + [dip] + after)) == Places { skips: [(start, end)], departures }
+  expect rows_in(steps(before + [dip] + after)) == [skip(start, end)] + departures
 }
 
 // The edge is a slope of up to 40 seconds, with a step anywhere in it. Each of its two levels may
@@ -327,30 +297,35 @@ test "an edge that's partly sharp and partly gradual is paired at its whole size
   if is_closing { moved.reverse() }
 
   plays = moved.map(total => if is_dip { 10_000 - total } else { u32(10_000 - size) + total })
-  found = find(plays, Options {}) else panic("it has enough plays")
-  (wanted, other) = (found.stretches(is_dip), found.stretches(not is_dip))
-  expect wanted.size == 1 and other.is_empty() and found.departures.is_empty()
-  expect size - 500 <= wanted[0].2 <= size
+  found = rows_with_plays(find(plays, Options {}))
+  expect found.size == 1
+  (row, moved_plays) = found[0]
+  expect row.kind == if is_dip { :skip } else { :replay }
+  expect size - 500 <= moved_plays <= size
 }
 
 test "a trough's edges are in no other finding" {
   plays = steps([(30, 700), (20, 1000), (45, 700), (60, 400), (400, 1000), (60, 300)])
-  expect places(plays)?.replays == [(30, 50)]
-  expect places(steps([(400, 700)]) + plays, with_stages: true)
-    == Places { skips: [(450, 495), (495, 555)], departures: [955] }
+  expect of_kind(:replay, rows_in(plays)) == [replay(30, 50)]
+  expect rows_in(steps([(400, 700)]) + plays, Options { with_stages: true })
+    == [skip(450, 495), skip(495, 555), departure(955)]
 }
 
 test "edges don't pair across a trough" {
   plays = steps([(400, 2000), (50, 1000), (20, 900), (20, 800), (50, 1000), (10, 960), (400, 2000)])
-  expect places(plays)?.skips == [(400, 550)]
-  expect places(plays, with_stages: true)
-    == Places { skips: [(450, 470), (470, 490)], departures: [400] }
+  expect of_kind(:skip, rows_in(plays)) == [skip(400, 550)]
+  expect rows_in(plays, Options { with_stages: true })
+    == [skip(450, 470), skip(470, 490), departure(400)]
 }
 
 test "a clean dip is part of a trough from second 0 if more come back than had started" {
-  expect places(steps([(30, 1000), (60, 600), (400, 1052)]), with_stages: true)?.skips == [(30, 90)]
-  expect places(steps([(30, 1000), (60, 600), (400, 1053)]), with_stages: true)?.skips
-    == [(0, 30), (30, 90)]
+  expect of_kind(:skip, rows_in(steps([(30, 1000), (60, 600), (400, 1052)]), Options {
+    with_stages: true,
+  })) == [skip(30, 90)]
+
+  expect of_kind(:skip, rows_in(steps([(30, 1000), (60, 600), (400, 1053)]), Options {
+    with_stages: true,
+  })) == [skip(0, 30), skip(30, 90)]
 }
 
 test "with stages, the findings are the plain version's, wherever the curve is cut" (
@@ -359,8 +334,8 @@ test "with stages, the findings are the plain version's, wherever the curve is c
   piece_seconds: u16,
 ) {
   plays = if is_rough { rough(seed, 4000) } else { stairs(seed, 4000) }
-  expect find(plays, Options { min_plays: 20, with_stages: true }, 200 + piece_seconds % 3000)
-    == plain.find(plays, Options { min_plays: 20, with_stages: true })
+  expect find(plays, Options { ..small_audience, with_stages: true }, 200 + piece_seconds % 3000)
+    == plain.find(plays, Options { ..small_audience, with_stages: true })
 }
 
 test "an episode with no trough gets the same findings with stages as without" (
@@ -370,8 +345,8 @@ test "an episode with no trough gets the same findings with stages as without" (
   plays = rough(seed, size % 3000)
   has_none = plain_troughs.find(plays, edges.find(plays, 20), 20).is_empty()
   expect not has_none
-    or find(plays, Options { min_plays: 20, with_stages: true }, 300)
-      == find(plays, Options { min_plays: 20 })
+    or find(plays, Options { ..small_audience, with_stages: true }, 300)
+      == find(plays, small_audience)
 }
 
 test "on any curve, a trough's skips are short, apart, and mostly 5% below a later second" (
@@ -379,7 +354,7 @@ test "on any curve, a trough's skips are short, apart, and mostly 5% below a lat
   last_level: u32,
 ) {
   plays = curve_of(stretches) + steps([(400, last_level)])
-  found = find(plays, Options { min_plays: 0, with_stages: true }) else panic("no plays are needed")
+  found = accepted(find(plays, Options { ..any_audience, with_stages: true }))
   for i, skip in found.skips {
     expect skip.end() < plays.size and skip.end() - skip.start() <= 300
     expect i == 0 or found.skips[i - 1].end() <= skip.start()

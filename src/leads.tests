@@ -4,6 +4,7 @@ import ./options { Options }
 import ./pairs { Pair }
 import ./plain/leads as plain
 import ./plain/report as plain_report
+import ./rows { accepted, any_audience }
 import ./shapes { rough, stairs, steps }
 import ./skips { Staged }
 
@@ -14,8 +15,7 @@ fn starts_of(skips: [Skip], plays: [u32], lead: Lead) -> List<Size> {
 
 test "skips start where the plain version starts them" (seed: u32, lead: Lead, with_stages: Bool) {
   plays = if seed % 2 == 0 { rough(seed, 2000) } else { stairs(seed, 2000) }
-  found =
-    finder.find(plays, Options { min_plays: 0, with_stages }) else panic("any plays are enough")
+  found = accepted(finder.find(plays, Options { ..any_audience, with_stages }))
   expect starts_of(found.skips, plays, lead) == plain.starts(found.skips, plays, lead)
 }
 
@@ -67,8 +67,7 @@ test "the table is the plain version's, wherever the findings are cut" (
   with_stages: Bool,
 ) {
   plays = if seed % 2 == 0 { rough(seed, 1500) } else { stairs(seed, 1500) }
-  found =
-    finder.find(plays, Options { min_plays: 0, with_stages }) else panic("any plays are enough")
+  found = accepted(finder.find(plays, Options { ..any_audience, with_stages }))
   expect table_of(found, plays, lead, 1 + seed % 7)
     == plain_report.format(found, plain.starts(found.skips, plays, lead))
 }
@@ -76,7 +75,7 @@ test "the table is the plain version's, wherever the findings are cut" (
 test "a skip goes before a departure that was settled earlier, unless they tie" {
   (lead, kinds) = each((6, "departure skip"), (7, "departure skip"), (8, "skip departure"))
   plays = steps([(100, 1000), (7, 850), (60, 350), (400, 850)])
-  found = finder.find(plays, Options {}) else panic("it has enough plays")
+  found = accepted(finder.find(plays, Options {}))
   lines = table_of(found, plays, lead, 1).lines()
   expect lines[1..].map(line => line.cut(' ').0).join(" ") == kinds
 }

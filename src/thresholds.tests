@@ -1,8 +1,7 @@
 // Each test has a curve on either side of one threshold, in numbers of its own. It's tried as it
 // is, which the vector code handles, and scaled up until only the plain code can.
 import ./edges { Edge }
-import ./finder
-import ./options { Options }
+import ./rows { Row, any_audience, replay, rows_in, skip }
 import ./shapes { ramp, rough, steps }
 import ./vectors
 
@@ -181,29 +180,26 @@ test "a huge total far away changes no edge" (seed: u32) {
   expect edges.find(with_huge, 20, 0, 1200) == edges.find(plays, 20, 0, 1200)
 }
 
-// Returns the seconds of each skip, and then of each replay.
-fn stretches_in(plays: [u32], is_huge: Bool) -> List<(Int, Int)> {
+// Returns the skips and the replays.
+fn pairs_in(plays: [u32], is_huge: Bool) -> List<Row> {
   scale: u32 = if is_huge { 1 << 18 } else { 1 }
-  found = finder.find(plays.map(total => total * scale), Options { min_plays: 0 })
-    else panic("no plays are needed")
-  found.skips.map(skip => (Int(skip.start()), Int(skip.end())))
-    + found.replays.map(pair => (Int(pair.start()), Int(pair.end())))
+  rows_in(plays.map(total => total * scale), any_audience).filter(row => row.kind is not :departure)
 }
 
 test "a dip or a bump can last 300 seconds, and no longer" {
   is_huge = each(false, true)
-  inside = each(600, 1400)
-  expect stretches_in(steps([(100, 1000), (300, inside), (100, 1000)]), is_huge) == [(100, 400)]
-  expect stretches_in(steps([(100, 1000), (301, inside), (100, 1000)]), is_huge) == []
+  (inside, row) = each((600, skip(100, 400)), (1400, replay(100, 400)))
+  expect pairs_in(steps([(100, 1000), (300, inside), (100, 1000)]), is_huge) == [row]
+  expect pairs_in(steps([(100, 1000), (301, inside), (100, 1000)]), is_huge) == []
 }
 
 test "most of a dip or a bump is beyond its sides by over a quarter of its size" {
   is_huge = each(false, true)
   (depth, expected) = each((51, 1), (50, 0))
   dip = steps([(100, 1200), (160, 1000 - depth)]) + ramp(100, 1000 - depth, 800)
-  expect stretches_in(dip + steps([(30, 800), (100, 1000)]), is_huge).size == expected
+  expect pairs_in(dip + steps([(30, 800), (100, 1000)]), is_huge).size == expected
   bump = ramp(100, 1200, 1000 + depth) + steps([(160, 1000 + depth), (100, 800)])
-  expect stretches_in(steps([(100, 1000), (30, 1200)]) + bump, is_huge).size == expected
+  expect pairs_in(steps([(100, 1000), (30, 1200)]) + bump, is_huge).size == expected
 }
 
 // The slopes take 90 seconds to reach the middle of the fall, so they have no edges.
@@ -213,11 +209,12 @@ test "a dip or a bump can be half undone for 29 seconds, and no longer" {
   (inside, undone) = each((600, 801), (1400, 1199))
   middle = (1000 + inside) / 2
   side = steps([(100, 1000), (each(10, 17, 39), inside)]) + ramp(90, inside, middle)
-  expect stretches_in(side + steps([(seconds, undone)]) + side.reversed(), is_huge).size == expected
+  expect pairs_in(side + steps([(seconds, undone)]) + side.reversed(), is_huge).size == expected
 }
 
 test "a shrinking audience doesn't undo a dip or a bump" {
   is_huge = each(false, true)
-  inside = each(ramp(300, 900, 780), ramp(300, 1100, 980))
-  expect stretches_in(steps([(100, 1000)]) + inside + steps([(100, 880)]), is_huge) == [(100, 400)]
+  (inside, row) =
+    each((ramp(300, 900, 780), skip(100, 400)), (ramp(300, 1100, 980), replay(100, 400)))
+  expect pairs_in(steps([(100, 1000)]) + inside + steps([(100, 880)]), is_huge) == [row]
 }

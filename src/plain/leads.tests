@@ -1,11 +1,12 @@
 import ../edges { Edge }
 import ../options { Options }
+import ../rows { accepted }
 import ../shapes { steps }
 import ./finder
 
 // Returns where each skip is shown to start and end.
 fn shown(plays: [u32], lead: Size, with_stages: Bool = false) -> List<(Int, Int)> {
-  found = finder.find(plays, Options { with_stages }) else panic("it has enough plays")
+  found = accepted(finder.find(plays, Options { with_stages }))
   all = starts(found.skips, plays, lead)
   List.filled_by(all.size, i => (all[i], found.skips[i].end()))
 }
