@@ -4,7 +4,7 @@ import ./plain/finder as plain_finder
 import ./plain/leads as plain_leads
 import ./plain/report as plain_report
 import ./rows { small_audience }
-import ./shapes { rough, stairs, steps }
+import ./shapes { input_of, rough, stairs, steps }
 
 with Fs, Disk, FileInfo, FileControl = FakeDisk.new()
 
@@ -54,20 +54,20 @@ test "any lines give the plain version's answer, however they're cut" (
 }
 
 test "a long curve gives the plain version's answer, damaged or not" (seed: u32, damage: u16?) {
-  var input: List<u8> = copy rough(seed, 6000).map(total => "{total}\n").join("").bytes
+  var input: List<u8> = copy input_of(rough(seed, 6000)).bytes
   if damage is some(at) and seed % 2 == 0 { input[at % input.size] = 'x' }
   expect_plain_answer(input, Sizes { read_bytes: 1000, piece_bytes: 2000 + seed % 9000 })
 }
 
 test "with stages, a long curve gives the plain version's answer" (seed: u32) {
-  input = stairs(seed, 4000).map(total => "{total}\n").join("")
+  input = input_of(stairs(seed, 4000))
   sizes = Sizes { read_bytes: 1000, piece_bytes: 2000 + seed % 4000 }
   expect_plain_answer(input, sizes, Options { ..small_audience, with_stages: true })
 }
 
 test "with a lead, a long curve gives the plain version's answer" (seed: u32, with_stages: Bool) {
   plays = if seed % 2 == 0 { rough(seed, 4000) } else { stairs(seed, 4000) }
-  input = plays.map(total => "{total}\n").join("")
+  input = input_of(plays)
   sizes = Sizes { read_bytes: 200, piece_bytes: 200 + seed % 1000 }
   expect_plain_answer(input, sizes, Options {
     ..small_audience,
@@ -77,9 +77,7 @@ test "with a lead, a long curve gives the plain version's answer" (seed: u32, wi
 }
 
 test "the cores give the same answer in any order, and report the first damage" {
-  var input: List<u8> = copy steps([(40, 1000), (30, 600), (40, 990), (20, 300)])
-    .map(total => "{total}\n")
-    .join("").bytes
+  var input: List<u8> = copy input_of(steps([(40, 1000), (30, 600), (40, 990), (20, 300)])).bytes
   if each(false, true) { (input[130], input[260]) = ('x', 'y') }
   io.save("episode", input)
   options = Options { ..small_audience, lead: each(0, 10) }
@@ -91,7 +89,7 @@ test "the cores give the same answer in any order, and report the first damage" 
 }
 
 test "whichever read fails, no core is left waiting and there's no partial answer" {
-  input = steps([(40, 1000), (30, 600), (40, 990)]).map(total => "{total}\n").join("")
+  input = input_of(steps([(40, 1000), (30, 600), (40, 990)]))
   io.save("episode", input)
   file = io.open("episode")
   call = each(0..=40)

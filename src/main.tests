@@ -2,9 +2,9 @@
 import sim
 import tasks
 import server/scenarios { CommandResult, run_command, start_command, write_file }
-import ./shapes { steps }
+import ./shapes { input_of, steps }
 
-fn lines_of(parts: [(Int, Int)]) -> Text { steps(parts).map(total => "{total}\n").join("") }
+fn lines_of(parts: [(Int, Int)]) -> Text { input_of(steps(parts)) }
 
 fn episode() -> Text {
   lines_of([(30, 1000), (60, 600), (500, 980), (20, 1200), (500, 970), (90, 300)])
@@ -47,7 +47,7 @@ fn expect_table(parts: [(Int, Int)], rows: [Str], options: Str = "") {
   with_tool(() => {
     expect run_command(options, input: lines_of(parts)) == expected
     for width in [0, 600_000 / plays.size] {
-      write_file("file", plays.map(total => "{total}\n".pad_start(width)).join(""))
+      write_file("file", input_of(plays, width))
       expect run_command("{options} file".trim()) == expected
     }
   })
@@ -541,9 +541,7 @@ test "a file that can't be read exits with 2" with scenarios {
 }
 
 // With 150 seconds, this is long enough to be read on all cores.
-fn wide_lines_of(parts: [(Int, Int)]) -> Text {
-  steps(parts).map(total => "{total}\n".pad_start(4000)).join("")
-}
+fn wide_lines_of(parts: [(Int, Int)]) -> Text { input_of(steps(parts), 4000) }
 
 // Also returns whether the command got as far as that file operation.
 fn run_while_rewritten(operation: Int, rewritten: Str) -> (CommandResult, Bool) {

@@ -24,6 +24,11 @@ pub fn counted(plays: [u32], period: Int) -> List<u32> {
   List.filled_by(plays.size, t => plays[t - t % period])
 }
 
+// The command's input for these totals, with each line padded to at least `width` bytes.
+pub fn input_of(plays: [u32], width: Size = 0) -> Text {
+  plays.map(total => "{total}\n".pad_start(width)).join("")
+}
+
 // Steps, ramps, spikes and ragged edges of every size, close together or far apart, under noise
 // that comes and goes. A small audience makes ties.
 pub fn rough(seed: u32, seconds: Size) -> List<u32> {
