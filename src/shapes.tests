@@ -29,6 +29,20 @@ pub fn input_of(plays: [u32], width: Size = 0) -> Text {
   plays.map(total => "{total}\n".pad_start(width)).join("")
 }
 
+// A run of seconds that holds a level, or slides to it. Short runs make edges crowd each other.
+pub data Stretch { seconds: u8, is_short: Bool, level: u32, slides: Bool }
+
+pub fn curve_of(stretches: [Stretch]) -> List<u32> {
+  var plays: List<u32> = [1000]
+  for stretch in stretches {
+    seconds = 1 + Int(stretch.seconds) % if stretch.is_short { 4 } else { 100 }
+    from = if stretch.slides { plays[plays.size - 1] } else { stretch.level }
+    plays += ramp(seconds, from, stretch.level)
+  }
+
+  plays
+}
+
 // Steps, ramps, spikes and ragged edges of every size, close together or far apart, under noise
 // that comes and goes. A small audience makes ties.
 pub fn rough(seed: u32, seconds: Size) -> List<u32> {

@@ -3,7 +3,7 @@
 //
 // The vector code and ./plain both go by these, since a curve's very large totals go through one
 // and its others through the other. The claims in ./rules spell out their own numbers.
-// thresholds.tests, pairs.tests, finder.tests and troughs.tests try them at their limits.
+// thresholds.tests, pairs.tests, labels.tests and troughs.tests try them at their limits.
 
 // The smoothing widths are 1, 2, 4, 8 and 16 seconds.
 pub const width_count = 5

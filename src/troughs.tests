@@ -1,6 +1,10 @@
-// Tries each rule of a trough at its limit, here and in the plain version.
+// Tries each rule of a trough at its limit, here and in the plain version, and then how troughs fit
+// in among a curve's other findings.
+import ./finder { find }
+import ./options { Options }
 import ./plain/troughs as plain
-import ./shapes { steps }
+import ./rows { accepted, any_audience, departure, of_kind, replay, rows_in, skip, small_audience }
+import ./shapes { Stretch, curve_of, rough, steps }
 
 // Takes the steps between the `parts` as the edges, and returns each skip's start, end and plays.
 fn skips_of(
@@ -127,4 +131,54 @@ test "skips that differ by under 5% of the base are all joined at once, and keep
 test "everybody may skip, and the totals may be as large as they can be" {
   expect skips_of([(20, 2147483648), (20, 0), (400, 4294967295)])
     == [(0, 20, 2147483647), (20, 40, 4294967295)]
+}
+
+test "a trough's edges are in no other finding" {
+  plays = steps([(30, 700), (20, 1000), (45, 700), (60, 400), (400, 1000), (60, 300)])
+  expect of_kind(:replay, rows_in(plays)) == [replay(30, 50)]
+  expect rows_in(steps([(400, 700)]) + plays, Options { with_stages: true })
+    == [skip(450, 495), skip(495, 555), departure(955)]
+}
+
+test "edges don't pair across a trough" {
+  plays = steps([(400, 2000), (50, 1000), (20, 900), (20, 800), (50, 1000), (10, 960), (400, 2000)])
+  expect of_kind(:skip, rows_in(plays)) == [skip(400, 550)]
+  expect rows_in(plays, Options { with_stages: true })
+    == [skip(450, 470), skip(470, 490), departure(400)]
+}
+
+test "a clean dip is part of a trough from second 0 if more come back than had started" {
+  expect of_kind(:skip, rows_in(steps([(30, 1000), (60, 600), (400, 1052)]), Options {
+    with_stages: true,
+  })) == [skip(30, 90)]
+
+  expect of_kind(:skip, rows_in(steps([(30, 1000), (60, 600), (400, 1053)]), Options {
+    with_stages: true,
+  })) == [skip(0, 30), skip(30, 90)]
+}
+
+test "an episode with no trough gets the same findings with stages as without" (
+  seed: u32,
+  size: u16,
+) {
+  plays = rough(seed, size % 3000)
+  has_none = plain.find(plays, edges.find(plays, 20), 20).is_empty()
+  expect not has_none
+    or find(plays, Options { ..small_audience, with_stages: true }, 300)
+      == find(plays, small_audience)
+}
+
+test "on any curve, a trough's skips are short, apart, and mostly 5% below a later second" (
+  stretches: List<Stretch>,
+  last_level: u32,
+) {
+  plays = curve_of(stretches) + steps([(400, last_level)])
+  found = accepted(find(plays, Options { ..any_audience, with_stages: true }))
+  for i, skip in found.skips {
+    expect skip.end() < plays.size and skip.end() - skip.start() <= 300
+    expect i == 0 or found.skips[i - 1].end() <= skip.start()
+    :staged(Staged { start, end, trough_end, .. }) = skip else continue
+    most = plays[trough_end..].max() else panic("a trough ends inside the episode")
+    expect 2 * plays[start..end].count(total => 100 * Int(total) <= 95 * Int(most)) > end - start
+  }
 }
