@@ -45,7 +45,7 @@ test "the noise in a short, busy stretch gives no rows" {
   expect_95_in_100((edit rng) => Draw { plays: noisy(exact, 0.03, edit rng), rows: [row] })
 }
 
-test "nor does it, wherever the stretch is, however long, and however busy" {
+test "the noise in a busy stretch gives no rows, wherever it is, however long and however busy" {
   expect_95_in_100((edit rng) => {
     (start, seconds, level) = (rng.between(1, 900), rng.between(5, 300), rng.between(300, 9000))
     exact = steps([(start, level), (seconds, level * rng.between(2, 20)), (400, level)])
@@ -90,7 +90,7 @@ test "a noisy decline in the first minutes gives no rows" {
   expect_95_in_100((edit rng) => Draw { plays: noisy(exact, noise, edit rng) })
 }
 
-test "nor does a slope of two minutes or more, wherever it is, and however it's counted" {
+test "a slope of two minutes or more gives no rows, wherever it is, and however it's counted" {
   (period, noise) = (each(1, 2, 5, 10), each(0.0, 0.01, 0.02))
   expect_95_in_100((edit rng) => {
     (start, seconds, low) = (rng.below(600), rng.between(120, 400), rng.between(4000, 9000))
@@ -130,7 +130,7 @@ test "a small audience that's slow to skip gives one skip" {
   })
 }
 
-test "so does one that leaves in lumps, with somebody leaving in every second" {
+test "a small audience that leaves in lumps gives one skip, if somebody leaves in every second" {
   expect_95_in_100((edit rng) => {
     seconds = rng.between(10, 30)
     lumps = List.filled_by(rng.between(3, 6), _ => 120 + rng.below(seconds))

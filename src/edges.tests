@@ -33,7 +33,7 @@ test "a steady decline has no edges, however steep" {
   expect find(ramp(each(20, 100, 3000), 90_000, 0), 200).is_empty()
 }
 
-test "nor has one that's seldom counted, whether or not the episode ends with it" {
+test "a steady decline that's seldom counted has no edges, whether or not it ends the episode" {
   plays = steps([(900, 10_000)]) + ramp(each(120, 121, 183), 10_000, 2000)
   expect find(counted(plays + steps([(each(0, 900), 2000)]), each(2, 5, 10)), 200).is_empty()
 }
@@ -104,7 +104,10 @@ test "on rough curves, the edges are those that the plain version finds" (seed: 
   expect find(plays, min_plays) == plain.find(plays, min_plays)
 }
 
-test "so are those of a small audience that comes and goes in lumps" (seed: u32, start: u8) {
+test "a small audience that comes and goes in lumps gets the plain version's edges" (
+  seed: u32,
+  start: u8,
+) {
   var rng = random.new(seed), plays = steps([(200, 1000)]), level = 1000
   for _ in 0..4 {
     sign = if level < 1000 { 1 } else { -1 }

@@ -119,7 +119,7 @@ test "a clean dip or bump of up to five minutes is found exactly, at any size, h
   expect shape.rows(seconds) == [(row, shape.size())]
 }
 
-test "the fall of a longer one is a departure, and is all that's found" (
+test "a clean dip or bump of over five minutes gives only a departure, at its fall" (
   shape: Clean,
   inside: u16,
 ) {

@@ -24,7 +24,7 @@ fn with_tool(scene: fn()) {
   scenarios.run(main, autostart: false, files: [("episode", episode())], scene)
 }
 
-test "it reads a file or standard input" with scenarios {
+test "the command reads a file or standard input" with scenarios {
   with_tool(() => {
     expect run_command("episode") == CommandResult { stdout: episode_report }
     expect run_command("", input: episode()) == CommandResult { stdout: episode_report }
@@ -206,7 +206,7 @@ test "three skips in a row each get a button" with scenarios {
   )
 }
 
-test "a run that ends in a fall is a departure and a replay" with scenarios {
+test "a run of equal edges that ends in a fall is a departure and a replay" with scenarios {
   expect_table(
     [(600, 1000), (200, 800), (20, 1000), (600, 800)],
     [
@@ -231,7 +231,7 @@ test "with --stages, a recap that runs into the titles gets both buttons" with s
   )
 }
 
-test "without --stages, that recap is a departure" with scenarios {
+test "without --stages, a recap that runs into the titles is a departure" with scenarios {
   expect_table(
     [(30, 1000), (45, 700), (60, 400), (600, 1000), (60, 300)],
     [

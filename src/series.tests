@@ -33,7 +33,7 @@ test "a series of dips is paired afresh only if each fall could pair with the ne
   expect rows_in(start + steps([(100, 600), (100, 580), (600, 1000)])) == as_scored
 }
 
-test "and only if its first fall is large enough to be a departure" {
+test "a series of dips is paired afresh only if its first fall is large enough to be a departure" {
   rest = steps([(10, 1020), (200, 950), (600, 990)])
   expect rows_in(steps([(40, 1000), (200, 950)]) + rest) == [skip(40, 240), skip(250, 450)]
   expect rows_in(steps([(40, 999), (200, 950)]) + rest) == [replay(240, 250)]

@@ -81,7 +81,7 @@ test "the audience stays above the middle of the last rise for 301 of the next 6
   expect skips_of([(45, 600), (300, 1000)], [(300, 800), (100, 1000)]) == []
 }
 
-test "it stays above every stage too" {
+test "the audience has to stay above every stage of a trough" {
   trough = [(400, 1000), (20, 900), (20, 400), (20, 1000)]
   expect skips_of(trough, [(600, 901)]).size == 2
   expect skips_of(trough, [(600, 900)]) == []
@@ -128,7 +128,7 @@ test "skips that differ by under 5% of the base are all joined at once, and keep
   expect skips_of([(30, 1000), (20, 602), (20, 651), (20, 700), (400, 1000)]) == [(30, 90, 300)]
 }
 
-test "everybody may skip, and the totals may be as large as they can be" {
+test "everybody may skip a stage, and a trough's totals may be as large as they can be" {
   expect skips_of([(20, 2147483648), (20, 0), (400, 4294967295)])
     == [(0, 20, 2147483647), (20, 40, 4294967295)]
 }

@@ -11,7 +11,7 @@ fn shown(plays: [u32], lead: Size, with_stages: Bool = false) -> List<(Int, Int)
   List.filled_by(all.size, i => (all[i], found.skips[i].end()))
 }
 
-test "a skip starts that many seconds earlier, and lands where it did" {
+test "a skip starts earlier by the seconds of its lead, and lands where it did" {
   lead = each(0..=10)
   expect shown(steps([(30, 1000), (60, 600), (600, 1000)]), lead) == [(30 - lead, 90)]
 }
