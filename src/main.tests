@@ -137,7 +137,8 @@ test "the largest totals get their exact plays and shares" with scenarios {
   )
 }
 
-// Each word is a total, which lasts for `period` seconds.
+// Each word is a total, which lasts for `period` seconds. test/cases/README.md gives the levels and
+// the noise that each file was drawn from.
 fn counts_in(text: [u8], period: Int = 1) -> List<(Int, Int)> {
   text.words().map(word => (period, word.to_int() else panic("each word is a total")))
 }
