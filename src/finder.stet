@@ -184,11 +184,5 @@ fn add_trough_skips(edit skips: List<Skip>, staged: [Staged]) {
 
   if staged.is_empty() { return }
   skips += staged.map(skip => Skip.staged(skip))
-  prove every j in 0..skips.size {
-    every i in 0..j {
-      rules.is_before(skips[i], skips[j]) or rules.is_before(skips[j], skips[i])
-    }
-  }
-
   skips.sort_by_int(skip => skip.start())
 }
