@@ -88,7 +88,7 @@ These hold for any input that the command reads and answers with exit code 0. "M
 - The plays fall and come back around a dip's skip. Most of its seconds are below some second shortly before it, and some second shortly after, by over a quarter of the row's `plays`. It never jumps over 30 seconds in a row that are above the middle of its fall. The same holds for a replay, with above and below swapped.
 - The plays come back after a trough, and stay. Most of each skip is at least 5% below some second shortly after the trough, and below 301 of the next 600 seconds. Such skips are listed only with `--stages`, and no dip, replay or departure has a second between one's start and its trough's end.
 - The plays fall at a departure. Some second shortly after it is at least 5% below some second shortly before. It's inside the episode, and isn't where a skip or a replay starts or ends.
-- Every row has an edge or a depth of at least 5% of its audience, and of `--min-plays`. Neither edge of a pair is over twice the other.
+- A departure, and one edge of each listed pair, moves at least 5% of the plays on its higher side, and of `--min-plays`. Neither edge of a pair is over twice the other. A trough's skip has a `share` of at least 5%, and `plays` of at least 5% of `--min-plays`.
 - A clean curve gets its row, at the exact seconds, unless a trough is listed. A curve is **clean** if it's flat but for one sudden fall, or a sudden fall and rise of which neither is over twice the other. It needs an edge of 5%, enough plays, at least 5 seconds, and totals under 134,217,728. If its edges are over five minutes apart, a fall of 5% is a departure.
 - With a lead, each skip is shown from the earliest second that the rules in NOTES.md allow. It's still inside the episode, at most five minutes long and apart from the others, and most of it is still as far below a later second.
 - Line N is read as second N - 1, and every line is a total. Standard output is just the table, with one row for each finding, in order of the start that's shown.
@@ -101,10 +101,10 @@ The proofs take it that the input doesn't change while it's read. They don't cov
 A file of over 512 KB is read on several cores, and a proof can't follow what one hands to another. So what's proved of its lines rests on a check that its parts follow on and cover the file. If their bytes don't, the command exits with 2, and if their seconds don't, it panics, with no rows either way. It also panics on a curve of over 2^55 seconds.
 
 ### Only tested
-**It isn't proved that a row is a real skip, replay or departure,** since noise or a slow decline can meet the rules above. Nor is it proved that nothing is missed, except on a clean curve. Tests on generated curves and simulated audiences check the following.
+**It isn't proved that a row is a real skip, replay or departure,** since noise or a slow decline can meet the rules above. Those don't say that an edge is sharp or nearer than 75 seconds to the real change, that people stay away after a departure or stay back after a dip, or that anyone left at a trough's start. Nor is it proved that nothing is missed, except on a clean curve. Tests on generated curves and simulated audiences check the following.
 - Rows are found at the right seconds, with the right `plays` and `share`, among noise and beside other edges. Noise and slow declines give none.
-- The best pairs are chosen, several skips in a row each get a button, and each threshold holds at its limit.
-- Troughs are found, chosen and cut into skips as NOTES.md says, and `--stages` changes nothing in an episode that has none.
+- The best pairs are chosen, several skips in a row each get a button, and each threshold holds at its limit. Edges that are too far apart to pair don't hide a skip between them.
+- Troughs are found, chosen and cut into skips as NOTES.md says, and the edges outside them are paired as usual.
 - `--lead` keeps every row, where each button lands, and the order of rows that tie.
 - The command agrees with a slow, plain version of itself, wherever the input is cut and in whatever order the cores run.
 - A long file is refused if it changes while it's read, or if a read fails. Each failure gets the right message and exit code.
