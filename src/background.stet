@@ -56,7 +56,8 @@ inline fn share_beyond_slope(
 inline fn noise_that_hides(share: Share, width: Width, period: Period) -> Share {
   proved require share <= whole_share
 
-  Share((Int(share) * share * max(width, period) / period).isqrt().ceil_div(noise_factor))
+  if width <= period { return share.ceil_div(noise_factor) }  // Each window has just one count.
+  Share((Int(share) * share * width / period).isqrt().ceil_div(noise_factor))
 }
 
 // The change that a slope makes at the widest smoothing.
