@@ -1,4 +1,4 @@
-// The plain version of ../chains, which works on the pairs themselves.
+// The plain version of ../series, which works on the pairs themselves.
 import ../edges { Edge, is_in_order }
 import ../pairs as scored { Pair, is_genuine }
 import ./pairs

@@ -171,7 +171,7 @@ proof fn lanes_count(
   }
 }
 
-// At the finest width, all of such a curve's changes are 0 but for one rise and one fall.
+// At the finest width, all of the curve's changes are 0 but for one rise and one fall.
 proof fn two_steps_are_quiet(curve: Smoothed, start: Int, end: Int, limit: u32) {
   require moves_once_each_way(curve.plays), 0 < start <= end <= curve.seconds
   decreases end - start
